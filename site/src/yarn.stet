@@ -1,0 +1,39 @@
+// The six colors that everything here is knitted from.
+
+pub table Yarn | label: Str | hex: u32 {
+  indigo       | "Indigo"   | 0x2c4a8c
+  cream        | "Cream"    | 0xf3e7cd
+  madder       | "Madder"   | 0xcf4434
+  gold         | "Gold"     | 0xf0ae35
+  moss         | "Moss"     | 0x4f9259
+  sky          | "Sky"      | 0x7fbfdc
+}
+
+pub const color_count = 6
+
+// A number of stitches for each color.
+pub type Tally { counts: [Size; color_count] = [0; color_count] }
+
+pub fn Tally.of(stitches: [Yarn]) -> Tally {
+  claim every yarn: Yarn { result.get(yarn) == stitches.count(it => it == yarn) }
+
+  var counts: [Size; color_count] = [0; color_count]
+  for at, stitch in stitches {
+    invariant every yarn: Yarn { counts[Int(yarn)] == stitches[..at].count(it => it == yarn) }
+
+    counts[Int(stitch)] += 1
+  }
+
+  Tally { counts }
+}
+
+pub fn Tally.get(self, yarn: Yarn) -> Size { @counts[Int(yarn)] }
+
+pub fn Tally.add(edit self, yarn: Yarn) { @counts[Int(yarn)] += 1 }
+
+pub fn Tally.remove(edit self, yarn: Yarn) { @counts[Int(yarn)] -= 1 }
+
+test "a tally counts each color" {
+  tally = Tally.of([:gold, :sky, :gold])
+  expect Yarn.all.map(yarn => tally.get(yarn)) == [0, 0, 0, 2, 0, 1]
+}
