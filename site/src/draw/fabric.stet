@@ -1,0 +1,98 @@
+// Knitted fabric. From afar it's soft cloth with folds, and up close each stitch is a V of yarn.
+import gpu
+import graphics as g
+import shading {
+  Quad, Rgb, Rgba, Vec2, abs, cos, floor, fract, mix, noise, random, saturate, sin, smoothstep,
+  sqrt, transparent, vec2,
+}
+import ../piece { Outline, Piece, stitch_size }
+import ../yarn { Yarn }
+import ./light
+
+// A piece as the GPU has it. `places` has each cell's place in the order of knitting, or -1. It has
+// an empty border, since a lookup beyond its edge finds the nearest cell.
+pub type Fabric { pub readonly outline: Outline, places: g.Grid<i32>, colors: gpu.Buffer<Yarn> }
+
+pub fn Fabric.new(shape: Piece, colors: [Yarn]) -> Fabric {
+  (width, height) = (Int(shape.outline.columns) + 2, Int(shape.outline.rows) + 2)
+  var cells = List.filled(width * height, i32(-1))
+  for place, cell in shape.cells { cells[(cell.row + 1) * width + cell.column + 1] = i32(place) }
+  var places = g.Grid.filled(g.Extent(width), g.Extent(height), i32(-1))
+  places.cells = gpu.Buffer.of(cells)
+  Fabric { outline: shape.outline, places, colors: gpu.Buffer.of(colors) }
+}
+
+// The place of the stitch in the cell that holds `at`, which is measured in stitches.
+fn Fabric.place_at(self, at: Vec2) -> i32 {
+  @places.at(floor(at.x + 1).to_int_clamped(0, 999), floor(at.y + 1).to_int_clamped(0, 999))
+}
+
+// Draws the first `count` stitches, of which the last is at the height `top` on the table.
+pub fn Fabric.draw(self, edit pass: g.RenderPass, count: i32, top: F32, pixel_size: F32) {
+  pass.draw_quads(
+    gpu.Buffer.of([@outline]),
+    :premultiplied,
+    outline => Quad.rectangle(outline.top_left + outline.size() / 2, outline.size() + 60, 0),
+    (pixel, _) => @color_at(pixel.position_2d(), count, top, pixel_size),
+  )
+}
+
+fn Fabric.color_at(self, at: Vec2, count: i32, top: F32, pixel_size: F32) -> Rgba? {
+  local = @outline.local(at)
+  if @outline.distance(local) > 0.12 { return none }
+
+  // Four samples keep the stitches from shimmering when they're about as small as the pixels.
+  var wool = transparent
+  for k in 0..4 {
+    offset = shading.direction(F32(k) * 1.571 + 0.46) * (pixel_size * 0.4)
+    wool += @stitch_at((at + offset - @outline.top_left) / stitch_size, count, pixel_size) / 4
+  }
+
+  lit = wool.rgb() * drape(@outline, local)
+  lit.with_alpha(mix(@shadow_at(at, top), 1, wool.a))
+}
+
+fn Fabric.shadow_at(self, at: Vec2, top: F32) -> F32 {
+  cast_from = at - light.shadow_direction * 7
+  outside = @outline.distance(@outline.local(cast_from)) * @outline.size().x / 2
+  smoothstep(12, -8, max(outside, top + 6 - cast_from.y)) * 0.6
+}
+
+fn Fabric.stitch_at(self, at: Vec2, count: i32, pixel_size: F32) -> Rgba {
+  // A stitch dips in the middle, into the one below it. `side` runs from 0 there to 1 at its edges.
+  side = abs(fract(at.x) * 2 - 1)
+  height = at.y + (side - 0.5) * 0.85
+  place = @place_at(vec2(at.x, height))
+  if not 0 <= place < count { return transparent }
+
+  leg = vec2(side * 2 - 1, fract(height) * 2 - 1)
+  plump = sqrt(saturate(1 - leg.x.powi(2) * 0.85 - leg.y.powi(4) * 0.75))
+  plies = sin(leg.y * 5 + leg.x * 7) * 0.07
+  relief = mix(0.88, 0.18 + plump * (0.95 + plies - leg.y * 0.1), smoothstep(1.5, 0.5, pixel_size))
+  heather = 0.86 + random(place) * 0.28
+  (light.dye(@colors.items()[place]) * (relief * heather)).opaque()
+}
+
+// How much light the cloth catches, as it rounds off at its edges and lies in folds and ribs.
+fn drape(outline: Outline, at: Vec2) -> F32 {
+  slope = (loft(outline, at + light.shadow_direction * 0.012) - loft(outline, at)) / 0.012
+  stitches_across = at.x * F32(outline.columns) / 2
+  is_ribbed = outline.shape == :sweater and piece.is_ribbing(at)
+  ribs = if is_ribbed { 0.85 + cos(stitches_across * 1.571) * 0.4 } else { 1 }
+  edge = 0.62 + 0.38 * smoothstep(0, 0.07, thickness(outline, at))
+  shading.clamp(1 + slope * 0.55, 0.45, 1.3) * edge * ribs
+}
+
+// How far a point is from an edge, or from the crease where a sleeve lies against the body.
+fn thickness(outline: Outline, at: Vec2) -> F32 {
+  inside = -outline.distance(at)
+  if outline.shape == :scarf { return inside * 2 }
+  crease = abs(piece.sleeve_distance(at)) + smoothstep(0.9, 0.35, at.y) * 0.08
+  min(inside, crease)
+}
+
+// How far the cloth stands off the table.
+fn loft(outline: Outline, at: Vec2) -> F32 {
+  folds = noise(vec2(at.x * 5 + abs(at.x) * at.y * 1.5, at.y * 2.2 - abs(at.x) * 2.5))
+  smoothstep(-0.08, 0.14, thickness(outline, at)) * 0.06 + folds * 0.07
+}

@@ -1,0 +1,54 @@
+// What the page's tests share.
+import shading { Vec2, vec2 }
+import test_tabs { BrowserTab, TestColor, css, open_blank_tab, wait }
+import ./camera { Camera }
+import ./yarn { Yarn }
+
+const width = 960
+const height = 640
+
+// A software GPU is slow, so this draws nothing until `look` is called.
+pub fn open_table() -> BrowserTab {
+  tab = open_blank_tab()
+  tab.add_gpu()
+  tab.resize(width, height)
+  tab.set_frame_rate(20)
+  tab.set_gpu_drawing(false)
+  tab.visit("/")
+  wait(200ms)
+  tab
+}
+
+pub fn look(tab: BrowserTab) {
+  tab.set_gpu_drawing(true)
+  wait(100ms)
+  tab.set_gpu_drawing(false)
+}
+
+fn to_window(at: Vec2) -> (F64, F64) {
+  var lens = Camera()
+  lens.resize(vec2(width, height))
+  pixel = lens.to_window(at)
+  (F64(pixel.x), F64(pixel.y))
+}
+
+// The color that's drawn at a place on the table.
+pub fn color_at(tab: BrowserTab, at: Vec2) -> TestColor {
+  (x, y) = to_window(at)
+  tab.color_at(css("canvas"), x, y)
+}
+
+// Names the yarn that a color could be, in light or in shadow. The table and the brass aren't any.
+pub fn yarn_of(seen: TestColor) -> Yarn? {
+  brightest = max(seen.r, max(seen.g, seen.b))
+  if brightest < 85 { return none }
+  Yarn.all.first_where(color => {
+    (r, g, b) = (Int(color.hex >> 16), Int(color.hex >> 8) % 256, Int(color.hex) % 256)
+    full = max(r, max(g, b))
+    [(seen.r, r), (seen.g, g), (seen.b, b)].all(
+      ((shown, dyed)) => (shown * 100 / brightest - dyed * 100 / full).abs() <= 7
+    )
+  })
+}
+
+pub fn yarn_at(tab: BrowserTab, at: Vec2) -> Yarn? { yarn_of(color_at(tab, at)) }
