@@ -23,7 +23,7 @@ pub const old_outline = Outline { shape: :sweater, top_left: vec2(10, 30), colum
 
 pub const new_outline = Outline {
   shape: :sweater,
-  top_left: vec2(1300, 34),
+  top_left: vec2(1306, 36),
   columns: 246,
   rows: 218,
 }
@@ -73,7 +73,7 @@ pub fn Outline.distance(self, at: Vec2) -> F32 {
   }
 }
 
-const hem_y: F32 = 1.765
+pub const hem_y: F32 = 1.765
 const shoulder = vec2(0.53, 0.39)
 const cuff = vec2(0.885, 1.66)
 

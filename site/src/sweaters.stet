@@ -43,14 +43,15 @@ const checks: List<Text> = ["#."]
 data Band { motif: List<Text>, ground: Yarn, ink: Yarn }
 
 const bands: List<Band> = [
-  Band { motif: checks, ground: :indigo, ink: :cream },
+  Band { motif: checks, ground: :madder, ink: :cream },
   Band { motif: peerie, ground: :madder, ink: :gold },
   Band { motif: lozenge, ground: :moss, ink: :cream },
   Band { motif: peerie, ground: :gold, ink: :madder },
   Band { motif: star, ground: :indigo, ink: :cream },
   Band { motif: peerie, ground: :sky, ink: :indigo },
-  Band { motif: lozenge, ground: :cream, ink: :madder },
-  Band { motif: peerie, ground: :indigo, ink: :sky },
+  Band { motif: lozenge, ground: :indigo, ink: :gold },
+  Band { motif: peerie, ground: :cream, ink: :madder },
+  Band { motif: peerie, ground: :sky, ink: :cream },
 ]
 
 // Each square of a motif is two stitches wide and two rows high. A plain line parts the bands.
@@ -100,7 +101,7 @@ fn icelandic(at: Vec2, across: Int, row: Int) -> Yarn {
 // ## Argyle
 
 fn argyle(at: Vec2, across: Int, row: Int) -> Yarn {
-  if piece.is_ribbing(at) { return :moss }
+  if piece.is_ribbing(at) { return :sky }
 
   // These two count diamonds along the two slants.
   (rising, falling) = (F32(across) / 46 + F32(row) / 70, F32(across) / 46 - F32(row) / 70)

@@ -1,12 +1,16 @@
 // All that's on the table, apart from how it's drawn.
 import ./camera { Camera }
-import ./piece { Piece }
+import ./designs { Design }
+import ./layout { Layout }
+import ./scarf
 import ./sweaters { Sweater }
-import ./yarn { Yarn }
+import ./yarn { Tally, Yarn }
 
-pub data World { shape: Piece, stitches: List<Yarn>, camera: Camera }
+pub data World { layout: Layout, stitches: List<Yarn>, pattern: List<Yarn>, camera: Camera }
 
 pub fn World.new() -> World {
-  shape = Piece(piece.old_outline, piece.old_size)
-  World { shape, stitches: Sweater.fair_isle.stitches(shape), camera: Camera() }
+  pieces = Layout()
+  stitches = Sweater.fair_isle.stitches(pieces.old_sweater)
+  pattern = scarf.add_to(Design.fox.stitches(pieces.new_sweater), Tally.of(stitches), pieces.scarf)
+  World { layout: pieces, stitches, pattern, camera: Camera() }
 }

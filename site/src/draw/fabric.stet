@@ -8,6 +8,7 @@ import shading {
 import ../piece { Outline, Piece, stitch_size }
 import ../yarn { Yarn }
 import ./light
+import ./paper
 
 // A piece as the GPU has it. `places` has each cell's place in the order of knitting, or -1. It has
 // an empty border, since a lookup beyond its edge finds the nearest cell.
@@ -27,6 +28,15 @@ fn Fabric.place_at(self, at: Vec2) -> i32 {
   @places.at(floor(at.x + 1).to_int_clamped(0, 999), floor(at.y + 1).to_int_clamped(0, 999))
 }
 
+// Four samples in each pixel keep the stitches from shimmering when they're about as small as it
+// is.
+fn Fabric.sample_point(self, at: Vec2, sample: Int, pixel_size: F32) -> Vec2 {
+  offset = shading.direction(F32(sample) * 1.571 + 0.46) * (pixel_size * 0.4)
+  (at + offset - @outline.top_left) / stitch_size
+}
+
+// ## The knitting
+
 // Draws the first `count` stitches, of which the last is at the height `top` on the table.
 pub fn Fabric.draw(self, edit pass: g.RenderPass, count: i32, top: F32, pixel_size: F32) {
   pass.draw_quads(
@@ -41,11 +51,9 @@ fn Fabric.color_at(self, at: Vec2, count: i32, top: F32, pixel_size: F32) -> Rgb
   local = @outline.local(at)
   if @outline.distance(local) > 0.12 { return none }
 
-  // Four samples keep the stitches from shimmering when they're about as small as the pixels.
   var wool = transparent
   for k in 0..4 {
-    offset = shading.direction(F32(k) * 1.571 + 0.46) * (pixel_size * 0.4)
-    wool += @stitch_at((at + offset - @outline.top_left) / stitch_size, count, pixel_size) / 4
+    wool += @stitch_at(@sample_point(at, k, pixel_size), count, pixel_size) / 4
   }
 
   lit = wool.rgb() * drape(@outline, local)
@@ -95,4 +103,32 @@ fn thickness(outline: Outline, at: Vec2) -> F32 {
 fn loft(outline: Outline, at: Vec2) -> F32 {
   folds = noise(vec2(at.x * 5 + abs(at.x) * at.y * 1.5, at.y * 2.2 - abs(at.x) * 2.5))
   smoothstep(-0.08, 0.14, thickness(outline, at)) * 0.06 + folds * 0.07
+}
+
+// ## The chart
+
+// Draws every stitch as a square of watercolor, for the knitting to cover as it grows.
+pub fn Fabric.draw_chart(self, edit pass: g.RenderPass, pixel_size: F32) {
+  pass.draw_quads(
+    gpu.Buffer.of([@outline]),
+    :premultiplied,
+    outline => Quad.rectangle(outline.top_left + outline.size() / 2, outline.size() + 8, 0),
+    (pixel, _) => @chart_at(pixel.position_2d(), pixel_size),
+  )
+}
+
+fn Fabric.chart_at(self, at: Vec2, pixel_size: F32) -> Rgba {
+  var wash = transparent
+  for k in 0..4 { wash += @square_at(@sample_point(at, k, pixel_size)) / 4 }
+  tinted = (
+    wash.rgb() * (paper.ruling(at, pixel_size) * (0.9 + noise(at * 0.05) * 0.15))
+  ).with_alpha(wash.a)
+  outside = @outline.distance(@outline.local(at)) * @outline.size().x / 2
+  tinted.mix(paper.ink.opaque(), light.coverage(abs(outside - 0.4) - 0.5, pixel_size) * 0.7)
+}
+
+fn Fabric.square_at(self, at: Vec2) -> Rgba {
+  place = @place_at(at)
+  if place < 0 { return transparent }
+  (light.dye(@colors.items()[place]) * 0.85).mix(paper.color, 0.24).opaque()
 }

@@ -2,13 +2,21 @@
 import browser
 import graphics as g
 import shading { black }
+import ../piece
 import ../world { World }
 import ./fabric { Fabric }
+import ./paper
 import ./tabletop
 
-pub type Scene { sweater: Fabric }
+pub type Scene { old_sweater: Fabric, new_sweater: Fabric, scarf: Fabric }
 
-pub fn Scene.new(state: World) -> Scene { Scene { sweater: Fabric(state.shape, state.stitches) } }
+pub fn Scene.new(state: World) -> Scene {
+  Scene {
+    old_sweater: Fabric(state.layout.old_sweater, state.stitches),
+    new_sweater: Fabric(state.layout.new_sweater, state.pattern[..piece.new_size]),
+    scarf: Fabric(state.layout.scarf, state.pattern[piece.new_size..]),
+  }
+}
 
 pub fn Scene.draw(self, state: World, canvas: HTMLCanvasElement) {
   frame = g.Frame.new(canvas)
@@ -17,6 +25,9 @@ pub fn Scene.draw(self, state: World, canvas: HTMLCanvasElement) {
   frame.render_to_screen(black, (edit pass) => {
     pass.camera = view
     pass.fill(pixel => tabletop.color_at(pixel.position_2d(), pixel_size))
-    @sweater.draw(edit pass, i32(state.stitches.size), 0, pixel_size)
+    paper.draw(edit pass, pixel_size)
+    @new_sweater.draw_chart(edit pass, pixel_size)
+    @scarf.draw_chart(edit pass, pixel_size)
+    @old_sweater.draw(edit pass, i32(state.stitches.size), 0, pixel_size)
   })
 }
