@@ -20,6 +20,15 @@ pub fn Spool.holds(self, color: Yarn) -> Bool {
   @tally.get(color) > 0
 }
 
+pub fn Spool.is_mixed(self) -> Bool {
+  @stitches.last() is some(top) and @tally.get(top) < @stitches.size
+}
+
+// How many stitches would have to come off before one of this color could.
+pub fn Spool.depth_of(self, color: Yarn) -> Int {
+  @stitches.size - 1 - (@stitches.find_last_where(it => it == color) else -1)
+}
+
 // Returns false if the spool is full.
 pub fn Spool.wind(edit self, stitch: Yarn) -> Bool {
   claim result == (old @stitches.size < capacity)

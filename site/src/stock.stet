@@ -126,7 +126,7 @@ pub fn Stock.set_pattern<Trip>(edit self, pattern: [Yarn]) -> Bool {
 // Each of these returns false, and changes nothing, if the move isn't possible.
 
 // Pulls the last stitch out of the sweater.
-pub fn Stock.unravel<Trip>(edit self, to: Size, take trip: Trip) -> Bool {
+pub fn Stock.unravel<Trip>(edit self, to: Size, take trip: Trip) -> ignorable Bool {
   require to < @lanes.size
   claim result == (@has_begun and old @sweater.size > 0)
   claim if result {
@@ -140,7 +140,7 @@ pub fn Stock.unravel<Trip>(edit self, to: Size, take trip: Trip) -> Bool {
 }
 
 // Moves a lane's first bead to the end of a lane.
-pub fn Stock.pass<Trip>(edit self, from: Size, to: Size, take trip: Trip) -> Bool {
+pub fn Stock.pass<Trip>(edit self, from: Size, to: Size, take trip: Trip) -> ignorable Bool {
   require from < @lanes.size, to < @lanes.size
   claim result == (old @lanes[from].size > 0)
 
@@ -164,7 +164,7 @@ pub fn Stock.wind<Trip>(edit self, from: Size, onto: Size) -> Bool {
 }
 
 // Sends a spool's newest stitch down a lane.
-pub fn Stock.unwind<Trip>(edit self, from: Size, to: Size, take trip: Trip) -> Bool {
+pub fn Stock.unwind<Trip>(edit self, from: Size, to: Size, take trip: Trip) -> ignorable Bool {
   require from < @spools.size, to < @lanes.size
   claim result == (old @spools[from].stitches.size > 0)
   claim if result {

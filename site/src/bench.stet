@@ -1,0 +1,145 @@
+// The junctions and spools on the table, and the threads that join them.
+import shading { Vec2, vec2 }
+import ./curve { Curve }
+
+pub const max_nodes = 64
+pub const max_threads = 192
+
+pub type NodeId = Int where 0 <= it < max_nodes
+pub type ThreadId = Int where 0 <= it < max_threads
+
+// The old sweater's loose end comes in at the entry, and the exit leads on to the needles.
+pub const entry: NodeId = 0
+pub const exit: NodeId = 1
+
+pub table Kind | radius: F32 {
+  junction     | 19
+  spool        | 46
+  exit         | 19
+}
+
+pub data Node { kind: Kind, at: Vec2 }
+
+// Beads run along a thread in one direction.
+pub data Thread { from: NodeId, to: NodeId, curve: Curve }
+
+// A bead moves one of the table's units in each tick, and takes up one unit of its thread. So this
+// is both how long the trip takes and how many beads can wait.
+pub fn Thread.length(self) -> Int { @curve.length.to_int_clamped(1, 20_000) }
+
+pub type Bench {
+  pub readonly nodes: Map<NodeId, Node>,
+  pub readonly threads: Map<ThreadId, Thread> = Map(),
+}
+  claim @nodes.has(entry) and @nodes.has(exit)
+  // No thread has a loose end.
+  claim every _, thread in @threads { @nodes.has(thread.from) and @nodes.has(thread.to) }
+
+// Only the entry and the exit, with nothing between them.
+pub fn Bench.bare() -> Bench {
+  var nodes = Map<NodeId, Node>()
+  nodes[entry] = Node { kind: :junction, at: vec2(650, 330) }
+  nodes[exit] = Node { kind: :exit, at: vec2(1215, 470) }
+  Bench { nodes }
+}
+
+// ## Finding things
+
+pub fn Bench.spool_ids(self) -> List<NodeId> {
+  @nodes.keys().filter(id => @nodes[id].kind == :spool)
+}
+
+pub fn Bench.node_at(self, at: Vec2, slack: F32) -> NodeId? {
+  @nearest(at, (_, node) => (node.at - at).length() < node.kind.radius + slack)
+}
+
+pub fn Bench.nearest(self, at: Vec2, suits: fn(NodeId, Node) -> Bool) -> NodeId? {
+  @nodes.keys().filter(id => suits(id, @nodes[id])).min_by(id => (@nodes[id].at - at).length())
+}
+
+// The sweaters and the paper are to the left and right of the clear part of the table.
+pub fn Bench.has_room(self, kind: Kind, at: Vec2) -> Bool {
+  is_clear = at.y > 640 + kind.radius or 575 + kind.radius < at.x < 1272 - kind.radius
+  is_clear and @nodes.size < max_nodes and @node_at(at, kind.radius + 6) is none
+}
+
+// ## Building
+
+pub fn Bench.add_node(edit self, kind: Kind, at: Vec2) -> NodeId? {
+  if kind == :exit or not @has_room(kind, at) { return none }
+  id = try List.filled_by(max_nodes, k => NodeId(k)).first_where(free => not @nodes.has(free))
+  @nodes[id] = Node { kind, at }
+  id
+}
+
+pub fn Bench.can_join(self, from: NodeId, to: NodeId) -> Bool {
+  from != to
+    and from != exit
+    and @nodes.has(from)
+    and @nodes.has(to)
+    and @threads.size < max_threads
+    and not @threads.any((_, thread) => thread.from == from and thread.to == to)
+}
+
+// Adds a thread that passes through the points of `by_way_of`, or else is a plain arc.
+pub fn Bench.join(edit self, from: NodeId, to: NodeId, by_way_of: [Vec2] = []) -> ignorable Bool {
+  if not @can_join(from, to) { return false }
+  id = List.filled_by(max_threads, k => ThreadId(k)).first_where(free => not @threads.has(free))
+    else return false
+  line = if by_way_of.is_empty() {
+    @arc(from, to)
+  } else {
+    Curve.through([@nodes[from].at] + by_way_of + [@nodes[to].at])
+  }
+
+  @threads[id] = Thread { from, to, curve: line }
+  true
+}
+
+// The gentlest arc that keeps clear of the other nodes, or failing that the one that's clearest.
+pub fn Bench.arc(self, from: NodeId, to: NodeId) -> Curve {
+  bows: [F32; _] = [0.2, -0.2, 0.4, -0.4, 0.65, -0.65]
+  arcs = bows.map(bow => Curve.arc(@nodes[from].at, @nodes[to].at, bow))
+  arcs.min_by(line => @overlap(line, from, to)) else panic("there are always some arcs")
+}
+
+fn Bench.overlap(self, line: Curve, from: NodeId, to: NodeId) -> F32 {
+  var total: F32 = 0
+  for id, node in @nodes {
+    if id != from and id != to {
+      total += max(node.kind.radius + 12 - line.distance_to(node.at), 0)
+    }
+  }
+
+  middle = line.spot(0.5).at
+  total
+    + F32(@threads.count((_, thread) => (thread.curve.spot(0.5).at - middle).length() < 20)) * 30
+}
+
+// A line of junctions across the table, with spools that each lead back to it further on.
+pub fn Bench.starter() -> Bench {
+  var made = Bench.bare()
+  first = made.place(:junction, vec2(830, 470))
+  second = made.place(:junction, vec2(1030, 400))
+  for (from, to) in [(entry, first), (first, second), (second, exit)] { made.join(from, to) }
+
+  loops = [
+    (entry, vec2(780, 190), first),
+    (entry, vec2(665, 560), first),
+    (first, vec2(935, 220), second),
+    (first, vec2(900, 660), second),
+    (second, vec2(1140, 220), exit),
+    (second, vec2(1090, 630), exit),
+  ]
+  for (from, at, to) in loops {
+    id = made.place(:spool, at)
+    made.join(from, id)
+    made.join(id, to)
+  }
+
+  made
+}
+
+fn Bench.place(edit self, kind: Kind, at: Vec2) -> NodeId {
+  @add_node(kind, at) else panic("the starter's nodes are well apart")
+}

@@ -1,0 +1,108 @@
+// Chooses a spool for each stitch that isn't wanted yet, and a spool to dig into for one that is.
+import ./bench { NodeId, ThreadId }
+import ./orders { Orders }
+import ./routes { Route, Signpost }
+import ./spool { Spool }
+import ./yarn { Yarn }
+
+// The beads that are on a thread into a spool, and the color of the last of them.
+data Intake { count: Int = 0, color: Yarn = :indigo }
+
+// `missing` is the color that's wanted soonest of those that no spool has on top, and `digging` is
+// the spool where it's least deeply buried. `nearest` has each color's distance from the exit, on
+// the closest spool that has it on top.
+pub type Holding {
+  intakes: List<Intake>,
+  nearest: [Int?; yarn.color_count] = [none; yarn.color_count],
+  missing: Yarn? = none,
+  pub readonly digging: NodeId? = none,
+}
+
+pub fn Holding.new() -> Holding { Holding { intakes: List.filled(bench.max_nodes, Intake {}) } }
+
+// A spool's room is promised when a bead starts down the last thread, so it never arrives to find
+// the spool full.
+pub fn Holding.promise(edit self, id: NodeId, color: Yarn) {
+  @intakes[id] = Intake { count: @intakes[id].count + 1, color }
+}
+
+pub fn Holding.receive(edit self, id: NodeId) { @intakes[id].count -= 1 }
+
+// The color that a spool will have on top when its beads have arrived.
+fn Holding.label(self, id: NodeId, spools: [Spool]) -> Yarn? {
+  if @intakes[id].count > 0 { @intakes[id].color } else { spools[id].stitches.last() }
+}
+
+fn Holding.load(self, id: NodeId, spools: [Spool]) -> Int {
+  spools[id].stitches.size + @intakes[id].count
+}
+
+// ## Taking stock
+
+// Works out what the spools can offer the needles in this tick. `ids` are the spools in use.
+pub fn Holding.survey(edit self, ids: [NodeId], spools: [Spool], posts: [Signpost], open: Orders) {
+  var is_offered = [false; yarn.color_count]
+  @nearest = [none; yarn.color_count]
+  for id in ids {
+    route = posts[id].to_exit else continue
+    if @label(id, spools) is some(color) { is_offered[Int(color)] = true }
+    top = spools[id].stitches.last() else continue
+    is_offered[Int(top)] = true
+    @nearest[Int(top)] = min(@nearest[Int(top)] else route.length, route.length)
+  }
+
+  lacking = Yarn.all.filter(color => not is_offered[Int(color)] and open.first(color) is not none)
+  was_missing = replace(edit @missing, lacking.min_by(color => open.first(color) else 0))
+  if @missing != was_missing or @digging is none { @choose_dig(ids, spools, posts) }
+}
+
+fn Holding.choose_dig(edit self, ids: [NodeId], spools: [Spool], posts: [Signpost]) {
+  @digging = none
+  color = @missing else return
+  @digging = ids
+    .filter(id => spools[id].holds(color) and posts[id].to_exit is not none)
+    .min_by(id => spools[id].depth_of(color))
+}
+
+pub fn Holding.is_offered_within(self, color: Yarn, distance: Int) -> Bool {
+  @nearest[Int(color)] is some(closest) and closest < distance
+}
+
+// ## Choosing a spool
+
+// Whether a spool can take a color without burying another.
+pub fn Holding.suits(self, id: NodeId, color: Yarn, spools: [Spool]) -> Bool {
+  @has_room(id, spools) and (@label(id, spools) else color) == color
+}
+
+fn Holding.has_room(self, id: NodeId, spools: [Spool]) -> Bool {
+  @load(id, spools) < spool.capacity and @digging != id
+}
+
+// The best of some routes for a spare stitch. It goes to the fullest spool of its own color, which
+// leaves the others free, or else to the nearest empty one. It only buries another color when the
+// needles lack one that isn't on any spool, since then the beads behind it have to come through.
+pub fn Holding.choose(
+  self,
+  color: Yarn,
+  ways: [Route],
+  spools: [Spool],
+  is_open: fn(ThreadId) -> Bool,
+) -> Int? {
+  may_bury = @missing is not none and @digging is none
+  var best: Int? = none, best_score = -1
+  for k, route in ways {
+    if not @has_room(route.to, spools) or not is_open(route.legs[0].thread) { continue }
+    score = if @suits(route.to, color, spools) {
+      2 + @load(route.to, spools)
+    } else if may_bury {
+      Int(spools[route.to].is_mixed())
+    } else {
+      continue
+    }
+
+    if score > best_score { (best, best_score) = (k, score) }
+  }
+
+  best
+}

@@ -1,0 +1,71 @@
+import shading { vec2 }
+
+pub fn stripes(runs: [(Yarn, Size)]) -> List<Yarn> {
+  runs.flat_map(((color, size)) => List.filled(size, color))
+}
+
+// The entry leads straight to the exit, and has some spools that lead there too.
+pub fn simple_bench(spool_count: Int) -> Bench {
+  var made = Bench.bare()
+  made.join(bench.entry, bench.exit)
+  for k in 0..spool_count {
+    id = made.add_node(:spool, vec2(800, 100 + F32(k) * 110)) else panic("there's room")
+    made.join(bench.entry, id)
+    made.join(id, bench.exit)
+  }
+
+  made
+}
+
+// Runs until the knitting is finished or stalls. `unraveled` is in the order that it comes apart.
+pub fn run(unraveled: [Yarn], pattern: [Yarn], network: Bench) -> Machine {
+  var made = Machine(unraveled.reversed(), pattern, network)
+  made.begin()
+  settle(edit made)
+  made
+}
+
+pub fn settle(edit made: Machine) {
+  while not made.is_finished() and not made.is_stalled() { made.tick() }
+}
+
+test "stitches that come in the right order need no spool, and are knitted one to a tick" {
+  colors = stripes([(:gold, 2000), (:sky, 2000)])
+  done = run(colors, colors, simple_bench(0))
+  expect done.stock.knitted == colors
+  expect done.now < 4000 + 1200
+}
+
+test "a junction keeps a stitch that's wanted soon off the spools, and sends the rest there" {
+  pattern = stripes([(:sky, 5), (:gold, 10), (:sky, 2000), (:gold, 20)])
+  var made = Machine(stripes([(:sky, 2005), (:gold, 30)]), pattern, simple_bench(1))
+  made.begin()
+  for _ in 0..800 { made.tick() }
+  expect made.stock.spools[2].stitches == stripes([(:gold, 20)])
+  settle(edit made)
+  expect made.stock.knitted == pattern
+}
+
+test "it stalls when there's more to hold than the spools can take" {
+  (unraveled, pattern) =
+    (stripes([(:gold, 3000), (:sky, 3000)]), stripes([(:sky, 3000), (:gold, 3000)]))
+  stuck = run(unraveled, pattern, simple_bench(1))
+  expect stuck.is_stalled() and stuck.stock.spools[2].stitches.size == 2500
+  expect run(unraveled, pattern, simple_bench(2)).is_finished()
+}
+
+test "one spool will do for two colors, if the later one is wanted first" {
+  unraveled = stripes([(:gold, 500), (:moss, 500), (:sky, 1500)])
+  expect run(unraveled, unraveled.reversed(), simple_bench(1)).is_finished()
+}
+
+test "a buried color is dug out onto another spool" {
+  unraveled = stripes([(:gold, 1000), (:moss, 1400), (:sky, 1500)])
+  pattern = stripes([(:sky, 1500), (:gold, 1000), (:moss, 1400)])
+  expect run(unraveled, pattern, simple_bench(1)).is_stalled()
+
+  var network = simple_bench(1)
+  spare = network.add_node(:spool, vec2(1000, 100)) else panic("there's room")
+  expect network.join(2, spare) and network.join(spare, bench.exit)
+  expect run(unraveled, pattern, network).is_finished()
+}
