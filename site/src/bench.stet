@@ -63,6 +63,18 @@ pub fn Bench.has_room(self, kind: Kind, at: Vec2) -> Bool {
   is_clear and @nodes.size < max_nodes and @node_at(at, kind.radius + 6) is none
 }
 
+// The best spot for a new spool: close to a point, with space around it, and clear of the threads.
+pub fn Bench.clearing_near(self, near: Vec2) -> Vec2? {
+  if @threads.size + 2 > max_threads { return none }
+  spots = List.filled_by(90 * 45, k => vec2(F32(k % 90) * 20 + 30, F32(k / 90) * 20 + 50))
+  roomy = spots.filter(at => @has_room(:spool, at) and @node_at(at, Kind.spool.radius + 22) is none)
+  nearby = roomy.sorted_by(at => (at - near).length()).chunks(400).first() else return none
+  nearby.min_by(
+    at => (at - near).length()
+      + F32(@threads.count((_, thread) => thread.curve.distance_to(at) < 58)) * 220
+  )
+}
+
 // ## Building
 
 pub fn Bench.add_node(edit self, kind: Kind, at: Vec2) -> NodeId? {
@@ -70,6 +82,18 @@ pub fn Bench.add_node(edit self, kind: Kind, at: Vec2) -> NodeId? {
   id = try List.filled_by(max_nodes, k => NodeId(k)).first_where(free => not @nodes.has(free))
   @nodes[id] = Node { kind, at }
   id
+}
+
+// Adds a spool with a thread in, and a thread out to the nearest junction that's closer to the
+// exit.
+pub fn Bench.add_spool(edit self, at: Vec2, from: NodeId) -> Bool {
+  id = @add_node(:spool, at) else return false
+  goal = @nodes[exit].at
+  remaining = (@nodes[from].at - goal).length()
+  onward = @nearest(at, (_, node) => node.kind != :spool and (node.at - goal).length() < remaining)
+  @join(from, id)
+  @join(id, onward else exit)
+  true
 }
 
 pub fn Bench.can_join(self, from: NodeId, to: NodeId) -> Bool {
@@ -125,11 +149,10 @@ pub fn Bench.starter() -> Bench {
 
   loops = [
     (entry, vec2(780, 190), first),
-    (entry, vec2(665, 560), first),
+    (entry, vec2(700, 600), first),
     (first, vec2(935, 220), second),
-    (first, vec2(900, 660), second),
     (second, vec2(1140, 220), exit),
-    (second, vec2(1090, 630), exit),
+    (second, vec2(1060, 640), exit),
   ]
   for (from, at, to) in loops {
     id = made.place(:spool, at)

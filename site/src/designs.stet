@@ -50,7 +50,7 @@ fn ribbing(at: Vec2, colors: [Yarn]) -> Yarn {
 
 fn fox(at: Vec2) -> Yarn {
   if piece.is_ribbing(at) {
-    return ribbing(at, [:cream, :madder, :gold, :moss, :cream, :moss])
+    return ribbing(at, [:moss, :cream, :moss, :indigo, :gold, :cream])
   }
 
   if fox_face(vec2(abs(at.x), at.y)) is some(color) { return color }
@@ -89,13 +89,13 @@ fn fox_face(at: Vec2) -> Yarn? {
 // ## The sun rising over mountains and the sea
 
 fn sunrise(at: Vec2) -> Yarn {
-  if piece.is_ribbing(at) { return ribbing(at, [:madder, :madder, :indigo]) }
+  if piece.is_ribbing(at) { return ribbing(at, [:madder, :indigo, :madder, :sky]) }
   if at.y > 1.14 { return waves(at) }
   if at.y > 1.07 + sin(at.x * 9) * 0.035 { return :moss }
 
-  ridge = 0.7 + zigzag(at.x * 1.35 + 0.5) * 0.6 + zigzag(at.x * 7) * 0.04
+  ridge = 0.74 + zigzag(at.x * 1.35 + 0.5) * 0.6 + zigzag(at.x * 7) * 0.04
   if at.y > ridge {
-    return if at.y < 0.82 + zigzag(at.x * 14) * 0.08 { :sky } else { :indigo }
+    return if at.y < 0.84 + zigzag(at.x * 14) * 0.08 { :sky } else { :indigo }
   }
 
   from_sun = at - vec2(0, 0.76)
@@ -111,7 +111,7 @@ fn waves(at: Vec2) -> Yarn {
     from_center = vec2(zigzag(at.x * 4 + F32(row) / 2) / 4, at.y - 1.24 - F32(row) * 0.075)
     radius = from_center.length()
     if radius < 0.135 {
-      return if fract(radius * 22) < 0.42 { :sky } else { :cream }
+      return if fract(radius * 22) < 0.4 { :sky } else if radius > 0.122 { :indigo } else { :cream }
     }
   }
 
@@ -121,7 +121,7 @@ fn waves(at: Vec2) -> Yarn {
 // ## A sheep in a meadow
 
 fn sheep(at: Vec2) -> Yarn {
-  if piece.is_ribbing(at) { return ribbing(at, [:gold, :madder, :madder]) }
+  if piece.is_ribbing(at) { return ribbing(at, [:madder, :madder, :madder, :gold]) }
   if sheep_body(at) is some(color) { return color }
   if at.y > 1.02 + sin(at.x * 3 + 1) * 0.07 {
     flower = from_dot(at, 0.15).length()

@@ -14,6 +14,7 @@ data Intake { count: Int = 0, color: Yarn = :indigo }
 pub type Holding {
   intakes: List<Intake>,
   nearest: [Int?; yarn.color_count] = [none; yarn.color_count],
+  is_ordered: [Bool; yarn.color_count] = [false; yarn.color_count],
   missing: Yarn? = none,
   pub readonly digging: NodeId? = none,
 }
@@ -51,7 +52,8 @@ pub fn Holding.survey(edit self, ids: [NodeId], spools: [Spool], posts: [Signpos
     @nearest[Int(top)] = min(@nearest[Int(top)] else route.length, route.length)
   }
 
-  lacking = Yarn.all.filter(color => not is_offered[Int(color)] and open.first(color) is not none)
+  for color in Yarn.all { @is_ordered[Int(color)] = open.first(color) is not none }
+  lacking = Yarn.all.filter(color => @is_ordered[Int(color)] and not is_offered[Int(color)])
   was_missing = replace(edit @missing, lacking.min_by(color => open.first(color) else 0))
   if @missing != was_missing or @digging is none { @choose_dig(ids, spools, posts) }
 }
@@ -79,9 +81,16 @@ fn Holding.has_room(self, id: NodeId, spools: [Spool]) -> Bool {
   @load(id, spools) < spool.capacity and @digging != id
 }
 
+// A color that the needles have no order for can be buried, but only under one other. More layers
+// would take too much digging.
+fn Holding.can_bury(self, id: NodeId, spools: [Spool]) -> Bool {
+  top = spools[id].stitches.last() else return false
+  @label(id, spools) == top and not spools[id].is_mixed() and not @is_ordered[Int(top)]
+}
+
 // The best of some routes for a spare stitch. It goes to the fullest spool of its own color, which
 // leaves the others free, or else to the nearest empty one. It only buries another color when the
-// needles lack one that isn't on any spool, since then the beads behind it have to come through.
+// needles lack one, since then it has to get out of the way.
 pub fn Holding.choose(
   self,
   color: Yarn,
@@ -89,14 +98,13 @@ pub fn Holding.choose(
   spools: [Spool],
   is_open: fn(ThreadId) -> Bool,
 ) -> Int? {
-  may_bury = @missing is not none and @digging is none
   var best: Int? = none, best_score = -1
   for k, route in ways {
     if not @has_room(route.to, spools) or not is_open(route.legs[0].thread) { continue }
     score = if @suits(route.to, color, spools) {
-      2 + @load(route.to, spools)
-    } else if may_bury {
-      Int(spools[route.to].is_mixed())
+      1 + @load(route.to, spools)
+    } else if @missing is not none and @can_bury(route.to, spools) {
+      0
     } else {
       continue
     }

@@ -51,6 +51,14 @@ pub fn Machine.new(sweater: [Yarn], pattern: [Yarn], take network: Bench) -> Mac
 
 pub fn Machine.begin(edit self) { @stock.begin() }
 
+// Changes the bench while the beads are on it.
+pub fn Machine.rebuild(edit self, change: fn(edit Bench) -> Bool) -> ignorable Bool {
+  if not change(edit @bench) { return false }
+  (@posts, @spool_ids) = (routes.signposts(@bench), @bench.spool_ids())
+  @keep_busy(0)
+  true
+}
+
 pub fn Machine.is_finished(self) -> Bool { @stock.knitted.size == @stock.pattern.size }
 
 // Whether everything has come to rest with knitting still to do.

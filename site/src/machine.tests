@@ -1,33 +1,5 @@
 import shading { vec2 }
-
-pub fn stripes(runs: [(Yarn, Size)]) -> List<Yarn> {
-  runs.flat_map(((color, size)) => List.filled(size, color))
-}
-
-// The entry leads straight to the exit, and has some spools that lead there too.
-pub fn simple_bench(spool_count: Int) -> Bench {
-  var made = Bench.bare()
-  made.join(bench.entry, bench.exit)
-  for k in 0..spool_count {
-    id = made.add_node(:spool, vec2(800, 100 + F32(k) * 110)) else panic("there's room")
-    made.join(bench.entry, id)
-    made.join(id, bench.exit)
-  }
-
-  made
-}
-
-// Runs until the knitting is finished or stalls. `unraveled` is in the order that it comes apart.
-pub fn run(unraveled: [Yarn], pattern: [Yarn], network: Bench) -> Machine {
-  var made = Machine(unraveled.reversed(), pattern, network)
-  made.begin()
-  settle(edit made)
-  made
-}
-
-pub fn settle(edit made: Machine) {
-  while not made.is_finished() and not made.is_stalled() { made.tick() }
-}
+import ./trials { run, settle, simple_bench, stripes }
 
 test "stitches that come in the right order need no spool, and are knitted one to a tick" {
   colors = stripes([(:gold, 2000), (:sky, 2000)])

@@ -16,14 +16,18 @@ pub fn signposts(network: Bench) -> List<Signpost> {
   List.filled_by(bench.max_nodes, id => {
     found = routes_from(network, NodeId(id))
     Signpost {
-      to_exit: found.first_where(route => route.to == bench.exit).map(route => Frozen.of(route)),
+      to_exit: if found.first_where(route => route.to == bench.exit) is some(way) {
+        Frozen.of(way)
+      } else {
+        none
+      },
       to_spools: found.filter(route => network.nodes[route.to].kind == :spool),
     }
   })
 }
 
 // Dijkstra's search, which finds the nodes in order of distance.
-fn routes_from(network: Bench, start: NodeId) -> List<Route> {
+pub fn routes_from(network: Bench, start: NodeId) -> List<Route> {
   var found = List<Route>(), frontier: List<Route> = [Route { to: start, legs: [], length: 0 }]
   while frontier.pop() is some(route) {
     frontier.retain(other => other.to != route.to)

@@ -2,7 +2,7 @@ import shading { vec2 }
 
 test "the entry of the starter reaches every spool, and every spool reaches the exit" {
   posts = signposts(Bench.starter())
-  expect posts[bench.entry].to_spools.size == 6
+  expect posts[bench.entry].to_spools.size == 5
   expect posts[bench.entry].to_spools.all(route => posts[route.to].to_exit is not none)
 }
 

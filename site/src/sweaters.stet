@@ -1,12 +1,14 @@
 // The old sweaters, which are there to be unraveled.
 import shading { Vec2, abs, floor, fract, vec2 }
+import ./designs { Design }
 import ./piece { Cell, Piece }
 import ./yarn { Yarn }
 
-pub table Sweater | label: Str {
-  fair_isle       | "Fair Isle"
-  icelandic       | "Icelandic"
-  argyle          | "Argyle"
+// `design` is one that the sweater has enough yarn for.
+pub table Sweater | label: Str  | design: Design {
+  fair_isle       | "Fair Isle" | :fox
+  icelandic       | "Icelandic" | :sunrise
+  argyle          | "Argyle"    | :sheep
 }
 
 // The color of each stitch of a piece, in the order of knitting.
@@ -38,25 +40,31 @@ const star: List<Text> = [
 
 const lozenge: List<Text> = ["#......", "##....#", ".##..#.", "..##...", "#..##.#"]
 const peerie: List<Text> = ["....", "#...", ".#.#"]
-const checks: List<Text> = ["#."]
 
 data Band { motif: List<Text>, ground: Yarn, ink: Yarn }
 
+// From the neck down.
 const bands: List<Band> = [
-  Band { motif: checks, ground: :madder, ink: :cream },
-  Band { motif: peerie, ground: :madder, ink: :gold },
+  Band { motif: peerie, ground: :cream, ink: :madder },
   Band { motif: lozenge, ground: :moss, ink: :cream },
   Band { motif: peerie, ground: :gold, ink: :madder },
+  Band { motif: lozenge, ground: :sky, ink: :cream },
+  Band { motif: peerie, ground: :moss, ink: :sky },
   Band { motif: star, ground: :indigo, ink: :cream },
-  Band { motif: peerie, ground: :sky, ink: :indigo },
-  Band { motif: lozenge, ground: :indigo, ink: :gold },
-  Band { motif: peerie, ground: :cream, ink: :madder },
-  Band { motif: peerie, ground: :sky, ink: :cream },
+  Band { motif: peerie, ground: :gold, ink: :madder },
+  Band { motif: lozenge, ground: :madder, ink: :gold },
+  Band { motif: peerie, ground: :cream, ink: :indigo },
+  Band { motif: lozenge, ground: :indigo, ink: :sky },
+  Band { motif: peerie, ground: :indigo, ink: :madder },
+  Band { motif: peerie, ground: :indigo, ink: :gold },
 ]
 
 // Each square of a motif is two stitches wide and two rows high. A plain line parts the bands.
 fn fair_isle(at: Vec2, across: Int, row: Int) -> Yarn {
-  if piece.is_ribbing(at) { return :indigo }
+  if piece.is_ribbing(at) {
+    return if at.y < 0.5 { :moss } else { :indigo }
+  }
+
   var line = row / 2 % bands.sum(band => band.motif.size * 2 + 1)
   for band in bands {
     height = band.motif.size * 2 - 1
@@ -77,41 +85,45 @@ fn Band.color_at(self, square: Int, line: Int) -> Yarn {
 }
 
 // Counts up to the last of `size` places and back down again, for ever.
-fn mirrored(count: Int, size: Int) -> Int {
-  if size == 1 { return 0 }
-  size - 1 - (count % (size * 2 - 2) - (size - 1)).abs()
-}
+fn mirrored(count: Int, size: Int) -> Int { size - 1 - (count % (size * 2 - 2) - (size - 1)).abs() }
 
 // ## Icelandic
 
-// Rings of points spread out from the neck, and rise again from the hem and the cuffs.
-const rings: List<Yarn> = [:gold, :madder, :cream, :indigo, :sky, :moss, :gold, :madder, :indigo]
+// Rings of points spread out from the neck, and a border of them rises from the hem and the cuffs.
+const yoke: List<Yarn> = [
+  :indigo, :madder, :sky, :cream, :sky, :cream, :sky, :indigo, :moss, :indigo, :indigo, :gold,
+]
+
+const border: List<Yarn> = [:gold, :madder, :moss, :gold]
 
 fn icelandic(at: Vec2, across: Int, row: Int) -> Yarn {
   if piece.is_ribbing(at) { return :madder }
   from_neck = at + vec2(0, 0.3)
   point = abs(fract(from_neck.x.atan2(from_neck.y) * 5.5) - 0.5)
-  yoke = (from_neck.length() * (1 + point * 0.2) - 0.4) * 10.5
-  border = (1.66 - at.y + abs(fract(F32(across) / 20) - 0.5) * 0.14) * 14 + 3
-  if rings.get(max(min(yoke, border), 0).to_int_clamped()) is some(color) { return color }
+  ring = (from_neck.length() * (1 + point * 0.2) - 0.52) * 14
+  stripe = (1.62 - at.y + abs(fract(F32(across) / 20) - 0.5) * 0.14) * 14
+  if yoke.get(ring.to_int_clamped(0, 99)) is some(color) { return color }
+  if border.get(stripe.to_int_clamped(0, 99)) is some(color) { return color }
   is_fleck = row % 10 < 3 and (across + row / 10 * 5 + 1) % 10 < 3
-  if is_fleck { :sky } else { :cream }
+  if is_fleck { :madder } else { :cream }
 }
 
 // ## Argyle
 
+// The color of each row of diamonds, from the neck down.
+const diamonds: List<Yarn> = [
+  :moss, :moss, :madder, :moss, :cream, :moss, :indigo, :sky, :cream, :sky, :cream, :sky,
+]
+
 fn argyle(at: Vec2, across: Int, row: Int) -> Yarn {
-  if piece.is_ribbing(at) { return :sky }
+  if piece.is_ribbing(at) {
+    return if at.y < 0.5 { :madder } else { :sky }
+  }
 
   // These two count diamonds along the two slants.
-  (rising, falling) = (F32(across) / 46 + F32(row) / 70, F32(across) / 46 - F32(row) / 70)
+  (rising, falling) = (F32(row) / 44 + F32(across) / 34, F32(row) / 44 - F32(across) / 34)
   if abs(fract(rising) - 0.5) < 0.028 or abs(fract(falling) - 0.5) < 0.028 { return :gold }
-  match (fract(floor(rising) / 2) > 0, fract(floor(falling) / 2) > 0) {
-    (false, false) => :cream
-    (true, true) => if fract(floor(rising) / 4) > 0.5 { :madder } else { :indigo }
-    (true, false) => :moss
-    (false, true) => :sky
-  }
+  diamonds[(floor(rising) + floor(falling) + 1).to_int_clamped(0, diamonds.size - 1)]
 }
 
 test "every old sweater has fifty thousand stitches, and plenty of each color" (sweater: Sweater) {

@@ -1,0 +1,93 @@
+// Works out why the needles have stopped, and where a spool or a shortcut would get them going.
+import shading { Vec2 }
+import ./bench { Bench, NodeId }
+import ./machine { Machine }
+import ./routes
+import ./yarn { Yarn }
+
+// The wanted color has no thread to the exit, is under others on a spool, or is in a line behind a
+// bead that has nowhere to go.
+pub type Cause = cut_off | buried(depth: Int) | jammed(by: Yarn)
+
+pub type Mend = spool(from: NodeId, at: Vec2) | shortcut(from: NodeId, to: NodeId)
+
+// There's no `mend` if the bench can't take another spool or thread.
+pub data Stall { wanted: Yarn, node: NodeId, cause: Cause, mend: Mend? }
+
+pub fn find(works: Machine) -> Stall? {
+  if not works.is_stalled() { return none }
+  wanted = works.stock.pattern[works.stock.knitted.size]
+  if stranded_at(works, wanted) is some(node) {
+    return Stall { wanted, node, cause: :cut_off, mend: shortcut(works.bench, node, bench.exit) }
+  }
+
+  if works.holding.digging is some(node) {
+    held = works.stock.spools[node]
+    top = try held.stitches.last()
+    return Stall {
+      wanted,
+      node,
+      cause: :buried(held.depth_of(wanted)),
+      mend: room_for(works, top, node),
+    }
+  }
+
+  (lane, node) = line_with(works, wanted)
+  head = try works.arrived(lane)
+  if head == wanted {
+    return Stall { wanted, node, cause: :cut_off, mend: shortcut(works.bench, node, bench.exit) }
+  }
+
+  Stall { wanted, node, cause: :jammed(head), mend: room_for(works, head, node) }
+}
+
+// A spool that holds the color, and has no way to the exit.
+fn stranded_at(works: Machine, color: Yarn) -> NodeId? {
+  works.bench.spool_ids()
+    .first_where(id => works.stock.spools[id].holds(color) and works.posts[id].to_exit is none)
+}
+
+// The lane that a color is waiting in, and the junction at its end. A color that isn't on any
+// thread has still to come through the loose end.
+fn line_with(works: Machine, color: Yarn) -> (Size, NodeId) {
+  for id, thread in works.bench.threads {
+    if works.stock.lanes[id].any(bead => bead.color == color) { return (id, thread.to) }
+  }
+
+  (machine.loose_end, bench.entry)
+}
+
+fn shortcut(network: Bench, from: NodeId, to: NodeId) -> Mend? {
+  if network.can_join(from, to) { Mend.shortcut(from, to) } else { none }
+}
+
+// A thread to the nearest place that would take the color, or else a new spool. A spool that's
+// nearly full isn't worth a thread.
+fn room_for(works: Machine, color: Yarn, from: NodeId) -> Mend? {
+  (network, spools) = (works.bench, works.stock.spools)
+  homes = network.spool_ids()
+    .filter(id => works.holding.suits(id, color, spools) and spools[id].stitches.size < 2000)
+  here = network.nodes[from].at
+  ends = network.nodes.keys().sorted_by(id => (network.nodes[id].at - here).length())
+  if ends.first_where(to => opens_a_way(network, from, to, homes)) is some(to) {
+    return :shortcut(from, to)
+  }
+
+  :spool(from, try network.clearing_near(here))
+}
+
+// Whether beads would take a new thread to reach one of some spools. They go by the shortest route,
+// so it's no help if that's still along a thread that's jammed.
+fn opens_a_way(network: Bench, from: NodeId, to: NodeId, homes: [NodeId]) -> Bool {
+  var tried = copy network
+  if homes.is_empty() or not tried.join(from, to) { return false }
+  routes.routes_from(tried, from)
+    .any(route => homes.has(route.to) and not network.threads.has(route.legs[0].thread))
+}
+
+pub fn Mend.apply(self, edit network: Bench) -> ignorable Bool {
+  match self {
+    :spool(from, at) => network.add_spool(at, from)
+    :shortcut(from, to) => network.join(from, to)
+  }
+}

@@ -1,0 +1,81 @@
+import random
+import ./layout { Layout }
+import ./scarf
+import ./sweaters { Sweater }
+import ./trials { run, settle, simple_bench, stripes }
+import ./yarn { Tally }
+
+// Takes the advice at each stall, and returns how many there were.
+fn mend_until_finished(edit works: Machine) -> Int {
+  for stalls in 0..100 {
+    settle(edit works)
+    if works.is_finished() { return stalls }
+    mend = find(works)?.mend else panic("a stall has no advice")
+    if not works.rebuild((edit network) => mend.apply(edit network)) { panic("advice was refused") }
+  }
+
+  panic("the advice isn't getting anywhere")
+}
+
+test "a junction with nowhere to put a bead asks for a spool" {
+  stuck = run(
+    stripes([(:gold, 3000), (:sky, 3000)]),
+    stripes([(:sky, 3000), (:gold, 3000)]),
+    simple_bench(1),
+  )
+  expect find(stuck)
+    is some(Stall { wanted: :sky, node: 0, cause: :jammed(:gold), mend: some(:spool(0, _)) })
+}
+
+test "a buried color asks for a shortcut, if there's a spool to dig it out onto" {
+  var stuck = run(
+    stripes([(:gold, 1000), (:moss, 1400), (:sky, 1500)]),
+    stripes([(:sky, 1500), (:gold, 1000), (:moss, 1400)]),
+    simple_bench(1),
+  )
+  expect find(stuck)
+    is some(Stall { wanted: :gold, node: 2, cause: :buried(_), mend: some(:spool(2, _)) })
+
+  stuck.rebuild((edit network) => network.add_spool(shading.vec2(700, 700), bench.entry))
+  for _ in 0..100 { stuck.tick() }
+  settle(edit stuck)
+  expect find(stuck)?.mend is some(:shortcut(2, _))
+}
+
+test "a color with no thread to the needles asks for one" {
+  colors = stripes([(:gold, 10)])
+  stuck = run(colors, colors, Bench.bare())
+  expect find(stuck) == Stall { wanted: :gold, node: 0, cause: :cut_off, mend: Mend.shortcut(0, 1) }
+}
+
+test "each ready-made job is finished after a few mends" (chosen: Sweater) {
+  pieces = Layout()
+  sweater = chosen.stitches(pieces.old_sweater)
+  pattern =
+    scarf.add_to(chosen.design.stitches(pieces.new_sweater), Tally.of(sweater), pieces.scarf)
+  var works = Machine(sweater, pattern, Bench.starter())
+  works.begin()
+  expect 1 <= mend_until_finished(edit works) <= 10
+  expect works.stock.knitted == pattern
+}
+
+type Stripe = Int where 1 <= it <= 1200
+
+test "taking the advice finishes any order of stripes" (
+  runs: [(Yarn, Stripe); 10],
+  seed: u32,
+  is_bare: Bool,
+) {
+  var shuffled = runs.map(((color, size)) => (color, Size(size))), rng = random.new(seed)
+  sweater = stripes(shuffled)
+  rng.shuffle(edit shuffled)
+  var works = run(sweater, stripes(shuffled), if is_bare { Bench.bare() } else { Bench.starter() })
+  _ = mend_until_finished(edit works)
+  expect works.stock.knitted == stripes(shuffled)
+}
+
+test "the worst job there is, six blocks that are wanted from the last to the first, can be finished" {
+  blocks = Yarn.all.map(color => (color, Size(8333)))
+  var works = run(stripes(blocks), stripes(blocks.reversed()), Bench.bare())
+  expect mend_until_finished(edit works) >= 16
+}
