@@ -28,8 +28,12 @@ task play {
   run while @screen is some(canvas)
 
   var state = World(), picture: Scene? = none
+  var last_frame = await Window.next_frame()
   loop {
-    _ = await Window.next_frame()
+    // A hidden tab gets no frames, so the gap is limited.
+    now = await Window.next_frame()
+    seconds = F32(min(now - last_frame, 250.0) / 1000.0)
+    last_frame = now
     if @has_gpu != true {
       picture = none
       continue
@@ -37,6 +41,7 @@ task play {
 
     graphics.resize_to_display(canvas)
     state.camera.resize(vec2(F32(canvas.client_width), F32(canvas.client_height)))
+    state.step(seconds)
     if picture is none { picture = Scene(state) }
     if edit picture is some(shown) { shown.draw(state, canvas) }
   }

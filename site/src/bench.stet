@@ -14,7 +14,7 @@ pub const exit: NodeId = 1
 
 pub table Kind | radius: F32 {
   junction     | 19
-  spool        | 46
+  spool        | 53
   exit         | 19
 }
 
@@ -38,8 +38,8 @@ pub type Bench {
 // Only the entry and the exit, with nothing between them.
 pub fn Bench.bare() -> Bench {
   var nodes = Map<NodeId, Node>()
-  nodes[entry] = Node { kind: :junction, at: vec2(650, 330) }
-  nodes[exit] = Node { kind: :exit, at: vec2(1215, 470) }
+  nodes[entry] = Node { kind: :junction, at: vec2(660, 400) }
+  nodes[exit] = Node { kind: :exit, at: vec2(1215, 500) }
   Bench { nodes }
 }
 
@@ -143,16 +143,16 @@ fn Bench.overlap(self, line: Curve, from: NodeId, to: NodeId) -> F32 {
 // A line of junctions across the table, with spools that each lead back to it further on.
 pub fn Bench.starter() -> Bench {
   var made = Bench.bare()
-  first = made.place(:junction, vec2(830, 470))
-  second = made.place(:junction, vec2(1030, 400))
+  first = made.place(:junction, vec2(835, 530))
+  second = made.place(:junction, vec2(1030, 440))
   for (from, to) in [(entry, first), (first, second), (second, exit)] { made.join(from, to) }
 
   loops = [
-    (entry, vec2(780, 190), first),
-    (entry, vec2(700, 600), first),
-    (first, vec2(935, 220), second),
-    (second, vec2(1140, 220), exit),
-    (second, vec2(1060, 640), exit),
+    (entry, vec2(745, 170), first),
+    (entry, vec2(700, 730), first),
+    (first, vec2(950, 200), second),
+    (second, vec2(1165, 215), exit),
+    (second, vec2(1080, 730), exit),
   ]
   for (from, at, to) in loops {
     id = made.place(:spool, at)

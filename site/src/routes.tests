@@ -16,7 +16,7 @@ test "a route doesn't pass through a spool, or run backward along a thread" {
 
 test "a shortcut is taken if it's shorter, and a detour isn't" {
   var direct = Bench.starter(), detour = Bench.starter()
-  expect direct.join(bench.entry, bench.exit)
+  expect direct.join(bench.entry, bench.exit, [vec2(900, 445)])
   expect detour.join(bench.entry, bench.exit, [vec2(900, 900)])
   expect signposts(direct)[bench.entry].to_exit?.legs.size == 1
   expect signposts(detour)[bench.entry].to_exit?.legs.size == 3

@@ -13,7 +13,7 @@ pub fn simple_bench(spool_count: Int) -> Bench {
   var made = Bench.bare()
   made.join(bench.entry, bench.exit)
   for k in 0..spool_count {
-    id = made.add_node(:spool, vec2(800, 100 + F32(k) * 110)) else panic("there's room")
+    id = made.add_node(:spool, vec2(800, 100 + F32(k) * 120)) else panic("there's room")
     made.join(bench.entry, id)
     made.join(id, bench.exit)
   }

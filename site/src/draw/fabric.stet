@@ -37,8 +37,10 @@ fn Fabric.sample_point(self, at: Vec2, sample: Int, pixel_size: F32) -> Vec2 {
 
 // ## The knitting
 
-// Draws the first `count` stitches, of which the last is at the height `top` on the table.
-pub fn Fabric.draw(self, edit pass: g.RenderPass, count: i32, top: F32, pixel_size: F32) {
+// Draws the first `size` stitches of the piece.
+pub fn Fabric.draw(self, edit pass: g.RenderPass, shape: Piece, size: Int, pixel_size: F32) {
+  if size <= 0 { return }
+  (count, top) = (i32(size), shape.position(size - 1).y)
   pass.draw_quads(
     gpu.Buffer.of([@outline]),
     :premultiplied,
@@ -107,7 +109,7 @@ fn loft(outline: Outline, at: Vec2) -> F32 {
 
 // ## The chart
 
-// Draws every stitch as a square of watercolor, for the knitting to cover as it grows.
+// Draws every stitch as a square of pastel, for the knitting to cover as it grows.
 pub fn Fabric.draw_chart(self, edit pass: g.RenderPass, pixel_size: F32) {
   pass.draw_quads(
     gpu.Buffer.of([@outline]),
@@ -120,15 +122,15 @@ pub fn Fabric.draw_chart(self, edit pass: g.RenderPass, pixel_size: F32) {
 fn Fabric.chart_at(self, at: Vec2, pixel_size: F32) -> Rgba {
   var wash = transparent
   for k in 0..4 { wash += @square_at(@sample_point(at, k, pixel_size)) / 4 }
-  tinted = (
-    wash.rgb() * (paper.ruling(at, pixel_size) * (0.9 + noise(at * 0.05) * 0.15))
-  ).with_alpha(wash.a)
+  grain = 0.85 + noise(at * vec2(0.5, 0.12) + at.y * 0.3) * 0.3
+  tinted =
+    (wash * grain).rgb().mix(paper.chalk * wash.a, paper.ruling(at, pixel_size)).with_alpha(wash.a)
   outside = @outline.distance(@outline.local(at)) * @outline.size().x / 2
-  tinted.mix(paper.ink.opaque(), light.coverage(abs(outside - 0.4) - 0.5, pixel_size) * 0.7)
+  tinted.mix(paper.chalk.opaque(), light.coverage(abs(outside - 0.4) - 0.5, pixel_size) * 0.7)
 }
 
 fn Fabric.square_at(self, at: Vec2) -> Rgba {
   place = @place_at(at)
   if place < 0 { return transparent }
-  (light.dye(@colors.items()[place]) * 0.85).mix(paper.color, 0.24).opaque()
+  paper.color.mix(light.dye(@colors.items()[place]), 0.29).opaque()
 }

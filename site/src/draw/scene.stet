@@ -1,33 +1,84 @@
 // The whole picture. A Scene holds what's kept on the GPU, and can be made again at any time.
 import browser
+import gpu
 import graphics as g
-import shading { black }
+import shading { Camera2d, black }
+import ../beads { Bead }
 import ../piece
 import ../world { World }
 import ./fabric { Fabric }
+import ./fittings { Fittings }
+import ./needles
 import ./paper
 import ./tabletop
+import ./threads { Segment }
 
-pub type Scene { old_sweater: Fabric, new_sweater: Fabric, scarf: Fabric }
+// These are the parts that seldom change.
+pub type Scene {
+  old_sweater: Fabric,
+  new_sweater: Fabric,
+  scarf: Fabric,
+  segments: gpu.Buffer<Segment>,
+}
 
 pub fn Scene.new(state: World) -> Scene {
+  (pieces, stock) = (state.layout, state.machine.stock)
   Scene {
-    old_sweater: Fabric(state.layout.old_sweater, state.stitches),
-    new_sweater: Fabric(state.layout.new_sweater, state.pattern[..piece.new_size]),
-    scarf: Fabric(state.layout.scarf, state.pattern[piece.new_size..]),
+    old_sweater: Fabric(pieces.old_sweater, stock.original),
+    new_sweater: Fabric(pieces.new_sweater, stock.pattern[..piece.new_size]),
+    scarf: Fabric(pieces.scarf, stock.pattern[piece.new_size..]),
+    segments: gpu.Buffer.of(
+      state.machine.bench.threads.values().flat_map(thread => threads.segments(thread.curve))
+    ),
   }
 }
 
+// The parts that change at every frame.
+data Moving { beads: gpu.Buffer<Bead>, fittings: Fittings }
+
 pub fn Scene.draw(self, state: World, canvas: HTMLCanvasElement) {
   frame = g.Frame.new(canvas)
-  view = state.camera.view()
-  pixel_size = view.size.y / F32(frame.height)
-  frame.render_to_screen(black, (edit pass) => {
-    pass.camera = view
-    pass.fill(pixel => tabletop.color_at(pixel.position_2d(), pixel_size))
-    paper.draw(edit pass, pixel_size)
-    @new_sweater.draw_chart(edit pass, pixel_size)
-    @scarf.draw_chart(edit pass, pixel_size)
-    @old_sweater.draw(edit pass, i32(state.stitches.size), 0, pixel_size)
-  })
+  moving = Moving {
+    beads: gpu.Buffer.of(beads.all(state.machine, state.layout)),
+    fittings: Fittings(state.machine),
+  }
+
+  (view, height) = (state.camera.view(), F32(frame.height))
+  frame.render_to_screen(
+    black,
+    (edit pass) => @draw_table(edit pass, state, moving, view, view.size.y / height),
+  )
+}
+
+fn Scene.draw_table(
+  self,
+  edit pass: g.RenderPass,
+  state: World,
+  moving: Moving,
+  view: Camera2d,
+  pixel_size: F32,
+) {
+  pass.camera = view
+  pass.fill(pixel => tabletop.color_at(pixel.position_2d(), pixel_size))
+  paper.draw(edit pass, pixel_size)
+  @draw_knitting(edit pass, state, pixel_size)
+  threads.draw(edit pass, @segments, pixel_size)
+  moving.fittings.draw_under(edit pass, pixel_size)
+  needles.draw(edit pass, state.needles, state.machine.stock.knitted.size, pixel_size)
+  threads.draw_beads(edit pass, moving.beads, pixel_size)
+  moving.fittings.draw_over(edit pass, pixel_size)
+}
+
+fn Scene.draw_knitting(self, edit pass: g.RenderPass, state: World, pixel_size: F32) {
+  (pieces, stock) = (state.layout, state.machine.stock)
+  @new_sweater.draw_chart(edit pass, pixel_size)
+  @scarf.draw_chart(edit pass, pixel_size)
+  @old_sweater.draw(edit pass, pieces.old_sweater, stock.sweater.size, pixel_size)
+  @new_sweater.draw(
+    edit pass,
+    pieces.new_sweater,
+    min(stock.knitted.size, piece.new_size),
+    pixel_size,
+  )
+  @scarf.draw(edit pass, pieces.scarf, Int(stock.knitted.size) - piece.new_size, pixel_size)
 }
