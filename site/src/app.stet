@@ -1,9 +1,13 @@
-// The page: it steps the world and draws it on each frame.
+// The page: on each frame it passes commands to the world, steps it and draws it.
 import browser
 import gpu
 import graphics
 import shading { vec2 }
+import widgets/tooltips
+import ./bars { BottomBar, TopBar }
+import ./desk
 import ./draw/scene { Scene }
+import ./report { Report }
 import ./world { World }
 
 var screen: HTMLCanvasElement? = none
@@ -41,19 +45,26 @@ task play {
 
     graphics.resize_to_display(canvas)
     state.camera.resize(vec2(F32(canvas.client_width), F32(canvas.client_height)))
+    for command in desk.take_commands() { state.obey(command) }
     state.step(seconds)
-    if picture is none { picture = Scene(state) }
+    desk.publish(Report.of(state))
+    if picture is none { picture = Scene(state.layout) }
     if edit picture is some(shown) { shown.draw(state, canvas) }
   }
 }
 
 view Page() {
-  <main>
+  <main class="dark">
     <canvas
       role="img"
       aria-label="A sweater unravels into beads, which run along threads and onto spools, and are knitted into a new one."
       on.mount={@screen = element}
     ></canvas>
+    if desk.latest is some(news) {
+      <TopBar news={news}/>
+      <BottomBar news={news}/>
+    }
+    <tooltips.Tooltips/>
     if @has_gpu == false { <p class="no-gpu">"This page needs WebGPU."</p> }
   </main>
 }

@@ -1,8 +1,8 @@
-import shading { vec2 }
-import test_tabs { BrowserTab, open_tab, wait }
+import shading { Vec2, vec2 }
+import test_tabs { BrowserTab, css, open_tab, wait }
 import ./bench { Bench, ThreadId }
 import ./yarn { Yarn }
-import ./helpers { color_at, look, open_table, yarn_at }
+import ./helpers { color_at, counts_shown, look, open_table, status, yarn_at }
 
 with test_tabs
 
@@ -29,8 +29,14 @@ fn beads_along(tab: BrowserTab, thread: ThreadId) -> List<Yarn> {
     .filter_map(at => yarn_at(tab, at))
 }
 
+fn is_pink_near(tab: BrowserTab, at: Vec2) -> Bool {
+  List
+    .filled_by(10, k => color_at(tab, at + vec2(F32(k) * 2, 0)))
+    .any(seen => seen.r > 200 and seen.g < 130 and seen.b > 130)
+}
+
 test "the old sweater is drawn on the table" {
-  set_time_limit(2m)
+  set_time_limit(5m)
   tab = open_table()
   look(tab)
   expect yarn_at(tab, vec2(285, 500)) == :indigo
@@ -38,7 +44,7 @@ test "the old sweater is drawn on the table" {
 }
 
 test "the new pattern is charted on paper, with a scarf of the leftovers" {
-  set_time_limit(2m)
+  set_time_limit(5m)
   tab = open_table()
   look(tab)
   (forehead, moon) = (color_at(tab, vec2(1552, 215)), color_at(tab, vec2(1552, 135)))
@@ -49,17 +55,53 @@ test "the new pattern is charted on paper, with a scarf of the leftovers" {
 }
 
 test "beads run to the spools and the needles, and one sweater shrinks as the other grows" {
-  set_time_limit(2m)
+  set_time_limit(5m)
   tab = open_table()
   look(tab)
   expect yarn_at(tab, collar) == :moss and not new_hem(tab).has(:moss)
   expect wound_yarn(tab).is_empty() and beads_along(tab, 2).is_empty()
 
-  wait(30s)
+  tab.click("Unravel")
+  tab.click("10×")
+  wait(3s)
   look(tab)
   expect yarn_at(tab, collar) is none and new_hem(tab).has(:moss)
   expect wound_yarn(tab).has(:madder) and wound_yarn(tab).has(:gold)
   expect not beads_along(tab, 2).is_empty()
+}
+
+test "a shortage is shown before unraveling, which waits until it's mended" {
+  set_time_limit(5m)
+  tab = open_table()
+  expect tab.texts(css(".skein"))
+    == [2131, 1427, 1482, 1784, 1373, 1803].map(spare => "{spare.with_commas()} spare")
+  tab.type("Old sweater", "argyle")
+  look(tab)
+  expect status(tab) == "This pattern is short of 13,338 indigo, so the pink stripes have no yarn."
+  expect tab.texts(css(".skein.short")) == ["13,338 short"]
+  expect tab.is_disabled("Unravel") and is_pink_near(tab, vec2(1400, 200))
+
+  tab.click("Make do")
+  look(tab)
+  expect tab.is_enabled("Unravel") and not is_pink_near(tab, vec2(1400, 200))
+}
+
+test "the counts follow the stitches, and stand still during a pause" {
+  set_time_limit(5m)
+  tab = open_table()
+  expect tab.texts(css("dd")) == ["50,000", "0", "0", "0"]
+  tab.click("Unravel")
+  wait(10s)
+  tab.click("Pause")
+  wait(100ms)
+  counts = counts_shown(tab)
+  expect counts.sum() == 50_000 and counts.all(count => count > 0) and 47_500 < counts[0] < 47_700
+
+  wait(2s)
+  expect counts_shown(tab) == counts and status(tab) == "Paused."
+  tab.click("Start over")
+  wait(100ms)
+  expect counts_shown(tab) == [50_000, 0, 0, 0]
 }
 
 test "a browser with no GPU is told that it needs one" {

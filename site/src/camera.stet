@@ -7,7 +7,7 @@ const table_size = vec2(1860, 960)
 
 // The page's bars cover this many pixels at the top and the bottom of the window.
 const top_bar: F32 = 56
-const bottom_bar: F32 = 84
+const bottom_bar: F32 = 72
 
 // `window` is in CSS pixels.
 pub type Camera { window: Vec2 = vec2(1440, 900) }

@@ -52,3 +52,10 @@ pub fn yarn_of(seen: TestColor) -> Yarn? {
 }
 
 pub fn yarn_at(tab: BrowserTab, at: Vec2) -> Yarn? { yarn_of(color_at(tab, at)) }
+
+pub fn status(tab: BrowserTab) -> Text { tab.texts(css(".notice p")).join("") }
+
+// The stitches that are in the old sweater, on threads, on spools and knitted.
+pub fn counts_shown(tab: BrowserTab) -> List<Int> {
+  tab.texts(css("dd")).filter_map(count => count.replace(",", "").to_int())
+}

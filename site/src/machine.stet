@@ -51,6 +51,12 @@ pub fn Machine.new(sweater: [Yarn], pattern: [Yarn], take network: Bench) -> Mac
 
 pub fn Machine.begin(edit self) { @stock.begin() }
 
+// Stitches may be on their way to any place that has been ordered, so those can't change.
+pub fn Machine.set_pattern(edit self, pattern: [Yarn]) -> Bool {
+  fixed = @stock.pattern[..@orders.end]
+  pattern.size >= fixed.size and pattern[..fixed.size] == fixed and @stock.set_pattern(pattern)
+}
+
 // Changes the bench while the beads are on it.
 pub fn Machine.rebuild(edit self, change: fn(edit Bench) -> Bool) -> ignorable Bool {
   if not change(edit @bench) { return false }

@@ -7,7 +7,7 @@ const stripe_order: List<Yarn> = [:indigo, :sky, :cream, :gold, :madder, :moss]
 
 // The whole pattern, which is the design and then the scarf.
 pub fn add_to(design: [Yarn], supply: Tally, shape: Piece) -> List<Yarn> {
-  stripes = leftovers(supply, Tally.of(design))
+  stripes = leftovers(supply.less(Tally.of(design)))
   (columns, rows) = (Int(shape.outline.columns), Int(shape.outline.rows))
 
   // The stripes fill a column at a time. Sliding each row along bends them into chevrons.
@@ -18,11 +18,11 @@ pub fn add_to(design: [Yarn], supply: Tally, shape: Piece) -> List<Yarn> {
 }
 
 // A design that's short of one color leaves more of the others than the scarf can take.
-fn leftovers(supply: Tally, used: Tally) -> List<Yarn> {
+fn leftovers(left: Tally) -> List<Yarn> {
   var stripes = List<Yarn>()
   for repeat in 0..repeats {
     for color in stripe_order {
-      spare = max(Int(supply.get(color)) - used.get(color), 0)
+      spare = Int(left.get(color))
       stripes.grow_by(spare * (repeat + 1) / repeats - spare * repeat / repeats, color)
     }
   }

@@ -1,40 +1,83 @@
-// All that's on the table, apart from how it's drawn.
+// All that's on the table, apart from how it's drawn. The page sends it commands and steps it.
 import shading { Vec2, vec2 }
 import ./bench { Bench }
 import ./camera { Camera }
+import ./designs { Design }
+import ./job { Job }
 import ./layout { Layout }
-import ./machine { Machine }
 import ./piece
-import ./scarf
 import ./sweaters { Sweater }
-import ./yarn { Tally }
 
 const ticks_a_second: F32 = 240
 
-// `needles` is where the two needles cross. `unspent` is the part of a tick that's left over from
-// the last step.
+pub table Pace | label: Str | factor: F32 {
+  slow         | "¼×"       | 0.25
+  steady       | "1×"       | 1
+  quick        | "3×"       | 3
+  racing       | "10×"      | 10
+}
+
+pub type Command =
+  | play_or_pause
+  | set_pace(Pace)
+  | choose_sweater(Sweater)
+  | choose_design(Design)
+  | start_over
+  | make_do
+
+// `revision` goes up whenever the pattern, the bench or the old sweater's colors change. `needles`
+// is where the two needles cross, and `unspent` is the part of a tick left over from the last step.
 pub type World {
   pub readonly layout: Layout,
-  pub readonly machine: Machine,
+  pub readonly job: Job,
+  pub readonly revision: Int = 0,
+  pub readonly pace: Pace = :steady,
+  pub readonly is_paused: Bool = false,
   pub readonly needles: Vec2 = vec2(1552, 470),
+  pub readonly time: F32 = 0,
   pub camera: Camera = Camera(),
   unspent: F32 = 0,
 }
 
 pub fn World.new() -> World {
   pieces = Layout()
-  stitches = Sweater.fair_isle.stitches(pieces.old_sweater)
-  design = Sweater.fair_isle.design.stitches(pieces.new_sweater)
-  var works =
-    Machine(stitches, scarf.add_to(design, Tally.of(stitches), pieces.scarf), Bench.starter())
-  works.begin()
-  World { layout: pieces, machine: works }
+  World { job: Job.ready_made(pieces, :fair_isle, :fox, Bench.starter()), layout: pieces }
 }
 
+// ## Commands
+
+pub fn World.obey(edit self, command: Command) {
+  match command {
+    :play_or_pause => @play_or_pause()
+    :set_pace(pace) => @pace = pace
+    :choose_sweater(sweater) => @lay_out(@job.again(@layout, sweater))
+    :choose_design(design) =>
+      @lay_out(Job.ready_made(@layout, @job.sweater, design, @job.machine.bench))
+    :start_over => @lay_out(@job.again(@layout, @job.sweater))
+    :make_do => {
+      @job.make_do(@layout)
+      @revision += 1
+    }
+  }
+}
+
+fn World.play_or_pause(edit self) {
+  if @job.machine.stock.has_begun { @is_paused = not @is_paused } else { @job.machine.begin() }
+}
+
+fn World.lay_out(edit self, take next: Job) {
+  (@job, @is_paused) = (next, false)
+  @revision += 1
+}
+
+// ## Time
+
 pub fn World.step(edit self, seconds: F32) {
-  @unspent += seconds * ticks_a_second
+  // Only things that pulse use the time, and an F32 would lose its precision after some hours.
+  @time = shading.modulo(@time + seconds, 600)
+  if not @is_paused { @unspent += seconds * ticks_a_second * @pace.factor }
   while @unspent >= 1 {
-    @machine.tick()
+    @job.machine.tick()
     @unspent -= 1
   }
 
@@ -44,7 +87,7 @@ pub fn World.step(edit self, seconds: F32) {
 // The needles lean toward the stitch that they're on, and are put down when it's all done.
 fn World.needles_goal(self) -> Vec2 {
   middle = piece.new_outline.top_left.x + piece.new_outline.size().x / 2
-  if @machine.is_finished() { return vec2(middle, 494) }
-  working = @layout.new_position(@machine.stock.knitted.size)
+  if @job.machine.is_finished() { return vec2(middle, 494) }
+  working = @layout.new_position(@job.machine.stock.knitted.size)
   vec2(shading.mix(middle, working.x, 0.12), working.y)
 }

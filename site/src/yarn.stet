@@ -33,6 +33,13 @@ pub fn Tally.add(edit self, yarn: Yarn) { @counts[Int(yarn)] += 1 }
 
 pub fn Tally.remove(edit self, yarn: Yarn) { @counts[Int(yarn)] -= 1 }
 
+// What's left of each color when another tally is taken away, which is never less than none.
+pub fn Tally.less(self, used: Tally) -> Tally {
+  var counts = @counts
+  for k in 0..color_count { counts[k] -= min(counts[k], used.counts[k]) }
+  Tally { counts }
+}
+
 test "a tally counts each color" {
   tally = Tally.of([:gold, :sky, :gold])
   expect Yarn.all.map(yarn => tally.get(yarn)) == [0, 0, 0, 2, 0, 1]

@@ -14,14 +14,17 @@ import ./paper
 // an empty border, since a lookup beyond its edge finds the nearest cell.
 pub type Fabric { pub readonly outline: Outline, places: g.Grid<i32>, colors: gpu.Buffer<Yarn> }
 
-pub fn Fabric.new(shape: Piece, colors: [Yarn]) -> Fabric {
+pub fn Fabric.new(shape: Piece) -> Fabric {
   (width, height) = (Int(shape.outline.columns) + 2, Int(shape.outline.rows) + 2)
   var cells = List.filled(width * height, i32(-1))
   for place, cell in shape.cells { cells[(cell.row + 1) * width + cell.column + 1] = i32(place) }
   var places = g.Grid.filled(g.Extent(width), g.Extent(height), i32(-1))
   places.cells = gpu.Buffer.of(cells)
-  Fabric { outline: shape.outline, places, colors: gpu.Buffer.of(colors) }
+  Fabric { outline: shape.outline, places, colors: gpu.Buffer.of([]) }
 }
+
+// Sets the color of each stitch, in the order of knitting.
+pub fn Fabric.dye(edit self, colors: [Yarn]) { @colors = gpu.Buffer.of(colors) }
 
 // The place of the stitch in the cell that holds `at`, which is measured in stitches.
 fn Fabric.place_at(self, at: Vec2) -> i32 {
@@ -109,19 +112,30 @@ fn loft(outline: Outline, at: Vec2) -> F32 {
 
 // ## The chart
 
+// `first` has each color's first place with no yarn. From there on its squares are striped pink.
+pub data Shortfall {
+  first: [i32; yarn.color_count] = [piece.old_size; yarn.color_count],
+  time: F32 = 0,
+}
+
+const alarm = shading.rgb(1, 0.11, 0.39)
+
 // Draws every stitch as a square of pastel, for the knitting to cover as it grows.
-pub fn Fabric.draw_chart(self, edit pass: g.RenderPass, pixel_size: F32) {
+pub fn Fabric.draw_chart(self, edit pass: g.RenderPass, short: Shortfall, pixel_size: F32) {
   pass.draw_quads(
     gpu.Buffer.of([@outline]),
     :premultiplied,
     outline => Quad.rectangle(outline.top_left + outline.size() / 2, outline.size() + 8, 0),
-    (pixel, _) => @chart_at(pixel.position_2d(), pixel_size),
+    (pixel, _) => @chart_at(pixel.position_2d(), short, pixel_size),
   )
 }
 
-fn Fabric.chart_at(self, at: Vec2, pixel_size: F32) -> Rgba {
+fn Fabric.chart_at(self, at: Vec2, short: Shortfall, pixel_size: F32) -> Rgba {
   var wash = transparent
-  for k in 0..4 { wash += @square_at(@sample_point(at, k, pixel_size)) / 4 }
+  for k in 0..4 {
+    wash += @square_at(@sample_point(at, k, pixel_size), short) / 4
+  }
+
   grain = 0.85 + noise(at * vec2(0.5, 0.12) + at.y * 0.3) * 0.3
   tinted =
     (wash * grain).rgb().mix(paper.chalk * wash.a, paper.ruling(at, pixel_size)).with_alpha(wash.a)
@@ -129,8 +143,10 @@ fn Fabric.chart_at(self, at: Vec2, pixel_size: F32) -> Rgba {
   tinted.mix(paper.chalk.opaque(), light.coverage(abs(outside - 0.4) - 0.5, pixel_size) * 0.7)
 }
 
-fn Fabric.square_at(self, at: Vec2) -> Rgba {
+fn Fabric.square_at(self, at: Vec2, short: Shortfall) -> Rgba {
   place = @place_at(at)
   if place < 0 { return transparent }
-  paper.color.mix(light.dye(@colors.items()[place]), 0.29).opaque()
+  color = @colors.items()[place]
+  is_alarmed = place >= short.first[Int(color)] and fract((at.x + at.y) / 9 - short.time) < 0.25
+  (if is_alarmed { alarm } else { paper.color.mix(light.dye(color), 0.29) }).opaque()
 }

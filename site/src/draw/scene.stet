@@ -4,43 +4,52 @@ import gpu
 import graphics as g
 import shading { Camera2d, black }
 import ../beads { Bead }
+import ../layout { Layout }
+import ../machine { Machine }
 import ../piece
 import ../world { World }
-import ./fabric { Fabric }
+import ./fabric { Fabric, Shortfall }
 import ./fittings { Fittings }
 import ./needles
 import ./paper
 import ./tabletop
 import ./threads { Segment }
 
-// These are the parts that seldom change.
+// These parts were made from one revision of the world, and last until the next.
 pub type Scene {
   old_sweater: Fabric,
   new_sweater: Fabric,
   scarf: Fabric,
   segments: gpu.Buffer<Segment>,
+  revision: Int? = none,
 }
 
-pub fn Scene.new(state: World) -> Scene {
-  (pieces, stock) = (state.layout, state.machine.stock)
+pub fn Scene.new(pieces: Layout) -> Scene {
   Scene {
-    old_sweater: Fabric(pieces.old_sweater, stock.original),
-    new_sweater: Fabric(pieces.new_sweater, stock.pattern[..piece.new_size]),
-    scarf: Fabric(pieces.scarf, stock.pattern[piece.new_size..]),
-    segments: gpu.Buffer.of(
-      state.machine.bench.threads.values().flat_map(thread => threads.segments(thread.curve))
-    ),
+    old_sweater: Fabric(pieces.old_sweater),
+    new_sweater: Fabric(pieces.new_sweater),
+    scarf: Fabric(pieces.scarf),
+    segments: gpu.Buffer.of([]),
   }
+}
+
+fn Scene.refresh(edit self, works: Machine) {
+  @old_sweater.dye(works.stock.sweater)
+  @new_sweater.dye(works.stock.pattern[..piece.new_size])
+  @scarf.dye(works.stock.pattern[piece.new_size..])
+  @segments =
+    gpu.Buffer.of(works.bench.threads.values().flat_map(thread => threads.segments(thread.curve)))
 }
 
 // The parts that change at every frame.
 data Moving { beads: gpu.Buffer<Bead>, fittings: Fittings }
 
-pub fn Scene.draw(self, state: World, canvas: HTMLCanvasElement) {
+pub fn Scene.draw(edit self, state: World, canvas: HTMLCanvasElement) {
+  if replace(edit @revision, state.revision) != state.revision { @refresh(state.job.machine) }
   frame = g.Frame.new(canvas)
   moving = Moving {
-    beads: gpu.Buffer.of(beads.all(state.machine, state.layout)),
-    fittings: Fittings(state.machine),
+    beads: gpu.Buffer.of(beads.all(state.job.machine, state.layout)),
+    fittings: Fittings(state.job.machine),
   }
 
   (view, height) = (state.camera.view(), F32(frame.height))
@@ -64,15 +73,19 @@ fn Scene.draw_table(
   @draw_knitting(edit pass, state, pixel_size)
   threads.draw(edit pass, @segments, pixel_size)
   moving.fittings.draw_under(edit pass, pixel_size)
-  needles.draw(edit pass, state.needles, state.machine.stock.knitted.size, pixel_size)
+  needles.draw(edit pass, state.needles, state.job.machine.stock.knitted.size, pixel_size)
   threads.draw_beads(edit pass, moving.beads, pixel_size)
   moving.fittings.draw_over(edit pass, pixel_size)
 }
 
 fn Scene.draw_knitting(self, edit pass: g.RenderPass, state: World, pixel_size: F32) {
-  (pieces, stock) = (state.layout, state.machine.stock)
-  @new_sweater.draw_chart(edit pass, pixel_size)
-  @scarf.draw_chart(edit pass, pixel_size)
+  (pieces, stock) = (state.layout, state.job.machine.stock)
+  @new_sweater.draw_chart(
+    edit pass,
+    Shortfall { first: state.job.first_unsupplied, time: state.time },
+    pixel_size,
+  )
+  @scarf.draw_chart(edit pass, Shortfall {}, pixel_size)
   @old_sweater.draw(edit pass, pieces.old_sweater, stock.sweater.size, pixel_size)
   @new_sweater.draw(
     edit pass,

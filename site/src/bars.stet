@@ -1,0 +1,106 @@
+// The bars of controls along the top and the bottom of the window.
+import icons { Icon }
+import ./designs { Design }
+import ./desk { send }
+import ./report { Report }
+import ./stock { Account }
+import ./sweaters { Sweater }
+import ./world { Pace }
+
+pub view TopBar(news: Report) {
+  <header>
+    <h1>"Unravel " <i>"and"</i> " Reknit"</h1>
+    <div class="notice" class.warning={news.stage == :short}>
+      <p role="status">{news.message()}</p>
+      if news.stage == :short {
+        <button
+          class="small primary"
+          data-tip="Carry on in a spare color where one runs out"
+          on.click={send(:make_do)}
+        >
+          "Make do"
+        </button>
+      }
+    </div>
+    <Transport news={news}/>
+  </header>
+}
+
+view Transport(news: Report) {
+  <div class="transport">
+    match news.stage {
+      :short | :ready | :finished => <button
+        class="primary play"
+        disabled={news.stage != :ready}
+        on.click={send(:play_or_pause)}
+      >
+        <Icon name={icons.play}/>"Unravel"
+      </button>
+      :paused => <button class="primary play" on.click={send(:play_or_pause)}>
+        <Icon name={icons.play}/>"Go on"
+      </button>
+      :running => <button class="play" on.click={send(:play_or_pause)}>
+        <Icon name={icons.pause}/>"Pause"
+      </button>
+    }
+    <div class="segmented" role="group" aria-label="Speed">
+      for pace in Pace.all {
+        <button aria-pressed={news.pace == pace} on.click={send(:set_pace(pace))}>
+          {pace.label}
+        </button>
+      }
+    </div>
+  </div>
+}
+
+pub view BottomBar(news: Report) {
+  <footer>
+    <Pickers news={news}/>
+    <dl class="whereabouts">
+      <div><dt>"In the old"</dt><dd>{news.whereabouts.sweater.with_commas()}</dd></div>
+      <div><dt>"On threads"</dt><dd>{news.whereabouts.threads.with_commas()}</dd></div>
+      <div><dt>"On spools"</dt><dd>{news.whereabouts.spools.with_commas()}</dd></div>
+      <div><dt>"Knitted"</dt><dd>{news.whereabouts.knitted.with_commas()}</dd></div>
+    </dl>
+    <div class="yarns" role="group" aria-label="Yarn">
+      for account in news.accounts key account.color {
+        <Skein account={account} spare={news.spare.get(account.color)}/>
+      }
+    </div>
+  </footer>
+}
+
+view Pickers(news: Report) {
+  <div class="pickers">
+    <select aria-label="Old sweater" value={news.sweater} on.change={send(:choose_sweater(value))}>
+      for sweater in Sweater.all { <option value={sweater.name}>{sweater.label}</option> }
+    </select>
+    <Icon name={icons.arrow_right}/>
+    <select aria-label="New design" value={news.design} on.change={send(:choose_design(value))}>
+      for design in Design.all { <option value={design.name}>{design.label}</option> }
+    </select>
+    <button
+      class="ghost icon"
+      aria-label="Start over"
+      data-tip="Start over"
+      on.click={send(:start_over)}
+    >
+      <Icon name={icons.rotate_ccw}/>
+    </button>
+  </div>
+}
+
+view Skein(account: Account, spare: Int) {
+  (r, g, b) = (account.color.hex >> 16, (account.color.hex >> 8) % 256, account.color.hex % 256)
+
+  <div class="skein" class.short={account.shortage() > 0}>
+    <span class="ball" style.background-color="rgb({r} {g} {b})"></span>
+    <small>
+      if account.shortage() > 0 {
+        "{account.shortage().with_commas()} short"
+      } else {
+        "{spare.with_commas()} spare"
+      }
+    </small>
+  </div>
+}

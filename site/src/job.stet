@@ -1,0 +1,68 @@
+// One old sweater, and the pattern that it's becoming.
+import ./bench { Bench }
+import ./designs { Design }
+import ./layout { Layout }
+import ./machine { Machine }
+import ./piece
+import ./scarf
+import ./shortage
+import ./stock { Account }
+import ./sweaters { Sweater }
+import ./yarn { Tally, Yarn }
+
+// `design` is the one that the pattern started from. `spare` is what's left over for the scarf.
+// Like `accounts` and `first_unsupplied`, it follows from the pattern, but takes a while to count.
+pub type Job {
+  pub readonly sweater: Sweater,
+  pub readonly design: Design,
+  pub readonly accounts: List<Account> = [],
+  pub readonly spare: Tally = Tally.of([]),
+  pub readonly first_unsupplied: [i32; yarn.color_count] = [0; yarn.color_count],
+  pub machine: Machine,
+  supply: Tally,
+}
+
+// `colors` are the new sweater's.
+pub fn Job.new(
+  pieces: Layout,
+  sweater: Sweater,
+  design: Design,
+  colors: [Yarn],
+  network: Bench,
+) -> Job {
+  stitches = sweater.stitches(pieces.old_sweater)
+  supply = Tally.of(stitches)
+  pattern = scarf.add_to(colors, supply, pieces.scarf)
+  var made = Job { sweater, design, machine: Machine(stitches, pattern, network), supply }
+  made.count()
+  made
+}
+
+pub fn Job.ready_made(pieces: Layout, sweater: Sweater, design: Design, network: Bench) -> Job {
+  Job(pieces, sweater, design, design.stitches(pieces.new_sweater), network)
+}
+
+// The same pattern and the same bench, with a whole sweater to start on.
+pub fn Job.again(self, pieces: Layout, sweater: Sweater) -> Job {
+  Job(pieces, sweater, @design, @colors(), @machine.bench)
+}
+
+fn Job.count(edit self) {
+  @accounts = @machine.stock.accounts()
+  @spare = @supply.less(Tally.of(@colors()))
+  @first_unsupplied = shortage.first_unsupplied(@colors(), @supply)
+}
+
+// The new sweater's part of the pattern.
+pub fn Job.colors(self) -> [Yarn] { @machine.stock.pattern[..piece.new_size] }
+
+pub fn Job.recolor(edit self, pieces: Layout, colors: [Yarn]) -> ignorable Bool {
+  if not @machine.set_pattern(scarf.add_to(colors, @supply, pieces.scarf)) { return false }
+  @count()
+  true
+}
+
+pub fn Job.make_do(edit self, pieces: Layout) {
+  mended = shortage.make_do(@colors(), @supply)
+  @recolor(pieces, mended)
+}
