@@ -22,7 +22,7 @@ h1 i { color: #f0ae35; }
 .notice p { margin: 0; }
 .notice.warning { color: #ffc178; }
 .notice button { flex: none; }
-.transport, .pickers { display: flex; align-items: center; gap: 8px; }
+.transport, .pickers, .paints { display: flex; align-items: center; gap: 8px; }
 .pickers select { width: auto; }
 .play { min-width: 104px; }
 
@@ -31,8 +31,14 @@ h1 i { color: #f0ae35; }
 .whereabouts dt { font-size: 11px; color: #a8987f; }
 .whereabouts dd { margin: 0; font-variant-numeric: tabular-nums; color: #f3e7cd; }
 
+.dab { display: block; width: var(--size); height: var(--size); border-radius: 50%; background: currentColor; }
+.dab-fine { --size: 4px; }
+.dab-medium { --size: 9px; }
+.dab-broad { --size: 15px; }
+
+.skein[aria-pressed=true] .ball { outline: 2px solid #f3e7cd; outline-offset: 2px; }
 .yarns { display: flex; }
-.skein { display: grid; justify-items: center; gap: 2px; width: 72px; padding: 5px 0 2px; border-radius: 8px; }
+.skein { display: grid; justify-items: center; gap: 4px; width: 70px; padding: 5px 0 2px; border-radius: 8px; }
 .skein small { font-size: 11px; color: #c4b498; white-space: nowrap; font-variant-numeric: tabular-nums; }
 .skein.short small { padding: 0 3px; border-radius: 4px; background: #ff5fa8; color: black; font-weight: 600; }
 .ball {

@@ -8,6 +8,7 @@ import ./bars { BottomBar, TopBar }
 import ./desk
 import ./draw/scene { Scene }
 import ./report { Report }
+import ./surface { Surface }
 import ./world { World }
 
 var screen: HTMLCanvasElement? = none
@@ -55,11 +56,7 @@ task play {
 
 view Page() {
   <main class="dark">
-    <canvas
-      role="img"
-      aria-label="A sweater unravels into beads, which run along threads and onto spools, and are knitted into a new one."
-      on.mount={@screen = element}
-    ></canvas>
+    <Surface on.ready={@screen = value}/>
     if desk.latest is some(news) {
       <TopBar news={news}/>
       <BottomBar news={news}/>

@@ -2,7 +2,7 @@ import shading { Vec2, vec2 }
 import test_tabs { BrowserTab, css, open_tab, wait }
 import ./bench { Bench, ThreadId }
 import ./yarn { Yarn }
-import ./helpers { color_at, counts_shown, look, open_table, status, yarn_at }
+import ./helpers { color_at, counts_shown, drag, look, open_table, status, yarn_at }
 
 with test_tabs
 
@@ -102,6 +102,20 @@ test "the counts follow the stitches, and stand still during a pause" {
   tab.click("Start over")
   wait(100ms)
   expect counts_shown(tab) == [50_000, 0, 0, 0]
+}
+
+test "the pointer paints the chart, and the stroke can be undone" {
+  set_time_limit(5m)
+  tab = open_table()
+  tab.click("Paint in moss")
+  drag(tab, [vec2(1500, 215), vec2(1600, 215)])
+  look(tab)
+  painted = color_at(tab, vec2(1552, 215))
+  expect painted.g > painted.r + 20 and tab.texts(css(".skein"))[4] != "1,373 spare"
+
+  tab.click("Undo")
+  wait(100ms)
+  expect tab.texts(css(".skein"))[4] == "1,373 spare" and tab.is_disabled("Undo")
 }
 
 test "a browser with no GPU is told that it needs one" {

@@ -1,5 +1,6 @@
 // The bars of controls along the top and the bottom of the window.
 import icons { Icon }
+import ./brush { Width }
 import ./designs { Design }
 import ./desk { send }
 import ./report { Report }
@@ -62,12 +63,43 @@ pub view BottomBar(news: Report) {
       <div><dt>"On spools"</dt><dd>{news.whereabouts.spools.with_commas()}</dd></div>
       <div><dt>"Knitted"</dt><dd>{news.whereabouts.knitted.with_commas()}</dd></div>
     </dl>
-    <div class="yarns" role="group" aria-label="Yarn">
-      for account in news.accounts key account.color {
-        <Skein account={account} spare={news.spare.get(account.color)}/>
+    <Paints news={news}/>
+  </footer>
+}
+
+view Paints(news: Report) {
+  <div class="paints">
+    <button
+      class="ghost icon"
+      aria-label="Undo"
+      data-tip="Undo the last stroke"
+      disabled={not news.can_undo}
+      on.click={send(:undo)}
+    >
+      <Icon name={icons.undo_2}/>
+    </button>
+    <div class="segmented" role="group" aria-label="Brush">
+      for width in Width.all {
+        <button
+          aria-label={width.label}
+          data-tip={width.label}
+          aria-pressed={news.brush.width == width}
+          on.click={send(:choose_width(width))}
+        >
+          <span class="dab dab-{width.name}"></span>
+        </button>
       }
     </div>
-  </footer>
+    <div class="yarns" role="group" aria-label="Yarn">
+      for account in news.accounts key account.color {
+        <Skein
+          account={account}
+          spare={news.spare.get(account.color)}
+          is_chosen={news.brush.color == account.color}
+        />
+      }
+    </div>
+  </div>
 }
 
 view Pickers(news: Report) {
@@ -90,10 +122,17 @@ view Pickers(news: Report) {
   </div>
 }
 
-view Skein(account: Account, spare: Int) {
+view Skein(account: Account, spare: Int, is_chosen: Bool) {
   (r, g, b) = (account.color.hex >> 16, (account.color.hex >> 8) % 256, account.color.hex % 256)
 
-  <div class="skein" class.short={account.shortage() > 0}>
+  <button
+    class="plain skein"
+    class.short={account.shortage() > 0}
+    aria-label="Paint in {account.color.name}"
+    aria-pressed={is_chosen}
+    data-tip="Paint in {account.color.name}. The old sweater has {account.supply.with_commas()}."
+    on.click={send(:choose_color(account.color))}
+  >
     <span class="ball" style.background-color="rgb({r} {g} {b})"></span>
     <small>
       if account.shortage() > 0 {
@@ -102,5 +141,5 @@ view Skein(account: Account, spare: Int) {
         "{spare.with_commas()} spare"
       }
     </small>
-  </div>
+  </button>
 }

@@ -4,7 +4,7 @@ import test_tabs { BrowserTab, TestColor, css, open_blank_tab, wait }
 import ./camera { Camera }
 import ./yarn { Yarn }
 
-const width = 960
+const width = 1100
 const height = 640
 
 // A software GPU is slow, so this draws nothing until `look` is called.
@@ -58,4 +58,18 @@ pub fn status(tab: BrowserTab) -> Text { tab.texts(css(".notice p")).join("") }
 // The stitches that are in the old sweater, on threads, on spools and knitted.
 pub fn counts_shown(tab: BrowserTab) -> List<Int> {
   tab.texts(css("dd")).filter_map(count => count.replace(",", "").to_int())
+}
+
+pub fn point_at(tab: BrowserTab, at: Vec2) {
+  (x, y) = to_window(at)
+  tab.point_at(css("canvas"), x, y)
+}
+
+// Presses at the first of some places on the table, and lets go at the last.
+pub fn drag(tab: BrowserTab, places: [Vec2]) {
+  point_at(tab, places[0])
+  tab.pointer_down()
+  for at in places[1..] { point_at(tab, at) }
+  tab.pointer_up()
+  wait(100ms)
 }

@@ -1,4 +1,5 @@
 // One old sweater, and the pattern that it's becoming.
+import extra/undo
 import ./bench { Bench }
 import ./designs { Design }
 import ./layout { Layout }
@@ -20,6 +21,7 @@ pub type Job {
   pub readonly first_unsupplied: [i32; yarn.color_count] = [0; yarn.color_count],
   pub machine: Machine,
   supply: Tally,
+  history: undo.History<List<Yarn>> = undo.History.new(40),
 }
 
 // `colors` are the new sweater's.
@@ -56,6 +58,9 @@ fn Job.count(edit self) {
 // The new sweater's part of the pattern.
 pub fn Job.colors(self) -> [Yarn] { @machine.stock.pattern[..piece.new_size] }
 
+// The design can only change from here on.
+pub fn Job.first_free_place(self) -> Int { min(@machine.orders.end, piece.new_size) }
+
 pub fn Job.recolor(edit self, pieces: Layout, colors: [Yarn]) -> ignorable Bool {
   if not @machine.set_pattern(scarf.add_to(colors, @supply, pieces.scarf)) { return false }
   @count()
@@ -63,6 +68,25 @@ pub fn Job.recolor(edit self, pieces: Layout, colors: [Yarn]) -> ignorable Bool 
 }
 
 pub fn Job.make_do(edit self, pieces: Layout) {
+  @remember()
   mended = shortage.make_do(@colors(), @supply)
   @recolor(pieces, mended)
+}
+
+// ## Undoing
+
+// Call this before a change to the design.
+pub fn Job.remember(edit self) { @history.record(@colors()) }
+
+pub fn Job.can_undo(self) -> Bool { @history.can_undo() }
+
+// Paint that has been knitted stays, and may have used yarn that the earlier design counted on.
+pub fn Job.undo(edit self, pieces: Layout) {
+  var earlier = copy @colors()
+  if not @history.undo(edit earlier) { return }
+  joined = @colors()[..@first_free_place()] + earlier[@first_free_place()..]
+  @recolor(
+    pieces,
+    if @machine.stock.has_begun { shortage.make_do(joined, @supply) } else { joined },
+  )
 }

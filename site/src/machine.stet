@@ -28,7 +28,8 @@ pub fn lane_for(place: Int) -> Size { loose_end + 1 + place % orders.horizon }
 pub data Booking { route: Frozen<Route>, head_start: Int }
 pub data Trip { arrives: Int, booking: Booking? = none }
 
-// Nothing that has moved so far is still moving after the tick `busy_until`.
+// `edits` counts the changes to the pattern and the bench. Nothing that has moved so far is still
+// moving after the tick `busy_until`.
 pub type Machine {
   pub readonly stock: Stock<Trip>,
   pub readonly bench: Bench,
@@ -36,6 +37,7 @@ pub type Machine {
   pub readonly holding: Holding = Holding(),
   pub readonly orders: Orders = Orders(),
   pub readonly now: Int = 0,
+  pub readonly edits: Int = 0,
   spool_ids: List<NodeId>,
   busy_until: Int = 0,
 }
@@ -54,13 +56,16 @@ pub fn Machine.begin(edit self) { @stock.begin() }
 // Stitches may be on their way to any place that has been ordered, so those can't change.
 pub fn Machine.set_pattern(edit self, pattern: [Yarn]) -> Bool {
   fixed = @stock.pattern[..@orders.end]
-  pattern.size >= fixed.size and pattern[..fixed.size] == fixed and @stock.set_pattern(pattern)
+  if pattern.size < fixed.size or pattern[..fixed.size] != fixed { return false }
+  @edits += 1
+  @stock.set_pattern(pattern)
 }
 
 // Changes the bench while the beads are on it.
 pub fn Machine.rebuild(edit self, change: fn(edit Bench) -> Bool) -> ignorable Bool {
   if not change(edit @bench) { return false }
   (@posts, @spool_ids) = (routes.signposts(@bench), @bench.spool_ids())
+  @edits += 1
   @keep_busy(0)
   true
 }

@@ -1,4 +1,5 @@
 // What the page's bars say about the world. It's small, so it can be kept in a var.
+import ./brush { Brush }
 import ./designs { Design }
 import ./stock { Account }
 import ./sweaters { Sweater }
@@ -17,6 +18,8 @@ pub data Report {
   design: Design,
   accounts: List<Account>,
   spare: Tally,
+  brush: Brush,
+  can_undo: Bool,
   whereabouts: Whereabouts,
 }
 
@@ -29,6 +32,8 @@ pub fn Report.of(state: World) -> Report {
     design: work.design,
     accounts: work.accounts,
     spare: work.spare,
+    brush: state.hand.brush,
+    can_undo: work.can_undo(),
     whereabouts: Whereabouts {
       sweater: stitches.sweater.size,
       threads: stitches.lanes.sum(lane => lane.size),

@@ -1,12 +1,15 @@
 // All that's on the table, apart from how it's drawn. The page sends it commands and steps it.
 import shading { Vec2, vec2 }
 import ./bench { Bench }
+import ./brush { Width }
 import ./camera { Camera }
 import ./designs { Design }
+import ./hand { Hand }
 import ./job { Job }
 import ./layout { Layout }
 import ./piece
 import ./sweaters { Sweater }
+import ./yarn { Yarn }
 
 const ticks_a_second: F32 = 240
 
@@ -17,6 +20,7 @@ pub table Pace | label: Str | factor: F32 {
   racing       | "10×"      | 10
 }
 
+// The pointer's places are pixels of the window.
 pub type Command =
   | play_or_pause
   | set_pace(Pace)
@@ -24,13 +28,21 @@ pub type Command =
   | choose_design(Design)
   | start_over
   | make_do
+  | undo
+  | choose_color(Yarn)
+  | choose_width(Width)
+  | press(Vec2)
+  | move(Vec2)
+  | lift
+  | withdraw
 
-// `revision` goes up whenever the pattern, the bench or the old sweater's colors change. `needles`
-// is where the two needles cross, and `unspent` is the part of a tick left over from the last step.
+// `needles` is where the two needles cross, and `unspent` is the part of a tick that's left over
+// from the last step.
 pub type World {
   pub readonly layout: Layout,
   pub readonly job: Job,
-  pub readonly revision: Int = 0,
+  pub readonly hand: Hand = Hand(),
+  job_number: Int = 0,
   pub readonly pace: Pace = :steady,
   pub readonly is_paused: Bool = false,
   pub readonly needles: Vec2 = vec2(1552, 470),
@@ -44,6 +56,9 @@ pub fn World.new() -> World {
   World { job: Job.ready_made(pieces, :fair_isle, :fox, Bench.starter()), layout: pieces }
 }
 
+// This changes whenever the pattern, the bench or the old sweater's colors do.
+pub fn World.revision(self) -> (Int, Int) { (@job_number, @job.machine.edits) }
+
 // ## Commands
 
 pub fn World.obey(edit self, command: Command) {
@@ -54,10 +69,14 @@ pub fn World.obey(edit self, command: Command) {
     :choose_design(design) =>
       @lay_out(Job.ready_made(@layout, @job.sweater, design, @job.machine.bench))
     :start_over => @lay_out(@job.again(@layout, @job.sweater))
-    :make_do => {
-      @job.make_do(@layout)
-      @revision += 1
-    }
+    :make_do => @job.make_do(@layout)
+    :undo => @job.undo(@layout)
+    :choose_color(color) => @hand.brush.color = color
+    :choose_width(width) => @hand.brush.width = width
+    :press(pixel) => @hand.press(@camera.to_table(pixel), edit @job, @layout)
+    :move(pixel) => @hand.move(@camera.to_table(pixel), edit @job, @layout)
+    :lift => @hand.lift()
+    :withdraw => @hand.withdraw()
   }
 }
 
@@ -67,7 +86,7 @@ fn World.play_or_pause(edit self) {
 
 fn World.lay_out(edit self, take next: Job) {
   (@job, @is_paused) = (next, false)
-  @revision += 1
+  @job_number += 1
 }
 
 // ## Time

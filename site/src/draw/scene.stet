@@ -10,6 +10,7 @@ import ../piece
 import ../world { World }
 import ./fabric { Fabric, Shortfall }
 import ./fittings { Fittings }
+import ./marks
 import ./needles
 import ./paper
 import ./tabletop
@@ -21,7 +22,7 @@ pub type Scene {
   new_sweater: Fabric,
   scarf: Fabric,
   segments: gpu.Buffer<Segment>,
-  revision: Int? = none,
+  revision: (Int, Int)? = none,
 }
 
 pub fn Scene.new(pieces: Layout) -> Scene {
@@ -45,7 +46,7 @@ fn Scene.refresh(edit self, works: Machine) {
 data Moving { beads: gpu.Buffer<Bead>, fittings: Fittings }
 
 pub fn Scene.draw(edit self, state: World, canvas: HTMLCanvasElement) {
-  if replace(edit @revision, state.revision) != state.revision { @refresh(state.job.machine) }
+  if replace(edit @revision, state.revision()) != state.revision() { @refresh(state.job.machine) }
   frame = g.Frame.new(canvas)
   moving = Moving {
     beads: gpu.Buffer.of(beads.all(state.job.machine, state.layout)),
@@ -76,6 +77,7 @@ fn Scene.draw_table(
   needles.draw(edit pass, state.needles, state.job.machine.stock.knitted.size, pixel_size)
   threads.draw_beads(edit pass, moving.beads, pixel_size)
   moving.fittings.draw_over(edit pass, pixel_size)
+  marks.draw(edit pass, state, pixel_size)
 }
 
 fn Scene.draw_knitting(self, edit pass: g.RenderPass, state: World, pixel_size: F32) {

@@ -1,0 +1,44 @@
+// Painting the new sweater's design.
+import shading { Vec2, saturate }
+import ./job { Job }
+import ./layout { Layout }
+import ./piece
+import ./yarn { Yarn }
+
+pub table Width | label: Str     | radius: F32 {
+  fine          | "Fine brush"   | 4
+  medium        | "Medium brush" | 11
+  broad         | "Broad brush"  | 30
+}
+
+pub data Brush { color: Yarn = :madder, width: Width = :medium }
+
+// Whether a point is on the chart of the new sweater, or just beside it.
+pub fn is_on_chart(at: Vec2) -> Bool {
+  piece.new_outline.distance(piece.new_outline.local(at)) < 0.1
+}
+
+// Paints the stitches along a line, apart from those that the needles have ordered already. Once
+// unraveling has begun it's too late for a shortage, so the brush runs dry when its color is used
+// up.
+pub fn Brush.stroke(self, edit work: Job, pieces: Layout, from: Vec2, to: Vec2) {
+  var colors = copy work.colors()
+  var left = if work.machine.stock.has_begun { work.spare.get(@color) } else { colors.size }
+  for place in work.first_free_place()..colors.size {
+    if left == 0 { break }
+    if colors[place] == @color
+        or distance_to_line(pieces.new_position(place), from, to) > @width.radius {
+      continue
+    }
+
+    colors[place] = @color
+    left -= 1
+  }
+
+  work.recolor(pieces, colors)
+}
+
+fn distance_to_line(at: Vec2, from: Vec2, to: Vec2) -> F32 {
+  along = saturate((at - from).dot(to - from) / max((to - from).length_squared(), 0.001))
+  (at - from.mix(to, along)).length()
+}
