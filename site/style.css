@@ -13,7 +13,9 @@ main > header, main > footer {
   background: rgb(18 12 9 / 0.82); backdrop-filter: blur(8px); user-select: none;
 }
 main > header { top: 0; min-height: 56px; }
-main > footer { bottom: 0; min-height: 72px; }
+main > footer { bottom: 0; min-height: 72px; flex-wrap: wrap; }
+
+.toasts { --toasts-inset: auto 1rem 5.5rem auto; }
 
 h1 { margin: 0; font: 500 22px/1 Georgia, "Times New Roman", serif; color: #f3e7cd; white-space: nowrap; }
 h1 i { color: #f0ae35; }
@@ -26,7 +28,7 @@ h1 i { color: #f0ae35; }
 .pickers select { width: auto; }
 .play { min-width: 104px; }
 
-.whereabouts { display: flex; margin: 0; text-align: center; }
+.whereabouts { position: absolute; bottom: 100%; left: 50%; translate: -50% -6px; pointer-events: none; display: flex; margin: 0; text-align: center; }
 .whereabouts div { width: 76px; }
 .whereabouts dt { font-size: 11px; color: #a8987f; }
 .whereabouts dd { margin: 0; font-variant-numeric: tabular-nums; color: #f3e7cd; }
@@ -45,4 +47,24 @@ h1 i { color: #f0ae35; }
   width: 32px; height: 32px; border-radius: 50%;
   background-image: repeating-radial-gradient(circle at 120% 130%, transparent 0 3px, rgb(0 0 0 / 0.24) 4px 5px);
   box-shadow: inset -4px -5px 8px rgb(0 0 0 / 0.45), inset 2px 3px 5px rgb(255 255 255 / 0.2);
+}
+
+@media (max-width: 1220px) {
+  :root { --font-size: 13px; --spacing: 3px; }
+  main > header, main > footer { padding: 0 10px; gap: 4px 10px; }
+  .skein { width: 62px; }
+  .skein small { font-size: 10px; }
+}
+
+@media (max-width: 1000px) {
+  main > footer { justify-content: center; padding-block: 6px; }
+}
+
+@media (max-width: 720px) {
+  main > header { flex-wrap: wrap; padding-block: 8px; }
+  h1 { font-size: 15px; }
+  .play { min-width: 0; }
+  .transport { gap: 4px; }
+  .notice { order: 1; flex-basis: 100%; min-height: 2.5em; }
+  .paints { flex-wrap: wrap; justify-content: center; gap: 4px 8px; }
 }

@@ -3,6 +3,7 @@ import browser
 import gpu
 import graphics
 import shading { vec2 }
+import widgets/toasts
 import widgets/tooltips
 import ./bars { BottomBar, TopBar }
 import ./desk
@@ -46,7 +47,10 @@ task play {
 
     graphics.resize_to_display(canvas)
     state.camera.resize(vec2(F32(canvas.client_width), F32(canvas.client_height)))
-    for command in desk.take_commands() { state.obey(command) }
+    for command in desk.take_commands() {
+      state.obey(command) catch refusal { toasts.show(refusal.message) }
+    }
+
     state.step(seconds)
     desk.publish(Report.of(state))
     if picture is none { picture = Scene(state.layout) }
@@ -62,6 +66,7 @@ view Page() {
       <BottomBar news={news}/>
     }
     <tooltips.Tooltips/>
+    <toasts.ToastList/>
     if @has_gpu == false { <p class="no-gpu">"This page needs WebGPU."</p> }
   </main>
 }

@@ -35,6 +35,11 @@ fn is_pink_near(tab: BrowserTab, at: Vec2) -> Bool {
     .any(seen => seen.r > 200 and seen.g < 130 and seen.b > 130)
 }
 
+// Whether there's anything brighter than the table.
+fn is_lit_near(tab: BrowserTab, at: Vec2) -> Bool {
+  List.filled_by(7, k => color_at(tab, at + vec2(F32(k) * 1.5 - 4.5, 0))).any(seen => seen.r > 105)
+}
+
 test "the old sweater is drawn on the table" {
   set_time_limit(5m)
   tab = open_table()
@@ -116,6 +121,37 @@ test "the pointer paints the chart, and the stroke can be undone" {
   tab.click("Undo")
   wait(100ms)
   expect tab.texts(css(".skein"))[4] == "1,373 spare" and tab.is_disabled("Undo")
+}
+
+test "a thread, a junction and a spool can be added, and snipped away" {
+  set_time_limit(5m)
+  (middle, junction, spool) = (vec2(868, 695), vec2(900, 860), vec2(450, 800))
+  tab = open_table()
+  drag(tab, [vec2(835, 530), middle, junction])
+  tab.click("Spool")
+  drag(tab, [spool])
+  drag(tab, [vec2(300, 300)])
+  expect tab.is_visible("There's no room for that here.")
+  look(tab)
+  added = [middle, junction + vec2(15, 0), spool + vec2(0, 48)]
+  expect added.all(at => is_lit_near(tab, at))
+
+  tab.click("Snip")
+  drag(tab, [junction])
+  drag(tab, [spool])
+  look(tab)
+  expect added.all(at => not is_lit_near(tab, at))
+}
+
+test "the controls fit a laptop, a tablet and a phone" {
+  set_time_limit(5m)
+  tab = open_table()
+  for (width, height) in [(1280, 720), (1024, 768), (768, 1024), (390, 800)] {
+    tab.resize(width, height)
+    for box in tab.bounding_boxes(css("header button, footer button, select")) {
+      expect 0.0 <= box.x and box.x + box.width <= F64(width) and box.y + box.height <= F64(height)
+    }
+  }
 }
 
 test "a browser with no GPU is told that it needs one" {

@@ -3,6 +3,7 @@ import icons { Icon }
 import ./brush { Width }
 import ./designs { Design }
 import ./desk { send }
+import ./hand { Tool }
 import ./report { Report }
 import ./stock { Account }
 import ./sweaters { Sweater }
@@ -63,8 +64,28 @@ pub view BottomBar(news: Report) {
       <div><dt>"On spools"</dt><dd>{news.whereabouts.spools.with_commas()}</dd></div>
       <div><dt>"Knitted"</dt><dd>{news.whereabouts.knitted.with_commas()}</dd></div>
     </dl>
+    <Tools chosen={news.tool}/>
     <Paints news={news}/>
   </footer>
+}
+
+view Tools(chosen: Tool) {
+  <div class="segmented" role="group" aria-label="Tool">
+    for tool in Tool.all {
+      <button
+        data-tip={tool.hint}
+        aria-pressed={chosen == tool}
+        on.click={send(:choose_tool(tool))}
+      >
+        match tool {
+          :thread => <Icon name={icons.spline}/>
+          :spool => <Icon name={icons.disc_3}/>
+          :snip => <Icon name={icons.scissors}/>
+        }
+        {tool.label}
+      </button>
+    }
+  </div>
 }
 
 view Paints(news: Report) {

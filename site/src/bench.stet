@@ -20,6 +20,10 @@ pub table Kind | radius: F32 {
 
 pub data Node { kind: Kind, at: Vec2 }
 
+pub fn Node.covers(self, at: Vec2, slack: F32) -> Bool {
+  (@at - at).length() < @kind.radius + slack
+}
+
 // Beads run along a thread in one direction.
 pub data Thread { from: NodeId, to: NodeId, curve: Curve }
 
@@ -50,7 +54,7 @@ pub fn Bench.spool_ids(self) -> List<NodeId> {
 }
 
 pub fn Bench.node_at(self, at: Vec2, slack: F32) -> NodeId? {
-  @nearest(at, (_, node) => (node.at - at).length() < node.kind.radius + slack)
+  @nearest(at, (_, node) => node.covers(at, slack))
 }
 
 pub fn Bench.nearest(self, at: Vec2, suits: fn(NodeId, Node) -> Bool) -> NodeId? {
@@ -61,6 +65,16 @@ pub fn Bench.nearest(self, at: Vec2, suits: fn(NodeId, Node) -> Bool) -> NodeId?
 pub fn Bench.has_room(self, kind: Kind, at: Vec2) -> Bool {
   is_clear = at.y > 640 + kind.radius or 575 + kind.radius < at.x < 1272 - kind.radius
   is_clear and @nodes.size < max_nodes and @node_at(at, kind.radius + 6) is none
+}
+
+pub fn Bench.thread_at(self, at: Vec2, slack: F32) -> ThreadId? {
+  near = @threads.keys().filter(id => @threads[id].curve.distance_to(at) < slack)
+  near.min_by(id => @threads[id].curve.distance_to(at))
+}
+
+// The junction that a new spool would be fed from.
+pub fn Bench.feeder_for(self, at: Vec2) -> NodeId {
+  @nearest(at, (_, node) => node.kind == :junction) else entry
 }
 
 // The best spot for a new spool: close to a point, with space around it, and clear of the threads.
@@ -87,6 +101,7 @@ pub fn Bench.add_node(edit self, kind: Kind, at: Vec2) -> NodeId? {
 // Adds a spool with a thread in, and a thread out to the nearest junction that's closer to the
 // exit.
 pub fn Bench.add_spool(edit self, at: Vec2, from: NodeId) -> Bool {
+  if @threads.size + 2 > max_threads { return false }
   id = @add_node(:spool, at) else return false
   goal = @nodes[exit].at
   remaining = (@nodes[from].at - goal).length()
@@ -139,6 +154,19 @@ fn Bench.overlap(self, line: Curve, from: NodeId, to: NodeId) -> F32 {
   total
     + F32(@threads.count((_, thread) => (thread.curve.spot(0.5).at - middle).length() < 20)) * 30
 }
+
+// ## Taking apart
+
+pub fn Bench.remove_thread(edit self, id: ThreadId) { _ = @threads.swap_remove(id) }
+
+// The node's threads go with it. The entry and the exit can't be removed.
+pub fn Bench.remove_node(edit self, id: NodeId) -> Bool {
+  if id == entry or id == exit { return false }
+  @threads.retain((_, thread) => thread.from != id and thread.to != id)
+  @nodes.swap_remove(id) is not none
+}
+
+// ## The bench to start with
 
 // A line of junctions across the table, with spools that each lead back to it further on.
 pub fn Bench.starter() -> Bench {

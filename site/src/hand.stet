@@ -1,34 +1,113 @@
 // What the pointer is doing on the table.
 import shading { Vec2 }
+import ./bench { Bench, NodeId, ThreadId }
 import ./brush { Brush }
 import ./job { Job }
 import ./layout { Layout }
+import ./machine { Machine }
 
-pub type Grip = open | painting
+// The brush isn't one of these, since the pointer always paints when it's on the chart.
+pub table Tool | label: Str | hint: Str {
+  thread       | "Thread"   | "Drag from a ring or a spool. End on bare table to make a junction."
+  spool        | "Spool"    | "Click the table to add a spool, which holds 2,500 stitches."
+  snip         | "Snip"     | "Click something to remove it. Its stitches go back on the old sweater."
+}
+
+// Why something couldn't be done.
+pub table Refusal | message: Str {
+  dry             | "That color has run out. Paint over some of it to get more."
+  no_room         | "There's no room for that here."
+  no_thread       | "That thread is there already, or the table can't take any more."
+  from_exit       | "The silver ring only leads to the needles."
+  fixed           | "The first and last rings have to stay."
+}
+
+pub type Grip = open | painting | threading(from: NodeId, path: List<Vec2>)
 
 // `at` is where the pointer is on the table, if it's over it.
 pub type Hand {
+  pub tool: Tool = :thread,
   pub brush: Brush = Brush {},
   pub readonly at: Vec2? = none,
   pub readonly grip: Grip = :open,
 }
 
+// How far the pointer can be from something, and still be on it.
+pub const reach: F32 = 12
+
 pub fn Hand.new() -> Hand { Hand {} }
 
 pub fn Hand.press(edit self, at: Vec2, edit work: Job, pieces: Layout) {
   @at = at
-  if not brush.is_on_chart(at) { return }
-  @grip = :painting
-  work.remember()
-  @brush.stroke(edit work, pieces, at, at)
+  if brush.is_on_chart(at) {
+    @grip = :painting
+    work.remember()
+    @brush.stroke(edit work, pieces, at, at)
+    return
+  }
+
+  match @tool {
+    :thread => {
+      from = work.machine.bench.node_at(at, reach) else return
+      if from == bench.exit { fail Refusal.from_exit }
+      @grip = :threading(from, [at])
+    }
+    :spool => add_spool(edit work.machine, at)
+    :snip => snip(edit work.machine, at)
+  }
 }
 
 pub fn Hand.move(edit self, to: Vec2, edit work: Job, pieces: Layout) {
   from = replace(edit @at, to) else to
   if @grip is :painting { @brush.stroke(edit work, pieces, from, to) }
+  if edit @grip is :threading(_, path) { path.push(to) }
 }
 
-pub fn Hand.lift(edit self) { @grip = :open }
+pub fn Hand.lift(edit self, edit work: Job) {
+  match replace(edit @grip, :open) {
+    :open => {}
+    :painting => if work.machine.stock.has_begun and work.spare.get(@brush.color) == 0 {
+      fail Refusal.dry
+    }
+    :threading(from, path) => finish_thread(edit work.machine, from, path)
+  }
+}
 
 // Drops whatever was being done, as when the pointer leaves the table.
 pub fn Hand.withdraw(edit self) { (@at, @grip) = (none, :open) }
+
+// A thread that ends on bare table gets a new junction there.
+fn finish_thread(edit works: Machine, from: NodeId, path: [Vec2]) {
+  end = path.last() else return
+  var made = works.bench
+  to = made.node_at(end, reach) else made.add_node(:junction, end) else fail Refusal.no_room
+  if to == from { return }
+  between = path.filter(at => [from, to].all(id => not made.nodes[id].covers(at, reach)))
+  if not made.join(from, to, between) { fail Refusal.no_thread }
+  works.set_bench(made)
+}
+
+fn add_spool(edit works: Machine, at: Vec2) {
+  var made = works.bench
+  if not made.add_spool(at, made.feeder_for(at)) { fail Refusal.no_room }
+  works.set_bench(made)
+}
+
+pub type Target = node(NodeId) | thread(ThreadId)
+
+// What the snips would cut.
+pub fn target_at(network: Bench, at: Vec2) -> Target? {
+  if network.node_at(at, 0) is some(id) { return :node(id) }
+  :thread(try network.thread_at(at, reach))
+}
+
+fn snip(edit works: Machine, at: Vec2) {
+  target = target_at(works.bench, at) else return
+  var made = works.bench
+  match target {
+    :node(id) => if not made.remove_node(id) { fail Refusal.fixed }
+    :thread(id) => made.remove_thread(id)
+  }
+
+  works.set_bench(made)
+}

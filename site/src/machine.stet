@@ -61,19 +61,58 @@ pub fn Machine.set_pattern(edit self, pattern: [Yarn]) -> Bool {
   @stock.set_pattern(pattern)
 }
 
-// Changes the bench while the beads are on it.
-pub fn Machine.rebuild(edit self, change: fn(edit Bench) -> Bool) -> ignorable Bool {
-  if not change(edit @bench) { return false }
-  (@posts, @spool_ids) = (routes.signposts(@bench), @bench.spool_ids())
-  @edits += 1
-  @keep_busy(0)
-  true
-}
-
 pub fn Machine.is_finished(self) -> Bool { @stock.knitted.size == @stock.pattern.size }
 
 // Whether everything has come to rest with knitting still to do.
 pub fn Machine.is_stalled(self) -> Bool { @now > @busy_until + 2 and not @is_finished() }
+
+// ## Changing the bench
+
+// The stitches on whatever the new bench lacks go back on the old sweater. An id is taken to mean
+// the same thing on both benches, so don't remove and add in one change.
+pub fn Machine.set_bench(edit self, take network: Bench) {
+  (@posts, @spool_ids) = (routes.signposts(network), network.spool_ids())
+  @bench = network
+  @clear_lost_spools()
+  @clear_lost_threads()
+  @recall_lost_bookings()
+  @renew_promises()
+  @edits += 1
+  @keep_busy(0)
+}
+
+fn Machine.clear_lost_spools(edit self) {
+  for id in 0..bench.max_nodes {
+    if @bench.nodes.has(id) { continue }
+    while @stock.unwind(id, loose_end, Trip { arrives: @now }) { @stock.put_back(loose_end) }
+  }
+}
+
+fn Machine.clear_lost_threads(edit self) {
+  for id in 0..bench.max_threads {
+    if @bench.threads.has(id) { continue }
+    while @stock.put_back(id) {}
+  }
+}
+
+fn Machine.recall_lost_bookings(edit self) {
+  for place in reverse @stock.knitted.size..@orders.end {
+    booking = @stock.lanes[lane_for(place)].first()?.trip.booking else continue
+    if booking.route.legs.all(leg => @bench.threads.has(leg.thread)) { continue }
+    @orders.reopen(@stock.pattern[place], place)
+    @stock.put_back(lane_for(place))
+  }
+}
+
+fn Machine.renew_promises(edit self) {
+  @holding = Holding()
+  for id, thread in @bench.threads {
+    if not @spool_ids.has(thread.to) { continue }
+    for bead in @stock.lanes[id] { @holding.promise(thread.to, bead.color) }
+  }
+}
+
+// ## Running
 
 pub fn Machine.tick(edit self) {
   if not @stock.has_begun { return }

@@ -41,3 +41,16 @@ test "a buried color is dug out onto another spool" {
   expect network.join(2, spare) and network.join(spare, bench.exit)
   expect run(unraveled, pattern, network).is_finished()
 }
+
+test "the stitches on a spool that's removed go back on the old sweater" {
+  var stuck = run(
+    stripes([(:gold, 3000), (:sky, 3000)]),
+    stripes([(:sky, 3000), (:gold, 3000)]),
+    simple_bench(1),
+  )
+  before = stuck.stock.sweater.size
+  var network = stuck.bench
+  expect network.remove_node(2)
+  stuck.set_bench(network)
+  expect stuck.stock.sweater[before..] == stripes([(:gold, 2500)])
+}

@@ -27,6 +27,12 @@ pub fn Orders.fill(edit self, color: Yarn, from: Int, to: Int) -> Int? {
   if try places.get(at) <= to { places.remove(at) } else { none }
 }
 
+// Orders a place again, when the stitch that was on its way there has been taken off.
+pub fn Orders.reopen(edit self, color: Yarn, place: Int) {
+  edit places = @places[Int(color)]
+  places.insert(places.partition_point(other => other < place), place)
+}
+
 test "orders stop at the horizon, and each is filled once" {
   var open = Orders()
   open.look_ahead(List.filled_by(5000, k => if k % 1000 == 5 { Yarn.gold } else { Yarn.sky }), 0)

@@ -1,6 +1,7 @@
 // What the page's bars say about the world. It's small, so it can be kept in a var.
 import ./brush { Brush }
 import ./designs { Design }
+import ./hand { Tool }
 import ./stock { Account }
 import ./sweaters { Sweater }
 import ./world { Pace, World }
@@ -18,6 +19,7 @@ pub data Report {
   design: Design,
   accounts: List<Account>,
   spare: Tally,
+  tool: Tool,
   brush: Brush,
   can_undo: Bool,
   whereabouts: Whereabouts,
@@ -32,6 +34,7 @@ pub fn Report.of(state: World) -> Report {
     design: work.design,
     accounts: work.accounts,
     spare: work.spare,
+    tool: state.hand.tool,
     brush: state.hand.brush,
     can_undo: work.can_undo(),
     whereabouts: Whereabouts {

@@ -85,9 +85,12 @@ fn opens_a_way(network: Bench, from: NodeId, to: NodeId, homes: [NodeId]) -> Boo
     .any(route => homes.has(route.to) and not network.threads.has(route.legs[0].thread))
 }
 
-pub fn Mend.apply(self, edit network: Bench) -> ignorable Bool {
-  match self {
-    :spool(from, at) => network.add_spool(at, from)
-    :shortcut(from, to) => network.join(from, to)
+pub fn Mend.apply(self, edit works: Machine) {
+  var made = works.bench
+  _ = match self {
+    :spool(from, at) => made.add_spool(at, from)
+    :shortcut(from, to) => made.join(from, to)
   }
+
+  works.set_bench(made)
 }

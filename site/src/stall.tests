@@ -1,4 +1,5 @@
 import random
+import shading { vec2 }
 import ./layout { Layout }
 import ./scarf
 import ./sweaters { Sweater }
@@ -11,7 +12,9 @@ fn mend_until_finished(edit works: Machine) -> Int {
     settle(edit works)
     if works.is_finished() { return stalls }
     mend = find(works)?.mend else panic("a stall has no advice")
-    if not works.rebuild((edit network) => mend.apply(edit network)) { panic("advice was refused") }
+    threads = works.bench.threads.size
+    mend.apply(edit works)
+    if works.bench.threads.size == threads { panic("the advice was refused") }
   }
 
   panic("the advice isn't getting anywhere")
@@ -36,7 +39,7 @@ test "a buried color asks for a shortcut, if there's a spool to dig it out onto"
   expect find(stuck)
     is some(Stall { wanted: :gold, node: 2, cause: :buried(_), mend: some(:spool(2, _)) })
 
-  stuck.rebuild((edit network) => network.add_spool(shading.vec2(700, 700), bench.entry))
+  Mend.spool(bench.entry, vec2(700, 700)).apply(edit stuck)
   for _ in 0..100 { stuck.tick() }
   settle(edit stuck)
   expect find(stuck)?.mend is some(:shortcut(2, _))
@@ -78,4 +81,53 @@ test "the worst job there is, six blocks that are wanted from the last to the fi
   blocks = Yarn.all.map(color => (color, Size(8333)))
   var works = run(stripes(blocks), stripes(blocks.reversed()), Bench.bare())
   expect mend_until_finished(edit works) >= 16
+}
+
+type Across = Int where 500 <= it <= 1300
+type Down = Int where 50 <= it <= 900
+type Pick = Int where 0 <= it < 16
+
+type Meddling =
+  | wait(u8)
+  | spool(Across, Down)
+  | junction(Across, Down)
+  | join(Pick, Pick)
+  | cut_thread(Pick)
+  | remove_node(Pick)
+
+fn meddle(edit works: Machine, meddling: Meddling) {
+  var made = works.bench
+  match meddling {
+    :wait(tens) => for _ in 0..Int(tens) * 10 { works.tick() }
+    :spool(x, y) => _ = made.add_spool(vec2(F32(x), F32(y)), made.feeder_for(vec2(F32(x), F32(y))))
+    :junction(x, y) => _ = made.add_node(:junction, vec2(F32(x), F32(y)))
+    :join(from, to) => made.join(from, to)
+    :cut_thread(id) => made.remove_thread(id)
+    :remove_node(id) => _ = made.remove_node(id)
+  }
+
+  works.set_bench(made)
+}
+
+test "whatever is done to the bench while it runs, taking the advice still finishes" (
+  meddlings: [Meddling; 12],
+  seed: u32,
+) {
+  set_time_limit(3m)
+  var rng = random.new(seed)
+  var runs = List.filled_by(
+    60,
+    k => (Yarn.all[rng.below(6)], Size(1 + rng.below(if k % 5 == 0 { 900 } else { 9 }))),
+  )
+  sweater = stripes(runs)
+  rng.shuffle(edit runs)
+  var works = Machine(sweater, stripes(runs), Bench.starter())
+  works.begin()
+  for meddling in meddlings {
+    for _ in 0..300 { works.tick() }
+    meddle(edit works, meddling)
+  }
+
+  _ = mend_until_finished(edit works)
+  expect works.stock.knitted == stripes(runs)
 }

@@ -192,6 +192,17 @@ pub fn Stock.knit<Trip>(edit self, from: Size) -> Bool {
   true
 }
 
+// Knits a lane's last bead back onto the old sweater, so that cutting a thread loses nothing.
+pub fn Stock.put_back<Trip>(edit self, from: Size) -> ignorable Bool {
+  require from < @lanes.size
+  claim result == (@has_begun and old @lanes[from].size > 0)
+
+  if not @has_begun { return false }
+  bead = @lanes[from].pop() else return false
+  @sweater.push(bead.color)
+  true
+}
+
 // Nobody is left with half a sweater: once unraveling has begun, the stitches that aren't knitted
 // yet are always enough for the rest of the pattern.
 pub proof fn yarn_never_runs_out<Trip>(stock: Stock<Trip>, color: Yarn) {

@@ -4,7 +4,7 @@ import ./bench { Bench }
 import ./brush { Width }
 import ./camera { Camera }
 import ./designs { Design }
-import ./hand { Hand }
+import ./hand { Hand, Tool }
 import ./job { Job }
 import ./layout { Layout }
 import ./piece
@@ -29,6 +29,7 @@ pub type Command =
   | start_over
   | make_do
   | undo
+  | choose_tool(Tool)
   | choose_color(Yarn)
   | choose_width(Width)
   | press(Vec2)
@@ -71,11 +72,12 @@ pub fn World.obey(edit self, command: Command) {
     :start_over => @lay_out(@job.again(@layout, @job.sweater))
     :make_do => @job.make_do(@layout)
     :undo => @job.undo(@layout)
+    :choose_tool(tool) => @hand.tool = tool
     :choose_color(color) => @hand.brush.color = color
     :choose_width(width) => @hand.brush.width = width
     :press(pixel) => @hand.press(@camera.to_table(pixel), edit @job, @layout)
     :move(pixel) => @hand.move(@camera.to_table(pixel), edit @job, @layout)
-    :lift => @hand.lift()
+    :lift => @hand.lift(edit @job)
     :withdraw => @hand.withdraw()
   }
 }
@@ -86,6 +88,7 @@ fn World.play_or_pause(edit self) {
 
 fn World.lay_out(edit self, take next: Job) {
   (@job, @is_paused) = (next, false)
+  @hand.withdraw()
   @job_number += 1
 }
 

@@ -1,30 +1,107 @@
 // The marks that are drawn in light over the table, to show what the pointer would do.
 import gpu
 import graphics as g
-import shading { Quad, Rgb, Rgba, Vec2, abs, rgb, smoothstep }
+import shading { Quad, Rgb, Rgba, Vec2, abs, fract, rgb, smoothstep, step, white }
+import ../bench { Bench, Kind, Node }
 import ../brush
+import ../curve { Curve }
+import ../hand { Hand }
 import ../world { World }
 import ./light
+import ./threads { Segment }
 
-data Ring { at: Vec2, radius: F32, color: Rgb }
+const welcome = rgb(0.45, 0.95, 0.75)
+const warning = rgb(1, 0.2, 0.1)
+
+// A dashed mark is for something that isn't there yet.
+data Style { color: Rgb, is_dashed: Bool = false }
+data Ring { at: Vec2, radius: F32, style: Style }
+data Stroke { piece: Segment, style: Style }
+data Marks { rings: List<Ring> = [], strokes: List<Stroke> = [] }
 
 pub fn draw(edit pass: g.RenderPass, state: World, pixel_size: F32) {
+  var marks = Marks {}
+  marks.show_hand(state.hand, state.job.machine.bench)
+
+  time = state.time
   pass.draw_quads(
-    gpu.Buffer.of(pointer_rings(state)),
+    gpu.Buffer.of(marks.strokes),
     :premultiplied,
-    ring => Quad.square(ring.at, ring.radius + 16),
-    (pixel, ring) => ring.color_at(pixel.position_2d() - ring.at, pixel_size),
+    stroke => stroke.piece.quad(),
+    (pixel, stroke) => stroke.style.color_at(stroke.piece.local(pixel.uv), time, pixel_size),
+  )
+  pass.draw_quads(
+    gpu.Buffer.of(marks.rings),
+    :premultiplied,
+    ring => Quad.square(ring.at, ring.radius + 8),
+    (pixel, ring) => ring.style.color_at(ring.local(pixel.position_2d()), time, pixel_size),
   )
 }
 
-fn pointer_rings(state: World) -> List<Ring> {
-  (at, paint) = (state.hand.at else return [], state.hand.brush)
-  if not brush.is_on_chart(at) { return [] }
-  [Ring { at, radius: paint.width.radius, color: light.dye(paint.color).mix(rgb(1, 1, 1), 0.25) }]
+// A point's distance around the ring, and out from it.
+fn Ring.local(self, at: Vec2) -> Vec2 {
+  offset = at - @at
+  shading.vec2(offset.y.atan2(offset.x) * @radius, offset.length() - @radius)
 }
 
-fn Ring.color_at(self, offset: Vec2, pixel_size: F32) -> Rgba {
-  from_line = abs(offset.length() - @radius)
-  glow = (@color * (smoothstep(14, 0, from_line).powi(3) * 0.2)).with_alpha(0)
-  glow.mix(@color.opaque(), light.coverage(from_line - pixel_size * 1.1, pixel_size))
+// `at` is measured along the line and across it. Dashes march the way that beads would.
+fn Style.color_at(self, at: Vec2, time: F32, pixel_size: F32) -> Rgba {
+  dash = if @is_dashed { step(0.4, fract(at.x / 16 - time * 1.5)) } else { 1 }
+  glow = (@color * (smoothstep(6, 0, abs(at.y)) * 0.06)).with_alpha(0)
+  glow.mix(@color.opaque(), light.coverage(abs(at.y) - min(pixel_size * 1.1, 3), pixel_size) * dash)
+}
+
+fn Marks.trace(edit self, line: Curve, style: Style) {
+  @strokes.append(threads.segments(line).map(piece => Stroke { piece, style }))
+}
+
+fn Marks.circle(edit self, node: Node, color: Rgb) {
+  @rings.push(Ring { at: node.at, radius: node.kind.radius + 5, style: Style { color } })
+}
+
+fn Marks.plan_spool(edit self, at: Vec2, from: Node, color: Rgb) {
+  style = Style { color, is_dashed: true }
+  @rings.push(Ring { at, radius: Kind.spool.radius, style })
+  @trace(
+    Curve.arc(from.at, at + (from.at - at).normalize_or_zero() * Kind.spool.radius, 0.2),
+    style,
+  )
+}
+
+// ## The pointer
+
+fn Marks.show_hand(edit self, held: Hand, network: Bench) {
+  at = held.at else return
+  if held.grip is :threading(from, path) {
+    end = if network.node_at(at, hand.reach) is some(id) {
+      network.nodes[id]
+    } else {
+      Node { kind: :junction, at }
+    }
+
+    @trace(Curve.through([network.nodes[from].at] + path + [end.at]), Style { color: welcome })
+    @circle(end, welcome)
+  } else if brush.is_on_chart(at) {
+    style = Style { color: light.dye(held.brush.color).mix(white, 0.25) }
+    @rings.push(Ring { at, radius: held.brush.width.radius, style })
+  } else {
+    @show_tool(held, at, network)
+  }
+}
+
+fn Marks.show_tool(edit self, held: Hand, at: Vec2, network: Bench) {
+  match held.tool {
+    :thread => if network.node_at(at, hand.reach) is some(id) {
+      @circle(network.nodes[id], welcome)
+    }
+    :spool => {
+      color = if network.has_room(:spool, at) { welcome } else { warning }
+      @plan_spool(at, network.nodes[network.feeder_for(at)], color)
+    }
+    :snip => match hand.target_at(network, at) {
+      some(:node(id)) => @circle(network.nodes[id], warning)
+      some(:thread(id)) => @trace(network.threads[id].curve, Style { color: warning })
+      none => {}
+    }
+  }
 }
