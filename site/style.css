@@ -26,6 +26,7 @@ h1 i { color: #f0ae35; }
 .notice button { flex: none; }
 .transport, .pickers, .paints { display: flex; align-items: center; gap: 8px; }
 .pickers select { width: auto; }
+.mend { position: fixed; translate: -50% -50%; border: 0; border-radius: 99px; background: #b3f9e1; color: #0c2a20; font-weight: 600; white-space: nowrap; box-shadow: 0 2px 10px black; }
 .play { min-width: 104px; }
 
 .whereabouts { position: absolute; bottom: 100%; left: 50%; translate: -50% -6px; pointer-events: none; display: flex; margin: 0; text-align: center; }

@@ -5,7 +5,7 @@ import graphics
 import shading { vec2 }
 import widgets/toasts
 import widgets/tooltips
-import ./bars { BottomBar, TopBar }
+import ./bars { BottomBar, MendButton, TopBar }
 import ./desk
 import ./draw/scene { Scene }
 import ./report { Report }
@@ -63,6 +63,7 @@ view Page() {
     <Surface on.ready={@screen = value}/>
     if desk.latest is some(news) {
       <TopBar news={news}/>
+      if news.callout is some(callout) { <MendButton callout={callout}/> }
       <BottomBar news={news}/>
     }
     <tooltips.Tooltips/>

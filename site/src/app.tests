@@ -1,5 +1,5 @@
 import shading { Vec2, vec2 }
-import test_tabs { BrowserTab, css, open_tab, wait }
+import test_tabs { BrowserTab, becomes_true, css, open_tab, wait }
 import ./bench { Bench, ThreadId }
 import ./yarn { Yarn }
 import ./helpers { color_at, counts_shown, drag, look, open_table, status, yarn_at }
@@ -125,7 +125,7 @@ test "the pointer paints the chart, and the stroke can be undone" {
 
 test "a thread, a junction and a spool can be added, and snipped away" {
   set_time_limit(5m)
-  (middle, junction, spool) = (vec2(868, 695), vec2(900, 860), vec2(450, 800))
+  (middle, junction, spool) = (vec2(868, 695), vec2(900, 860), vec2(540, 850))
   tab = open_table()
   drag(tab, [vec2(835, 530), middle, junction])
   tab.click("Spool")
@@ -152,6 +152,26 @@ test "the controls fit a laptop, a tablet and a phone" {
       expect 0.0 <= box.x and box.x + box.width <= F64(width) and box.y + box.height <= F64(height)
     }
   }
+}
+
+test "a stall shows where it is and what would mend it" {
+  set_time_limit(5m)
+  entry = vec2(660, 400)
+  tab = open_table()
+  tab.click("10×")
+  tab.click("Unravel")
+  expect becomes_true(30s, () => tab.is_visible("Add a spool"))
+  expect status(tab)
+    == "Stalled: the needles want cream, but the moss ahead of it has nowhere to go."
+  look(tab)
+  expect List
+    .filled_by(5, k => color_at(tab, entry - vec2(0, 22 + F32(k))))
+    .any(seen => seen.r > seen.g + 60)
+
+  knitted = counts_shown(tab)[3]
+  tab.click("Add a spool")
+  wait(2s)
+  expect counts_shown(tab)[3] > knitted and not tab.is_visible("Add a spool")
 }
 
 test "a browser with no GPU is told that it needs one" {

@@ -4,7 +4,7 @@ import ./brush { Width }
 import ./designs { Design }
 import ./desk { send }
 import ./hand { Tool }
-import ./report { Report }
+import ./report { Callout, Report }
 import ./stock { Account }
 import ./sweaters { Sweater }
 import ./world { Pace }
@@ -12,7 +12,7 @@ import ./world { Pace }
 pub view TopBar(news: Report) {
   <header>
     <h1>"Unravel " <i>"and"</i> " Reknit"</h1>
-    <div class="notice" class.warning={news.stage == :short}>
+    <div class="notice" class.warning={news.stage is :short | :stalled(_)}>
       <p role="status">{news.message()}</p>
       if news.stage == :short {
         <button
@@ -41,7 +41,7 @@ view Transport(news: Report) {
       :paused => <button class="primary play" on.click={send(:play_or_pause)}>
         <Icon name={icons.play}/>"Go on"
       </button>
-      :running => <button class="play" on.click={send(:play_or_pause)}>
+      :running | :stalled(_) => <button class="play" on.click={send(:play_or_pause)}>
         <Icon name={icons.pause}/>"Pause"
       </button>
     }
@@ -162,5 +162,16 @@ view Skein(account: Account, spare: Int, is_chosen: Bool) {
         "{spare.with_commas()} spare"
       }
     </small>
+  </button>
+}
+
+pub view MendButton(callout: Callout) {
+  <button
+    class="small mend"
+    style.left="clamp(70px, {callout.at.x}px, 100% - 70px)"
+    style.top="clamp(120px, {callout.at.y}px, 100% - 160px)"
+    on.click={send(:mend)}
+  >
+    {callout.label}
   </button>
 }

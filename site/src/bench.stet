@@ -61,9 +61,10 @@ pub fn Bench.nearest(self, at: Vec2, suits: fn(NodeId, Node) -> Bool) -> NodeId?
   @nodes.keys().filter(id => suits(id, @nodes[id])).min_by(id => (@nodes[id].at - at).length())
 }
 
-// The sweaters and the paper are to the left and right of the clear part of the table.
+// The clear part of the table runs down its middle, and is wider below the sweaters.
 pub fn Bench.has_room(self, kind: Kind, at: Vec2) -> Bool {
-  is_clear = at.y > 640 + kind.radius or 575 + kind.radius < at.x < 1272 - kind.radius
+  (left, right): (F32, F32) = if at.y > 630 + kind.radius { (455, 1385) } else { (575, 1272) }
+  is_clear = left + kind.radius < at.x < right - kind.radius
   is_clear and @nodes.size < max_nodes and @node_at(at, kind.radius + 6) is none
 }
 
@@ -77,16 +78,19 @@ pub fn Bench.feeder_for(self, at: Vec2) -> NodeId {
   @nearest(at, (_, node) => node.kind == :junction) else entry
 }
 
-// The best spot for a new spool: close to a point, with space around it, and clear of the threads.
+// The best spot for a new spool that's fed from a point, with space around it.
 pub fn Bench.clearing_near(self, near: Vec2) -> Vec2? {
   if @threads.size + 2 > max_threads { return none }
-  spots = List.filled_by(90 * 45, k => vec2(F32(k % 90) * 20 + 30, F32(k / 90) * 20 + 50))
+  spots = List.filled_by(48 * 44, k => vec2(F32(k % 48) * 20 + 450, F32(k / 48) * 20 + 70))
   roomy = spots.filter(at => @has_room(:spool, at) and @node_at(at, Kind.spool.radius + 22) is none)
-  nearby = roomy.sorted_by(at => (at - near).length()).chunks(400).first() else return none
-  nearby.min_by(
-    at => (at - near).length()
-      + F32(@threads.count((_, thread) => thread.curve.distance_to(at) < 58)) * 220
-  )
+  roomy.min_by(at => ((at - near).length() - 190).abs() + F32(@strands_across(at)) * 220)
+}
+
+// How many threads a spool would lie on. The loose end sweeps over the table above the entry.
+fn Bench.strands_across(self, at: Vec2) -> Int {
+  is_swept = at.x < @nodes[entry].at.x + 40 and at.y < @nodes[entry].at.y + 120
+  Int(is_swept) * 3
+    + @threads.count((_, thread) => thread.curve.distance_to(at) < Kind.spool.radius + 8)
 }
 
 // ## Building

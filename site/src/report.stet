@@ -1,19 +1,25 @@
 // What the page's bars say about the world. It's small, so it can be kept in a var.
+import shading { Vec2, vec2 }
 import ./brush { Brush }
 import ./designs { Design }
 import ./hand { Tool }
+import ./stall { Stall }
 import ./stock { Account }
 import ./sweaters { Sweater }
 import ./world { Pace, World }
 import ./yarn { Tally }
 
-pub type Stage = short | ready | running | paused | finished
+pub type Stage = short | ready | running | stalled(Stall) | paused | finished
 
 // Where the stitches are. These add up to the fifty thousand.
 pub data Whereabouts { sweater: Int, threads: Int, spools: Int, knitted: Int }
 
+// A button for mending a stall, and its place in the window.
+pub data Callout { label: Text, at: Vec2 }
+
 pub data Report {
   stage: Stage,
+  callout: Callout?,
   pace: Pace,
   sweater: Sweater,
   design: Design,
@@ -29,6 +35,7 @@ pub fn Report.of(state: World) -> Report {
   (work, stitches) = (state.job, state.job.machine.stock)
   Report {
     stage: stage_of(state),
+    callout: callout_of(state),
     pace: state.pace,
     sweater: work.sweater,
     design: work.design,
@@ -49,11 +56,22 @@ pub fn Report.of(state: World) -> Report {
 fn stage_of(state: World) -> Stage {
   works = state.job.machine
   if works.is_finished() { return :finished }
+  if not state.is_paused and state.stall is some(stuck) { return :stalled(stuck) }
   if works.stock.has_begun {
     return if state.is_paused { :paused } else { :running }
   }
 
   if state.job.accounts.any(account => account.shortage() > 0) { :short } else { :ready }
+}
+
+fn callout_of(state: World) -> Callout? {
+  nodes = state.job.machine.bench.nodes
+  (label, at) = match try state.stall?.mend {
+    :spool(_, at) => ("Add a spool", at)
+    :shortcut(from, to) => ("Draw a shortcut", nodes[from].at.mix(nodes[to].at, 0.5) + vec2(0, 70))
+  }
+
+  Callout { label, at: state.camera.to_window(at) }
 }
 
 pub fn Report.message(self) -> Text {
@@ -62,6 +80,7 @@ pub fn Report.message(self) -> Text {
     :ready => "There's enough of every color, and what's left over makes a scarf."
     :running =>
       "Junctions send the glowing stitches to the needles, and the rest to wait on spools."
+    :stalled(stuck) => "Stalled: the needles want {stuck.wanted.name}, {explain(stuck)}."
     :paused => "Paused."
     :finished => "Finished: a sweater and a scarf, with not one stitch left over."
   }
@@ -72,4 +91,13 @@ fn Report.shortages(self) -> Text {
     .filter(account => account.shortage() > 0)
     .map(account => "{account.shortage().with_commas()} {account.color.name}")
     .join(" and ")
+}
+
+fn explain(stuck: Stall) -> Text {
+  match stuck.cause {
+    :cut_off => "which has no thread to them"
+    :buried(depth) =>
+      "which is buried under {depth.with_noun("stitch", "stitches")} with nowhere to go"
+    :jammed(by) => "but the {by.name} ahead of it has nowhere to go"
+  }
 }

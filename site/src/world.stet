@@ -8,6 +8,7 @@ import ./hand { Hand, Tool }
 import ./job { Job }
 import ./layout { Layout }
 import ./piece
+import ./stall { Stall }
 import ./sweaters { Sweater }
 import ./yarn { Yarn }
 
@@ -28,6 +29,7 @@ pub type Command =
   | choose_design(Design)
   | start_over
   | make_do
+  | mend
   | undo
   | choose_tool(Tool)
   | choose_color(Yarn)
@@ -43,6 +45,7 @@ pub type World {
   pub readonly layout: Layout,
   pub readonly job: Job,
   pub readonly hand: Hand = Hand(),
+  pub readonly stall: Stall? = none,
   job_number: Int = 0,
   pub readonly pace: Pace = :steady,
   pub readonly is_paused: Bool = false,
@@ -63,6 +66,12 @@ pub fn World.revision(self) -> (Int, Int) { (@job_number, @job.machine.edits) }
 // ## Commands
 
 pub fn World.obey(edit self, command: Command) {
+  before = @revision()
+  @carry_out(command)
+  if @revision() != before { @stall = none }
+}
+
+fn World.carry_out(edit self, command: Command) {
   match command {
     :play_or_pause => @play_or_pause()
     :set_pace(pace) => @pace = pace
@@ -71,6 +80,7 @@ pub fn World.obey(edit self, command: Command) {
       @lay_out(Job.ready_made(@layout, @job.sweater, design, @job.machine.bench))
     :start_over => @lay_out(@job.again(@layout, @job.sweater))
     :make_do => @job.make_do(@layout)
+    :mend => @mend()
     :undo => @job.undo(@layout)
     :choose_tool(tool) => @hand.tool = tool
     :choose_color(color) => @hand.brush.color = color
@@ -86,8 +96,12 @@ fn World.play_or_pause(edit self) {
   if @job.machine.stock.has_begun { @is_paused = not @is_paused } else { @job.machine.begin() }
 }
 
+fn World.mend(edit self) {
+  if @stall.take()?.mend is some(advice) { advice.apply(edit @job.machine) }
+}
+
 fn World.lay_out(edit self, take next: Job) {
-  (@job, @is_paused) = (next, false)
+  (@job, @is_paused, @stall) = (next, false, none)
   @hand.withdraw()
   @job_number += 1
 }
@@ -101,6 +115,14 @@ pub fn World.step(edit self, seconds: F32) {
   while @unspent >= 1 {
     @job.machine.tick()
     @unspent -= 1
+  }
+
+  // A stall's advice takes a while to work out, and holds until something moves or the bench
+  // changes.
+  if not @job.machine.is_stalled() {
+    @stall = none
+  } else if @stall is none {
+    @stall = stall.find(@job.machine)
   }
 
   @needles = @needles.mix(@needles_goal(), min(seconds * 4, 1))

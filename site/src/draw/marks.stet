@@ -1,4 +1,4 @@
-// The marks that are drawn in light over the table, to show what the pointer would do.
+// The marks that are drawn in light over the table, to show a stall, or what the pointer would do.
 import gpu
 import graphics as g
 import shading { Quad, Rgb, Rgba, Vec2, abs, fract, rgb, smoothstep, step, white }
@@ -6,6 +6,7 @@ import ../bench { Bench, Kind, Node }
 import ../brush
 import ../curve { Curve }
 import ../hand { Hand }
+import ../stall { Stall }
 import ../world { World }
 import ./light
 import ./threads { Segment }
@@ -14,13 +15,14 @@ const welcome = rgb(0.45, 0.95, 0.75)
 const warning = rgb(1, 0.2, 0.1)
 
 // A dashed mark is for something that isn't there yet.
-data Style { color: Rgb, is_dashed: Bool = false }
+data Style { color: Rgb, strength: F32 = 1, is_dashed: Bool = false }
 data Ring { at: Vec2, radius: F32, style: Style }
 data Stroke { piece: Segment, style: Style }
 data Marks { rings: List<Ring> = [], strokes: List<Stroke> = [] }
 
 pub fn draw(edit pass: g.RenderPass, state: World, pixel_size: F32) {
   var marks = Marks {}
+  if state.stall is some(stuck) { marks.show_stall(stuck, state.job.machine.bench, state.time) }
   marks.show_hand(state.hand, state.job.machine.bench)
 
   time = state.time
@@ -48,7 +50,8 @@ fn Ring.local(self, at: Vec2) -> Vec2 {
 fn Style.color_at(self, at: Vec2, time: F32, pixel_size: F32) -> Rgba {
   dash = if @is_dashed { step(0.4, fract(at.x / 16 - time * 1.5)) } else { 1 }
   glow = (@color * (smoothstep(6, 0, abs(at.y)) * 0.06)).with_alpha(0)
-  glow.mix(@color.opaque(), light.coverage(abs(at.y) - min(pixel_size * 1.1, 3), pixel_size) * dash)
+  line = light.coverage(abs(at.y) - min(pixel_size * 1.1, 3), pixel_size) * dash
+  glow.mix(@color.opaque(), line) * @strength
 }
 
 fn Marks.trace(edit self, line: Curve, style: Style) {
@@ -66,6 +69,26 @@ fn Marks.plan_spool(edit self, at: Vec2, from: Node, color: Rgb) {
     Curve.arc(from.at, at + (from.at - at).normalize_or_zero() * Kind.spool.radius, 0.2),
     style,
   )
+}
+
+// ## A stall
+
+// Ripples spread from the place that's stuck.
+fn Marks.show_stall(edit self, stuck: Stall, network: Bench, time: F32) {
+  node = network.nodes[stuck.node]
+  @circle(node, warning)
+  for k in 0..2 {
+    age = fract(time * 0.6 + F32(k) / 2)
+    style = Style { color: warning, strength: (1 - age).powi(2) }
+    @rings.push(Ring { at: node.at, radius: node.kind.radius + 5 + age * 55, style })
+  }
+
+  match stuck.mend {
+    some(:spool(from, at)) => @plan_spool(at, network.nodes[from], welcome)
+    some(:shortcut(from, to)) =>
+      @trace(network.arc(from, to), Style { color: welcome, is_dashed: true })
+    none => {}
+  }
 }
 
 // ## The pointer
