@@ -27,6 +27,7 @@ h1 i { color: #f0ae35; }
 .transport, .pickers, .paints { display: flex; align-items: center; gap: 8px; }
 .pickers select { width: auto; }
 .mend { position: fixed; translate: -50% -50%; border: 0; border-radius: 99px; background: #b3f9e1; color: #0c2a20; font-weight: 600; white-space: nowrap; box-shadow: 0 2px 10px black; }
+.hands-free, .countdown { white-space: nowrap; color: #c4b498; font-variant-numeric: tabular-nums; }
 .play { min-width: 104px; }
 
 .whereabouts { position: absolute; bottom: 100%; left: 50%; translate: -50% -6px; pointer-events: none; display: flex; margin: 0; text-align: center; }
@@ -63,9 +64,9 @@ h1 i { color: #f0ae35; }
 
 @media (max-width: 720px) {
   main > header { flex-wrap: wrap; padding-block: 8px; }
-  h1 { font-size: 15px; }
+  h1 { display: none; }
   .play { min-width: 0; }
-  .transport { gap: 4px; }
+  .transport { flex: 1; justify-content: space-between; }
   .notice { order: 1; flex-basis: 100%; min-height: 2.5em; }
   .paints { flex-wrap: wrap; justify-content: center; gap: 4px 8px; }
 }

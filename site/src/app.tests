@@ -2,7 +2,9 @@ import shading { Vec2, vec2 }
 import test_tabs { BrowserTab, becomes_true, css, open_tab, wait }
 import ./bench { Bench, ThreadId }
 import ./yarn { Yarn }
-import ./helpers { color_at, counts_shown, drag, look, open_table, status, yarn_at }
+import ./helpers {
+  color_at, counts_shown, drag, look, open_hands_free, open_table, status, yarn_at, yarn_of,
+}
 
 with test_tabs
 
@@ -172,6 +174,34 @@ test "a stall shows where it is and what would mend it" {
   tab.click("Add a spool")
   wait(2s)
   expect counts_shown(tab)[3] > knitted and not tab.is_visible("Add a spool")
+}
+
+test "left alone, it knits the fox and its scarf, and fetches the next sweater" {
+  set_time_limit(5m)
+  tab = open_hands_free()
+  expect tab.is_visible("Starting in 3")
+  tab.set_frame_rate(4)
+  tab.click("10×")
+  expect becomes_true(3m, () => tab.is_visible("Next sweater"))
+  tab.set_frame_rate(20)
+  wait(1s)
+  look(tab)
+  expect counts_shown(tab) == [0, 0, 0, 50_000]
+  expect status(tab) == "Finished: a sweater and a scarf, with not one stitch left over."
+  expect yarn_at(tab, vec2(285, 500)) is none and wound_yarn(tab).is_empty()
+
+  // The knitting is far brighter than its chart.
+  (forehead, moon) = (color_at(tab, vec2(1552, 215)), color_at(tab, vec2(1552, 135)))
+  expect yarn_of(forehead) == :madder
+    and forehead.r > 160
+    and yarn_of(moon) == :gold
+    and moon.r > 190
+  expect List
+    .filled_by(12, k => color_at(tab, vec2(1320 + F32(k) * 7, 556)))
+    .any(seen => seen.r > 190)
+
+  wait(15s)
+  expect tab.value("Old sweater") == "icelandic" and tab.value("New design") == "sunrise"
 }
 
 test "a browser with no GPU is told that it needs one" {

@@ -14,6 +14,7 @@ pub view TopBar(news: Report) {
     <h1>"Unravel " <i>"and"</i> " Reknit"</h1>
     <div class="notice" class.warning={news.stage is :short | :stalled(_)}>
       <p role="status">{news.message()}</p>
+      if news.countdown is some(countdown) { <small class="countdown">{countdown}</small> }
       if news.stage == :short {
         <button
           class="small primary"
@@ -30,8 +31,20 @@ pub view TopBar(news: Report) {
 
 view Transport(news: Report) {
   <div class="transport">
+    <label class="hands-free" data-tip="Start, mend each stall and fetch the next sweater for me">
+      <input
+        type="checkbox"
+        role="switch"
+        checked={news.is_hands_free}
+        on.change={send(:set_hands_free(checked))}
+      />
+      "Hands-free"
+    </label>
     match news.stage {
-      :short | :ready | :finished => <button
+      :finished => <button class="primary play" on.click={send(:next_sweater)}>
+        "Next sweater"
+      </button>
+      :short | :ready => <button
         class="primary play"
         disabled={news.stage != :ready}
         on.click={send(:play_or_pause)}

@@ -8,7 +8,7 @@ const width = 1100
 const height = 640
 
 // A software GPU is slow, so this draws nothing until `look` is called.
-pub fn open_table() -> BrowserTab {
+pub fn open_hands_free() -> BrowserTab {
   tab = open_blank_tab()
   tab.add_gpu()
   tab.resize(width, height)
@@ -16,6 +16,12 @@ pub fn open_table() -> BrowserTab {
   tab.set_gpu_drawing(false)
   tab.visit("/")
   wait(200ms)
+  tab
+}
+
+pub fn open_table() -> BrowserTab {
+  tab = open_hands_free()
+  tab.click("Hands-free")
   tab
 }
 

@@ -58,6 +58,8 @@ fn Job.count(edit self) {
 // The new sweater's part of the pattern.
 pub fn Job.colors(self) -> [Yarn] { @machine.stock.pattern[..piece.new_size] }
 
+pub fn Job.is_short(self) -> Bool { @accounts.any(account => account.shortage() > 0) }
+
 // The design can only change from here on.
 pub fn Job.first_free_place(self) -> Int { min(@machine.orders.end, piece.new_size) }
 

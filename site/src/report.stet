@@ -20,6 +20,8 @@ pub data Callout { label: Text, at: Vec2 }
 pub data Report {
   stage: Stage,
   callout: Callout?,
+  is_hands_free: Bool,
+  countdown: Text?,
   pace: Pace,
   sweater: Sweater,
   design: Design,
@@ -36,6 +38,8 @@ pub fn Report.of(state: World) -> Report {
   Report {
     stage: stage_of(state),
     callout: callout_of(state),
+    is_hands_free: state.helper is not none,
+    countdown: state.helper?.countdown(),
     pace: state.pace,
     sweater: work.sweater,
     design: work.design,
@@ -61,7 +65,7 @@ fn stage_of(state: World) -> Stage {
     return if state.is_paused { :paused } else { :running }
   }
 
-  if state.job.accounts.any(account => account.shortage() > 0) { :short } else { :ready }
+  if state.job.is_short() { :short } else { :ready }
 }
 
 fn callout_of(state: World) -> Callout? {

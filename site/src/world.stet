@@ -5,6 +5,7 @@ import ./brush { Width }
 import ./camera { Camera }
 import ./designs { Design }
 import ./hand { Hand, Tool }
+import ./helper { Chore, Helper }
 import ./job { Job }
 import ./layout { Layout }
 import ./piece
@@ -30,6 +31,8 @@ pub type Command =
   | start_over
   | make_do
   | mend
+  | next_sweater
+  | set_hands_free(Bool)
   | undo
   | choose_tool(Tool)
   | choose_color(Yarn)
@@ -46,12 +49,13 @@ pub type World {
   pub readonly job: Job,
   pub readonly hand: Hand = Hand(),
   pub readonly stall: Stall? = none,
-  job_number: Int = 0,
+  pub readonly helper: Helper? = Helper(),
   pub readonly pace: Pace = :steady,
   pub readonly is_paused: Bool = false,
   pub readonly needles: Vec2 = vec2(1552, 470),
   pub readonly time: F32 = 0,
   pub camera: Camera = Camera(),
+  job_number: Int = 0,
   unspent: F32 = 0,
 }
 
@@ -65,10 +69,11 @@ pub fn World.revision(self) -> (Int, Int) { (@job_number, @job.machine.edits) }
 
 // ## Commands
 
+// Someone who changes anything has taken over, so the helper leaves it to them.
 pub fn World.obey(edit self, command: Command) {
   before = @revision()
   @carry_out(command)
-  if @revision() != before { @stall = none }
+  if @revision() != before { (@stall, @helper) = (none, none) }
 }
 
 fn World.carry_out(edit self, command: Command) {
@@ -81,6 +86,8 @@ fn World.carry_out(edit self, command: Command) {
     :start_over => @lay_out(@job.again(@layout, @job.sweater))
     :make_do => @job.make_do(@layout)
     :mend => @mend()
+    :next_sweater => @next_sweater()
+    :set_hands_free(is_on) => @helper = if is_on { Helper() } else { none }
     :undo => @job.undo(@layout)
     :choose_tool(tool) => @hand.tool = tool
     :choose_color(color) => @hand.brush.color = color
@@ -98,6 +105,11 @@ fn World.play_or_pause(edit self) {
 
 fn World.mend(edit self) {
   if @stall.take()?.mend is some(advice) { advice.apply(edit @job.machine) }
+}
+
+fn World.next_sweater(edit self) {
+  next = Sweater.all[(Int(@job.sweater) + 1) % Sweater.all.size]
+  @lay_out(Job.ready_made(@layout, next, next.design, Bench.starter()))
 }
 
 fn World.lay_out(edit self, take next: Job) {
@@ -126,6 +138,28 @@ pub fn World.step(edit self, seconds: F32) {
   }
 
   @needles = @needles.mix(@needles_goal(), min(seconds * 4, 1))
+  @run_helper(seconds)
+}
+
+// What the world is waiting for someone to do.
+fn World.chore(self) -> Chore? {
+  if @job.machine.is_finished() { return :next_sweater }
+  if not @job.machine.stock.has_begun {
+    return if @job.is_short() { none } else { :begin }
+  }
+
+  if @stall?.mend is not none and not @is_paused { :mend } else { none }
+}
+
+fn World.run_helper(edit self, seconds: F32) {
+  waiting = @chore()
+  due = if edit @helper is some(it) { it.watch(waiting, seconds) } else { none }
+  match due {
+    some(:begin) => @job.machine.begin()
+    some(:mend) => @mend()
+    some(:next_sweater) => @next_sweater()
+    none => {}
+  }
 }
 
 // The needles lean toward the stitch that they're on, and are put down when it's all done.

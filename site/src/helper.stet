@@ -1,0 +1,24 @@
+// The hands-free helper, which does whatever the world is waiting for, after giving the viewer
+// time to see it.
+
+pub table Chore | label: Str | delay: F32 {
+  begin         | "Starting" | 3
+  mend          | "Mending"  | 5
+  next_sweater  | "Next"     | 15
+}
+
+pub type Helper { chore: Chore? = none, waited: F32 = 0 }
+
+pub fn Helper.new() -> Helper { Helper {} }
+
+// Returns the chore once it has been waiting for long enough.
+pub fn Helper.watch(edit self, chore: Chore?, seconds: F32) -> Chore? {
+  @waited = if chore == @chore { @waited + seconds } else { 0 }
+  @chore = chore
+  if @waited >= (try chore).delay { @chore.take() } else { none }
+}
+
+pub fn Helper.countdown(self) -> Text? {
+  chore = try @chore
+  "{chore.label} in {(chore.delay - @waited).ceil().to_int_clamped()}"
+}
