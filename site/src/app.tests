@@ -3,7 +3,8 @@ import test_tabs { BrowserTab, becomes_true, css, open_tab, wait }
 import ./bench { Bench, ThreadId }
 import ./yarn { Yarn }
 import ./helpers {
-  color_at, counts_shown, drag, look, open_hands_free, open_table, status, yarn_at, yarn_of,
+  color_at, counts_shown, drag, look, open_hands_free, open_table, point_at, status, yarn_at,
+  yarn_of,
 }
 
 with test_tabs
@@ -40,6 +41,10 @@ fn is_pink_near(tab: BrowserTab, at: Vec2) -> Bool {
 // Whether there's anything brighter than the table.
 fn is_lit_near(tab: BrowserTab, at: Vec2) -> Bool {
   List.filled_by(7, k => color_at(tab, at + vec2(F32(k) * 1.5 - 4.5, 0))).any(seen => seen.r > 105)
+}
+
+fn yarns_across(tab: BrowserTab, at: Vec2) -> List<Yarn> {
+  List.filled_by(8, k => at + vec2(F32(k) * 7 - 25, 0)).filter_map(place => yarn_at(tab, place))
 }
 
 test "the old sweater is drawn on the table" {
@@ -202,6 +207,27 @@ test "left alone, it knits the fox and its scarf, and fetches the next sweater" 
 
   wait(15s)
   expect tab.value("Old sweater") == "icelandic" and tab.value("New design") == "sunrise"
+}
+
+test "a glass magnifies what's under the pointer, and the wheel zooms in" {
+  set_time_limit(5m)
+  (glass, cuff) = (vec2(290, 735), vec2(50, 460))
+  tab = open_table()
+  point_at(tab, cuff)
+  wait(2s)
+  look(tab)
+  expect yarns_across(tab, glass).has(:indigo) and not yarns_across(tab, glass).has(:moss)
+
+  point_at(tab, collar)
+  wait(2s)
+  look(tab)
+  expect yarns_across(tab, glass).has(:moss)
+
+  // Zooming in on the middle of the window pushes the old sweater out of it.
+  expect yarns_across(tab, vec2(150, 330)).size > 3
+  for _ in 0..4 { tab.scroll_by(css("canvas"), 0.0, -600.0) }
+  look(tab)
+  expect yarns_across(tab, vec2(150, 330)).is_empty()
 }
 
 test "a browser with no GPU is told that it needs one" {

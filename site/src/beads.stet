@@ -10,7 +10,7 @@ import ./yarn { Yarn }
 
 // Beads twist around their thread like the plies of a yarn. `lift` runs from -1 beneath it to 1 on
 // top. `glow` is 1 for a bead that's on its way to the needles.
-pub data Bead { at: Vec2, color: Yarn, lift: F32, glow: F32 }
+pub data Bead { at: Vec2, color: Yarn, lift: F32, glow: F32 = 0, size: F32 = 1 }
 
 pub fn all(works: Machine, pieces: Layout) -> List<Bead> {
   var found = List<Bead>()
@@ -32,7 +32,8 @@ fn add_loose_end(edit found: List<Bead>, works: Machine, pieces: Layout) {
     place = works.stock.sweater.size + lane.size - 1 - ahead
     share = progress(works, bead.trip.arrives, ahead, loose_end_length)
     spot = flight(pieces.old_sweater.position(place), entry, share)
-    found.push(plied(spot, bead.color, place, share * loose_end_length, loose_end_length))
+    shown = plied(spot, bead.color, place, share * loose_end_length, loose_end_length)
+    found.push(shown.near_stitch(share))
   }
 }
 
@@ -56,7 +57,7 @@ fn add_wanted(edit found: List<Bead>, works: Machine, pieces: Layout) {
     to_go = distance_to_go(booking, bead.trip.arrives - works.now, place - knitted)
     shown = if to_go < lead_length {
       spot = flight(pieces.new_position(place), exit, to_go / lead_length)
-      plied(spot, bead.color, place, to_go, lead_length)
+      plied(spot, bead.color, place, to_go, lead_length).near_stitch(to_go / lead_length)
     } else {
       on_route(
         works,
@@ -91,7 +92,7 @@ fn on_route(works: Machine, route: Route, traveled: F32, color: Yarn, serial: In
 
 // The arc that a bead takes between a stitch and a ring, where there's no thread to follow.
 fn flight(stitch: Vec2, ring: Vec2, share: F32) -> Spot {
-  pull = vec2(shading.mix(stitch.x, ring.x, 0.6), min(stitch.y, ring.y) - 60)
+  pull = vec2(shading.mix(stitch.x, ring.x, 0.6), min(stitch.y, ring.y) - 90)
   heading = (pull - stitch).mix(ring - pull, share).normalize_or_zero()
   Spot { at: curve.bezier(stitch, pull, ring, share), heading }
 }
@@ -104,6 +105,10 @@ fn plied(spot: Spot, color: Yarn, serial: Int, along: F32, length: Int) -> Bead 
     at: spot.at + spot.heading.perpendicular() * (sin(angle) * radius),
     color,
     lift: cos(angle),
-    glow: 0,
   }
+}
+
+// A bead is much larger than a stitch, so it swells as it leaves one and shrinks into the next.
+fn Bead.near_stitch(self, share: F32) -> Bead {
+  Bead { ..self, size: 0.3 + 0.7 * smoothstep(0, 0.2, share) }
 }

@@ -90,7 +90,7 @@ pub fn Bench.clearing_near(self, near: Vec2) -> Vec2? {
 fn Bench.strands_across(self, at: Vec2) -> Int {
   is_swept = at.x < @nodes[entry].at.x + 40 and at.y < @nodes[entry].at.y + 120
   Int(is_swept) * 3
-    + @threads.count((_, thread) => thread.curve.distance_to(at) < Kind.spool.radius + 8)
+    + @threads.count((_, thread) => thread.curve.distance_to(at) < Kind.spool.radius + 20)
 }
 
 // ## Building

@@ -9,26 +9,48 @@ const table_size = vec2(1860, 960)
 const top_bar: F32 = 56
 const bottom_bar: F32 = 72
 
-// `window` is in CSS pixels.
-pub type Camera { window: Vec2 = vec2(1440, 900) }
+const max_zoom: F32 = 16
+
+// `window` is in CSS pixels. The rest is measured in windows: at a zoom of 2, a `corner` of
+// (0.5, 0.5) shows the bottom right quarter of what a zoom of 1 does.
+pub type Camera { window: Vec2 = vec2(1440, 900), zoom: F32 = 1, corner: Vec2 = vec2(0, 0) }
 
 pub fn Camera.new() -> Camera { Camera {} }
 
 pub fn Camera.resize(edit self, window: Vec2) { @window = window.max(vec2(200, 200)) }
 
+// Moves what was under a gesture by `shift` to `pixel`, and enlarges everything about that point.
+pub fn Camera.follow(edit self, pixel: Vec2, shift: Vec2, growth: F32) {
+  held = @corner + (pixel - shift) / @window / @zoom
+  @zoom = shading.clamp(@zoom * growth, 1, max_zoom)
+  @corner = (held - pixel / @window / @zoom).map(x => shading.clamp(x, 0, 1 - 1 / @zoom))
+}
+
 // How many of the table's units there are to a pixel.
 pub fn Camera.scale(self) -> F32 {
-  max(table_size.x / @window.x, table_size.y / (@window.y - top_bar - bottom_bar))
+  max(table_size.x / @window.x, table_size.y / (@window.y - top_bar - bottom_bar)) / @zoom
 }
 
 pub fn Camera.view(self) -> Camera2d {
-  middle = (@window + vec2(0, top_bar - bottom_bar)) / 2
+  whole = @window * (@scale() * @zoom)
+  middle = (@window + vec2(0, top_bar - bottom_bar)) / @window / 2
   Camera2d {
-    top_left: table_top_left + table_size / 2 - middle * @scale(),
-    size: @window * @scale(),
+    top_left: table_top_left + table_size / 2 + (@corner - middle) * whole,
+    size: whole / @zoom,
   }
 }
 
 pub fn Camera.to_table(self, pixel: Vec2) -> Vec2 { @view().top_left + pixel * @scale() }
 
 pub fn Camera.to_window(self, at: Vec2) -> Vec2 { (at - @view().top_left) / @scale() }
+
+test "zooming keeps the point under the pointer, and zooming out goes back to the whole table" {
+  var lens = Camera()
+  (pixel, whole) = (vec2(1100, 300), lens.view())
+  before = lens.to_table(pixel)
+  lens.follow(pixel, vec2(0, 0), 4)
+  expect (lens.to_table(pixel) - before).length() < 0.01 and lens.view().size == whole.size / 4
+
+  lens.follow(pixel, vec2(9000, -9000), 0.01)
+  expect lens.view() == whole
+}

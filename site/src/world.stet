@@ -1,5 +1,6 @@
 // All that's on the table, apart from how it's drawn. The page sends it commands and steps it.
 import shading { Vec2, vec2 }
+import extra/gestures { Motion }
 import ./bench { Bench }
 import ./brush { Width }
 import ./camera { Camera }
@@ -8,6 +9,7 @@ import ./hand { Hand, Tool }
 import ./helper { Chore, Helper }
 import ./job { Job }
 import ./layout { Layout }
+import ./loupe { Loupes }
 import ./piece
 import ./stall { Stall }
 import ./sweaters { Sweater }
@@ -41,6 +43,7 @@ pub type Command =
   | move(Vec2)
   | lift
   | withdraw
+  | gesture(Motion)
 
 // `needles` is where the two needles cross, and `unspent` is the part of a tick that's left over
 // from the last step.
@@ -53,6 +56,7 @@ pub type World {
   pub readonly pace: Pace = :steady,
   pub readonly is_paused: Bool = false,
   pub readonly needles: Vec2 = vec2(1552, 470),
+  pub readonly loupes: Loupes = Loupes {},
   pub readonly time: F32 = 0,
   pub camera: Camera = Camera(),
   job_number: Int = 0,
@@ -96,7 +100,15 @@ fn World.carry_out(edit self, command: Command) {
     :move(pixel) => @hand.move(@camera.to_table(pixel), edit @job, @layout)
     :lift => @hand.lift(edit @job)
     :withdraw => @hand.withdraw()
+    :gesture(motion) => @move_camera(motion)
   }
+}
+
+// A drag only moves the table if the hand isn't holding anything.
+fn World.move_camera(edit self, motion: Motion) {
+  if @hand.grip is not :open { return }
+  (pixel, shift) = (vec2(F32(motion.x), F32(motion.y)), vec2(F32(motion.dx), F32(motion.dy)))
+  @camera.follow(pixel, shift, F32(motion.scale))
 }
 
 fn World.play_or_pause(edit self) {
@@ -138,6 +150,7 @@ pub fn World.step(edit self, seconds: F32) {
   }
 
   @needles = @needles.mix(@needles_goal(), min(seconds * 4, 1))
+  @loupes.step(@job.machine, @layout, @hand.at, seconds)
   @run_helper(seconds)
 }
 

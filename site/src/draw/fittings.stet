@@ -82,11 +82,8 @@ fn Fitting.turned(self, offset: Vec2) -> Vec2 { offset.rotate(direction(@fill * 
 
 fn ring(kind: Kind, offset: Vec2, pixel_size: F32) -> Rgba {
   across = (offset.length() - 15) / 4
-  tilt = offset.normalize_or_zero() * across
-  facing =
-    saturate(sqrt(saturate(1 - across * across)) * 0.75 - tilt.dot(light.shadow_direction) * 0.65)
-  metal = if kind == :exit { rgb(0.5, 0.55, 0.62) } else { rgb(0.7, 0.42, 0.11) }
-  lit = metal * (0.1 + facing.powi(3) * 0.8) + rgb(1, 0.9, 0.7) * (facing.powi(40) * 0.8)
+  metal = if kind == :exit { rgb(0.5, 0.55, 0.62) } else { light.brass }
+  lit = light.polished(metal, offset.normalize_or_zero() * across)
   shadow = smoothstep(8, 1, abs((offset - light.shadow_direction * 3).length() - 15)) * 0.6
   light.over_shadow(lit, light.coverage(abs(across) * 4 - 4, pixel_size), shadow)
 }

@@ -6,6 +6,7 @@ import ../bench { Bench, Kind, Node }
 import ../brush
 import ../curve { Curve }
 import ../hand { Hand }
+import ../loupe { Loupes }
 import ../stall { Stall }
 import ../world { World }
 import ./light
@@ -23,6 +24,7 @@ data Marks { rings: List<Ring> = [], strokes: List<Stroke> = [] }
 pub fn draw(edit pass: g.RenderPass, state: World, pixel_size: F32) {
   var marks = Marks {}
   if state.stall is some(stuck) { marks.show_stall(stuck, state.job.machine.bench, state.time) }
+  marks.show_loupes(state.loupes)
   marks.show_hand(state.hand, state.job.machine.bench)
 
   time = state.time
@@ -69,6 +71,16 @@ fn Marks.plan_spool(edit self, at: Vec2, from: Node, color: Rgb) {
     Curve.arc(from.at, at + (from.at - at).normalize_or_zero() * Kind.spool.radius, 0.2),
     style,
   )
+}
+
+fn Marks.show_loupes(edit self, glasses: Loupes) {
+  for glass in [glasses.unraveling, glasses.knitting] {
+    @rings.push(Ring {
+      at: glass.focus,
+      radius: loupe.field + 6,
+      style: Style { color: light.brass, strength: 0.45 },
+    })
+  }
 }
 
 // ## A stall

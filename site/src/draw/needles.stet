@@ -33,12 +33,8 @@ fn Needle.section(self, at: Vec2) -> (Vec2, F32) {
 
 fn Needle.color_at(self, at: Vec2, pixel_size: F32) -> Rgba {
   (offset, radius) = @section(at)
-  tilt = offset / radius
-  facing = saturate(
-    sqrt(saturate(1 - tilt.length_squared())) * 0.8 - tilt.dot(light.shadow_direction) * 0.6
-  )
-  wood = if radius > 8 { rgb(0.45, 0.04, 0.03) } else { rgb(0.55, 0.27, 0.08) }
-  lit = wood * (0.2 + facing * facing * 0.85) + rgb(1, 0.9, 0.7) * (facing.powi(24) * 0.35)
+  wood = if radius > 8 { rgb(0.45, 0.04, 0.03) } else { rgb(0.6, 0.3, 0.1) }
+  lit = light.polished(wood, offset / radius)
   (shadow_offset, shadow_radius) = @section(at - light.shadow_direction * 7)
   shadow = smoothstep(4, -3, shadow_offset.length() - shadow_radius) * 0.5
   light.over_shadow(lit, light.coverage(offset.length() - radius, pixel_size), shadow)

@@ -5,11 +5,13 @@ import graphics as g
 import shading { Camera2d, black }
 import ../beads { Bead }
 import ../layout { Layout }
+import ../loupe { Loupe }
 import ../machine { Machine }
 import ../piece
 import ../world { World }
 import ./fabric { Fabric, Shortfall }
 import ./fittings { Fittings }
+import ./lens
 import ./marks
 import ./needles
 import ./paper
@@ -47,16 +49,42 @@ data Moving { beads: gpu.Buffer<Bead>, fittings: Fittings }
 
 pub fn Scene.draw(edit self, state: World, canvas: HTMLCanvasElement) {
   if replace(edit @revision, state.revision()) != state.revision() { @refresh(state.job.machine) }
-  frame = g.Frame.new(canvas)
+  var frame = g.Frame.new(canvas)
+  works = state.job.machine
   moving = Moving {
-    beads: gpu.Buffer.of(beads.all(state.job.machine, state.layout)),
-    fittings: Fittings(state.job.machine),
+    beads: gpu.Buffer.of(beads.all(works, state.layout)),
+    fittings: Fittings(works),
   }
 
-  (view, height) = (state.camera.view(), F32(frame.height))
-  frame.render_to_screen(
-    black,
-    (edit pass) => @draw_table(edit pass, state, moving, view, view.size.y / height),
+  view = state.camera.view()
+  pixel_size = view.size.y / F32(frame.height)
+
+  (left, right) = (state.loupes.unraveling, state.loupes.knitting)
+  side = g.Extent((loupe.radius * 2.3 / pixel_size).to_int_clamped(16, 1024))
+  seen_left = @magnify(edit frame, state, moving, left, side)
+  seen_right = @magnify(edit frame, state, moving, right, side)
+  frame.render_to_screen(black, (edit pass) => {
+    @draw_table(edit pass, state, moving, view, pixel_size)
+    lens.draw(edit pass, left, seen_left, pixel_size)
+    lens.draw(edit pass, right, seen_right, pixel_size)
+  })
+}
+
+// Draws the table again, as a glass sees it.
+fn Scene.magnify(
+  self,
+  edit frame: g.Frame,
+  state: World,
+  moving: Moving,
+  glass: Loupe,
+  side: g.Extent,
+) -> g.Texture {
+  view = glass.view()
+  frame.render_to_texture(
+    side,
+    side,
+    black.opaque(),
+    (edit pass) => @draw_table(edit pass, state, moving, view, view.size.x / F32(side)),
   )
 }
 

@@ -60,7 +60,7 @@ pub fn draw_beads(edit pass: g.RenderPass, shown: gpu.Buffer<Bead>, pixel_size: 
   pass.draw_quads(
     shown,
     :premultiplied,
-    bead => Quad.square(bead.at + halo_offset(bead), 16),
+    bead => Quad.square(bead.at + halo_offset(bead), 16 * bead.size),
     (pixel, bead) => halo(bead, pixel.uv * 2 - 1),
   )
   pass.draw_quads(
@@ -76,12 +76,12 @@ fn halo_offset(bead: Bead) -> Vec2 { light.shadow_direction * (6 * (1 - bead.glo
 // A wanted bead lights the table beneath it, and a spare one shades it.
 fn halo(bead: Bead, offset: Vec2) -> Rgba {
   strength = smoothstep(1, 0, offset.length()).powi(2)
-  glow = light.dye(bead.color).mix(rgb(1, 0.7, 0.35), 0.35) * (strength * bead.glow * 0.035)
+  glow = light.dye(bead.color).mix(rgb(1, 0.7, 0.35), 0.35) * (strength * bead.glow * 0.05)
   glow.with_alpha(strength * (1 - bead.glow) * 0.08)
 }
 
 fn ball(bead: Bead, offset: Vec2, pixel_size: F32) -> Rgba {
-  radius = 3.2 + bead.lift * 0.5
+  radius = (3.2 + bead.lift * 0.5) * bead.size
   surface = offset / radius
   facing =
     sqrt(saturate(1 - surface.length_squared())) * 0.75 - surface.dot(light.shadow_direction) * 0.4
