@@ -3,7 +3,7 @@
 
 html, body { margin: 0; height: 100%; overflow: hidden; background: #1d1410; }
 :root { --font-size: 14px; }
-canvas { position: fixed; inset: 0; width: 100%; height: 100%; touch-action: none; }
+canvas { position: fixed; inset: 0; width: 100%; height: 100%; touch-action: none; cursor: crosshair; }
 .no-gpu { position: fixed; inset: 45% 0 auto; text-align: center; }
 
 /* camera.stet leaves room for these two bars. */
@@ -28,6 +28,8 @@ h1 i { color: #f0ae35; }
 .pickers select { width: auto; }
 .mend { position: fixed; translate: -50% -50%; border: 0; border-radius: 99px; background: #b3f9e1; color: #0c2a20; font-weight: 600; white-space: nowrap; box-shadow: 0 2px 10px black; }
 .hands-free, .countdown { white-space: nowrap; color: #c4b498; font-variant-numeric: tabular-nums; }
+.help { user-select: text; }
+.help dl.shortcuts { display: block; columns: 2; column-gap: 2rem; }
 .play { min-width: 104px; }
 
 .whereabouts { position: absolute; bottom: 100%; left: 50%; translate: -50% -6px; pointer-events: none; display: flex; margin: 0; text-align: center; }

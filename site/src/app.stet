@@ -8,6 +8,7 @@ import widgets/tooltips
 import ./bars { BottomBar, MendButton, TopBar }
 import ./desk
 import ./draw/scene { Scene }
+import ./help
 import ./report { Report }
 import ./surface { Surface }
 import ./world { World }
@@ -59,7 +60,7 @@ task play {
 }
 
 view Page() {
-  <main class="dark">
+  <main class="dark" on.keydown={help.hear(event)}>
     <Surface on.ready={@screen = value}/>
     if desk.latest is some(news) {
       <TopBar news={news}/>

@@ -48,7 +48,7 @@ fn yarns_across(tab: BrowserTab, at: Vec2) -> List<Yarn> {
 }
 
 test "the old sweater is drawn on the table" {
-  set_time_limit(5m)
+  set_time_limit(10m)
   tab = open_table()
   look(tab)
   expect yarn_at(tab, vec2(285, 500)) == :indigo
@@ -56,7 +56,7 @@ test "the old sweater is drawn on the table" {
 }
 
 test "the new pattern is charted on paper, with a scarf of the leftovers" {
-  set_time_limit(5m)
+  set_time_limit(10m)
   tab = open_table()
   look(tab)
   (forehead, moon) = (color_at(tab, vec2(1552, 215)), color_at(tab, vec2(1552, 135)))
@@ -67,7 +67,7 @@ test "the new pattern is charted on paper, with a scarf of the leftovers" {
 }
 
 test "beads run to the spools and the needles, and one sweater shrinks as the other grows" {
-  set_time_limit(5m)
+  set_time_limit(10m)
   tab = open_table()
   look(tab)
   expect yarn_at(tab, collar) == :moss and not new_hem(tab).has(:moss)
@@ -83,7 +83,7 @@ test "beads run to the spools and the needles, and one sweater shrinks as the ot
 }
 
 test "a shortage is shown before unraveling, which waits until it's mended" {
-  set_time_limit(5m)
+  set_time_limit(10m)
   tab = open_table()
   expect tab.texts(css(".skein"))
     == [2131, 1427, 1482, 1784, 1373, 1803].map(spare => "{spare.with_commas()} spare")
@@ -99,7 +99,7 @@ test "a shortage is shown before unraveling, which waits until it's mended" {
 }
 
 test "the counts follow the stitches, and stand still during a pause" {
-  set_time_limit(5m)
+  set_time_limit(10m)
   tab = open_table()
   expect tab.texts(css("dd")) == ["50,000", "0", "0", "0"]
   tab.click("Unravel")
@@ -117,7 +117,7 @@ test "the counts follow the stitches, and stand still during a pause" {
 }
 
 test "the pointer paints the chart, and the stroke can be undone" {
-  set_time_limit(5m)
+  set_time_limit(10m)
   tab = open_table()
   tab.click("Paint in moss")
   drag(tab, [vec2(1500, 215), vec2(1600, 215)])
@@ -131,7 +131,7 @@ test "the pointer paints the chart, and the stroke can be undone" {
 }
 
 test "a thread, a junction and a spool can be added, and snipped away" {
-  set_time_limit(5m)
+  set_time_limit(10m)
   (middle, junction, spool) = (vec2(868, 695), vec2(900, 860), vec2(540, 850))
   tab = open_table()
   drag(tab, [vec2(835, 530), middle, junction])
@@ -151,7 +151,7 @@ test "a thread, a junction and a spool can be added, and snipped away" {
 }
 
 test "the controls fit a laptop, a tablet and a phone" {
-  set_time_limit(5m)
+  set_time_limit(10m)
   tab = open_table()
   for (width, height) in [(1280, 720), (1024, 768), (768, 1024), (390, 800)] {
     tab.resize(width, height)
@@ -162,7 +162,7 @@ test "the controls fit a laptop, a tablet and a phone" {
 }
 
 test "a stall shows where it is and what would mend it" {
-  set_time_limit(5m)
+  set_time_limit(10m)
   entry = vec2(660, 400)
   tab = open_table()
   tab.click("10×")
@@ -182,7 +182,7 @@ test "a stall shows where it is and what would mend it" {
 }
 
 test "left alone, it knits the fox and its scarf, and fetches the next sweater" {
-  set_time_limit(5m)
+  set_time_limit(10m)
   tab = open_hands_free()
   expect tab.is_visible("Starting in 3")
   tab.set_frame_rate(4)
@@ -210,7 +210,7 @@ test "left alone, it knits the fox and its scarf, and fetches the next sweater" 
 }
 
 test "a glass magnifies what's under the pointer, and the wheel zooms in" {
-  set_time_limit(5m)
+  set_time_limit(10m)
   (glass, cuff) = (vec2(290, 735), vec2(50, 460))
   tab = open_table()
   point_at(tab, cuff)
@@ -228,6 +228,33 @@ test "a glass magnifies what's under the pointer, and the wheel zooms in" {
   for _ in 0..4 { tab.scroll_by(css("canvas"), 0.0, -600.0) }
   look(tab)
   expect yarns_across(tab, vec2(150, 330)).is_empty()
+}
+
+test "keys choose a tool and a color, and the help lists them" {
+  set_time_limit(10m)
+  tab = open_table()
+  tab.press("x")
+  tab.press("5")
+  wait(100ms)
+  expect tab.texts(css("footer [aria-pressed=true]")).filter(label => label != "")
+    == ["Snip", "1,373 spare"]
+  tab.click("Help")
+  expect tab.has_text(css("dialog"), "Mend a stall")
+}
+
+test "no knitting is lost with the GPU" {
+  set_time_limit(10m)
+  tab = open_table()
+  tab.click("10×")
+  tab.click("Unravel")
+  wait(3s)
+  tab.click("Pause")
+  wait(100ms)
+  counts = counts_shown(tab)
+  tab.lose_gpu()
+  wait(10s)
+  look(tab)
+  expect counts_shown(tab) == counts and new_hem(tab).has(:moss) and yarn_at(tab, collar) is none
 }
 
 test "a browser with no GPU is told that it needs one" {

@@ -4,6 +4,7 @@ import ./brush { Width }
 import ./designs { Design }
 import ./desk { send }
 import ./hand { Tool }
+import ./help { HelpButton }
 import ./report { Callout, Report }
 import ./stock { Account }
 import ./sweaters { Sweater }
@@ -65,6 +66,7 @@ view Transport(news: Report) {
         </button>
       }
     </div>
+    <HelpButton/>
   </div>
 }
 

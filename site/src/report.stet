@@ -81,9 +81,9 @@ fn callout_of(state: World) -> Callout? {
 pub fn Report.message(self) -> Text {
   match @stage {
     :short => "This pattern is short of {@shortages()}, so the pink stripes have no yarn."
-    :ready => "There's enough of every color, and what's left over makes a scarf."
+    :ready => "There's enough of every color. Paint on the chart, or drag a thread from a ring."
     :running =>
-      "Junctions send the glowing stitches to the needles, and the rest to wait on spools."
+      "Glowing stitches are wanted soon, and the rest wait on spools. You can still paint."
     :stalled(stuck) => "Stalled: the needles want {stuck.wanted.name}, {explain(stuck)}."
     :paused => "Paused."
     :finished => "Finished: a sweater and a scarf, with not one stitch left over."

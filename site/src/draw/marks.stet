@@ -1,4 +1,4 @@
-// The marks that are drawn in light over the table, to show a stall, or what the pointer would do.
+// The marks that are drawn in light over the table, such as a stall, or what the pointer would do.
 import gpu
 import graphics as g
 import shading { Quad, Rgb, Rgba, Vec2, abs, fract, rgb, smoothstep, step, white }
@@ -24,6 +24,10 @@ data Marks { rings: List<Ring> = [], strokes: List<Stroke> = [] }
 pub fn draw(edit pass: g.RenderPass, state: World, pixel_size: F32) {
   var marks = Marks {}
   if state.stall is some(stuck) { marks.show_stall(stuck, state.job.machine.bench, state.time) }
+  if not state.job.machine.stock.has_begun {
+    marks.show_ends(state.job.machine.bench, state.needles)
+  }
+
   marks.show_loupes(state.loupes)
   marks.show_hand(state.hand, state.job.machine.bench)
 
@@ -71,6 +75,14 @@ fn Marks.plan_spool(edit self, at: Vec2, from: Node, color: Rgb) {
     Curve.arc(from.at, at + (from.at - at).normalize_or_zero() * Kind.spool.radius, 0.2),
     style,
   )
+}
+
+// Until there are beads to show it, this is where the yarn will come in and go out.
+fn Marks.show_ends(edit self, network: Bench, needles: Vec2) {
+  (entry, exit) = (network.nodes[bench.entry].at, network.nodes[bench.exit].at)
+  style = Style { color: light.dye(:cream), strength: 0.35, is_dashed: true }
+  @trace(Curve.arc(shading.vec2(345, 36), entry, -0.5), style)
+  @trace(Curve.arc(exit, needles, -0.25), style)
 }
 
 fn Marks.show_loupes(edit self, glasses: Loupes) {

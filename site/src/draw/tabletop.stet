@@ -1,5 +1,6 @@
 // The walnut table that everything lies on.
 import shading { Rgb, Vec2, abs, floor, fract, noise, rgb, smoothstep, vec2 }
+import ../piece { old_outline }
 
 const plank_width: F32 = 210
 
@@ -13,4 +14,11 @@ pub fn color_at(at: Vec2, pixel_size: F32) -> Rgb {
   seam = 0.5 + 0.5 * smoothstep(0, 1 + pixel_size, to_seam)
   lamp = 0.3 + 1 / (1 + ((at - vec2(900, 400)) / vec2(950, 620)).length_squared().powi(2))
   rgb(0.017, 0.009, 0.007).mix(rgb(0.046, 0.024, 0.014), grain) * (seam * lamp)
+    + rgb(0.05, 0.042, 0.032) * chalk(at, pixel_size)
+}
+
+// A chalk line shows where the old sweater lay.
+fn chalk(at: Vec2, pixel_size: F32) -> F32 {
+  outside = old_outline.distance(old_outline.local(at)) * old_outline.size().x / 2
+  smoothstep(1 + pixel_size, 0, abs(outside + 4)) * (0.4 + noise(at * 0.3) * 1.4)
 }

@@ -1,0 +1,56 @@
+// The keyboard's shortcuts, and the dialog that explains the table.
+import icons { Icon }
+import widgets/dialog
+import widgets/shortcuts
+import ./desk
+import ./world { Command }
+import ./yarn { Yarn }
+
+live keys: List<shortcuts.Command<Command>> = [
+  shortcuts.Command { id: Command.play_or_pause, label: "Unravel, or pause", keys: "p" },
+  shortcuts.Command { id: Command.mend, label: "Mend a stall", keys: "m" },
+  shortcuts.Command { id: Command.choose_tool(:thread), label: "Thread", keys: "t" },
+  shortcuts.Command { id: Command.choose_tool(:spool), label: "Spool", keys: "s" },
+  shortcuts.Command { id: Command.choose_tool(:snip), label: "Snip", keys: "x" },
+  shortcuts.Command { id: Command.undo, label: "Undo a stroke", keys: "mod+z" },
+]
+  + Yarn.all.map(color => shortcuts.Command {
+    id: Command.choose_color(color),
+    label: color.label,
+    keys: "{Int(color) + 1}",
+  })
+
+var listener = shortcuts.Listener()
+
+pub fn hear(event: KeyEvent) {
+  if @listener.press(event, @keys) is some(command) { desk.send(command) }
+}
+
+pub view HelpButton() {
+  var is_open = false
+
+  <button class="ghost icon" aria-label="Help" data-tip="How it works" on.click={@is_open = true}>
+    <Icon name={icons.circle_question_mark}/>
+  </button>
+  if @is_open {
+    <dialog.Dialog class="help" aria-label="How it works" on.close={@is_open = false}>
+      <h2>"How it works"</h2>
+      <p>
+        "The old sweater comes apart from the neck down. The new one is knitted from the hem up, and the needles take only the color that its chart calls for next. What's left over becomes the scarf."
+      </p>
+      <p>
+        "Each brass ring is a junction. It sends a stitch toward the needles if it will be wanted soon, and otherwise to a spool. A spool holds 2,500 stitches, and gives back the newest first."
+      </p>
+      <p>
+        <strong>"Paint"</strong>
+        " on the chart, anywhere that the needles aren't about to reach. "
+        <strong>"Drag"</strong>
+        " from a ring or a spool to draw a thread. "
+        <strong>"Scroll"</strong>
+        " or pinch to look closer. When everything stalls, the table shows where a spool or a shortcut would help."
+      </p>
+      <shortcuts.Sheet commands={@keys}/>
+      <footer><button class="primary" on.click={@is_open = false}>"Close"</button></footer>
+    </dialog.Dialog>
+  }
+}
