@@ -68,7 +68,9 @@ h1 i { color: #f0ae35; }
   main > header { flex-wrap: wrap; padding-block: 8px; }
   h1 { display: none; }
   .play { min-width: 0; }
-  .transport { flex: 1; justify-content: space-between; }
+  .transport { flex: 1; justify-content: space-between; gap: 2px; }
+  .transport button { padding-inline: 6px; }
+  .hands-free { flex: none; gap: 4px; font-size: 11px; }
   .notice { order: 1; flex-basis: 100%; min-height: 2.5em; }
   .paints { flex-wrap: wrap; justify-content: center; gap: 4px 8px; }
 }

@@ -175,6 +175,19 @@ test "a stall shows where it is and what would mend it" {
     .filled_by(5, k => color_at(tab, entry - vec2(0, 22 + F32(k))))
     .any(seen => seen.r > seen.g + 60)
 
+  // The button is in the middle of a dashed green ring, which is 28 pixels in radius here.
+  button = tab.bounding_box("Add a spool")
+  ring = List.filled_by(8, k => {
+    angle = 1.2 + F64(k) * 0.1
+    tab.color_at(
+      css("canvas"),
+      button.x + button.width / 2.0 + angle.cos() * 28.3,
+      button.y + button.height / 2.0 + angle.sin() * 28.3,
+    )
+  })
+
+  expect ring.any(seen => seen.g > 170 and seen.g > seen.r + 30)
+
   knitted = counts_shown(tab)[3]
   tab.click("Add a spool")
   wait(2s)
@@ -255,6 +268,20 @@ test "no knitting is lost with the GPU" {
   wait(10s)
   look(tab)
   expect counts_shown(tab) == counts and new_hem(tab).has(:moss) and yarn_at(tab, collar) is none
+}
+
+test "the needles lie ready, and the right-hand glass shows the fox's eye" {
+  set_time_limit(10m)
+  tab = open_table()
+  look(tab)
+  for knob in [vec2(1303, 503), vec2(1806, 503)] {
+    expect List
+      .filled_by(5, k => color_at(tab, knob + vec2(0, F32(k) * 3 - 6)))
+      .any(seen => seen.r > seen.g + 60)
+  }
+
+  (eye, brow) = (color_at(tab, vec2(1567, 800)), color_at(tab, vec2(1552, 700)))
+  expect eye.b > eye.r + 25 and brow.r > brow.b + 50
 }
 
 test "a browser with no GPU is told that it needs one" {

@@ -1,6 +1,5 @@
 // Two magnifying glasses lie on the table, and show the single stitches where the work is.
 import shading { Camera2d, Vec2, vec2 }
-import ./bench
 import ./layout { Layout }
 import ./machine { Machine }
 import ./piece { Outline }
@@ -10,12 +9,15 @@ pub const radius: F32 = 140
 // The radius of the part of the table that a glass shows.
 pub const field: F32 = 32
 
+const chest = vec2(1590, 245)
+const mid_scarf = vec2(1552, 556)
+
 // A glass lies at `at`, with its handle pointing along `handle`, and shows what's at `focus`.
 pub data Loupe { at: Vec2, handle: Vec2, focus: Vec2 }
 
 pub data Loupes {
   unraveling: Loupe = Loupe { at: vec2(290, 735), handle: vec2(-0.8, 0.6), focus: vec2(360, 70) },
-  knitting: Loupe = Loupe { at: vec2(1552, 795), handle: vec2(0.93, 0.37), focus: vec2(1470, 460) },
+  knitting: Loupe = Loupe { at: vec2(1552, 795), handle: vec2(0.93, 0.37), focus: chest },
 }
 
 pub fn Loupe.view(self) -> Camera2d {
@@ -38,13 +40,18 @@ fn over(outline: Outline, pointer: Vec2?) -> Vec2? {
   if outline.distance(outline.local(at)) < 0 { at } else { none }
 }
 
-// When the old sweater has gone, this glass turns to the ring where the stitches fall into order.
+// When the old sweater has gone, this glass turns to the fullest spool, and at last to the scarf.
 fn unraveling_focus(works: Machine, pieces: Layout) -> Vec2 {
-  if works.stock.sweater.is_empty() { return works.bench.nodes[bench.exit].at }
-  vec2(360, pieces.old_sweater.position(works.stock.sweater.size - 1).y + 14)
+  if not works.stock.sweater.is_empty() {
+    return vec2(360, pieces.old_sweater.position(works.stock.sweater.size - 1).y + 14)
+  }
+
+  in_use = works.bench.spool_ids().filter(id => works.stock.spools[id].stitches.size > 0)
+  fullest = in_use.max_by(id => works.stock.spools[id].stitches.size / 500) else return mid_scarf
+  works.bench.nodes[fullest].at + vec2(0, 24)
 }
 
 fn knitting_focus(works: Machine, pieces: Layout) -> Vec2 {
-  if works.is_finished() { return vec2(1590, 245) }
+  if not works.is_working() { return chest }
   vec2(1490, pieces.new_position(works.stock.knitted.size).y + 6)
 }

@@ -63,6 +63,8 @@ pub fn Machine.set_pattern(edit self, pattern: [Yarn]) -> Bool {
 
 pub fn Machine.is_finished(self) -> Bool { @stock.knitted.size == @stock.pattern.size }
 
+pub fn Machine.is_working(self) -> Bool { @stock.has_begun and not @is_finished() }
+
 // Whether everything has come to rest with knitting still to do.
 pub fn Machine.is_stalled(self) -> Bool { @now > @busy_until + 2 and not @is_finished() }
 

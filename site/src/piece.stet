@@ -79,7 +79,7 @@ const cuff = vec2(0.885, 1.66)
 
 pub fn body_distance(at: Vec2) -> F32 {
   half_width = 0.55 - smoothstep(hem_y - 0.24, hem_y - 0.1, at.y) * 0.035
-  shoulder_y = max(abs(at.x) * 0.5 - 0.085, 0) - max(abs(at.x) - 0.28, 0) * 0.08
+  shoulder_y = max(abs(at.x) * 0.5 - 0.085, 0.053) - max(abs(at.x) - 0.28, 0) * 0.08
   max(abs(at.x) - half_width, max(shoulder_y - at.y, at.y - hem_y))
 }
 
@@ -111,8 +111,8 @@ test "each piece has all of its stitches" {
 }
 
 test "no more than the tips of a collar are left off" {
-  expect Piece(old_outline, 60_000).cells.size < 50_120
-  expect Piece(new_outline, 60_000).cells.size < 40_120
+  expect Piece(old_outline, 60_000).cells.size < 50_050
+  expect Piece(new_outline, 60_000).cells.size < 40_050
 }
 
 test "knitting starts at the bottom, and turns back at the end of a row" {

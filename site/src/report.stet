@@ -84,7 +84,8 @@ pub fn Report.message(self) -> Text {
     :ready => "There's enough of every color. Paint on the chart, or drag a thread from a ring."
     :running =>
       "Glowing stitches are wanted soon, and the rest wait on spools. You can still paint."
-    :stalled(stuck) => "Stalled: the needles want {stuck.wanted.name}, {explain(stuck)}."
+    :stalled(stuck) =>
+      "Stalled: the needles want {stuck.wanted.name}, {explain(stuck)}.{last_resort(stuck)}"
     :paused => "Paused."
     :finished => "Finished: a sweater and a scarf, with not one stitch left over."
   }
@@ -104,4 +105,8 @@ fn explain(stuck: Stall) -> Text {
       "which is buried under {depth.with_noun("stitch", "stitches")} with nowhere to go"
     :jammed(by) => "but the {by.name} ahead of it has nowhere to go"
   }
+}
+
+fn last_resort(stuck: Stall) -> Str {
+  if stuck.mend is none { " The table is full, so snip something away." } else { "" }
 }

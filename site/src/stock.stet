@@ -28,6 +28,9 @@ pub type Stock<Trip> {
       == count_in(@original, color)
   }
   claim every method { @original == old @original }
+  claim every method except [set_pattern] { @pattern == old @pattern }
+  // A spool only changes by winding and unwinding.
+  claim every method except [wind, unwind] { @spools == old @spools }
   // What has been knitted is the start of the pattern, stitch for stitch, and it's never undone.
   claim @knitted.size <= @pattern.size and @knitted == @pattern[..@knitted.size]
   claim every method {
@@ -158,6 +161,10 @@ pub fn Stock.wind<Trip>(edit self, from: Size, onto: Size) -> Bool {
     @spools[onto].stitches == old @spools[onto].stitches + [old @lanes[from][0].color]
   }
 
+  claim every id, held in old @spools {
+    (result and id == onto) or @spools[id].stitches == held.stitches
+  }
+
   if @lanes[from].is_empty() or not @spools[onto].wind(@lanes[from][0].color) { return false }
   _ = @lanes[from].remove(0)
   true
@@ -169,6 +176,10 @@ pub fn Stock.unwind<Trip>(edit self, from: Size, to: Size, take trip: Trip) -> i
   claim result == (old @spools[from].stitches.size > 0)
   claim if result {
     old @spools[from].stitches == @spools[from].stitches + [@lanes[to][@lanes[to].size - 1].color]
+  }
+
+  claim every id, held in old @spools {
+    (result and id == from) or @spools[id].stitches == held.stitches
   }
 
   color = @spools[from].unwind() else return false

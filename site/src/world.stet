@@ -55,7 +55,7 @@ pub type World {
   pub readonly helper: Helper? = Helper(),
   pub readonly pace: Pace = :steady,
   pub readonly is_paused: Bool = false,
-  pub readonly needles: Vec2 = vec2(1552, 470),
+  pub readonly needles: Vec2 = vec2(1552, 494),
   pub readonly loupes: Loupes = Loupes {},
   pub readonly time: F32 = 0,
   pub camera: Camera = Camera(),
@@ -175,10 +175,10 @@ fn World.run_helper(edit self, seconds: F32) {
   }
 }
 
-// The needles lean toward the stitch that they're on, and are put down when it's all done.
+// The needles lean toward the stitch that they're on, and are put down before and after.
 fn World.needles_goal(self) -> Vec2 {
   middle = piece.new_outline.top_left.x + piece.new_outline.size().x / 2
-  if @job.machine.is_finished() { return vec2(middle, 494) }
+  if not @job.machine.is_working() { return vec2(middle, 494) }
   working = @layout.new_position(@job.machine.stock.knitted.size)
   vec2(shading.mix(middle, working.x, 0.12), working.y)
 }

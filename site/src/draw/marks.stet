@@ -81,7 +81,7 @@ fn Marks.plan_spool(edit self, at: Vec2, from: Node, color: Rgb) {
 fn Marks.show_ends(edit self, network: Bench, needles: Vec2) {
   (entry, exit) = (network.nodes[bench.entry].at, network.nodes[bench.exit].at)
   style = Style { color: light.dye(:cream), strength: 0.35, is_dashed: true }
-  @trace(Curve.arc(shading.vec2(345, 36), entry, -0.5), style)
+  @trace(Curve.arc(shading.vec2(325, 46), entry, -0.5), style)
   @trace(Curve.arc(exit, needles, -0.25), style)
 }
 

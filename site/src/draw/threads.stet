@@ -21,7 +21,7 @@ pub fn segments(line: Curve) -> List<Segment> {
 const half_width: F32 = 6
 
 pub fn Segment.quad(self) -> Quad {
-  half = (@to - @from) * 0.53
+  half = (@to - @from) * 0.515
   Quad {
     center: @from.mix(@to, 0.5),
     across: half,
@@ -76,7 +76,7 @@ fn halo_offset(bead: Bead) -> Vec2 { light.shadow_direction * (6 * (1 - bead.glo
 // A wanted bead lights the table beneath it, and a spare one shades it.
 fn halo(bead: Bead, offset: Vec2) -> Rgba {
   strength = smoothstep(1, 0, offset.length()).powi(2)
-  glow = light.dye(bead.color).mix(rgb(1, 0.7, 0.35), 0.35) * (strength * bead.glow * 0.05)
+  glow = light.dye(bead.color).mix(rgb(1, 0.7, 0.35), 0.35) * (strength * bead.glow * 0.038)
   glow.with_alpha(strength * (1 - bead.glow) * 0.08)
 }
 
