@@ -38,6 +38,12 @@ pub fn Brush.stroke(self, edit work: Job, pieces: Layout, from: Vec2, to: Vec2) 
   work.recolor(pieces, colors)
 }
 
+// Whether the brush is below all the rows that can still be painted.
+pub fn Brush.is_too_late(self, work: Job, pieces: Layout, at: Vec2) -> Bool {
+  first = work.first_free_place()
+  first == piece.new_size or (first > 0 and at.y - @width.radius > pieces.new_position(first).y)
+}
+
 fn distance_to_line(at: Vec2, from: Vec2, to: Vec2) -> F32 {
   along = saturate((at - from).dot(to - from) / max((to - from).length_squared(), 0.001))
   (at - from.mix(to, along)).length()

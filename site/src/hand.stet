@@ -16,6 +16,7 @@ pub table Tool | label: Str | hint: Str {
 // Why something couldn't be done.
 pub table Refusal | message: Str {
   dry             | "That color has run out. Paint over some of it to get more."
+  too_late | "That part is knitted, or its stitches are on their way."
   no_room         | "There's no room for that here."
   no_thread       | "That thread is there already, or the table can't take any more."
   from_exit       | "The silver ring only leads to the needles."
@@ -40,6 +41,7 @@ pub fn Hand.new() -> Hand { Hand {} }
 pub fn Hand.press(edit self, at: Vec2, edit work: Job, pieces: Layout) {
   @at = at
   if brush.is_on_chart(at) {
+    if @brush.is_too_late(work, pieces, at) { fail Refusal.too_late }
     @grip = :painting
     work.remember()
     @brush.stroke(edit work, pieces, at, at)

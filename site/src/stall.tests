@@ -1,5 +1,7 @@
 import random
 import shading { vec2 }
+import ./designs { Design }
+import ./job { Job }
 import ./layout { Layout }
 import ./scarf
 import ./sweaters { Sweater }
@@ -60,6 +62,19 @@ test "each ready-made job is finished after a few mends" (chosen: Sweater) {
   works.begin()
   expect 1 <= mend_until_finished(edit works) <= 10
   expect works.stock.knitted == pattern
+}
+
+test "any design can be knitted from any sweater, by making do and taking the advice" (
+  sweater: Sweater,
+  design: Design,
+) {
+  set_time_limit(3m)
+  pieces = Layout()
+  var work = Job.ready_made(pieces, sweater, design, Bench.starter())
+  work.make_do(pieces)
+  work.machine.begin()
+  _ = mend_until_finished(edit work.machine)
+  expect work.machine.stock.knitted.size == 50_000
 }
 
 type Stripe = Int where 1 <= it <= 1200
