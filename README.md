@@ -16,7 +16,7 @@ A sweater of 50,000 stitches lies on a table, and comes apart from the neck down
 ## The rules
 Only `Stock`, in stock.stet, can move a stitch. These are **proved**, whatever the rest of the program asks of it:
 - The number of stitches of each color never changes. Those in the old sweater, on their way, on spools and knitted always add up to the sweater that there was at first.
-- A spool holds at most 2,500 stitches, and takes one whenever it has room. It gives back its newest first, and nothing else changes it.
+- A spool holds at most 2,500 stitches, and takes one whenever it has room. It gives back its newest first, and only winding and unwinding change what's on it.
 - The needles take a stitch exactly when it's the color that the pattern calls for next. What's knitted is always the start of the pattern, and is never undone.
 - The shortage of each color is counted correctly. Unraveling can begin exactly when nothing is short, and until then the sweater stays whole.
 - Once it has begun, a pattern that would run short is refused, so there's always enough unknitted yarn to finish.
@@ -27,7 +27,7 @@ These are **only tested**:
 - A junction sends a stitch to the needles if its turn will come by about the time it gets there. Otherwise the stitch goes to a spool of its own color, or an empty one. When the needles lack a color, it may go on top of one that they don't want yet, which is dug out later.
 - Taking the advice at each stall finishes the knitting. That's tried for every sweater with every design, for random stripes, and after random changes to the threads. A table takes 64 rings and spools and 192 threads, and if you fill it there's no advice.
 - The scarf uses exactly what the design leaves. "Make do" recolors only the stitches that had no yarn. After unraveling begins, the brush stops when its color runs out, and can't change the next 1,400 stitches.
-- The shortage, the counts and the stalls are shown on the page, and the sweaters, chart, threads, beads, rings, spools, needles and glasses are in the picture. No proof covers what's drawn. It has only been run on Chromium's software GPU, and pinching hasn't been tried.
+- The shortage, the counts and the stalls are shown on the page, and the sweaters, chart, threads, beads, rings, spools, needles and glasses are in the picture. No proof covers what's drawn. It has only been run on Chromium's software GPU.
 
 ## The code
 It's all in site/src.

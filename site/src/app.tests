@@ -284,6 +284,17 @@ test "the needles lie ready, and the right-hand glass shows the fox's eye" {
   expect eye.b > eye.r + 25 and brow.r > brow.b + 50
 }
 
+test "a pinch zooms in" {
+  set_time_limit(10m)
+  tab = open_hands_free(has_touch: true)
+  tab.finger_down(css("canvas"), 520.0, 90.0, finger: 1)
+  tab.finger_down(css("canvas"), 580.0, 90.0, finger: 2)
+  tab.finger_move(css("canvas"), 460.0, 90.0, finger: 1)
+  tab.finger_move(css("canvas"), 640.0, 90.0, finger: 2)
+  look(tab)
+  expect yarns_across(tab, vec2(150, 330)).is_empty()
+}
+
 test "a browser with no GPU is told that it needs one" {
   expect open_tab("/").is_visible("This page needs WebGPU.")
 }

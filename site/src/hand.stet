@@ -16,7 +16,7 @@ pub table Tool | label: Str | hint: Str {
 // Why something couldn't be done.
 pub table Refusal | message: Str {
   dry             | "That color has run out. Paint over some of it to get more."
-  too_late | "That part is knitted, or its stitches are on their way."
+  too_late        | "That part is knitted, or its stitches are on their way."
   no_room         | "There's no room for that here."
   no_thread       | "That thread is there already, or the table can't take any more."
   from_exit       | "The silver ring only leads to the needles."

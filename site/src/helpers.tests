@@ -8,8 +8,9 @@ const width = 1100
 const height = 640
 
 // A software GPU is slow, so this draws nothing until `look` is called.
-pub fn open_hands_free() -> BrowserTab {
+pub fn open_hands_free(has_touch: Bool = false) -> BrowserTab {
   tab = open_blank_tab()
+  if has_touch { tab.add_touch_screen() }
   tab.add_gpu()
   tab.resize(width, height)
   tab.set_frame_rate(20)
