@@ -222,6 +222,25 @@ test "left alone, it knits the fox and its scarf, and fetches the next sweater" 
   expect tab.value("Old sweater") == "icelandic" and tab.value("New design") == "sunrise"
 }
 
+test "hands-free finishes the sheep with a thread that leads back, and leaves the thread there" {
+  set_time_limit(10m)
+  middle = vec2(760, 400)
+  tab = open_table()
+  tab.type("Old sweater", "argyle")
+  tab.type("New design", "sheep")
+  drag(tab, [vec2(835, 530), vec2(800, 400), middle, vec2(720, 400), vec2(660, 400)])
+  tab.click("Hands-free")
+  tab.set_frame_rate(4)
+  tab.click("10×")
+  expect becomes_true(3m, () => tab.is_visible("Next sweater"))
+  tab.set_frame_rate(20)
+  wait(1s)
+  look(tab)
+  expect counts_shown(tab) == [0, 0, 0, 50_000]
+  expect status(tab) == "Finished: a sweater and a scarf, with not one stitch left over."
+  expect [-2, 0, 2].any(down => is_lit_near(tab, middle + vec2(0, F32(down))))
+}
+
 test "a glass magnifies what's under the pointer, and the wheel zooms in" {
   set_time_limit(10m)
   (glass, cuff) = (vec2(290, 735), vec2(50, 460))

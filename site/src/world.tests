@@ -83,3 +83,98 @@ test "whatever the pointer does, all fifty thousand stitches are accounted for a
     expect Tally.of(state.job.machine.stock.pattern) == Tally.of(state.job.machine.stock.original)
   }
 }
+
+// ## Threads that lead back
+
+const first_ring = vec2(660, 400)
+const second_ring = vec2(835, 530)
+
+fn table_with(sweater: Sweater, design: Design) -> World {
+  var state = World()
+  state.obey(:choose_sweater(sweater))
+  state.obey(:choose_design(design))
+  if state.job.is_short() { state.obey(:make_do) }
+  state
+}
+
+// Presses at the first of some places on the table, and lets go at the last.
+fn draw_thread(edit state: World, places: [Vec2]) {
+  state.obey(:press(state.camera.to_window(places[0])))
+  for at in places[1..] { state.obey(:move(state.camera.to_window(at))) }
+  state.obey(:lift)
+}
+
+// Leaves the job to the helper at 1×. The counts may only stand still for `patience` seconds at a
+// stall, and every thread has to be there at the end.
+fn expect_to_finish(edit state: World, patience: Int = 60) {
+  threads = copy state.job.machine.bench.threads
+  state.obey(:set_hands_free(true))
+  var news = Report.of(state), seconds_still = 0
+  while news.stage != :finished {
+    run_for(edit state, 1)
+    before = replace(edit news, Report.of(state))
+    is_still = news.whereabouts == before.whereabouts and news.stage is not :stalled(_)
+    seconds_still = if is_still { seconds_still + 1 } else { 0 }
+    if seconds_still == patience {
+      panic("it stopped at {news.whereabouts.knitted}, with no stall")
+    }
+
+    if news.stage is :stalled(_) { expect news.callout is not none }
+  }
+
+  expect news.whereabouts == Whereabouts { sweater: 0, threads: 0, spools: 0, knitted: 50_000 }
+  expect news.message() == "Finished: a sweater and a scarf, with not one stitch left over."
+  expect Tally.of(state.job.machine.stock.knitted) == Tally.of(state.job.machine.stock.original)
+  expect threads.all((id, thread) => state.job.machine.bench.threads.get(id) == thread)
+}
+
+test "a job is finished with a thread from the second ring back to the first" {
+  set_time_limit(3m)
+  (sweater, design): (Sweater, Design) =
+    each((:argyle, :sheep), (:argyle, :sunrise), (:icelandic, :stripes))
+  var state = table_with(sweater, design)
+  draw_thread(edit state, [second_ring, first_ring])
+  expect_to_finish(edit state)
+}
+
+test "a job is finished when the thread back is drawn during the knitting" {
+  set_time_limit(3m)
+  var state = table_with(:argyle, :sheep)
+  state.obey(:play_or_pause)
+  while state.job.machine.stock.knitted.size < 1000 {
+    state.step(0.25)
+    if state.stall is not none { state.obey(:mend) }
+  }
+
+  draw_thread(edit state, [second_ring, first_ring])
+  expect_to_finish(edit state)
+}
+
+test "a job is finished when the way back is through a new ring" {
+  set_time_limit(3m)
+  new_ring = vec2(890, 780)
+  var state = table_with(:argyle, :sunrise)
+  draw_thread(edit state, [second_ring, new_ring])
+  draw_thread(edit state, [new_ring, first_ring])
+  expect_to_finish(edit state)
+}
+
+test "a job is finished when the thread back goes all round the table" {
+  set_time_limit(3m)
+  var state = table_with(:argyle, :sunrise)
+  corners = [vec2(835, 900), vec2(1270, 900), vec2(1270, 60), vec2(660, 60)]
+  draw_thread(edit state, [second_ring] + corners + [first_ring])
+  expect_to_finish(edit state, patience: 300)
+}
+
+test "with nothing drawn, the fox's first stall asks for a spool, and the job is finished" {
+  set_time_limit(3m)
+  var state = table_with(:fair_isle, :fox)
+  state.obey(:play_or_pause)
+  while state.stall is none { state.step(0.25) }
+  news = Report.of(state)
+  expect news.message()
+    == "Stalled: the needles want cream, but the moss ahead of it has nowhere to go."
+  expect news.callout?.label == "Add a spool"
+  expect_to_finish(edit state)
+}
