@@ -146,3 +146,74 @@ test "whatever is done to the bench while it runs, taking the advice still finis
   _ = mend_until_finished(edit works)
   expect works.stock.knitted == stripes(runs)
 }
+
+// A thread can end on something, lead there through a new ring, or go a long way round.
+type Way = straight | new_ring(Across, Down) | detour(Across, Down)
+
+// Rings are picked more often than spools, since it's between rings that beads can go round.
+type End = ring(Pick) | anything(Pick)
+
+data Drawing { from: End, to: End, way: Way }
+
+fn End.on(self, network: Bench) -> NodeId {
+  (ids, pick) = match self {
+    :ring(k) => (network.nodes.keys().filter(id => network.nodes[id].kind == :junction), k)
+    :anything(k) => (network.nodes.keys(), k)
+  }
+
+  ids[pick % ids.size]
+}
+
+fn draw_thread(edit works: Machine, drawing: Drawing) {
+  var made = works.bench
+  (from, to) = (drawing.from.on(made), drawing.to.on(made))
+  match drawing.way {
+    :straight => made.join(from, to)
+    :new_ring(x, y) => if made.add_node(:junction, vec2(F32(x), F32(y))) is some(ring) {
+      made.join(from, ring)
+      made.join(ring, to)
+    }
+    :detour(x, y) => made.join(from, to, [vec2(F32(x), F32(y))])
+  }
+
+  works.set_bench(made)
+}
+
+fn made_do(sweater: Sweater, design: Design) -> Machine {
+  pieces = Layout()
+  var work = Job.ready_made(pieces, sweater, design, Bench.starter())
+  work.make_do(pieces)
+  work.machine
+}
+
+test "with any thread back from one ring to another, the advice finishes every job" {
+  set_time_limit(5m)
+  var works = made_do(each(Sweater.all), each(Design.all))
+  (from, to): (Pick, Pick) = each((1, 0), (2, 0), (2, 1))
+  draw_thread(edit works, Drawing { from: :ring(from), to: :ring(to), way: :straight })
+  expect works.bench.threads.size == Bench.starter().threads.size + 1
+  works.begin()
+  _ = mend_until_finished(edit works)
+  expect works.stock.knitted.size == 50_000
+}
+
+test "whatever threads are drawn, before or during a whole job, the advice finishes it" (
+  sweater: Sweater,
+  design: Design,
+  before: [Drawing; 4],
+  during: [(u8, Drawing); 4],
+) {
+  set_time_limit(5m)
+  var works = made_do(sweater, design)
+  for drawing in before { draw_thread(edit works, drawing) }
+  works.begin()
+  for (tens, drawing) in during {
+    meddle(edit works, :wait(tens))
+    draw_thread(edit works, drawing)
+  }
+
+  drawn = copy works.bench.threads
+  _ = mend_until_finished(edit works)
+  expect Tally.of(works.stock.knitted) == Tally.of(works.stock.original)
+  expect drawn.all((id, thread) => works.bench.threads.get(id) == thread)
+}

@@ -29,6 +29,18 @@ pub fn run(unraveled: [Yarn], pattern: [Yarn], network: Bench) -> Machine {
   made
 }
 
+// Seven minutes at 1×, which is many times what any thread in these tests takes.
+const longest_wait = 100_000
+
+// Whatever is on the bench, the needles either get their next stitch or stall.
 pub fn settle(edit made: Machine) {
-  while made.stock.has_begun and not made.is_finished() and not made.is_stalled() { made.tick() }
+  var waited = 0
+  while made.is_working() and not made.is_stalled() {
+    knitted = made.stock.knitted.size
+    made.tick()
+    waited = if made.stock.knitted.size == knitted { waited + 1 } else { 0 }
+    if waited > longest_wait {
+      panic("the needles have stopped at {knitted}, with no stall")
+    }
+  }
 }
