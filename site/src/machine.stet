@@ -26,10 +26,15 @@ pub fn lane_for(place: Int) -> Size { loose_end + 1 + place % orders.horizon }
 
 // `head_start` is how far ahead of the needles its place was when a wanted bead set off.
 pub data Booking { route: Frozen<Route>, head_start: Int }
-pub data Trip { arrives: Int, booking: Booking? = none }
+
+// The threads that a spare bead has taken during one of the needles' waits.
+pub data Trail { wait: Int = 0, threads: List<ThreadId> = [] }
+
+pub data Trip { arrives: Int, booking: Booking? = none, trail: Trail = Trail {} }
 
 // `edits` counts the changes to the pattern and the bench. Nothing that has moved so far is still
-// moving after the tick `busy_until`.
+// moving after the tick `busy_until`. `wait` numbers the needles' waits: a new one begins with each
+// stitch that's knitted, and with each change to the bench.
 pub type Machine {
   pub readonly stock: Stock<Trip>,
   pub readonly bench: Bench,
@@ -40,6 +45,7 @@ pub type Machine {
   pub readonly edits: Int = 0,
   spool_ids: List<NodeId>,
   busy_until: Int = 0,
+  wait: Int = 0,
 }
 
 pub fn Machine.new(sweater: [Yarn], pattern: [Yarn], take network: Bench) -> Machine {
@@ -80,6 +86,7 @@ pub fn Machine.set_bench(edit self, take network: Bench) {
   @recall_lost_bookings()
   @renew_promises()
   @edits += 1
+  @wait += 1
   @keep_busy(0)
 }
 
@@ -130,7 +137,9 @@ pub fn Machine.tick(edit self) {
 
 fn Machine.knit(edit self) {
   lane = lane_for(@stock.knitted.size)
-  if @arrived(lane) is not none and @stock.knit(lane) { @keep_busy(0) }
+  if @arrived(lane) is none or not @stock.knit(lane) { return }
+  @wait += 1
+  @keep_busy(0)
 }
 
 fn Machine.unravel(edit self) {
@@ -144,6 +153,12 @@ pub fn Machine.arrived(self, lane: Size) -> Yarn? {
   if bead.trip.arrives <= @now { bead.color } else { none }
 }
 
+// The threads that a lane's first bead has taken in this wait.
+fn Machine.threads_taken(self, lane: Size) -> List<ThreadId> {
+  trail = @stock.lanes[lane][0].trip.trail
+  if trail.wait == @wait { trail.threads } else { [] }
+}
+
 // A spool winds on the bead that has reached it. A junction sends it toward the needles if it'll be
 // wanted soon, or else toward a spool. If neither will have it, it waits.
 fn Machine.serve(edit self, lane: Size, node: NodeId) {
@@ -151,8 +166,9 @@ fn Machine.serve(edit self, lane: Size, node: NodeId) {
   if @bench.nodes[node].kind == :spool {
     if @stock.wind(lane, node) { @holding.receive(node) }
     @keep_busy(0)
-  } else if (@book(node, color) else @shelve(node, color)) is some((to, trip)) {
-    @stock.pass(lane, to, trip)
+  } else {
+    departure = @book(node, color) else @shelve(node, color, @threads_taken(lane))
+    if departure is some((to, trip)) { @stock.pass(lane, to, trip) }
   }
 }
 
@@ -160,7 +176,7 @@ fn Machine.serve(edit self, lane: Size, node: NodeId) {
 fn Machine.release(edit self, id: NodeId) {
   color = @stock.spools[id].stitches.last() else return
   var departure = @book(id, color)
-  if departure is none and @holding.digging == id { departure = @shelve(id, color) }
+  if departure is none and @holding.digging == id { departure = @shelve(id, color, []) }
   if departure is some((to, trip)) { @stock.unwind(id, to, trip) }
 }
 
@@ -178,21 +194,29 @@ fn Machine.book(edit self, node: NodeId, color: Yarn) -> (Size, Trip)? {
 }
 
 // Finds the first thread toward a spool for a spare stitch, and returns its lane and its trip.
-fn Machine.shelve(edit self, node: NodeId, color: Yarn) -> (Size, Trip)? {
+// Each junction chooses afresh, so a stitch could go round for ever if it were allowed down a
+// thread that it has `taken` already.
+fn Machine.shelve(edit self, node: NodeId, color: Yarn, taken: [ThreadId]) -> (Size, Trip)? {
   ways = @posts[node].to_spools
-  route = ways[try @holding.choose(color, ways, @stock.spools, thread => @is_open(thread))]
+  best = @holding.choose(
+    color,
+    ways,
+    @stock.spools,
+    thread => @is_open(thread) and not taken.has(thread),
+  )
+  route = ways[try best]
   if route.legs.size == 1 { @holding.promise(route.to, color) }
   leg = route.legs[0]
-  (leg.thread, @spare_trip(leg.length))
+  (leg.thread, @spare_trip(leg.length, taken + [leg.thread]))
 }
 
 fn Machine.is_open(self, thread: ThreadId) -> Bool {
   @stock.lanes[thread].size < @bench.threads[thread].length() + crowding
 }
 
-fn Machine.spare_trip(edit self, length: Int) -> Trip {
+fn Machine.spare_trip(edit self, length: Int, take threads: List<ThreadId> = []) -> Trip {
   @keep_busy(length)
-  Trip { arrives: @now + length }
+  Trip { arrives: @now + length, trail: Trail { wait: @wait, threads } }
 }
 
 fn Machine.keep_busy(edit self, ticks: Int) { @busy_until = max(@busy_until, @now + ticks) }

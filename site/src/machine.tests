@@ -42,6 +42,20 @@ test "a buried color is dug out onto another spool" {
   expect run(unraveled, pattern, network).is_finished()
 }
 
+test "beads that find their spool full go back to a ring they've passed, to reach another" {
+  var network = Bench.bare()
+  ring = network.add_node(:junction, vec2(835, 400)) else panic("there's room")
+  near = network.add_node(:spool, vec2(950, 400)) else panic("there's room")
+  far = network.add_node(:spool, vec2(700, 880)) else panic("there's room")
+  for (from, to) in [(bench.entry, ring), (ring, near), (bench.entry, far), (ring, bench.entry)] {
+    expect network.join(from, to)
+  }
+
+  colors = stripes([(:gold, 3000)])
+  stuck = run(colors, colors, network)
+  expect [near, far].map(id => stuck.stock.spools[id].stitches.size) == [2500, 500]
+}
+
 test "the stitches on a spool that's removed go back on the old sweater" {
   var stuck = run(
     stripes([(:gold, 3000), (:sky, 3000)]),
