@@ -1,5 +1,5 @@
-import shading { Vec2, vec2 }
-import ./trials { run, settle, simple_bench, stripes }
+import shading { vec2 }
+import ./trials { gold_under_sky, run, settle, simple_bench, stripes }
 
 test "stitches that come in the right order need no spool, and are knitted one to a tick" {
   colors = stripes([(:gold, 2000), (:sky, 2000)])
@@ -67,31 +67,6 @@ test "the stitches on a spool that's removed go back on the old sweater" {
   expect network.remove_node(2)
   stuck.set_bench(network)
   expect stuck.stock.sweater[before..] == stripes([(:gold, 2500)])
-}
-
-// The needles come to want gold just as beads of sky begin to land on it, one in every two ticks.
-// The gold's spool has a long thread in, and a thread back to the entry. `down` and `back` bend
-// those, and `count` is how many beads of sky there are.
-fn gold_under_sky(down: Int, back: Int, count: Size) -> Machine {
-  var network = Bench.bare()
-  network.join(bench.entry, bench.exit)
-  spools: List<(Vec2, List<Vec2>)> = [
-    (vec2(800, 100), []),
-    (vec2(1200, 100), [vec2(600, 900)]),
-    (vec2(1100, 700), [vec2(600, F32(down))]),
-  ]
-  for (at, by_way_of) in spools {
-    id = network.add_node(:spool, at) else panic("there's room")
-    expect network.join(bench.entry, id, by_way_of) and network.join(id, bench.exit)
-  }
-
-  expect network.join(4, bench.entry, [vec2(880, F32(back))])
-  unraveled = stripes([
-    (:indigo, 1399), (:gold, 1), (:moss, 10), (:gold, 1499), (:sky, 1), (:cream, 1),
-  ]) + List.filled_by(count * 2 - 2, k => if k % 2 == 0 { Yarn.sky } else { Yarn.moss })
-  pattern =
-    stripes([(:cream, 1), (:indigo, 1399), (:gold, 1500), (:sky, count), (:moss, count + 9)])
-  run(unraveled, pattern, network)
 }
 
 // There are just enough beads to fill every other place on the way out of the spool and back in.

@@ -5,7 +5,7 @@ import ./job { Job }
 import ./layout { Layout }
 import ./scarf
 import ./sweaters { Sweater }
-import ./trials { run, settle, simple_bench, stripes }
+import ./trials { gold_under_sky, run, settle, simple_bench, stripes }
 import ./yarn { Tally }
 
 // Takes the advice at each stall, and returns how many there were.
@@ -216,4 +216,18 @@ test "whatever threads are drawn, before or during a whole job, the advice finis
   _ = mend_until_finished(edit works)
   expect Tally.of(works.stock.knitted) == Tally.of(works.stock.original)
   expect drawn.all((id, thread) => works.bench.threads.get(id) == thread)
+}
+
+type Bend = Int where 0 <= it <= 50
+type Stream = Int where 600 <= it <= 1400
+
+test "however beads land on a spool, the needles get the stitch that they want from it" (
+  down: Bend,
+  back: Bend,
+  count: Stream,
+) {
+  set_time_limit(3m)
+  var works = gold_under_sky(850 + down, 600 + back, count)
+  _ = mend_until_finished(edit works)
+  expect works.stock.knitted == works.stock.pattern
 }

@@ -1,5 +1,5 @@
 // Small jobs for the tests of the machine and its stalls.
-import shading { vec2 }
+import shading { Vec2, vec2 }
 import ./bench { Bench }
 import ./machine { Machine }
 import ./yarn { Yarn }
@@ -21,6 +21,31 @@ pub fn simple_bench(spool_count: Int) -> Bench {
   made
 }
 
+// The needles come to want gold just as beads of sky begin to land on it, one in every two ticks.
+// The gold's spool has a long thread in, and a thread back to the entry. `down` and `back` bend
+// those, and `count` is how many beads of sky there are.
+pub fn gold_under_sky(down: Int, back: Int, count: Size) -> Machine {
+  var network = Bench.bare()
+  network.join(bench.entry, bench.exit)
+  spools: List<(Vec2, List<Vec2>)> = [
+    (vec2(800, 100), []),
+    (vec2(1200, 100), [vec2(600, 900)]),
+    (vec2(1100, 700), [vec2(600, F32(down))]),
+  ]
+  for (at, by_way_of) in spools {
+    id = network.add_node(:spool, at) else panic("there's room")
+    expect network.join(bench.entry, id, by_way_of) and network.join(id, bench.exit)
+  }
+
+  expect network.join(4, bench.entry, [vec2(880, F32(back))])
+  unraveled = stripes([
+    (:indigo, 1399), (:gold, 1), (:moss, 10), (:gold, 1499), (:sky, 1), (:cream, 1),
+  ]) + List.filled_by(count * 2 - 2, k => if k % 2 == 0 { Yarn.sky } else { Yarn.moss })
+  pattern =
+    stripes([(:cream, 1), (:indigo, 1399), (:gold, 1500), (:sky, count), (:moss, count + 9)])
+  run(unraveled, pattern, network)
+}
+
 // Runs until the knitting is finished or stalls. `unraveled` is in the order that it comes apart.
 pub fn run(unraveled: [Yarn], pattern: [Yarn], network: Bench) -> Machine {
   var made = Machine(unraveled.reversed(), pattern, network)
@@ -32,15 +57,32 @@ pub fn run(unraveled: [Yarn], pattern: [Yarn], network: Bench) -> Machine {
 // Seven minutes at 1×, which is many times what any thread in these tests takes.
 const longest_wait = 100_000
 
-// Whatever is on the bench, the needles either get their next stitch or stall.
+// Whatever is on the bench, the needles either get their next stitch or stall. They're never kept
+// waiting for a stitch that's within reach.
 pub fn settle(edit made: Machine) {
   var waited = 0
   while made.is_working() and not made.is_stalled() {
-    knitted = made.stock.knitted.size
+    (knitted, was_in_reach) = (made.stock.knitted.size, is_in_reach(made))
     made.tick()
+    if was_in_reach and is_unsent(made) { panic("stitch {knitted} was left on a spool") }
     waited = if made.stock.knitted.size == knitted { waited + 1 } else { 0 }
     if waited > longest_wait {
       panic("the needles have stopped at {knitted}, with no stall")
     }
   }
+}
+
+// Whether no stitch has set off for the place that the needles are at.
+fn is_unsent(made: Machine) -> Bool {
+  made.stock.lanes[machine.lane_for(made.stock.knitted.size)].is_empty()
+}
+
+// Whether the needles are waiting for a color that's on top of a spool with a way to them.
+fn is_in_reach(made: Machine) -> Bool {
+  wanted = made.stock.pattern[made.stock.knitted.size]
+  is_unsent(made)
+    and made.bench.nodes.any(
+      (id, _) => made.stock.spools[id].stitches.last() == wanted
+        and made.posts[id].to_exit is not none
+    )
 }
