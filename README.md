@@ -24,7 +24,7 @@ Only `Stock`, in stock.stet, can move a stitch. These are **proved**, whatever t
 It's also proved, in bench.stet, that both ends of every thread are on something, and that the first and last rings are always there.
 
 These are **only tested**:
-- A junction sends a stitch to the needles if its turn will come by about the time it gets there. Otherwise the stitch goes to a spool of its own color, or an empty one. When the needles lack a color, it may go on top of one that they don't want yet, which is dug out later.
+- A junction sends a stitch to the needles if its turn will come by about the time it gets there. Otherwise the stitch goes to a spool of its own color, or an empty one. When the needles lack a color, it may go on top of one that they don't want yet, which is dug out later. A stitch that they're waiting for leaves the top of its spool before another color is wound on.
 - Whatever threads are drawn, the knitting gets on or a stall is shown. Beads use threads that lead back like any others, but while the needles wait, a bead on its way to a spool never takes the same thread twice. If it has no other way, it stops until they knit or the table changes.
 - Taking the advice at each stall finishes the knitting. That's tried for every sweater with every design, with each thread back between the first three rings, for random stripes, and after random changes to the threads. A table takes 64 rings and spools and 192 threads, and if you fill it there's no advice.
 - The scarf uses exactly what the design leaves. "Make do" recolors only the stitches that had no yarn. After unraveling begins, the brush stops when its color runs out, and can't change the next 1,400 stitches.

@@ -164,12 +164,20 @@ fn Machine.threads_taken(self, lane: Size) -> List<ThreadId> {
 fn Machine.serve(edit self, lane: Size, node: NodeId) {
   color = @arrived(lane) else return
   if @bench.nodes[node].kind == :spool {
+    if @would_bury_next_stitch(node, color) { return }
     if @stock.wind(lane, node) { @holding.receive(node) }
     @keep_busy(0)
   } else {
     departure = @book(node, color) else @shelve(node, color, @threads_taken(lane))
     if departure is some((to, trip)) { @stock.pass(lane, to, trip) }
   }
+}
+
+// The stitch that the needles are waiting for gets off a spool before another color goes on, which
+// takes one tick. Otherwise the beads that were dug off it could come round and cover it each time.
+fn Machine.would_bury_next_stitch(self, id: NodeId, color: Yarn) -> Bool {
+  top = @stock.spools[id].stitches.last() else return false
+  top != color and @orders.first(top) == @stock.knitted.size and @posts[id].to_exit is not none
 }
 
 // A spool lets go of its newest stitch if that's wanted soon, or is on top of one that is.
