@@ -231,3 +231,20 @@ test "however beads land on a spool, the needles get the stitch that they want f
   _ = mend_until_finished(edit works)
   expect works.stock.knitted == works.stock.pattern
 }
+
+test "a spool is offered where it only just fits between the rings" {
+  var network = Bench.bare()
+  network.join(bench.entry, bench.exit)
+  for k in 0..8 * 8 {
+    at = vec2(F32(480 + k % 8 * 120), F32(70 + k / 8 * 120))
+    if network.add_node(:junction, at) is some(ring) { network.join(bench.entry, ring) }
+  }
+
+  var by_hand = copy network
+  expect by_hand.add_spool(vec2(900, 250), bench.entry)
+
+  unraveled = stripes([(:gold, 2000), (:sky, 2000)])
+  var works = run(unraveled, unraveled.reversed(), network)
+  expect find(works)?.mend is some(:spool(_, _))
+  _ = mend_until_finished(edit works)
+}
