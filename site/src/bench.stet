@@ -78,11 +78,21 @@ pub fn Bench.feeder_for(self, at: Vec2) -> NodeId {
   @nearest(at, (_, node) => node.kind == :junction) else entry
 }
 
+// The places that are tried for a new spool, which cover the table's clear part 20 units apart.
+fn spots() -> List<Vec2> {
+  List.filled_by(48 * 44, k => vec2(F32(k % 48) * 20 + 450, F32(k / 48) * 20 + 70))
+}
+
 // The best spot for a new spool that's fed from a point, with space around it.
 pub fn Bench.clearing_near(self, near: Vec2) -> Vec2? {
+  // There's only no answer if the table is full.
+  claim (result is none)
+    == (@threads.size + 2 > max_threads or not spots().any(at => @has_room(:spool, at)))
+  claim if result is some(at) { @has_room(:spool, at) }
+
   if @threads.size + 2 > max_threads { return none }
-  spots = List.filled_by(48 * 44, k => vec2(F32(k % 48) * 20 + 450, F32(k / 48) * 20 + 70))
-  roomy = spots.filter(at => @has_room(:spool, at) and @node_at(at, Kind.spool.radius + 22) is none)
+  roomy =
+    spots().filter(at => @has_room(:spool, at) and @node_at(at, Kind.spool.radius + 22) is none)
   roomy.min_by(at => ((at - near).length() - 190).abs() + F32(@strands_across(at)) * 220)
 }
 
