@@ -21,12 +21,12 @@ Only `Stock`, in stock.stet, can move a stitch. These are **proved**, whatever t
 - The shortage of each color is counted correctly. Unraveling can begin exactly when nothing is short, and until then the sweater stays whole.
 - Once it has begun, a pattern that would run short is refused, so there's always enough unknitted yarn to finish.
 
-It's also proved, in bench.stet, that both ends of every thread are on something, and that the first and last rings are always there.
+It's also proved, in bench.stet, that both ends of every thread are on something, and that the first and last rings are always there. And the search for a place for a new spool only gives one where it fits, and always gives one unless the table is full. It's full when it has 64 rings and spools, has no two of its 192 threads to spare, or has no gap for a spool, which is looked for every 20 units. What counts as a gap is only tested.
 
 These are **only tested**:
 - A junction sends a stitch to the needles if its turn will come by about the time it gets there. Otherwise the stitch goes to a spool of its own color, or an empty one. When the needles lack a color, it may go on top of one that they don't want yet, which is dug out later. A stitch that they're waiting for leaves the top of its spool before another color is wound on.
 - Whatever threads are drawn, the knitting gets on or a stall is shown. Beads use threads that lead back like any others, but while the needles wait, a bead on its way to a spool never takes the same thread twice. If it has no other way, it stops until they knit or the table changes.
-- Taking the advice at each stall finishes the knitting. That's tried for every sweater with every design, with each thread back between the first three rings, for random stripes, and after random changes to the threads. A table takes 64 rings and spools and 192 threads, and if you fill it there's no advice.
+- Taking the advice at each stall finishes the knitting. That's tried for every sweater with every design, with each thread back between the first three rings, for random stripes, and after random changes to the threads. On a full table there may be no advice.
 - The scarf uses exactly what the design leaves. "Make do" recolors only the stitches that had no yarn. After unraveling begins, the brush stops when its color runs out, and can't change the next 1,400 stitches.
 - The shortage, the counts and the stalls are shown on the page, and the sweaters, chart, threads, beads, rings, spools, needles and glasses are in the picture. No proof covers what's drawn. It has only been run on Chromium's software GPU.
 

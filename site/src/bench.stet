@@ -83,7 +83,7 @@ fn spots() -> List<Vec2> {
   List.filled_by(48 * 44, k => vec2(F32(k % 48) * 20 + 450, F32(k / 48) * 20 + 70))
 }
 
-// The best spot for a new spool that's fed from a point, with space around it.
+// The best spot for a new spool that's fed from a point, with space around it if there's any.
 pub fn Bench.clearing_near(self, near: Vec2) -> Vec2? {
   // There's only no answer if the table is full.
   claim (result is none)
@@ -91,9 +91,10 @@ pub fn Bench.clearing_near(self, near: Vec2) -> Vec2? {
   claim if result is some(at) { @has_room(:spool, at) }
 
   if @threads.size + 2 > max_threads { return none }
-  roomy =
-    spots().filter(at => @has_room(:spool, at) and @node_at(at, Kind.spool.radius + 22) is none)
-  roomy.min_by(at => ((at - near).length() - 190).abs() + F32(@strands_across(at)) * 220)
+  spots().filter(at => @has_room(:spool, at)).min_by(at => {
+    is_tight = @node_at(at, Kind.spool.radius + 22) is not none
+    (is_tight, ((at - near).length() - 190).abs() + F32(@strands_across(at)) * 220)
+  })
 }
 
 // How many threads a spool would lie on. The loose end sweeps over the table above the entry.
