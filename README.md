@@ -21,7 +21,7 @@ Only `Stock`, in stock.stet, can move a stitch. These are **proved**, whatever t
 - The shortage of each color is counted correctly. Unraveling can begin exactly when nothing is short, and until then the sweater stays whole.
 - Once it has begun, a pattern that would run short is refused, so there's always enough unknitted yarn to finish.
 
-It's also proved, in bench.stet, that both ends of every thread are on something, and that the first and last rings are always there. And the search for a place for a new spool only gives one where it fits, and always gives one unless the table is full. It's full when it has 64 rings and spools, has no two of its 192 threads to spare, or has no gap for a spool, which is looked for every 20 units. What counts as a gap is only tested.
+It's also proved, in bench.stet, that both ends of every thread are on something, and that the first and last rings are always there. The search for a place for a new spool is proved to give only a spot where one fits, and to give one unless the table is full: it has more than 190 of its 192 threads, or a spool fits at none of the spots, which are 20 units apart. That proof leaves out the test of whether a spool fits, which also limits a table to 64 rings and spools.
 
 These are **only tested**:
 - A junction sends a stitch to the needles if its turn will come by about the time it gets there. Otherwise the stitch goes to a spool of its own color, or an empty one. When the needles lack a color, it may go on top of one that they don't want yet, which is dug out later. A stitch that they're waiting for leaves the top of its spool before another color is wound on.
