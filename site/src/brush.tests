@@ -1,5 +1,8 @@
 import shading { vec2 }
 import ./bench { Bench }
+import ./shortage
+import ./stall
+import ./yarn { Tally }
 
 fn fox_job(pieces: Layout) -> Job { Job.ready_made(pieces, :fair_isle, :fox, Bench.starter()) }
 
@@ -52,4 +55,27 @@ test "undoing leaves alone the paint that has been knitted" {
   expect work.machine.stock.has_begun
   work.undo(pieces)
   expect work.colors() == painted[..1400] + fox_job(pieces).colors()[1400..]
+}
+
+test "undoing makes do, if the knitted paint took yarn that the earlier design needs" {
+  pieces = Layout()
+  var work = fox_job(pieces)
+  (fox, spare) = (copy work.colors(), work.spare.get(:madder))
+
+  // The fox's madder moves to the hem, where 2,000 more stitches of it are then knitted.
+  work.remember()
+  hem = fox[..2000].count(color => color == :madder)
+  painted = List.filled(2000, Yarn.madder)
+    + fox[2000..].map(color => if color == :madder { Yarn.gold } else { color })
+  expect work.recolor(pieces, shortage.make_do(painted, Tally.of(work.machine.stock.original)))
+  work.machine.begin()
+  while work.first_free_place() < 2000 {
+    work.machine.tick()
+    if stall.find(work.machine)?.mend is some(advice) { advice.apply(edit work.machine) }
+  }
+
+  work.undo(pieces)
+  expect work.colors()[..2000] == painted[..2000] and work.spare.get(:madder) == 0
+  changed = List.filled_by(38_000, k => k + 2000).filter(at => work.colors()[at] != fox[at])
+  expect changed.size == 2000 - hem - spare and changed.all(at => fox[at] == :madder)
 }

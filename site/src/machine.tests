@@ -1,4 +1,5 @@
-import shading { vec2 }
+import shading { Vec2, vec2 }
+import ./bench { Kind }
 import ./trials { gold_under_sky, run, settle, simple_bench, stripes }
 
 test "stitches that come in the right order need no spool, and are knitted one to a tick" {
@@ -72,4 +73,87 @@ test "the stitches on a spool that's removed go back on the old sweater" {
 // There are just enough beads to fill every other place on the way out of the spool and back in.
 test "stitches that are dug off a spool don't keep coming back to cover the one that's wanted" {
   expect gold_under_sky(850, 604, 744).is_finished()
+}
+
+test "the pattern can change from 1,400 stitches ahead of the needles, and no nearer" {
+  colors = stripes([(:gold, 2000), (:sky, 2000)])
+  var made = Machine(colors.reversed(), colors, simple_bench(1))
+  made.begin()
+  while made.stock.knitted.size < 100 { made.tick() }
+
+  (place, is_free) = each((100, false), (1499, false), (1500, true))
+  var changed = copy colors
+  changed.swap(place, 3999)
+  expect made.set_pattern(changed) == is_free
+  expect made.stock.pattern == if is_free { changed } else { colors }
+}
+
+// ## Beads that have stopped
+
+// In `turned_back`, the ring with the gold's spool, and the threads to it and back from it.
+const far_ring: NodeId = 3
+const way_out: ThreadId = 0
+const way_back: ThreadId = 1
+
+// Gold beads find their spool full and turn back for an empty one, but sky gets there first. So
+// they've stopped, with no way on but the thread that they first took. The needles are waiting for
+// the last stitch out of the sweater.
+fn turned_back() -> Machine {
+  var network = Bench.bare()
+  nodes: List<(Kind, Vec2)> = [
+    (:junction, vec2(760, 400)),
+    (:junction, vec2(900, 400)),
+    (:spool, vec2(1000, 400)),
+    (:spool, vec2(760, 60)),
+    (:spool, vec2(760, 800)),
+  ]
+  for (kind, at) in nodes { expect network.add_node(kind, at) is not none }
+  expect network.join(2, far_ring) and network.join(far_ring, 2, [vec2(900, 800)])
+  threads: List<(NodeId, NodeId)> = [
+    (0, 1),
+    (0, 2),
+    (far_ring, 4),
+    (2, 5),
+    (2, 6),
+    (4, 1),
+    (5, 1),
+    (6, 1),
+  ]
+  for (from, to) in threads { expect network.join(from, to) }
+
+  unraveled = stripes([(:gold, 3650), (:moss, 300), (:sky, 2000), (:cream, 1)])
+  pattern = stripes([
+    (:cream, 1), (:gold, 1300), (:moss, 1), (:sky, 1), (:gold, 2350), (:moss, 299),
+  ]) + stripes([(:sky, 1999)])
+  var made = Machine(unraveled.reversed(), pattern, network)
+  made.begin()
+  for _ in 0..5500 { made.tick() }
+  expect made.arrived(way_back) == :gold and made.stock.knitted.is_empty()
+  made
+}
+
+test "a bead that has stopped goes on once the needles knit" {
+  var made = turned_back()
+  stopped = made.stock.lanes[way_back].size
+  while made.stock.knitted.is_empty() {
+    expect made.stock.lanes[way_back].size == stopped
+    made.tick()
+  }
+
+  // The knitting makes room on the gold's spool, so the first bead takes the way out again.
+  while made.stock.lanes[way_back].size == stopped and not made.is_stalled() { made.tick() }
+  expect made.stock.lanes[way_out].size == 1
+  settle(edit made)
+  expect made.is_finished()
+}
+
+test "a bead that has stopped goes on once the table changes" {
+  var made = turned_back()
+  stopped = made.stock.lanes[way_back].size
+  var network = made.bench
+  expect network.add_spool(vec2(1000, 200), far_ring)
+  made.set_bench(network)
+  made.tick()
+  expect made.stock.knitted.is_empty()
+  expect made.stock.lanes[way_back].size == stopped - 1 and made.stock.lanes[way_out].size == 1
 }

@@ -1,6 +1,7 @@
 import ./beads
 import ./hand { Refusal }
 import ./report { Report, Whereabouts }
+import ./trials { stripes }
 import ./yarn { Tally }
 
 fn run_for(edit state: World, seconds: Int) {
@@ -36,6 +37,44 @@ test "painting what has been knitted is refused, and says why" {
   run_for(edit state, 30)
   expect state.obey(:press(state.camera.to_window(vec2(1552, 465)))) fails Refusal.too_late
   expect not state.job.can_undo()
+}
+
+test "every color that's short is named, with how many stitches it lacks" {
+  var state = World()
+  supply = Tally.of(state.job.machine.stock.original)
+  short = stripes([
+    (:cream, supply.get(:cream) + 1),
+    (:gold, supply.get(:gold) + 1234),
+    (:sky, supply.get(:sky) + 20),
+  ])
+  expect state.job.recolor(state.layout, short + stripes([(:indigo, 40_000 - short.size)]))
+  expect Report.of(state).message()
+    == "This pattern is short of 1 cream and 1,234 gold and 20 sky, so the pink stripes have no yarn."
+  state.obey(:play_or_pause)
+  run_for(edit state, 5)
+  expect Report.of(state).whereabouts.sweater == 50_000
+}
+
+test "a stall on a full table says so, and snipping something brings the advice back" {
+  var state = World()
+  var network = state.job.machine.bench
+  for k in 0..200 {
+    _ = network.add_node(:junction, vec2(F32(600 + k % 14 * 50), F32(830 + k / 14 * 50)))
+  }
+
+  expect network.nodes.size == 64
+  state.job.machine.set_bench(network)
+  state.obey(:play_or_pause)
+  while state.stall is none { state.step(0.25) }
+  stalled = "Stalled: the needles want cream, but the moss ahead of it has nowhere to go."
+  expect Report.of(state).message() == "{stalled} The table is full, so snip something away."
+  expect Report.of(state).callout is none
+
+  state.obey(:choose_tool(:snip))
+  state.obey(:press(state.camera.to_window(vec2(600, 830))))
+  run_for(edit state, 1)
+  expect Report.of(state).message() == stalled
+  expect Report.of(state).callout?.label == "Add a spool"
 }
 
 type Across = Int where 450 <= it <= 1850
