@@ -1,10 +1,33 @@
 // What to do about a design that needs more of a color than the old sweater has.
-import ./yarn { Tally, Yarn }
+import ./yarn { Tally, Yarn, count_in }
+
+// Whether there's still yarn for a place when the needles come to it.
+pub spec fn is_supplied(design: [Yarn], supply: Tally, place: Int) -> Bool {
+  require 0 <= place < design.size
+
+  count_in(design[..place], design[place]) < supply.get(design[place])
+}
 
 // For each color, the first place that there'll be no yarn for, or else the design's size.
 pub fn first_unsupplied(design: [Yarn], supply: Tally) -> [i32; yarn.color_count] {
+  claim every place, color in design {
+    is_supplied(design, supply, place) == (place < result[Int(color)])
+  }
+
   var left = supply, first = [i32(design.size); yarn.color_count]
   for place, color in design {
+    invariant every other: Yarn {
+      left.get(other) == max(supply.get(other) - count_in(design[..place], other), 0)
+    }
+
+    invariant every other: Yarn {
+      first[Int(other)] == design.size or (first[Int(other)] < place and left.get(other) == 0)
+    }
+
+    invariant every at in 0..place {
+      is_supplied(design, supply, at) == (at < first[Int(design[at])])
+    }
+
     if left.get(color) > 0 {
       left.remove(color)
     } else {
@@ -27,8 +50,36 @@ table substitutes(color: Yarn) -> [Yarn; 5] {
 
 // Does as a knitter would when a color runs out, and carries on in one that there's spare of.
 pub fn make_do(design: [Yarn], supply: Tally) -> List<Yarn> {
-  var left = supply, spare = supply.less(Tally.of(design)), mended = List<Yarn>()
-  for color in design {
+  require design.size <= supply.total()
+  claim never panics
+  claim result.size == design.size
+
+  // It changes the stitches that had no yarn, and no others.
+  claim every place, color in design {
+    (result[place] == color) == is_supplied(design, supply, place)
+  }
+
+  // Nothing is short afterward.
+  claim every color: Yarn { count_in(result, color) <= supply.get(color) }
+
+  needed = Tally.of(design)
+  var left = supply, spare = supply.less(needed), mended = List<Yarn>()
+  spec first_spare = spare
+  for place, color in design {
+    invariant mended.size == place
+    invariant every other: Yarn {
+      left.get(other) == max(supply.get(other) - count_in(design[..place], other), 0)
+        and spare.get(other) <= first_spare.get(other)
+        and count_in(mended, other)
+          == supply.get(other) - left.get(other) + first_spare.get(other) - spare.get(other)
+    }
+
+    invariant left.total() + spare.total() + place == supply.total() + first_spare.total()
+    invariant every at in 0..place {
+      (mended[at] == design[at]) == is_supplied(design, supply, at)
+    }
+
+    proof one_is_spare(design, supply, place, left, first_spare)
     if left.get(color) > 0 {
       left.remove(color)
       mended.push(color)
@@ -41,6 +92,29 @@ pub fn make_do(design: [Yarn], supply: Tally) -> List<Yarn> {
   }
 
   mended
+}
+
+// When a stitch has no yarn, the stitches before it have not used up all that was spare.
+proof fn one_is_spare(design: [Yarn], supply: Tally, place: Int, left: Tally, spare: Tally) {
+  require design.size <= supply.total(), 0 <= place < design.size
+  require every color: Yarn {
+    left.get(color) == max(supply.get(color) - count_in(design[..place], color), 0)
+      and spare.get(color) == max(supply.get(color) - count_in(design, color), 0)
+  }
+
+  claim if left.get(design[place]) == 0 { left.total() + place < supply.total() + spare.total() }
+
+  rest = design[place + 1..]
+  prove every color: Yarn {
+    count_in(design, color)
+      == count_in(design[..place], color) + Int(design[place] == color) + count_in(rest, color)
+  }
+
+  prove if left.get(design[place]) == 0 {
+    every color: Yarn { left.get(color) <= spare.get(color) + count_in(rest, color) }
+  }
+
+  yarn.counts_add_up(rest)
 }
 
 test "making do changes only the stitches that were short, and leaves none short" (

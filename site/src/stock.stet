@@ -2,7 +2,7 @@
 // knitting. Other modules decide what should move, but only these methods can move it, so the
 // rules here hold whatever they decide.
 import ./spool { Spool }
-import ./yarn { Tally, Yarn }
+import ./yarn { Tally, Yarn, count_in }
 
 // A loose stitch. `trip` is for the code that routes it, and means nothing here.
 pub data Bead<Trip> { color: Yarn, trip: Trip }
@@ -38,8 +38,6 @@ pub type Stock<Trip> {
   }
   // The sweater stays whole until there's enough of every color for the pattern.
   claim if @has_begun { is_enough(@original, @pattern) } else { @sweater == @original }
-
-spec fn count_in(stitches: [Yarn], color: Yarn) -> Int { stitches.count(it => it == color) }
 
 spec fn count_in_lanes<Trip>(lanes: [List<Bead<Trip>>], color: Yarn) -> Int {
   lanes.sum(lane => lane.count(bead => bead.color == color))

@@ -11,11 +11,25 @@ pub table Yarn | label: Str | hex: u32 {
 
 pub const color_count = 6
 
+// How many of some stitches are one color.
+pub spec fn count_in(stitches: [Yarn], color: Yarn) -> Int { stitches.count(it => it == color) }
+
+pub proof fn counts_add_up(stitches: [Yarn]) {
+  claim stitches.size
+    == count_in(stitches, :indigo)
+      + count_in(stitches, :cream)
+      + count_in(stitches, :madder)
+      + count_in(stitches, :gold)
+      + count_in(stitches, :moss)
+      + count_in(stitches, :sky)
+}
+
 // A number of stitches for each color.
 pub type Tally { counts: [Size; color_count] = [0; color_count] }
 
 pub fn Tally.of(stitches: [Yarn]) -> Tally {
   claim every yarn: Yarn { result.get(yarn) == stitches.count(it => it == yarn) }
+  claim result.total() == stitches.size
 
   var counts: [Size; color_count] = [0; color_count]
   for at, stitch in stitches {
@@ -29,12 +43,18 @@ pub fn Tally.of(stitches: [Yarn]) -> Tally {
 
 pub fn Tally.get(self, yarn: Yarn) -> Size { @counts[Int(yarn)] }
 
+pub fn Tally.total(self) -> Int {
+  @get(:indigo) + @get(:cream) + @get(:madder) + @get(:gold) + @get(:moss) + @get(:sky)
+}
+
 pub fn Tally.add(edit self, yarn: Yarn) { @counts[Int(yarn)] += 1 }
 
 pub fn Tally.remove(edit self, yarn: Yarn) { @counts[Int(yarn)] -= 1 }
 
 // What's left of each color when another tally is taken away, which is never less than none.
 pub fn Tally.less(self, used: Tally) -> Tally {
+  claim every yarn: Yarn { result.get(yarn) == max(@get(yarn) - used.get(yarn), 0) }
+
   var counts = @counts
   for k in 0..color_count { counts[k] -= min(counts[k], used.counts[k]) }
   Tally { counts }
