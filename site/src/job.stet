@@ -34,7 +34,7 @@ pub fn Job.new(
 ) -> Job {
   stitches = sweater.stitches(pieces.old_sweater)
   supply = Tally.of(stitches)
-  pattern = scarf.add_to(colors, supply, pieces.scarf)
+  pattern = scarf.add_to(colors, supply, pieces.chevrons)
   var made = Job { sweater, design, machine: Machine(stitches, pattern, network), supply }
   made.count()
   made
@@ -64,7 +64,7 @@ pub fn Job.is_short(self) -> Bool { @accounts.any(account => account.shortage() 
 pub fn Job.first_free_place(self) -> Int { min(@machine.orders.end, piece.new_size) }
 
 pub fn Job.recolor(edit self, pieces: Layout, colors: [Yarn]) -> ignorable Bool {
-  if not @machine.set_pattern(scarf.add_to(colors, @supply, pieces.scarf)) { return false }
+  if not @machine.set_pattern(scarf.add_to(colors, @supply, pieces.chevrons)) { return false }
   @count()
   true
 }

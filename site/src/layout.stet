@@ -1,14 +1,17 @@
 // The three pieces of knitting on the table. A pattern covers the new sweater and then the scarf.
 import shading { Vec2 }
 import ./piece { Piece }
+import ./scarf { Chevrons }
 
-pub data Layout { old_sweater: Piece, new_sweater: Piece, scarf: Piece }
+pub data Layout { old_sweater: Piece, new_sweater: Piece, scarf: Piece, chevrons: Chevrons }
 
 pub fn Layout.new() -> Layout {
+  strip = Piece(piece.scarf_outline, piece.scarf_size)
   Layout {
     old_sweater: Piece(piece.old_outline, piece.old_size),
     new_sweater: Piece(piece.new_outline, piece.new_size),
-    scarf: Piece(piece.scarf_outline, piece.scarf_size),
+    chevrons: Chevrons(strip),
+    scarf: strip,
   }
 }
 

@@ -57,7 +57,7 @@ test "each ready-made job is finished after a few mends" (chosen: Sweater) {
   pieces = Layout()
   sweater = chosen.stitches(pieces.old_sweater)
   pattern =
-    scarf.add_to(chosen.design.stitches(pieces.new_sweater), Tally.of(sweater), pieces.scarf)
+    scarf.add_to(chosen.design.stitches(pieces.new_sweater), Tally.of(sweater), pieces.chevrons)
   var works = Machine(sweater, pattern, Bench.starter())
   works.begin()
   expect 1 <= mend_until_finished(edit works) <= 10
