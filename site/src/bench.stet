@@ -39,6 +39,20 @@ pub type Bench {
   // No thread has a loose end.
   claim every _, thread in @threads { @nodes.has(thread.from) and @nodes.has(thread.to) }
 
+// Whether each id that two benches both use means the same thing on each.
+pub spec fn Bench.agrees_with(self, other: Bench) -> Bool {
+  (every id, node in @nodes { not other.nodes.has(id) or other.nodes[id].kind == node.kind })
+    and every id, thread in @threads {
+      not other.threads.has(id) or identical(other.threads[id], thread)
+    }
+}
+
+// Whether a bench has all that another had, and perhaps more.
+pub spec fn Bench.keeps(self, before: Bench) -> Bool {
+  (every id, node in before.nodes { @nodes.get(id)?.kind == node.kind })
+    and every id, thread in before.threads { @threads.has(id) and identical(@threads[id], thread) }
+}
+
 // Only the entry and the exit, with nothing between them.
 pub fn Bench.bare() -> Bench {
   var nodes = Map<NodeId, Node>()
@@ -107,6 +121,8 @@ fn Bench.strands_across(self, at: Vec2) -> Int {
 // ## Building
 
 pub fn Bench.add_node(edit self, kind: Kind, at: Vec2) -> NodeId? {
+  claim @keeps(old self)
+
   if kind == :exit or not @has_room(kind, at) { return none }
   id = try List.filled_by(max_nodes, k => NodeId(k)).first_where(free => not @nodes.has(free))
   @nodes[id] = Node { kind, at }
@@ -116,6 +132,8 @@ pub fn Bench.add_node(edit self, kind: Kind, at: Vec2) -> NodeId? {
 // Adds a spool with a thread in, and a thread out to the nearest junction that's closer to the
 // exit.
 pub fn Bench.add_spool(edit self, at: Vec2, from: NodeId) -> Bool {
+  claim @keeps(old self)
+
   if @threads.size + 2 > max_threads { return false }
   id = @add_node(:spool, at) else return false
   goal = @nodes[exit].at
@@ -137,6 +155,8 @@ pub fn Bench.can_join(self, from: NodeId, to: NodeId) -> Bool {
 
 // Adds a thread that passes through the points of `by_way_of`, or else is a plain arc.
 pub fn Bench.join(edit self, from: NodeId, to: NodeId, by_way_of: [Vec2] = []) -> ignorable Bool {
+  claim @keeps(old self)
+
   if not @can_join(from, to) { return false }
   id = List.filled_by(max_threads, k => ThreadId(k)).first_where(free => not @threads.has(free))
     else return false
@@ -172,10 +192,16 @@ fn Bench.overlap(self, line: Curve, from: NodeId, to: NodeId) -> F32 {
 
 // ## Taking apart
 
-pub fn Bench.remove_thread(edit self, id: ThreadId) { _ = @threads.swap_remove(id) }
+pub fn Bench.remove_thread(edit self, id: ThreadId) {
+  claim (old self).keeps(self) and not @threads.has(id)
+
+  _ = @threads.swap_remove(id)
+}
 
 // The node's threads go with it. The entry and the exit can't be removed.
 pub fn Bench.remove_node(edit self, id: NodeId) -> Bool {
+  claim (old self).keeps(self)
+
   if id == entry or id == exit { return false }
   @threads.retain((_, thread) => thread.from != id and thread.to != id)
   @nodes.swap_remove(id) is not none

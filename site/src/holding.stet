@@ -42,9 +42,24 @@ fn Holding.load(self, id: NodeId, spools: [Spool]) -> Int {
 
 // Works out what the spools can offer the needles in this tick. `ids` are the spools in use.
 pub fn Holding.survey(edit self, ids: [NodeId], spools: [Spool], posts: [Signpost], open: Orders) {
+  proved require spools.size == bench.max_nodes and posts.size == bench.max_nodes
+  claim every color: Yarn {
+    every distance: Int {
+      @is_offered_within(color, distance)
+        == ids.any(id => offers_within(spools[id], posts[id], color, distance))
+    }
+  }
+
   var is_offered = [false; yarn.color_count]
   @nearest = [none; yarn.color_count]
-  for id in ids {
+  for at, id in ids {
+    invariant every color: Yarn {
+      every distance: Int {
+        @is_offered_within(color, distance)
+          == ids[..at].any(done => offers_within(spools[done], posts[done], color, distance))
+      }
+    }
+
     route = posts[id].to_exit else continue
     if @label(id, spools) is some(color) { is_offered[Int(color)] = true }
     top = spools[id].stitches.last() else continue
@@ -56,6 +71,11 @@ pub fn Holding.survey(edit self, ids: [NodeId], spools: [Spool], posts: [Signpos
   lacking = Yarn.all.filter(color => @is_ordered[Int(color)] and not is_offered[Int(color)])
   was_missing = replace(edit @missing, lacking.min_by(color => open.first(color) else 0))
   if @missing != was_missing or @digging is none { @choose_dig(ids, spools, posts) }
+}
+
+// Whether a spool has a color on top, and a way to the exit that's shorter than a distance.
+spec fn offers_within(held: Spool, post: Signpost, color: Yarn, distance: Int) -> Bool {
+  held.stitches.last() == color and post.to_exit is some(route) and route.length < distance
 }
 
 fn Holding.choose_dig(edit self, ids: [NodeId], spools: [Spool], posts: [Signpost]) {
@@ -98,6 +118,8 @@ pub fn Holding.choose(
   spools: [Spool],
   is_open: fn(ThreadId) -> Bool,
 ) -> Int? {
+  claim if result is some(k) { 0 <= k < ways.size and is_open(ways[k].legs[0].thread) }
+
   var best: Int? = none, best_score = -1
   for k, route in ways {
     if not @has_room(route.to, spools) or not is_open(route.legs[0].thread) { continue }

@@ -4,7 +4,7 @@ import ./bench { Bench, NodeId, Thread, ThreadId }
 import ./holding { Holding }
 import ./orders { Orders }
 import ./routes { Route, Signpost }
-import ./stock { Stock }
+import ./stock { Bead, Stock }
 import ./yarn { Yarn }
 
 // The lengths of the yarn from the old sweater to the entry, and from the exit to the needles.
@@ -22,7 +22,7 @@ const crowding = 8
 pub const loose_end = bench.max_threads
 const lane_count = loose_end + 1 + orders.horizon
 
-pub fn lane_for(place: Int) -> Size { loose_end + 1 + place % orders.horizon }
+pub fn lane_for(place: Int) -> Size { loose_end + 1 + place.floor_mod(orders.horizon) }
 
 // `head_start` is how far ahead of the needles its place was when a wanted bead set off.
 pub data Booking { route: Frozen<Route>, head_start: Int }
@@ -47,8 +47,59 @@ pub type Machine {
   busy_until: Int = 0,
   wait: Int = 0,
 }
+  claim @stock.lanes.size == lane_count and @stock.spools.size == bench.max_nodes
+  claim @posts.size == bench.max_nodes and every id, post in @posts { post.is_true(@bench, id) }
+  claim @spool_ids == @bench.spool_ids()
+  // A spare bead is on a thread that exists, and a wound stitch is on a spool that does.
+  claim every id in 0..bench.max_threads { @stock.lanes[id].is_empty() or @bench.threads.has(id) }
+  claim every id in 0..bench.max_nodes {
+    @stock.spools[id].stitches.is_empty() or @bench.nodes.has(id)
+  }
+  // A wanted bead is on a route that exists, all the way to the exit.
+  claim every lane in loose_end + 1..lane_count {
+    every bead in @stock.lanes[lane] { bead.trip.leads_to_exit(@bench) }
+  }
+  // Once unraveling has begun, the orders reach as far as the horizon.
+  claim @orders.end
+    == if @stock.has_begun {
+      min(@stock.knitted.size + orders.horizon, @stock.pattern.size)
+    } else {
+      0
+    }
+  claim @stock.knitted.size <= @orders.end
+  // Each of those places has one bead of its color on the way, or else an order for one.
+  claim every place in @stock.knitted.size..@stock.knitted.size + orders.horizon {
+    lane = @stock.lanes[lane_for(place)]
+    lane.is_empty()
+      or (lane.size == 1 and place < @orders.end and lane[0].color == @stock.pattern[place])
+  }
+  claim every color: Yarn {
+    every place: Int {
+      @orders.has(color, place) == is_open_for(@stock, @orders.end, color, place)
+    }
+  }
+  claim every method { @stock.original == old @stock.original }
+  claim every method except [set_pattern] { @stock.pattern == old @stock.pattern }
+  claim every method except [begin] { @stock.has_begun == old @stock.has_begun }
+  claim every method except [set_bench] { identical(@bench, old @bench) }
+
+spec fn Trip.leads_to_exit(self, network: Bench) -> Bool {
+  @booking is some(booking)
+    and booking.route.value.is_on(network)
+    and booking.route.to == bench.exit
+}
+
+// Whether a place before `end` has still to be knitted in a color, and has no stitch on its way.
+spec fn is_open_for(stock: Stock<Trip>, end: Int, color: Yarn, place: Int) -> Bool {
+  stock.knitted.size <= place < end
+    and stock.pattern.get(place) == color
+    and stock.lanes.get(lane_for(place))?.size == 0
+}
 
 pub fn Machine.new(sweater: [Yarn], pattern: [Yarn], take network: Bench) -> Machine {
+  claim result.stock.original == sweater and result.stock.pattern == pattern
+  claim not result.stock.has_begun
+
   Machine {
     stock: Stock.new(sweater, pattern, lane_count, bench.max_nodes),
     posts: routes.signposts(network),
@@ -57,12 +108,22 @@ pub fn Machine.new(sweater: [Yarn], pattern: [Yarn], take network: Bench) -> Mac
   }
 }
 
-pub fn Machine.begin(edit self) { @stock.begin() }
+pub fn Machine.begin(edit self) {
+  @stock.begin()
+  if @stock.has_begun { @orders.look_ahead(@stock.pattern, @stock.knitted.size) }
+}
 
 // Stitches may be on their way to any place that has been ordered, so those can't change.
 pub fn Machine.set_pattern(edit self, pattern: [Yarn]) -> Bool {
+  spec keeps_orders = pattern.size == old @stock.pattern.size
+    and pattern[..old @orders.end] == (old @stock.pattern)[..old @orders.end]
+  claim result
+    == (keeps_orders and (not @stock.has_begun or stock.is_enough(@stock.original, pattern)))
+  claim @stock.pattern == if result { pattern } else { old @stock.pattern }
+  claim @orders.end == old @orders.end
+
   fixed = @stock.pattern[..@orders.end]
-  if pattern.size < fixed.size or pattern[..fixed.size] != fixed { return false }
+  if pattern.size != @stock.pattern.size or pattern[..fixed.size] != fixed { return false }
   @edits += 1
   @stock.set_pattern(pattern)
 }
@@ -79,38 +140,104 @@ pub fn Machine.is_stalled(self) -> Bool { @now > @busy_until + 2 and not @is_fin
 // The stitches on whatever the new bench lacks go back on the old sweater. An id is taken to mean
 // the same thing on both benches, so don't remove and add in one change.
 pub fn Machine.set_bench(edit self, take network: Bench) {
+  proved require @bench.agrees_with(network)
+  claim identical(@bench, old network)
+
+  @clear_lost_spools(network)
+  @clear_lost_threads(network)
+  @recall_lost_bookings(network)
   (@posts, @spool_ids) = (routes.signposts(network), network.spool_ids())
   @bench = network
-  @clear_lost_spools()
-  @clear_lost_threads()
-  @recall_lost_bookings()
   @renew_promises()
   @edits += 1
   @wait += 1
   @keep_busy(0)
 }
 
-fn Machine.clear_lost_spools(edit self) {
+fn Machine.clear_lost_spools(edit self, network: Bench) {
+  claim every id in 0..bench.max_nodes {
+    @stock.spools[id].stitches.is_empty() or network.nodes.has(id)
+  }
+
   for id in 0..bench.max_nodes {
-    if @bench.nodes.has(id) { continue }
-    while @stock.unwind(id, loose_end, Trip { arrives: @now }) { @stock.put_back(loose_end) }
+    invariant every done in 0..id {
+      @stock.spools[done].stitches.is_empty() or network.nodes.has(done)
+    }
+
+    if network.nodes.has(id) { continue }
+    spec before = @stock.spools
+    while @stock.unwind(id, loose_end, Trip { arrives: @now }) {
+      invariant every done in 0..id { @stock.spools[done].stitches == before[done].stitches }
+
+      @stock.put_back(loose_end)
+    }
   }
 }
 
-fn Machine.clear_lost_threads(edit self) {
+fn Machine.clear_lost_threads(edit self, network: Bench) {
+  claim every id in 0..bench.max_threads { @stock.lanes[id].is_empty() or network.threads.has(id) }
+  claim @stock.spools == old @stock.spools
+
   for id in 0..bench.max_threads {
-    if @bench.threads.has(id) { continue }
-    while @stock.put_back(id) {}
+    invariant every done in 0..id { @stock.lanes[done].is_empty() or network.threads.has(done) }
+
+    if network.threads.has(id) { continue }
+    spec before = @stock.lanes
+    while @stock.put_back(id) {
+      invariant every done in 0..id { @stock.lanes[done].size == before[done].size }
+    }
   }
 }
 
-fn Machine.recall_lost_bookings(edit self) {
+fn Machine.recall_lost_bookings(edit self, network: Bench) {
+  proved require @bench.agrees_with(network)
+  claim every lane in loose_end + 1..lane_count {
+    every bead in @stock.lanes[lane] { bead.trip.leads_to_exit(network) }
+  }
+
+  claim @stock.spools == old @stock.spools
+  claim every id in 0..bench.max_threads { @stock.lanes[id].size == old @stock.lanes[id].size }
+
   for place in reverse @stock.knitted.size..@orders.end {
+    invariant every done in place..@stock.knitted.size + orders.horizon {
+      is_booked_on(@stock.lanes, done, network)
+    }
+
+    invariant every id in 0..bench.max_threads {
+      @stock.lanes[id].size == old @stock.lanes[id].size
+    }
+
     booking = @stock.lanes[lane_for(place)].first()?.trip.booking else continue
-    if booking.route.legs.all(leg => @bench.threads.has(leg.thread)) { continue }
+    if booking.route.legs.all(leg => network.threads.has(leg.thread)) {
+      proof routes.outlasts_a_change(booking.route.value, @bench, network)
+      continue
+    }
+
     @orders.reopen(@stock.pattern[place], place)
     @stock.put_back(lane_for(place))
   }
+
+  prove every lane in loose_end + 1..lane_count {
+    every bead in @stock.lanes[lane] { bead.trip.leads_to_exit(network) }
+  } by {
+    prove is_booked_on(@stock.lanes, place_of(lane, @stock.knitted.size), network)
+  }
+}
+
+spec fn is_booked_on(lanes: [List<Bead<Trip>>], place: Int, network: Bench) -> Bool {
+  require lanes.size == lane_count
+
+  every bead in lanes[lane_for(place)] { bead.trip.leads_to_exit(network) }
+}
+
+// Each lane for a wanted bead belongs to one of the places that the needles will reach next.
+spec fn place_of(lane: Int, knitted: Size) -> Int {
+  opaque
+
+  require loose_end < lane < lane_count
+  claim knitted <= result < knitted + orders.horizon and lane_for(result) == lane
+
+  knitted + (lane - loose_end - 1 - knitted).floor_mod(orders.horizon)
 }
 
 fn Machine.renew_promises(edit self) {
@@ -124,20 +251,53 @@ fn Machine.renew_promises(edit self) {
 // ## Running
 
 pub fn Machine.tick(edit self) {
+  // No junction or spool is passed over.
+  claim if @stock.has_begun {
+    Machine.serve_threads called
+      and Machine.serve(lane: loose_end) called
+      and Machine.release_spools called
+  }
+
   if not @stock.has_begun { return }
   @now += 1
   @knit()
-  @orders.look_ahead(@stock.pattern, @stock.knitted.size)
   @holding.survey(@spool_ids, @stock.spools, @posts, @orders)
-  for (id, to) in @bench.threads.map((id, thread) => (id, thread.to)) { @serve(id, to) }
+  @serve_threads()
   @serve(loose_end, bench.entry)
-  for k in 0..@spool_ids.size { @release(@spool_ids[k]) }
+  @release_spools()
   @unravel()
 }
 
+fn Machine.serve_threads(edit self) {
+  claim every id, _ in @bench.threads { Machine.serve(lane: id) called }
+
+  ends = @bench.threads.map((id, thread) => (id, thread.to))
+  for k, (id, to) in ends {
+    invariant every done in 0..k { Machine.serve(lane: ends[done].0) called }
+
+    @serve(id, to)
+  }
+}
+
+fn Machine.release_spools(edit self) {
+  claim every id in @spool_ids { Machine.release(id: id) called }
+
+  for k in 0..@spool_ids.size {
+    invariant every done in 0..k { Machine.release(id: @spool_ids[done]) called }
+
+    @release(@spool_ids[k])
+  }
+}
+
 fn Machine.knit(edit self) {
+  // The needles never turn away the bead that has come for their place.
+  claim @stock.knitted.size
+    == old @stock.knitted.size
+      + Int((old self).arrived(lane_for(old @stock.knitted.size)) is not none)
+
   lane = lane_for(@stock.knitted.size)
   if @arrived(lane) is none or not @stock.knit(lane) { return }
+  @orders.look_ahead(@stock.pattern, @stock.knitted.size)
   @wait += 1
   @keep_busy(0)
 }
@@ -149,6 +309,8 @@ fn Machine.unravel(edit self) {
 
 // The color of the bead that's waiting at the end of a lane.
 pub fn Machine.arrived(self, lane: Size) -> Yarn? {
+  require lane < lane_count
+
   bead = try @stock.lanes[lane].first()
   if bead.trip.arrives <= @now { bead.color } else { none }
 }
@@ -159,17 +321,119 @@ fn Machine.threads_taken(self, lane: Size) -> List<ThreadId> {
   if trail.wait == @wait { trail.threads } else { [] }
 }
 
+// Where a stitch sets off from: the front of a lane, or the top of a spool.
+type Source = lane(Size) | spool(NodeId)
+
+spec fn Source.color_in(self, stock: Stock<Trip>) -> Yarn? {
+  match self {
+    :lane(lane) => stock.lanes.get(lane)?.first()?.color
+    :spool(id) => stock.spools.get(id)?.stitches.last()
+  }
+}
+
+// Whether a source's next stitch is a spare one of a color, and is at a node.
+spec fn Machine.offers(self, source: Source, node: NodeId, color: Yarn) -> Bool {
+  source.color_in(@stock) == color and match source {
+    :lane(lane) => @leads_to(lane, node)
+    :spool(id) => id == node
+  }
+}
+
+// Whether a lane of spare beads ends at a node.
+spec fn Machine.leads_to(self, lane: Size, node: NodeId) -> Bool {
+  if lane < loose_end {
+    @bench.threads.get(lane)?.to == node
+  } else {
+    lane == loose_end and node == bench.entry
+  }
+}
+
+fn send(edit stock: Stock<Trip>, source: Source, to: Size, take trip: Trip) {
+  spec color = source.color_in(old stock)
+  proved require source.color_in(stock) is not none and to < stock.lanes.size
+  claim stock.lanes.size == old stock.lanes.size and stock.spools.size == old stock.spools.size
+  claim every id, lane in old stock.lanes {
+    rest = if source == :lane(id) { lane[1..] } else { lane[..] }
+    identical(
+      stock.lanes[id][..],
+      if id == to and color is some(sent) {
+        rest + [Bead { color: sent, trip: old trip }]
+      } else {
+        rest
+      },
+    )
+  }
+
+  claim every id, held in old stock.spools {
+    stock.spools[id].stitches
+      == held.stitches[..held.stitches.size - Int(source is :spool(from) and from == id)]
+  }
+
+  match source {
+    :lane(lane) => stock.pass(lane, to, trip)
+    :spool(id) => stock.unwind(id, to, trip)
+  }
+}
+
+// Whether a stitch at a node is wanted soon at a place: it has a way to the needles, the place is
+// open for its color, and its turn there would come by about the time that it arrived. A place
+// that it would be late for is left to a nearer spool, if one has the color.
+spec fn Machine.wants_soon(self, node: NodeId, color: Yarn, place: Int) -> Bool {
+  @posts[node].to_exit is some(route)
+    and is_open_for(@stock, @stock.knitted.size + orders.horizon, color, place)
+    and @stock.has_begun
+    and place - @stock.knitted.size <= route.length + lead_length + slack
+    and (place - @stock.knitted.size >= route.length + lead_length
+      or not @holding.is_offered_within(color, route.length))
+}
+
+// Whether the stitch at a node has set off for the needles if it was wanted soon, and none has if
+// it wasn't.
+spec fn Machine.has_dispatched(self, before: Machine, node: NodeId, color: Yarn) -> Bool {
+  if any place: Int { before.wants_soon(node, color, place) } {
+    any place: Int {
+      before.wants_soon(node, color, place) and @is_coming_from(node, place)
+    }
+  } else {
+    every lane in loose_end + 1..lane_count {
+      @stock.lanes[lane].size == before.stock.lanes[lane].size
+    }
+  }
+}
+
+spec fn Machine.is_coming_from(self, node: NodeId, place: Int) -> Bool {
+  @stock.lanes[lane_for(place)].first()?.trip.booking?.route.from == node
+}
+
+// Whether the only threads that have gained a bead are ones that start at a node.
+spec fn Machine.has_only_left(self, before: Machine, node: NodeId) -> Bool {
+  every id in 0..bench.max_threads {
+    @stock.lanes[id].size <= before.stock.lanes[id].size or @bench.threads.get(id)?.from == node
+  }
+}
+
 // A spool winds on the bead that has reached it. A junction sends it toward the needles if it'll be
 // wanted soon, or else toward a spool. If neither will have it, it waits.
 fn Machine.serve(edit self, lane: Size, node: NodeId) {
+  proved require @leads_to(lane, node)
+  claim if (old self).arrived(lane) is some(color) {
+    @bench.nodes[node].kind == :spool or @has_dispatched(old self, node, color)
+  } else {
+    identical(self, old self)
+  }
+
+  claim @has_only_left(old self, node)
+  claim every id, held in old @stock.spools {
+    id == node or @stock.spools[id].stitches == held.stitches
+  }
+
   color = @arrived(lane) else return
   if @bench.nodes[node].kind == :spool {
     if @would_bury_next_stitch(node, color) { return }
     if @stock.wind(lane, node) { @holding.receive(node) }
     @keep_busy(0)
-  } else {
-    departure = @book(node, color) else @shelve(node, color, @threads_taken(lane))
-    if departure is some((to, trip)) { @stock.pass(lane, to, trip) }
+  } else if not @book(:lane(lane), node, color) {
+    @shelve(:lane(lane), node, color, @threads_taken(lane))
   }
 }
 
@@ -182,29 +446,49 @@ fn Machine.would_bury_next_stitch(self, id: NodeId, color: Yarn) -> Bool {
 
 // A spool lets go of its newest stitch if that's wanted soon, or is on top of one that is.
 fn Machine.release(edit self, id: NodeId) {
+  claim if (old @stock.spools)[id].stitches.last() is some(color) {
+    @has_dispatched(old self, id, color)
+  }
+
+  claim @has_only_left(old self, id)
+
   color = @stock.spools[id].stitches.last() else return
-  var departure = @book(id, color)
-  if departure is none and @holding.digging == id { departure = @shelve(id, color, []) }
-  if departure is some((to, trip)) { @stock.unwind(id, to, trip) }
+  if not @book(:spool(id), id, color) and @holding.digging == id {
+    @shelve(:spool(id), id, color, [])
+  }
 }
 
-// Finds a place in the pattern for a stitch that's at a node, and returns its lane and its trip.
-fn Machine.book(edit self, node: NodeId, color: Yarn) -> (Size, Trip)? {
-  route = try @posts[node].to_exit
+// Sends a stitch that's at a node to a place in the pattern, if there's one for it.
+fn Machine.book(edit self, source: Source, node: NodeId, color: Yarn) -> Bool {
+  proved require @offers(source, node, color)
+  claim result or identical(self, old self)
+  claim result == any place: Int { (old self).wants_soon(node, color, place) }
+  claim @has_dispatched(old self, node, color)
+  claim every id in 0..bench.max_threads { @stock.lanes[id].size <= old @stock.lanes[id].size }
+
+  route = @posts[node].to_exit else return false
   (distance, knitted) = (route.length + lead_length, @stock.knitted.size)
 
   // A place that this stitch would be late for is left to a nearer spool, if one has the color.
   from = if @holding.is_offered_within(color, route.length) { knitted + distance } else { 0 }
-  place = try @orders.fill(color, from, knitted + distance + slack)
-  @keep_busy(distance)
+  place = @orders.fill(color, from, knitted + distance + slack) else return false
   booking = Booking { route, head_start: max(place - knitted, distance) }
-  (lane_for(place), Trip { arrives: @now + distance, booking })
+  send(edit @stock, source, lane_for(place), Trip { arrives: @now + distance, booking })
+  @keep_busy(distance)
+  prove (old self).wants_soon(node, color, place) and @is_coming_from(node, place)
+  true
 }
 
-// Finds the first thread toward a spool for a spare stitch, and returns its lane and its trip.
-// Each junction chooses afresh, so a stitch could go round for ever if it were allowed down a
-// thread that it has `taken` already.
-fn Machine.shelve(edit self, node: NodeId, color: Yarn, taken: [ThreadId]) -> (Size, Trip)? {
+// Sends a spare stitch down the first thread toward a spool, if there's one for it. Each junction
+// chooses afresh, so a stitch could go round for ever if it were allowed down a thread that it has
+// `taken` already.
+fn Machine.shelve(edit self, source: Source, node: NodeId, color: Yarn, taken: [ThreadId]) {
+  proved require @offers(source, node, color)
+  claim @has_only_left(old self, node)
+  claim every lane in loose_end + 1..lane_count {
+    @stock.lanes[lane].size == old @stock.lanes[lane].size
+  }
+
   ways = @posts[node].to_spools
   best = @holding.choose(
     color,
@@ -212,10 +496,11 @@ fn Machine.shelve(edit self, node: NodeId, color: Yarn, taken: [ThreadId]) -> (S
     @stock.spools,
     thread => @is_open(thread) and not taken.has(thread),
   )
-  route = ways[try best]
+  route = ways[best else return]
   if route.legs.size == 1 { @holding.promise(route.to, color) }
   leg = route.legs[0]
-  (leg.thread, @spare_trip(leg.length, taken + [leg.thread]))
+  trip = @spare_trip(leg.length, taken + [leg.thread])
+  send(edit @stock, source, leg.thread, trip)
 }
 
 fn Machine.is_open(self, thread: ThreadId) -> Bool {

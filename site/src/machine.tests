@@ -19,6 +19,18 @@ test "a junction keeps a stitch that's wanted soon off the spools, and sends the
   expect made.stock.knitted == pattern
 }
 
+test "wanted soon means within 200 stitches of when a bead would reach the needles" {
+  network = simple_bench(1)
+  (late, is_soon) = each((200, true), (201, false))
+  place = network.threads[0].length() + 280 + late
+  pattern = stripes([(:sky, Size(place)), (:gold, 1)])
+  var made = Machine(pattern, pattern, network)
+  made.begin()
+  for _ in 0..301 { made.tick() }
+  expect made.stock.lanes[lane_for(place)].size == Int(is_soon)
+  expect made.stock.lanes[1].size == Int(not is_soon)
+}
+
 test "it stalls when there's more to hold than the spools can take" {
   (unraveled, pattern) =
     (stripes([(:gold, 3000), (:sky, 3000)]), stripes([(:sky, 3000), (:gold, 3000)]))
@@ -86,6 +98,14 @@ test "the pattern can change from 1,400 stitches ahead of the needles, and no ne
   changed.swap(place, 3999)
   expect made.set_pattern(changed) == is_free
   expect made.stock.pattern == if is_free { changed } else { colors }
+}
+
+test "the first 1,400 stitches are fixed as soon as unraveling begins, before any tick" {
+  colors = stripes([(:gold, 2000), (:sky, 2000)])
+  var made = Machine(colors, colors, simple_bench(1))
+  expect made.set_pattern(colors.reversed())
+  made.begin()
+  expect not made.set_pattern(colors)
 }
 
 // ## Beads that have stopped

@@ -95,7 +95,7 @@ pub fn Orders.fill(edit self, color: Yarn, from: Int, to: Int) -> Int? {
 
 // Orders a place again, when the stitch that was on its way there has been taken off.
 pub fn Orders.reopen(edit self, color: Yarn, place: Int) {
-  require 0 <= place < @end and not @places[Int(color)].has(place)
+  proved require 0 <= place < @end and not @has(color, place)
   claim @end == old @end
   claim every other: Yarn {
     every at: Int {

@@ -10,6 +10,12 @@ pub data Route { from: NodeId, to: NodeId, legs: List<Leg>, length: Int }
 // Whether a route's threads are all on a bench, and each begins at the junction where the one
 // before it ends.
 pub spec fn Route.is_on(self, network: Bench) -> Bool {
+  opaque
+
+  claim if result {
+    @legs.size > 0 and network.threads.get(@legs[0].thread)?.from == @from and @length >= 0
+  }
+
   @legs.size > 0 and @length == @legs.sum(leg => leg.length) and every k, leg in @legs {
     network.threads.get(leg.thread) is some(thread)
       and leg.length == thread.length()
@@ -21,6 +27,13 @@ pub spec fn Route.is_on(self, network: Bench) -> Bool {
           and network.threads.get(@legs[k + 1].thread)?.from == thread.to
       }
   }
+}
+
+// A change to the bench that leaves a route's threads alone leaves the route whole.
+pub proof fn outlasts_a_change(route: Route, before: Bench, after: Bench) {
+  require route.is_on(before), before.agrees_with(after)
+  require route.legs.all(leg => after.threads.has(leg.thread))
+  claim route.is_on(after)
 }
 
 // Where a stitch can go from one node. The nearest spool is first. Each bead that sets off for the

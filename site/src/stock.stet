@@ -38,6 +38,8 @@ pub type Stock<Trip> {
   }
   // The sweater stays whole until there's enough of every color for the pattern.
   claim if @has_begun { is_enough(@original, @pattern) } else { @sweater == @original }
+  claim @has_begun
+    or (@lanes.all(lane => lane.is_empty()) and @spools.all(held => held.stitches.is_empty()))
 
 spec fn count_in_lanes<Trip>(lanes: [List<Bead<Trip>>], color: Yarn) -> Int {
   lanes.sum(lane => lane.count(bead => bead.color == color))
@@ -47,7 +49,7 @@ spec fn count_on_spools(spools: [Spool], color: Yarn) -> Int {
   spools.sum(held => count_in(held.stitches, color))
 }
 
-spec fn is_enough(supply: [Yarn], pattern: [Yarn]) -> Bool {
+pub spec fn is_enough(supply: [Yarn], pattern: [Yarn]) -> Bool {
   every color: Yarn { count_in(pattern, color) <= count_in(supply, color) }
 }
 
