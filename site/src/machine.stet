@@ -32,6 +32,10 @@ pub data Trail { wait: Int = 0, threads: List<ThreadId> = [] }
 
 pub data Trip { arrives: Int, booking: Booking? = none, trail: Trail = Trail {} }
 
+spec fn Trip.has_taken(self, thread: Int, wait: Int) -> Bool {
+  @trail.wait == wait and @trail.threads.any(taken => taken == thread)
+}
+
 // `edits` counts the changes to the pattern and the bench. Nothing that has moved so far is still
 // moving after the tick `busy_until`. `wait` numbers the needles' waits: a new one begins with each
 // stitch that's knitted, and with each change to the bench.
@@ -47,9 +51,14 @@ pub type Machine {
   busy_until: Int = 0,
   wait: Int = 0,
 }
+  claim every lane in 0..loose_end + 1 {
+    lane < @stock.lanes.size and every bead in @stock.lanes[lane] {
+      bead.trip.booking is none and bead.trip.trail.wait <= @wait
+    }
+  }
   claim @stock.lanes.size == lane_count and @stock.spools.size == bench.max_nodes
   claim @posts.size == bench.max_nodes and every id, post in @posts { post.is_true(@bench, id) }
-  claim @spool_ids == @bench.spool_ids()
+  claim @spool_ids == @bench.spool_ids() and @wait >= 0
   // A spare bead is on a thread that exists, and a wound stitch is on a spool that does.
   claim every id in 0..bench.max_threads { @stock.lanes[id].is_empty() or @bench.threads.has(id) }
   claim every id in 0..bench.max_nodes {
@@ -142,6 +151,7 @@ pub fn Machine.is_stalled(self) -> Bool { @now > @busy_until + 2 and not @is_fin
 pub fn Machine.set_bench(edit self, take network: Bench) {
   proved require @bench.agrees_with(network)
   claim identical(@bench, old network)
+  claim @has_fresh_trails() and not @is_stalled()
 
   @clear_lost_spools(network)
   @clear_lost_threads(network)
@@ -150,8 +160,7 @@ pub fn Machine.set_bench(edit self, take network: Bench) {
   @bench = network
   @renew_promises()
   @edits += 1
-  @wait += 1
-  @keep_busy(0)
+  @begin_wait()
 }
 
 fn Machine.clear_lost_spools(edit self, network: Bench) {
@@ -294,12 +303,30 @@ fn Machine.knit(edit self) {
   claim @stock.knitted.size
     == old @stock.knitted.size
       + Int((old self).arrived(lane_for(old @stock.knitted.size)) is not none)
+  claim if @stock.knitted.size > old @stock.knitted.size {
+    @has_fresh_trails()
+  } else {
+    identical(self, old self)
+  }
 
   lane = lane_for(@stock.knitted.size)
   if @arrived(lane) is none or not @stock.knit(lane) { return }
   @orders.look_ahead(@stock.pattern, @stock.knitted.size)
+  @begin_wait()
+}
+
+fn Machine.begin_wait(edit self) {
   @wait += 1
   @keep_busy(0)
+}
+
+// Whether every spare bead is free to take any thread again.
+spec fn Machine.has_fresh_trails(self) -> Bool {
+  every lane in 0..loose_end + 1 {
+    every bead in @stock.lanes[lane] {
+      every thread: ThreadId { not bead.trip.has_taken(thread, @wait) }
+    }
+  }
 }
 
 fn Machine.unravel(edit self) {
@@ -317,6 +344,10 @@ pub fn Machine.arrived(self, lane: Size) -> Yarn? {
 
 // The threads that a lane's first bead has taken in this wait.
 fn Machine.threads_taken(self, lane: Size) -> List<ThreadId> {
+  claim every thread: ThreadId {
+    result.has(thread) == @stock.lanes[lane][0].trip.has_taken(thread, @wait)
+  }
+
   trail = @stock.lanes[lane][0].trip.trail
   if trail.wait == @wait { trail.threads } else { [] }
 }
