@@ -7,6 +7,8 @@ import ./routes { Route, Signpost }
 import ./stock { Bead, Stock }
 import ./yarn { Yarn }
 
+part settling
+
 // The lengths of the yarn from the old sweater to the entry, and from the exit to the needles.
 pub const loose_end_length = 300
 pub const lead_length = 280
@@ -16,6 +18,11 @@ const slack = 200
 
 // A thread holds a few more beads than its length, or one that was running smoothly would be full.
 const crowding = 8
+
+// The most stitches that are dug off spools in one of the needles' waits, which is twenty spools'
+// worth. No table is known to need so many. If one dug in circles, this would turn that into a
+// stall.
+pub const max_digs = 50_000
 
 // Spare beads wait their turn in their thread's lane, which has the thread's id. A wanted bead is
 // never held up by them, so it has a lane to itself, which is named after its place in the pattern.
@@ -38,7 +45,7 @@ spec fn Trip.has_taken(self, thread: Int, wait: Int) -> Bool {
 
 // `edits` counts the changes to the pattern and the bench. Nothing that has moved so far is still
 // moving after the tick `busy_until`. `wait` numbers the needles' waits: a new one begins with each
-// stitch that's knitted, and with each change to the bench.
+// stitch that's knitted, and with each change to the bench. `digs` counts those of this wait.
 pub type Machine {
   pub readonly stock: Stock<Trip>,
   pub readonly bench: Bench,
@@ -47,6 +54,7 @@ pub type Machine {
   pub readonly orders: Orders = Orders(),
   pub readonly now: Int = 0,
   pub readonly edits: Int = 0,
+  pub readonly digs: Size = 0,
   spool_ids: List<NodeId>,
   busy_until: Int = 0,
   wait: Int = 0,
@@ -58,7 +66,7 @@ pub type Machine {
   }
   claim @stock.lanes.size == lane_count and @stock.spools.size == bench.max_nodes
   claim @posts.size == bench.max_nodes and every id, post in @posts { post.is_true(@bench, id) }
-  claim @spool_ids == @bench.spool_ids() and @wait >= 0
+  claim @spool_ids == @bench.spool_ids() and @wait >= 0 and @digs <= max_digs
   // A spare bead is on a thread that exists, and a wound stitch is on a spool that does.
   claim every id in 0..bench.max_threads { @stock.lanes[id].is_empty() or @bench.threads.has(id) }
   claim every id in 0..bench.max_nodes {
@@ -91,6 +99,7 @@ pub type Machine {
   claim every method except [set_pattern] { @stock.pattern == old @stock.pattern }
   claim every method except [begin] { @stock.has_begun == old @stock.has_begun }
   claim every method except [set_bench] { identical(@bench, old @bench) }
+  claim every method except [tick, run_to_rest] { @now == old @now }
 
 spec fn Trip.leads_to_exit(self, network: Bench) -> Bool {
   @booking is some(booking)
@@ -267,6 +276,9 @@ pub fn Machine.tick(edit self) {
       and Machine.release_spools called
   }
 
+  claim @now == old @now + Int(@stock.has_begun)
+  claim @stock.knitted.size > old @stock.knitted.size or @has_settled_since(old self)
+
   if not @stock.has_begun { return }
   @now += 1
   @knit()
@@ -279,10 +291,12 @@ pub fn Machine.tick(edit self) {
 
 fn Machine.serve_threads(edit self) {
   claim every id, _ in @bench.threads { Machine.serve(lane: id) called }
+  claim @has_settled_since(old self)
 
   ends = @bench.threads.map((id, thread) => (id, thread.to))
   for k, (id, to) in ends {
     invariant every done in 0..k { Machine.serve(lane: ends[done].0) called }
+    invariant @has_settled_since(old self)
 
     @serve(id, to)
   }
@@ -290,9 +304,11 @@ fn Machine.serve_threads(edit self) {
 
 fn Machine.release_spools(edit self) {
   claim every id in @spool_ids { Machine.release(id: id) called }
+  claim @has_settled_since(old self)
 
   for k in 0..@spool_ids.size {
     invariant every done in 0..k { Machine.release(id: @spool_ids[done]) called }
+    invariant @has_settled_since(old self)
 
     @release(@spool_ids[k])
   }
@@ -317,6 +333,7 @@ fn Machine.knit(edit self) {
 
 fn Machine.begin_wait(edit self) {
   @wait += 1
+  @digs = 0
   @keep_busy(0)
 }
 
@@ -330,6 +347,9 @@ spec fn Machine.has_fresh_trails(self) -> Bool {
 }
 
 fn Machine.unravel(edit self) {
+  proved require @stock.has_begun
+  claim @has_settled_since(old self)
+
   if @stock.lanes[loose_end].size >= loose_end_length or @stock.sweater.is_empty() { return }
   @stock.unravel(loose_end, @spare_trip(loose_end_length))
 }
@@ -400,6 +420,13 @@ fn send(edit stock: Stock<Trip>, source: Source, to: Size, take trip: Trip) {
       == held.stitches[..held.stitches.size - Int(source is :spool(from) and from == id)]
   }
 
+  claim every wait: Int {
+    moves_in(stock, wait)
+      == moves_in(old stock, wait)
+        - source.moves_left(old stock, wait)
+        + (old trip).moves_left(wait)
+  }
+
   match source {
     :lane(lane) => stock.pass(lane, to, trip)
     :spool(id) => stock.unwind(id, to, trip)
@@ -453,7 +480,7 @@ fn Machine.serve(edit self, lane: Size, node: NodeId) {
     identical(self, old self)
   }
 
-  claim @has_only_left(old self, node)
+  claim @has_only_left(old self, node) and @has_settled_since(old self)
   claim every id, held in old @stock.spools {
     id == node or @stock.spools[id].stitches == held.stitches
   }
@@ -461,7 +488,8 @@ fn Machine.serve(edit self, lane: Size, node: NodeId) {
   color = @arrived(lane) else return
   if @bench.nodes[node].kind == :spool {
     if @would_bury_next_stitch(node, color) { return }
-    if @stock.wind(lane, node) { @holding.receive(node) }
+    if not @stock.wind(lane, node) { return }
+    @holding.receive(node)
     @keep_busy(0)
   } else if not @book(:lane(lane), node, color) {
     @shelve(:lane(lane), node, color, @threads_taken(lane))
@@ -481,10 +509,10 @@ fn Machine.release(edit self, id: NodeId) {
     @has_dispatched(old self, id, color)
   }
 
-  claim @has_only_left(old self, id)
+  claim @has_only_left(old self, id) and @has_settled_since(old self)
 
   color = @stock.spools[id].stitches.last() else return
-  if not @book(:spool(id), id, color) and @holding.digging == id {
+  if not @book(:spool(id), id, color) and @holding.digging == id and @digs < max_digs {
     @shelve(:spool(id), id, color, [])
   }
 }
@@ -493,6 +521,7 @@ fn Machine.release(edit self, id: NodeId) {
 fn Machine.book(edit self, source: Source, node: NodeId, color: Yarn) -> Bool {
   proved require @offers(source, node, color)
   claim result or identical(self, old self)
+  claim @has_settled_since(old self)
   claim result == any place: Int { (old self).wants_soon(node, color, place) }
   claim @has_dispatched(old self, node, color)
   claim every id in 0..bench.max_threads { @stock.lanes[id].size <= old @stock.lanes[id].size }
@@ -515,7 +544,14 @@ fn Machine.book(edit self, source: Source, node: NodeId, color: Yarn) -> Bool {
 // `taken` already.
 fn Machine.shelve(edit self, source: Source, node: NodeId, color: Yarn, taken: [ThreadId]) {
   proved require @offers(source, node, color)
-  claim @has_only_left(old self, node)
+  proved require match source {
+    :lane(lane) => every thread: ThreadId {
+      taken.has(thread) == @stock.lanes[lane][0].trip.has_taken(thread, @wait)
+    }
+    :spool(_) => @digs < max_digs
+  }
+
+  claim @has_only_left(old self, node) and @has_settled_since(old self)
   claim every lane in loose_end + 1..lane_count {
     @stock.lanes[lane].size == old @stock.lanes[lane].size
   }
@@ -531,7 +567,9 @@ fn Machine.shelve(edit self, source: Source, node: NodeId, color: Yarn, taken: [
   if route.legs.size == 1 { @holding.promise(route.to, color) }
   leg = route.legs[0]
   trip = @spare_trip(leg.length, taken + [leg.thread])
+  proof a_thread_costs_a_move(source.trip_in(@stock), trip, leg.thread, @wait)
   send(edit @stock, source, leg.thread, trip)
+  if source is :spool(_) { @digs += 1 }
 }
 
 fn Machine.is_open(self, thread: ThreadId) -> Bool {

@@ -39,6 +39,15 @@ test "it stalls when there's more to hold than the spools can take" {
   expect run(unraveled, pattern, simple_bench(2)).is_finished()
 }
 
+test "a table that's run to rest has finished if it can, and has stalled if it can't" {
+  (spools, finishes) = each((1, false), (2, true))
+  colors = stripes([(:sky, 3000), (:gold, 3000)])
+  var made = Machine(colors, colors, simple_bench(spools))
+  made.begin()
+  made.run_to_rest()
+  expect made.is_finished() == finishes and made.is_stalled() != finishes
+}
+
 test "one spool will do for two colors, if the later one is wanted first" {
   unraveled = stripes([(:gold, 500), (:moss, 500), (:sky, 1500)])
   expect run(unraveled, unraveled.reversed(), simple_bench(1)).is_finished()

@@ -58,7 +58,8 @@ pub fn run(unraveled: [Yarn], pattern: [Yarn], network: Bench) -> Machine {
 const longest_wait = 100_000
 
 // Whatever is on the bench, the needles either get their next stitch or stall. They're never kept
-// waiting for a stitch that's within reach.
+// waiting for a stitch that's within reach, and no stall is due to the limit on digging or to a
+// bead that has found its spool full.
 pub fn settle(edit made: Machine) {
   var waited = 0
   while made.is_working() and not made.is_stalled() {
@@ -68,6 +69,14 @@ pub fn settle(edit made: Machine) {
     waited = if made.stock.knitted.size == knitted { waited + 1 } else { 0 }
     if waited > longest_wait {
       panic("the needles have stopped at {knitted}, with no stall")
+    }
+
+    if made.digs == machine.max_digs { panic("the digging for stitch {knitted} goes in circles") }
+  }
+
+  for id, thread in made.bench.threads {
+    if made.bench.nodes[thread.to].kind == :spool and not made.stock.lanes[id].is_empty() {
+      if made.is_stalled() { panic("a bead has stopped outside spool {thread.to}") }
     }
   }
 }
