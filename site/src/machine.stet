@@ -84,6 +84,7 @@ pub type Machine {
       0
     }
   claim @stock.knitted.size <= @orders.end
+  claim @now >= 0 and @busy_until >= 0 and (@stock.has_begun or @now == 0)
   // Each of those places has one bead of its color on the way, or else an order for one.
   claim every place in @stock.knitted.size..@stock.knitted.size + orders.horizon {
     lane = @stock.lanes[lane_for(place)]
@@ -151,7 +152,7 @@ pub fn Machine.is_finished(self) -> Bool { @stock.knitted.size == @stock.pattern
 pub fn Machine.is_working(self) -> Bool { @stock.has_begun and not @is_finished() }
 
 // Whether everything has come to rest with knitting still to do.
-pub fn Machine.is_stalled(self) -> Bool { @now > @busy_until + 2 and not @is_finished() }
+pub fn Machine.is_stalled(self) -> Bool { @now - 2 > @busy_until and not @is_finished() }
 
 // ## Changing the bench
 

@@ -104,6 +104,7 @@ fn explain(stuck: Stall) -> Text {
     :buried(depth) =>
       "which is buried under {depth.with_noun("stitch", "stitches")} with nowhere to go"
     :jammed(by) => "but the {by.name} ahead of it has nowhere to go"
+    :unexplained => "which isn't getting through"
   }
 }
 

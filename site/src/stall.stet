@@ -6,8 +6,9 @@ import ./routes
 import ./yarn { Yarn }
 
 // The wanted color has no thread to the exit, is under others on a spool, or is in a line behind a
-// bead that has nowhere to go.
-pub type Cause = cut_off | buried(depth: Int) | jammed(by: Yarn)
+// bead that has nowhere to go. No stall is known to have another cause, but one would still be
+// shown.
+pub type Cause = cut_off | buried(depth: Int) | jammed(by: Yarn) | unexplained
 
 pub type Mend = spool(from: NodeId, at: Vec2) | shortcut(from: NodeId, to: NodeId)
 
@@ -15,8 +16,24 @@ pub type Mend = spool(from: NodeId, at: Vec2) | shortcut(from: NodeId, to: NodeI
 pub data Stall { wanted: Yarn, node: NodeId, cause: Cause, mend: Mend? }
 
 pub fn find(works: Machine) -> Stall? {
+  claim (result is not none) == works.is_stalled()
+  claim if result is some(stuck) {
+    works.stock.pattern.get(works.stock.knitted.size) == stuck.wanted
+  }
+
   if not works.is_stalled() { return none }
   wanted = works.stock.pattern[works.stock.knitted.size]
+  diagnose(works, wanted) else Stall {
+    wanted,
+    node: bench.entry,
+    cause: :unexplained,
+    mend: room_for(works, wanted, bench.entry),
+  }
+}
+
+fn diagnose(works: Machine, wanted: Yarn) -> Stall? {
+  claim if result is some(stuck) { stuck.wanted == wanted }
+
   if stranded_at(works, wanted) is some(node) {
     return Stall { wanted, node, cause: :cut_off, mend: shortcut(works.bench, node, bench.exit) }
   }
@@ -86,6 +103,8 @@ fn opens_a_way(network: Bench, from: NodeId, to: NodeId, homes: [NodeId]) -> Boo
 }
 
 pub fn Mend.apply(self, edit works: Machine) {
+  claim not works.is_stalled()
+
   var made = works.bench
   _ = match self {
     :spool(from, at) => made.add_spool(at, from)

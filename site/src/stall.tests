@@ -13,7 +13,9 @@ fn mend_until_finished(edit works: Machine) -> Int {
   for stalls in 0..100 {
     settle(edit works)
     if works.is_finished() { return stalls }
-    mend = find(works)?.mend else panic("a stall has no advice")
+    stuck = find(works) else panic("the needles have stopped, and no stall is found")
+    if stuck.cause == :unexplained { panic("a stall has no cause") }
+    mend = stuck.mend else panic("a stall has no advice")
     threads = works.bench.threads.size
     mend.apply(edit works)
     if works.bench.threads.size == threads { panic("the advice was refused") }

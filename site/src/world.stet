@@ -133,6 +133,8 @@ fn World.lay_out(edit self, take next: Job) {
 // ## Time
 
 pub fn World.step(edit self, seconds: F32) {
+  claim (@stall is not none) == @job.machine.is_stalled()
+
   // Only things that pulse use the time, and an F32 would lose its precision after some hours.
   @time = shading.modulo(@time + seconds, 600)
   if not @is_paused { @unspent += seconds * ticks_a_second * @pace.factor }
