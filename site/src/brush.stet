@@ -3,7 +3,7 @@ import shading { Vec2, saturate }
 import ./job { Job }
 import ./layout { Layout }
 import ./piece
-import ./yarn { Yarn }
+import ./yarn { Yarn, count_in }
 
 pub table Width | label: Str     | radius: F32 {
   fine          | "Fine brush"   | 4
@@ -22,20 +22,53 @@ pub fn is_on_chart(at: Vec2) -> Bool {
 // unraveling has begun it's too late for a shortage, so the brush runs dry when its color is used
 // up.
 pub fn Brush.stroke(self, edit work: Job, pieces: Layout, from: Vec2, to: Vec2) {
+  spec before = (old work).colors()
+  spec first = (old work).first_free_place()
+
+  // It only puts its own color, on stitches that it passes over and that haven't been ordered.
+  claim every place, color in work.colors() {
+    color == before[place]
+      or (color == @color and place >= first and @covers(pieces, place, from, to))
+  }
+
+  // It misses none of those, unless unraveling has begun and its color has run out.
+  claim (work.machine.stock.has_begun and work.spare.get(@color) == 0)
+    or every place in first..piece.new_size {
+      work.colors()[place] == @color or not @covers(pieces, place, from, to)
+    }
+
   var colors = copy work.colors()
   var left = if work.machine.stock.has_begun { work.spare.get(@color) } else { colors.size }
   for place in work.first_free_place()..colors.size {
-    if left == 0 { break }
-    if colors[place] == @color
-        or distance_to_line(pieces.new_position(place), from, to) > @width.radius {
-      continue
+    invariant colors.size == piece.new_size
+    invariant every at, color in colors {
+      color == before[at]
+        or (color == @color and first <= at < place and @covers(pieces, at, from, to))
     }
 
+    invariant every at in first..place { colors[at] == @color or not @covers(pieces, at, from, to) }
+    invariant every other: Yarn {
+      other == @color or count_in(colors, other) <= count_in(before, other)
+    }
+
+    invariant if work.machine.stock.has_begun {
+      count_in(colors, @color) + left == count_in(work.machine.stock.original, @color)
+    } else {
+      left >= piece.new_size - place
+    }
+
+    if left == 0 { break }
+    if colors[place] == @color or not @covers(pieces, place, from, to) { continue }
     colors[place] = @color
     left -= 1
   }
 
   work.recolor(pieces, colors)
+}
+
+// Whether the brush passes over a place in the pattern, on its way along a line.
+fn Brush.covers(self, pieces: Layout, place: Int, from: Vec2, to: Vec2) -> Bool {
+  distance_to_line(pieces.new_position(place), from, to) <= @width.radius
 }
 
 // Whether the brush is below all the rows that can still be painted.

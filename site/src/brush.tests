@@ -35,8 +35,8 @@ test "painting can make a shortage before unraveling begins, and undoing it mend
 test "once it has begun, the brush spares what's ordered, and runs dry" {
   pieces = Layout()
   var work = fox_job(pieces)
-  work.machine.begin()
-  for _ in 0..5000 { work.machine.tick() }
+  work.begin()
+  for _ in 0..5000 { work.tick() }
   (before, fixed) = (copy work.colors(), work.machine.orders.end)
 
   paint_band(edit work, pieces)
@@ -50,8 +50,8 @@ test "undoing leaves alone the paint that has been knitted" {
   work.remember()
   Brush { color: :cream, width: :fine }.stroke(edit work, pieces, vec2(1460, 60), vec2(1460, 480))
   painted = copy work.colors()
-  work.machine.begin()
-  work.machine.tick()
+  work.begin()
+  work.tick()
   expect work.machine.stock.has_begun
   work.undo(pieces)
   expect work.colors() == painted[..1400] + fox_job(pieces).colors()[1400..]
@@ -67,11 +67,11 @@ test "undoing makes do, if the knitted paint took yarn that the earlier design n
   hem = fox[..2000].count(color => color == :madder)
   painted = List.filled(2000, Yarn.madder)
     + fox[2000..].map(color => if color == :madder { Yarn.gold } else { color })
-  expect work.recolor(pieces, shortage.make_do(painted, Tally.of(work.machine.stock.original)))
-  work.machine.begin()
+  work.recolor(pieces, shortage.make_do(painted, Tally.of(work.machine.stock.original)))
+  work.begin()
   while work.first_free_place() < 2000 {
-    work.machine.tick()
-    if stall.find(work.machine)?.mend is some(advice) { advice.apply(edit work.machine) }
+    work.tick()
+    if stall.find(work.machine)?.mend is some(advice) { work.mend(advice) }
   }
 
   work.undo(pieces)

@@ -4,7 +4,6 @@ import ./bench { Bench, NodeId, ThreadId }
 import ./brush { Brush }
 import ./job { Job }
 import ./layout { Layout }
-import ./machine { Machine }
 
 // The brush isn't one of these, since the pointer always paints when it's on the chart.
 pub table Tool | label: Str | hint: Str {
@@ -54,8 +53,8 @@ pub fn Hand.press(edit self, at: Vec2, edit work: Job, pieces: Layout) {
       if from == bench.exit { fail Refusal.from_exit }
       @grip = :threading(from, [at])
     }
-    :spool => add_spool(edit work.machine, at)
-    :snip => snip(edit work.machine, at)
+    :spool => add_spool(edit work, at)
+    :snip => snip(edit work, at)
   }
 }
 
@@ -71,7 +70,7 @@ pub fn Hand.lift(edit self, edit work: Job) {
     :painting => if work.machine.stock.has_begun and work.spare.get(@brush.color) == 0 {
       fail Refusal.dry
     }
-    :threading(from, path) => finish_thread(edit work.machine, from, path)
+    :threading(from, path) => finish_thread(edit work, from, path)
   }
 }
 
@@ -79,20 +78,20 @@ pub fn Hand.lift(edit self, edit work: Job) {
 pub fn Hand.withdraw(edit self) { (@at, @grip) = (none, :open) }
 
 // A thread that ends on bare table gets a new junction there.
-fn finish_thread(edit works: Machine, from: NodeId, path: [Vec2]) {
+fn finish_thread(edit work: Job, from: NodeId, path: [Vec2]) {
   end = path.last() else return
-  var made = works.bench
+  var made = work.machine.bench
   to = made.node_at(end, reach) else made.add_node(:junction, end) else fail Refusal.no_room
   if to == from { return }
   between = path.filter(at => [from, to].all(id => not made.nodes[id].covers(at, reach)))
   if not made.join(from, to, between) { fail Refusal.no_thread }
-  works.set_bench(made)
+  work.set_bench(made)
 }
 
-fn add_spool(edit works: Machine, at: Vec2) {
-  var made = works.bench
+fn add_spool(edit work: Job, at: Vec2) {
+  var made = work.machine.bench
   if not made.add_spool(at, made.feeder_for(at)) { fail Refusal.no_room }
-  works.set_bench(made)
+  work.set_bench(made)
 }
 
 pub type Target = node(NodeId) | thread(ThreadId)
@@ -103,13 +102,13 @@ pub fn target_at(network: Bench, at: Vec2) -> Target? {
   :thread(try network.thread_at(at, reach))
 }
 
-fn snip(edit works: Machine, at: Vec2) {
-  target = target_at(works.bench, at) else return
-  var made = works.bench
+fn snip(edit work: Job, at: Vec2) {
+  target = target_at(work.machine.bench, at) else return
+  var made = work.machine.bench
   match target {
     :node(id) => if not made.remove_node(id) { fail Refusal.fixed }
     :thread(id) => made.remove_thread(id)
   }
 
-  works.set_bench(made)
+  work.set_bench(made)
 }

@@ -7,21 +7,38 @@ import ./machine { Machine }
 import ./piece
 import ./scarf
 import ./shortage
-import ./stock { Account }
+import ./stall { Mend }
+import ./stock { Account, is_enough }
 import ./sweaters { Sweater }
-import ./yarn { Tally, Yarn }
+import ./yarn { Tally, Yarn, count_in }
 
 // `design` is the one that the pattern started from. `spare` is what's left over for the scarf.
 // Like `accounts` and `first_unsupplied`, it follows from the pattern, but takes a while to count.
 pub type Job {
   pub readonly sweater: Sweater,
   pub readonly design: Design,
-  pub readonly accounts: List<Account> = [],
-  pub readonly spare: Tally = Tally.of([]),
-  pub readonly first_unsupplied: [i32; yarn.color_count] = [0; yarn.color_count],
-  pub machine: Machine,
+  pub readonly accounts: List<Account>,
+  pub readonly spare: Tally,
+  pub readonly first_unsupplied: [i32; yarn.color_count],
+  pub readonly machine: Machine,
   supply: Tally,
   history: undo.History<List<Yarn>> = undo.History.new(40),
+}
+  claim @machine.stock.original.size == 50_000 and @machine.stock.pattern.size == 50_000
+  claim @supply.total() == 50_000 and every color: Yarn {
+    @supply.get(color) == count_in(@machine.stock.original, color)
+  }
+  // The stored counts are never out of date.
+  claim stock.are_accounts_of(@accounts, @machine.stock.original, @machine.stock.pattern)
+  claim every color: Yarn {
+    @spare.get(color) == max(@supply.get(color) - count_in(design_of(@machine), color), 0)
+  }
+  claim shortage.marks_unsupplied(@first_unsupplied, design_of(@machine), @supply)
+  // A color is only short by as much as the design makes it, and the scarf takes whatever is left.
+  claim scarf.completes(@machine.stock.pattern, design_of(@machine), @supply)
+
+spec fn design_of(works: Machine) -> [Yarn] {
+  works.stock.pattern[..min(piece.new_size, works.stock.pattern.size)]
 }
 
 // `colors` are the new sweater's.
@@ -32,12 +49,21 @@ pub fn Job.new(
   colors: [Yarn],
   network: Bench,
 ) -> Job {
+  proved require colors.size == piece.new_size
+  claim result.colors() == colors and not result.machine.stock.has_begun
+
   stitches = sweater.stitches(pieces.old_sweater)
   supply = Tally.of(stitches)
-  pattern = scarf.add_to(colors, supply, pieces.chevrons)
-  var made = Job { sweater, design, machine: Machine(stitches, pattern, network), supply }
-  made.count()
-  made
+  works = Machine(stitches, scarf.add_to(colors, supply, pieces.chevrons), network)
+  Job {
+    sweater,
+    design,
+    accounts: works.stock.accounts(),
+    spare: supply.less(Tally.of(colors)),
+    first_unsupplied: shortage.first_unsupplied(colors, supply),
+    machine: works,
+    supply,
+  }
 }
 
 pub fn Job.ready_made(pieces: Layout, sweater: Sweater, design: Design, network: Bench) -> Job {
@@ -49,29 +75,75 @@ pub fn Job.again(self, pieces: Layout, sweater: Sweater) -> Job {
   Job(pieces, sweater, @design, @colors(), @machine.bench)
 }
 
-fn Job.count(edit self) {
-  @accounts = @machine.stock.accounts()
-  @spare = @supply.less(Tally.of(@colors()))
-  @first_unsupplied = shortage.first_unsupplied(@colors(), @supply)
+// ## The machine
+// It's only changed from here, so that nothing changes the pattern behind the counts' back.
+
+pub fn Job.begin(edit self) {
+  claim @machine.stock.has_begun == not @is_short()
+
+  @machine.begin()
 }
+
+pub fn Job.tick(edit self) { @machine.tick() }
+
+pub fn Job.set_bench(edit self, take network: Bench) {
+  proved require @machine.bench.agrees_with(network)
+
+  @machine.set_bench(network)
+}
+
+pub fn Job.mend(edit self, advice: Mend) { advice.apply(edit @machine) }
+
+// ## The design
 
 // The new sweater's part of the pattern.
 pub fn Job.colors(self) -> [Yarn] { @machine.stock.pattern[..piece.new_size] }
 
-pub fn Job.is_short(self) -> Bool { @accounts.any(account => account.shortage() > 0) }
+pub fn Job.is_short(self) -> Bool {
+  claim result == not is_enough(@machine.stock.original, @machine.stock.pattern)
+  claim result == not is_enough(@machine.stock.original, @colors())
+
+  @accounts.any(account => account.shortage() > 0)
+}
 
 // The design can only change from here on.
-pub fn Job.first_free_place(self) -> Int { min(@machine.orders.end, piece.new_size) }
+pub fn Job.first_free_place(self) -> Int {
+  claim result
+    == if @machine.stock.has_begun {
+      min(@machine.stock.knitted.size + 1400, piece.new_size)
+    } else {
+      0
+    }
 
-pub fn Job.recolor(edit self, pieces: Layout, colors: [Yarn]) -> ignorable Bool {
-  if not @machine.set_pattern(scarf.add_to(colors, @supply, pieces.chevrons)) { return false }
-  @count()
-  true
+  min(@machine.orders.end, piece.new_size)
+}
+
+// A change that the machine refused would be lost without a word, so each caller has to prove that
+// it leaves the ordered stitches alone, and isn't short of yarn once unraveling has begun.
+pub fn Job.recolor(edit self, pieces: Layout, colors: [Yarn]) {
+  proved require colors.size == piece.new_size
+  proved require colors[..@first_free_place()] == @colors()[..@first_free_place()]
+  proved require not @machine.stock.has_begun or is_enough(@machine.stock.original, colors)
+  claim @colors() == colors
+
+  // It's only refused once the needles have ordered some of the scarf, and then no color differs.
+  if not @machine.set_pattern(scarf.add_to(colors, @supply, pieces.chevrons)) { return }
+  @accounts = @machine.stock.accounts()
+  @spare = @supply.less(Tally.of(colors))
+  @first_unsupplied = shortage.first_unsupplied(colors, @supply)
 }
 
 pub fn Job.make_do(edit self, pieces: Layout) {
+  claim not @is_short()
+
+  // It recolors just the stitches that the chart showed as having no yarn.
+  claim every place, color in (old self).colors() {
+    (@colors()[place] == color) == (place < (old @first_unsupplied)[Int(color)])
+  }
+
   @remember()
   mended = shortage.make_do(@colors(), @supply)
+  proof shortage.a_start_that_fits_is_supplied(@colors(), @supply, @first_free_place())
   @recolor(pieces, mended)
 }
 
@@ -86,7 +158,9 @@ pub fn Job.can_undo(self) -> Bool { @history.can_undo() }
 pub fn Job.undo(edit self, pieces: Layout) {
   var earlier = copy @colors()
   if not @history.undo(edit earlier) { return }
-  joined = @colors()[..@first_free_place()] + earlier[@first_free_place()..]
+  fixed = @first_free_place()
+  joined = @colors()[..fixed] + earlier[fixed..piece.new_size]
+  proof shortage.a_start_that_fits_is_supplied(joined, @supply, fixed)
   @recolor(
     pieces,
     if @machine.stock.has_begun { shortage.make_do(joined, @supply) } else { joined },

@@ -4,6 +4,7 @@ import ./piece { Piece }
 import ./scarf { Chevrons }
 
 pub data Layout { old_sweater: Piece, new_sweater: Piece, scarf: Piece, chevrons: Chevrons }
+  where old_sweater.cells.size == piece.old_size and new_sweater.cells.size == piece.new_size
 
 pub fn Layout.new() -> Layout {
   strip = Piece(piece.scarf_outline, piece.scarf_size)

@@ -23,20 +23,26 @@ pub fn Chevrons.new(shape: Piece) -> Chevrons {
   Chevrons { picks: numbers.sorted_by(pick => places[pick]) }
 }
 
+// Whether a pattern is a design, and then a scarf of what that leaves.
+pub spec fn completes(pattern: [Yarn], design: [Yarn], supply: Tally) -> Bool {
+  pattern.size == design.size + scarf_size
+    and pattern[..design.size] == design
+    // The scarf never makes a color short, or any shorter than the design left it.
+    and (every color: Yarn {
+      count_in(design, color)
+        <= count_in(pattern, color)
+        <= max(supply.get(color), count_in(design, color))
+    })
+    // If there's enough for the design, the scarf uses exactly what's left.
+    and if every color: Yarn { count_in(design, color) <= supply.get(color) } {
+      every color: Yarn { count_in(pattern, color) == supply.get(color) }
+    }
+}
+
 // The whole pattern, which is the design and then the scarf.
 pub fn add_to(design: [Yarn], supply: Tally, chevrons: Chevrons) -> List<Yarn> {
-  require design.size + scarf_size == supply.total()
-  claim result.size == supply.total() and result[..design.size] == design
-
-  // The scarf never makes a color short, or any shorter than the design left it.
-  claim every color: Yarn {
-    count_in(result, color) <= max(supply.get(color), count_in(design, color))
-  }
-
-  // If there's enough for the design, the scarf uses exactly what's left.
-  claim if every color: Yarn { count_in(design, color) <= supply.get(color) } {
-    every color: Yarn { count_in(result, color) == supply.get(color) }
-  }
+  proved require design.size + scarf_size == supply.total()
+  claim completes(result, design, supply)
 
   left = supply.less(Tally.of(design))
   stripes = leftovers(left)

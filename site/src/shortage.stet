@@ -8,11 +8,26 @@ pub spec fn is_supplied(design: [Yarn], supply: Tally, place: Int) -> Bool {
   count_in(design[..place], design[place]) < supply.get(design[place])
 }
 
+// Whether the places with no yarn are those from each color's mark on.
+pub spec fn marks_unsupplied(
+  marks: [i32; yarn.color_count],
+  design: [Yarn],
+  supply: Tally,
+) -> Bool {
+  every place, color in design {
+    is_supplied(design, supply, place) == (place < marks[Int(color)])
+  }
+}
+
+pub proof fn a_start_that_fits_is_supplied(design: [Yarn], supply: Tally, end: Int) {
+  require 0 <= end <= design.size
+  require every color: Yarn { count_in(design[..end], color) <= supply.get(color) }
+  claim every place in 0..end { is_supplied(design, supply, place) }
+}
+
 // For each color, the first place that there'll be no yarn for, or else the design's size.
 pub fn first_unsupplied(design: [Yarn], supply: Tally) -> [i32; yarn.color_count] {
-  claim every place, color in design {
-    is_supplied(design, supply, place) == (place < result[Int(color)])
-  }
+  claim marks_unsupplied(result, design, supply)
 
   var left = supply, first = [i32(design.size); yarn.color_count]
   for place, color in design {
@@ -50,7 +65,7 @@ table substitutes(color: Yarn) -> [Yarn; 5] {
 
 // Does as a knitter would when a color runs out, and carries on in one that there's spare of.
 pub fn make_do(design: [Yarn], supply: Tally) -> List<Yarn> {
-  require design.size <= supply.total()
+  proved require design.size <= supply.total()
   claim never panics
   claim result.size == design.size
 

@@ -71,12 +71,10 @@ test "any design can be knitted from any sweater, by making do and taking the ad
   design: Design,
 ) {
   set_time_limit(3m)
-  pieces = Layout()
-  var work = Job.ready_made(pieces, sweater, design, Bench.starter())
-  work.make_do(pieces)
-  work.machine.begin()
-  _ = mend_until_finished(edit work.machine)
-  expect work.machine.stock.knitted.size == 50_000
+  var works = made_do(sweater, design)
+  works.begin()
+  _ = mend_until_finished(edit works)
+  expect works.stock.knitted.size == 50_000
 }
 
 type Stripe = Int where 1 <= it <= 1200

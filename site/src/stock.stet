@@ -27,6 +27,11 @@ pub type Stock<Trip> {
         + count_in(@knitted, color)
       == count_in(@original, color)
   }
+  claim @sweater.size
+      + @lanes.sum(lane => lane.size)
+      + @spools.sum(held => held.stitches.size)
+      + @knitted.size
+    == @original.size
   claim every method { @original == old @original }
   claim every method except [set_pattern] { @pattern == old @pattern }
   // A spool only changes by winding and unwinding.
@@ -86,14 +91,18 @@ fn accounts_for(sweater: [Yarn], pattern: [Yarn]) -> List<Account> {
   Yarn.all.map(color => Account { color, needed: needed.get(color), supply: supply.get(color) })
 }
 
-pub fn Stock.accounts<Trip>(self) -> List<Account> {
-  claim result.size == yarn.color_count
-  claim every color: Yarn {
-    account = result[Int(color)]
+// Whether there's a true account of each color, in order.
+pub spec fn are_accounts_of(accounts: [Account], sweater: [Yarn], pattern: [Yarn]) -> Bool {
+  accounts.size == yarn.color_count and every color: Yarn {
+    account = accounts[Int(color)]
     account.color == color
-      and account.needed == count_in(@pattern, color)
-      and account.supply == count_in(@original, color)
+      and account.needed == count_in(pattern, color)
+      and account.supply == count_in(sweater, color)
   }
+}
+
+pub fn Stock.accounts<Trip>(self) -> List<Account> {
+  claim are_accounts_of(result, @original, @pattern)
 
   accounts_for(@original, @pattern)
 }

@@ -112,11 +112,11 @@ fn World.move_camera(edit self, motion: Motion) {
 }
 
 fn World.play_or_pause(edit self) {
-  if @job.machine.stock.has_begun { @is_paused = not @is_paused } else { @job.machine.begin() }
+  if @job.machine.stock.has_begun { @is_paused = not @is_paused } else { @job.begin() }
 }
 
 fn World.mend(edit self) {
-  if @stall.take()?.mend is some(advice) { advice.apply(edit @job.machine) }
+  if @stall.take()?.mend is some(advice) { @job.mend(advice) }
 }
 
 fn World.next_sweater(edit self) {
@@ -139,7 +139,7 @@ pub fn World.step(edit self, seconds: F32) {
   @time = shading.modulo(@time + seconds, 600)
   if not @is_paused { @unspent += seconds * ticks_a_second * @pace.factor }
   while @unspent >= 1 {
-    @job.machine.tick()
+    @job.tick()
     @unspent -= 1
   }
 
@@ -170,7 +170,7 @@ fn World.run_helper(edit self, seconds: F32) {
   waiting = @chore()
   due = if edit @helper is some(it) { it.watch(waiting, seconds) } else { none }
   match due {
-    some(:begin) => @job.machine.begin()
+    some(:begin) => @job.begin()
     some(:mend) => @mend()
     some(:next_sweater) => @next_sweater()
     none => {}

@@ -47,7 +47,7 @@ test "every color that's short is named, with how many stitches it lacks" {
     (:gold, supply.get(:gold) + 1234),
     (:sky, supply.get(:sky) + 20),
   ])
-  expect state.job.recolor(state.layout, short + stripes([(:indigo, 40_000 - short.size)]))
+  state.job.recolor(state.layout, short + stripes([(:indigo, 40_000 - short.size)]))
   expect Report.of(state).message()
     == "This pattern is short of 1 cream and 1,234 gold and 20 sky, so the pink stripes have no yarn."
   state.obey(:play_or_pause)
@@ -63,7 +63,7 @@ test "a stall on a full table says so, and snipping something brings the advice 
   }
 
   expect network.nodes.size == 64
-  state.job.machine.set_bench(network)
+  state.job.set_bench(network)
   state.obey(:play_or_pause)
   while state.stall is none { state.step(0.25) }
   stalled = "Stalled: the needles want cream, but the moss ahead of it has nowhere to go."
