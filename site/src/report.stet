@@ -7,12 +7,14 @@ import ./stall { Stall }
 import ./stock { Account }
 import ./sweaters { Sweater }
 import ./world { Pace, World }
-import ./yarn { Tally }
+import ./yarn { Tally, Yarn, count_in }
 
 pub type Stage = short | ready | running | stalled(Stall) | paused | finished
 
 // Where the stitches are. These add up to the fifty thousand.
 pub data Whereabouts { sweater: Int, threads: Int, spools: Int, knitted: Int }
+
+spec fn Whereabouts.total(self) -> Int { @sweater + @threads + @spools + @knitted }
 
 // A button for mending a stall, and its place in the window.
 pub data Callout { label: Text, at: Vec2 }
@@ -34,6 +36,30 @@ pub data Report {
 }
 
 pub fn Report.of(state: World) -> Report {
+  spec held = state.job.machine.stock
+
+  // The counts are those of the stitches themselves.
+  claim result.whereabouts.sweater == held.sweater.size
+    and result.whereabouts.threads == held.lanes.sum(lane => lane.size)
+    and result.whereabouts.spools == held.spools.sum(wound => wound.stitches.size)
+    and result.whereabouts.knitted == held.knitted.size
+  claim result.whereabouts.total() == 50_000
+  claim stock.are_accounts_of(result.accounts, held.original, held.pattern)
+  claim every color: Yarn {
+    result.spare.get(color)
+      == max(count_in(held.original, color) - count_in(state.job.colors(), color), 0)
+  }
+
+  // A shortage is shown exactly when there is one, and the sweater is then still whole.
+  claim (result.stage is :short) == not stock.is_enough(held.original, held.pattern)
+  claim if result.stage is :short | :ready { result.whereabouts.sweater == 50_000 }
+
+  // It only says that it's finished when not one stitch is left over.
+  claim (result.stage is :finished) == (result.whereabouts.knitted == 50_000)
+  claim if state.stall is some(stuck) and not state.is_paused and result.stage is not :finished {
+    result.stage is :stalled(shown) and identical(shown, stuck)
+  }
+
   (work, stitches) = (state.job, state.job.machine.stock)
   Report {
     stage: stage_of(state),
@@ -79,6 +105,8 @@ fn callout_of(state: World) -> Callout? {
 }
 
 pub fn Report.message(self) -> Text {
+  claim if @stage is :short { @names_every_shortage(result) }
+
   match @stage {
     :short => "This pattern is short of {@shortages()}, so the pink stripes have no yarn."
     :ready => "There's enough of every color. Paint on the chart, or drag a thread from a ring."
@@ -91,11 +119,19 @@ pub fn Report.message(self) -> Text {
   }
 }
 
+// Whether some words give each color that's short, and how many stitches it lacks.
+spec fn Report.names_every_shortage(self, words: Str) -> Bool {
+  every account in @accounts {
+    account.needed <= account.supply or words.contains(shortfall(account))
+  }
+}
+
+fn shortfall(account: Account) -> Text { "{account.shortage().with_commas()} {account.color.name}" }
+
 fn Report.shortages(self) -> Text {
-  @accounts
-    .filter(account => account.shortage() > 0)
-    .map(account => "{account.shortage().with_commas()} {account.color.name}")
-    .join(" and ")
+  claim @names_every_shortage(result)
+
+  @accounts.filter(account => account.shortage() > 0).map(shortfall).join(" and ")
 }
 
 fn explain(stuck: Stall) -> Text {

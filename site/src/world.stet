@@ -62,6 +62,8 @@ pub type World {
   job_number: Int = 0,
   unspent: F32 = 0,
 }
+  // A stall never takes the place of a shortage.
+  claim @stall is none or @job.machine.stock.has_begun
 
 pub fn World.new() -> World {
   pieces = Layout()
