@@ -72,6 +72,8 @@ pub type Machine {
   claim every id in 0..bench.max_nodes {
     @stock.spools[id].stitches.is_empty() or @bench.nodes.has(id)
   }
+  // No more beads wait on a thread than fit along it.
+  claim every id, thread in @bench.threads { @stock.lanes[id].size <= thread.length() + crowding }
   // A wanted bead is on a route that exists, all the way to the exit.
   claim every lane in loose_end + 1..lane_count {
     every bead in @stock.lanes[lane] { bead.trip.leads_to_exit(@bench) }
@@ -117,7 +119,7 @@ spec fn is_open_for(stock: Stock<Trip>, end: Int, color: Yarn, place: Int) -> Bo
 
 pub fn Machine.new(sweater: [Yarn], pattern: [Yarn], take network: Bench) -> Machine {
   claim result.stock.original == sweater and result.stock.pattern == pattern
-  claim not result.stock.has_begun
+  claim not result.stock.has_begun and identical(result.bench, old network)
 
   Machine {
     stock: Stock.new(sweater, pattern, lane_count, bench.max_nodes),

@@ -26,6 +26,9 @@ pub fn Spool.is_mixed(self) -> Bool {
 
 // How many stitches would have to come off before one of this color could.
 pub fn Spool.depth_of(self, color: Yarn) -> Int {
+  claim 0 <= result <= @stitches.size and not @stitches[@stitches.size - result..].has(color)
+  claim result == @stitches.size or @stitches[@stitches.size - 1 - result] == color
+
   @stitches.size - 1 - (@stitches.find_last_where(it => it == color) else -1)
 }
 

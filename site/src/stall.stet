@@ -33,6 +33,9 @@ pub fn find(works: Machine) -> Stall? {
 
 fn diagnose(works: Machine, wanted: Yarn) -> Stall? {
   claim if result is some(stuck) { stuck.wanted == wanted }
+  claim if result is some(stuck) and stuck.cause is :buried(depth) {
+    depth == works.stock.spools[stuck.node].depth_of(wanted)
+  }
 
   if stranded_at(works, wanted) is some(node) {
     return Stall { wanted, node, cause: :cut_off, mend: shortcut(works.bench, node, bench.exit) }

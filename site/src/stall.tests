@@ -49,6 +49,18 @@ test "a buried color asks for a shortcut, if there's a spool to dig it out onto"
   expect find(stuck)?.mend is some(:shortcut(2, _))
 }
 
+test "a stall says how deeply the color is buried" {
+  stuck = run(
+    stripes([(:gold, 1000), (:moss, 1400), (:sky, 1500)]),
+    stripes([(:sky, 1500), (:gold, 1000), (:moss, 1400)]),
+    simple_bench(1),
+  )
+
+  // Some of the moss was wanted soon enough to have set off already.
+  held = stuck.stock.spools[2].stitches
+  expect held == stripes([(:gold, 1000), (:moss, 1329)]) and find(stuck)?.cause == :buried(1329)
+}
+
 test "a color with no thread to the needles asks for one" {
   colors = stripes([(:gold, 10)])
   stuck = run(colors, colors, Bench.bare())
@@ -247,4 +259,26 @@ test "a spool is offered where it only just fits between the rings" {
   var works = run(unraveled, unraveled.reversed(), network)
   expect find(works)?.mend is some(:spool(_, _))
   _ = mend_until_finished(edit works)
+}
+
+test "a spool is offered up to 190 threads, and a shortcut up to 191" {
+  (count, has_spool, has_shortcut) =
+    each((190, true, true), (191, false, true), (192, false, false))
+  var network = Bench.bare()
+  rings = List.filled_by(
+    15,
+    k => network.add_node(:junction, vec2(F32(500 + k * 50), 900)) else panic("there's room"),
+  )
+  for from in rings {
+    for to in rings {
+      if network.threads.size < count { network.join(from, to) }
+    }
+  }
+
+  expect network.threads.size == count
+  colors = stripes([(:gold, 2000), (:sky, 2000)])
+  jammed = find(run(colors, colors.reversed(), network)) else panic("it stalls")
+  cut_off = find(run(colors, colors, network)) else panic("it stalls")
+  expect (jammed.mend is some(:spool(_, _))) == has_spool
+  expect (cut_off.mend is some(:shortcut(_, _))) == has_shortcut
 }

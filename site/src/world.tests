@@ -39,6 +39,36 @@ test "painting what has been knitted is refused, and says why" {
   expect not state.job.can_undo()
 }
 
+test "making do can be undone, and starting over keeps the paint" {
+  var state = World()
+  state.obey(:choose_sweater(:argyle))
+  fox = copy state.job.colors()
+  state.obey(:make_do)
+  mended = copy state.job.colors()
+  state.obey(:undo)
+  expect state.job.colors() == fox and Report.of(state).stage == :short
+
+  state.obey(:make_do)
+  state.obey(:start_over)
+  expect state.job.colors() == mended and Report.of(state).stage == :ready
+}
+
+test "a stroke that uses up its color says so, once unraveling has begun" {
+  var state = World()
+  has_begun = each(false, true)
+  if has_begun { state.obey(:play_or_pause) }
+  state.obey(:choose_width(:broad))
+  state.obey(:press(state.camera.to_window(vec2(1460, 150))))
+  state.obey(:move(state.camera.to_window(vec2(1460, 430))))
+  if has_begun {
+    expect state.obey(:lift) fails Refusal.dry
+  } else {
+    expect state.obey(:lift) succeeds
+  }
+
+  expect state.job.is_short() != has_begun
+}
+
 test "every color that's short is named, with how many stitches it lacks" {
   var state = World()
   supply = Tally.of(state.job.machine.stock.original)
