@@ -155,7 +155,10 @@ pub fn Bench.can_join(self, from: NodeId, to: NodeId) -> Bool {
 
 // Adds a thread that passes through the points of `by_way_of`, or else is a plain arc.
 pub fn Bench.join(edit self, from: NodeId, to: NodeId, by_way_of: [Vec2] = []) -> ignorable Bool {
-  claim @keeps(old self)
+  claim @keeps(old self) and @threads.size == old @threads.size + Int(result)
+  claim if result {
+    any _, thread in @threads { thread.from == from and thread.to == to }
+  }
 
   if not @can_join(from, to) { return false }
   id = List.filled_by(max_threads, k => ThreadId(k)).first_where(free => not @threads.has(free))
@@ -201,6 +204,8 @@ pub fn Bench.remove_thread(edit self, id: ThreadId) {
 // The node's threads go with it. The entry and the exit can't be removed.
 pub fn Bench.remove_node(edit self, id: NodeId) -> Bool {
   claim (old self).keeps(self)
+  claim result == (id != entry and id != exit and old @nodes.has(id))
+  claim @nodes.has(id) == (id == entry or id == exit)
 
   if id == entry or id == exit { return false }
   @threads.retain((_, thread) => thread.from != id and thread.to != id)

@@ -51,7 +51,7 @@ pub fn Job.new(
 ) -> Job {
   proved require colors.size == piece.new_size
   claim result.colors() == colors and not result.machine.stock.has_begun
-  claim identical(result.machine.bench, network)
+  claim identical(result.machine.bench, network) and result.sweater == sweater
 
   stitches = sweater.stitches(pieces.old_sweater)
   supply = Tally.of(stitches)
@@ -74,6 +74,7 @@ pub fn Job.ready_made(pieces: Layout, sweater: Sweater, design: Design, network:
 // The same pattern and the same bench, with a whole sweater to start on.
 pub fn Job.again(self, pieces: Layout, sweater: Sweater) -> Job {
   claim result.colors() == @colors() and identical(result.machine.bench, @machine.bench)
+  claim result.sweater == sweater and not result.machine.stock.has_begun
 
   Job(pieces, sweater, @design, @colors(), @machine.bench)
 }

@@ -40,14 +40,26 @@ pub proof fn outlasts_a_change(route: Route, before: Bench, after: Bench) {
 // needles keeps its route, so that's shared.
 pub data Signpost { to_exit: Frozen<Route>? = none, to_spools: List<Route> = [] }
 
-// Whether all of a signpost's routes can be taken from a node, and end where it says.
+// Whether all of a signpost's routes can be taken from a node, and end where it says. It only
+// lacks one to the exit if there is none.
 pub spec fn Signpost.is_true(self, network: Bench, node: Int) -> Bool {
   (if @to_exit is some(way) {
     way.value.is_on(network) and way.from == node and way.to == bench.exit
+  } else {
+    not has_a_way_out(network, node)
   })
     and every way in @to_spools {
       way.is_on(network) and way.from == node and network.nodes.get(way.to)?.kind == :spool
     }
+}
+
+// Whether the threads lead from a node to the exit, by any route at all.
+pub spec fn has_a_way_out(network: Bench, node: Int) -> Bool {
+  opaque
+
+  node != bench.exit and any way: Route {
+    way.is_on(network) and way.from == node and way.to == bench.exit
+  }
 }
 
 // A signpost for each node's id.
@@ -62,6 +74,12 @@ fn signpost(network: Bench, node: NodeId) -> Signpost {
   claim result.is_true(network, node)
 
   found = routes_from(network, node)
+  prove every way: Route {
+    if way.is_on(network) and way.from == node { reaches(found, node, way.to) }
+  } by {
+    no_route_is_missed(network, found, way, way.legs.size - 1)
+  }
+
   Signpost {
     to_exit: if found.first_where(route => route.to == bench.exit) is some(way) {
       Frozen.of(way)
@@ -75,6 +93,7 @@ fn signpost(network: Bench, node: NodeId) -> Signpost {
 // Dijkstra's search, which finds the nodes in order of distance.
 pub fn routes_from(network: Bench, start: NodeId) -> List<Route> {
   claim every route in result { route.is_on(network) and route.from == start }
+  claim is_complete(network, result, start)
 
   var found = List<Route>()
   var frontier: List<Route> = [Route { from: start, to: start, legs: [], length: 0 }]
@@ -93,6 +112,11 @@ pub fn routes_from(network: Bench, start: NodeId) -> List<Route> {
     }
 
     invariant found.is_empty() or found[0] == staying
+    invariant every _, thread in network.threads {
+      if leads_to(found, thread.from) and can_leave(network, start, thread.from) {
+        leads_to(found, thread.to) or leads_to(frontier, thread.to)
+      }
+    }
 
     frontier.retain(other => other.to != route.to)
     found.push(route)
@@ -103,6 +127,14 @@ pub fn routes_from(network: Bench, start: NodeId) -> List<Route> {
         next.is_on(network) and next.from == start and next.to != start
       }
 
+      invariant every other, strand in network.threads {
+        if leads_to(found, strand.from)
+            and can_leave(network, start, strand.from)
+            and not (strand.from == route.to and _rest.has(other)) {
+          leads_to(found, strand.to) or leads_to(frontier, strand.to)
+        }
+      }
+
       if thread.from != route.to or found.any(known => known.to == thread.to) { continue }
       frontier.push(route.onward(network, id))
     }
@@ -111,6 +143,33 @@ pub fn routes_from(network: Bench, start: NodeId) -> List<Route> {
   }
 
   found[1..]
+}
+
+spec fn leads_to(ways: [Route], node: NodeId) -> Bool { ways.any(way => way.to == node) }
+
+spec fn reaches(ways: [Route], start: NodeId, node: NodeId) -> Bool {
+  node == start or leads_to(ways, node)
+}
+
+spec fn can_leave(network: Bench, start: NodeId, node: NodeId) -> Bool {
+  node == start or network.nodes.get(node)?.kind == :junction
+}
+
+// Whether no thread leads on from what some routes reach to anything that they don't.
+spec fn is_complete(network: Bench, ways: [Route], start: NodeId) -> Bool {
+  every _, thread in network.threads {
+    if reaches(ways, start, thread.from) and can_leave(network, start, thread.from) {
+      reaches(ways, start, thread.to)
+    }
+  }
+}
+
+proof fn no_route_is_missed(network: Bench, found: [Route], way: Route, leg: Int) {
+  require way.is_on(network), is_complete(network, found, way.from), 0 <= leg < way.legs.size
+  claim network.threads.get(way.legs[leg].thread) is some(thread)
+    and reaches(found, way.from, thread.to)
+
+  if leg > 0 { no_route_is_missed(network, found, way, leg - 1) }
 }
 
 fn Route.onward(self, network: Bench, id: ThreadId) -> Route {
