@@ -40,16 +40,7 @@ pub fn Brush.stroke(self, edit work: Job, pieces: Layout, from: Vec2, to: Vec2) 
   var colors = copy work.colors()
   var left = if work.machine.stock.has_begun { work.spare.get(@color) } else { colors.size }
   for place in work.first_free_place()..colors.size {
-    invariant colors.size == piece.new_size
-    invariant every at, color in colors {
-      color == before[at]
-        or (color == @color and first <= at < place and @covers(pieces, at, from, to))
-    }
-
     invariant every at in first..place { colors[at] == @color or not @covers(pieces, at, from, to) }
-    invariant every other: Yarn {
-      other == @color or count_in(colors, other) <= count_in(before, other)
-    }
 
     invariant if work.machine.stock.has_begun {
       count_in(colors, @color) + left == count_in(work.machine.stock.original, @color)

@@ -224,10 +224,6 @@ fn Machine.recall_lost_bookings(edit self, network: Bench) {
       is_booked_on(@stock.lanes, done, network)
     }
 
-    invariant every id in 0..bench.max_threads {
-      @stock.lanes[id].size == old @stock.lanes[id].size
-    }
-
     booking = @stock.lanes[lane_for(place)].first()?.trip.booking else continue
     if booking.route.legs.all(leg => network.threads.has(leg.thread)) {
       proof routes.outlasts_a_change(booking.route.value, @bench, network)
@@ -297,24 +293,14 @@ fn Machine.serve_threads(edit self) {
   claim @has_settled_since(old self)
 
   ends = @bench.threads.map((id, thread) => (id, thread.to))
-  for k, (id, to) in ends {
-    invariant every done in 0..k { Machine.serve(lane: ends[done].0) called }
-    invariant @has_settled_since(old self)
-
-    @serve(id, to)
-  }
+  for (id, to) in ends { @serve(id, to) }
 }
 
 fn Machine.release_spools(edit self) {
   claim every id in @spool_ids { Machine.release(id: id) called }
   claim @has_settled_since(old self)
 
-  for k in 0..@spool_ids.size {
-    invariant every done in 0..k { Machine.release(id: @spool_ids[done]) called }
-    invariant @has_settled_since(old self)
-
-    @release(@spool_ids[k])
-  }
+  for k in 0..@spool_ids.size { @release(@spool_ids[k]) }
 }
 
 fn Machine.knit(edit self) {

@@ -37,21 +37,7 @@ pub fn Orders.look_ahead(edit self, pattern: [Yarn], knitted: Int) {
     }
   }
 
-  while @end < min(knitted + horizon, pattern.size) {
-    invariant old @end <= @end <= max(old @end, min(knitted + horizon, pattern.size))
-    invariant every color: Yarn {
-      every place: Int {
-        @has(color, place)
-          == if old @end <= place < @end {
-            pattern[place] == color
-          } else {
-            (old self).has(color, place)
-          }
-      }
-    }
-
-    @add_next(pattern[@end])
-  }
+  while @end < min(knitted + horizon, pattern.size) { @add_next(pattern[@end]) }
 }
 
 fn Orders.add_next(edit self, next: Yarn) {

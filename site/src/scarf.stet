@@ -46,8 +46,6 @@ pub fn add_to(design: [Yarn], supply: Tally, chevrons: Chevrons) -> List<Yarn> {
 
   left = supply.less(Tally.of(design))
   stripes = leftovers(left)
-  proof yarn.counts_add_up(stripes)
-  proof yarn.counts_add_up(design)
   prove if every color: Yarn { count_in(design, color) <= supply.get(color) } {
     stripes.size == scarf_size
   }

@@ -39,10 +39,6 @@ pub fn first_unsupplied(design: [Yarn], supply: Tally) -> [i32; yarn.color_count
       first[Int(other)] == design.size or (first[Int(other)] < place and left.get(other) == 0)
     }
 
-    invariant every at in 0..place {
-      is_supplied(design, supply, at) == (at < first[Int(design[at])])
-    }
-
     if left.get(color) > 0 {
       left.remove(color)
     } else {
@@ -120,10 +116,6 @@ proof fn one_is_spare(design: [Yarn], supply: Tally, place: Int, left: Tally, sp
   claim if left.get(design[place]) == 0 { left.total() + place < supply.total() + spare.total() }
 
   rest = design[place + 1..]
-  prove every color: Yarn {
-    count_in(design, color)
-      == count_in(design[..place], color) + Int(design[place] == color) + count_in(rest, color)
-  }
 
   prove if left.get(design[place]) == 0 {
     every color: Yarn { left.get(color) <= spare.get(color) + count_in(rest, color) }

@@ -32,11 +32,7 @@ pub fn Tally.of(stitches: [Yarn]) -> Tally {
   claim result.total() == stitches.size
 
   var counts: [Size; color_count] = [0; color_count]
-  for at, stitch in stitches {
-    invariant every yarn: Yarn { counts[Int(yarn)] == stitches[..at].count(it => it == yarn) }
-
-    counts[Int(stitch)] += 1
-  }
+  for stitch in stitches { counts[Int(stitch)] += 1 }
 
   Tally { counts }
 }
