@@ -45,7 +45,8 @@ spec fn Trip.has_taken(self, thread: Int, wait: Int) -> Bool {
 
 // `edits` counts the changes to the pattern and the bench. Nothing that has moved so far is still
 // moving after the tick `busy_until`. `wait` numbers the needles' waits: a new one begins with each
-// stitch that's knitted, and with each change to the bench. `digs` counts those of this wait.
+// stitch that's knitted, and with each change to the bench. `digs` counts the stitches that
+// have been dug off spools in this wait.
 pub type Machine {
   pub readonly stock: Stock<Trip>,
   pub readonly bench: Bench,
@@ -59,18 +60,23 @@ pub type Machine {
   busy_until: Int = 0,
   wait: Int = 0,
 }
-  claim every lane in 0..loose_end + 1 {
-    lane < @stock.lanes.size and every bead in @stock.lanes[lane] {
-      bead.trip.booking is none and bead.trip.trail.wait <= @wait
-    }
-  }
   claim @stock.lanes.size == lane_count and @stock.spools.size == bench.max_nodes
   claim @posts.size == bench.max_nodes and every id, post in @posts { post.is_true(@bench, id) }
-  claim @spool_ids == @bench.spool_ids() and @wait >= 0 and @digs <= max_digs
+  claim @spool_ids == @bench.spool_ids()
+  claim @wait >= 0 and @digs <= max_digs
+  claim @now >= 0 and @busy_until >= 0 and (@stock.has_begun or @now == 0)
+  // A spare bead has no booking, and its trail is from this wait or an earlier one.
+  claim every lane in 0..loose_end + 1 {
+    every bead in @stock.lanes[lane] { bead.trip.booking is none and bead.trip.trail.wait <= @wait }
+  }
   // A spare bead is on a thread that exists, and a wound stitch is on a spool that does.
   claim every id in 0..bench.max_threads { @stock.lanes[id].is_empty() or @bench.threads.has(id) }
   claim every id in 0..bench.max_nodes {
     @stock.spools[id].stitches.is_empty() or @bench.nodes.has(id)
+  }
+  // Every bead has arrived by the time that the machine stops being busy.
+  claim every lane in @stock.lanes {
+    every bead in lane { bead.trip.arrives <= max(@busy_until, @now) }
   }
   // No more beads wait on a thread than fit along it.
   claim every id, thread in @bench.threads { @stock.lanes[id].size <= thread.length() + crowding }
@@ -86,7 +92,6 @@ pub type Machine {
       0
     }
   claim @stock.knitted.size <= @orders.end
-  claim @now >= 0 and @busy_until >= 0 and (@stock.has_begun or @now == 0)
   // Each of those places has one bead of its color on the way, or else an order for one.
   claim every place in @stock.knitted.size..@stock.knitted.size + orders.horizon {
     lane = @stock.lanes[lane_for(place)]
@@ -154,7 +159,16 @@ pub fn Machine.is_finished(self) -> Bool { @stock.knitted.size == @stock.pattern
 pub fn Machine.is_working(self) -> Bool { @stock.has_begun and not @is_finished() }
 
 // Whether everything has come to rest with knitting still to do.
-pub fn Machine.is_stalled(self) -> Bool { @now - 2 > @busy_until and not @is_finished() }
+pub fn Machine.is_stalled(self) -> Bool {
+  // No stall is shown while a bead is still on its way.
+  claim if result {
+    every lane in @stock.lanes {
+      every bead in lane { bead.trip.arrives <= @now }
+    }
+  }
+
+  @now - 2 > @busy_until and not @is_finished()
+}
 
 // ## Changing the bench
 
@@ -523,7 +537,9 @@ fn Machine.book(edit self, source: Source, node: NodeId, color: Yarn) -> Bool {
   place = @orders.fill(color, from, knitted + distance + slack) else return false
   booking = Booking { route, head_start: max(place - knitted, distance) }
   send(edit @stock, source, lane_for(place), Trip { arrives: @now + distance, booking })
-  @keep_busy(distance)
+
+  // This can't call `keep_busy`, since the machine's claims don't hold until it's done.
+  @busy_until = max(@busy_until, @now + distance)
   prove (old self).wants_soon(node, color, place) and @is_coming_from(node, place)
   true
 }
