@@ -193,6 +193,7 @@ fn Machine.shelve(edit self, source: Source, node: NodeId, color: Yarn, taken: [
   }
 
   claim @has_only_left(old self, node) and @has_settled_since(old self)
+  claim every thread in taken { @stock.lanes[thread].size <= old @stock.lanes[thread].size }
   claim every lane in loose_end + 1..lane_count {
     @stock.lanes[lane].size == old @stock.lanes[lane].size
   }

@@ -173,9 +173,10 @@ pub fn Machine.is_stalled(self) -> Bool {
 // ## Running
 
 pub fn Machine.tick(edit self) {
-  // No junction or spool is passed over.
+  // The spools are surveyed afresh, and no junction or spool is passed over.
   claim if @stock.has_begun {
-    Machine.serve_threads called
+    Holding.survey called
+      and Machine.serve_threads called
       and Machine.serve(lane: loose_end) called
       and Machine.release_spools called
   }
