@@ -4,6 +4,7 @@ A sweater of 50,000 stitches lies on a table, and comes apart from the neck down
 
     stet run     # serves it at http://127.0.0.1:8080
     stet test    # the page's tests draw in software, and take a few minutes
+    stet prove   # proves the claims
 
 ## What you can do
 - **Watch.** With Hands-free on, it starts by itself, mends its own stalls and goes on to the next sweater. Changing anything turns that off.
@@ -14,30 +15,58 @@ A sweater of 50,000 stitches lies on a table, and comes apart from the neck down
 - **Look closer** with the wheel or a pinch. The two magnifying glasses follow the work, or the pointer when it's on a sweater.
 
 ## The rules
-Only `Stock`, in stock.stet, can move a stitch. These are **proved**, whatever the rest of the program asks of it:
+### Proved
+**Stitches.** Only `Stock` can move one, so these hold whatever the rest of the program asks of it.
 - The number of stitches of each color never changes. Those in the old sweater, on their way, on spools and knitted always add up to the sweater that there was at first.
 - A spool holds at most 2,500 stitches, and takes one whenever it has room. It gives back its newest first, and only winding and unwinding change what's on it.
 - The needles take a stitch exactly when it's the color that the pattern calls for next. What's knitted is always the start of the pattern, and is never undone.
-- The shortage of each color is counted correctly. Unraveling can begin exactly when nothing is short, and until then the sweater stays whole.
-- Once it has begun, a pattern that would run short is refused, so there's always enough unknitted yarn to finish.
+- Unraveling can begin exactly when nothing is short, and until then the sweater stays whole. Once it has begun, a pattern that would run short is refused, so there's always enough unknitted yarn to finish.
 
-It's also proved, in bench.stet, that both ends of every thread are on something, and that the first and last rings are always there. The search for a place for a new spool is proved to give only a spot where one fits, and to give one unless the table is full: it has more than 190 of its 192 threads, or a spool fits at none of the spots, which are 20 units apart. That proof leaves out the test of whether a spool fits, which also limits a table to 64 rings and spools.
+**Counts.** These are proved of the `Report` that the page's bars are drawn from.
+- Its four counts are those of the stitches themselves, and add up to 50,000. Each color's shortage and spare yarn are right for the pattern as it is now.
+- It says that the pattern is short exactly when it is, and its message then has an entry for every color that's short. The wording of an entry is only tested.
+- It says "Finished" exactly when all 50,000 are knitted.
 
-These are **only tested**:
-- A junction sends a stitch to the needles if its turn will come by about the time it gets there. Otherwise the stitch goes to a spool of its own color, or an empty one. When the needles lack a color, it may go on top of one that they don't want yet, which is dug out later. A stitch that they're waiting for leaves the top of its spool before another color is wound on.
-- Whatever threads are drawn, the knitting gets on or a stall is shown. Beads use threads that lead back like any others, but while the needles wait, a bead on its way to a spool never takes the same thread twice. If it has no other way, it stops until they knit or the table changes.
-- Taking the advice at each stall finishes the knitting. That's tried for every sweater with every design, with each thread back between the first three rings, for random stripes, and after random changes to the threads. On a full table there may be no advice.
-- The scarf uses exactly what the design leaves. "Make do" recolors only the stitches that had no yarn. After unraveling begins, the brush stops when its color runs out, and can't change the next 1,400 stitches.
-- The shortage, the counts and the stalls are shown on the page, and the sweaters, chart, threads, beads, rings, spools, needles and glasses are in the picture. No proof covers what's drawn. It has only been run on Chromium's software GPU.
+**The pattern.**
+- The scarf uses exactly what the design leaves. If the design is short, the scarf doesn't add to that.
+- "Make do" recolors the stitches that had no yarn, and no others, and leaves nothing short. They're the ones that the chart is told to stripe in pink.
+- Once unraveling has begun, nothing can change the next 1,400 stitches.
+- The brush only paints stitches that it passes over. It paints all of them that can still change, unless unraveling has begun and its color runs out. Which stitches it passes over is only tested.
+- A stroke, an undo or "Make do" is never lost for want of yarn. What an undo brings back is only tested.
+
+**Beads.**
+- Both ends of every thread are on something, and the first and last rings are always there.
+- A spare bead is on the loose end or on a thread that exists, and only goes on by a thread that starts where it is. A wanted bead has a route from where it set off to the last ring, along threads that exist and join at junctions. A snip leaves no stitch on what it removes.
+- A junction or a spool sends its stitch to the needles exactly when it's wanted soon. That means that threads lead there, and that one of the next 1,400 places is for its color, has no bead on the way, and would come up at most 200 stitches after it arrived. A place that it would be late for is left to a nearer spool, if one had that color on top earlier in the tick.
+- Every thread and spool gets its turn in each tick, and the needles never turn away the bead that has come for their place.
+- A bead may take any thread again once the needles knit or the table changes.
+
+**Stalls.**
+- Whatever threads are drawn, a table that's left to run finishes or stalls. While the needles wait, a bead on its way to a spool never takes the same thread twice, and at most 50,000 stitches are dug off spools. That limit is checked at each dig, and reaching it would end in a stall. No table is known to come near it.
+- After each frame, there's a stall to show exactly when the table has come to rest unfinished. No bead is then still on its way. When a stall is found, it names the color that the needles want.
+- The search for a place for a new spool gives only a spot where one fits, and gives one unless the table is full: it has more than 190 of its 192 threads, or a spool fits at none of the spots, which are 20 units apart. That proof leaves out the test of whether a spool fits, which also limits a table to 64 rings and spools.
+
+The proofs don't rule out a panic, which would stop the table, and they set no useful limit on how long it may take to stall.
+
+### Checked as it runs
+- The old sweater's shape has 50,000 stitches, and the new one's has 40,000. That's checked when the page opens.
+
+### Only tested
+- A route is the shortest one.
+- A stitch that isn't wanted soon goes to the fullest spool of its own color, or an empty one. When the needles lack a color, it may go on top of one that they don't want yet, which is dug out later. A stitch that they're waiting for leaves the top of its spool before another color is wound on.
+- Beads use threads that lead back like any others. One whose only way on is a thread that it has taken stops, and goes on once the needles knit or the table changes.
+- A stall's cause and advice are right, and taking the advice at each stall finishes the knitting. That's tried for every sweater with every design, with each thread back between the first three rings, for random stripes, and after random changes to the threads. On a full table there may be no advice, and the stall then says that the table is full. If no cause could be found, it would say that the color "isn't getting through". The tests fail if that happens, or if the limit on digging is reached.
+- The clock and the pointer drive the table as they should, the bars show what the `Report` says, and the sweaters, chart, threads, beads, rings, spools, needles and glasses are in the picture. No proof covers what's drawn. It has only been run on Chromium's software GPU.
 
 ## The code
 It's all in site/src.
 
 | Files | |
 |-|-|
-| yarn, spool, stock | the proved rules |
+| yarn, spool, stock | the stitches, and the only ways to move them |
 | bench, curve, routes | the junctions, spools and threads, and the ways across them |
-| machine, orders, holding, stall | what moves in each tick, and why nothing does |
+| machine, dispatch, rewiring, orders, holding | what moves in each tick, and when the bench changes |
+| settling, stall | why the moving always ends, and why nothing moves |
 | piece, layout, sweaters, designs, scarf, shortage, job | the garments and their patterns |
 | world, hand, brush, helper, camera, loupe, beads | the table, and what the pointer and the clock do to it |
 | app, surface, bars, help, desk, report | the page |
