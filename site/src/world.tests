@@ -153,6 +153,32 @@ test "whatever the pointer does, all fifty thousand stitches are accounted for a
   }
 }
 
+type Side = Int where 320 <= it <= 2000
+
+// A dragged pointer is followed beyond the window's edges.
+type Anywhere = Int where -2000 <= it <= 3000
+
+test "wherever a ring or a spool is put, it's between the bars in a window of any shape" (
+  across: Across,
+  down: Anywhere,
+  width: Side,
+  height: Side,
+) {
+  var state = World()
+  at = vec2(F32(across), F32(down))
+  for tool in [Tool.thread, :spool] {
+    state.obey(:choose_tool(tool))
+    from = if tool == :thread { second_ring } else { at - vec2(100, 0) }
+    draw_thread(edit state, [from, at]) catch _ {}
+  }
+
+  state.camera.resize(vec2(F32(width), F32(height)))
+  for _, node in state.job.machine.bench.nodes {
+    pixel = state.camera.to_window(node.at)
+    expect 0 <= pixel.x <= F32(width) and 56 <= pixel.y <= F32(height - 72)
+  }
+}
+
 // ## Threads that lead back
 
 const first_ring = vec2(660, 400)
