@@ -1,5 +1,6 @@
 // The junctions and spools on the table, and the threads that join them.
 import shading { Vec2, vec2 }
+import ./camera { table_size, table_top_left }
 import ./curve { Curve }
 
 pub const max_nodes = 64
@@ -75,11 +76,14 @@ pub fn Bench.nearest(self, at: Vec2, suits: fn(NodeId, Node) -> Bool) -> NodeId?
   @nodes.keys().filter(id => suits(id, @nodes[id])).min_by(id => (@nodes[id].at - at).length())
 }
 
-// The clear part of the table runs down its middle, and is wider below the sweaters.
+// The clear part of the table runs down its middle, and is wider below the sweaters. At the
+// top and the bottom, a spool may hang over the edge, but a ring has to be all in sight.
 pub fn Bench.has_room(self, kind: Kind, at: Vec2) -> Bool {
   (left, right): (F32, F32) = if at.y > 630 + kind.radius { (455, 1385) } else { (575, 1272) }
   is_clear = left + kind.radius < at.x < right - kind.radius
-  is_clear and @nodes.size < max_nodes and @node_at(at, kind.radius + 6) is none
+  margin = Kind.junction.radius
+  is_in_sight = margin < at.y - table_top_left.y < table_size.y - margin
+  is_clear and is_in_sight and @nodes.size < max_nodes and @node_at(at, kind.radius + 6) is none
 }
 
 pub fn Bench.thread_at(self, at: Vec2, slack: F32) -> ThreadId? {

@@ -1,9 +1,9 @@
 // The part of the table that the window shows.
 import shading { Camera2d, Vec2, vec2 }
 
-// Everything that's on the table at the start is inside this rectangle.
-const table_top_left = vec2(-10, 0)
-const table_size = vec2(1860, 960)
+// The part of the table that can be seen in a window of any shape.
+pub const table_top_left = vec2(-10, 0)
+pub const table_size = vec2(1860, 960)
 
 // The page's bars cover this many pixels at the top and the bottom of the window.
 const top_bar: F32 = 56

@@ -89,7 +89,7 @@ test "a stall on a full table says so, and snipping something brings the advice 
   var state = World()
   var network = state.job.machine.bench
   for k in 0..200 {
-    _ = network.add_node(:junction, vec2(F32(600 + k % 14 * 50), F32(830 + k / 14 * 50)))
+    _ = network.add_node(:junction, vec2(F32(510 + k % 19 * 45), F32(830 + k / 19 * 45)))
   }
 
   expect network.nodes.size == 64
