@@ -37,8 +37,16 @@ pub const reach: F32 = 12
 
 pub fn Hand.new() -> Hand { Hand {} }
 
+// Whether a bench has what a thread is being drawn from, if one is.
+pub spec fn Hand.is_on(self, network: Bench) -> Bool {
+  if @grip is :threading(from, _) { network.nodes.has(from) }
+}
+
+// A press can come with no lift since the last one, so it first drops whatever was held.
 pub fn Hand.press(edit self, at: Vec2, edit work: Job, pieces: Layout) {
-  @at = at
+  claim @is_on(work.machine.bench)
+
+  (@at, @grip) = (at, :open)
   if brush.is_on_chart(at) {
     if @brush.is_too_late(work, pieces, at) { fail Refusal.too_late }
     @grip = :painting

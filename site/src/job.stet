@@ -96,7 +96,11 @@ pub fn Job.set_bench(edit self, take network: Bench) {
   @machine.set_bench(network)
 }
 
-pub fn Job.mend(edit self, advice: Mend) { advice.apply(edit @machine) }
+pub fn Job.mend(edit self, advice: Mend) {
+  claim @machine.bench.keeps(old @machine.bench)
+
+  advice.apply(edit @machine)
+}
 
 // ## The design
 

@@ -106,7 +106,7 @@ fn opens_a_way(network: Bench, from: NodeId, to: NodeId, homes: [NodeId]) -> Boo
 }
 
 pub fn Mend.apply(self, edit works: Machine) {
-  claim not works.is_stalled()
+  claim not works.is_stalled() and works.bench.keeps(old works.bench)
 
   var made = works.bench
   _ = match self {

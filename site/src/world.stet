@@ -65,7 +65,7 @@ pub type World {
   // A stall never takes the place of a shortage.
   claim @stall is none or @job.machine.stock.has_begun
   // A thread is never being drawn from something that has gone.
-  claim if @hand.grip is :threading(from, _) { @job.machine.bench.nodes.has(from) }
+  claim @hand.is_on(@job.machine.bench)
 
 pub fn World.new() -> World {
   pieces = Layout()
