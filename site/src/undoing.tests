@@ -1,0 +1,45 @@
+// What Undo brings back, and that nothing else loses someone's work.
+import shading { Vec2, vec2 }
+import ./hand { Refusal }
+import ./report { Report }
+import ./world { World }
+import ./yarn { Yarn }
+
+// The fox is madder at its forehead. The hem is among the first 1,400 stitches.
+const forehead = vec2(1552, 215)
+const hem = vec2(1552, 469)
+
+fn dab(edit state: World, color: Yarn, at: Vec2) {
+  state.obey(:choose_color(color))
+  state.obey(:press(state.camera.to_window(at)))
+  state.obey(:lift)
+}
+
+test "a click that paints nothing isn't a step to undo" {
+  var state = World()
+  fox = copy state.job.colors()
+  dab(edit state, :moss, forehead)
+  for _ in 0..40 { dab(edit state, :moss, forehead) }
+  state.obey(:undo)
+  expect state.job.colors() == fox and not Report.of(state).can_undo
+}
+
+test "an undo passes over a stroke that's too late to take back" {
+  var state = World()
+  state.obey(:choose_width(:fine))
+  dab(edit state, :sky, forehead)
+  dab(edit state, :sky, hem)
+  spare = state.job.spare.get(:madder)
+  state.obey(:play_or_pause)
+  state.obey(:undo)
+  expect state.job.spare.get(:madder) < spare
+}
+
+test "an undo that can change nothing says so, and keeps its step" {
+  var state = World()
+  state.obey(:choose_width(:fine))
+  dab(edit state, :sky, hem)
+  state.obey(:play_or_pause)
+  expect state.obey(:undo) fails Refusal.too_late
+  expect Report.of(state).can_undo
+}
