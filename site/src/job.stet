@@ -164,6 +164,9 @@ pub fn Job.can_undo(self) -> Bool { @history.can_undo() }
 
 // Paint that has been knitted stays, and may have used yarn that the earlier design counted on.
 pub fn Job.undo(edit self, pieces: Layout) {
+  // A step is only used up if something is taken back.
+  claim @colors() != (old self).colors() or identical(self, old self)
+
   var earlier = copy @colors()
   if not @history.undo(edit earlier) { return }
   fixed = @first_free_place()

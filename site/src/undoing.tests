@@ -43,3 +43,47 @@ test "an undo that can change nothing says so, and keeps its step" {
   expect state.obey(:undo) fails Refusal.too_late
   expect Report.of(state).can_undo
 }
+
+// With so few places, strokes often paint what has that color already.
+type Place = Int where 0 <= it < 3
+
+type Move = press(Yarn, Place) | drag_to(Place) | lift | make_do | undo
+
+fn pixel_of(state: World, place: Place) -> Vec2 {
+  state.camera.to_window(forehead + vec2(F32(place) * 8, 0))
+}
+
+test "before unraveling, Undo goes back through the charts that there were, a stroke at a time" (
+  moves: [Move; 12],
+  is_short: Bool,
+) {
+  set_time_limit(3m)
+  var state = World(), charts = List<List<Yarn>>(), is_same_stroke = false
+  if is_short { state.obey(:choose_sweater(:argyle)) }
+  for move in moves {
+    before = copy state.job.colors()
+    match move {
+      :press(color, place) => {
+        state.obey(:choose_color(color))
+        state.obey(:press(pixel_of(state, place)))
+      }
+      :drag_to(place) => state.obey(:move(pixel_of(state, place)))
+      :lift => state.obey(:lift)
+      :make_do => {
+        state.obey(:lift)
+        state.obey(:make_do)
+      }
+      :undo => state.obey(:undo)
+    }
+
+    if move is not :drag_to(_) { is_same_stroke = false }
+    if move is :undo {
+      expect state.job.colors() == (charts.pop() else before)
+    } else if state.job.colors() != before and not is_same_stroke {
+      charts.push(before)
+      is_same_stroke = true
+    }
+
+    expect Report.of(state).can_undo == not charts.is_empty()
+  }
+}
