@@ -25,8 +25,8 @@ test "a dab paints the stitches under the brush and no others, and takes them fr
 test "painting can make a shortage before unraveling begins, and undoing it mends that" {
   pieces = Layout()
   var work = fox_job(pieces)
-  work.remember()
   paint_band(edit work, pieces)
+  work.remember(fox_job(pieces).colors())
   expect work.accounts[Int(Yarn.madder)].shortage() > 0
   work.undo(pieces)
   expect work.colors() == fox_job(pieces).colors()
@@ -47,8 +47,8 @@ test "once it has begun, the brush spares what's ordered, and runs dry" {
 test "undoing leaves alone the paint that has been knitted" {
   pieces = Layout()
   var work = fox_job(pieces)
-  work.remember()
   Brush { color: :cream, width: :fine }.stroke(edit work, pieces, vec2(1460, 60), vec2(1460, 480))
+  work.remember(fox_job(pieces).colors())
   painted = copy work.colors()
   work.begin()
   work.tick()
@@ -63,11 +63,11 @@ test "undoing makes do, if the knitted paint took yarn that the earlier design n
   (fox, spare) = (copy work.colors(), work.spare.get(:madder))
 
   // The fox's madder moves to the hem, where 2,000 more stitches of it are then knitted.
-  work.remember()
   hem = fox[..2000].count(color => color == :madder)
   painted = List.filled(2000, Yarn.madder)
     + fox[2000..].map(color => if color == :madder { Yarn.gold } else { color })
   work.recolor(pieces, shortage.make_do(painted, Tally.of(work.machine.stock.original)))
+  work.remember(fox)
   work.begin()
   while work.first_free_place() < 2000 {
     work.tick()

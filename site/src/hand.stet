@@ -22,7 +22,7 @@ pub table Refusal | message: Str {
   fixed           | "The first and last rings have to stay."
 }
 
-pub type Grip = open | painting | threading(from: NodeId, path: List<Vec2>)
+pub type Grip = open | painting(is_remembered: Bool) | threading(from: NodeId, path: List<Vec2>)
 
 // `at` is where the pointer is on the table, if it's over it.
 pub type Hand {
@@ -49,9 +49,8 @@ pub fn Hand.press(edit self, at: Vec2, edit work: Job, pieces: Layout) {
   (@at, @grip) = (at, :open)
   if brush.is_on_chart(at) {
     if @brush.is_too_late(work, pieces, at) { fail Refusal.too_late }
-    @grip = :painting
-    work.remember()
-    @brush.stroke(edit work, pieces, at, at)
+    @grip = :painting(false)
+    @paint(edit work, pieces, at, at)
     return
   }
 
@@ -68,14 +67,21 @@ pub fn Hand.press(edit self, at: Vec2, edit work: Job, pieces: Layout) {
 
 pub fn Hand.move(edit self, to: Vec2, edit work: Job, pieces: Layout) {
   from = replace(edit @at, to) else to
-  if @grip is :painting { @brush.stroke(edit work, pieces, from, to) }
+  if @grip is :painting(_) { @paint(edit work, pieces, from, to) }
   if edit @grip is :threading(_, path) { path.push(to) }
+}
+
+// A whole stroke is one step to undo, from when it first changes a stitch.
+fn Hand.paint(edit self, edit work: Job, pieces: Layout, from: Vec2, to: Vec2) {
+  before = copy work.colors()
+  @brush.stroke(edit work, pieces, from, to)
+  if @grip == :painting(false) and work.remember(before) { @grip = :painting(true) }
 }
 
 pub fn Hand.lift(edit self, edit work: Job) {
   match replace(edit @grip, :open) {
     :open => {}
-    :painting => if work.machine.stock.has_begun and work.spare.get(@brush.color) == 0 {
+    :painting(_) => if work.machine.stock.has_begun and work.spare.get(@brush.color) == 0 {
       fail Refusal.dry
     }
     :threading(from, path) => finish_thread(edit work, from, path)

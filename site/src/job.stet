@@ -149,31 +149,57 @@ pub fn Job.make_do(edit self, pieces: Layout) {
     (@colors()[place] == color) == (place < (old @first_unsupplied)[Int(color)])
   }
 
-  @remember()
+  before = copy @colors()
   mended = shortage.make_do(@colors(), @supply)
   proof shortage.a_start_that_fits_is_supplied(@colors(), @supply, @first_free_place())
   @recolor(pieces, mended)
+  @remember(before)
 }
 
 // ## Undoing
 
-// Call this before a change to the design.
-pub fn Job.remember(edit self) { @history.record(@colors()) }
+// Call this after a change to the design, with the colors from before it. It's only a step if they
+// differ.
+pub fn Job.remember(edit self, take before: List<Yarn>) -> ignorable Bool {
+  if before == @colors() { return false }
+  @history.record(before)
+  true
+}
 
 pub fn Job.can_undo(self) -> Bool { @history.can_undo() }
 
-// Paint that has been knitted stays, and may have used yarn that the earlier design counted on.
-pub fn Job.undo(edit self, pieces: Layout) {
+// Takes back the latest step that it isn't too late for, and returns false if there's none.
+pub fn Job.undo(edit self, pieces: Layout) -> ignorable Bool {
   // A step is only used up if something is taken back.
-  claim @colors() != (old self).colors() or identical(self, old self)
+  claim if result { @colors() != (old self).colors() } else { identical(self, old self) }
 
-  var earlier = copy @colors()
-  if not @history.undo(edit earlier) { return }
+  var steps = @history, earlier = copy @colors()
+  while steps.undo(edit earlier) {
+    invariant identical(self, old self)
+
+    colors = @nearest_to(earlier)
+    if colors == @colors() { continue }
+    @recolor(pieces, colors)
+    @history = steps
+    return true
+  }
+
+  false
+}
+
+// As much of an earlier design as can still be had. Paint that has been knitted stays, and may have
+// used yarn that the earlier design counted on.
+fn Job.nearest_to(self, earlier: [Yarn]) -> List<Yarn> {
+  claim result.size == piece.new_size
+  claim result[..@first_free_place()] == @colors()[..@first_free_place()]
+  claim if @machine.stock.has_begun {
+    is_enough(@machine.stock.original, result)
+  } else {
+    result == earlier[..piece.new_size]
+  }
+
   fixed = @first_free_place()
   joined = @colors()[..fixed] + earlier[fixed..piece.new_size]
   proof shortage.a_start_that_fits_is_supplied(joined, @supply, fixed)
-  @recolor(
-    pieces,
-    if @machine.stock.has_begun { shortage.make_do(joined, @supply) } else { joined },
-  )
+  if @machine.stock.has_begun { shortage.make_do(joined, @supply) } else { joined }
 }

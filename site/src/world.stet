@@ -5,7 +5,7 @@ import ./bench { Bench }
 import ./brush { Width }
 import ./camera { Camera }
 import ./designs { Design }
-import ./hand { Hand, Tool }
+import ./hand { Hand, Refusal, Tool }
 import ./helper { Chore, Helper }
 import ./job { Job }
 import ./layout { Layout }
@@ -96,7 +96,7 @@ fn World.carry_out(edit self, command: Command) {
     :mend => @mend()
     :next_sweater => @next_sweater()
     :set_hands_free(is_on) => @helper = if is_on { Helper() } else { none }
-    :undo => @job.undo(@layout)
+    :undo => @undo()
     :choose_tool(tool) => @hand.tool = tool
     :choose_color(color) => @hand.brush.color = color
     :choose_width(width) => @hand.brush.width = width
@@ -121,6 +121,12 @@ fn World.play_or_pause(edit self) {
 
 fn World.mend(edit self) {
   if @stall.take()?.mend is some(advice) { @job.mend(advice) }
+}
+
+// An undo ends the stroke that's being made, or the rest of that would have no step.
+fn World.undo(edit self) {
+  if @hand.grip is :painting(_) { @hand.withdraw() }
+  if @job.can_undo() and not @job.undo(@layout) { fail Refusal.too_late }
 }
 
 fn World.next_sweater(edit self) {
