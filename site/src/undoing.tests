@@ -2,7 +2,7 @@
 import shading { Vec2, vec2 }
 import ./hand { Refusal }
 import ./report { Report }
-import ./world { World }
+import ./world { Command, World }
 import ./yarn { Yarn }
 
 // The fox is madder at its forehead. The hem is among the first 1,400 stitches.
@@ -42,6 +42,30 @@ test "an undo that can change nothing says so, and keeps its step" {
   state.obey(:play_or_pause)
   expect state.obey(:undo) fails Refusal.too_late
   expect Report.of(state).can_undo
+}
+
+test "a painting that another design replaces is brought back by Undo" {
+  var state = World()
+  dab(edit state, :moss, forehead)
+  painting = copy state.job.colors()
+  state.obey(each(Command.choose_design(:sunrise), :next_sweater))
+  if each(false, true) {
+    state.obey(:play_or_pause)
+    state.step(10)
+  }
+
+  state.obey(:undo)
+  expect state.job.colors() == painting
+  expect state.job.sweater == :fair_isle and state.job.design == :fox
+}
+
+test "a painting that had to make do can be had again with a sweater that has the yarn" {
+  var state = World()
+  dab(edit state, :moss, forehead)
+  painting = copy state.job.colors()
+  commands: List<Command> = [:choose_sweater(:argyle), :make_do, :choose_sweater(:fair_isle), :undo]
+  for command in commands { state.obey(command) }
+  expect state.job.colors() == painting
 }
 
 // With so few places, strokes often paint what has that color already.
