@@ -1,7 +1,9 @@
 // What Undo brings back, and that nothing else loses someone's work.
 import shading { Vec2, vec2 }
+import ./designs { Design }
 import ./hand { Refusal }
 import ./report { Report }
+import ./sweaters { Sweater }
 import ./world { Command, World }
 import ./yarn { Yarn }
 
@@ -109,5 +111,45 @@ test "before unraveling, Undo goes back through the charts that there were, a st
     }
 
     expect Report.of(state).can_undo == not charts.is_empty()
+  }
+}
+
+// What can be done from the bars, other than undoing.
+type Choice = sweater(Sweater) | design(Design) | start_over | next_sweater | make_do | knit
+
+fn choose(edit state: World, choice: Choice) {
+  state.obey(match choice {
+    :sweater(sweater) => :choose_sweater(sweater)
+    :design(design) => :choose_design(design)
+    :start_over => :start_over
+    :next_sweater => :next_sweater
+    :make_do => :make_do
+    :knit => :play_or_pause
+  })
+
+  state.step(1)
+}
+
+test "whatever is chosen after a painting is made, Undo leads back to it" (
+  turns: [(Yarn?, Choice, Choice); 3],
+) {
+  set_time_limit(3m)
+  var state = World(), paintings = List<(Design, List<Yarn>)>()
+  state.obey(:set_hands_free(false))
+  for k, (paint, first, second) in turns {
+    before = copy state.job.colors()
+    if paint is some(color) {
+      dab(edit state, color, forehead + vec2(F32(k) * 30, 0)) catch Refusal(_) {}
+    }
+
+    if state.job.colors() != before { paintings.push((state.job.design, state.job.colors())) }
+    for choice in [first, second] { choose(edit state, choice) }
+  }
+
+  // Starting over frees the stitches that the needles have reached.
+  state.obey(:start_over)
+  for (design, colors) in reverse paintings {
+    while state.job.colors() != colors and Report.of(state).can_undo { state.obey(:undo) }
+    expect state.job.colors() == colors and state.job.design == design
   }
 }
