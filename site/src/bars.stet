@@ -108,7 +108,7 @@ view Paints(news: Report) {
     <button
       class="ghost icon"
       aria-label="Undo"
-      data-tip="Undo the last stroke"
+      data-tip="Undo the last change to the chart"
       disabled={not news.can_undo}
       on.click={send(:undo)}
     >

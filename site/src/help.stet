@@ -12,7 +12,7 @@ live keys: List<shortcuts.Command<Command>> = [
   shortcuts.Command { id: Command.choose_tool(:thread), label: "Thread", keys: "t" },
   shortcuts.Command { id: Command.choose_tool(:spool), label: "Spool", keys: "s" },
   shortcuts.Command { id: Command.choose_tool(:snip), label: "Snip", keys: "x" },
-  shortcuts.Command { id: Command.undo, label: "Undo a stroke", keys: "mod+z" },
+  shortcuts.Command { id: Command.undo, label: "Undo on the chart", keys: "mod+z" },
 ]
   + Yarn.all.map(color => shortcuts.Command {
     id: Command.choose_color(color),

@@ -12,17 +12,23 @@ import ./stock { Account, is_enough }
 import ./sweaters { Sweater }
 import ./yarn { Tally, Yarn, count_in }
 
-// `design` is the one that the pattern started from. `spare` is what's left over for the scarf.
-// Like `accounts` and `first_unsupplied`, it follows from the pattern, but takes a while to count.
+// A chart that Undo can go back to, and the job that it was part of.
+data Draft { colors: List<Yarn>, sweater: Sweater, design: Design, sheet: Int }
+  where colors.size == piece.new_size
+
+// `design` is the one that the pattern started from, and each that's chosen is on a new `sheet`.
+// `spare` is what's left over for the scarf. Like `accounts` and `first_unsupplied`, it follows
+// from the pattern, but takes a while to count.
 pub type Job {
   pub readonly sweater: Sweater,
   pub readonly design: Design,
+  pub readonly sheet: Int = 0,
   pub readonly accounts: List<Account>,
   pub readonly spare: Tally,
   pub readonly first_unsupplied: [i32; yarn.color_count],
   pub readonly machine: Machine,
   supply: Tally,
-  history: undo.History<List<Yarn>> = undo.History.new(40),
+  history: undo.History<Draft> = undo.History.new(40),
 }
   claim @machine.stock.original.size == 50_000 and @machine.stock.pattern.size == 50_000
   claim @supply.total() == 50_000 and every color: Yarn {
@@ -76,7 +82,15 @@ pub fn Job.again(self, pieces: Layout, sweater: Sweater) -> Job {
   claim result.colors() == @colors() and identical(result.machine.bench, @machine.bench)
   claim result.sweater == sweater and not result.machine.stock.has_begun
 
-  Job(pieces, sweater, @design, @colors(), @machine.bench)
+  Job { ..Job(pieces, sweater, @design, @colors(), @machine.bench), sheet: @sheet, history: @history }
+}
+
+// Another design, which can be undone if it replaces a painting. A ready-made one isn't kept, or
+// the helper would push every painting out of the history in the end.
+pub fn Job.with_design(self, pieces: Layout, sweater: Sweater, design: Design, network: Bench) -> Job {
+  var history = @history
+  if @colors() != @design.stitches(pieces.new_sweater) { history.record(@draft_of(@colors())) }
+  Job { ..Job.ready_made(pieces, sweater, design, network), sheet: @sheet + 1, history }
 }
 
 // ## The machine
@@ -160,10 +174,14 @@ pub fn Job.make_do(edit self, pieces: Layout) {
 
 // Call this after a change to the design, with the colors from before it. It's only a step if they
 // differ.
-pub fn Job.remember(edit self, take before: List<Yarn>) -> ignorable Bool {
+pub fn Job.remember(edit self, before: [Yarn]) -> ignorable Bool {
   if before == @colors() { return false }
-  @history.record(before)
+  @history.record(@draft_of(before))
   true
+}
+
+fn Job.draft_of(self, colors: [Yarn]) -> Draft {
+  Draft { colors, sweater: @sweater, design: @design, sheet: @sheet }
 }
 
 pub fn Job.can_undo(self) -> Bool { @history.can_undo() }
@@ -173,15 +191,27 @@ pub fn Job.undo(edit self, pieces: Layout) -> ignorable Bool {
   // A step is only used up if something is taken back.
   claim if result { @colors() != (old self).colors() } else { identical(self, old self) }
 
-  var steps = @history, earlier = copy @colors()
-  while steps.undo(edit earlier) {
+  // A painting that was replaced comes back whole, so its job starts over.
+  var steps = @history, earlier = @draft_of(@colors())
+  if not steps.undo(edit earlier) { return false }
+  if earlier.sheet != @sheet and earlier.colors != @colors() {
+    restarted = Job(pieces, earlier.sweater, earlier.design, earlier.colors, @machine.bench)
+    self = Job { ..restarted, sheet: earlier.sheet, history: steps }
+    return true
+  }
+
+  // This stops at the start of the sheet, since going further would throw away what's painted on it.
+  while earlier.sheet == @sheet {
     invariant identical(self, old self)
 
-    colors = @nearest_to(earlier)
-    if colors == @colors() { continue }
-    @recolor(pieces, colors)
-    @history = steps
-    return true
+    colors = @nearest_to(earlier.colors)
+    if colors != @colors() {
+      @recolor(pieces, colors)
+      @history = steps
+      return true
+    }
+
+    if not steps.undo(edit earlier) { break }
   }
 
   false

@@ -153,3 +153,25 @@ test "whatever is chosen after a painting is made, Undo leads back to it" (
     expect state.job.colors() == colors and state.job.design == design
   }
 }
+
+test "Undo doesn't throw away a painting that it's too late to take back, to reach the one before" {
+  var state = World()
+  dab(edit state, :moss, forehead)
+  state.obey(:next_sweater)
+  state.obey(:choose_width(:fine))
+  dab(edit state, :gold, hem)
+  painting = copy state.job.colors()
+  state.obey(:play_or_pause)
+  expect state.obey(:undo) fails Refusal.too_late
+  expect state.job.colors() == painting
+}
+
+test "a painting is still there after the helper has fetched fifty more sweaters" {
+  set_time_limit(3m)
+  var state = World()
+  dab(edit state, :moss, forehead)
+  painting = copy state.job.colors()
+  for _ in 0..50 { state.obey(:next_sweater) }
+  state.obey(:undo)
+  expect state.job.colors() == painting
+}

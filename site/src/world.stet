@@ -90,7 +90,7 @@ fn World.carry_out(edit self, command: Command) {
     :set_pace(pace) => @pace = pace
     :choose_sweater(sweater) => @lay_out(@job.again(@layout, sweater))
     :choose_design(design) =>
-      @lay_out(Job.ready_made(@layout, @job.sweater, design, @job.machine.bench))
+      @lay_out(@job.with_design(@layout, @job.sweater, design, @job.machine.bench))
     :start_over => @lay_out(@job.again(@layout, @job.sweater))
     :make_do => @job.make_do(@layout)
     :mend => @mend()
@@ -126,12 +126,15 @@ fn World.mend(edit self) {
 // An undo ends the stroke that's being made, or the rest of that would have no step.
 fn World.undo(edit self) {
   if @hand.grip is :painting(_) { @hand.withdraw() }
-  if @job.can_undo() and not @job.undo(@layout) { fail Refusal.too_late }
+  if not @job.can_undo() { return }
+  var undone = @job
+  if not undone.undo(@layout) { fail Refusal.too_late }
+  if undone.sheet == @job.sheet { @job = undone } else { @lay_out(undone) }
 }
 
 fn World.next_sweater(edit self) {
   next = Sweater.all[(Int(@job.sweater) + 1) % Sweater.all.size]
-  @lay_out(Job.ready_made(@layout, next, next.design, Bench.starter()))
+  @lay_out(@job.with_design(@layout, next, next.design, Bench.starter()))
 }
 
 fn World.lay_out(edit self, take next: Job) {
