@@ -1,5 +1,6 @@
 // What Undo brings back, and that nothing else loses someone's work.
 import shading { Vec2, vec2 }
+import ./bench { Bench }
 import ./designs { Design }
 import ./hand { Refusal }
 import ./report { Report }
@@ -174,4 +175,23 @@ test "a painting is still there after the helper has fetched fifty more sweaters
   for _ in 0..50 { state.obey(:next_sweater) }
   state.obey(:undo)
   expect state.job.colors() == painting
+}
+
+// ## The table
+
+test "the next sweater is unraveled on the table that someone has built" {
+  var state = World()
+  state.obey(:choose_tool(:spool))
+  state.obey(:press(state.camera.to_window(vec2(540, 850))))
+  state.obey(:next_sweater)
+  expect state.job.machine.bench.spool_ids().size == 6
+}
+
+test "a table that only advice has changed is cleared for the next sweater" {
+  var state = World()
+  while state.stall is none { state.step(0.25) }
+  state.obey(:mend)
+  expect state.job.machine.bench != Bench.starter()
+  state.obey(:next_sweater)
+  expect state.job.machine.bench == Bench.starter()
 }
