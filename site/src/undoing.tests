@@ -2,7 +2,7 @@
 import shading { Vec2, vec2 }
 import ./bench { Bench }
 import ./designs { Design }
-import ./hand { Refusal }
+import ./hand { Refusal, Tool }
 import ./report { Report }
 import ./sweaters { Sweater }
 import ./world { Command, World }
@@ -194,4 +194,29 @@ test "a table that only advice has changed is cleared for the next sweater" {
   expect state.job.machine.bench != Bench.starter()
   state.obey(:next_sweater)
   expect state.job.machine.bench == Bench.starter()
+}
+
+test "whatever is chosen or undone, a table that was changed by hand stays as it is" (
+  tool: Tool,
+  turns: [(Choice, Bool); 3],
+) {
+  set_time_limit(3m)
+  var state = World()
+  dab(edit state, :moss, forehead)
+  state.obey(:choose_tool(tool))
+  (second_ring, bare_table) = (vec2(835, 530), vec2(900, 860))
+  state.obey(:press(state.camera.to_window(if tool == :spool { bare_table } else { second_ring })))
+  state.obey(:move(state.camera.to_window(bare_table)))
+  state.obey(:lift)
+  built = copy state.job.machine.bench
+  expect built != Bench.starter()
+
+  for (choice, undoes) in turns {
+    choose(edit state, choice)
+    if undoes {
+      state.obey(:undo) catch Refusal(_) {}
+    }
+
+    expect state.job.machine.bench == built
+  }
 }
