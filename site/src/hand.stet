@@ -24,12 +24,14 @@ pub table Refusal | message: Str {
 
 pub type Grip = open | painting(is_remembered: Bool) | threading(from: NodeId, path: List<Vec2>)
 
-// `at` is where the pointer is on the table, if it's over it.
+// `at` is where the pointer is on the table, if it's over it. `has_rewired` is whether it has ever
+// changed the bench.
 pub type Hand {
   pub tool: Tool = :thread,
   pub brush: Brush = Brush {},
   pub readonly at: Vec2? = none,
   pub readonly grip: Grip = :open,
+  pub readonly has_rewired: Bool = false,
 }
 
 // How far the pointer can be from something, and still be on it.
@@ -60,8 +62,8 @@ pub fn Hand.press(edit self, at: Vec2, edit work: Job, pieces: Layout) {
       if from == bench.exit { fail Refusal.from_exit }
       @grip = :threading(from, [at])
     }
-    :spool => add_spool(edit work, at)
-    :snip => snip(edit work, at)
+    :spool => @add_spool(edit work, at)
+    :snip => @snip(edit work, at)
   }
 }
 
@@ -84,7 +86,7 @@ pub fn Hand.lift(edit self, edit work: Job) {
     :painting(_) => if work.machine.stock.has_begun and work.spare.get(@brush.color) == 0 {
       fail Refusal.dry
     }
-    :threading(from, path) => finish_thread(edit work, from, path)
+    :threading(from, path) => @finish_thread(edit work, from, path)
   }
 }
 
@@ -92,20 +94,20 @@ pub fn Hand.lift(edit self, edit work: Job) {
 pub fn Hand.withdraw(edit self) { (@at, @grip) = (none, :open) }
 
 // A thread that ends on bare table gets a new junction there.
-fn finish_thread(edit work: Job, from: NodeId, path: [Vec2]) {
+fn Hand.finish_thread(edit self, edit work: Job, from: NodeId, path: [Vec2]) {
   end = path.last() else return
   var made = work.machine.bench
   to = made.node_at(end, reach) else made.add_node(:junction, end) else fail Refusal.no_room
   if to == from { return }
   between = path.filter(at => [from, to].all(id => not made.nodes[id].covers(at, reach)))
   if not made.join(from, to, between) { fail Refusal.no_thread }
-  work.set_bench(made)
+  @rewire(edit work, made)
 }
 
-fn add_spool(edit work: Job, at: Vec2) {
+fn Hand.add_spool(edit self, edit work: Job, at: Vec2) {
   var made = work.machine.bench
   if not made.add_spool(at, made.feeder_for(at)) { fail Refusal.no_room }
-  work.set_bench(made)
+  @rewire(edit work, made)
 }
 
 pub type Target = node(NodeId) | thread(ThreadId)
@@ -116,7 +118,7 @@ pub fn target_at(network: Bench, at: Vec2) -> Target? {
   :thread(try network.thread_at(at, reach))
 }
 
-fn snip(edit work: Job, at: Vec2) {
+fn Hand.snip(edit self, edit work: Job, at: Vec2) {
   target = target_at(work.machine.bench, at) else return
   var made = work.machine.bench
   match target {
@@ -124,5 +126,12 @@ fn snip(edit work: Job, at: Vec2) {
     :thread(id) => made.remove_thread(id)
   }
 
+  @rewire(edit work, made)
+}
+
+fn Hand.rewire(edit self, edit work: Job, take made: Bench) {
+  proved require work.machine.bench.agrees_with(made)
+
   work.set_bench(made)
+  @has_rewired = true
 }

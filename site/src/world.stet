@@ -132,9 +132,11 @@ fn World.undo(edit self) {
   if undone.sheet == @job.sheet { @job = undone } else { @lay_out(undone) }
 }
 
+// The advice is cleared away for the next sweater, unless someone has made the table their own.
 fn World.next_sweater(edit self) {
   next = Sweater.all[(Int(@job.sweater) + 1) % Sweater.all.size]
-  @lay_out(@job.with_design(@layout, next, next.design, Bench.starter()))
+  network = if @hand.has_rewired { @job.machine.bench } else { Bench.starter() }
+  @lay_out(@job.with_design(@layout, next, next.design, network))
 }
 
 fn World.lay_out(edit self, take next: Job) {
