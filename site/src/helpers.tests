@@ -72,6 +72,16 @@ pub fn point_at(tab: BrowserTab, at: Vec2) {
   tab.point_at(css("canvas"), x, y)
 }
 
+pub fn finger_down(tab: BrowserTab, at: Vec2, finger: Int = 1) {
+  (x, y) = to_window(at)
+  tab.finger_down(css("canvas"), x, y, finger: finger)
+}
+
+pub fn finger_move(tab: BrowserTab, at: Vec2, finger: Int = 1) {
+  (x, y) = to_window(at)
+  tab.finger_move(css("canvas"), x, y, finger: finger)
+}
+
 // Presses at the first of some places on the table, and lets go at the last.
 pub fn drag(tab: BrowserTab, places: [Vec2]) {
   point_at(tab, places[0])
