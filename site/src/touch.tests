@@ -1,7 +1,7 @@
 // What fingers do on the table.
 import shading { Vec2, vec2 }
 import test_tabs { BrowserTab, css, wait }
-import ./helpers { finger_down, finger_move, open_hands_free }
+import ./helpers { drag, finger_down, finger_move, open_hands_free }
 
 with test_tabs
 
@@ -25,4 +25,41 @@ test "a pinch on the chart doesn't paint it" {
   tab.click("Paint in moss")
   pinch(tab, forehead)
   expect tab.texts(css(".skein"))[4] == "1,373 spare"
+}
+
+type Touch = pinch | interrupted | tap | drag
+
+// Any change turns Hands-free off, so that shows whether there was one.
+test "a tap or a drag uses the tool, and a pinch or an interrupted touch changes nothing" {
+  set_time_limit(10m)
+  (tool, at) =
+    each(("Paint in moss", forehead), ("Spool", vec2(900, 860)), ("Snip", vec2(700, 730)))
+  touch = each(Touch.all)
+  tab = open_hands_free(has_touch: true)
+  tab.click(tool)
+  if touch == :pinch {
+    pinch(tab, at)
+  } else {
+    finger_down(tab, at)
+    if touch == :drag { finger_move(tab, at + vec2(80, 0)) }
+    if touch == :interrupted { tab.cancel_touch() } else { tab.finger_up() }
+    wait(100ms)
+  }
+
+  expect tab.is_checked("Hands-free") == (touch is :pinch | :interrupted)
+}
+
+test "a finger's stroke begins where it landed, as a mouse's does" {
+  set_time_limit(10m)
+  (from, to) = (forehead - vec2(50, 0), forehead + vec2(50, 0))
+  tab = open_hands_free(has_touch: true)
+  tab.click("Paint in moss")
+  drag(tab, [from, to])
+  by_mouse = tab.texts(css(".skein"))
+  tab.click("Undo")
+  finger_down(tab, from)
+  finger_move(tab, to)
+  tab.finger_up()
+  wait(100ms)
+  expect tab.texts(css(".skein")) == by_mouse and by_mouse[4] != "1,373 spare"
 }
