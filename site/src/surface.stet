@@ -6,19 +6,47 @@ import ./desk { send }
 
 var pointers = gestures.Pointers.new()
 
+// Where a finger has landed that may yet be the first of a pinch. It only presses there once it
+// has moved or lifted alone.
+var landing: Vec2? = none
+
 fn pixel_of(event: PointerEvent) -> Vec2 { vec2(F32(event.x), F32(event.y)) }
 
 // A second finger starts a pinch, so the first lets go of whatever it had.
 fn press(event: PointerEvent) {
   @pointers.press(event)
-  send(
-    if @pointers.count() == 1 and event.button == 0 { :press(pixel_of(event)) } else { :withdraw }
-  )
+  if @pointers.count() > 1 or event.button != 0 {
+    withdraw()
+  } else if event.touch {
+    @landing = pixel_of(event)
+    send(:move(pixel_of(event)))
+  } else {
+    send(:press(pixel_of(event)))
+  }
+}
+
+fn press_landing() {
+  if @landing.take() is some(pixel) { send(:press(pixel)) }
 }
 
 fn move(event: PointerEvent) {
-  if @pointers.move(event) is some(motion) { send(:gesture(motion)) }
+  if @pointers.move(event) is some(motion) {
+    press_landing()
+    send(:gesture(motion))
+  }
+
   if @pointers.count() <= 1 { send(:move(pixel_of(event))) }
+}
+
+fn lift(event: PointerEvent) {
+  @pointers.lift(event)
+  press_landing()
+  send(:lift)
+}
+
+fn withdraw() {
+  @landing = none
+  send(:withdraw)
 }
 
 pub view Surface(on.ready: HTMLCanvasElement) {
@@ -28,15 +56,12 @@ pub view Surface(on.ready: HTMLCanvasElement) {
     on.mount={on.ready(element)}
     on.pointerdown={press(event)}
     on.pointermove={move(event)}
-    on.pointerup={
-      @pointers.lift(event)
-      send(:lift)
-    }
+    on.pointerup={lift(event)}
     on.pointercancel={
       @pointers.cancel(event)
-      send(:withdraw)
+      withdraw()
     }
-    on.pointerleave={send(:withdraw)}
+    on.pointerleave={withdraw()}
     on.wheel.prevent={send(:gesture(gestures.wheel(event, always_zooms: true)))}
   ></canvas>
 }

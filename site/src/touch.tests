@@ -33,7 +33,7 @@ type Touch = pinch | interrupted | tap | drag
 test "a tap or a drag uses the tool, and a pinch or an interrupted touch changes nothing" {
   set_time_limit(10m)
   (tool, at) =
-    each(("Paint in moss", forehead), ("Spool", vec2(900, 860)), ("Snip", vec2(700, 730)))
+    each(("Paint in moss", forehead), ("Spool", vec2(900, 700)), ("Snip", vec2(700, 730)))
   touch = each(Touch.all)
   tab = open_hands_free(has_touch: true)
   tab.click(tool)
