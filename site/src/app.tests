@@ -314,6 +314,29 @@ test "a pinch zooms in" {
   expect yarns_across(tab, vec2(150, 330)).is_empty()
 }
 
+test "the browser asks before a reload loses a painting or a table, and not if there's neither" {
+  set_time_limit(10m)
+  tab = open_table()
+  tab.click("Unravel")
+  wait(1s)
+  tab.reload()
+  wait(200ms)
+  expect tab.browser_messages() == []
+
+  // The painting is still there to undo to.
+  tab.click("Paint in moss")
+  drag(tab, [vec2(1552, 215)])
+  tab.type("New design", "sunrise")
+  wait(100ms)
+  tab.reload()
+  wait(200ms)
+  expect tab.browser_messages() == ["Leave site?"]
+
+  drag(tab, [vec2(835, 530), vec2(900, 860)])
+  tab.reload()
+  expect tab.browser_messages() == ["Leave site?", "Leave site?"]
+}
+
 test "a browser with no GPU is told that it needs one" {
   expect open_tab("/").is_visible("This page needs WebGPU.")
 }
