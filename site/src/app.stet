@@ -2,6 +2,7 @@
 import browser
 import gpu
 import graphics
+import router
 import shading { vec2 }
 import widgets/toasts
 import widgets/tooltips
@@ -57,6 +58,13 @@ task play {
     if picture is none { picture = Scene(state.layout) }
     if edit picture is some(shown) { shown.draw(state, canvas) }
   }
+}
+
+// Nothing is saved, so the browser asks before a painting or a hand-built table is left.
+task guard_work {
+  run while desk.latest?.has_own_work == true
+
+  await router.ask_before_leaving("Leave, and lose what you've painted and built?")
 }
 
 view Page() {

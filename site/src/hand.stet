@@ -24,13 +24,14 @@ pub table Refusal | message: Str {
 
 pub type Grip = open | painting(is_remembered: Bool) | threading(from: NodeId, path: List<Vec2>)
 
-// `at` is where the pointer is on the table, if it's over it. `has_rewired` is whether it has ever
-// changed the bench.
+// `at` is where the pointer is on the table, if it's over it. `has_painted` and `has_rewired` are
+// whether it has ever changed a chart or a bench.
 pub type Hand {
   pub tool: Tool = :thread,
   pub brush: Brush = Brush {},
   pub readonly at: Vec2? = none,
   pub readonly grip: Grip = :open,
+  pub readonly has_painted: Bool = false,
   pub readonly has_rewired: Bool = false,
 }
 
@@ -77,7 +78,9 @@ pub fn Hand.move(edit self, to: Vec2, edit work: Job, pieces: Layout) {
 fn Hand.paint(edit self, edit work: Job, pieces: Layout, from: Vec2, to: Vec2) {
   before = copy work.colors()
   @brush.stroke(edit work, pieces, from, to)
-  if @grip == :painting(false) and work.remember(before) { @grip = :painting(true) }
+  if @grip == :painting(false) and work.remember(before) {
+    (@grip, @has_painted) = (:painting(true), true)
+  }
 }
 
 pub fn Hand.lift(edit self, edit work: Job) {

@@ -32,6 +32,7 @@ pub data Report {
   tool: Tool,
   brush: Brush,
   can_undo: Bool,
+  has_own_work: Bool,
   whereabouts: Whereabouts,
 }
 
@@ -74,6 +75,7 @@ pub fn Report.of(state: World) -> Report {
     tool: state.hand.tool,
     brush: state.hand.brush,
     can_undo: work.can_undo(),
+    has_own_work: state.hand.has_painted or state.hand.has_rewired,
     whereabouts: Whereabouts {
       sweater: stitches.sweater.size,
       threads: stitches.lanes.sum(lane => lane.size),
