@@ -32,7 +32,7 @@ pub fn look(tab: BrowserTab) {
   tab.set_gpu_drawing(false)
 }
 
-fn to_window(at: Vec2) -> (F64, F64) {
+pub fn to_window(at: Vec2) -> (F64, F64) {
   var lens = Camera()
   lens.resize(vec2(width, height))
   pixel = lens.to_window(at)
