@@ -1,7 +1,7 @@
 // What can be done on the table with no mouse.
 import shading { Vec2, vec2 }
 import test_tabs { BrowserTab, css, wait }
-import ./helpers { open_hands_free }
+import ./helpers { color_at, drag, look, open_hands_free, open_table, point_at, to_window, yarn_at }
 
 with test_tabs
 
@@ -22,4 +22,100 @@ test "the chart can be painted with only a keyboard" {
   tab.press("space")
   wait(100ms)
   expect tab.texts(css(".skein"))[4] != "1,373 spare"
+}
+
+// Steers the crosshair with the arrows, as someone who's watching it would.
+fn steer(tab: BrowserTab, to: Vec2) {
+  (x, y) = to_window(to)
+  box = tab.bounding_box(css(".crosshair"))
+  ways = [
+    (x - box.x - box.width / 2.0, "left", "right"),
+    (y - box.y - box.height / 2.0, "up", "down"),
+  ]
+  for (gap, back, on) in ways {
+    (key, pixels) = (if gap < 0.0 { back } else { on }, gap.abs().round().to_int_clamped())
+    press_times(tab, key, pixels / 10)
+    press_times(tab, "shift+{key}", pixels % 10)
+  }
+}
+
+fn drag_by_keys(tab: BrowserTab, places: [Vec2]) {
+  steer(tab, places[0])
+  tab.key_down("space")
+  for at in places[1..] {
+    steer(tab, at)
+    tab.key_repeat("space")
+  }
+
+  tab.key_up("space")
+  wait(100ms)
+}
+
+// Whether there's anything brighter than the table.
+fn is_lit(tab: BrowserTab, at: Vec2) -> Bool {
+  List.filled_by(7, k => color_at(tab, at + vec2(F32(k) * 1.5 - 4.5, 0))).any(seen => seen.r > 105)
+}
+
+test "the keys do with each tool what the mouse does" {
+  set_time_limit(10m)
+  (middle, junction, spool) = (vec2(835, 640), vec2(835, 760), vec2(950, 860))
+  by_keys = each(false, true)
+  tab = open_table()
+  tab.focus(css("canvas"))
+  tab.press("left")
+  strokes: List<(Text, List<Vec2>)> = [
+    ("5", [vec2(1500, 215), vec2(1600, 215)]),
+    ("t", [vec2(835, 530), middle, junction]),
+    ("s", [spool]),
+    ("x", [vec2(700, 730)]),
+  ]
+  for (key, places) in strokes {
+    tab.press(key)
+    if by_keys { drag_by_keys(tab, places) } else { drag(tab, places) }
+  }
+
+  // The pointer is put on a cuff, so the left-hand glass turns to that.
+  if by_keys { steer(tab, vec2(50, 460)) } else { point_at(tab, vec2(50, 460)) }
+  wait(2s)
+  look(tab)
+  painted = color_at(tab, vec2(1552, 215))
+  expect painted.g > painted.r + 20
+  expect [middle, junction + vec2(15, 0), spool + vec2(0, 48)].all(at => is_lit(tab, at))
+  expect not is_lit(tab, vec2(700, 778))
+  glass = List.filled_by(8, k => vec2(265 + F32(k) * 7, 735)).filter_map(at => yarn_at(tab, at))
+  expect glass.has(:indigo) and not glass.has(:moss)
+
+  // The whole stroke was one step.
+  tab.press("ctrl+z")
+  wait(100ms)
+  expect tab.texts(css(".skein"))[4] == "1,373 spare" and tab.is_disabled("Undo")
+}
+
+test "the keys zoom in, and the table slides when the crosshair meets the window's edge" {
+  set_time_limit(10m)
+  tab = open_table()
+  tab.focus(css("canvas"))
+  tab.press("left")
+  sweater = List.filled_by(8, k => vec2(250 + F32(k) * 7, 330))
+  press_times(tab, "+", 3)
+  look(tab)
+  expect sweater.all(at => yarn_at(tab, at) is none)
+
+  press_times(tab, "left", 110)
+  look(tab)
+  expect sweater.count(at => yarn_at(tab, at) is not none) > 3
+}
+
+test "after a click, Space doesn't press where a crosshair that isn't shown would be" {
+  set_time_limit(10m)
+  tab = open_table()
+  tab.focus(css("canvas"))
+  tab.press("left")
+  steer(tab, vec2(1552, 215))
+  drag(tab, [vec2(900, 860)])
+  expect tab.count(css(".crosshair")) == 0
+  tab.press("5")
+  tab.press("space")
+  wait(100ms)
+  expect tab.is_disabled("Undo") and tab.count(css(".crosshair")) == 1
 }
