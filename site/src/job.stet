@@ -82,12 +82,22 @@ pub fn Job.again(self, pieces: Layout, sweater: Sweater) -> Job {
   claim result.colors() == @colors() and identical(result.machine.bench, @machine.bench)
   claim result.sweater == sweater and not result.machine.stock.has_begun
 
-  Job { ..Job(pieces, sweater, @design, @colors(), @machine.bench), sheet: @sheet, history: @history }
+  Job {
+    ..Job(pieces, sweater, @design, @colors(), @machine.bench),
+    sheet: @sheet,
+    history: @history,
+  }
 }
 
 // Another design, which can be undone if it replaces a painting. A ready-made one isn't kept, or
 // the helper would push every painting out of the history in the end.
-pub fn Job.with_design(self, pieces: Layout, sweater: Sweater, design: Design, network: Bench) -> Job {
+pub fn Job.with_design(
+  self,
+  pieces: Layout,
+  sweater: Sweater,
+  design: Design,
+  network: Bench,
+) -> Job {
   var history = @history
   if @colors() != @design.stitches(pieces.new_sweater) { history.record(@draft_of(@colors())) }
   Job { ..Job.ready_made(pieces, sweater, design, network), sheet: @sheet + 1, history }
@@ -200,7 +210,8 @@ pub fn Job.undo(edit self, pieces: Layout) -> ignorable Bool {
     return true
   }
 
-  // This stops at the start of the sheet, since going further would throw away what's painted on it.
+  // This stops at the start of the sheet, since going further would throw away what's painted on
+  // it.
   while earlier.sheet == @sheet {
     invariant identical(self, old self)
 
