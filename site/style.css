@@ -4,6 +4,13 @@
 html, body { margin: 0; height: 100%; overflow: hidden; background: #1d1410; }
 :root { --font-size: 14px; }
 canvas { position: fixed; inset: 0; width: 100%; height: 100%; touch-action: none; cursor: crosshair; }
+canvas:focus-visible { outline: none; }
+.crosshair {
+  --line: linear-gradient(white, white) center no-repeat;
+  position: fixed; z-index: 1; width: 22px; height: 22px; translate: -50% -50%; pointer-events: none;
+  background: var(--line), var(--line); background-size: 100% 2px, 2px 100%; filter: drop-shadow(0 0 2px black);
+}
+.crosshair-keys { position: fixed; inset: 64px 0 auto; margin: 0; text-align: center; color: #f3e7cd; text-shadow: 0 0 4px black; pointer-events: none; }
 .no-gpu { position: fixed; inset: 45% 0 auto; text-align: center; }
 
 /* camera.stet leaves room for these two bars. */

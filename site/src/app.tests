@@ -3,8 +3,8 @@ import test_tabs { BrowserTab, becomes_true, css, open_tab, wait }
 import ./bench { Bench, ThreadId }
 import ./yarn { Yarn }
 import ./helpers {
-  color_at, counts_shown, drag, look, open_hands_free, open_table, point_at, status, yarn_at,
-  yarn_of,
+  color_at, counts_shown, drag, is_lit_near, look, open_hands_free, open_table, point_at, status,
+  yarn_at, yarn_of,
 }
 
 with test_tabs
@@ -36,11 +36,6 @@ fn is_pink_near(tab: BrowserTab, at: Vec2) -> Bool {
   List
     .filled_by(10, k => color_at(tab, at + vec2(F32(k) * 2, 0)))
     .any(seen => seen.r > 200 and seen.g < 130 and seen.b > 130)
-}
-
-// Whether there's anything brighter than the table.
-fn is_lit_near(tab: BrowserTab, at: Vec2) -> Bool {
-  List.filled_by(7, k => color_at(tab, at + vec2(F32(k) * 1.5 - 4.5, 0))).any(seen => seen.r > 105)
 }
 
 fn yarns_across(tab: BrowserTab, at: Vec2) -> List<Yarn> {

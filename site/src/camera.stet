@@ -6,8 +6,8 @@ pub const table_top_left = vec2(-10, 0)
 pub const table_size = vec2(1860, 960)
 
 // The page's bars cover this many pixels at the top and the bottom of the window.
-const top_bar: F32 = 56
-const bottom_bar: F32 = 72
+pub const top_bar: F32 = 56
+pub const bottom_bar: F32 = 72
 
 const max_zoom: F32 = 16
 

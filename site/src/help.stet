@@ -49,6 +49,10 @@ pub view HelpButton() {
         <strong>"Scroll"</strong>
         " or pinch to look closer. When everything stalls, the table shows where a spool or a shortcut would help."
       </p>
+      <p>
+        <strong>"With no mouse,"</strong>
+        " Tab to the table. The arrows move a crosshair, finely with Shift. Hold Space to press or drag, and zoom with + and −."
+      </p>
       <shortcuts.Sheet commands={@keys}/>
       <footer><button class="primary" on.click={@is_open = false}>"Close"</button></footer>
     </dialog.Dialog>

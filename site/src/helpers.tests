@@ -60,6 +60,11 @@ pub fn yarn_of(seen: TestColor) -> Yarn? {
 
 pub fn yarn_at(tab: BrowserTab, at: Vec2) -> Yarn? { yarn_of(color_at(tab, at)) }
 
+// Whether there's anything brighter than the table.
+pub fn is_lit_near(tab: BrowserTab, at: Vec2) -> Bool {
+  List.filled_by(7, k => color_at(tab, at + vec2(F32(k) * 1.5 - 4.5, 0))).any(seen => seen.r > 105)
+}
+
 pub fn status(tab: BrowserTab) -> Text { tab.texts(css(".notice p")).join("") }
 
 // The stitches that are in the old sweater, on threads, on spools and knitted.

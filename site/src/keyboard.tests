@@ -1,7 +1,9 @@
 // What can be done on the table with no mouse.
 import shading { Vec2, vec2 }
 import test_tabs { BrowserTab, css, wait }
-import ./helpers { color_at, drag, look, open_hands_free, open_table, point_at, to_window, yarn_at }
+import ./helpers {
+  color_at, drag, is_lit_near, look, open_hands_free, open_table, point_at, to_window, yarn_at,
+}
 
 with test_tabs
 
@@ -51,11 +53,6 @@ fn drag_by_keys(tab: BrowserTab, places: [Vec2]) {
   wait(100ms)
 }
 
-// Whether there's anything brighter than the table.
-fn is_lit(tab: BrowserTab, at: Vec2) -> Bool {
-  List.filled_by(7, k => color_at(tab, at + vec2(F32(k) * 1.5 - 4.5, 0))).any(seen => seen.r > 105)
-}
-
 test "the keys do with each tool what the mouse does" {
   set_time_limit(10m)
   (middle, junction, spool) = (vec2(835, 640), vec2(835, 760), vec2(950, 860))
@@ -80,8 +77,8 @@ test "the keys do with each tool what the mouse does" {
   look(tab)
   painted = color_at(tab, vec2(1552, 215))
   expect painted.g > painted.r + 20
-  expect [middle, junction + vec2(15, 0), spool + vec2(0, 48)].all(at => is_lit(tab, at))
-  expect not is_lit(tab, vec2(700, 778))
+  expect [middle, junction + vec2(15, 0), spool + vec2(0, 48)].all(at => is_lit_near(tab, at))
+  expect not is_lit_near(tab, vec2(700, 778))
   glass = List.filled_by(8, k => vec2(265 + F32(k) * 7, 735)).filter_map(at => yarn_at(tab, at))
   expect glass.has(:indigo) and not glass.has(:moss)
 

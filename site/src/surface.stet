@@ -1,7 +1,8 @@
-// The canvas, which turns the pointer's events into commands.
+// The canvas, which turns the events of the pointer and the keys into commands.
 import browser
 import shading { Vec2, vec2 }
 import extra/gestures
+import ./crosshair { Crosshair }
 import ./desk { send }
 
 var pointers = gestures.Pointers.new()
@@ -14,6 +15,7 @@ fn pixel_of(event: PointerEvent) -> Vec2 { vec2(F32(event.x), F32(event.y)) }
 
 // A second finger starts a pinch, so the first lets go of whatever it had.
 fn press(event: PointerEvent) {
+  crosshair.hide()
   @pointers.press(event)
   if @pointers.count() > 1 or event.button != 0 {
     withdraw()
@@ -29,7 +31,10 @@ fn press_landing() {
   if @landing.take() is some(pixel) { send(:press(pixel)) }
 }
 
+// A mouse that's nudged doesn't spoil a stroke that's being made with the keys.
 fn move(event: PointerEvent) {
+  if crosshair.is_down { return }
+  crosshair.hide()
   if @pointers.move(event) is some(motion) {
     press_landing()
     send(:gesture(motion))
@@ -51,7 +56,8 @@ fn withdraw() {
 
 pub view Surface(on.ready: HTMLCanvasElement) {
   <canvas
-    role="img"
+    role="application"
+    tabindex="0"
     aria-label="A sweater unravels into beads, which run along threads and onto spools, and are knitted into a new one."
     on.mount={on.ready(element)}
     on.pointerdown={press(event)}
@@ -63,5 +69,9 @@ pub view Surface(on.ready: HTMLCanvasElement) {
     }
     on.pointerleave={withdraw()}
     on.wheel.prevent={send(:gesture(gestures.wheel(event, always_zooms: true)))}
+    on.keydown={crosshair.key_down(event)}
+    on.keyup={crosshair.key_up(event)}
+    on.blur={crosshair.hide()}
   ></canvas>
+  <Crosshair/>
 }
