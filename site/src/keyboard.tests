@@ -1,6 +1,6 @@
 // What can be done on the table with no mouse.
 import shading { Vec2, vec2 }
-import test_tabs { BrowserTab, css, wait }
+import test_tabs { BrowserTab, css, role, wait }
 import ./helpers {
   color_at, drag, is_lit_near, look, open_hands_free, open_table, point_at, to_window, yarn_at,
 }
@@ -115,4 +115,21 @@ test "after a click, Space doesn't press where a crosshair that isn't shown woul
   tab.press("space")
   wait(100ms)
   expect tab.is_disabled("Undo") and tab.count(css(".crosshair")) == 1
+}
+
+test "every tip that the mouse can see is shown to the keyboard too" {
+  set_time_limit(10m)
+  tab = open_table()
+  tab.type("Old sweater", "argyle")
+  drag(tab, [vec2(1552, 135)])
+  tab.focus(css("canvas"))
+  var tips = Set<Text>()
+  while not tab.is_focused("Paint in sky") {
+    tab.press("tab")
+    wait(1s)
+    for tip in tab.texts(role(:tooltip)) { tips.add(tip) }
+  }
+
+  expect tips.has("Start, mend each stall and fetch the next sweater for me")
+  expect tips.size == tab.count(css("[data-tip]:not([data-tip] *)"))
 }
