@@ -30,12 +30,16 @@ pub view TopBar(news: Report) {
   </header>
 }
 
+// The pointer rests on the label, but it's the switch that gets the focus.
+const hands_free_tip = "Start, mend each stall and fetch the next sweater for me"
+
 view Transport(news: Report) {
   <div class="transport">
-    <label class="hands-free" data-tip="Start, mend each stall and fetch the next sweater for me">
+    <label class="hands-free" data-tip={hands_free_tip}>
       <input
         type="checkbox"
         role="switch"
+        data-tip={hands_free_tip}
         checked={news.is_hands_free}
         on.change={send(:set_hands_free(checked))}
       />
