@@ -3,6 +3,7 @@ part of machine
 
 // The threads that a lane's first bead has taken in this wait.
 fn Machine.threads_taken(self, lane: Size) -> List<ThreadId> {
+  proved require lane < lane_count and not @stock.lanes[lane].is_empty()
   claim every thread: ThreadId {
     result.has(thread) == @stock.lanes[lane][0].trip.has_taken(thread, @wait)
   }
@@ -199,21 +200,16 @@ fn Machine.shelve(edit self, source: Source, node: NodeId, color: Yarn, taken: [
   }
 
   ways = @posts[node].to_spools
-  best = @holding.choose(
-    color,
-    ways,
-    @stock.spools,
-    thread => @is_open(thread) and not taken.has(thread),
-  )
+  best =
+    @holding.choose(color, ways, @stock.spools, leg => @is_open(leg) and not taken.has(leg.thread))
   route = ways[best else return]
   if route.legs.size == 1 { @holding.promise(route.to, color) }
   leg = route.legs[0]
+  prove route.is_on(@bench) and route.from == node
   trip = @spare_trip(leg.length, taken + [leg.thread])
   proof a_thread_costs_a_move(source.trip_in(@stock), trip, leg.thread, @wait)
   send(edit @stock, source, leg.thread, trip)
   if source is :spool(_) { @digs += 1 }
 }
 
-fn Machine.is_open(self, thread: ThreadId) -> Bool {
-  @stock.lanes[thread].size < @bench.threads[thread].length() + crowding
-}
+fn Machine.is_open(self, leg: Leg) -> Bool { @stock.lanes[leg.thread].size < leg.length + crowding }

@@ -1,12 +1,14 @@
 // Chooses a spool for each stitch that isn't wanted yet, and a spool to dig into for one that is.
-import ./bench { NodeId, ThreadId }
+import ./bench { NodeId }
 import ./orders { Orders }
-import ./routes { Route, Signpost }
+import ./routes { Leg, Route, Signpost }
 import ./spool { Spool }
 import ./yarn { Yarn }
 
+must only panic explicitly
+
 // The beads that are on a thread into a spool, and the color of the last of them.
-data Intake { count: Int = 0, color: Yarn = :indigo }
+data Intake { count: Size = 0, color: Yarn = :indigo }
 
 // `missing` is the color that's wanted soonest of those that no spool has on top, and `digging` is
 // the spool where it's least deeply buried. `nearest` has each color's distance from the exit, on
@@ -18,23 +20,31 @@ pub type Holding {
   missing: Yarn? = none,
   pub readonly digging: NodeId? = none,
 }
+  claim @intakes.size == bench.max_nodes
 
 pub fn Holding.new() -> Holding { Holding { intakes: List.filled(bench.max_nodes, Intake {}) } }
 
 // A spool's room is promised when a bead starts down the last thread, so it never arrives to find
 // the spool full.
 pub fn Holding.promise(edit self, id: NodeId, color: Yarn) {
-  @intakes[id] = Intake { count: @intakes[id].count + 1, color }
+  @intakes[id].count += 1
+  @intakes[id].color = color
 }
 
-pub fn Holding.receive(edit self, id: NodeId) { @intakes[id].count -= 1 }
+pub fn Holding.receive(edit self, id: NodeId) {
+  @intakes[id].count = Size.of(@intakes[id].count - 1) else panic("its room was promised")
+}
 
 // The color that a spool will have on top when its beads have arrived.
 fn Holding.label(self, id: NodeId, spools: [Spool]) -> Yarn? {
+  require id < spools.size
+
   if @intakes[id].count > 0 { @intakes[id].color } else { spools[id].stitches.last() }
 }
 
 fn Holding.load(self, id: NodeId, spools: [Spool]) -> Int {
+  require id < spools.size
+
   spools[id].stitches.size + @intakes[id].count
 }
 
@@ -79,6 +89,8 @@ spec fn offers_within(held: Spool, post: Signpost, color: Yarn, distance: Int) -
 }
 
 fn Holding.choose_dig(edit self, ids: [NodeId], spools: [Spool], posts: [Signpost]) {
+  proved require spools.size == bench.max_nodes and posts.size == bench.max_nodes
+
   @digging = none
   color = @missing else return
   @digging = ids
@@ -94,16 +106,22 @@ pub fn Holding.is_offered_within(self, color: Yarn, distance: Int) -> Bool {
 
 // Whether a spool can take a color without burying another.
 pub fn Holding.suits(self, id: NodeId, color: Yarn, spools: [Spool]) -> Bool {
+  require id < spools.size
+
   @has_room(id, spools) and (@label(id, spools) else color) == color
 }
 
 fn Holding.has_room(self, id: NodeId, spools: [Spool]) -> Bool {
+  require id < spools.size
+
   @load(id, spools) < spool.capacity and @digging != id
 }
 
 // A color that the needles have no order for can be buried, but only under one other. More layers
 // would take too much digging.
 fn Holding.can_bury(self, id: NodeId, spools: [Spool]) -> Bool {
+  require id < spools.size
+
   top = spools[id].stitches.last() else return false
   @label(id, spools) == top and not spools[id].is_mixed() and not @is_ordered[Int(top)]
 }
@@ -116,13 +134,14 @@ pub fn Holding.choose(
   color: Yarn,
   ways: [Route],
   spools: [Spool],
-  is_open: fn(ThreadId) -> Bool,
+  is_open: fn(Leg) -> Bool,
 ) -> Int? {
-  claim if result is some(k) { 0 <= k < ways.size and is_open(ways[k].legs[0].thread) }
+  proved require spools.size == bench.max_nodes and ways.all(way => not way.legs.is_empty())
+  claim if result is some(k) { 0 <= k < ways.size and is_open(ways[k].legs[0]) }
 
   var best: Int? = none, best_score = -1
   for k, route in ways {
-    if not @has_room(route.to, spools) or not is_open(route.legs[0].thread) { continue }
+    if not @has_room(route.to, spools) or not is_open(route.legs[0]) { continue }
     score = if @suits(route.to, color, spools) {
       1 + @load(route.to, spools)
     } else if @missing is not none and @can_bury(route.to, spools) {

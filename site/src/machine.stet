@@ -3,9 +3,11 @@
 import ./bench { Bench, NodeId, Thread, ThreadId }
 import ./holding { Holding }
 import ./orders { Orders }
-import ./routes { Route, Signpost }
+import ./routes { Leg, Route, Signpost }
 import ./stock { Bead, Stock }
 import ./yarn { Yarn }
+
+must only panic explicitly
 
 part dispatch, rewiring, settling
 
@@ -53,7 +55,7 @@ pub type Machine {
   pub readonly posts: List<Signpost>,
   pub readonly holding: Holding = Holding(),
   pub readonly orders: Orders = Orders(),
-  pub readonly now: Int = 0,
+  pub readonly now: Size = 0,
   pub readonly edits: Int = 0,
   pub readonly digs: Size = 0,
   spool_ids: List<NodeId>,
@@ -64,7 +66,7 @@ pub type Machine {
   claim @posts.size == bench.max_nodes and every id, post in @posts { post.is_true(@bench, id) }
   claim @spool_ids == @bench.spool_ids()
   claim @wait >= 0 and @digs <= max_digs
-  claim @now >= 0 and @busy_until >= 0 and (@stock.has_begun or @now == 0)
+  claim @busy_until >= 0 and (@stock.has_begun or @now == 0)
   // A spare bead has no booking, and its trail is from this wait or an earlier one.
   claim every lane in 0..loose_end + 1 {
     every bead in @stock.lanes[lane] { bead.trip.booking is none and bead.trip.trail.wait <= @wait }
@@ -257,9 +259,9 @@ pub fn Machine.arrived(self, lane: Size) -> Yarn? {
   if bead.trip.arrives <= @now { bead.color } else { none }
 }
 
-fn Machine.spare_trip(edit self, length: Int, take threads: List<ThreadId> = []) -> Trip {
+fn Machine.spare_trip(edit self, length: Size, take threads: List<ThreadId> = []) -> Trip {
   @keep_busy(length)
   Trip { arrives: @now + length, trail: Trail { wait: @wait, threads } }
 }
 
-fn Machine.keep_busy(edit self, ticks: Int) { @busy_until = max(@busy_until, @now + ticks) }
+fn Machine.keep_busy(edit self, ticks: Size) { @busy_until = max(@busy_until, @now + ticks) }

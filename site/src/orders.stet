@@ -1,6 +1,8 @@
 // The places in the pattern that the needles will reach soon, and that no stitch has set off for.
 import ./yarn { Yarn }
 
+must only panic explicitly
+
 // How far ahead of the needles the orders go. The pattern is fixed up to there.
 pub const horizon = 1400
 
@@ -24,7 +26,7 @@ pub fn Orders.new() -> Orders {
   Orders { places: List.filled(yarn.color_count, List<Int>()) }
 }
 
-pub fn Orders.look_ahead(edit self, pattern: [Yarn], knitted: Int) {
+pub fn Orders.look_ahead(edit self, pattern: [Yarn], knitted: Size) {
   claim @end == max(old @end, min(knitted + horizon, pattern.size))
   claim every color: Yarn {
     every place: Int {

@@ -3,9 +3,9 @@
 import ./bench { Bench, NodeId, ThreadId }
 
 // One thread of a route, and its length.
-pub data Leg { thread: ThreadId, length: Int }
+pub data Leg { thread: ThreadId, length: Size }
 
-pub data Route { from: NodeId, to: NodeId, legs: List<Leg>, length: Int }
+pub data Route { from: NodeId, to: NodeId, legs: List<Leg>, length: Size }
 
 // Whether a route's threads are all on a bench, and each begins at the junction where the one
 // before it ends.
@@ -13,7 +13,10 @@ pub spec fn Route.is_on(self, network: Bench) -> Bool {
   opaque
 
   claim if result {
-    @legs.size > 0 and network.threads.get(@legs[0].thread)?.from == @from and @length >= 0
+    @legs.size > 0
+      and network.threads.get(@legs[0].thread) is some(first)
+      and first.from == @from
+      and first.length() == @legs[0].length
   }
 
   @legs.size > 0 and @length == @legs.sum(leg => leg.length) and every k, leg in @legs {

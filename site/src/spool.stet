@@ -1,6 +1,8 @@
 // A holding spool, which is a stack of limited size.
 import ./yarn { Tally, Yarn }
 
+must only panic explicitly
+
 pub const capacity = 2500
 
 // The newest stitch is the last. `tally` saves searching a spool for a buried color.

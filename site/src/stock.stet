@@ -4,6 +4,8 @@
 import ./spool { Spool }
 import ./yarn { Tally, Yarn, count_in }
 
+must only panic explicitly
+
 // A loose stitch. `trip` is for the code that routes it, and means nothing here.
 pub data Bead<Trip> { color: Yarn, trip: Trip }
 

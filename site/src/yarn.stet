@@ -1,5 +1,7 @@
 // The six colors that everything here is knitted from.
 
+must only panic explicitly
+
 pub table Yarn | label: Str | hex: u32 {
   indigo       | "Indigo"   | 0x2c4a8c
   cream        | "Cream"    | 0xf3e7cd
@@ -45,7 +47,11 @@ pub fn Tally.total(self) -> Int {
 
 pub fn Tally.add(edit self, yarn: Yarn) { @counts[Int(yarn)] += 1 }
 
-pub fn Tally.remove(edit self, yarn: Yarn) { @counts[Int(yarn)] -= 1 }
+pub fn Tally.remove(edit self, yarn: Yarn) {
+  require @get(yarn) > 0
+
+  @counts[Int(yarn)] -= 1
+}
 
 // What's left of each color when another tally is taken away, which is never less than none.
 pub fn Tally.less(self, used: Tally) -> Tally {
