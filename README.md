@@ -6,16 +6,26 @@ A sweater of 50,000 stitches lies on a table, and comes apart from the neck down
     stet test    # the page's tests draw in software, and take a few minutes
     stet prove   # proves the claims
 
+## Questions for the owner
+The spec leaves these open.
+- **Should work be saved between visits?** Today it isn't. The browser asks before a painting or a hand-built table is left, but a phone may close a tab without asking.
+- **Should Undo cover the table, and have a Redo?** Today it only covers the chart, 40 steps back, so a snip is final.
+- **Should a long wait count as a stall?** Today a stall is only shown once nothing moves. With the one thread to the last ring snipped, that takes about 45 seconds at 1×, and on one tangled table the needles waited 28 minutes while beads trickled. Advice could come as soon as the needles have waited a while.
+
 ## What you can do
 - **Watch.** With Hands-free on, it starts by itself, mends its own stalls and goes on to the next sweater. Changing anything turns that off.
 - **Paint** on the chart, or start from one of four designs and three old sweaters. The scarf's stripes change as you use up a color. You can go on painting ahead of the needles while they knit.
+- **Undo** a stroke, a "Make do", or the choice that replaced a painting. Undo passes over paint that the needles have reached, and says so if that's all there is. A replaced painting comes back whole, with its old sweater, so the knitting starts over.
 - **Draw a thread** by dragging from a ring or a spool. Threads run one way, beads take the shortest route, and a thread that ends on bare table makes a new junction.
-- **Add a spool, or snip** anything but the first and last rings. The stitches on what you snip go back on the old sweater.
+- **Add a spool, or snip** anything but the first and last rings. The stitches on what you snip go back on the old sweater, and so do those whose way to the needles led through it. Once you've changed the table by hand, it's kept for the next sweater.
 - **Mend a stall.** A red ring marks what's stuck, and a dashed spool or shortcut shows what would help. Take that advice, or find a way of your own.
 - **Look closer** with the wheel or a pinch. The two magnifying glasses follow the work, or the pointer when it's on a sweater.
+- **Use the keyboard.** Tab to the table, and the arrows move a crosshair, a pixel at a time with Shift. Hold Space to press or drag, and zoom with + and −.
 
 ## The rules
 ### Proved
+These are about one job. Starting over, or changing to another sweater or design, begins a new one.
+
 **Stitches.** Only `Stock` can move one, so these hold whatever the rest of the program asks of it.
 - The number of stitches of each color never changes. Those in the old sweater, on their way, on spools and knitted always add up to the sweater that there was at first.
 - A spool holds at most 2,500 stitches, and takes one whenever it has room. It gives back its newest first, and only winding and unwinding change what's on it.
@@ -32,10 +42,11 @@ A sweater of 50,000 stitches lies on a table, and comes apart from the neck down
 - "Make do" recolors the stitches that had no yarn, and no others, and leaves nothing short. They're the ones that the chart is told to stripe in pink.
 - Once unraveling has begun, nothing can change the next 1,400 stitches.
 - The brush only paints stitches that it passes over. It paints all of them that can still change, unless unraveling has begun and its color runs out. Which stitches it passes over is only tested.
-- A stroke, an undo or "Make do" is never lost for want of yarn. What an undo brings back is only tested.
+- The needles never refuse a stroke, an undo or "Make do" for want of yarn, since each keeps within what there is.
+- An undo only uses up a step if it changes the chart. What it brings back is only tested.
 
 **Beads.**
-- Both ends of every thread are on something, and the first and last rings are always there.
+- Both ends of every thread are on something, and the first and last rings are always there. A thread is never being drawn from something that has gone.
 - A spare bead is on the loose end or on a thread that exists, and only goes on by a thread that starts where it is. A wanted bead has a route from where it set off to the last ring, along threads that exist and join at junctions. A snip leaves no stitch on what it removes.
 - A junction or a spool sends its stitch to the needles exactly when it's wanted soon. That means that threads lead there, and that one of the next 1,400 places is for its color, has no bead on the way, and would come up at most 200 stitches after it arrived. A place that it would be late for is left to a nearer spool, if one had that color on top earlier in the tick.
 - Every thread and spool gets its turn in each tick, and the needles never turn away the bead that has come for their place.
@@ -46,16 +57,22 @@ A sweater of 50,000 stitches lies on a table, and comes apart from the neck down
 - After each frame, there's a stall to show exactly when the table has come to rest unfinished. No bead is then still on its way. When a stall is found, it names the color that the needles want.
 - The search for a place for a new spool gives only a spot where one fits, and gives one unless the table is full: it has more than 190 of its 192 threads, or a spool fits at none of the spots, which are 20 units apart. That proof leaves out the test of whether a spool fits, which also limits a table to 64 rings and spools.
 
-The proofs don't rule out a panic, which would stop the table, and they set no useful limit on how long it may take to stall.
+**Panics.** In the code that moves stitches, no index, lookup or sum can fail, short of a count reaching 2^56. That leaves out the search for routes and advice, the pattern, the pointer and the drawing, where a panic would stop the table.
+
+The proofs set no useful limit on how long it may take to stall.
 
 ### Checked as it runs
 - The old sweater's shape has 50,000 stitches, and the new one's has 40,000. That's checked when the page opens.
+- A bead that reaches a spool was counted as on its way there.
 
 ### Only tested
 - A route is the shortest one.
 - A stitch that isn't wanted soon goes to the fullest spool of its own color, or an empty one. When the needles lack a color, it may go on top of one that they don't want yet, which is dug out later. A stitch that they're waiting for leaves the top of its spool before another color is wound on.
 - Beads use threads that lead back like any others. One whose only way on is a thread that it has taken stops, and goes on once the needles knit or the table changes.
 - A stall's cause and advice are right, and taking the advice at each stall finishes the knitting. That's tried for every sweater with every design, with each thread back between the first three rings, for random stripes, and after random changes to the threads. On a full table there may be no advice, and the stall then says that the table is full. If no cause could be found, it would say that the color "isn't getting through". The tests fail if that happens, or if the limit on digging is reached.
+- Undo leads back to a painting whatever has been chosen since, and nothing in the bars takes away a table that was built by hand.
+- A ring or a spool can only be put on the part of the table that a window of any shape shows. In a window that's both narrow and low, the bottom bar takes two lines and covers a strip of that until you zoom in.
+- A pinch changes nothing on the table, and the keys do all that the mouse does.
 - The clock and the pointer drive the table as they should, the bars show what the `Report` says, and the sweaters, chart, threads, beads, rings, spools, needles and glasses are in the picture. No proof covers what's drawn. It has only been run on Chromium's software GPU.
 
 ## The code
@@ -69,7 +86,7 @@ It's all in site/src.
 | settling, stall | why the moving always ends, and why nothing moves |
 | piece, layout, sweaters, designs, scarf, shortage, job | the garments and their patterns |
 | world, hand, brush, helper, camera, loupe, beads | the table, and what the pointer and the clock do to it |
-| app, surface, bars, help, desk, report | the page |
+| app, surface, crosshair, bars, help, desk, report | the page |
 | draw/ | the shaders |
 
 The page uses Stet's look, icons, dialog, toasts, tooltips, shortcuts, gestures and undo. It leaves out extra/zoomable, which enlarges markup, where this canvas has to be drawn again at each scale. The six yarns are buttons and not a table, so there's no data_table. The tools have no panels, so they aren't tabs, and the two short lists are plain selects, which need no menu or combobox.
