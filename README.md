@@ -72,7 +72,7 @@ The proofs set no useful limit on how long it may take to stall.
 - A stall's cause and advice are right, and taking the advice at each stall finishes the knitting. That's tried for every sweater with every design, with each thread back between the first three rings, for random stripes, and after random changes to the threads. On a full table there may be no advice, and the stall then says that the table is full. If no cause could be found, it would say that the color "isn't getting through". The tests fail if that happens, or if the limit on digging is reached.
 - Undo leads back to a painting whatever has been chosen since, and nothing in the bars takes away a table that was built by hand.
 - A ring or a spool can only be put on the part of the table that a window of any shape shows. In a window that's both narrow and low, the bottom bar takes two lines and covers a strip of that until you zoom in.
-- A pinch changes nothing on the table, and the keys do all that the mouse does.
+- A pinch changes nothing on the table, unless its first finger had begun to drag alone. The keys do all that the mouse does.
 - The clock and the pointer drive the table as they should, the bars show what the `Report` says, and the sweaters, chart, threads, beads, rings, spools, needles and glasses are in the picture. No proof covers what's drawn. It has only been run on Chromium's software GPU.
 
 ## The code
