@@ -111,6 +111,27 @@ test "the counts follow the stitches, and stand still during a pause" {
   expect counts_shown(tab) == [50_000, 0, 0, 0]
 }
 
+test "a job that follows a paused one runs when it's unraveled" {
+  set_time_limit(10m)
+  tab = open_table()
+  tab.click("Unravel")
+  wait(100ms)
+  tab.click("Pause")
+  wait(100ms)
+  if each(true, false) {
+    tab.click("Start over")
+  } else {
+    tab.type("Old sweater", "icelandic")
+    tab.type("New design", "sunrise")
+  }
+
+  wait(100ms)
+  tab.click("Unravel")
+  tab.set_frame_rate(4)
+  wait(15s)
+  expect tab.is_visible("Pause") and counts_shown(tab)[3] > 0
+}
+
 test "the pointer paints the chart, and the stroke can be undone" {
   set_time_limit(10m)
   tab = open_table()

@@ -64,6 +64,8 @@ pub type World {
 }
   // A stall never takes the place of a shortage.
   claim @stall is none or @job.machine.stock.has_begun
+  // A new job is never paused.
+  claim not @is_paused or @job.machine.stock.has_begun
   // A thread is never being drawn from something that has gone.
   claim @hand.is_on(@job.machine.bench)
 

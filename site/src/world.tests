@@ -53,6 +53,27 @@ test "making do can be undone, and starting over keeps the paint" {
   expect state.job.colors() == mended and Report.of(state).stage == :ready
 }
 
+test "a new job isn't paused, however it's begun" {
+  var state = World()
+  state.obey(:press(state.camera.to_window(vec2(1552, 215))))
+  state.obey(:move(state.camera.to_window(vec2(1552, 135))))
+  state.obey(:lift)
+  state.obey(:choose_design(:fox))
+  state.obey(:play_or_pause)
+  state.obey(:play_or_pause)
+  expect Report.of(state).stage == :paused
+
+  // The undo brings back the painting that the fox replaced.
+  state.obey(
+    each(Command.start_over, :choose_sweater(:argyle), :choose_design(:sheep), :next_sweater, :undo)
+  )
+  expect not state.job.machine.stock.has_begun
+  state.obey(:make_do)
+  state.obey(:play_or_pause)
+  state.step(1)
+  expect Report.of(state).stage == :running and Report.of(state).whereabouts.threads > 0
+}
+
 test "a stroke that uses up its color says so, once unraveling has begun" {
   var state = World()
   has_begun = each(false, true)
