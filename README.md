@@ -6,12 +6,6 @@ A sweater of 50,000 stitches lies on a table, and comes apart from the neck down
     stet test    # the page's tests draw in software, and take a few minutes
     stet prove   # proves the claims
 
-## Questions for the owner
-The spec leaves these open.
-- **Should work be saved between visits?** Today it isn't. The browser asks before a painting or a hand-built table is left, but a phone may close a tab without asking.
-- **Should Undo cover the table, and have a Redo?** Today it only covers the chart, 40 steps back, so a snip is final.
-- **Should a long wait count as a stall?** Today a stall is only shown once nothing moves. With the one thread to the last ring snipped, that takes about 45 seconds at 1×, and on one tangled table the needles waited 28 minutes while beads trickled. Advice could come as soon as the needles have waited a while.
-
 ## What you can do
 - **Watch.** With Hands-free on, it starts by itself, mends its own stalls and goes on to the next sweater. Changing anything turns that off.
 - **Paint** on the chart, or start from one of four designs and three old sweaters. The scarf's stripes change as you use up a color. You can go on painting ahead of the needles while they knit.
@@ -23,8 +17,16 @@ The spec leaves these open.
 - **Use the keyboard.** Tab to the table, and the arrows move a crosshair, a pixel at a time with Shift. Hold Space to press or drag, and zoom with + and −.
 
 ## The rules
+### Settled by the owner
+- Three or more short colors are listed with commas, and "and" before the last. Two have only the "and".
+- Nothing is saved between visits for now. The browser asks before a painting or a hand-built table is left, though a phone may close a tab without asking.
+- Undo covers only the chart, 40 steps back, and there's no Redo. A snip is final.
+- A table with no gap left for a spool counts as full.
+- A bead whose only way on is a thread that it has taken has "nowhere to go".
+- One wait digs at most 50,000 stitches, and a stall with no known cause says that the color "isn't getting through".
+
 ### Proved
-These are about one job. Starting over, or changing to another sweater or design, begins a new one.
+These are about one job. Starting over, or changing to another sweater or design, begins a new one, which is never paused.
 
 **Stitches.** Only `Stock` can move one, so these hold whatever the rest of the program asks of it.
 - The number of stitches of each color never changes. Those in the old sweater, on their way, on spools and knitted always add up to the sweater that there was at first.

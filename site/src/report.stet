@@ -133,7 +133,16 @@ fn shortfall(account: Account) -> Text { "{account.shortage().with_commas()} {ac
 fn Report.shortages(self) -> Text {
   claim @names_every_shortage(result)
 
-  @accounts.filter(account => account.shortage() > 0).map(shortfall).join(" and ")
+  listed(@accounts.filter(account => account.shortage() > 0).map(shortfall))
+}
+
+// "a", "a and b", or "a, b and c".
+fn listed(entries: [Text]) -> Text {
+  claim every entry in entries { result.contains(entry) }
+
+  if entries.size <= 2 { return entries.join(" and ") }
+  last = entries.size - 1
+  "{entries[..last].join(", ")} and {entries[last]}"
 }
 
 fn explain(stuck: Stall) -> Text {

@@ -100,10 +100,21 @@ test "every color that's short is named, with how many stitches it lacks" {
   ])
   state.job.recolor(state.layout, short + stripes([(:indigo, 40_000 - short.size)]))
   expect Report.of(state).message()
-    == "This pattern is short of 1 cream and 1,234 gold and 20 sky, so the pink stripes have no yarn."
+    == "This pattern is short of 1 cream, 1,234 gold and 20 sky, so the pink stripes have no yarn."
   state.obey(:play_or_pause)
   run_for(edit state, 5)
   expect Report.of(state).whereabouts.sweater == 50_000
+}
+
+test "three short colors are listed with a comma, and two with none" {
+  (design, lacking) = each(
+    (Design.sunrise, "5,469 cream, 1,965 madder and 254 sky"),
+    (Design.sheep, "5,981 moss and 7,294 sky"),
+  )
+  var state = World()
+  state.obey(:choose_design(design))
+  expect Report.of(state).message()
+    == "This pattern is short of {lacking}, so the pink stripes have no yarn."
 }
 
 test "a stall on a full table says so, and snipping something brings the advice back" {
