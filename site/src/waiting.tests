@@ -2,9 +2,11 @@
 import shading { Vec2, vec2 }
 import ./bench { Bench }
 import ./designs { Design }
-import ./report { Report }
+import ./machine { Machine }
+import ./report { Callout, Report }
 import ./sweaters { Sweater }
 import ./world { World }
+import ./yarn { Yarn }
 
 const first_ring = vec2(660, 400)
 const second_ring = vec2(835, 530)
@@ -64,4 +66,142 @@ test "a wait is told of after ten seconds, and gets advice after a minute" {
   counts = Report.of(state).whereabouts
   run_for(edit state, 2)
   expect Report.of(state).whereabouts != counts
+}
+
+// ## Any table
+
+// Someone with a stopwatch, and with a second machine that's never asked for advice. `ticks` is how
+// long its needles have waited, and `callout` is the advice that has been seen in this wait.
+data Onlooker { twin: Machine, ticks: Int = 0, callout: Callout? = none }
+
+// Call this after anything that may have changed the table or the chart.
+fn Onlooker.follow(edit self, state: World) {
+  works = state.job.machine
+  expect @twin.set_pattern(works.stock.pattern)
+  if works.bench == @twin.bench { return }
+  @twin.set_bench(works.bench)
+  (@ticks, @callout) = (0, none)
+}
+
+// Lets a quarter of a second pass by the clock, and checks what the page would show.
+fn Onlooker.watch(edit self, edit state: World) {
+  state.step(0.25)
+  ticks = if state.is_paused { 0 } else { (state.pace.factor * 60).to_int_clamped() }
+  for _ in 0..ticks {
+    knitted = @twin.stock.knitted.size
+    @twin.tick()
+    @ticks += 1
+    if @twin.stock.knitted.size > knitted { (@ticks, @callout) = (0, none) }
+  }
+
+  (news, stock) = (Report.of(state), @twin.stock)
+  expect state.job.machine.stock == stock
+  if @twin.is_finished() { return }
+  (wanted, seconds) = (stock.pattern[stock.knitted.size], @ticks / 240)
+  if state.is_paused {
+    expect news.message() == "Paused."
+  } else if @twin.is_stalled() {
+    expect news.message().starts_with("Stalled: the needles want {wanted.name}, ")
+  } else {
+    expect news.message()
+      == if seconds < 10 { glowing } else { "Waiting: the needles want {wanted.name}." }
+  }
+
+  if @twin.is_stalled() {
+    expect news.callout is not none or is_full(@twin.bench)
+  } else if seconds < 60 or not stock.lanes[machine.lane_for(stock.knitted.size)].is_empty() {
+    expect news.callout is none
+  } else if @callout is none {
+    expect (news.callout is none) == is_full(@twin.bench)
+    @callout = news.callout
+  } else {
+    expect news.callout == @callout
+  }
+}
+
+fn is_full(network: Bench) -> Bool { network.clearing_near(first_ring) is none }
+
+type Across = Int where 600 <= it <= 1250
+type Down = Int where 50 <= it <= 900
+type Pick = Int where 0 <= it < 16
+type Laps = Int where 0 <= it <= 6
+
+// A thread is drawn to and fro for some laps, so that it may take most of a minute.
+type Meddling = snip(Pick) | thread(Pick, Pick, Across, Down, Laps) | paint(Yarn) | pause
+
+fn meddle(edit state: World, meddling: Meddling) {
+  network = copy state.job.machine.bench
+  (nodes, threads) = (network.nodes.values(), network.threads.values())
+  var places = List<Vec2>()
+  match meddling {
+    :snip(k) => {
+      state.obey(:choose_tool(:snip))
+      places.push(threads[k % threads.size].curve.spot(0.5).at)
+    }
+    :thread(from, to, x, y, laps) => {
+      state.obey(:choose_tool(:thread))
+      places.push(nodes[from % nodes.size].at)
+      for _ in 0..laps { places.extend([vec2(F32(x), F32(y)), vec2(900, 950)]) }
+      places.push(nodes[to % nodes.size].at)
+    }
+    :paint(color) => {
+      state.obey(:choose_color(color))
+      places.push(vec2(1552, 135))
+    }
+    :pause => {
+      state.obey(:play_or_pause)
+      return
+    }
+  }
+
+  state.obey(:press(state.camera.to_window(places[0]))) catch _ {}
+  for at in places[1..] { state.obey(:move(state.camera.to_window(at))) }
+  state.obey(:lift) catch _ {}
+}
+
+// Meddles after each number of frames at 10×, and then takes every piece of advice to the end.
+fn watch_to_the_end(edit state: World, meddlings: [(Pick, Meddling)]) {
+  state.obey(:set_pace(:racing))
+  var onlooker = Onlooker { twin: state.job.machine }
+  for (frames, meddling) in meddlings {
+    for _ in 0..frames { onlooker.watch(edit state) }
+    meddle(edit state, meddling)
+    onlooker.follow(state)
+  }
+
+  if state.is_paused { state.obey(:play_or_pause) }
+  while not state.job.machine.is_finished() {
+    onlooker.watch(edit state)
+    if not has_advice(state) {
+      expect state.stall is none
+      continue
+    }
+
+    threads = state.job.machine.bench.threads.size
+    state.obey(:mend)
+    expect state.job.machine.bench.threads.size > threads and not has_advice(state)
+    onlooker.follow(state)
+  }
+}
+
+test "on any table, a wait is shown as it should be, and taking the advice finishes the job" (
+  sweater: Sweater,
+  design: Design,
+  snips: [Pick; 2],
+  meddlings: [(Pick, Meddling); 6],
+) {
+  set_time_limit(5m)
+  var state = table_with(sweater, design)
+  for k in snips { meddle(edit state, :snip(k)) }
+  state.obey(:play_or_pause)
+  watch_to_the_end(edit state, meddlings)
+}
+
+test "painting and pausing neither end a wait nor move its advice, and a new thread ends it" {
+  set_time_limit(5m)
+  var state = trickling_sheep()
+  watch_to_the_end(edit state, [
+    (6, :paint(:sky)), (2, :pause), (15, :pause), (15, :paint(:moss)), (5, :paint(:sky)),
+    (3, :pause), (3, :pause), (3, :thread(3, 2, 900, 500, 0)),
+  ])
 }
