@@ -7,12 +7,13 @@ A sweater of 50,000 stitches lies on a table, and comes apart from the neck down
     stet prove   # proves the claims
 
 ## What you can do
-- **Watch.** With Hands-free on, it starts by itself, mends its own stalls and goes on to the next sweater. Changing anything turns that off.
+- **Watch.** With Hands-free on, it starts by itself, takes its own advice and goes on to the next sweater. Changing anything turns that off.
 - **Paint** on the chart, or start from one of four designs and three old sweaters. The scarf's stripes change as you use up a color. You can go on painting ahead of the needles while they knit.
 - **Undo** a stroke, a "Make do", or the choice that replaced a painting. Undo passes over paint that the needles have reached, and says so if that's all there is. A replaced painting comes back whole, with its old sweater, so the knitting starts over.
 - **Draw a thread** by dragging from a ring or a spool. Threads run one way, beads take the shortest route, and a thread that ends on bare table makes a new junction.
 - **Add a spool, or snip** anything but the first and last rings. The stitches on what you snip go back on the old sweater, and so do those whose way to the needles led through it. Once you've changed the table by hand, it's kept for the next sweater.
 - **Mend a stall.** A red ring marks what's stuck, and a dashed spool or shortcut shows what would help. Take that advice, or find a way of your own.
+- **Shorten a long wait.** The top bar says when the needles are kept waiting, and after a minute there's advice for that too, while the beads go on moving.
 - **Look closer** with the wheel or a pinch. The two magnifying glasses follow the work, or the pointer when it's on a sweater.
 - **Use the keyboard.** Tab to the table, and the arrows move a crosshair, a pixel at a time with Shift. Hold Space to press or drag, and zoom with + and −.
 
@@ -24,6 +25,13 @@ A sweater of 50,000 stitches lies on a table, and comes apart from the neck down
 - A table with no gap left for a spool counts as full.
 - A bead whose only way on is a thread that it has taken has "nowhere to go".
 - One wait digs at most 50,000 stitches, and a stall with no known cause says that the color "isn't getting through".
+
+### Long waits
+A stall means that nothing moves, so a long wait isn't one. A wait is counted from the start of unraveling, the last stitch knitted or the last change to the rings, spools and threads, whichever is latest. Painting doesn't end it. Its seconds are those of 1×, so they pass ten times as fast at 10×, and not at all in a pause.
+- From 10 seconds, the top bar says "Waiting: the needles want madder.", naming the color of their next stitch.
+- From 60 seconds, a red ring and a spool or shortcut are shown too. There are none if that stitch is on its way, or the table is full, even where a shortcut would still fit.
+- That advice is aimed at what holds the color up, but it isn't always needed: the stitch may have been about to come by itself. Nor is one piece always enough. It stays in one place until the wait ends or the stitch sets off, and Hands-free takes it after its countdown.
+- A stall takes the place of both, and has a countdown of its own. "Paused." takes the place of the message, and the advice stays.
 
 ### Proved
 These are about one job. Starting over, or changing to another sweater or design, begins a new one, which is never paused.
@@ -56,12 +64,17 @@ These are about one job. Starting over, or changing to another sweater or design
 
 **Stalls.**
 - Whatever threads are drawn, a table that's left to run finishes or stalls. While the needles wait, a bead on its way to a spool never takes the same thread twice, and at most 50,000 stitches are dug off spools. That limit is checked at each dig, and reaching it would end in a stall. No table is known to come near it.
-- After each frame, there's a stall to show exactly when the table has come to rest unfinished. No bead is then still on its way. When a stall is found, it names the color that the needles want.
+- After each frame, there's a stall to show exactly when the table has come to rest unfinished. No bead is then still on its way. When a stall is found, it names the color that the needles want, and has advice unless the table is full.
 - The search for a place for a new spool gives only a spot where one fits, and gives one unless the table is full: it has more than 190 of its 192 threads, or a spool fits at none of the spots, which are 20 units apart. That proof leaves out the test of whether a spool fits, which also limits a table to 64 rings and spools.
+
+**Waits.**
+- A wait grows by one with each tick, and starts again exactly when a stitch is knitted or the table is changed. Turning seconds into ticks is only tested.
+- The `Report` says that the needles are waiting exactly when they've waited 10 seconds and aren't paused or stalled, and it names the color of their next stitch.
+- Outside a stall, it has advice exactly when they've waited 60 seconds, their stitch isn't on its way and the table isn't full. A job's advice for a wait never changes into other advice. Where it's aimed is only tested.
 
 **Panics.** In the code that moves stitches, no index, lookup or sum can fail, short of a count reaching 2^56. That leaves out the search for routes and advice, the pattern, the pointer and the drawing, where a panic would stop the table.
 
-The proofs set no useful limit on how long it may take to stall.
+The proofs set no useful limit on how long a wait may last.
 
 ### Checked as it runs
 - The old sweater's shape has 50,000 stitches, and the new one's has 40,000. That's checked when the page opens.
@@ -72,6 +85,7 @@ The proofs set no useful limit on how long it may take to stall.
 - A stitch that isn't wanted soon goes to the fullest spool of its own color, or an empty one. When the needles lack a color, it may go on top of one that they don't want yet, which is dug out later. A stitch that they're waiting for leaves the top of its spool before another color is wound on.
 - Beads use threads that lead back like any others. One whose only way on is a thread that it has taken stops, and goes on once the needles knit or the table changes.
 - A stall's cause and advice are right, and taking the advice at each stall finishes the knitting. That's tried for every sweater with every design, with each thread back between the first three rings, for random stripes, and after random changes to the threads. On a full table there may be no advice, and the stall then says that the table is full. If no cause could be found, it would say that the color "isn't getting through". The tests fail if that happens, or if the limit on digging is reached.
+- Taking every piece of advice, in waits as well as stalls, finishes the knitting, and advice that's left alone changes nothing about how the stitches move. That's tried on tables with random snips and very long threads, beside a second machine that's never asked for advice.
 - Undo leads back to a painting whatever has been chosen since, and nothing in the bars takes away a table that was built by hand.
 - A ring or a spool can only be put on the part of the table that a window of any shape shows. In a window that's both narrow and low, the bottom bar takes two lines and covers a strip of that until you zoom in.
 - A pinch changes nothing on the table, unless its first finger had begun to drag alone. The keys do all that the mouse does.
@@ -85,7 +99,7 @@ It's all in site/src.
 | yarn, spool, stock | the stitches, and the only ways to move them |
 | bench, curve, routes | the junctions, spools and threads, and the ways across them |
 | machine, dispatch, rewiring, orders, holding | what moves in each tick, and when the bench changes |
-| settling, stall | why the moving always ends, and why nothing moves |
+| settling, stall | why the moving always ends, and what holds up the needles |
 | piece, layout, sweaters, designs, scarf, shortage, job | the garments and their patterns |
 | world, hand, brush, helper, camera, loupe, beads | the table, and what the pointer and the clock do to it |
 | app, surface, crosshair, bars, help, desk, report | the page |

@@ -38,6 +38,12 @@ fn is_pink_near(tab: BrowserTab, at: Vec2) -> Bool {
     .any(seen => seen.r > 200 and seen.g < 130 and seen.b > 130)
 }
 
+fn is_ringed_in_red(tab: BrowserTab, spool: Vec2) -> Bool {
+  List
+    .filled_by(5, k => color_at(tab, spool - vec2(0, 56 + F32(k))))
+    .any(seen => seen.r > seen.g + 60)
+}
+
 fn yarns_across(tab: BrowserTab, at: Vec2) -> List<Yarn> {
   List.filled_by(8, k => at + vec2(F32(k) * 7 - 25, 0)).filter_map(place => yarn_at(tab, place))
 }
@@ -208,6 +214,34 @@ test "a stall shows where it is and what would mend it" {
   tab.click("Add a spool")
   wait(2s)
   expect counts_shown(tab)[3] > knitted and not tab.is_visible("Add a spool")
+}
+
+test "a long wait is told of, and then shows where it is and what would mend it" {
+  set_time_limit(10m)
+  (spool, network) = (vec2(745, 170), Bench.starter())
+  tab = open_table()
+  tab.type("Old sweater", "argyle")
+  tab.type("New design", "sheep")
+  tab.click("Snip")
+  for thread in [0, 4] { drag(tab, [network.threads[thread].curve.spot(0.5).at]) }
+  tab.click("10×")
+  tab.click("Unravel")
+  wait(5s)
+  look(tab)
+  expect status(tab) == "Waiting: the needles want madder." and tab.is_visible("Pause")
+  expect tab.count(css(".mend")) == 0 and not is_ringed_in_red(tab, spool)
+
+  wait(1500ms)
+  look(tab)
+  expect status(tab) == "Waiting: the needles want madder." and is_ringed_in_red(tab, spool)
+  shortcut = network.arc(4, bench.exit)
+  expect List
+    .filled_by(20, k => color_at(tab, shortcut.spot(0.3 + F32(k) / 200).at))
+    .any(seen => seen.g > 170 and seen.g > seen.r + 30)
+
+  tab.click("Draw a shortcut")
+  wait(1s)
+  expect counts_shown(tab)[3] > 0 and tab.count(css(".mend")) == 0
 }
 
 test "left alone, it knits the fox and its scarf, and fetches the next sweater" {

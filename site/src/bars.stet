@@ -13,7 +13,7 @@ import ./world { Pace }
 pub view TopBar(news: Report) {
   <header>
     <h1>"Unravel " <i>"and"</i> " Reknit"</h1>
-    <div class="notice" class.warning={news.stage is :short | :stalled(_)}>
+    <div class="notice" class.warning={news.stage is :short | :waiting(_) | :stalled(_)}>
       <p role="status">{news.message()}</p>
       if news.countdown is some(countdown) { <small class="countdown">{countdown}</small> }
       if news.stage == :short {
@@ -59,7 +59,7 @@ view Transport(news: Report) {
       :paused => <button class="primary play" on.click={send(:play_or_pause)}>
         <Icon name={icons.play}/>"Go on"
       </button>
-      :running | :stalled(_) => <button class="play" on.click={send(:play_or_pause)}>
+      :running | :waiting(_) | :stalled(_) => <button class="play" on.click={send(:play_or_pause)}>
         <Icon name={icons.pause}/>"Pause"
       </button>
     }

@@ -83,7 +83,10 @@ pub fn Bench.has_room(self, kind: Kind, at: Vec2) -> Bool {
   is_clear = left + kind.radius < at.x < right - kind.radius
   margin = Kind.junction.radius
   is_in_sight = margin < at.y - table_top_left.y < table_size.y - margin
-  is_clear and is_in_sight and @nodes.size < max_nodes and @node_at(at, kind.radius + 6) is none
+  is_clear
+    and is_in_sight
+    and @nodes.size < max_nodes
+    and not @nodes.any((_, node) => node.covers(at, kind.radius + 6))
 }
 
 pub fn Bench.thread_at(self, at: Vec2, slack: F32) -> ThreadId? {
@@ -101,14 +104,17 @@ fn spots() -> List<Vec2> {
   List.filled_by(48 * 44, k => vec2(F32(k % 48) * 20 + 450, F32(k / 48) * 20 + 70))
 }
 
+// Whether there's no room for another spool and its two threads.
+pub fn Bench.is_full(self) -> Bool {
+  @threads.size + 2 > max_threads or not spots().any(at => @has_room(:spool, at))
+}
+
 // The best spot for a new spool that's fed from a point, with space around it if there's any.
 pub fn Bench.clearing_near(self, near: Vec2) -> Vec2? {
-  // There's only no answer if the table is full.
-  claim (result is none)
-    == (@threads.size + 2 > max_threads or not spots().any(at => @has_room(:spool, at)))
+  claim (result is none) == @is_full()
   claim if result is some(at) { @has_room(:spool, at) }
 
-  if @threads.size + 2 > max_threads { return none }
+  if @is_full() { return none }
   spots().filter(at => @has_room(:spool, at)).min_by(at => {
     is_tight = @node_at(at, Kind.spool.radius + 22) is not none
     (is_tight, ((at - near).length() - 190).abs() + F32(@strands_across(at)) * 220)

@@ -47,7 +47,7 @@ pub view HelpButton() {
         <strong>"Drag"</strong>
         " from a ring or a spool to draw a thread. "
         <strong>"Scroll"</strong>
-        " or pinch to look closer. When everything stalls, the table shows where a spool or a shortcut would help."
+        " or pinch to look closer. When everything stalls, or the needles have waited a minute, the table shows where a spool or a shortcut would help."
       </p>
       <p>
         <strong>"With no mouse,"</strong>

@@ -7,10 +7,13 @@ import ./machine { Machine }
 import ./piece
 import ./scarf
 import ./shortage
-import ./stall { Mend }
+import ./stall { Advice, Mend }
 import ./stock { Account, is_enough }
 import ./sweaters { Sweater }
 import ./yarn { Tally, Yarn, count_in }
+
+// A wait gets advice once it has lasted this many ticks.
+const long_wait = 60 * machine.ticks_a_second
 
 // A chart that Undo can go back to, and the job that it was part of.
 data Draft { colors: List<Yarn>, sweater: Sweater, design: Design, sheet: Int }
@@ -18,7 +21,7 @@ data Draft { colors: List<Yarn>, sweater: Sweater, design: Design, sheet: Int }
 
 // `design` is the one that the pattern started from, and each that's chosen is on a new `sheet`.
 // `spare` is what's left over for the scarf. Like `accounts` and `first_unsupplied`, it follows
-// from the pattern, but takes a while to count.
+// from the pattern, but takes a while to count. `advice` is for a long wait.
 pub type Job {
   pub readonly sweater: Sweater,
   pub readonly design: Design,
@@ -27,6 +30,7 @@ pub type Job {
   pub readonly spare: Tally,
   pub readonly first_unsupplied: [i32; yarn.color_count],
   pub readonly machine: Machine,
+  pub readonly advice: Advice? = none,
   supply: Tally,
   history: undo.History<Draft> = undo.History.new(40),
 }
@@ -42,6 +46,16 @@ pub type Job {
   claim shortage.marks_unsupplied(@first_unsupplied, design_of(@machine), @supply)
   // A color is only short by as much as the design makes it, and the scarf takes whatever is left.
   claim scarf.completes(@machine.stock.pattern, design_of(@machine), @supply)
+  // There's advice from a minute on, unless the stitch is on its way or the table is full.
+  claim (@advice is not none) == (needs_advice(@machine) and not @machine.bench.is_full())
+  // It stays as it is for as long as there is any.
+  claim every method {
+    @advice is none or old @advice is none or identical(@advice, old @advice)
+  }
+
+fn needs_advice(works: Machine) -> Bool {
+  works.waited() >= long_wait and not works.is_finished() and not works.is_next_on_its_way()
+}
 
 spec fn design_of(works: Machine) -> [Yarn] {
   works.stock.pattern[..min(piece.new_size, works.stock.pattern.size)]
@@ -112,18 +126,27 @@ pub fn Job.begin(edit self) {
   @machine.begin()
 }
 
-pub fn Job.tick(edit self) { @machine.tick() }
+pub fn Job.tick(edit self) {
+  @machine.tick()
+  if not needs_advice(@machine) {
+    @advice = none
+  } else if @machine.waited() == long_wait {
+    @advice = stall.advise(@machine)
+  }
+}
 
 pub fn Job.set_bench(edit self, take network: Bench) {
   proved require @machine.bench.agrees_with(network)
 
   @machine.set_bench(network)
+  @advice = none
 }
 
-pub fn Job.mend(edit self, advice: Mend) {
+pub fn Job.mend(edit self, change: Mend) {
   claim @machine.bench.keeps(old @machine.bench)
 
-  advice.apply(edit @machine)
+  change.apply(edit @machine)
+  @advice = none
 }
 
 // ## The design

@@ -11,6 +11,9 @@ must only panic explicitly
 
 part dispatch, rewiring, settling
 
+// At 1×.
+pub const ticks_a_second = 240
+
 // The lengths of the yarn from the old sweater to the entry, and from the exit to the needles.
 pub const loose_end_length = 300
 pub const lead_length = 280
@@ -47,8 +50,8 @@ spec fn Trip.has_taken(self, thread: Int, wait: Int) -> Bool {
 
 // `edits` counts the changes to the pattern and the bench. Nothing that has moved so far is still
 // moving after the tick `busy_until`. `wait` numbers the needles' waits: a new one begins with each
-// stitch that's knitted, and with each change to the bench. `digs` counts the stitches that
-// have been dug off spools in this wait.
+// stitch that's knitted, and with each change to the bench. This one began at the tick
+// `wait_began`, and `digs` counts the stitches that have been dug off spools in it.
 pub type Machine {
   pub readonly stock: Stock<Trip>,
   pub readonly bench: Bench,
@@ -61,11 +64,12 @@ pub type Machine {
   spool_ids: List<NodeId>,
   busy_until: Int = 0,
   wait: Int = 0,
+  wait_began: Size = 0,
 }
   claim @stock.lanes.size == lane_count and @stock.spools.size == bench.max_nodes
   claim @posts.size == bench.max_nodes and every id, post in @posts { post.is_true(@bench, id) }
   claim @spool_ids == @bench.spool_ids()
-  claim @wait >= 0 and @digs <= max_digs
+  claim @wait >= 0 and @wait_began <= @now and @digs <= max_digs
   claim @busy_until >= 0 and (@stock.has_begun or @now == 0)
   // A spare bead has no booking, and its trail is from this wait or an earlier one.
   claim every lane in 0..loose_end + 1 {
@@ -110,6 +114,9 @@ pub type Machine {
   claim every method except [begin] { @stock.has_begun == old @stock.has_begun }
   claim every method except [set_bench] { identical(@bench, old @bench) }
   claim every method except [tick, run_to_rest] { @now == old @now }
+  claim every method except [tick, run_to_rest, knit, set_bench, begin_wait] {
+    @wait_began == old @wait_began
+  }
 
 spec fn Trip.leads_to_exit(self, network: Bench) -> Bool {
   @booking is some(booking)
@@ -172,6 +179,20 @@ pub fn Machine.is_stalled(self) -> Bool {
   @now - 2 > @busy_until and not @is_finished()
 }
 
+// How many ticks it is since unraveling began, a stitch was knitted or the bench changed.
+pub fn Machine.waited(self) -> Size { @now - @wait_began }
+
+// The color of the needles' next stitch.
+pub fn Machine.wanted(self) -> Yarn {
+  require not @is_finished()
+
+  @stock.pattern[@stock.knitted.size]
+}
+
+pub fn Machine.is_next_on_its_way(self) -> Bool {
+  not @stock.lanes[lane_for(@stock.knitted.size)].is_empty()
+}
+
 // ## Running
 
 pub fn Machine.tick(edit self) {
@@ -185,6 +206,12 @@ pub fn Machine.tick(edit self) {
 
   claim @now == old @now + Int(@stock.has_begun)
   claim @stock.knitted.size > old @stock.knitted.size or @has_settled_since(old self)
+  claim @waited()
+    == if @stock.knitted.size > old @stock.knitted.size {
+      0
+    } else {
+      (old self).waited() + Int(@stock.has_begun)
+    }
 
   if not @stock.has_begun { return }
   @now += 1
@@ -217,7 +244,7 @@ fn Machine.knit(edit self) {
     == old @stock.knitted.size
       + Int((old self).arrived(lane_for(old @stock.knitted.size)) is not none)
   claim if @stock.knitted.size > old @stock.knitted.size {
-    @has_fresh_trails()
+    @has_fresh_trails() and @waited() == 0
   } else {
     identical(self, old self)
   }
@@ -230,6 +257,7 @@ fn Machine.knit(edit self) {
 
 fn Machine.begin_wait(edit self) {
   @wait += 1
+  @wait_began = @now
   @digs = 0
   @keep_busy(0)
 }

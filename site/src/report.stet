@@ -3,20 +3,24 @@ import shading { Vec2, vec2 }
 import ./brush { Brush }
 import ./designs { Design }
 import ./hand { Tool }
+import ./machine
 import ./stall { Stall }
 import ./stock { Account }
 import ./sweaters { Sweater }
 import ./world { Pace, World }
 import ./yarn { Tally, Yarn, count_in }
 
-pub type Stage = short | ready | running | stalled(Stall) | paused | finished
+// A wait is told of once it has lasted this many ticks.
+const noticeable_wait = 10 * machine.ticks_a_second
+
+pub type Stage = short | ready | running | waiting(Yarn) | stalled(Stall) | paused | finished
 
 // Where the stitches are. These add up to the fifty thousand.
 pub data Whereabouts { sweater: Int, threads: Int, spools: Int, knitted: Int }
 
 spec fn Whereabouts.total(self) -> Int { @sweater + @threads + @spools + @knitted }
 
-// A button for mending a stall, and its place in the window.
+// A button for taking the advice, and its place in the window.
 pub data Callout { label: Text, at: Vec2 }
 
 pub data Report {
@@ -37,7 +41,8 @@ pub data Report {
 }
 
 pub fn Report.of(state: World) -> Report {
-  spec held = state.job.machine.stock
+  spec works = state.job.machine
+  spec held = works.stock
 
   // The counts are those of the stitches themselves.
   claim result.whereabouts.sweater == held.sweater.size
@@ -60,6 +65,25 @@ pub fn Report.of(state: World) -> Report {
   claim if state.stall is some(stuck) and not state.is_paused and result.stage is not :finished {
     result.stage is :stalled(shown) and identical(shown, stuck)
   }
+
+  // It says that the needles are waiting from ten seconds on, unless they're paused or stalled.
+  claim (result.stage is :waiting(_))
+    == (works.is_working()
+      and works.waited() >= 10 * 240
+      and not state.is_paused
+      and state.stall is none)
+  claim if result.stage is :waiting(wanted) { held.pattern.get(held.knitted.size) == wanted }
+
+  // From a minute on there's advice, unless their stitch is on its way or the table is full.
+  claim (result.callout is not none)
+    == if works.is_stalled() {
+      state.stall?.mend is not none
+    } else {
+      works.is_working()
+        and works.waited() >= 60 * 240
+        and not works.is_next_on_its_way()
+        and not works.bench.is_full()
+    }
 
   (work, stitches) = (state.job, state.job.machine.stock)
   Report {
@@ -90,7 +114,8 @@ fn stage_of(state: World) -> Stage {
   if works.is_finished() { return :finished }
   if not state.is_paused and state.stall is some(stuck) { return :stalled(stuck) }
   if works.stock.has_begun {
-    return if state.is_paused { :paused } else { :running }
+    if state.is_paused { return :paused }
+    return if works.waited() < noticeable_wait { :running } else { :waiting(works.wanted()) }
   }
 
   if state.job.is_short() { :short } else { :ready }
@@ -98,7 +123,7 @@ fn stage_of(state: World) -> Stage {
 
 fn callout_of(state: World) -> Callout? {
   nodes = state.job.machine.bench.nodes
-  (label, at) = match try state.stall?.mend {
+  (label, at) = match try state.offer() {
     :spool(_, at) => ("Add a spool", at)
     :shortcut(from, to) => ("Draw a shortcut", nodes[from].at.mix(nodes[to].at, 0.5) + vec2(0, 70))
   }
@@ -114,6 +139,7 @@ pub fn Report.message(self) -> Text {
     :ready => "There's enough of every color. Paint on the chart, or drag a thread from a ring."
     :running =>
       "Glowing stitches are wanted soon, and the rest wait on spools. You can still paint."
+    :waiting(wanted) => "Waiting: the needles want {wanted.name}."
     :stalled(stuck) =>
       "Stalled: the needles want {stuck.wanted.name}, {explain(stuck)}.{last_resort(stuck)}"
     :paused => "Paused."

@@ -6,7 +6,7 @@ part of machine
 pub fn Machine.set_bench(edit self, take network: Bench) {
   proved require @bench.agrees_with(network)
   claim identical(@bench, old network)
-  claim @has_fresh_trails() and not @is_stalled()
+  claim @has_fresh_trails() and not @is_stalled() and @waited() == 0
 
   @clear_lost_spools(network)
   @clear_lost_threads(network)

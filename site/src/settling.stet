@@ -41,10 +41,12 @@ spec fn Source.moves_left(self, stock: Stock<Trip>, wait: Int) -> Int {
   @trip_in(stock)?.moves_left(wait) else 1
 }
 
-// Whether a move has been used up, or else nothing has been set going.
+// Whether the same wait goes on, with its stitch still on its way if it was, and a move has been
+// used up, or else nothing has been set going.
 spec fn Machine.has_settled_since(self, before: Machine) -> Bool {
   @wait == before.wait
     and @stock.knitted.size == before.stock.knitted.size
+    and (@is_next_on_its_way() or not before.is_next_on_its_way())
     and (@moves_left() < before.moves_left()
       or (@moves_left() == before.moves_left() and @busy_until == before.busy_until))
 }

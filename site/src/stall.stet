@@ -1,4 +1,5 @@
-// Works out why the needles have stopped, and where a spool or a shortcut would get them going.
+// Works out why the needles have stopped or are kept waiting, and where a spool or a shortcut would
+// get them going.
 import shading { Vec2 }
 import ./bench { Bench, NodeId }
 import ./machine { Machine }
@@ -15,14 +16,18 @@ pub type Mend = spool(from: NodeId, at: Vec2) | shortcut(from: NodeId, to: NodeI
 // There's no `mend` if the bench can't take another spool or thread.
 pub data Stall { wanted: Yarn, node: NodeId, cause: Cause, mend: Mend? }
 
+// The place that holds up the needles while the beads still move, and what would help.
+pub data Advice { node: NodeId, mend: Mend }
+
 pub fn find(works: Machine) -> Stall? {
   claim (result is not none) == works.is_stalled()
   claim if result is some(stuck) {
     works.stock.pattern.get(works.stock.knitted.size) == stuck.wanted
+      and (stuck.mend is not none or works.bench.is_full())
   }
 
   if not works.is_stalled() { return none }
-  wanted = works.stock.pattern[works.stock.knitted.size]
+  wanted = works.wanted()
   diagnose(works, wanted) else Stall {
     wanted,
     node: bench.entry,
@@ -31,17 +36,41 @@ pub fn find(works: Machine) -> Stall? {
   }
 }
 
+// A wait has the same causes as a stall, or else the color is in a line that's moving freely.
+pub fn advise(works: Machine) -> Advice? {
+  proved require not works.is_finished()
+  claim (result is none) == works.bench.is_full()
+
+  if works.bench.is_full() { return none }
+  wanted = works.wanted()
+  if diagnose(works, wanted) is some(stuck) {
+    return Advice { node: stuck.node, mend: try stuck.mend }
+  }
+
+  // If both ends of the line have a way to the needles, it's only long, and this may not be needed.
+  (lane, end) = line_with(works, wanted)
+  start = if lane < machine.loose_end { works.bench.threads[lane].from } else { bench.entry }
+  if [end, start].first_where(id => works.posts[id].to_exit is none) is some(node) {
+    return Advice { node, mend: try way_out(works, wanted, node) }
+  }
+
+  Advice { node: start, mend: try room_for(works, wanted, start) }
+}
+
 fn diagnose(works: Machine, wanted: Yarn) -> Stall? {
-  claim if result is some(stuck) { stuck.wanted == wanted }
+  claim if result is some(stuck) {
+    stuck.wanted == wanted and (stuck.mend is not none or works.bench.is_full())
+  }
+
   claim if result is some(stuck) and stuck.cause is :buried(depth) {
     depth == works.stock.spools[stuck.node].depth_of(wanted)
   }
 
   if stranded_at(works, wanted) is some(node) {
-    return Stall { wanted, node, cause: :cut_off, mend: shortcut(works.bench, node, bench.exit) }
+    return Stall { wanted, node, cause: :cut_off, mend: way_out(works, wanted, node) }
   }
 
-  if works.holding.digging is some(node) {
+  if works.holding.digging is some(node) and works.stock.spools[node].holds(wanted) {
     held = works.stock.spools[node]
     top = try held.stitches.last()
     return Stall {
@@ -55,7 +84,7 @@ fn diagnose(works: Machine, wanted: Yarn) -> Stall? {
   (lane, node) = line_with(works, wanted)
   head = try works.arrived(lane)
   if head == wanted {
-    return Stall { wanted, node, cause: :cut_off, mend: shortcut(works.bench, node, bench.exit) }
+    return Stall { wanted, node, cause: :cut_off, mend: way_out(works, wanted, node) }
   }
 
   Stall { wanted, node, cause: :jammed(head), mend: room_for(works, head, node) }
@@ -67,23 +96,31 @@ fn stranded_at(works: Machine, color: Yarn) -> NodeId? {
     .first_where(id => works.stock.spools[id].holds(color) and works.posts[id].to_exit is none)
 }
 
-// The lane that a color is waiting in, and the junction at its end. A color that isn't on any
-// thread has still to come through the loose end.
+// A lane that a color is in, and the node at its end. One that's backed up comes before one that's
+// moving. A color that isn't on any thread has still to come through the loose end.
 fn line_with(works: Machine, color: Yarn) -> (Size, NodeId) {
+  var lines = List<(Size, NodeId)>()
   for id, thread in works.bench.threads {
-    if works.stock.lanes[id].any(bead => bead.color == color) { return (id, thread.to) }
+    if works.stock.lanes[id].any(bead => bead.color == color) { lines.push((id, thread.to)) }
   }
 
-  (machine.loose_end, bench.entry)
+  is_to_come = works.stock.sweater.has(color)
+    or works.stock.lanes[machine.loose_end].any(bead => bead.color == color)
+  if is_to_come or lines.is_empty() { lines.push((machine.loose_end, bench.entry)) }
+  lines.first_where(((lane, _)) => works.arrived(lane) is not none) else lines[0]
 }
 
-fn shortcut(network: Bench, from: NodeId, to: NodeId) -> Mend? {
-  if network.can_join(from, to) { Mend.shortcut(from, to) } else { none }
+// A thread to the exit, or if there's one already, somewhere else for the color to go.
+fn way_out(works: Machine, color: Yarn, from: NodeId) -> Mend? {
+  if works.bench.can_join(from, bench.exit) { return :shortcut(from, bench.exit) }
+  room_for(works, color, from)
 }
 
 // A thread to the nearest place that would take the color, or else a new spool. A spool that's
 // nearly full isn't worth a thread.
 fn room_for(works: Machine, color: Yarn, from: NodeId) -> Mend? {
+  claim result is not none or works.bench.is_full()
+
   (network, spools) = (works.bench, works.stock.spools)
   homes = network.spool_ids()
     .filter(id => works.holding.suits(id, color, spools) and spools[id].stitches.size < 2000)
@@ -106,7 +143,7 @@ fn opens_a_way(network: Bench, from: NodeId, to: NodeId, homes: [NodeId]) -> Boo
 }
 
 pub fn Mend.apply(self, edit works: Machine) {
-  claim not works.is_stalled() and works.bench.keeps(old works.bench)
+  claim not works.is_stalled() and works.waited() == 0 and works.bench.keeps(old works.bench)
 
   var made = works.bench
   _ = match self {

@@ -67,6 +67,62 @@ test "a color with no thread to the needles asks for one" {
   expect find(stuck) == Stall { wanted: :gold, node: 0, cause: :cut_off, mend: Mend.shortcut(0, 1) }
 }
 
+// ## While the beads still move
+
+// To and fro across the table, which takes over a minute.
+const long_way = List.filled_by(24, k => vec2(900, F32(50 + k % 2 * 900)))
+
+fn running_for(seconds: Int, unraveled: [Yarn], pattern: [Yarn], network: Bench) -> Machine {
+  var works = Machine(unraveled.reversed(), pattern, network)
+  works.begin()
+  for _ in 0..seconds * 240 { works.tick() }
+  expect not works.is_stalled() and not works.is_next_on_its_way()
+  works
+}
+
+test "a color on a long thread gets a shortcut from the end that has no way to the needles" {
+  var network = Bench.bare()
+  spool = network.add_node(:spool, vec2(1100, 700)) else panic("there's room")
+  network.join(bench.entry, spool, long_way)
+  is_spool_joined = each(false, true)
+  if is_spool_joined { network.join(spool, bench.exit) }
+  colors = stripes([(:gold, 10)])
+  node = if is_spool_joined { bench.entry } else { spool }
+  expect advise(running_for(60, colors, colors, network))
+    == Advice { node, mend: :shortcut(node, bench.exit) }
+}
+
+test "a line that's backed up gets advice before one that's moving" {
+  var network = Bench.bare()
+  spool = network.add_node(:spool, vec2(1100, 700)) else panic("there's room")
+  network.join(bench.entry, spool, long_way)
+  network.join(spool, bench.exit)
+  unraveled = stripes([(:gold, 10), (:sky, 10), (:gold, 10)])
+  works = running_for(60, unraveled, stripes([(:gold, 20), (:sky, 10)]), network)
+  expect advise(works) is some(Advice { node: 0, mend: :spool(0, _) })
+}
+
+// A wait's advice is worked out at whatever moment its minute is up.
+test "advice that's asked for at any moment can be taken, and doesn't spoil the job" (
+  sweater: Sweater,
+  design: Design,
+  moments: [u8; 6],
+) {
+  set_time_limit(3m)
+  var works = made_do(sweater, design)
+  works.begin()
+  for tens in moments {
+    meddle(edit works, :wait(tens))
+    threads = works.bench.threads.size
+    (advise(works) else panic("the table isn't full")).mend.apply(edit works)
+    expect works.bench.threads.size > threads
+  }
+
+  _ = mend_until_finished(edit works)
+}
+
+// ## Taking the advice
+
 test "each ready-made job is finished after a few mends" (chosen: Sweater) {
   pieces = Layout()
   sweater = chosen.stitches(pieces.old_sweater)

@@ -10,6 +10,8 @@ import ./yarn { Yarn }
 
 const first_ring = vec2(660, 400)
 const second_ring = vec2(835, 530)
+const third_ring = vec2(1030, 440)
+const silver_ring = vec2(1215, 500)
 const upper_left_spool = vec2(745, 170)
 
 const glowing =
@@ -50,7 +52,12 @@ fn run_for(edit state: World, seconds: Int) {
 
 fn message(state: World) -> Text { Report.of(state).message() }
 
-fn has_advice(state: World) -> Bool { Report.of(state).callout is not none }
+// The red ring and the button come and go together, unless a stall has no advice.
+fn has_advice(state: World) -> Bool {
+  is_offered = Report.of(state).callout is not none
+  expect (state.holdup() is not none) == (is_offered or state.stall is not none)
+  is_offered
+}
 
 test "a wait is told of after ten seconds, and gets advice after a minute" {
   var state = trickling_sheep()
@@ -66,6 +73,116 @@ test "a wait is told of after ten seconds, and gets advice after a minute" {
   counts = Report.of(state).whereabouts
   run_for(edit state, 2)
   expect Report.of(state).whereabouts != counts
+}
+
+test "advice that's taken at once brings the first stitch within 90 seconds" {
+  var state = trickling_sheep()
+  for _ in 0..90 * 4 {
+    state.step(0.25)
+    state.obey(:mend)
+  }
+
+  expect state.job.machine.stock.knitted.size > 0
+  watch_to_the_end(edit state, [])
+}
+
+test "hands-free takes a wait's advice after five seconds, and finishes the job" {
+  var state = trickling_sheep()
+  state.obey(:set_hands_free(true))
+  run_for(edit state, 60)
+  expect Report.of(state).countdown == "Mending in 5"
+  run_for(edit state, 4)
+  expect Report.of(state).countdown == "Mending in 1" and has_advice(state)
+  run_for(edit state, 1)
+  expect message(state) == glowing and not has_advice(state)
+  for _ in 0..4000 {
+    if not state.job.machine.is_finished() { state.step(0.25) }
+  }
+
+  expect Report.of(state).stage == :finished
+}
+
+test "advice that's left alone stays in one place, until a stall takes over" {
+  var state = trickling_sheep()
+  run_for(edit state, 62)
+  (ring, callout) = (state.holdup(), Report.of(state).callout)
+  run_for(edit state, 138)
+  expect has_advice(state) and state.holdup() == ring and Report.of(state).callout == callout
+
+  // The stall's advice gets a whole countdown.
+  run_for(edit state, 3)
+  state.obey(:set_hands_free(true))
+  run_for(edit state, 2)
+  expect message(state) == "Waiting: the needles want madder."
+  run_for(edit state, 2)
+  expect message(state) == "Stalled: the needles want madder, which has no thread to them."
+  expect Report.of(state).countdown == "Mending in 5"
+}
+
+test "a pause doesn't count toward a wait, which may end by itself" {
+  var state = table_with(:icelandic, :fox)
+  state.obey(:play_or_pause)
+  run_for(edit state, 20)
+  expect message(state) == "Waiting: the needles want moss."
+  state.obey(:play_or_pause)
+  run_for(edit state, 120)
+  expect message(state) == "Paused." and not has_advice(state)
+  state.obey(:play_or_pause)
+  run_for(edit state, 20)
+  expect message(state) == "Waiting: the needles want moss." and not has_advice(state)
+  expect state.job.machine.stock.knitted.is_empty()
+  run_for(edit state, 2)
+  expect message(state) == glowing and not state.job.machine.stock.knitted.is_empty()
+}
+
+test "a wait's advice is still shown in a pause, where hands-free leaves it alone" {
+  var state = trickling_sheep()
+  run_for(edit state, 62)
+  state.obey(:play_or_pause)
+  state.obey(:set_hands_free(true))
+  run_for(edit state, 10)
+  expect message(state) == "Paused." and has_advice(state)
+}
+
+test "at 10×, a wait is told of ten times as soon" {
+  var state = table_with(:fair_isle, :fox)
+  snip_between(edit state, third_ring, silver_ring)
+  state.obey(:set_pace(:racing))
+  state.obey(:play_or_pause)
+  run_for(edit state, 2)
+  expect message(state) == "Waiting: the needles want moss."
+  run_for(edit state, 3)
+  expect message(state) == "Stalled: the needles want moss, which has no thread to them."
+}
+
+test "on the starting table there's only advice in a stall, and each job has so many stalls" {
+  set_time_limit(3m)
+  (sweater, design) = (each(Sweater.all), each(Design.all))
+  var state = table_with(sweater, design), stalls = 0
+  state.obey(:play_or_pause)
+  while not state.job.machine.is_finished() {
+    state.step(0.25)
+    if not has_advice(state) { continue }
+    expect message(state).starts_with("Stalled")
+    state.obey(:mend)
+    stalls += 1
+  }
+
+  expect stalls == [[5, 9, 9, 6], [19, 9, 15, 27], [9, 9, 6, 7]][Int(sweater)][Int(design)]
+}
+
+test "a long wait on a full table has no advice" {
+  var state = trickling_sheep()
+  state.obey(:choose_tool(:thread))
+  for k in 0..55 {
+    state.obey(:press(state.camera.to_window(third_ring)))
+    state.obey(:move(state.camera.to_window(vec2(F32(510 + k % 19 * 45), F32(830 + k / 19 * 45)))))
+    state.obey(:lift)
+  }
+
+  expect state.job.machine.bench.nodes.size == 64
+  run_for(edit state, 70)
+  expect message(state) == "Waiting: the needles want madder." and not has_advice(state)
 }
 
 // ## Any table
@@ -107,6 +224,7 @@ fn Onlooker.watch(edit self, edit state: World) {
       == if seconds < 10 { glowing } else { "Waiting: the needles want {wanted.name}." }
   }
 
+  expect has_advice(state) == (news.callout is not none)
   if @twin.is_stalled() {
     expect news.callout is not none or is_full(@twin.bench)
   } else if seconds < 60 or not stock.lanes[machine.lane_for(stock.knitted.size)].is_empty() {
@@ -124,9 +242,9 @@ fn is_full(network: Bench) -> Bool { network.clearing_near(first_ring) is none }
 type Across = Int where 600 <= it <= 1250
 type Down = Int where 50 <= it <= 900
 type Pick = Int where 0 <= it < 16
-type Laps = Int where 0 <= it <= 6
+type Laps = Int where 0 <= it <= 12
 
-// A thread is drawn to and fro for some laps, so that it may take most of a minute.
+// A thread is drawn to and fro for some laps, so that it may take over a minute.
 type Meddling = snip(Pick) | thread(Pick, Pick, Across, Down, Laps) | paint(Yarn) | pause
 
 fn meddle(edit state: World, meddling: Meddling) {
@@ -159,10 +277,19 @@ fn meddle(edit state: World, meddling: Meddling) {
   state.obey(:lift) catch _ {}
 }
 
+// Draws a thread again, the long way round. Few tables have a long wait without that.
+fn stretch(edit state: World, k: Pick, laps: Laps) {
+  network = copy state.job.machine.bench
+  (ids, thread) = (network.nodes.keys(), network.threads.values()[k % network.threads.size])
+  meddle(edit state, :snip(k))
+  (some(from), some(to)) = (ids.find(thread.from), ids.find(thread.to)) else panic("it has ends")
+  meddle(edit state, :thread(from, to, 900, 50, laps))
+}
+
 // Meddles after each number of frames at 10×, and then takes every piece of advice to the end.
 fn watch_to_the_end(edit state: World, meddlings: [(Pick, Meddling)]) {
   state.obey(:set_pace(:racing))
-  var onlooker = Onlooker { twin: state.job.machine }
+  var onlooker = Onlooker { twin: state.job.machine, ticks: state.job.machine.waited() }
   for (frames, meddling) in meddlings {
     for _ in 0..frames { onlooker.watch(edit state) }
     meddle(edit state, meddling)
@@ -188,11 +315,13 @@ test "on any table, a wait is shown as it should be, and taking the advice finis
   sweater: Sweater,
   design: Design,
   snips: [Pick; 2],
+  stretches: [(Pick, Laps); 3],
   meddlings: [(Pick, Meddling); 6],
 ) {
   set_time_limit(5m)
   var state = table_with(sweater, design)
   for k in snips { meddle(edit state, :snip(k)) }
+  for (k, laps) in stretches { stretch(edit state, k, laps) }
   state.obey(:play_or_pause)
   watch_to_the_end(edit state, meddlings)
 }

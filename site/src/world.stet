@@ -1,7 +1,7 @@
 // All that's on the table, apart from how it's drawn. The page sends it commands and steps it.
 import shading { Vec2, vec2 }
 import extra/gestures { Motion }
-import ./bench { Bench }
+import ./bench { Bench, NodeId }
 import ./brush { Width }
 import ./camera { Camera }
 import ./designs { Design }
@@ -10,12 +10,11 @@ import ./helper { Chore, Helper }
 import ./job { Job }
 import ./layout { Layout }
 import ./loupe { Loupes }
+import ./machine
 import ./piece
-import ./stall { Stall }
+import ./stall { Mend, Stall }
 import ./sweaters { Sweater }
 import ./yarn { Yarn }
-
-const ticks_a_second: F32 = 240
 
 pub table Pace | label: Str | factor: F32 {
   slow         | "¼×"       | 0.25
@@ -77,6 +76,15 @@ pub fn World.new() -> World {
 // This changes whenever the pattern, the bench or the old sweater's colors do.
 pub fn World.revision(self) -> (Int, Int) { (@job_number, @job.machine.edits) }
 
+// What has a red ring, and the spool or shortcut that's on show. A stall takes the place of a wait.
+pub fn World.holdup(self) -> NodeId? {
+  if @job.machine.is_stalled() { @stall?.node } else { @job.advice?.node }
+}
+
+pub fn World.offer(self) -> Mend? {
+  if @job.machine.is_stalled() { @stall?.mend } else { @job.advice?.mend }
+}
+
 // ## Commands
 
 // Someone who changes anything has taken over, so the helper leaves it to them.
@@ -122,7 +130,8 @@ fn World.play_or_pause(edit self) {
 }
 
 fn World.mend(edit self) {
-  if @stall.take()?.mend is some(advice) { @job.mend(advice) }
+  @job.mend(@offer() else return)
+  @stall = none
 }
 
 // An undo ends the stroke that's being made, or the rest of that would have no step.
@@ -154,7 +163,10 @@ pub fn World.step(edit self, seconds: F32) {
 
   // Only things that pulse use the time, and an F32 would lose its precision after some hours.
   @time = shading.modulo(@time + seconds, 600)
-  if not @is_paused { @unspent += seconds * ticks_a_second * @pace.factor }
+  if not @is_paused {
+    @unspent += seconds * F32(machine.ticks_a_second) * @pace.factor
+  }
+
   while @unspent >= 1 {
     @job.tick()
     @unspent -= 1
@@ -180,7 +192,8 @@ fn World.chore(self) -> Chore? {
     return if @job.is_short() { none } else { :begin }
   }
 
-  if @stall?.mend is not none and not @is_paused { :mend } else { none }
+  if @offer() is none or @is_paused { return none }
+  if @stall is none { :ease } else { :mend }
 }
 
 fn World.run_helper(edit self, seconds: F32) {
@@ -188,7 +201,7 @@ fn World.run_helper(edit self, seconds: F32) {
   due = if edit @helper is some(it) { it.watch(waiting, seconds) } else { none }
   match due {
     some(:begin) => @job.begin()
-    some(:mend) => @mend()
+    some(:ease | :mend) => @mend()
     some(:next_sweater) => @next_sweater()
     none => {}
   }

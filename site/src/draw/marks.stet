@@ -7,7 +7,7 @@ import ../brush
 import ../curve { Curve }
 import ../hand { Hand }
 import ../loupe { Loupes }
-import ../stall { Stall }
+import ../stall { Mend }
 import ../world { World }
 import ./light
 import ./threads { Segment }
@@ -23,7 +23,11 @@ data Marks { rings: List<Ring> = [], strokes: List<Stroke> = [] }
 
 pub fn draw(edit pass: g.RenderPass, state: World, pixel_size: F32) {
   var marks = Marks {}
-  if state.stall is some(stuck) { marks.show_stall(stuck, state.job.machine.bench, state.time) }
+  if state.holdup() is some(id) {
+    marks.show_holdup(state.job.machine.bench.nodes[id], state.time)
+  }
+
+  if state.offer() is some(mend) { marks.show_offer(mend, state.job.machine.bench) }
   if not state.job.machine.stock.has_begun {
     marks.show_ends(state.job.machine.bench, state.needles)
   }
@@ -95,23 +99,22 @@ fn Marks.show_loupes(edit self, glasses: Loupes) {
   }
 }
 
-// ## A stall
+// ## A stall or a long wait
 
 // Ripples spread from the place that's stuck.
-fn Marks.show_stall(edit self, stuck: Stall, network: Bench, time: F32) {
-  node = network.nodes[stuck.node]
+fn Marks.show_holdup(edit self, node: Node, time: F32) {
   @circle(node, warning)
   for k in 0..2 {
     age = fract(time * 0.6 + F32(k) / 2)
     style = Style { color: warning, strength: (1 - age).powi(2) }
     @rings.push(Ring { at: node.at, radius: node.kind.radius + 5 + age * 55, style })
   }
+}
 
-  match stuck.mend {
-    some(:spool(from, at)) => @plan_spool(at, network.nodes[from], welcome)
-    some(:shortcut(from, to)) =>
-      @trace(network.arc(from, to), Style { color: welcome, is_dashed: true })
-    none => {}
+fn Marks.show_offer(edit self, mend: Mend, network: Bench) {
+  match mend {
+    :spool(from, at) => @plan_spool(at, network.nodes[from], welcome)
+    :shortcut(from, to) => @trace(network.arc(from, to), Style { color: welcome, is_dashed: true })
   }
 }
 
