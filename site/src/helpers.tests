@@ -32,6 +32,21 @@ pub fn look(tab: BrowserTab) {
   tab.set_gpu_drawing(false)
 }
 
+// Where the table belongs: in the middle of the gap that the bars really leave, and as large as
+// fits. `scale` is how many pixels there are to one of its units.
+pub data Fit { middle: Vec2, scale: F32 }
+
+pub fn fit_of(tab: BrowserTab) -> Fit {
+  [top, bottom] = tab.bounding_boxes(css("main > header, main > footer")) else panic("two bars")
+  gap = vec2(F32(top.width), F32(bottom.y - top.height))
+  Fit { middle: vec2(0, F32(top.height)) + gap / 2, scale: min(gap.x / 1860, gap.y / 960) }
+}
+
+pub fn Fit.pixel_of(self, at: Vec2) -> (F64, F64) {
+  pixel = @middle + (at - vec2(920, 480)) * @scale
+  (F64(pixel.x), F64(pixel.y))
+}
+
 pub fn to_window(at: Vec2) -> (F64, F64) {
   var lens = Camera()
   lens.resize(vec2(width, height))
