@@ -1,8 +1,8 @@
 // How the bars and the table share a window.
 import shading { Vec2, vec2 }
-import test_tabs { BoundingBox, BrowserTab, TestColor, css, wait }
+import test_tabs { BoundingBox, BrowserTab, TestColor, becomes_true, css, wait }
 import ./bench { Bench, Node }
-import ./helpers { Fit, fit_of, look, open_table, status, yarn_of }
+import ./helpers { Fit, fit_of, look, open_hands_free, open_table, status, yarn_of }
 
 with test_tabs
 
@@ -74,4 +74,87 @@ test "on a phone, the whole table is between the bars, and stays put when the me
   look(tab)
   expect not fit.is_lit(tab, lower_left_spool + vec2(-47, 0))
   expect fit.is_lit(tab, vec2(1080 - 47, 730))
+}
+
+// ## Any window
+
+// These are on each side of the style sheet's thresholds, and of where the bottom bar wraps.
+const widths = [
+  360, 400, 401, 600, 601, 640, 720, 721, 799, 800, 1000, 1080, 1081, 1220, 1221, 1440,
+]
+
+const heights = [360, 560, 561, 640]
+
+fn is_inside(inner: BoundingBox, outer: BoundingBox) -> Bool {
+  outer.x <= inner.x
+    and inner.x + inner.width <= outer.x + outer.width
+    and outer.y <= inner.y
+    and inner.y + inner.height <= outer.y + outer.height
+}
+
+// Checks the page as it is now in each window, and returns where the table was in them.
+fn try_each_window(tab: BrowserTab) -> List<Fit> {
+  var fits = List<Fit>()
+  for width in widths {
+    for height in heights {
+      if width < 640 and height < 640 { continue }
+      fit = resize(tab, width, height)
+      fits.push(fit)
+      expect fit.scale * 960 >= 180 and fit.has_clear_counts(tab)
+
+      // Nothing is off the screen, or under something else.
+      window = BoundingBox { x: 0.0, y: 0.0, width: F64(width), height: F64(height) }
+      boxes = tab.bounding_boxes(css("main button, select, label, .notice p, .whereabouts"))
+      for k, box in boxes {
+        expect is_inside(box, window) and boxes[..k].all(other => not other.overlaps(box))
+      }
+
+      // A message that filled its box would have to be scrolled.
+      [notice, words] = tab.bounding_boxes(css(".notice, .notice p")) else panic("two boxes")
+      expect words.height < notice.height
+    }
+  }
+
+  fits
+}
+
+test "in any window, the bars hold their controls, and no message moves the table" {
+  set_time_limit(10m)
+  tab = open_hands_free(has_touch: each(false, true))
+  tab.click("Hands-free")
+  fits = try_each_window(tab)
+  tab.type("New design", "sunrise")
+  expect try_each_window(tab) == fits
+
+  tab.type("New design", "fox")
+  tab.click("10×")
+  tab.click("Unravel")
+  expect becomes_true(30s, () => tab.is_visible("Add a spool"))
+  expect try_each_window(tab) == fits
+
+  tab.click("Hands-free")
+  tab.set_frame_rate(4)
+  expect becomes_true(3m, () => tab.is_visible("Next sweater"))
+  tab.set_frame_rate(20)
+  expect try_each_window(tab) == fits
+}
+
+// Any change turns Hands-free off, so that shows whether there was one.
+fn Fit.is_changed_by(self, tab: BrowserTab, tool: Str, places: [Vec2]) -> Bool {
+  if not tab.is_checked("Hands-free") { tab.click("Hands-free") }
+  tab.click(tool)
+  @drag(tab, places)
+  not tab.is_checked("Hands-free")
+}
+
+test "in any window, a ring can be made and snipped at the top and the bottom of the table" {
+  set_time_limit(10m)
+  tab = open_hands_free(has_touch: each(false, true))
+  for (width, height) in [(640, 360), (844, 390), (1024, 561), (1440, 360), (360, 640)] {
+    fit = resize(tab, width, height)
+    for at in [vec2(900, 30), vec2(900, 930)] {
+      expect fit.is_changed_by(tab, "Thread", [first_ring, at])
+      expect fit.is_changed_by(tab, "Snip", [at]) and not fit.is_changed_by(tab, "Snip", [at])
+    }
+  }
 }
