@@ -87,7 +87,8 @@ The proofs set no useful limit on how long a wait may last.
 - A stall's cause and advice are right, and taking the advice at each stall finishes the knitting. That's tried for every sweater with every design, with each thread back between the first three rings, for random stripes, and after random changes to the threads. On a full table there may be no advice, and the stall then says that the table is full. If no cause could be found, it would say that the color "isn't getting through". The tests fail if that happens, or if the limit on digging is reached.
 - Taking every piece of advice, in waits as well as stalls, finishes the knitting, and advice that's left alone changes nothing about how the stitches move. That's tried on tables with random snips and very long threads, beside a second machine that's never asked for advice.
 - Undo leads back to a painting whatever has been chosen since, and nothing in the bars takes away a table that was built by hand.
-- A ring or a spool can only be put on the part of the table that a window of any shape shows. In a window that's both narrow and low, the bottom bar takes two lines and covers a strip of that until you zoom in.
+- A ring or a spool can only be put on the part of the table that a window of any shape shows.
+- Zoomed out, in any window from 640 × 360 or 360 × 640 up, neither bar covers any of the table, the counts are clear of the starting table's rings and spools, and every control is in reach. The table doesn't shift when the message changes, and a message that's too long for its box would scroll. That's tried in 49 windows, with a mouse and with a touch screen, in Chromium's fonts.
 - A pinch changes nothing on the table, unless its first finger had begun to drag alone. The keys do all that the mouse does.
 - The clock and the pointer drive the table as they should, the bars show what the `Report` says, and the sweaters, chart, threads, beads, rings, spools, needles and glasses are in the picture. No proof covers what's drawn. It has only been run on Chromium's software GPU.
 

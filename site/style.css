@@ -10,10 +10,10 @@ canvas:focus-visible { outline: none; }
   position: fixed; z-index: 1; width: 22px; height: 22px; translate: -50% -50%; pointer-events: none;
   background: var(--line), var(--line); background-size: 100% 2px, 2px 100%; filter: drop-shadow(0 0 2px black);
 }
-.crosshair-keys { position: fixed; inset: 64px 0 auto; margin: 0; text-align: center; color: #f3e7cd; text-shadow: 0 0 4px black; pointer-events: none; }
+.crosshair-keys { position: fixed; inset: calc(var(--top-bar) + 8px) 0 auto; margin: 0; text-align: center; color: #f3e7cd; text-shadow: 0 0 4px black; pointer-events: none; }
 .no-gpu { position: fixed; inset: 45% 0 auto; text-align: center; }
 
-/* camera.stet leaves room for these two bars. */
+/* The table fills the gap between these two bars, so their heights mustn't depend on what they say. */
 main > header, main > footer {
   position: fixed; left: 0; right: 0; box-sizing: border-box; padding: 0 16px;
   display: flex; align-items: center; justify-content: space-between; gap: 4px 16px;
@@ -22,18 +22,22 @@ main > header, main > footer {
 main > header { top: 0; min-height: 56px; }
 main > footer { bottom: 0; min-height: 72px; flex-wrap: wrap; }
 
-.toasts { --toasts-inset: auto 1rem 5.5rem auto; }
+.toasts { --toasts-inset: auto 1rem calc(var(--bottom-bar) + 1rem) auto; }
 
 h1 { margin: 0; font: 500 22px/1 Georgia, "Times New Roman", serif; color: #f3e7cd; white-space: nowrap; }
 h1 i { color: #f0ae35; }
 
-.notice { flex: 1; display: flex; align-items: center; justify-content: center; gap: 12px; color: #d9c9ae; line-height: 1.25; }
-.notice p { margin: 0; }
+.notice { flex: 1; display: flex; align-items: center; justify-content: center; gap: 12px; height: 56px; color: #d9c9ae; line-height: min(1.25em, 18px); }
+.notice p { margin: 0; max-height: 100%; overflow-y: auto; }
 .notice.warning { color: #ffc178; }
 .notice button { flex: none; }
 .transport, .pickers, .paints { display: flex; align-items: center; gap: 8px; }
 .pickers select { width: auto; }
-.mend { position: fixed; translate: -50% -50%; border: 0; border-radius: 99px; background: #b3f9e1; color: #0c2a20; font-weight: 600; white-space: nowrap; box-shadow: 0 2px 10px black; }
+.mend {
+  --highest: calc(var(--top-bar) + min(64px, 8vh));
+  --lowest: calc(100% - var(--bottom-bar) - min(88px, 14vh));
+  position: fixed; translate: -50% -50%; border: 0; border-radius: 99px; background: #b3f9e1; color: #0c2a20; font-weight: 600; white-space: nowrap; box-shadow: 0 2px 10px black;
+}
 .hands-free, .countdown { white-space: nowrap; color: #c4b498; font-variant-numeric: tabular-nums; }
 .help { user-select: text; }
 .help dl.shortcuts { display: block; columns: 2; column-gap: 2rem; }
@@ -63,6 +67,7 @@ h1 i { color: #f0ae35; }
 @media (max-width: 1220px) {
   :root { --font-size: 13px; --spacing: 3px; }
   main > header, main > footer { padding: 0 10px; gap: 4px 10px; }
+  .notice { font-size: 13px; }
   .skein { width: 62px; }
   .skein small { font-size: 10px; }
 }
@@ -71,13 +76,41 @@ h1 i { color: #f0ae35; }
   main > footer { justify-content: center; padding-block: 6px; }
 }
 
-@media (max-width: 720px) {
+/* The message has a line of its own, unless the window is too low to spare one. */
+@media (max-width: 799px), (max-width: 1080px) and (min-height: 561px) {
   main > header { flex-wrap: wrap; padding-block: 8px; }
+  .notice { order: 1; flex-basis: 100%; height: 36px; }
+}
+
+@media (max-width: 720px), (max-width: 1080px) and (max-height: 560px) {
   h1 { display: none; }
   .play { min-width: 0; }
-  .transport { flex: 1; justify-content: space-between; gap: 2px; }
-  .transport button { padding-inline: 6px; }
+  .transport > button, .transport > .segmented button { padding-inline: 6px; font-size: 13px; }
   .hands-free { flex: none; gap: 4px; font-size: 11px; }
-  .notice { order: 1; flex-basis: 100%; min-height: 2.5em; }
+}
+
+@media (max-width: 720px) {
+  .transport { flex: 1; justify-content: space-between; gap: 2px; }
   .paints { flex-wrap: wrap; justify-content: center; gap: 4px 8px; }
+}
+
+@media (max-width: 600px) {
+  .notice { height: 68px; }
+}
+
+@media (max-width: 400px) {
+  .skein { width: 56px; }
+  .skein small { width: min-content; white-space: normal; text-align: center; }
+}
+
+/* A phone held sideways needs its height for the table. The counts fit under its lowest spools. */
+@media (max-height: 560px) {
+  main > header, main > footer { padding-block: 2px; row-gap: 0; }
+  main > footer > .segmented button { font-size: 13px; }
+  .skein { gap: 3px; padding: 4px 0 0; }
+  .ball { width: 22px; height: 22px; }
+  .whereabouts { translate: -50% -2px; gap: 5px; line-height: 1.1; }
+  .whereabouts div { width: auto; min-width: 38px; white-space: nowrap; }
+  .whereabouts dt { font-size: 10px; }
+  .whereabouts dd { font-size: 12px; }
 }

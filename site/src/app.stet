@@ -49,6 +49,8 @@ task play {
 
     graphics.resize_to_display(canvas)
     state.camera.resize(vec2(F32(canvas.client_width), F32(canvas.client_height)))
+    bars.measure()
+    state.camera.bars = bars.heights
     for command in desk.take_commands() {
       state.obey(command) catch refusal { toasts.show(refusal.message) }
     }
@@ -68,7 +70,12 @@ task guard_work {
 }
 
 view Page() {
-  <main class="dark" on.keydown={help.hear(event)}>
+  <main
+    class="dark"
+    style.--top-bar="{bars.heights.top}px"
+    style.--bottom-bar="{bars.heights.bottom}px"
+    on.keydown={help.hear(event)}
+  >
     <Surface on.ready={@screen = value}/>
     if desk.latest is some(news) {
       <TopBar news={news}/>

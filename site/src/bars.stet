@@ -1,6 +1,8 @@
 // The bars of controls along the top and the bottom of the window.
 import icons { Icon }
+import page
 import ./brush { Width }
+import ./camera { Bars }
 import ./designs { Design }
 import ./desk { send }
 import ./hand { Tool }
@@ -9,6 +11,15 @@ import ./report { Callout, Report }
 import ./stock { Account }
 import ./sweaters { Sweater }
 import ./world { Pace }
+
+// The bars wrap to suit the window, its fonts and its pointer, so their heights are measured.
+pub var heights = Bars {}
+
+pub fn measure() {
+  (some(top), some(bottom)) = (page.rect("main > header"), page.rect("main > footer")) else return
+  measured = Bars { top: F32(top.height), bottom: F32(bottom.height) }
+  if @heights != measured { @heights = measured }
+}
 
 pub view TopBar(news: Report) {
   <header>
@@ -188,7 +199,7 @@ pub view MendButton(callout: Callout) {
   <button
     class="small mend"
     style.left="clamp(70px, {callout.at.x}px, 100% - 70px)"
-    style.top="clamp(120px, {callout.at.y}px, 100% - 160px)"
+    style.top="clamp(var(--highest), {callout.at.y}px, var(--lowest))"
     on.click={send(:mend)}
   >
     {callout.label}

@@ -5,15 +5,19 @@ import shading { Camera2d, Vec2, vec2 }
 pub const table_top_left = vec2(-10, 0)
 pub const table_size = vec2(1860, 960)
 
-// The page's bars cover this many pixels at the top and the bottom of the window.
-pub const top_bar: F32 = 56
-pub const bottom_bar: F32 = 72
+// How many pixels the page's bars cover, at the top and the bottom of the window.
+pub data Bars { top: F32 = 56, bottom: F32 = 72 }
 
 const max_zoom: F32 = 16
 
 // `window` is in CSS pixels. The rest is measured in windows: at a zoom of 2, a `corner` of
 // (0.5, 0.5) shows the bottom right quarter of what a zoom of 1 does.
-pub type Camera { window: Vec2 = vec2(1440, 900), zoom: F32 = 1, corner: Vec2 = vec2(0, 0) }
+pub type Camera {
+  window: Vec2 = vec2(1440, 900),
+  pub bars: Bars = Bars {},
+  zoom: F32 = 1,
+  corner: Vec2 = vec2(0, 0),
+}
 
 pub fn Camera.new() -> Camera { Camera {} }
 
@@ -28,12 +32,14 @@ pub fn Camera.follow(edit self, pixel: Vec2, shift: Vec2, growth: F32) {
 
 // How many of the table's units there are to a pixel.
 pub fn Camera.scale(self) -> F32 {
-  max(table_size.x / @window.x, table_size.y / (@window.y - top_bar - bottom_bar)) / @zoom
+  // In a tiny window, the bars may leave no gap at all.
+  gap = max(@window.y - @bars.top - @bars.bottom, 1)
+  max(table_size.x / @window.x, table_size.y / gap) / @zoom
 }
 
 pub fn Camera.view(self) -> Camera2d {
   whole = @window * (@scale() * @zoom)
-  middle = (@window + vec2(0, top_bar - bottom_bar)) / @window / 2
+  middle = (@window + vec2(0, @bars.top - @bars.bottom)) / @window / 2
   Camera2d {
     top_left: table_top_left + table_size / 2 + (@corner - middle) * whole,
     size: whole / @zoom,

@@ -2,7 +2,7 @@
 // as a mouse.
 import shading { Vec2, vec2 }
 import extra/gestures { Motion }
-import ./camera { bottom_bar, top_bar }
+import ./bars
 import ./desk { send }
 
 // Its place is in pixels of the window. It's in the middle until it's first moved.
@@ -44,7 +44,7 @@ fn move(step: Vec2) -> ignorable Vec2 {
   (width, height) = Window.size()
   window = vec2(F32(width), F32(height))
   goal = (@place else window / 2) + step
-  at = goal.min(window - vec2(0, bottom_bar)).max(vec2(0, top_bar))
+  at = goal.min(window - vec2(0, bars.heights.bottom)).max(vec2(0, bars.heights.top))
   (@place, @is_shown) = (at, true)
   beyond = goal - at
   send(:gesture(Motion { x: F64(at.x), y: F64(at.y), dx: F64(-beyond.x), dy: F64(-beyond.y) }))

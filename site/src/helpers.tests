@@ -1,7 +1,6 @@
 // What the page's tests share.
 import shading { Vec2, vec2 }
 import test_tabs { BrowserTab, TestColor, css, open_blank_tab, wait }
-import ./camera { Camera }
 import ./yarn { Yarn }
 
 const width = 1100
@@ -47,16 +46,11 @@ pub fn Fit.pixel_of(self, at: Vec2) -> (F64, F64) {
   (F64(pixel.x), F64(pixel.y))
 }
 
-pub fn to_window(at: Vec2) -> (F64, F64) {
-  var lens = Camera()
-  lens.resize(vec2(width, height))
-  pixel = lens.to_window(at)
-  (F64(pixel.x), F64(pixel.y))
-}
+pub fn to_window(tab: BrowserTab, at: Vec2) -> (F64, F64) { fit_of(tab).pixel_of(at) }
 
 // The color that's drawn at a place on the table.
 pub fn color_at(tab: BrowserTab, at: Vec2) -> TestColor {
-  (x, y) = to_window(at)
+  (x, y) = to_window(tab, at)
   tab.color_at(css("canvas"), x, y)
 }
 
@@ -88,17 +82,17 @@ pub fn counts_shown(tab: BrowserTab) -> List<Int> {
 }
 
 pub fn point_at(tab: BrowserTab, at: Vec2) {
-  (x, y) = to_window(at)
+  (x, y) = to_window(tab, at)
   tab.point_at(css("canvas"), x, y)
 }
 
 pub fn finger_down(tab: BrowserTab, at: Vec2, finger: Int = 1) {
-  (x, y) = to_window(at)
+  (x, y) = to_window(tab, at)
   tab.finger_down(css("canvas"), x, y, finger: finger)
 }
 
 pub fn finger_move(tab: BrowserTab, at: Vec2, finger: Int = 1) {
-  (x, y) = to_window(at)
+  (x, y) = to_window(tab, at)
   tab.finger_move(css("canvas"), x, y, finger: finger)
 }
 

@@ -28,7 +28,7 @@ test "the chart can be painted with only a keyboard" {
 
 // Steers the crosshair with the arrows, as someone who's watching it would.
 fn steer(tab: BrowserTab, to: Vec2) {
-  (x, y) = to_window(to)
+  (x, y) = to_window(tab, to)
   box = tab.bounding_box(css(".crosshair"))
   ways = [
     (x - box.x - box.width / 2.0, "left", "right"),

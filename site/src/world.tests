@@ -1,4 +1,5 @@
 import ./beads
+import ./camera { Bars }
 import ./hand { Refusal }
 import ./report { Report, Whereabouts }
 import ./trials { stripes }
@@ -186,6 +187,7 @@ test "whatever the pointer does, all fifty thousand stitches are accounted for a
 }
 
 type Side = Int where 320 <= it <= 2000
+type Bar = Int where 40 <= it <= 150
 
 // A dragged pointer is followed beyond the window's edges.
 type Anywhere = Int where -2000 <= it <= 3000
@@ -195,6 +197,8 @@ test "wherever a ring or a spool is put, it's between the bars in a window of an
   down: Anywhere,
   width: Side,
   height: Side,
+  top: Bar,
+  bottom: Bar,
 ) {
   var state = World()
   at = vec2(F32(across), F32(down))
@@ -205,9 +209,10 @@ test "wherever a ring or a spool is put, it's between the bars in a window of an
   }
 
   state.camera.resize(vec2(F32(width), F32(height)))
+  state.camera.bars = Bars { top: F32(top), bottom: F32(bottom) }
   for _, node in state.job.machine.bench.nodes {
     pixel = state.camera.to_window(node.at)
-    expect 0 <= pixel.x <= F32(width) and 56 <= pixel.y <= F32(height - 72)
+    expect 0 <= pixel.x <= F32(width) and F32(top) <= pixel.y <= F32(height - bottom)
   }
 }
 
