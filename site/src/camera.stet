@@ -60,3 +60,24 @@ test "zooming keeps the point under the pointer, and zooming out goes back to th
   lens.follow(pixel, vec2(9000, -9000), 0.01)
   expect lens.view() == whole
 }
+
+// The picture of the view is stretched over the whole window.
+test "the pointer is on what's drawn under it, in a window of any size" (
+  width: u8,
+  height: u8,
+  stretch: (Bool, Bool),
+  bars: (u8, u8),
+  growth: u8,
+  share: (u8, u8),
+) {
+  window = vec2(F32(width) + 1, F32(height) + 1)
+    * vec2(if stretch.0 { 12 } else { 1 }, if stretch.1 { 12 } else { 1 })
+  part = vec2(F32(share.0), F32(share.1)) / 255
+  var lens = Camera()
+  lens.resize(window)
+  lens.bars = Bars { top: F32(bars.0), bottom: F32(bars.1) }
+  lens.follow(window / 3, vec2(0, 0), F32(growth) / 16)
+  drawn = lens.view().top_left + lens.view().size * part
+  expect (lens.to_table(window * part) - drawn).length() < lens.scale() / 2
+  expect (lens.to_window(drawn) - window * part).length() < 0.5
+}
