@@ -89,6 +89,7 @@ The proofs set no useful limit on how long a wait may last.
 - Undo leads back to a painting whatever has been chosen since, and nothing in the bars takes away a table that was built by hand.
 - A ring or a spool can only be put on the part of the table that a window of any shape shows.
 - Zoomed out, in any window from 640 × 360 or 360 × 640 up, neither bar covers any of the table, the counts are clear of the starting table's rings and spools, and every control is in reach. The table doesn't shift when the message changes, and a message that's too long for its box would scroll. That's tried in 49 windows, with a mouse and with a touch screen, in Chromium's fonts.
+- What the pointer is on is what's drawn under it, in a window of any size and at any zoom.
 - A pinch changes nothing on the table, unless its first finger had begun to drag alone. The keys do all that the mouse does.
 - The clock and the pointer drive the table as they should, the bars show what the `Report` says, and the sweaters, chart, threads, beads, rings, spools, needles and glasses are in the picture. No proof covers what's drawn. It has only been run on Chromium's software GPU.
 

@@ -21,7 +21,8 @@ pub type Camera {
 
 pub fn Camera.new() -> Camera { Camera {} }
 
-pub fn Camera.resize(edit self, window: Vec2) { @window = window.max(vec2(200, 200)) }
+// A canvas that's hidden has no size to divide by.
+pub fn Camera.resize(edit self, window: Vec2) { @window = window.max(vec2(1, 1)) }
 
 // Moves what was under a gesture by `shift` to `pixel`, and enlarges everything about that point.
 pub fn Camera.follow(edit self, pixel: Vec2, shift: Vec2, growth: F32) {
