@@ -69,8 +69,8 @@ These are about one job. Starting over, or changing to another sweater or design
 
 **Waits.**
 - A wait grows by one with each tick, and starts again exactly when a stitch is knitted or the table is changed. Turning seconds into ticks is only tested.
-- The `Report` says that the needles are waiting exactly when they've waited 10 seconds and aren't paused or stalled, and it names the color of their next stitch.
-- Outside a stall, it has advice exactly when they've waited 60 seconds, their stitch isn't on its way and the table isn't full. A job's advice for a wait never changes into other advice. Where it's aimed is only tested.
+- The `Report` says that the needles are waiting exactly when they've waited 10 seconds and aren't paused or stalled, and it has the color of their next stitch. The message's wording is only tested.
+- Outside a stall, it has advice exactly when they've waited 60 seconds, their stitch isn't on its way and the table isn't full. A job's advice for a wait never changes into other advice. Where it's aimed, and that taking it adds a spool or a thread, are only tested.
 
 **Panics.** In the code that moves stitches, no index, lookup or sum can fail, short of a count reaching 2^56. That leaves out the search for routes and advice, the pattern, the pointer and the drawing, where a panic would stop the table.
 
