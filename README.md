@@ -9,7 +9,9 @@ A sweater of 50,000 stitches lies on a table, and comes apart from the neck down
 ## What you can do
 - **Watch.** With Hands-free on, it starts by itself, takes its own advice and goes on to the next sweater. Changing anything turns that off.
 - **Paint** on the chart, or start from one of four designs and three old sweaters. The scarf's stripes change as you use up a color. You can go on painting ahead of the needles while they knit.
-- **Undo** a stroke, a "Make do", or the choice that replaced a painting. Undo passes over paint that the needles have reached, and says so if that's all there is. A replaced painting comes back whole, with its old sweater, so the knitting starts over.
+- **Fill or Swap,** which are beside the three brushes. Fill gives the chosen yarn to the patch that you press. Swap makes the color that you press and the chosen yarn trade places all over the new sweater. Rest the pointer on the chart to see which stitches would change.
+- **Match my yarn** when the pattern is short. It keeps the picture, and gives it the colors that suit the old sweater best. "Make do" can finish the job.
+- **Undo** a stroke, a Fill, a Swap, a "Match my yarn", a "Make do", or the choice that replaced a painting. Undo passes over paint that the needles have reached, and says so if that's all there is. A replaced painting comes back whole, with its old sweater, so the knitting starts over.
 - **Draw a thread** by dragging from a ring or a spool. Threads run one way, beads take the shortest route, and a thread that ends on bare table makes a new junction.
 - **Add a spool, or snip** anything but the first and last rings. The stitches on what you snip go back on the old sweater, and so do those whose way to the needles led through it. Once you've changed the table by hand, it's kept for the next sweater.
 - **Mend a stall.** A red ring marks what's stuck, and a dashed spool or shortcut shows what would help. Take that advice, or find a way of your own.
@@ -32,6 +34,15 @@ A stall means that nothing moves, so a long wait isn't one. A wait is counted fr
 - From 60 seconds, a red ring and a spool or shortcut are shown too. There are none if that stitch is on its way, or the table is full, even where a shortcut would still fit.
 - That advice is aimed at what holds the color up, but it isn't always needed: the stitch may have been about to come by itself. Nor is one piece always enough. It stays in one place until the wait ends or the stitch sets off, and Hands-free takes it after its countdown.
 - A stall takes the place of both, and has a countdown of its own. "Paused." takes the place of the message, and the advice stays.
+
+### Recoloring
+One of the three brushes, Fill and Swap is chosen at a time, and choosing a yarn leaves that alone. Off the chart, the pointer still uses Thread, Spool or Snip.
+- Fill and Swap act once, on the stitch that's pressed. Dragging on from there neither recolors more nor moves the table. A press where there's no stitch, or on one that's already the chosen yarn, does nothing.
+- A patch is every stitch of one color that can be reached through that color by steps up, down, left and right. It never crosses a corner or a gap.
+- Before unraveling, either may leave the pattern short. After that, the stitches that a brush can't paint stay as they are, and a patch doesn't run through them. A press on one says that it's too late, even if it's the chosen yarn already. A press that would leave a color short changes nothing, and says by how much.
+- The mark takes the place of the brush's ring, and shows the stitches that a press would recolor. It still shows them if there isn't the yarn, and the press is then refused.
+- A colorway gives each of the six colors a different yarn. "Match my yarn" takes the one that's short of the fewest stitches in all, then the one that recolors the fewest, and then the one that gives indigo the earliest yarn in the bottom bar, then cream, and so on. It's disabled if the chart is in that colorway already, and Hands-free never presses it.
+- Each of the three is one step for Undo, and counts as painting. One that changes nothing or is refused is no step, and leaves Hands-free as it was. Choosing Fill or Swap, or pressing "Match my yarn", ends a stroke that's being made.
 
 ### Proved
 These are about one job. Starting over, or changing to another sweater or design, begins a new one, which is never paused.
