@@ -13,7 +13,29 @@ pub data Outline { shape: Shape, top_left: Vec2, columns: i32, rows: i32 }
 pub data Cell { column: i32, row: i32 }
 
 // `cells` is in the order of knitting: from the bottom row up, turning back at each side.
-pub data Piece { outline: Outline, cells: List<Cell> }
+// `places` goes the other way, from a row and a column of the grid to a place in that order.
+pub type Piece {
+  pub readonly outline: Outline,
+  pub readonly cells: List<Cell>,
+  places: List<List<i32?>>,
+}
+  claim are_places_of(@places, @cells)
+
+spec fn are_places_of(places: [List<i32?>], cells: [Cell]) -> Bool {
+  (every place, cell in cells {
+    0 <= cell.row < places.size
+      and 0 <= cell.column < places[cell.row].size
+      and places[cell.row][cell.column] is some(found)
+      and found == place
+  })
+    and every row, line in places {
+      every column, entry in line {
+        if entry is some(place) {
+          0 <= place < cells.size and cells[place].row == row and cells[place].column == column
+        }
+      }
+    }
+}
 
 pub const old_size = 50_000
 pub const new_size = 40_000
@@ -38,16 +60,34 @@ pub const scarf_outline = Outline {
 // The shape has a few more cells than `size`, and those are left off the tips of the collar.
 pub fn Piece.new(outline: Outline, size: Size) -> Piece {
   var cells = List<Cell>()
+  var places = List.filled(outline.rows, List<i32?>.filled(outline.columns, none))
   for row in reverse 0..outline.rows {
     for step in 0..outline.columns {
       cell = Cell { column: if row % 2 == 0 { step } else { outline.columns - 1 - step }, row }
       if cells.size < size and outline.distance(outline.local(outline.center_of(cell))) < 0 {
+        places[row][cell.column] = i32(cells.size)
         cells.push(cell)
       }
     }
   }
 
-  Piece { outline, cells }
+  Piece { outline, cells, places }
+}
+
+// The place of the stitch in a cell of the grid, if there's one there.
+pub fn Piece.place_of(self, row: Int, column: Int) -> Int? {
+  claim if result is some(place) { 0 <= place < @cells.size }
+  claim every place, cell in @cells {
+    (result == place) == (cell.row == row and cell.column == column)
+  }
+
+  Int(try try (try @places.get(row)).get(column))
+}
+
+// The place of the stitch whose square of the chart is at a point on the table.
+pub fn Piece.place_at(self, at: Vec2) -> Int? {
+  across = (at - @outline.top_left) / stitch_size
+  @place_of(try across.y.floor().to_int(), try across.x.floor().to_int())
 }
 
 // Where a stitch lies on the table, given its place in the order of knitting.
@@ -119,4 +159,18 @@ test "knitting starts at the bottom, and turns back at the end of a row" {
   scarf = Piece(scarf_outline, scarf_size)
   expect scarf.cells[249] == Cell { column: 0, row: 39 }
   expect scarf.cells[250] == Cell { column: 0, row: 38 }
+}
+
+test "a stitch is found from any part of its square, and none is found off the piece" {
+  sweater = Piece(new_outline, new_size)
+  for place in 0..new_size {
+    for corner in [vec2(-0.9, -0.9), vec2(0.9, 0.9)] {
+      expect sweater.place_at(sweater.position(place) + corner) == place
+    }
+  }
+
+  // In the neck, under an arm, and beyond the grid.
+  for at in [vec2(1552, 45), vec2(1400, 440), vec2(1305, 400), vec2(1552, 473), vec2(1e30, 0)] {
+    expect sweater.place_at(at) is none
+  }
 }
