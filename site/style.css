@@ -91,7 +91,8 @@ h1 i { color: #f0ae35; }
 
 @media (max-width: 720px) {
   .transport { flex: 1; justify-content: space-between; gap: 2px; }
-  .paints { flex-wrap: wrap; justify-content: center; gap: 4px 8px; }
+  .paints { flex-wrap: wrap; justify-content: center; gap: 4px; }
+  .skein { width: 60px; }
 }
 
 @media (max-width: 600px) {

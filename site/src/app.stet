@@ -52,7 +52,7 @@ task play {
     bars.measure()
     state.camera.bars = bars.heights
     for command in desk.take_commands() {
-      state.obey(command) catch refusal { toasts.show(refusal.message) }
+      state.obey(command) catch refusal { toasts.show(refusal.message()) }
     }
 
     state.step(seconds)

@@ -7,6 +7,7 @@ import ./designs { Design }
 import ./desk { send }
 import ./hand { Tool }
 import ./help { HelpButton }
+import ./recoloring { Recoloring }
 import ./report { Callout, Report }
 import ./stock { Account }
 import ./sweaters { Sweater }
@@ -134,10 +135,23 @@ view Paints(news: Report) {
         <button
           aria-label={width.label}
           data-tip={width.label}
-          aria-pressed={news.brush.width == width}
+          aria-pressed={news.recoloring is none and news.brush.width == width}
           on.click={send(:choose_width(width))}
         >
           <span class="dab dab-{width.name}"></span>
+        </button>
+      }
+      for choice in Recoloring.all {
+        <button
+          aria-label={choice.label}
+          data-tip={choice.hint}
+          aria-pressed={news.recoloring == choice}
+          on.click={send(:choose_recoloring(choice))}
+        >
+          match choice {
+            :fill => <Icon name={icons.paint_bucket}/>
+            :swap => <Icon name={icons.arrow_left_right}/>
+          }
         </button>
       }
     </div>

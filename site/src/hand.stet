@@ -1,9 +1,12 @@
 // What the pointer is doing on the table.
 import shading { Vec2 }
 import ./bench { Bench, NodeId, ThreadId }
-import ./brush { Brush }
+import ./brush { Brush, Width }
 import ./job { Job }
 import ./layout { Layout }
+import ./recoloring { Recoloring }
+import ./stock { Account }
+import ./yarn { Yarn }
 
 // The brush isn't one of these, since the pointer always paints when it's on the chart.
 pub table Tool | label: Str | hint: Str {
@@ -13,22 +16,34 @@ pub table Tool | label: Str | hint: Str {
 }
 
 // Why something couldn't be done.
-pub table Refusal | message: Str {
-  dry             | "That color has run out. Paint over some of it to get more."
-  too_late        | "That part is knitted, or its stitches are on their way."
-  no_room         | "There's no room for that here."
-  no_thread       | "That thread is there already, or the table can't take any more."
-  from_exit       | "The silver ring only leads to the needles."
-  fixed           | "The first and last rings have to stay."
+pub type Refusal = dry | too_late | short(Account) | no_room | no_thread | from_exit | fixed
+
+pub fn Refusal.message(self) -> Text {
+  match self {
+    :dry => "That color has run out. Paint over some of it to get more."
+    :too_late => "That part is knitted, or its stitches are on their way."
+    :short(account) => "That would leave the pattern short of {account.shortfall()}."
+    :no_room => "There's no room for that here."
+    :no_thread => "That thread is there already, or the table can't take any more."
+    :from_exit => "The silver ring only leads to the needles."
+    :fixed => "The first and last rings have to stay."
+  }
 }
 
-pub type Grip = open | painting(is_remembered: Bool) | threading(from: NodeId, path: List<Vec2>)
+// A press that's `spent` has done all that it will, though the pointer is still down.
+pub type Grip =
+  | open
+  | painting(is_remembered: Bool)
+  | spent
+  | threading(from: NodeId, path: List<Vec2>)
 
+// `recoloring` is Fill or Swap, if one is chosen in place of a brush. It uses the brush's color.
 // `at` is where the pointer is on the table, if it's over it. `has_painted` and `has_rewired` are
 // whether it has ever changed a chart or a bench.
 pub type Hand {
   pub tool: Tool = :thread,
   pub brush: Brush = Brush {},
+  pub readonly recoloring: Recoloring? = none,
   pub readonly at: Vec2? = none,
   pub readonly grip: Grip = :open,
   pub readonly has_painted: Bool = false,
@@ -45,11 +60,28 @@ pub spec fn Hand.is_on(self, network: Bench) -> Bool {
   if @grip is :threading(from, _) { network.nodes.has(from) }
 }
 
+pub fn Hand.choose_width(edit self, width: Width) { (@brush.width, @recoloring) = (width, none) }
+
+pub fn Hand.choose_recoloring(edit self, chosen: Recoloring) {
+  @recoloring = chosen
+  @end_stroke()
+}
+
+fn Hand.end_stroke(edit self) {
+  if @grip is :painting(_) { @grip = :spent }
+}
+
 // A press can come with no lift since the last one, so it first drops whatever was held.
 pub fn Hand.press(edit self, at: Vec2, edit work: Job, pieces: Layout) {
   claim @is_on(work.machine.bench)
 
   (@at, @grip) = (at, :open)
+  if brush.is_on_chart(at) and @recoloring is not none {
+    @grip = :spent
+    @recolor(edit work, pieces, at)
+    return
+  }
+
   if brush.is_on_chart(at) {
     if @brush.is_too_late(work, pieces, at) { fail Refusal.too_late }
     @grip = :painting(false)
@@ -83,9 +115,32 @@ fn Hand.paint(edit self, edit work: Job, pieces: Layout, from: Vec2, to: Vec2) {
   }
 }
 
+// The design that Fill or Swap would make of a press at a point, unless it would change nothing.
+pub fn Hand.preview(self, work: Job, pieces: Layout, at: Vec2) -> List<Yarn>? {
+  chosen = try @recoloring
+  (first, pressed) = (work.first_free_place(), try pieces.new_sweater.place_at(at))
+  if pressed < first or work.colors()[pressed] == @brush.color { return none }
+  chosen.applied(pieces.new_sweater, work.colors(), first, pressed, @brush.color)
+}
+
+// Unlike a brush, this never stops halfway when the yarn runs out.
+fn Hand.recolor(edit self, edit work: Job, pieces: Layout, at: Vec2) {
+  pressed = pieces.new_sweater.place_at(at) else return
+  if pressed < work.first_free_place() { fail Refusal.too_late }
+  colors = @preview(work, pieces, at) else return
+  if work.machine.stock.has_begun and work.first_shortage_in(colors) is some(account) {
+    fail Refusal.short(account)
+  }
+
+  before = copy work.colors()
+  work.recolor(pieces, colors)
+  work.remember(before)
+  @has_painted = true
+}
+
 pub fn Hand.lift(edit self, edit work: Job) {
   match replace(edit @grip, :open) {
-    :open => {}
+    :open | :spent => {}
     :painting(_) => if work.machine.stock.has_begun and work.spare.get(@brush.color) == 0 {
       fail Refusal.dry
     }

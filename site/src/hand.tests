@@ -1,4 +1,5 @@
 import shading { vec2 }
+import ./helpers { stitch }
 
 const first_ring = vec2(660, 400)
 const second_ring = vec2(835, 530)
@@ -23,4 +24,28 @@ test "a second press drops the thread that was being drawn, even if it snips tha
   held.move(first_ring, edit work, pieces)
   held.lift(edit work)
   expect snipped.node_at(second_ring, 0) is none and work.machine.bench == snipped
+}
+
+test "a Fill may use the very last of a yarn, and letting go doesn't say that it has run out" {
+  (pieces, lacking) = (Layout(), each(0, 1))
+  var work = Job.ready_made(pieces, :fair_isle, :fox, Bench.starter()), held = Hand()
+
+  // The moon's 1,602 stitches would leave 201 of sky.
+  var colors = copy work.colors()
+  night = List.filled_by(40_000, k => k).filter(place => colors[place] == :indigo)
+  for place in night[..201 + lacking] { colors[place] = :sky }
+  work.recolor(pieces, colors)
+  work.begin()
+
+  held.choose_recoloring(:fill)
+  held.brush.color = :sky
+  if lacking == 0 {
+    held.press(stitch(55, 123), edit work, pieces)
+    expect work.spare.get(:sky) == 0
+  } else {
+    expect held.press(stitch(55, 123), edit work, pieces) fails Refusal.short(_)
+    expect work.colors() == colors
+  }
+
+  expect held.lift(edit work) succeeds
 }

@@ -54,6 +54,9 @@ pub fn color_at(tab: BrowserTab, at: Vec2) -> TestColor {
   tab.color_at(css("canvas"), x, y)
 }
 
+// The middle of a stitch of the new sweater, by its row and column, counted from 1 at the top left.
+pub fn stitch(row: Int, column: Int) -> Vec2 { vec2(1305 + F32(column) * 2, 35 + F32(row) * 2) }
+
 // Names the yarn that a color could be, in light or in shadow. The table and the brass aren't any.
 pub fn yarn_of(seen: TestColor) -> Yarn? {
   brightest = max(seen.r, max(seen.g, seen.b))

@@ -161,6 +161,13 @@ pub fn Job.is_short(self) -> Bool {
   @accounts.any(account => account.shortage() > 0)
 }
 
+// The account of the first color that another design would be short of.
+pub fn Job.first_shortage_in(self, colors: [Yarn]) -> Account? {
+  claim (result is none) == is_enough(@machine.stock.original, colors)
+
+  stock.accounts_for(@machine.stock.original, colors).first_where(it => it.shortage() > 0)
+}
+
 // The design can only change from here on.
 pub fn Job.first_free_place(self) -> Int {
   claim result

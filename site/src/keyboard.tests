@@ -2,7 +2,8 @@
 import shading { Vec2, vec2 }
 import test_tabs { BrowserTab, css, role, wait }
 import ./helpers {
-  color_at, drag, is_lit_near, look, open_hands_free, open_table, point_at, to_window, yarn_at,
+  color_at, drag, is_lit_near, look, open_hands_free, open_table, point_at, stitch, to_window,
+  yarn_at,
 }
 
 with test_tabs
@@ -86,6 +87,31 @@ test "the keys do with each tool what the mouse does" {
   tab.press("ctrl+z")
   wait(100ms)
   expect tab.texts(css(".skein"))[4] == "1,373 spare" and tab.is_disabled("Undo")
+}
+
+fn tab_to(tab: BrowserTab, label: Str) {
+  while not tab.is_focused(label) { tab.press("tab") }
+}
+
+fn tab_back_to_table(tab: BrowserTab) {
+  while not tab.is_focused(css("canvas")) { tab.press("shift+tab") }
+}
+
+test "Fill and Swap can be chosen and used with only a keyboard" {
+  set_time_limit(10m)
+  tab = open_table()
+  presses = [
+    ("Swap", "4", stitch(85, 123), "138 spare"),
+    ("Fill", "6", stitch(55, 123), "1,740 spare"),
+  ]
+  for (tool, yarn, at, madder) in presses {
+    tab_to(tab, tool)
+    tab.press("enter")
+    tab.press(yarn)
+    tab_back_to_table(tab)
+    drag_by_keys(tab, [at, stitch(100, 30)])
+    expect tab.texts(css(".skein"))[2] == madder
+  }
 }
 
 test "the keys zoom in, and the table slides when the crosshair meets the window's edge" {

@@ -4,6 +4,7 @@ import ./brush { Brush }
 import ./designs { Design }
 import ./hand { Tool }
 import ./machine
+import ./recoloring { Recoloring }
 import ./stall { Stall }
 import ./stock { Account }
 import ./sweaters { Sweater }
@@ -35,6 +36,7 @@ pub data Report {
   spare: Tally,
   tool: Tool,
   brush: Brush,
+  recoloring: Recoloring?,
   can_undo: Bool,
   has_own_work: Bool,
   whereabouts: Whereabouts,
@@ -98,6 +100,7 @@ pub fn Report.of(state: World) -> Report {
     spare: work.spare,
     tool: state.hand.tool,
     brush: state.hand.brush,
+    recoloring: state.hand.recoloring,
     can_undo: work.can_undo(),
     has_own_work: state.hand.has_painted or state.hand.has_rewired,
     whereabouts: Whereabouts {
@@ -150,16 +153,14 @@ pub fn Report.message(self) -> Text {
 // Whether some words give each color that's short, and how many stitches it lacks.
 spec fn Report.names_every_shortage(self, words: Str) -> Bool {
   every account in @accounts {
-    account.needed <= account.supply or words.contains(shortfall(account))
+    account.needed <= account.supply or words.contains(account.shortfall())
   }
 }
-
-fn shortfall(account: Account) -> Text { "{account.shortage().with_commas()} {account.color.name}" }
 
 fn Report.shortages(self) -> Text {
   claim @names_every_shortage(result)
 
-  listed(@accounts.filter(account => account.shortage() > 0).map(shortfall))
+  listed(@accounts.filter(account => account.shortage() > 0).map(Account.shortfall))
 }
 
 // "a", "a and b", or "a, b and c".

@@ -88,7 +88,12 @@ pub fn Account.shortage(self) -> Size {
   if @needed > @supply { @needed - @supply } else { 0 }
 }
 
-fn accounts_for(sweater: [Yarn], pattern: [Yarn]) -> List<Account> {
+// Such as "1,234 gold".
+pub fn Account.shortfall(self) -> Text { "{@shortage().with_commas()} {@color.name}" }
+
+pub fn accounts_for(sweater: [Yarn], pattern: [Yarn]) -> List<Account> {
+  claim are_accounts_of(result, sweater, pattern)
+
   (supply, needed) = (Tally.of(sweater), Tally.of(pattern))
   Yarn.all.map(color => Account { color, needed: needed.get(color), supply: supply.get(color) })
 }

@@ -1,7 +1,7 @@
 // What fingers do on the table.
 import shading { Vec2, vec2 }
 import test_tabs { BrowserTab, css, wait }
-import ./helpers { drag, finger_down, finger_move, open_hands_free }
+import ./helpers { drag, finger_down, finger_move, open_hands_free, stitch }
 
 with test_tabs
 
@@ -62,4 +62,34 @@ test "a finger's stroke begins where it landed, as a mouse's does" {
   tab.finger_up()
   wait(100ms)
   expect tab.texts(css(".skein")) == by_mouse and by_mouse[4] != "1,373 spare"
+}
+
+test "a tap or a drag fills or swaps where it landed, and a pinch or an interrupted touch doesn't" {
+  set_time_limit(10m)
+  (tool, at, yarn, gold) = each(
+    ("Fill", stitch(55, 123), "sky", "3,386 spare"),
+    ("Swap", stitch(85, 123), "gold", "3,128 spare"),
+  )
+  tab = open_hands_free(has_touch: true)
+  tab.click("Hands-free")
+  tab.click(tool)
+  tab.click("Paint in {yarn}")
+  for touch in [Touch.tap, :drag, :interrupted, :pinch] {
+    if touch == :pinch {
+      pinch(tab, at)
+    } else {
+      finger_down(tab, at)
+      if touch == :drag { finger_move(tab, stitch(100, 30)) }
+      if touch == :interrupted { tab.cancel_touch() } else { tab.finger_up() }
+      wait(100ms)
+    }
+
+    if touch is :tap | :drag {
+      expect tab.texts(css(".skein"))[3] == gold
+      tab.click("Undo")
+      wait(100ms)
+    }
+
+    expect tab.texts(css(".skein"))[3] == "1,784 spare" and tab.is_disabled("Undo")
+  }
 }

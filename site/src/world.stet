@@ -12,6 +12,7 @@ import ./layout { Layout }
 import ./loupe { Loupes }
 import ./machine
 import ./piece
+import ./recoloring { Recoloring }
 import ./stall { Mend, Stall }
 import ./sweaters { Sweater }
 import ./yarn { Yarn }
@@ -38,6 +39,7 @@ pub type Command =
   | choose_tool(Tool)
   | choose_color(Yarn)
   | choose_width(Width)
+  | choose_recoloring(Recoloring)
   | press(Vec2)
   | move(Vec2)
   | lift
@@ -109,7 +111,8 @@ fn World.carry_out(edit self, command: Command) {
     :undo => @undo()
     :choose_tool(tool) => @hand.tool = tool
     :choose_color(color) => @hand.brush.color = color
-    :choose_width(width) => @hand.brush.width = width
+    :choose_width(width) => @hand.choose_width(width)
+    :choose_recoloring(chosen) => @hand.choose_recoloring(chosen)
     :press(pixel) => @hand.press(@camera.to_table(pixel), edit @job, @layout)
     :move(pixel) => @hand.move(@camera.to_table(pixel), edit @job, @layout)
     :lift => @hand.lift(edit @job)

@@ -1,0 +1,54 @@
+// Fill and Swap, which change a design's colors without a brush.
+import ./patch
+import ./piece { Piece }
+import ./yarn { Yarn }
+
+pub table Recoloring | label: Str | hint: Str {
+  fill               | "Fill"     | "Fill: give the chosen yarn to a patch of one color"
+  swap               | "Swap"     | "Swap: make a color and the chosen yarn trade places"
+}
+
+// What a design becomes when the stitch at `pressed` is pressed with a yarn. The stitches before
+// `first` can't change.
+pub fn Recoloring.applied(
+  self,
+  shape: Piece,
+  colors: [Yarn],
+  first: Int,
+  pressed: Int,
+  chosen: Yarn,
+) -> List<Yarn> {
+  proved require 0 <= first <= pressed < colors.size and colors.size == shape.cells.size
+  claim result.size == colors.size and result[..first] == colors[..first]
+  claim result[pressed] == chosen
+
+  match self {
+    :fill => filled(colors, patch.around(pressed, shape, colors, first), chosen)
+    :swap => swapped(colors, first, colors[pressed], chosen)
+  }
+}
+
+fn filled(colors: [Yarn], places: [Int], chosen: Yarn) -> List<Yarn> {
+  proved require every place in places { 0 <= place < colors.size }
+  claim result.size == colors.size
+  claim every place, color in colors {
+    result[place] == if places.has(place) { chosen } else { color }
+  }
+
+  var dyed: List<Yarn> = colors
+  for place in places { dyed[place] = chosen }
+  dyed
+}
+
+fn swapped(colors: [Yarn], first: Int, one: Yarn, other: Yarn) -> List<Yarn> {
+  proved require 0 <= first <= colors.size
+  claim result.size == colors.size and result[..first] == colors[..first]
+
+  colors[..first] + colors[first..].map(color => if color == one {
+    other
+  } else if color == other {
+    one
+  } else {
+    color
+  })
+}

@@ -1,0 +1,163 @@
+// What Fill and Swap do to a chart.
+import shading { Vec2, vec2 }
+import extra/gestures { Motion }
+import ./helpers { stitch }
+import ./report { Report }
+import ./world { World }
+
+const moon = stitch(55, 123)
+const forehead = stitch(85, 123)
+const night = stitch(100, 30)
+const too_late = "That part is knitted, or its stitches are on their way."
+
+fn fresh_table() -> World {
+  var state = World()
+  state.obey(:set_hands_free(false))
+  state
+}
+
+fn at_first_stall() -> World {
+  var state = fresh_table()
+  state.obey(:play_or_pause)
+  while state.stall is none { state.step(0.25) }
+  state.obey(:play_or_pause)
+  expect state.job.machine.stock.knitted.size == 3396 and state.job.first_free_place() == 4796
+  state
+}
+
+// What came of a press: how many stitches changed, or what was said.
+type Outcome = changed(Int) | said(Text)
+
+// Presses at the first of some places on the table, and lets go at the last.
+fn press(edit state: World, choice: Recoloring, color: Yarn, places: [Vec2]) -> Outcome {
+  before = copy state.job.colors()
+  state.obey(:choose_recoloring(choice))
+  state.obey(:choose_color(color))
+  state.obey(:press(state.camera.to_window(places[0]))) catch refusal {
+    expect state.job.colors() == before
+    state.obey(:lift)
+    return :said(refusal.message())
+  }
+
+  for at in places[1..] { state.obey(:move(state.camera.to_window(at))) }
+  state.obey(:lift)
+  :changed(List.filled_by(before.size, k => k).count(k => state.job.colors()[k] != before[k]))
+}
+
+fn color_of(state: World, at: Vec2) -> Yarn {
+  state.job.colors()[state.layout.new_sweater.place_at(at) else panic("there's a stitch there")]
+}
+
+fn spare(state: World) -> List<Int> {
+  Yarn.all.map(color => Int(Report.of(state).spare.get(color)))
+}
+
+test "Fill recolors one patch, whatever it's dragged over, and is one step to undo" {
+  var state = fresh_table()
+  fox = copy state.job.colors()
+  expect press(edit state, :fill, :sky, [moon, forehead]) == :changed(1602)
+  expect spare(state) == [2131, 1427, 1482, 3386, 1373, 201]
+  expect press(edit state, :fill, :sky, [moon]) == :changed(0)
+  state.obey(:undo)
+  expect state.job.colors() == fox and not Report.of(state).can_undo
+}
+
+test "before unraveling, Fill may leave the pattern short" {
+  var state = fresh_table()
+  cream = state.job.colors().map(color => color == :cream)
+  expect press(edit state, :fill, :moss, [night]) == :changed(17_640)
+  expect state.job.colors().map(color => color == :cream) == cream
+  expect [stitch(105, 104), stitch(105, 143)].all(eye => color_of(state, eye) == :indigo)
+  expect Report.of(state).message()
+    == "This pattern is short of 16,267 moss, so the pink stripes have no yarn."
+}
+
+test "Swap trades two colors, and a second Swap trades them back" {
+  var state = fresh_table()
+  fox = copy state.job.colors()
+  expect press(edit state, :swap, :gold, [forehead]) == :changed(7988)
+  expect color_of(state, forehead) == :gold and color_of(state, moon) == :madder
+  expect spare(state) == [2131, 1427, 138, 3128, 1373, 1803]
+  expect press(edit state, :swap, :gold, [moon]) == :changed(7988)
+  expect state.job.colors() == fox
+
+  state.obey(:undo)
+  expect color_of(state, forehead) == :gold
+  state.obey(:undo)
+  expect state.job.colors() == fox and not Report.of(state).can_undo
+}
+
+test "a patch doesn't cross the gap between the body and a sleeve" {
+  var state = fresh_table()
+  state.obey(:choose_design(:stripes))
+  before = copy state.job.colors()
+  expect press(edit state, :fill, :gold, [stitch(190, 123)]) == :changed(946)
+  for place, color in state.job.colors() {
+    expect color == before[place] or (state.layout.new_position(place).x - 1552).abs() < 136
+  }
+
+  expect spare(state)[1] == 779 and spare(state)[3] == 1498 and Report.of(state).stage == :ready
+}
+
+test "once it has begun, what's ordered stays, and a press that would run short is refused" {
+  var state = at_first_stall()
+  fox = copy state.job.colors()
+  expect press(edit state, :fill, :gold, [stitch(200, 123)]) == :said(too_late)
+  expect press(edit state, :fill, :gold, [stitch(175, 112)]) == :changed(702)
+  expect spare(state) == [2131, 1427, 1482, 1082, 1373, 2505]
+  expect press(edit state, :swap, :gold, [forehead])
+    == :said("That would leave the pattern short of 186 madder.")
+  state.obey(:undo)
+  expect state.job.colors() == fox and not Report.of(state).can_undo
+}
+
+test "a Swap during the knitting spares the hem, and the job is finished in the new colors" {
+  set_time_limit(3m)
+  var state = at_first_stall()
+  fox = copy state.job.colors()
+  expect press(edit state, :fill, :moss, [night])
+    == :said("That would leave the pattern short of 16,267 moss.")
+  expect not Report.of(state).can_undo
+  expect press(edit state, :swap, :gold, [forehead]) == :changed(7610)
+  expect state.job.colors()[..4796] == fox[..4796] and fox[..4796].has(:gold)
+  expect spare(state) == [2131, 1427, 516, 2750, 1373, 1803]
+
+  state.obey(:play_or_pause)
+  while Report.of(state).stage != :finished {
+    state.step(0.25)
+    state.obey(:mend)
+  }
+
+  expect state.job.machine.stock.knitted[..40_000] == state.job.colors()
+  expect color_of(state, forehead) == :gold and color_of(state, moon) == :madder
+}
+
+test "choosing Fill ends a stroke, and choosing a brush again doesn't turn a Fill into one" {
+  var state = fresh_table()
+  state.obey(:choose_color(:moss))
+  if each(false, true) { state.obey(:choose_recoloring(:fill)) }
+  state.obey(:press(state.camera.to_window(moon)))
+  pressed = copy state.job.colors()
+  state.obey(
+    if state.hand.recoloring is none { :choose_recoloring(:fill) } else { :choose_width(:broad) }
+  )
+  state.obey(:move(state.camera.to_window(night)))
+  expect state.job.colors() == pressed
+}
+
+test "dragging after a Fill doesn't move the table" {
+  var state = fresh_table()
+  state.camera.follow(state.camera.to_window(moon), vec2(0, 0), 4)
+  view = state.camera.view()
+  state.obey(:choose_recoloring(:fill))
+  state.obey(:press(state.camera.to_window(moon)))
+  state.obey(:gesture(Motion { x: 700.0, y: 400.0, dx: 50.0, dy: 50.0 }))
+  expect state.camera.view() == view
+}
+
+test "with Fill chosen, the tools still work off the chart" {
+  var state = fresh_table()
+  state.obey(:choose_tool(:spool))
+  expect press(edit state, :fill, :sky, [vec2(540, 850)]) == :changed(0)
+  expect state.job.machine.bench.spool_ids().size == 6
+}
