@@ -1,10 +1,15 @@
 // Fill and Swap on the page.
-import test_tabs { BrowserTab, css, wait }
-import ./helpers { drag, open_hands_free, open_table, status, stitch }
+import shading { Vec2, vec2 }
+import test_tabs { BrowserTab, TestColor, css, wait }
+import ./helpers {
+  color_at, drag, look, open_hands_free, open_table, point_at, status, stitch, to_window,
+}
 
 with test_tabs
 
 const moon = stitch(55, 123)
+const forehead = stitch(85, 123)
+const low_moon = stitch(135, 95)
 const night = stitch(100, 30)
 
 fn chosen(tab: BrowserTab) -> List<Text> {
@@ -49,4 +54,54 @@ test "a press that's refused or changes nothing is no step, and leaves Hands-fre
   expect tab.is_checked("Hands-free") and tab.is_disabled("Undo")
   tab.reload()
   expect tab.browser_messages() == []
+}
+
+// The pixels of a square that's as wide as the gap between the mark's dots.
+fn pixels_at(tab: BrowserTab, at: Vec2) -> List<TestColor> {
+  (x, y) = to_window(tab, at)
+  List.filled_by(
+    25,
+    k => tab.color_at(css("canvas"), x + F64(k % 5) * 2.0 - 4.0, y + F64(k / 5) * 2.0 - 4.0),
+  )
+}
+
+// Whether there's a green dot on the moon, on the rest of the moon and on the fox's forehead.
+fn marks_shown(tab: BrowserTab) -> List<Bool> {
+  look(tab)
+  [moon, low_moon, forehead].map(
+    at => pixels_at(tab, at).any(seen => seen.g > 190 and seen.g > seen.r + 15)
+  )
+}
+
+test "the stitches that a press would recolor are marked, in place of the brush's ring" {
+  set_time_limit(10m)
+  tab = open_table()
+  tab.click("Paint in sky")
+  tab.click("Fill")
+  point_at(tab, moon)
+  expect marks_shown(tab) == [true, false, false]
+
+  scarf = List.filled_by(12, k => vec2(1320 + F32(k) * 7, 556))
+  stripes = scarf.map(at => color_at(tab, at))
+  drag(tab, [moon, forehead])
+
+  // The glass's brass circle passes over the moon on its way back there.
+  point_at(tab, moon)
+  wait(1s)
+  expect marks_shown(tab) == [false, false, false]
+  expect pixels_at(tab, moon).all(seen => seen.b > seen.r + 20 and seen.b < 170)
+  expect scarf.map(at => color_at(tab, at)) != stripes
+
+  tab.click("Medium brush")
+  point_at(tab, moon)
+  look(tab)
+  expect pixels_at(tab, moon).any(seen => seen.b > 200)
+
+  tab.click("Undo")
+  tab.click("Swap")
+  tab.click("Paint in gold")
+  point_at(tab, forehead)
+  expect marks_shown(tab) == [true, true, true]
+  tab.hover("Help")
+  expect marks_shown(tab) == [false, false, false]
 }

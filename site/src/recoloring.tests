@@ -1,9 +1,11 @@
 // What Fill and Swap do to a chart.
 import shading { Vec2, vec2 }
 import extra/gestures { Motion }
+import ./designs { Design }
 import ./helpers { stitch }
 import ./report { Report }
-import ./world { World }
+import ./sweaters { Sweater }
+import ./world { Command, World }
 
 const moon = stitch(55, 123)
 const forehead = stitch(85, 123)
@@ -160,4 +162,134 @@ test "with Fill chosen, the tools still work off the chart" {
   state.obey(:choose_tool(:spool))
   expect press(edit state, :fill, :sky, [vec2(540, 850)]) == :changed(0)
   expect state.job.machine.bench.spool_ids().size == 6
+}
+
+// ## The mark
+
+fn marked(state: World) -> List<Int> {
+  preview = state.preview() else return []
+  List.filled_by(40_000, k => Int(k)).filter(k => preview[k] != state.job.colors()[k])
+}
+
+test "the mark is on the patch under the pointer, until that's pressed or the pointer leaves" {
+  var state = fresh_table()
+  state.obey(:choose_color(:sky))
+  state.obey(:move(state.camera.to_window(moon)))
+  expect marked(state).is_empty()
+  state.obey(:choose_recoloring(:fill))
+  expect marked(state).size == 1602 and marked(state).all(k => state.job.colors()[k] == :gold)
+  state.obey(each(Command.withdraw, :press(state.camera.to_window(moon)), :choose_width(:fine)))
+  expect marked(state).is_empty()
+}
+
+test "the mark follows the table when that moves under a resting pointer" {
+  var state = fresh_table()
+  state.camera.follow(state.camera.to_window(moon), vec2(0, 0), 2)
+  pixel = state.camera.to_window(moon)
+  state.obey(:choose_recoloring(:fill))
+  state.obey(:choose_color(:sky))
+  state.obey(:move(pixel))
+  shift = pixel - state.camera.to_window(forehead)
+  state.obey(:gesture(Motion { x: F64(pixel.x), y: F64(pixel.y), dy: F64(shift.y) }))
+  expect marked(state).size > 0 and marked(state).all(k => state.job.colors()[k] == :madder)
+}
+
+// ## A slow model, from the ticket's words
+
+// The stitches that can still change, by their rows and columns.
+fn free_stitches(state: World) -> Map<(Int, Int), Yarn> {
+  var free = Map<(Int, Int), Yarn>()
+  for place in state.job.first_free_place()..40_000 {
+    free[row_and_column(state, place)] = state.job.colors()[place]
+  }
+
+  free
+}
+
+fn row_and_column(state: World, place: Int) -> (Int, Int) {
+  cell = state.layout.new_sweater.cells[place]
+  (Int(cell.row) + 1, Int(cell.column) + 1)
+}
+
+// The design that a press asks for, whether or not there's the yarn.
+fn modeled(state: World, choice: Recoloring, yarn: Yarn, pressed: (Int, Int)) -> List<Yarn> {
+  var free = free_stitches(state)
+  color = free.get(pressed) else yarn
+  if choice == :swap {
+    for _, edit it in free {
+      it = if it == color { yarn } else if it == yarn { color } else { it }
+    }
+  } else if color != yarn {
+    var next: List<(Int, Int)> = [pressed]
+    while next.pop() is some((row, column)) {
+      if free.get((row, column)) != color { continue }
+      free[(row, column)] = yarn
+      next.extend([(row - 1, column), (row + 1, column), (row, column - 1), (row, column + 1)])
+    }
+  }
+
+  List.filled_by(40_000, k => free.get(row_and_column(state, k)) else state.job.colors()[k])
+}
+
+type Row = Int where 1 <= it <= 218
+type Column = Int where 1 <= it <= 246
+type Seconds = Int where 0 <= it <= 3
+
+data Turn { choice: Recoloring, yarn: Yarn, row: Row, column: Column, seconds: Seconds }
+
+test "any press does what the model says, and recolors just what was marked" (
+  sweater: Sweater,
+  design: Design,
+  early: [Turn; 2],
+  late: [Turn; 4],
+) {
+  set_time_limit(5m)
+  var state = fresh_table()
+  state.obey(:choose_sweater(sweater))
+  state.obey(:choose_design(design))
+  for turn in early { check_turn(edit state, turn) }
+  if state.job.is_short() { state.obey(:make_do) }
+  state.obey(:play_or_pause)
+  state.obey(:set_pace(:racing))
+  for turn in late {
+    state.step(F32(turn.seconds))
+    state.obey(:mend)
+    check_turn(edit state, turn)
+  }
+}
+
+fn check_turn(edit state: World, turn: Turn) {
+  // Small numbers are drawn most often, so they're spread over the grid.
+  pressed = ((turn.row * 37 + 150) % 218 + 1, (turn.column * 37 + 85) % 246 + 1)
+  (at, before) = (stitch(pressed.0, pressed.1), copy state.job.colors())
+  wanted = modeled(state, turn.choice, turn.yarn, pressed)
+  state.obey(:set_hands_free(true))
+  state.obey(:choose_recoloring(turn.choice))
+  state.obey(:choose_color(turn.yarn))
+  state.obey(:move(state.camera.to_window(at)))
+  expect (state.preview() else before) == wanted
+
+  stock = copy state.job.machine.stock
+  lacking = Yarn.all.map(
+    color => (color, wanted.count(it => it == color) - stock.original.count(it => it == color))
+  )
+  is_fixed =
+    List.filled_by(state.job.first_free_place(), k => row_and_column(state, k)).has(pressed)
+  marks = marked(state)
+  outcome = press(edit state, turn.choice, turn.yarn, [at, night])
+  if is_fixed {
+    expect outcome == :said(too_late)
+  } else if stock.has_begun and lacking.first_where(it => it.1 > 0) is some((color, count)) {
+    expect outcome
+      == :said("That would leave the pattern short of {count.with_commas()} {color.name}.")
+  } else {
+    expect outcome == :changed(marks.size) and state.job.colors() == wanted
+  }
+
+  expect Report.of(state).is_hands_free == (state.job.colors() == before)
+  state.obey(:set_hands_free(false))
+  if state.job.colors() == before { return }
+  var undone = copy state
+  undone.obey(:undo)
+  expect undone.job.colors() == before
 }

@@ -3,6 +3,7 @@ import shading { Vec2, vec2 }
 import ./bench { Bench }
 import ./designs { Design }
 import ./machine { Machine }
+import ./recoloring { Recoloring }
 import ./report { Callout, Report }
 import ./sweaters { Sweater }
 import ./world { World }
@@ -133,6 +134,18 @@ test "a pause doesn't count toward a wait, which may end by itself" {
   expect state.job.machine.stock.knitted.is_empty()
   run_for(edit state, 2)
   expect message(state) == glowing and not state.job.machine.stock.knitted.is_empty()
+}
+
+test "a Fill or a Swap neither ends a wait nor moves its advice" {
+  var state = trickling_sheep()
+  run_for(edit state, 62)
+  (sheep, callout) = (copy state.job.colors(), Report.of(state).callout)
+  state.obey(:choose_recoloring(each(Recoloring.all)))
+  state.obey(:choose_color(:madder))
+  state.obey(:press(state.camera.to_window(vec2(1471, 129))))
+  run_for(edit state, 1)
+  expect state.job.colors() != sheep and message(state) == "Waiting: the needles want madder."
+  expect has_advice(state) and Report.of(state).callout == callout
 }
 
 test "a wait's advice is still shown in a pause, where hands-free leaves it alone" {

@@ -47,7 +47,7 @@ pub type Command =
   | gesture(Motion)
 
 // `needles` is where the two needles cross, and `unspent` is the part of a tick that's left over
-// from the last step.
+// from the last step. `pointer` is a pixel of the window, since the table can move under it.
 pub type World {
   pub readonly layout: Layout,
   pub readonly job: Job,
@@ -60,6 +60,7 @@ pub type World {
   pub readonly loupes: Loupes = Loupes {},
   pub readonly time: F32 = 0,
   pub camera: Camera = Camera(),
+  pointer: Vec2? = none,
   job_number: Int = 0,
   unspent: F32 = 0,
 }
@@ -85,6 +86,13 @@ pub fn World.holdup(self) -> NodeId? {
 
 pub fn World.offer(self) -> Mend? {
   if @job.machine.is_stalled() { @stall?.mend } else { @job.advice?.mend }
+}
+
+// The design that Fill or Swap would make, if the pointer were pressed where it is. The stitches
+// that differ from the chart are marked.
+pub fn World.preview(self) -> List<Yarn>? {
+  if @hand.grip is :threading(_, _) { return none }
+  @hand.preview(@job, @layout, @camera.to_table(try @pointer))
 }
 
 // ## Commands
@@ -113,10 +121,19 @@ fn World.carry_out(edit self, command: Command) {
     :choose_color(color) => @hand.brush.color = color
     :choose_width(width) => @hand.choose_width(width)
     :choose_recoloring(chosen) => @hand.choose_recoloring(chosen)
-    :press(pixel) => @hand.press(@camera.to_table(pixel), edit @job, @layout)
-    :move(pixel) => @hand.move(@camera.to_table(pixel), edit @job, @layout)
+    :press(pixel) => {
+      @pointer = pixel
+      @hand.press(@camera.to_table(pixel), edit @job, @layout)
+    }
+    :move(pixel) => {
+      @pointer = pixel
+      @hand.move(@camera.to_table(pixel), edit @job, @layout)
+    }
     :lift => @hand.lift(edit @job)
-    :withdraw => @hand.withdraw()
+    :withdraw => {
+      @pointer = none
+      @hand.withdraw()
+    }
     :gesture(motion) => @move_camera(motion)
   }
 }

@@ -150,3 +150,40 @@ fn Fabric.square_at(self, at: Vec2, short: Shortfall) -> Rgba {
   is_alarmed = place >= short.first[Int(color)] and fract((at.x + at.y) / 9 - short.time) < 0.25
   (if is_alarmed { alarm } else { paper.color.mix(light.dye(color), 0.29) }).opaque()
 }
+
+// ## The mark of a Fill or a Swap
+
+// Marks the stitches that have another color in `preview`. They light up, with a green edge and
+// green dots that stand still, so they can't be taken for the stripes of a shortage.
+pub fn Fabric.draw_mark(self, edit pass: g.RenderPass, preview: gpu.Buffer<Yarn>, pixel_size: F32) {
+  pass.draw_quads(
+    gpu.Buffer.of([@outline]),
+    :premultiplied,
+    outline => Quad.rectangle(outline.top_left + outline.size() / 2, outline.size() + 8, 0),
+    (pixel, _) => @mark_at(pixel.position_2d(), preview.items(), pixel_size),
+  )
+}
+
+// The edge and the dots are measured in pixels, so they're as plain at any zoom.
+fn Fabric.mark_at(self, at: Vec2, preview: [Yarn], pixel_size: F32) -> Rgba {
+  from_dot = (at / (pixel_size * 9)).map(x => fract(x) - 0.5).length() * 9
+  var mark = transparent
+  for k in 0..4 {
+    sample = @sample_point(at, k, pixel_size)
+    if not @is_marked(sample, preview) { continue }
+    aside = shading.direction(F32(k) * 1.571) * (pixel_size * 1.5 / stitch_size)
+    is_inside = @is_marked(sample + aside, preview) and @is_marked(sample - aside, preview)
+    glow = (light.dye(@colors.items()[@place_at(sample)]) * 0.4).with_alpha(0)
+    mark += glow.mix(
+      light.welcome.opaque(),
+      if is_inside { light.coverage(from_dot - 1.5, 1) } else { 1 },
+    )
+  }
+
+  mark / 4
+}
+
+fn Fabric.is_marked(self, at: Vec2, preview: [Yarn]) -> Bool {
+  place = @place_at(at)
+  place >= 0 and preview[place] != @colors.items()[place]
+}

@@ -18,6 +18,9 @@ pub fn dye(color: Yarn) -> Rgb { dyes[Int(color)] }
 
 pub const brass = rgb(0.7, 0.42, 0.11)
 
+// The green of what's about to be done.
+pub const welcome = rgb(0.45, 0.95, 0.75)
+
 // How a rounded, shiny thing looks. `tilt` is 0 where it faces up, and 1 long at its edge.
 pub fn polished(color: Rgb, tilt: Vec2) -> Rgb {
   facing =

@@ -9,10 +9,9 @@ import ../hand { Hand }
 import ../loupe { Loupes }
 import ../stall { Mend }
 import ../world { World }
-import ./light
+import ./light { welcome }
 import ./threads { Segment }
 
-const welcome = rgb(0.45, 0.95, 0.75)
 const warning = rgb(1, 0.2, 0.1)
 
 // A dashed mark is for something that isn't there yet.
@@ -132,6 +131,8 @@ fn Marks.show_hand(edit self, held: Hand, network: Bench) {
     @trace(Curve.through([network.nodes[from].at] + path + [end.at]), Style { color: welcome })
     @circle(end, welcome)
   } else if brush.is_on_chart(at) {
+    // Fill and Swap have a mark on the chart instead.
+    if held.recoloring is not none { return }
     style = Style { color: light.dye(held.brush.color).mix(white, 0.25) }
     @rings.push(Ring { at, radius: held.brush.width.radius, style })
   } else {

@@ -9,6 +9,7 @@ import ../loupe { Loupe }
 import ../machine { Machine }
 import ../piece
 import ../world { World }
+import ../yarn { Yarn }
 import ./fabric { Fabric, Shortfall }
 import ./fittings { Fittings }
 import ./lens
@@ -45,7 +46,7 @@ fn Scene.refresh(edit self, works: Machine) {
 }
 
 // The parts that change at every frame.
-data Moving { beads: gpu.Buffer<Bead>, fittings: Fittings }
+data Moving { beads: gpu.Buffer<Bead>, fittings: Fittings, preview: gpu.Buffer<Yarn>? }
 
 pub fn Scene.draw(edit self, state: World, canvas: HTMLCanvasElement) {
   if replace(edit @revision, state.revision()) != state.revision() { @refresh(state.job.machine) }
@@ -54,6 +55,7 @@ pub fn Scene.draw(edit self, state: World, canvas: HTMLCanvasElement) {
   moving = Moving {
     beads: gpu.Buffer.of(beads.all(works, state.layout)),
     fittings: Fittings(works),
+    preview: state.preview().map(colors => gpu.Buffer.of(colors)),
   }
 
   view = state.camera.view()
@@ -100,6 +102,7 @@ fn Scene.draw_table(
   pass.fill(pixel => tabletop.color_at(pixel.position_2d(), pixel_size))
   paper.draw(edit pass, pixel_size)
   @draw_knitting(edit pass, state, pixel_size)
+  if moving.preview is some(colors) { @new_sweater.draw_mark(edit pass, colors, pixel_size) }
   threads.draw(edit pass, @segments, pixel_size)
   moving.fittings.draw_under(edit pass, pixel_size)
   needles.draw(edit pass, state.needles, state.job.machine.stock.knitted.size, pixel_size)
