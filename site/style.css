@@ -67,7 +67,10 @@ h1 i { color: #f0ae35; }
 @media (max-width: 1220px) {
   :root { --font-size: 13px; --spacing: 3px; }
   main > header, main > footer { padding: 0 10px; gap: 4px 10px; }
-  .notice { font-size: 13px; }
+  .notice { font-size: 13px; gap: 6px; }
+  /* Their words take two lines, to leave the message its room. */
+  .notice button { width: min-content; height: auto; padding: 2px 6px; line-height: 1.1; white-space: normal; }
+  .notice .match { width: 5.4em; }
   .skein { width: 62px; }
   .skein small { font-size: 10px; }
 }
@@ -92,7 +95,6 @@ h1 i { color: #f0ae35; }
 @media (max-width: 720px) {
   .transport { flex: 1; justify-content: space-between; gap: 2px; }
   .paints { flex-wrap: wrap; justify-content: center; gap: 4px; }
-  .skein { width: 60px; }
 }
 
 @media (max-width: 600px) {

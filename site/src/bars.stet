@@ -30,6 +30,14 @@ pub view TopBar(news: Report) {
       if news.countdown is some(countdown) { <small class="countdown">{countdown}</small> }
       if news.stage == :short {
         <button
+          class="small primary match"
+          data-tip="Keep the picture, and give it the colors that suit the old sweater best"
+          disabled={not news.can_match_yarn}
+          on.click={send(:match_yarn)}
+        >
+          "Match my yarn"
+        </button>
+        <button
           class="small primary"
           data-tip="Carry on in a spare color where one runs out"
           on.click={send(:make_do)}

@@ -138,6 +138,13 @@ fn Hand.recolor(edit self, edit work: Job, pieces: Layout, at: Vec2) {
   @has_painted = true
 }
 
+// This counts as painting. It ends a stroke, or the rest of that would be undone along with it.
+pub fn Hand.match_yarn(edit self, edit work: Job, pieces: Layout) {
+  if not work.match_yarn(pieces) { return }
+  @has_painted = true
+  @end_stroke()
+}
+
 pub fn Hand.lift(edit self, edit work: Job) {
   match replace(edit @grip, :open) {
     :open | :spent => {}

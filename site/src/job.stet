@@ -1,6 +1,7 @@
 // One old sweater, and the pattern that it's becoming.
 import extra/undo
 import ./bench { Bench }
+import ./colorway
 import ./designs { Design }
 import ./layout { Layout }
 import ./machine { Machine }
@@ -20,8 +21,9 @@ data Draft { colors: List<Yarn>, sweater: Sweater, design: Design, sheet: Int }
   where colors.size == piece.new_size
 
 // `design` is the one that the pattern started from, and each that's chosen is on a new `sheet`.
-// `spare` is what's left over for the scarf. Like `accounts` and `first_unsupplied`, it follows
-// from the pattern, but takes a while to count. `advice` is for a long wait.
+// `spare` is what's left over for the scarf. Like `accounts`, `first_unsupplied` and
+// `best_colorway`, it follows from the pattern, but takes a while to count. `advice` is for a long
+// wait.
 pub type Job {
   pub readonly sweater: Sweater,
   pub readonly design: Design,
@@ -32,6 +34,7 @@ pub type Job {
   pub readonly machine: Machine,
   pub readonly advice: Advice? = none,
   supply: Tally,
+  best_colorway: List<Yarn>,
   history: undo.History<Draft> = undo.History.new(40),
 }
   claim @machine.stock.original.size == 50_000 and @machine.stock.pattern.size == 50_000
@@ -74,16 +77,17 @@ pub fn Job.new(
   claim identical(result.machine.bench, network) and result.sweater == sweater
 
   stitches = sweater.stitches(pieces.old_sweater)
-  supply = Tally.of(stitches)
+  (supply, needed) = (Tally.of(stitches), Tally.of(colors))
   works = Machine(stitches, scarf.add_to(colors, supply, pieces.chevrons), network)
   Job {
     sweater,
     design,
     accounts: works.stock.accounts(),
-    spare: supply.less(Tally.of(colors)),
+    spare: supply.less(needed),
     first_unsupplied: shortage.first_unsupplied(colors, supply),
     machine: works,
     supply,
+    best_colorway: colorway.best(needed, supply),
   }
 }
 
@@ -191,7 +195,9 @@ pub fn Job.recolor(edit self, pieces: Layout, colors: [Yarn]) {
   // It's only refused once the needles have ordered some of the scarf, and then no color differs.
   if not @machine.set_pattern(scarf.add_to(colors, @supply, pieces.chevrons)) { return }
   @accounts = @machine.stock.accounts()
-  @spare = @supply.less(Tally.of(colors))
+  needed = Tally.of(colors)
+  @spare = @supply.less(needed)
+  @best_colorway = colorway.best(needed, @supply)
   @first_unsupplied = shortage.first_unsupplied(colors, @supply)
 }
 
@@ -207,6 +213,17 @@ pub fn Job.make_do(edit self, pieces: Layout) {
   mended = shortage.make_do(@colors(), @supply)
   proof shortage.a_start_that_fits_is_supplied(@colors(), @supply, @first_free_place())
   @recolor(pieces, mended)
+  @remember(before)
+}
+
+// Whether the pattern is short, and another colorway would be less so.
+pub fn Job.can_match_yarn(self) -> Bool { @is_short() and @best_colorway != Yarn.all }
+
+// Gives the design its best colorway, and returns false if that changes nothing.
+pub fn Job.match_yarn(edit self, pieces: Layout) -> Bool {
+  if not @can_match_yarn() { return false }
+  before = copy @colors()
+  @recolor(pieces, colorway.dyed(before, @best_colorway))
   @remember(before)
 }
 

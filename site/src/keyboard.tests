@@ -114,6 +114,21 @@ test "Fill and Swap can be chosen and used with only a keyboard" {
   }
 }
 
+test "the keys can match the yarn, and still work once that button is disabled" {
+  set_time_limit(10m)
+  tab = open_hands_free()
+  tab.type("Old sweater", "icelandic")
+  wait(100ms)
+  tab.focus(css("canvas"))
+  tab_to(tab, "Match my yarn")
+  tab.press("enter")
+  wait(100ms)
+  expect tab.texts(css(".skein.short")) == ["526 short"]
+  tab.press("ctrl+z")
+  wait(100ms)
+  expect tab.texts(css(".skein.short")) == ["10,425 short"]
+}
+
 test "the keys zoom in, and the table slides when the crosshair meets the window's edge" {
   set_time_limit(10m)
   tab = open_table()

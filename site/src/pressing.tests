@@ -1,4 +1,4 @@
-// Fill and Swap on the page.
+// Fill, Swap and "Match my yarn" on the page.
 import shading { Vec2, vec2 }
 import test_tabs { BrowserTab, TestColor, css, wait }
 import ./helpers {
@@ -104,4 +104,25 @@ test "the stitches that a press would recolor are marked, in place of the brush'
   expect marks_shown(tab) == [true, true, true]
   tab.hover("Help")
   expect marks_shown(tab) == [false, false, false]
+}
+
+test "Match my yarn stands before Make do while the pattern is short, until it can do no better" {
+  set_time_limit(10m)
+  tab = open_hands_free(has_touch: each(false, true))
+  expect tab.texts(css(".notice button")) == []
+  tab.type("Old sweater", "icelandic")
+  wait(100ms)
+  expect tab.texts(css(".notice button")) == ["Match my yarn", "Make do"]
+  tab.click("Match my yarn")
+  wait(100ms)
+  expect status(tab) == "This pattern is short of 526 cream, so the pink stripes have no yarn."
+  expect tab.texts(css(".skein"))[..2] == ["769 spare", "526 short"]
+  expect tab.is_disabled("Match my yarn")
+
+  tab.click("Make do")
+  wait(100ms)
+  expect tab.texts(css(".notice button")) == [] and tab.is_enabled("Unravel")
+  for _ in 0..2 { tab.click("Undo") }
+  wait(100ms)
+  expect tab.texts(css(".skein.short")) == ["10,425 short"] and tab.is_enabled("Match my yarn")
 }

@@ -37,6 +37,7 @@ pub data Report {
   tool: Tool,
   brush: Brush,
   recoloring: Recoloring?,
+  can_match_yarn: Bool,
   can_undo: Bool,
   has_own_work: Bool,
   whereabouts: Whereabouts,
@@ -101,6 +102,7 @@ pub fn Report.of(state: World) -> Report {
     tool: state.hand.tool,
     brush: state.hand.brush,
     recoloring: state.hand.recoloring,
+    can_match_yarn: work.can_match_yarn(),
     can_undo: work.can_undo(),
     has_own_work: state.hand.has_painted or state.hand.has_rewired,
     whereabouts: Whereabouts {

@@ -31,6 +31,7 @@ pub type Command =
   | choose_sweater(Sweater)
   | choose_design(Design)
   | start_over
+  | match_yarn
   | make_do
   | mend
   | next_sweater
@@ -112,6 +113,7 @@ fn World.carry_out(edit self, command: Command) {
     :choose_design(design) =>
       @lay_out(@job.with_design(@layout, @job.sweater, design, @job.machine.bench))
     :start_over => @lay_out(@job.again(@layout, @job.sweater))
+    :match_yarn => @hand.match_yarn(edit @job, @layout)
     :make_do => @job.make_do(@layout)
     :mend => @mend()
     :next_sweater => @next_sweater()

@@ -1,0 +1,117 @@
+// What "Match my yarn" does to a chart.
+import ./designs { Design }
+import ./helpers { stitch }
+import ./report { Report }
+import ./sweaters { Sweater }
+import ./world { World }
+
+fn table_with(sweater: Sweater, design: Design) -> World {
+  var state = World()
+  state.obey(:choose_sweater(sweater))
+  state.obey(:choose_design(design))
+  state
+}
+
+// Presses the button, and returns what became of each color.
+fn match_yarn(edit state: World) -> List<Yarn> {
+  before = copy state.job.colors()
+  state.obey(:match_yarn)
+  yarns = Yarn.all.map(color => state.job.colors()[before.find(color) else panic("it has all six")])
+  expect state.job.colors() == before.map(color => yarns[Int(color)])
+  yarns
+}
+
+fn is_short_of(state: World, lacking: Str) -> Bool {
+  Report.of(state).message()
+    == "This pattern is short of {lacking}, so the pink stripes have no yarn."
+}
+
+test "there are 720 colorways" { expect Set.of(all).size == 720 }
+
+test "the Icelandic's fox trades indigo and cream, and making do finishes the job" {
+  var state = table_with(:icelandic, :fox)
+  expect is_short_of(state, "10,425 indigo") and Report.of(state).can_match_yarn
+  expect match_yarn(edit state) == [:cream, :indigo, :madder, :gold, :moss, :sky]
+  expect is_short_of(state, "526 cream") and Report.of(state).spare.get(:indigo) == 769
+  expect not Report.of(state).can_match_yarn
+
+  matched = copy state.job.colors()
+  state.obey(:make_do)
+  expect List.filled_by(40_000, k => k).count(k => state.job.colors()[k] != matched[k]) == 526
+  for _ in 0..2 { state.obey(:undo) }
+  expect is_short_of(state, "10,425 indigo") and Report.of(state).can_match_yarn
+}
+
+test "of two colorways that are as good, it takes the one with the earlier yarn for indigo" {
+  var state = table_with(:fair_isle, :sheep)
+  expect match_yarn(edit state) == [:moss, :gold, :madder, :sky, :cream, :indigo]
+  expect is_short_of(state, "2,136 cream and 1,488 gold")
+}
+
+test "a chart that's in its best colorway is left alone, and so is Hands-free" {
+  var state = table_with(:fair_isle, each(Design.stripes, :fox))
+  state.obey(:set_hands_free(true))
+  expect state.job.design == :fox or is_short_of(state, "167 cream")
+  expect not Report.of(state).can_match_yarn and match_yarn(edit state) == Yarn.all
+  news = Report.of(state)
+  expect news.is_hands_free and not news.can_undo and not news.has_own_work
+}
+
+test "Hands-free never matches the yarn, and doing so counts as painting" {
+  var state = table_with(:icelandic, :fox)
+  state.obey(:set_hands_free(true))
+  for _ in 0..60 { state.step(1) }
+  expect is_short_of(state, "10,425 indigo")
+  state.obey(:match_yarn)
+  expect not Report.of(state).is_hands_free and Report.of(state).has_own_work
+}
+
+test "matching the yarn in the middle of a stroke is a step of its own" {
+  var state = table_with(:icelandic, :fox)
+  state.obey(:press(state.camera.to_window(stitch(55, 123))))
+  dabbed = copy state.job.colors()
+  state.obey(:match_yarn)
+  matched = copy state.job.colors()
+  state.obey(:move(state.camera.to_window(stitch(100, 30))))
+  expect state.job.colors() == matched
+  state.obey(:undo)
+  expect state.job.colors() == dabbed
+}
+
+// ## A slow model, from the ticket's words
+
+// It dyes the stitches in each of the 6^6 ways, in the bottom bar's order, and counts them.
+fn modeled(design: [Yarn], sweater: [Yarn]) -> List<Yarn> {
+  var chosen: List<Yarn> = [], least = (Int.max_value(), 0)
+  for number in 0..46_656 {
+    yarns = [7776, 1296, 216, 36, 6, 1].map(unit => Yarn.all[number / unit % 6])
+    if not Yarn.all.all(yarn => yarns.has(yarn)) { continue }
+    colors = design.map(color => yarns[Int(color)])
+    short = Yarn.all.sum(
+      yarn => max(Int(colors.count(it => it == yarn)) - sweater.count(it => it == yarn), 0)
+    )
+    score = (short, Int(design.count(color => yarns[Int(color)] != color)))
+    if score < least { (chosen, least) = (yarns, score) }
+  }
+
+  chosen
+}
+
+// With so few stitches, there are many ties and unused colors.
+test "the best colorway is the one that the model finds, and is then the best already" (
+  design: [Yarn; 8],
+  sweater: [Yarn; 10],
+) {
+  set_time_limit(3m)
+  yarns = best(Tally.of(design), Tally.of(sweater))
+  expect yarns == modeled(design, sweater)
+  expect best(Tally.of(dyed(design, yarns)), Tally.of(sweater)) == Yarn.all
+}
+
+test "every pairing gets the colorway that the model finds" {
+  set_time_limit(3m)
+  var state = table_with(each(Sweater.all), each(Design.all))
+  yarns = modeled(state.job.colors(), state.job.machine.stock.original)
+  expect Report.of(state).can_match_yarn == (yarns != Yarn.all)
+  expect match_yarn(edit state) == yarns
+}
