@@ -50,6 +50,14 @@ pub view HelpButton() {
         " or pinch to look closer. When everything stalls, or the needles have waited a minute, the table shows where a spool or a shortcut would help."
       </p>
       <p>
+        <strong>"Fill"</strong>
+        " gives the chosen yarn to the patch of one color that you press. "
+        <strong>"Swap"</strong>
+        " makes the color that you press and the chosen yarn trade places all over. Both are beside the brushes, and green dots mark what they would change. When the pattern is short, "
+        <strong>"Match my yarn"</strong>
+        " keeps the picture, and gives it the colors that leave it least short."
+      </p>
+      <p>
         <strong>"With no mouse,"</strong>
         " Tab to the table. The arrows move a crosshair, finely with Shift. Hold Space to press or drag, and zoom with + and −."
       </p>

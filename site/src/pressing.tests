@@ -126,3 +126,16 @@ test "Match my yarn stands before Make do while the pattern is short, until it c
   wait(100ms)
   expect tab.texts(css(".skein.short")) == ["10,425 short"] and tab.is_enabled("Match my yarn")
 }
+
+test "the help explains all three, and can still be closed in a small window" {
+  set_time_limit(10m)
+  tab = open_table()
+  tab.resize(640, 360)
+  tab.click("Help")
+  words = tab.texts(css("dialog strong"))
+  expect ["Fill", "Swap", "Match my yarn"].all(name => words.has(name))
+  box = tab.bounding_box(css("dialog"))
+  expect 0.0 <= box.y and box.y + box.height <= 360.0
+  tab.click("Close")
+  expect tab.count(css("dialog")) == 0
+}
