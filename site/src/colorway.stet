@@ -12,6 +12,82 @@ spec fn are_different(yarns: [Yarn]) -> Bool {
   }
 }
 
+pub spec fn in_colorway(design: [Yarn], yarns: [Yarn]) -> [Yarn] {
+  require yarns.size == color_count
+
+  design.map(color => yarns[Int(color)])
+}
+
+pub fn dyed(design: [Yarn], yarns: [Yarn]) -> List<Yarn> {
+  proved require is_colorway(yarns)
+  claim result == in_colorway(design, yarns) and yarn.is_same_picture(design, result)
+
+  design.map(color => yarns[Int(color)])
+}
+
+// ## The best one
+
+// How many stitches a design is short of, all colors added up.
+pub spec fn lacking(design: [Yarn], supply: Tally) -> Int {
+  Yarn.all.sum(color => max(count_in(design, color) - supply.get(color), 0))
+}
+
+spec fn recolored(design: [Yarn], yarns: [Yarn]) -> Int {
+  require yarns.size == color_count
+
+  design.count(color => yarns[Int(color)] != color)
+}
+
+// Whether it has the earlier yarn for the first color that they differ on, if there is one.
+spec fn comes_first(yarns: [Yarn], other: [Yarn]) -> Bool {
+  require yarns.size == color_count and other.size == color_count
+
+  every k in 0..color_count { yarns[..k] != other[..k] or Int(yarns[k]) <= Int(other[k]) }
+}
+
+spec fn is_as_good(yarns: [Yarn], other: [Yarn], design: [Yarn], supply: Tally) -> Bool {
+  require yarns.size == color_count and other.size == color_count
+
+  short = lacking(in_colorway(design, yarns), supply) - lacking(in_colorway(design, other), supply)
+  changed = recolored(design, yarns) - recolored(design, other)
+  if short != 0 {
+    short < 0
+  } else if changed != 0 {
+    changed < 0
+  } else {
+    comes_first(yarns, other)
+  }
+}
+
+pub spec fn is_best(yarns: [Yarn], design: [Yarn], supply: Tally) -> Bool {
+  is_colorway(yarns) and every other: List<Yarn> {
+    if is_colorway(other) { is_as_good(yarns, other, design, supply) }
+  }
+}
+
+pub fn best(design: [Yarn], supply: Tally) -> List<Yarn> {
+  claim is_best(result, design, supply)
+
+  needed = Tally.of(design)
+  found = colorways.all.min_by(yarns => rank(yarns, needed, supply)) else panic("there are 720")
+  prove every other: List<Yarn> {
+    if is_colorway(other) { is_as_good(found, other, design, supply) }
+  } by {
+    rank_is_true(found, design, needed, supply)
+    rank_is_true(other, design, needed, supply)
+    order_is_true(found, other)
+  }
+
+  found
+}
+
+type Colorways { all: List<List<Yarn>> }
+  claim every yarns: List<Yarn> { @all.has(yarns) == is_colorway(yarns) }
+
+fn Colorways.new() -> Colorways { Colorways { all: choices(color_count) } }
+
+const colorways = Colorways()
+
 // Every way to give different yarns to the first few colors.
 fn choices(count: Size) -> List<List<Yarn>> {
   claim every yarns in result { yarns.size == count and are_different(yarns) }
@@ -20,36 +96,117 @@ fn choices(count: Size) -> List<List<Yarn>> {
   }
 
   if count == 0 { return [[]] }
-  choices(count - 1)
-    .flat_map(start => Yarn.all.filter(next => not start.has(next)).map(next => start + [next]))
-}
+  starts = choices(count - 1)
+  var longer = List<List<Yarn>>()
+  for k, start in starts {
+    invariant every done in starts[..k] {
+      every next: Yarn { done.has(next) or longer.has(done + [next]) }
+    }
 
-const all: List<List<Yarn>> = choices(color_count)
+    for next in Yarn.all {
+      if not start.has(next) { longer.push(start + [next]) }
+    }
+  }
+
+  prove every yarns: List<Yarn> {
+    if yarns.size == count and are_different(yarns) { longer.has(yarns) }
+  } by {
+    prove starts.has(yarns[..count - 1])
+    prove yarns == yarns[..count - 1] + [yarns[count - 1]]
+  }
+
+  longer
+}
 
 // The lower the better: how many stitches a colorway is short of, how many it recolors, and then
 // where its yarns are in the bottom bar. `needed` is what the design takes of each color.
 fn rank(yarns: [Yarn], needed: Tally, supply: Tally) -> (Int, Int, Int) {
   require yarns.size == color_count
 
-  var short = 0, recolored = 0, order = 0
-  for color in Yarn.all {
-    given = yarns[Int(color)]
-    short += max(Int(needed.get(color)) - supply.get(given), 0)
-    if given != color { recolored += needed.get(color) }
-    order = order * color_count + Int(given)
-  }
-
-  (short, recolored, order)
+  (
+    Yarn.all.sum(color => max(Int(needed.get(color)) - supply.get(yarns[Int(color)]), 0)),
+    Yarn.all.sum(color => if yarns[Int(color)] == color { 0 } else { Int(needed.get(color)) }),
+    order(yarns),
+  )
 }
 
-pub fn best(needed: Tally, supply: Tally) -> List<Yarn> {
-  claim is_colorway(result)
-
-  all.min_by(yarns => rank(yarns, needed, supply)) else panic("there are 720")
-}
-
-pub fn dyed(design: [Yarn], yarns: [Yarn]) -> List<Yarn> {
+// The yarns as the digits of a number.
+fn order(yarns: [Yarn]) -> Int {
   require yarns.size == color_count
 
-  design.map(color => yarns[Int(color)])
+  var number = 0
+  for k in 0..color_count { number = number * color_count + Int(yarns[k]) }
+  number
+}
+
+proof fn order_is_true(yarns: [Yarn], other: [Yarn]) {
+  require yarns.size == color_count and other.size == color_count
+  claim if order(yarns) <= order(other) { comes_first(yarns, other) }
+}
+
+proof fn rank_is_true(yarns: [Yarn], design: [Yarn], needed: Tally, supply: Tally) {
+  require is_colorway(yarns)
+  require every color: Yarn { needed.get(color) == count_in(design, color) }
+  claim rank(yarns, needed, supply).0 == lacking(in_colorway(design, yarns), supply)
+  claim rank(yarns, needed, supply).1 == recolored(design, yarns)
+
+  prove every color: Yarn {
+    count_in(in_colorway(design, yarns), yarns[Int(color)]) == count_in(design, color)
+  }
+
+  prove is_permutation(yarns, Yarn.all)
+
+  permutation_sum(
+    yarns,
+    Yarn.all,
+    given => max(count_in(in_colorway(design, yarns), given) - supply.get(given), 0),
+  )
+  prove yarns == [yarns[0], yarns[1], yarns[2], yarns[3], yarns[4], yarns[5]]
+  recolored_by_color(yarns, design)
+}
+
+proof fn recolored_by_color(yarns: [Yarn], design: [Yarn]) {
+  require yarns.size == color_count
+  claim recolored(design, yarns)
+    == Yarn.all.sum(color => if yarns[Int(color)] == color { 0 } else { count_in(design, color) })
+
+  if design.size > 0 { recolored_by_color(yarns, design[..design.size - 1]) }
+}
+
+// The best colorway changes a design, unless it gives each color itself.
+pub proof fn only_keeping_changes_nothing(yarns: [Yarn], design: [Yarn], supply: Tally) {
+  require is_best(yarns, design, supply)
+  claim (in_colorway(design, yarns) == design) == (yarns == Yarn.all)
+
+  prove in_colorway(design, Yarn.all) == design
+  prove is_as_good(yarns, Yarn.all, design, supply)
+}
+
+// Whether no colorway of a design is short of fewer stitches than it is.
+pub spec fn is_least_short(design: [Yarn], supply: Tally) -> Bool {
+  every yarns: List<Yarn> {
+    if is_colorway(yarns) {
+      lacking(design, supply) <= lacking(in_colorway(design, yarns), supply)
+    }
+  }
+}
+
+// A colorway of a colorway is one of the first design, so nothing is gained by matching again.
+pub proof fn none_is_less_short(yarns: [Yarn], design: [Yarn], supply: Tally) {
+  require is_best(yarns, design, supply)
+  claim is_least_short(in_colorway(design, yarns), supply)
+  claim if every color: Yarn { count_in(design, color) <= supply.get(color) } {
+    is_least_short(design, supply)
+  }
+
+  matched = in_colorway(design, yarns)
+  prove every again: List<Yarn> {
+    if is_colorway(again) {
+      lacking(matched, supply) <= lacking(in_colorway(matched, again), supply)
+    }
+  } by {
+    both = in_colorway(yarns, again)
+    prove in_colorway(matched, again) == in_colorway(design, both)
+    prove is_as_good(yarns, both, design, supply)
+  }
 }

@@ -26,7 +26,7 @@ fn is_short_of(state: World, lacking: Str) -> Bool {
     == "This pattern is short of {lacking}, so the pink stripes have no yarn."
 }
 
-test "there are 720 colorways" { expect Set.of(all).size == 720 }
+test "there are 720 colorways" { expect Set.of(colorways.all).size == 720 }
 
 test "the Icelandic's fox trades indigo and cream, and making do finishes the job" {
   var state = table_with(:icelandic, :fox)
@@ -103,9 +103,9 @@ test "the best colorway is the one that the model finds, and is then the best al
   sweater: [Yarn; 10],
 ) {
   set_time_limit(3m)
-  yarns = best(Tally.of(design), Tally.of(sweater))
+  yarns = best(design, Tally.of(sweater))
   expect yarns == modeled(design, sweater)
-  expect best(Tally.of(dyed(design, yarns)), Tally.of(sweater)) == Yarn.all
+  expect best(dyed(design, yarns), Tally.of(sweater)) == Yarn.all
 }
 
 test "every pairing gets the colorway that the model finds" {

@@ -75,6 +75,12 @@ fn Hand.end_stroke(edit self) {
 pub fn Hand.press(edit self, at: Vec2, edit work: Job, pieces: Layout) {
   claim @is_on(work.machine.bench)
 
+  // Fill and Swap make the design that was previewed, or else change no stitch.
+  spec shown = (old self).preview(old work, pieces, at)
+  claim if @recoloring is not none {
+    work.colors() == if succeeds and shown is some(colors) { colors } else { (old work).colors() }
+  }
+
   (@at, @grip) = (at, :open)
   if brush.is_on_chart(at) and @recoloring is not none {
     @grip = :spent
@@ -117,6 +123,18 @@ fn Hand.paint(edit self, edit work: Job, pieces: Layout, from: Vec2, to: Vec2) {
 
 // The design that Fill or Swap would make of a press at a point, unless it would change nothing.
 pub fn Hand.preview(self, work: Job, pieces: Layout, at: Vec2) -> List<Yarn>? {
+  spec first_free = work.first_free_place()
+  claim if @recoloring is some(how)
+      and brush.is_on_chart(at)
+      and pieces.new_sweater.place_at(at) is some(place)
+      and place >= first_free
+      and work.colors()[place] != @brush.color {
+    result == how.applied(pieces.new_sweater, work.colors(), first_free, place, @brush.color)
+  } else {
+    result is none
+  }
+
+  if not brush.is_on_chart(at) { return none }
   chosen = try @recoloring
   (first, pressed) = (work.first_free_place(), try pieces.new_sweater.place_at(at))
   if pressed < first or work.colors()[pressed] == @brush.color { return none }
@@ -125,6 +143,18 @@ pub fn Hand.preview(self, work: Job, pieces: Layout, at: Vec2) -> List<Yarn>? {
 
 // Unlike a brush, this never stops halfway when the yarn runs out.
 fn Hand.recolor(edit self, edit work: Job, pieces: Layout, at: Vec2) {
+  spec shown = (old self).preview(old work, pieces, at)
+  spec is_too_late =
+    pieces.new_sweater.place_at(at) is some(place) and place < (old work).first_free_place()
+  spec runs_short =
+    shown is some(colors) and not stock.is_enough((old work).machine.stock.original, colors)
+  claim fails == (is_too_late or (work.machine.stock.has_begun and runs_short))
+  claim if succeeds and shown is some(colors) {
+    work.colors() == colors and @has_painted
+  } else {
+    identical(work, old work) and identical(self, old self)
+  }
+
   pressed = pieces.new_sweater.place_at(at) else return
   if pressed < work.first_free_place() { fail Refusal.too_late }
   colors = @preview(work, pieces, at) else return

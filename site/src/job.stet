@@ -47,6 +47,7 @@ pub type Job {
     @spare.get(color) == max(@supply.get(color) - count_in(design_of(@machine), color), 0)
   }
   claim shortage.marks_unsupplied(@first_unsupplied, design_of(@machine), @supply)
+  claim colorway.is_best(@best_colorway, design_of(@machine), @supply)
   // A color is only short by as much as the design makes it, and the scarf takes whatever is left.
   claim scarf.completes(@machine.stock.pattern, design_of(@machine), @supply)
   // There's advice from a minute on, unless the stitch is on its way or the table is full.
@@ -77,17 +78,17 @@ pub fn Job.new(
   claim identical(result.machine.bench, network) and result.sweater == sweater
 
   stitches = sweater.stitches(pieces.old_sweater)
-  (supply, needed) = (Tally.of(stitches), Tally.of(colors))
+  supply = Tally.of(stitches)
   works = Machine(stitches, scarf.add_to(colors, supply, pieces.chevrons), network)
   Job {
     sweater,
     design,
     accounts: works.stock.accounts(),
-    spare: supply.less(needed),
+    spare: supply.less(Tally.of(colors)),
     first_unsupplied: shortage.first_unsupplied(colors, supply),
     machine: works,
     supply,
-    best_colorway: colorway.best(needed, supply),
+    best_colorway: colorway.best(colors, supply),
   }
 }
 
@@ -168,6 +169,11 @@ pub fn Job.is_short(self) -> Bool {
 // The account of the first color that another design would be short of.
 pub fn Job.first_shortage_in(self, colors: [Yarn]) -> Account? {
   claim (result is none) == is_enough(@machine.stock.original, colors)
+  claim if result is some(account) {
+    account.shortage()
+      == count_in(colors, account.color) - count_in(@machine.stock.original, account.color)
+      > 0
+  }
 
   stock.accounts_for(@machine.stock.original, colors).first_where(it => it.shortage() > 0)
 }
@@ -195,9 +201,8 @@ pub fn Job.recolor(edit self, pieces: Layout, colors: [Yarn]) {
   // It's only refused once the needles have ordered some of the scarf, and then no color differs.
   if not @machine.set_pattern(scarf.add_to(colors, @supply, pieces.chevrons)) { return }
   @accounts = @machine.stock.accounts()
-  needed = Tally.of(colors)
-  @spare = @supply.less(needed)
-  @best_colorway = colorway.best(needed, @supply)
+  @spare = @supply.less(Tally.of(colors))
+  @best_colorway = colorway.best(colors, @supply)
   @first_unsupplied = shortage.first_unsupplied(colors, @supply)
 }
 
@@ -217,11 +222,37 @@ pub fn Job.make_do(edit self, pieces: Layout) {
 }
 
 // Whether the pattern is short, and another colorway would be less so.
-pub fn Job.can_match_yarn(self) -> Bool { @is_short() and @best_colorway != Yarn.all }
+pub fn Job.can_match_yarn(self) -> Bool {
+  claim result == (@is_short() and colorway.in_colorway(@colors(), @best_colorway) != @colors())
+
+  proof colorway.only_keeping_changes_nothing(@best_colorway, @colors(), @supply)
+  @is_short() and @best_colorway != Yarn.all
+}
 
 // Gives the design its best colorway, and returns false if that changes nothing.
 pub fn Job.match_yarn(edit self, pieces: Layout) -> Bool {
-  if not @can_match_yarn() { return false }
+  spec earlier = (old self).colors()
+  claim if result { @colors() != earlier } else { identical(self, old self) }
+  claim if (old self).is_short() {
+    @colors() == colorway.in_colorway(earlier, old @best_colorway)
+  }
+
+  claim yarn.is_same_picture(earlier, @colors())
+
+  // No colorway of the chart that it leaves is short of fewer stitches.
+  claim colorway.is_least_short(@colors(), @supply)
+
+  proof colorway.none_is_less_short(@best_colorway, @colors(), @supply)
+  if not @can_match_yarn() {
+    prove if @is_short() {
+      colorway.in_colorway(@colors(), @best_colorway) == @colors()
+    } else {
+      every color: Yarn { count_in(@colors(), color) <= @supply.get(color) }
+    }
+
+    return false
+  }
+
   before = copy @colors()
   @recolor(pieces, colorway.dyed(before, @best_colorway))
   @remember(before)

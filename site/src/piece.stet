@@ -62,7 +62,19 @@ pub fn Piece.new(outline: Outline, size: Size) -> Piece {
   var cells = List<Cell>()
   var places = List.filled(outline.rows, List<i32?>.filled(outline.columns, none))
   for row in reverse 0..outline.rows {
+    invariant are_places_of(places, cells) and cells.all(cell => cell.row >= row)
+
     for step in 0..outline.columns {
+      invariant are_places_of(places, cells) and every done in cells {
+        done.row > row
+          or (done.row == row
+            and if row % 2 == 0 {
+              done.column < step
+            } else {
+              done.column >= outline.columns - step
+            })
+      }
+
       cell = Cell { column: if row % 2 == 0 { step } else { outline.columns - 1 - step }, row }
       if cells.size < size and outline.distance(outline.local(outline.center_of(cell))) < 0 {
         places[row][cell.column] = i32(cells.size)

@@ -22,6 +22,24 @@ pub fn Recoloring.applied(
   claim result.size == colors.size and result[..first] == colors[..first]
   claim result[pressed] == chosen
 
+  // Fill gives the yarn to the pressed stitch's patch, and to nothing else.
+  claim if self == :fill {
+    places = patch.around(pressed, shape, colors, first)
+    every place, color in colors {
+      result[place] == if places.has(place) { chosen } else { color }
+    }
+  }
+
+  // Swap keeps the picture, and changes just the stitches of its two colors.
+  claim if self == :swap {
+    yarn.is_same_picture(colors[first..], result[first..]) and every place in first..colors.size {
+      (result[place] == colors[pressed]) == (colors[place] == chosen)
+        and (result[place] == colors[place]
+          or colors[place] == chosen
+          or colors[place] == colors[pressed])
+    }
+  }
+
   match self {
     :fill => filled(colors, patch.around(pressed, shape, colors, first), chosen)
     :swap => swapped(colors, first, colors[pressed], chosen)

@@ -62,6 +62,7 @@ pub fn Report.of(state: World) -> Report {
   // A shortage is shown exactly when there is one, and the sweater is then still whole.
   claim (result.stage is :short) == not stock.is_enough(held.original, held.pattern)
   claim if result.stage is :short | :ready { result.whereabouts.sweater == 50_000 }
+  claim result.can_match_yarn == state.job.can_match_yarn()
 
   // It only says that it's finished when not one stitch is left over.
   claim (result.stage is :finished) == (result.whereabouts.knitted == 50_000)

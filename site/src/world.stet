@@ -96,6 +96,14 @@ pub fn World.preview(self) -> List<Yarn>? {
   @hand.preview(@job, @layout, @camera.to_table(try @pointer))
 }
 
+// Whether Fill or Swap is chosen, and the pointer rests on a pixel.
+spec fn World.is_aimed_at(self, pixel: Vec2) -> Bool {
+  @hand.recoloring is not none
+    and @hand.grip is :open
+    and @pointer is some(at)
+    and identical(at, pixel)
+}
+
 // ## Commands
 
 // Someone who changes anything has taken over, so the helper leaves it to them.
@@ -123,10 +131,7 @@ fn World.carry_out(edit self, command: Command) {
     :choose_color(color) => @hand.brush.color = color
     :choose_width(width) => @hand.choose_width(width)
     :choose_recoloring(chosen) => @hand.choose_recoloring(chosen)
-    :press(pixel) => {
-      @pointer = pixel
-      @hand.press(@camera.to_table(pixel), edit @job, @layout)
-    }
+    :press(pixel) => @press(pixel)
     :move(pixel) => {
       @pointer = pixel
       @hand.move(@camera.to_table(pixel), edit @job, @layout)
@@ -138,6 +143,21 @@ fn World.carry_out(edit self, command: Command) {
     }
     :gesture(motion) => @move_camera(motion)
   }
+}
+
+fn World.press(edit self, pixel: Vec2) {
+  // A Fill or a Swap recolors exactly the stitches that were marked, or none if it's refused.
+  claim if (old self).is_aimed_at(pixel) {
+    @job.colors()
+      == if succeeds and (old self).preview() is some(colors) {
+        colors
+      } else {
+        (old @job).colors()
+      }
+  }
+
+  @pointer = pixel
+  @hand.press(@camera.to_table(pixel), edit @job, @layout)
 }
 
 // A drag only moves the table if the hand isn't holding anything.

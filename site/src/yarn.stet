@@ -16,6 +16,13 @@ pub const color_count = 6
 // How many of some stitches are one color.
 pub spec fn count_in(stitches: [Yarn], color: Yarn) -> Int { stitches.count(it => it == color) }
 
+// Whether two stitches are the same color afterward exactly if they were before.
+pub spec fn is_same_picture(before: [Yarn], after: [Yarn]) -> Bool {
+  before.size == after.size and every a in 0..before.size {
+    every b in 0..before.size { (after[a] == after[b]) == (before[a] == before[b]) }
+  }
+}
+
 pub proof fn counts_add_up(stitches: [Yarn]) {
   claim stitches.size
     == count_in(stitches, :indigo)
