@@ -81,6 +81,7 @@ pub fn best(design: [Yarn], supply: Tally) -> List<Yarn> {
   found
 }
 
+// All 720. A constant is only known to the prover by the claims of its type.
 type Colorways { all: List<List<Yarn>> }
   claim every yarns: List<Yarn> { @all.has(yarns) == is_colorway(yarns) }
 
@@ -112,7 +113,6 @@ fn choices(count: Size) -> List<List<Yarn>> {
     if yarns.size == count and are_different(yarns) { longer.has(yarns) }
   } by {
     prove starts.has(yarns[..count - 1])
-    prove yarns == yarns[..count - 1] + [yarns[count - 1]]
   }
 
   longer
@@ -178,7 +178,7 @@ pub proof fn only_keeping_changes_nothing(yarns: [Yarn], design: [Yarn], supply:
   require is_best(yarns, design, supply)
   claim (in_colorway(design, yarns) == design) == (yarns == Yarn.all)
 
-  prove in_colorway(design, Yarn.all) == design
+  // One that only moved unused colors would lose to that by the third rule.
   prove is_as_good(yarns, Yarn.all, design, supply)
 }
 

@@ -170,6 +170,8 @@ fn Hand.recolor(edit self, edit work: Job, pieces: Layout, at: Vec2) {
 
 // This counts as painting. It ends a stroke, or the rest of that would be undone along with it.
 pub fn Hand.match_yarn(edit self, edit work: Job, pieces: Layout) {
+  claim if (old self).is_on(old work.machine.bench) { @is_on(work.machine.bench) }
+
   if not work.match_yarn(pieces) { return }
   @has_painted = true
   @end_stroke()

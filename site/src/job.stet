@@ -237,21 +237,13 @@ pub fn Job.match_yarn(edit self, pieces: Layout) -> Bool {
     @colors() == colorway.in_colorway(earlier, old @best_colorway)
   }
 
-  claim yarn.is_same_picture(earlier, @colors())
+  claim yarn.is_same_picture(earlier, @colors()) and identical(@machine.bench, old @machine.bench)
 
   // No colorway of the chart that it leaves is short of fewer stitches.
   claim colorway.is_least_short(@colors(), @supply)
 
   proof colorway.none_is_less_short(@best_colorway, @colors(), @supply)
-  if not @can_match_yarn() {
-    prove if @is_short() {
-      colorway.in_colorway(@colors(), @best_colorway) == @colors()
-    } else {
-      every color: Yarn { count_in(@colors(), color) <= @supply.get(color) }
-    }
-
-    return false
-  }
+  if not @can_match_yarn() { return false }
 
   before = copy @colors()
   @recolor(pieces, colorway.dyed(before, @best_colorway))

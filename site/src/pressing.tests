@@ -2,7 +2,8 @@
 import shading { Vec2, vec2 }
 import test_tabs { BrowserTab, TestColor, css, wait }
 import ./helpers {
-  color_at, drag, look, open_hands_free, open_table, point_at, status, stitch, to_window,
+  color_at, drag, finger_down, finger_move, look, open_hands_free, open_table, point_at, status,
+  stitch, to_window,
 }
 
 with test_tabs
@@ -104,6 +105,20 @@ test "the stitches that a press would recolor are marked, in place of the brush'
   expect marks_shown(tab) == [true, true, true]
   tab.hover("Help")
   expect marks_shown(tab) == [false, false, false]
+}
+
+test "a finger that trembles onto another patch keeps its mark on the one that it will fill" {
+  set_time_limit(10m)
+  tab = open_hands_free(has_touch: true)
+  tab.click("Hands-free")
+  tab.click("Paint in sky")
+  tab.click("Fill")
+  finger_down(tab, stitch(70, 123))
+  finger_move(tab, stitch(73, 123))
+  expect marks_shown(tab) == [true, false, false] and tab.is_disabled("Undo")
+  tab.finger_up()
+  wait(100ms)
+  expect tab.texts(css(".skein"))[3] == "3,386 spare"
 }
 
 test "Match my yarn stands before Make do while the pattern is short, until it can do no better" {

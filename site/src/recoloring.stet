@@ -62,11 +62,9 @@ fn swapped(colors: [Yarn], first: Int, one: Yarn, other: Yarn) -> List<Yarn> {
   proved require 0 <= first <= colors.size
   claim result.size == colors.size and result[..first] == colors[..first]
 
-  colors[..first] + colors[first..].map(color => if color == one {
-    other
-  } else if color == other {
-    one
-  } else {
-    color
-  })
+  colors[..first] + colors[first..].map(color => traded(color, one, other))
+}
+
+fn traded(color: Yarn, one: Yarn, other: Yarn) -> Yarn {
+  if color == one { other } else if color == other { one } else { color }
 }

@@ -40,7 +40,8 @@ fn move(event: PointerEvent) {
     send(:gesture(motion))
   }
 
-  if @pointers.count() <= 1 { send(:move(pixel_of(event))) }
+  // A finger that only trembles will press where it landed, so its mark has to stay there.
+  if @pointers.count() <= 1 and @landing is none { send(:move(pixel_of(event))) }
 }
 
 fn lift(event: PointerEvent) {
