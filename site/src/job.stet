@@ -132,6 +132,8 @@ pub fn Job.begin(edit self) {
 }
 
 pub fn Job.tick(edit self) {
+  claim identical(@machine.bench, old @machine.bench)
+
   @machine.tick()
   if not needs_advice(@machine) {
     @advice = none

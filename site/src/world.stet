@@ -210,6 +210,8 @@ pub fn World.step(edit self, seconds: F32) {
   }
 
   while @unspent >= 1 {
+    invariant @hand.is_on(@job.machine.bench)
+
     @job.tick()
     @unspent -= 1
   }
