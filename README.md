@@ -9,7 +9,7 @@ A sweater of 50,000 stitches lies on a table, and comes apart from the neck down
 ## What you can do
 - **Watch.** With Hands-free on, it starts by itself, takes its own advice and goes on to the next sweater. Changing anything turns that off.
 - **Paint** on the chart, or start from one of four designs and three old sweaters. The scarf's stripes change as you use up a color. You can go on painting ahead of the needles while they knit.
-- **Fill or Swap,** which are beside the three brushes. Fill gives the chosen yarn to the patch that you press. Swap makes the color that you press and the chosen yarn trade places all over the new sweater. Rest the pointer on the chart to see which stitches would change.
+- **Fill or Swap,** which are beside the three brushes. Fill gives the chosen yarn to the patch that you press. Swap makes the color that you press and the chosen yarn trade places all over the new sweater. Rest the pointer on the chart, and the stitches that would change light up with green dots.
 - **Match my yarn** when the pattern is short. It keeps the picture, and gives it the colors that suit the old sweater best. "Make do" can finish the job.
 - **Undo** a stroke, a Fill, a Swap, a "Match my yarn", a "Make do", or the choice that replaced a painting. Undo passes over paint that the needles have reached, and says so if that's all there is. A replaced painting comes back whole, with its old sweater, so the knitting starts over.
 - **Draw a thread** by dragging from a ring or a spool. Threads run one way, beads take the shortest route, and a thread that ends on bare table makes a new junction.
@@ -17,7 +17,7 @@ A sweater of 50,000 stitches lies on a table, and comes apart from the neck down
 - **Mend a stall.** A red ring marks what's stuck, and a dashed spool or shortcut shows what would help. Take that advice, or find a way of your own.
 - **Shorten a long wait.** The top bar says when the needles are kept waiting, and after a minute there's advice for that too, while the beads go on moving.
 - **Look closer** with the wheel or a pinch. The two magnifying glasses follow the work, or the pointer when it's on a sweater.
-- **Use the keyboard.** Tab to the table, and the arrows move a crosshair, a pixel at a time with Shift. Hold Space to press or drag, and zoom with + and −.
+- **Use the keyboard.** Tab to the table, and the arrows move a crosshair, a pixel at a time with Shift. Hold Space to press or drag, and zoom with + and −. Tab also reaches Fill, Swap and "Match my yarn".
 
 ## The rules
 ### Settled by the owner
@@ -66,6 +66,13 @@ These are about one job. Starting over, or changing to another sweater or design
 - The needles never refuse a stroke, an undo or "Make do" for want of yarn, since each keeps within what there is.
 - An undo only uses up a step if it changes the chart. What it brings back is only tested.
 
+**Recoloring.**
+- A patch has exactly the stitches that can be reached from the pressed one, through its color, by steps between neighbors on the grid that can still change. Fill gives them the chosen yarn, and changes no others.
+- Swap trades its two colors on every stitch that can still change, and on no others. It and "Match my yarn" keep the picture: among those stitches, two are the same color afterward exactly if they were before.
+- A Fill or a Swap where the pointer rests recolors exactly the stitches that the chart is told to mark, or none if it's refused. It's refused exactly when the stitch can't change, or when unraveling has begun and a color would run short. Which stitch is under the pointer, how the mark is drawn and the words of a refusal are only tested.
+- "Match my yarn" gives a short chart the best of all its colorways, by the three rules above. Afterward no colorway of the chart is short of fewer stitches. The `Report` enables it exactly when it would change a stitch.
+- Any of the three that changes no stitch leaves the job as it was, with its steps for Undo. That one which does is a single step, and what becomes of Hands-free and of a wait, are only tested.
+
 **Beads.**
 - Both ends of every thread are on something, and the first and last rings are always there. A thread is never being drawn from something that has gone.
 - A spare bead is on the loose end or on a thread that exists, and only goes on by a thread that starts where it is. A wanted bead has a route from where it set off to the last ring, along threads that exist and join at junctions. A snip leaves no stitch on what it removes.
@@ -101,8 +108,9 @@ The proofs set no useful limit on how long a wait may last.
 - A ring or a spool can only be put on the part of the table that a window of any shape shows.
 - Zoomed out, in any window from 640 × 360 or 360 × 640 up, neither bar covers any of the table, the counts are clear of the starting table's rings and spools, and every control is in reach. The table doesn't shift when the message changes, and a message that's too long for its box would scroll. That's tried in 49 windows, with a mouse and with a touch screen, in Chromium's fonts.
 - What the pointer is on is what's drawn under it, in a window of any size and at any zoom.
+- Fill, Swap and their marks agree with a slow model, for random presses before and during the knitting. "Match my yarn" agrees with one for every sweater with every design, and for small random charts.
 - A pinch changes nothing on the table, unless its first finger had begun to drag alone. The keys do all that the mouse does.
-- The clock and the pointer drive the table as they should, the bars show what the `Report` says, and the sweaters, chart, threads, beads, rings, spools, needles and glasses are in the picture. No proof covers what's drawn. It has only been run on Chromium's software GPU.
+- The clock and the pointer drive the table as they should, the bars show what the `Report` says, and the sweaters, chart, mark, threads, beads, rings, spools, needles and glasses are in the picture. No proof covers what's drawn. It has only been run on Chromium's software GPU.
 
 ## The code
 It's all in site/src.
@@ -114,6 +122,7 @@ It's all in site/src.
 | machine, dispatch, rewiring, orders, holding | what moves in each tick, and when the bench changes |
 | settling, stall | why the moving always ends, and what holds up the needles |
 | piece, layout, sweaters, designs, scarf, shortage, job | the garments and their patterns |
+| patch, recoloring, colorway | Fill, Swap and "Match my yarn" |
 | world, hand, brush, helper, camera, loupe, beads | the table, and what the pointer and the clock do to it |
 | app, surface, crosshair, bars, help, desk, report | the page |
 | draw/ | the shaders |
