@@ -81,6 +81,10 @@ pub fn Hand.press(edit self, at: Vec2, edit work: Job, pieces: Layout) {
     work.colors() == if succeeds and shown is some(colors) { colors } else { (old work).colors() }
   }
 
+  claim if @recoloring is not none and brush.is_on_chart(at) {
+    fails == (old self).is_refused(old work, pieces, at)
+  }
+
   (@at, @grip) = (at, :open)
   if brush.is_on_chart(at) and @recoloring is not none {
     @grip = :spent
@@ -141,14 +145,18 @@ pub fn Hand.preview(self, work: Job, pieces: Layout, at: Vec2) -> List<Yarn>? {
   chosen.applied(pieces.new_sweater, work.colors(), first, pressed, @brush.color)
 }
 
+// Whether a Fill or a Swap is too late, or would run short of yarn once unraveling has begun.
+spec fn Hand.is_refused(self, work: Job, pieces: Layout, at: Vec2) -> Bool {
+  (pieces.new_sweater.place_at(at) is some(place) and place < work.first_free_place())
+    or (work.machine.stock.has_begun
+      and @preview(work, pieces, at) is some(colors)
+      and not stock.is_enough(work.machine.stock.original, colors))
+}
+
 // Unlike a brush, this never stops halfway when the yarn runs out.
 fn Hand.recolor(edit self, edit work: Job, pieces: Layout, at: Vec2) {
   spec shown = (old self).preview(old work, pieces, at)
-  spec is_too_late =
-    pieces.new_sweater.place_at(at) is some(place) and place < (old work).first_free_place()
-  spec runs_short =
-    shown is some(colors) and not stock.is_enough((old work).machine.stock.original, colors)
-  claim fails == (is_too_late or (work.machine.stock.has_begun and runs_short))
+  claim fails == (old self).is_refused(old work, pieces, at)
   claim if succeeds and shown is some(colors) {
     work.colors() == colors and @has_painted
   } else {
