@@ -40,6 +40,7 @@ h1 i { color: #f0ae35; }
 }
 .hands-free, .countdown { white-space: nowrap; color: #c4b498; font-variant-numeric: tabular-nums; }
 .help { user-select: text; }
+.help h2 { outline: none; }
 .help dl.shortcuts { display: block; columns: 2; column-gap: 2rem; }
 .play { min-width: 104px; }
 

@@ -34,7 +34,8 @@ pub view HelpButton() {
   </button>
   if @is_open {
     <dialog.Dialog class="help" aria-label="How it works" on.close={@is_open = false}>
-      <h2>"How it works"</h2>
+      // With the focus on Close, a low window would open this scrolled to its end.
+      <h2 tabindex="-1" autofocus>"How it works"</h2>
       <p>
         "The old sweater comes apart from the neck down. The new one is knitted from the hem up, and the needles take only the color that its chart calls for next. What's left over becomes the scarf."
       </p>

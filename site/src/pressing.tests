@@ -142,7 +142,7 @@ test "Match my yarn stands before Make do while the pattern is short, until it c
   expect tab.texts(css(".skein.short")) == ["10,425 short"] and tab.is_enabled("Match my yarn")
 }
 
-test "the help explains all three, and can still be closed in a small window" {
+test "the help explains all three, and in a small window it opens at its top and can be closed" {
   set_time_limit(10m)
   tab = open_table()
   tab.resize(640, 360)
@@ -151,6 +151,7 @@ test "the help explains all three, and can still be closed in a small window" {
   expect ["Fill", "Swap", "Match my yarn"].all(name => words.has(name))
   box = tab.bounding_box(css("dialog"))
   expect 0.0 <= box.y and box.y + box.height <= 360.0
+  expect tab.bounding_box(css("dialog h2")).y >= box.y
   tab.click("Close")
   expect tab.count(css("dialog")) == 0
 }
