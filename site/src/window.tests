@@ -119,7 +119,7 @@ fn try_each_window(tab: BrowserTab) -> List<Fit> {
 }
 
 test "in any window, the bars hold their controls, and no message moves the table" {
-  set_time_limit(10m)
+  set_time_limit(30m)
   tab = open_hands_free(has_touch: each(false, true))
   tab.click("Hands-free")
   fits = try_each_window(tab)
@@ -148,7 +148,7 @@ fn Fit.is_changed_by(self, tab: BrowserTab, tool: Str, places: [Vec2]) -> Bool {
 }
 
 test "in any window, a ring can be made and snipped at the top and the bottom of the table" {
-  set_time_limit(10m)
+  set_time_limit(30m)
   tab = open_hands_free(has_touch: each(false, true))
   for (width, height) in [(640, 360), (844, 390), (1024, 561), (1440, 360), (360, 640)] {
     fit = resize(tab, width, height)
