@@ -10,6 +10,7 @@ A sweater of 50,000 stitches lies on a table, and comes apart from the neck down
 - **Watch.** With Hands-free on, it starts by itself, takes its own advice and goes on to the next sweater. Changing anything turns that off.
 - **Paint** on the chart, or start from one of four designs and three old sweaters. The scarf's stripes change as you use up a color. You can go on painting ahead of the needles while they knit.
 - **Fill or Swap,** which are beside the three brushes. Fill gives the chosen yarn to the patch that you press. Swap makes the color that you press and the chosen yarn trade places all over the new sweater. Rest the pointer on the chart, and the stitches that would change light up with green dots.
+- **Mirror,** which is the switch beside them, paints both sides at once. A brush or a Fill then does on the other side of the sweater what it does on this one.
 - **Match my yarn** when the pattern is short. It keeps the picture, and gives it the colors that suit the old sweater best. "Make do" can finish the job.
 - **Undo** a stroke, a Fill, a Swap, a "Match my yarn", a "Make do", or the choice that replaced a painting. Undo passes over paint that the needles have reached, and says so if that's all there is. A replaced painting comes back whole, with its old sweater, so the knitting starts over.
 - **Draw a thread** by dragging from a ring or a spool. Threads run one way, beads take the shortest route, and a thread that ends on bare table makes a new junction.
@@ -17,12 +18,12 @@ A sweater of 50,000 stitches lies on a table, and comes apart from the neck down
 - **Mend a stall.** A red ring marks what's stuck, and a dashed spool or shortcut shows what would help. Take that advice, or find a way of your own.
 - **Shorten a long wait.** The top bar says when the needles are kept waiting, and after a minute there's advice for that too, while the beads go on moving.
 - **Look closer** with the wheel or a pinch. The two magnifying glasses follow the work, or the pointer when it's on a sweater.
-- **Use the keyboard.** Tab to the table, and the arrows move a crosshair, a pixel at a time with Shift. Hold Space to press or drag, and zoom with + and −. Tab also reaches Fill, Swap and "Match my yarn".
+- **Use the keyboard.** Tab to the table, and the arrows move a crosshair, a pixel at a time with Shift. Hold Space to press or drag, and zoom with + and −. Tab also reaches Fill, Swap, Mirror and "Match my yarn".
 
 ## The rules
 ### Settled by the owner
 - Three or more short colors are listed with commas, and "and" before the last. Two have only the "and".
-- Nothing is saved between visits for now. The browser asks before a painting or a hand-built table is left, though a phone may close a tab without asking.
+- Nothing is saved between visits for now. The browser asks before a painting or a hand-built table is left, though a phone may close a tab without asking. "Make do" counts as painting.
 - Undo covers only the chart, 40 steps back, and there's no Redo. A snip is final.
 - A table with no gap left for a spool counts as full.
 - A bead whose only way on is a thread that it has taken has "nowhere to go".
@@ -43,6 +44,14 @@ One of the three brushes, Fill and Swap is chosen at a time, and choosing a yarn
 - The mark takes the place of the brush's ring, and shows the stitches that a press would recolor. It still shows them if there isn't the yarn, and the press is then refused.
 - A colorway gives each of the six colors a different yarn. "Match my yarn" takes the one that's short of the fewest stitches in all, then the one that recolors the fewest, and then the one that gives indigo the earliest yarn in the bottom bar, then cream, and so on. It's disabled if the chart is in that colorway already, and Hands-free never presses it.
 - Each of the three is one step for Undo, and counts as painting. One that changes nothing or is refused is no step, and leaves Hands-free as it was. Choosing Fill or Swap, or pressing "Match my yarn", ends a stroke that's being made.
+
+### Mirror
+A stitch's twin is in the same row, as far from the right edge of the grid as the stitch is from the left. Ten stitches at the tip of the collar have none, and are painted alone. The switch is off on a fresh page, and stays as it's set when the sweater or the design changes. Turning it on or off changes no stitch, is no step for Undo, and leaves Hands-free alone. Swap, "Match my yarn", "Make do" and Undo take no notice of it. While it's on:
+- A thin line runs down the middle of the chart, and the brush's ring shows on both sides.
+- A brush also paints the twins of the stitches that it passes over, even where those stitches are the chosen yarn already, or can no longer change.
+- A Fill also gives the chosen yarn to the twins of its patch, whatever their colors, and doesn't spread from them. Its mark shows those that would change. A press on a stitch that's already the chosen yarn still does nothing, whatever color its twin is.
+- A stroke or a Fill is one step for Undo, with both of its sides. If the switch is turned during a stroke, the rest of that stroke follows it.
+- Once unraveling has begun, a twin that can no longer change stays as it is. A Fill is refused unless there's yarn for both sides. A brush that runs dry paints in the order of knitting, so its two sides stop in the same row, and may differ in that row.
 
 ### Proved
 These are about one job. Starting over, or changing to another sweater or design, begins a new one, which is never paused.
