@@ -387,6 +387,18 @@ test "the browser asks before a reload loses a painting or a table, and not if t
   expect tab.browser_messages() == ["Leave site?", "Leave site?"]
 }
 
+test "the browser asks before a reload loses what Make do did" {
+  set_time_limit(10m)
+  tab = open_table()
+  tab.type("Old sweater", "icelandic")
+  wait(100ms)
+  makes_do = each(false, true)
+  if makes_do { tab.click("Make do") }
+  wait(100ms)
+  tab.reload()
+  expect tab.browser_messages() == if makes_do { ["Leave site?"] } else { [] }
+}
+
 test "a browser with no GPU is told that it needs one" {
   expect open_tab("/").is_visible("This page needs WebGPU.")
 }

@@ -185,6 +185,13 @@ pub fn Hand.match_yarn(edit self, edit work: Job, pieces: Layout) {
   @end_stroke()
 }
 
+// This counts as painting too. It only changes a pattern that's short.
+pub fn Hand.make_do(edit self, edit work: Job, pieces: Layout) {
+  if not work.is_short() { return }
+  work.make_do(pieces)
+  @has_painted = true
+}
+
 pub fn Hand.lift(edit self, edit work: Job) {
   match replace(edit @grip, :open) {
     :open | :spent => {}

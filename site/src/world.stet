@@ -122,7 +122,7 @@ fn World.carry_out(edit self, command: Command) {
       @lay_out(@job.with_design(@layout, @job.sweater, design, @job.machine.bench))
     :start_over => @lay_out(@job.again(@layout, @job.sweater))
     :match_yarn => @hand.match_yarn(edit @job, @layout)
-    :make_do => @job.make_do(@layout)
+    :make_do => @hand.make_do(edit @job, @layout)
     :mend => @mend()
     :next_sweater => @next_sweater()
     :set_hands_free(is_on) => @helper = if is_on { Helper() } else { none }
