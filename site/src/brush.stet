@@ -11,7 +11,7 @@ pub table Width | label: Str     | radius: F32 {
   broad         | "Broad brush"  | 30
 }
 
-pub data Brush { color: Yarn = :madder, width: Width = :medium }
+pub data Brush { color: Yarn = :madder, width: Width = :medium, is_mirrored: Bool = false }
 
 // Whether a point is on the chart of the new sweater, or just beside it.
 pub fn is_on_chart(at: Vec2) -> Bool {
@@ -25,22 +25,24 @@ pub fn Brush.stroke(self, edit work: Job, pieces: Layout, from: Vec2, to: Vec2) 
   spec before = (old work).colors()
   spec first = (old work).first_free_place()
 
-  // It only puts its own color, on stitches that it passes over and that haven't been ordered.
+  // It only puts its own color, on stitches that it reaches and that haven't been ordered.
   claim every place, color in work.colors() {
     color == before[place]
-      or (color == @color and place >= first and @covers(pieces, place, from, to))
+      or (color == @color and place >= first and @reaches(pieces, place, from, to))
   }
 
   // It misses none of those, unless unraveling has begun and its color has run out.
   claim (work.machine.stock.has_begun and work.spare.get(@color) == 0)
     or every place in first..piece.new_size {
-      work.colors()[place] == @color or not @covers(pieces, place, from, to)
+      work.colors()[place] == @color or not @reaches(pieces, place, from, to)
     }
 
   var colors = copy work.colors()
   var left = if work.machine.stock.has_begun { work.spare.get(@color) } else { colors.size }
   for place in work.first_free_place()..colors.size {
-    invariant every at in first..place { colors[at] == @color or not @covers(pieces, at, from, to) }
+    invariant every at in first..place {
+      colors[at] == @color or not @reaches(pieces, at, from, to)
+    }
 
     invariant if work.machine.stock.has_begun {
       count_in(colors, @color) + left == count_in(work.machine.stock.original, @color)
@@ -49,12 +51,20 @@ pub fn Brush.stroke(self, edit work: Job, pieces: Layout, from: Vec2, to: Vec2) 
     }
 
     if left == 0 { break }
-    if colors[place] == @color or not @covers(pieces, place, from, to) { continue }
+    if colors[place] == @color or not @reaches(pieces, place, from, to) { continue }
     colors[place] = @color
     left -= 1
   }
 
   work.recolor(pieces, colors)
+}
+
+// Whether the brush passes over a stitch, or with Mirror on, over its twin.
+fn Brush.reaches(self, pieces: Layout, place: Int, from: Vec2, to: Vec2) -> Bool {
+  @covers(pieces, place, from, to)
+    or (@is_mirrored
+      and pieces.new_sweater.twin_of(place) is some(twin)
+      and @covers(pieces, twin, from, to))
 }
 
 // Whether the brush passes over a place in the pattern, on its way along a line.

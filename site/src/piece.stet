@@ -102,6 +102,13 @@ pub fn Piece.place_at(self, at: Vec2) -> Int? {
   @place_of(try across.y.floor().to_int(), try across.x.floor().to_int())
 }
 
+// The place of the stitch that's in the same row as another, and as far from the right edge of the
+// grid as that is from the left.
+pub fn Piece.twin_of(self, place: Int) -> Int? {
+  cell = @cells[place]
+  @place_of(cell.row, Int(@outline.columns) - 1 - cell.column)
+}
+
 // Where a stitch lies on the table, given its place in the order of knitting.
 pub fn Piece.position(self, place: Int) -> Vec2 { @outline.center_of(@cells[place]) }
 
@@ -171,6 +178,17 @@ test "knitting starts at the bottom, and turns back at the end of a row" {
   scarf = Piece(scarf_outline, scarf_size)
   expect scarf.cells[249] == Cell { column: 0, row: 39 }
   expect scarf.cells[250] == Cell { column: 0, row: 38 }
+}
+
+test "every stitch is its twin's twin, apart from ten at the tip of the collar that have none" {
+  sweater = Piece(new_outline, new_size)
+  for place in 0..new_size {
+    if place >= new_size - 10 {
+      expect sweater.twin_of(place) is none
+    } else {
+      expect sweater.twin_of(place) is some(twin) and sweater.twin_of(twin) == place
+    }
+  }
 }
 
 test "a stitch is found from any part of its square, and none is found off the piece" {

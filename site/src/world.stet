@@ -41,6 +41,7 @@ pub type Command =
   | choose_color(Yarn)
   | choose_width(Width)
   | choose_recoloring(Recoloring)
+  | set_mirror(Bool)
   | press(Vec2)
   | move(Vec2)
   | lift
@@ -131,6 +132,7 @@ fn World.carry_out(edit self, command: Command) {
     :choose_color(color) => @hand.brush.color = color
     :choose_width(width) => @hand.choose_width(width)
     :choose_recoloring(chosen) => @hand.choose_recoloring(chosen)
+    :set_mirror(is_on) => @hand.brush.is_mirrored = is_on
     :press(pixel) => @press(pixel)
     :move(pixel) => {
       @pointer = pixel

@@ -1,0 +1,273 @@
+// What a brush and a Fill do to a chart while Mirror is on.
+import shading { Vec2, vec2 }
+import ./brush { Width }
+import ./designs { Design }
+import ./hand { Refusal }
+import ./helpers { stitch }
+import ./report { Report }
+import ./sweaters { Sweater }
+import ./world { Command, World }
+import ./yarn { Yarn }
+
+// A stitch's row and column, counted from 1 at the top left.
+data Square { row: Int, column: Int }
+
+const left_sleeve = stitch(120, 30)
+const right_sleeve = stitch(120, 217)
+
+// Mirror is turned on first, so it has to outlast the choices.
+fn mirrored(sweater: Sweater, design: Design) -> World {
+  var state = World()
+  state.obey(:set_hands_free(false))
+  state.obey(:set_mirror(true))
+  state.obey(:choose_sweater(sweater))
+  state.obey(:choose_design(design))
+  state
+}
+
+fn pause_at_first_stall(edit state: World) {
+  state.obey(:play_or_pause)
+  while state.stall is none { state.step(0.25) }
+  state.obey(:play_or_pause)
+}
+
+fn square_of(state: World, place: Int) -> Square {
+  cell = state.layout.new_sweater.cells[place]
+  Square { row: Int(cell.row) + 1, column: Int(cell.column) + 1 }
+}
+
+fn Square.twin(self) -> Square { Square { row: @row, column: 247 - @column } }
+
+fn Square.middle(self) -> Vec2 { stitch(@row, @column) }
+
+fn changes(state: World, before: [Yarn]) -> List<Square> {
+  List
+    .filled_by(40_000, k => Int(k))
+    .filter(place => state.job.colors()[place] != before[place])
+    .map(place => square_of(state, place))
+}
+
+// Presses at the first of some places, lets go at the last, and returns the stitches that changed.
+fn paint(edit state: World, color: Yarn, places: [Vec2]) -> List<Square> {
+  before = copy state.job.colors()
+  state.obey(:choose_color(color))
+  state.obey(:press(state.camera.to_window(places[0])))
+  for at in places[1..] { state.obey(:move(state.camera.to_window(at))) }
+  state.obey(:lift)
+  changes(state, before)
+}
+
+// How many of some stitches the medium brush would cover at a place.
+fn count_near(squares: [Square], at: Vec2) -> Int {
+  squares.count(square => (square.middle() - at).length() <= 11)
+}
+
+// The spare stitches of indigo, cream, madder, gold, moss and sky.
+fn spare(state: World) -> List<Int> {
+  Yarn.all.map(color => Int(Report.of(state).spare.get(color)))
+}
+
+// ## The switch
+
+test "turning Mirror on or off changes no stitch, is no step, and leaves Hands-free alone" {
+  var state = World()
+  expect not Report.of(state).brush.is_mirrored
+  if each(false, true) { state.obey(:play_or_pause) }
+  is_hands_free = each(false, true)
+  state.obey(:set_hands_free(is_hands_free))
+  fox = copy state.job.colors()
+  for is_on in [true, false] {
+    state.obey(:set_mirror(is_on))
+    news = Report.of(state)
+    expect news.brush.is_mirrored == is_on and state.job.colors() == fox
+    expect news.is_hands_free == is_hands_free and not news.can_undo and not news.has_own_work
+  }
+}
+
+test "Mirror stays on whatever else is chosen" {
+  var state = mirrored(:fair_isle, :fox)
+  _ = paint(edit state, :madder, [left_sleeve])
+  commands: List<Command> = [
+    :next_sweater,
+    :undo,
+    :start_over,
+    :choose_recoloring(:swap),
+    :choose_width(:broad),
+    :choose_tool(:snip),
+  ]
+  for command in commands {
+    state.obey(command)
+    expect Report.of(state).brush.is_mirrored
+  }
+}
+
+// ## A brush
+
+test "a dab paints both sleeves as one step, and only one once Mirror is off" {
+  var state = mirrored(:fair_isle, :fox)
+  fox = copy state.job.colors()
+  changed = paint(edit state, :madder, [left_sleeve])
+  expect changed.size == 194 and spare(state) == [2305, 1447, 1288, 1784, 1373, 1803]
+  expect count_near(changed, left_sleeve) == 97 and count_near(changed, right_sleeve) == 97
+  state.obey(:undo)
+  expect state.job.colors() == fox and not Report.of(state).can_undo
+
+  state.obey(:set_mirror(false))
+  alone = paint(edit state, :madder, [left_sleeve])
+  expect alone.size == 97 and count_near(alone, left_sleeve) == 97
+}
+
+test "the two sides may overlap, and the tip of the collar is painted alone" {
+  var state = mirrored(:fair_isle, :fox)
+  expect paint(edit state, :sky, [stitch(55, 122)]).size == 130
+  expect spare(state) == [2131, 1427, 1482, 1914, 1373, 1673]
+  collar = paint(edit state, :madder, [stitch(8, 155)])
+  expect collar.size == 96
+  expect count_near(collar, stitch(8, 155)) == 53 and count_near(collar, stitch(8, 92)) == 43
+}
+
+test "the tip of the collar isn't painted from the other side, where it has no twins" {
+  var state = mirrored(:fair_isle, :fox)
+  collar = paint(edit state, :madder, [stitch(8, 92)])
+  expect collar.size == 86 and count_near(collar, stitch(8, 155)) == 43
+}
+
+test "a dab on what's the chosen yarn already still paints the twins" {
+  var state = mirrored(:argyle, :sheep)
+  before = spare(state)
+  changed = paint(edit state, :gold, [stitch(45, 85)])
+  expect changed.size == 97 and count_near(changed, stitch(45, 162)) == 97
+  expect spare(state) == [before[0], 3231, before[2], 2091, before[4], 971]
+}
+
+test "a dab at the first stall paints both sleeves, and the job is finished with both spots" {
+  set_time_limit(3m)
+  var fresh = mirrored(:fair_isle, :fox), state = World()
+  spots = paint(edit fresh, :madder, [left_sleeve])
+  state.obey(:set_hands_free(false))
+  pause_at_first_stall(edit state)
+  state.obey(:set_mirror(true))
+  expect paint(edit state, :madder, [left_sleeve]) == spots and spots.size == 194
+
+  state.obey(:play_or_pause)
+  while Report.of(state).stage != :finished {
+    state.step(0.25)
+    state.obey(:mend)
+  }
+
+  expect state.job.machine.stock.knitted[..40_000] == fresh.job.colors()
+}
+
+// At the first stall, the needles have ordered row 187 up to its 73rd column, and the rows below.
+test "in the row that's partly ordered, a brush paints whichever twins can still change" {
+  var state = mirrored(:fair_isle, :fox)
+  pause_at_first_stall(edit state)
+  expect square_of(state, state.job.first_free_place()) == Square { row: 187, column: 74 }
+  changed = paint(edit state, :madder, [stitch(187, each(65, 182))])
+  expect changed.filter(square => square.row >= 187)
+    == List.filled_by(11, k => Square { row: 187, column: 177 + k })
+  expect changed.all(square => square.row == 187 or changed.has(square.twin()))
+}
+
+test "a brush that runs dry stops in the same row on both sides, and says so" {
+  var state = mirrored(:fair_isle, :fox)
+  state.obey(:play_or_pause)
+  state.obey(:choose_width(:broad))
+  fox = copy state.job.colors()
+  expect paint(edit state, :sky, [stitch(140, 25), stitch(80, 40)]) fails Refusal.dry
+  changed = changes(state, fox)
+  expect changed.size == 1803 and spare(state)[5] == 0
+  last_row = changed.map(square => square.row).min()
+  expect changed.all(square => square.row == last_row or changed.has(square.twin()))
+}
+
+test "a stroke follows the switch when that's turned halfway, and is still one step" {
+  var state = mirrored(:fair_isle, :fox)
+  fox = copy state.job.colors()
+  state.obey(:press(state.camera.to_window(left_sleeve)))
+  state.obey(:set_mirror(false))
+  state.obey(:move(state.camera.to_window(stitch(100, 30))))
+  changed = changes(state, fox)
+  expect changed.count(square => square.column > 123) == 97 and changed.size > 400
+  state.obey(:undo)
+  expect state.job.colors() == fox and not Report.of(state).can_undo
+}
+
+// ## A slow model of a stroke, from the ticket's words
+
+type Row = Int where 1 <= it <= 218
+type Column = Int where 1 <= it <= 246
+type Seconds = Int where 0 <= it <= 3
+
+// A stroke runs along a row, a quarter of a stitch below and to the right of the stitches' middles.
+// So the model can measure in whole quarters, and no stitch is on the brush's very rim, where
+// rounding would decide.
+data Sweep {
+  is_mirrored: Bool,
+  yarn: Yarn,
+  width: Width,
+  row: Row,
+  from: Column,
+  to: Column,
+  seconds: Seconds,
+}
+
+// The design that a stroke leaves. Its brush runs dry in the order of knitting.
+fn modeled(state: World, sweep: Sweep, from: Square, to: Square) -> List<Yarn> {
+  squares = List.filled_by(40_000, place => square_of(state, place))
+  var colors = copy state.job.colors(), left = Int(state.job.spare.get(sweep.yarn))
+
+  // The press paints before the drag does.
+  for end in [from, to] {
+    (low, high) = (min(from.column, end.column) * 4 + 1, max(from.column, end.column) * 4 + 1)
+    passed = squares.filter(square => {
+      down = (square.row - from.row) * 4 - 1
+      across = square.column * 4 - (square.column * 4).clamp(low, high)
+      F32(down * down + across * across) <= (sweep.width.radius * 2).powi(2)
+    })
+
+    wanted = Set.of(if sweep.is_mirrored { passed + passed.map(Square.twin) } else { passed })
+    for place in state.job.first_free_place()..40_000 {
+      is_dry = state.job.machine.stock.has_begun and left == 0
+      if is_dry or colors[place] == sweep.yarn or not wanted.has(squares[place]) { continue }
+      colors[place] = sweep.yarn
+      left -= 1
+    }
+  }
+
+  colors
+}
+
+test "any stroke does what the model says, with Mirror on or off, and is one step" (
+  sweater: Sweater,
+  design: Design,
+  early: [Sweep; 2],
+  late: [Sweep; 3],
+) {
+  set_time_limit(5m)
+  var state = mirrored(sweater, design)
+  for sweep in early { check_sweep(edit state, sweep) }
+  state.obey(:make_do)
+  state.obey(:play_or_pause)
+  state.obey(:set_pace(:racing))
+  for sweep in late {
+    state.step(F32(sweep.seconds))
+    state.obey(:mend)
+    check_sweep(edit state, sweep)
+  }
+}
+
+fn check_sweep(edit state: World, sweep: Sweep) {
+  // Small numbers are drawn most often, so they're spread out. The press is always on the body.
+  from = Square { row: sweep.row * 37 % 190 + 20, column: sweep.from * 37 % 120 + 64 }
+  to = Square { row: from.row, column: sweep.to * 37 % 246 + 1 }
+  (before, wanted) = (copy state.job.colors(), modeled(state, sweep, from, to))
+  state.obey(:set_mirror(sweep.is_mirrored))
+  state.obey(:choose_width(sweep.width))
+  _ = paint(edit state, sweep.yarn, [from.middle() + 0.5, to.middle() + 0.5]) catch Refusal(_) {}
+  expect state.job.colors() == wanted
+  if wanted == before { return }
+  var undone = copy state
+  undone.obey(:undo)
+  expect undone.job.colors() == before
+}
