@@ -37,7 +37,8 @@ pub type Grip =
   | spent
   | threading(from: NodeId, path: List<Vec2>)
 
-// `recoloring` is Fill or Swap, if one is chosen in place of a brush. It uses the brush's color.
+// `recoloring` is Fill or Swap, if one is chosen in place of a brush. It uses the brush's color,
+// and a Fill is mirrored if the brush is.
 // `at` is where the pointer is on the table, if it's over it. `has_painted` and `has_rewired` are
 // whether it has ever changed a chart or a bench.
 pub type Hand {
@@ -133,7 +134,14 @@ pub fn Hand.preview(self, work: Job, pieces: Layout, at: Vec2) -> List<Yarn>? {
       and pieces.new_sweater.place_at(at) is some(place)
       and place >= first_free
       and work.colors()[place] != @brush.color {
-    result == how.applied(pieces.new_sweater, work.colors(), first_free, place, @brush.color)
+    result == how.applied(
+      pieces.new_sweater,
+      work.colors(),
+      first_free,
+      place,
+      @brush.color,
+      @brush.is_mirrored,
+    )
   } else {
     result is none
   }
@@ -142,7 +150,14 @@ pub fn Hand.preview(self, work: Job, pieces: Layout, at: Vec2) -> List<Yarn>? {
   chosen = try @recoloring
   (first, pressed) = (work.first_free_place(), try pieces.new_sweater.place_at(at))
   if pressed < first or work.colors()[pressed] == @brush.color { return none }
-  chosen.applied(pieces.new_sweater, work.colors(), first, pressed, @brush.color)
+  chosen.applied(
+    pieces.new_sweater,
+    work.colors(),
+    first,
+    pressed,
+    @brush.color,
+    @brush.is_mirrored,
+  )
 }
 
 // Whether a Fill or a Swap is too late, or would run short of yarn once unraveling has begun.

@@ -193,6 +193,101 @@ test "a stroke follows the switch when that's turned halfway, and is still one s
   expect state.job.colors() == fox and not Report.of(state).can_undo
 }
 
+// ## Fill and Swap
+
+fn marked(state: World) -> List<Square> {
+  preview = state.preview() else return []
+  List
+    .filled_by(40_000, k => Int(k))
+    .filter(place => preview[place] != state.job.colors()[place])
+    .map(place => square_of(state, place))
+}
+
+test "a Fill marks and recolors the twins of its patch, and doesn't spread from them" {
+  var state = mirrored(:argyle, :sheep)
+  sheep = copy state.job.colors()
+  state.obey(:choose_recoloring(:fill))
+  state.obey(:move(state.camera.to_window(stitch(45, 85))))
+  both = marked(state)
+  state.obey(:set_mirror(false))
+  sun = marked(state)
+  expect sun.size == 1235 and both.size == 2470
+  expect sun.all(square => both.has(square) and both.has(square.twin()))
+
+  state.obey(:set_mirror(true))
+  expect paint(edit state, :madder, [stitch(45, 85)]) == both
+  expect Report.of(state).message()
+    == "This pattern is short of 413 madder, so the pink stripes have no yarn."
+  state.obey(:undo)
+  expect state.job.colors() == sheep and not Report.of(state).can_undo
+}
+
+test "a Fill of one sleeve's stripe does the other's too, and can mend a shortage" {
+  var state = mirrored(:fair_isle, :stripes)
+  expect Report.of(state).message().starts_with("This pattern is short of 167 cream,")
+  state.obey(:choose_recoloring(:fill))
+  changed = paint(edit state, :gold, [stitch(170, 20)])
+  expect changed.size == 222
+  expect changed.count(it => it.column < 50) == 111 and changed.count(it => it.column > 197) == 111
+  expect spare(state)[1] == 55 and spare(state)[3] == 2222 and Report.of(state).stage == :ready
+}
+
+test "a Fill of what's the chosen yarn already does nothing, though its twins are another color" {
+  var state = mirrored(:argyle, :sheep)
+  state.obey(:choose_recoloring(:fill))
+  expect paint(edit state, :gold, [stitch(45, 85)]) == [] and marked(state) == []
+  expect not Report.of(state).can_undo
+}
+
+test "once it has begun, a Fill is refused if there's only yarn for one side" {
+  var state = mirrored(:argyle, :sheep)
+  sheep = copy state.job.colors()
+  state.obey(:play_or_pause)
+  state.obey(:choose_recoloring(:fill))
+  _ = paint(edit state, :madder, [stitch(45, 85)]) catch refusal {
+    expect refusal.message() == "That would leave the pattern short of 413 madder."
+  }
+
+  expect state.job.colors() == sheep and not Report.of(state).can_undo
+  state.obey(:set_mirror(false))
+  expect paint(edit state, :madder, [stitch(45, 85)]).size == 1235
+}
+
+test "in the row that's partly ordered, a Fill leaves the twins that can't change" {
+  var state = mirrored(:fair_isle, :fox)
+  pause_at_first_stall(edit state)
+  _ = paint(edit state, :madder, [stitch(187, 182)])
+  state.obey(:choose_recoloring(:fill))
+  changed = paint(edit state, :sky, [stitch(187, 182)])
+  expect changed.filter(square => square.row >= 187)
+    == List.filled_by(11, k => Square { row: 187, column: 177 + k })
+  expect changed.has(Square { row: 186, column: 65 })
+}
+
+test "a Swap changes the same stitches as with Mirror off" {
+  var state = mirrored(:fair_isle, :fox)
+  state.obey(:choose_recoloring(:swap))
+  changed = paint(edit state, :gold, [stitch(85, 123)])
+  state.obey(:undo)
+  state.obey(:set_mirror(false))
+  expect changed.size == 7988 and paint(edit state, :gold, [stitch(85, 123)]) == changed
+}
+
+test "Swap, Match my yarn, Make do and Undo take no notice of Mirror on a lopsided chart" {
+  var state = mirrored(:fair_isle, :sheep)
+  state.obey(:set_mirror(false))
+  _ = paint(edit state, :madder, [left_sleeve])
+  state.obey(:choose_recoloring(:swap))
+  command =
+    each(Command.press(state.camera.to_window(stitch(45, 85))), :match_yarn, :make_do, :undo)
+  var plain = copy state
+  plain.obey(command)
+  expect plain.job.colors() != state.job.colors()
+  state.obey(:set_mirror(true))
+  state.obey(command)
+  expect state.job.colors() == plain.job.colors()
+}
+
 // ## A slow model of a stroke, from the ticket's words
 
 type Row = Int where 1 <= it <= 218

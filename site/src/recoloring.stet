@@ -17,16 +17,19 @@ pub fn Recoloring.applied(
   first: Int,
   pressed: Int,
   chosen: Yarn,
+  is_mirrored: Bool,
 ) -> List<Yarn> {
   proved require 0 <= first <= pressed < colors.size and colors.size == shape.cells.size
   claim result.size == colors.size and result[..first] == colors[..first]
   claim result[pressed] == chosen
 
-  // Fill gives the yarn to the pressed stitch's patch, and to nothing else.
+  // Fill gives the yarn to the pressed stitch's patch, and with Mirror on to those of its twins
+  // that can change, and to nothing else.
   claim if self == :fill {
     places = patch.around(pressed, shape, colors, first)
     every place, color in colors {
-      result[place] == if places.has(place) { chosen } else { color }
+      is_twin = place >= first and shape.twin_of(place) is some(twin) and places.has(twin)
+      result[place] == if places.has(place) or (is_mirrored and is_twin) { chosen } else { color }
     }
   }
 
@@ -41,9 +44,18 @@ pub fn Recoloring.applied(
   }
 
   match self {
-    :fill => filled(colors, patch.around(pressed, shape, colors, first), chosen)
+    :fill => {
+      var places = patch.around(pressed, shape, colors, first)
+      if is_mirrored { places += twins_of(places, shape, first) }
+      filled(colors, places, chosen)
+    }
     :swap => swapped(colors, first, colors[pressed], chosen)
   }
+}
+
+// The twins of some stitches, apart from those before `first`.
+fn twins_of(places: [Int], shape: Piece, first: Int) -> List<Int> {
+  places.filter_map(place => shape.twin_of(place)).filter(twin => twin >= first)
 }
 
 fn filled(colors: [Yarn], places: [Int], chosen: Yarn) -> List<Yarn> {

@@ -212,7 +212,8 @@ fn row_and_column(state: World, place: Int) -> (Int, Int) {
 }
 
 // The design that a press asks for, whether or not there's the yarn.
-fn modeled(state: World, choice: Recoloring, yarn: Yarn, pressed: (Int, Int)) -> List<Yarn> {
+fn modeled(state: World, turn: Turn, pressed: (Int, Int)) -> List<Yarn> {
+  (choice, yarn) = (turn.choice, turn.yarn)
   var free = free_stitches(state)
   color = free.get(pressed) else yarn
   if choice == :swap {
@@ -220,11 +221,16 @@ fn modeled(state: World, choice: Recoloring, yarn: Yarn, pressed: (Int, Int)) ->
       it = if it == color { yarn } else if it == yarn { color } else { it }
     }
   } else if color != yarn {
-    var next: List<(Int, Int)> = [pressed]
+    var next: List<(Int, Int)> = [pressed], twins = List<(Int, Int)>()
     while next.pop() is some((row, column)) {
       if free.get((row, column)) != color { continue }
       free[(row, column)] = yarn
       next.extend([(row - 1, column), (row + 1, column), (row, column - 1), (row, column + 1)])
+      if turn.is_mirrored { twins.push((row, 247 - column)) }
+    }
+
+    for twin in twins {
+      if free.has(twin) { free[twin] = yarn }
     }
   }
 
@@ -235,7 +241,14 @@ type Row = Int where 1 <= it <= 218
 type Column = Int where 1 <= it <= 246
 type Seconds = Int where 0 <= it <= 3
 
-data Turn { choice: Recoloring, yarn: Yarn, row: Row, column: Column, seconds: Seconds }
+data Turn {
+  choice: Recoloring,
+  yarn: Yarn,
+  is_mirrored: Bool,
+  row: Row,
+  column: Column,
+  seconds: Seconds,
+}
 
 test "any press does what the model says, and recolors just what was marked" (
   sweater: Sweater,
@@ -262,10 +275,11 @@ fn check_turn(edit state: World, turn: Turn) {
   // Small numbers are drawn most often, so they're spread over the grid.
   pressed = ((turn.row * 37 + 150) % 218 + 1, (turn.column * 37 + 85) % 246 + 1)
   (at, before) = (stitch(pressed.0, pressed.1), copy state.job.colors())
-  wanted = modeled(state, turn.choice, turn.yarn, pressed)
+  wanted = modeled(state, turn, pressed)
   state.obey(:set_hands_free(true))
   state.obey(:choose_recoloring(turn.choice))
   state.obey(:choose_color(turn.yarn))
+  state.obey(:set_mirror(turn.is_mirrored))
   state.obey(:move(state.camera.to_window(at)))
   expect (state.preview() else before) == wanted
 
