@@ -20,7 +20,7 @@ main > header, main > footer {
   background: rgb(18 12 9 / 0.82); backdrop-filter: blur(8px); user-select: none;
 }
 main > header { top: 0; min-height: 56px; }
-main > footer { bottom: 0; min-height: 72px; flex-wrap: wrap; }
+main > footer { bottom: 0; min-height: 72px; flex-wrap: wrap; column-gap: 6px; }
 
 .toasts { --toasts-inset: auto 1rem calc(var(--bottom-bar) + 1rem) auto; }
 
@@ -31,7 +31,7 @@ h1 i { color: #f0ae35; }
 .notice p { margin: 0; max-height: 100%; overflow-y: auto; }
 .notice.warning { color: #ffc178; }
 .notice button { flex: none; }
-.transport, .pickers, .paints { display: flex; align-items: center; gap: 8px; }
+.transport, .pickers, .paints, .brushes { display: flex; align-items: center; gap: 8px; }
 .pickers select { width: auto; }
 .mend {
   --highest: calc(var(--top-bar) + min(64px, 8vh));
@@ -54,6 +54,11 @@ h1 i { color: #f0ae35; }
 .dab-medium { --size: 9px; }
 .dab-broad { --size: 15px; }
 
+/* Its word goes under it, as the yarns' counts do, since the bar has little width to spare. */
+.mirror { flex: none; display: grid; grid-template-columns: auto; place-content: center; justify-items: center; gap: 2px; font-size: 11px; line-height: 1.2; color: #c4b498; }
+.mirror input { margin: 0; }
+@media (pointer: coarse) { .mirror { min-width: 40px; min-height: 44px; } }
+
 .skein[aria-pressed=true] .ball { outline: 2px solid #f3e7cd; outline-offset: 2px; }
 .yarns { display: flex; }
 .skein { display: grid; justify-items: center; gap: 4px; width: 70px; padding: 5px 0 2px; border-radius: 8px; }
@@ -67,7 +72,9 @@ h1 i { color: #f0ae35; }
 
 @media (max-width: 1220px) {
   :root { --font-size: 13px; --spacing: 3px; }
-  main > header, main > footer { padding: 0 10px; gap: 4px 10px; }
+  main > header, main > footer { padding: 0 10px; }
+  main > header { column-gap: 10px; }
+  @media (pointer: fine) { main > footer .segmented button { padding-inline: 7px; } }
   .notice { font-size: 13px; gap: 6px; }
   /* Their words take two lines, to leave the message its room. */
   .notice button { width: min-content; height: auto; padding: 2px 6px; line-height: 1.1; white-space: normal; }
@@ -95,7 +102,8 @@ h1 i { color: #f0ae35; }
 
 @media (max-width: 720px) {
   .transport { flex: 1; justify-content: space-between; gap: 2px; }
-  .paints { flex-wrap: wrap; justify-content: center; gap: 4px; }
+  /* Undo and the brushes may move up a row, where there's room beside the tools. */
+  .paints { display: contents; }
 }
 
 @media (max-width: 600px) {

@@ -138,6 +138,21 @@ view Paints(news: Report) {
     >
       <Icon name={icons.undo_2}/>
     </button>
+    <Brushes news={news}/>
+    <div class="yarns" role="group" aria-label="Yarn">
+      for account in news.accounts key account.color {
+        <Skein
+          account={account}
+          spare={news.spare.get(account.color)}
+          is_chosen={news.brush.color == account.color}
+        />
+      }
+    </div>
+  </div>
+}
+
+view Brushes(news: Report) {
+  <div class="brushes">
     <div class="segmented" role="group" aria-label="Brush">
       for width in Width.all {
         <button
@@ -163,16 +178,23 @@ view Paints(news: Report) {
         </button>
       }
     </div>
-    <div class="yarns" role="group" aria-label="Yarn">
-      for account in news.accounts key account.color {
-        <Skein
-          account={account}
-          spare={news.spare.get(account.color)}
-          is_chosen={news.brush.color == account.color}
-        />
-      }
-    </div>
+    <MirrorSwitch is_on={news.brush.is_mirrored}/>
   </div>
+}
+
+const mirror_tip = "Paint and fill both sides of the sweater at once"
+
+view MirrorSwitch(is_on: Bool) {
+  <label class="mirror" data-tip={mirror_tip}>
+    <input
+      type="checkbox"
+      role="switch"
+      data-tip={mirror_tip}
+      checked={is_on}
+      on.change={send(:set_mirror(checked))}
+    />
+    "Mirror"
+  </label>
 }
 
 view Pickers(news: Report) {

@@ -114,6 +114,26 @@ test "Fill and Swap can be chosen and used with only a keyboard" {
   }
 }
 
+test "Mirror can be turned on and used with only a keyboard, and the shortcuts work from it" {
+  set_time_limit(10m)
+  tab = open_table()
+  tab.type("New design", "stripes")
+  tab_to(tab, "Fill")
+  tab.press("enter")
+  tab_to(tab, "Mirror")
+  tab.press("space")
+  tab.press("4")
+  tab_back_to_table(tab)
+  drag_by_keys(tab, [stitch(170, 20)])
+  expect tab.is_checked("Mirror") and tab.texts(css(".skein"))[3] == "2,222 spare"
+
+  tab_to(tab, "Mirror")
+  tab.press("ctrl+z")
+  tab.press("space")
+  wait(100ms)
+  expect not tab.is_checked("Mirror") and tab.texts(css(".skein.short")) == ["167 short"]
+}
+
 test "the keys can match the yarn, and still work once that button is disabled" {
   set_time_limit(10m)
   tab = open_hands_free()

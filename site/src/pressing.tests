@@ -1,4 +1,4 @@
-// Fill, Swap and "Match my yarn" on the page.
+// Fill, Swap, Mirror and "Match my yarn" on the page.
 import shading { Vec2, vec2 }
 import test_tabs { BrowserTab, TestColor, css, wait }
 import ./helpers {
@@ -66,12 +66,14 @@ fn pixels_at(tab: BrowserTab, at: Vec2) -> List<TestColor> {
   )
 }
 
+fn has_green_dot(tab: BrowserTab, at: Vec2) -> Bool {
+  pixels_at(tab, at).any(seen => seen.g > 190 and seen.g > seen.r + 15)
+}
+
 // Whether there's a green dot on the moon, on the rest of the moon and on the fox's forehead.
 fn marks_shown(tab: BrowserTab) -> List<Bool> {
   look(tab)
-  [moon, low_moon, forehead].map(
-    at => pixels_at(tab, at).any(seen => seen.g > 190 and seen.g > seen.r + 15)
-  )
+  [moon, low_moon, forehead].map(at => has_green_dot(tab, at))
 }
 
 test "the stitches that a press would recolor are marked, in place of the brush's ring" {
@@ -154,4 +156,82 @@ test "the help explains all three, and in a small window it opens at its top and
   expect tab.bounding_box(css("dialog h2")).y >= box.y
   tab.click("Close")
   expect tab.count(css("dialog")) == 0
+}
+
+// ## Mirror
+
+const left_sleeve = stitch(120, 30)
+const right_sleeve = stitch(120, 217)
+
+// Whether there's a pale line in the night above the moon, on the fox's forehead and in the trees.
+fn line_shown(tab: BrowserTab, x: F32) -> List<Bool> {
+  [stitch(30, 123), forehead, stitch(178, 123)].map(at => [-1, 1].any(aside => {
+    seen = color_at(tab, vec2(x + F32(aside), at.y))
+    min(seen.r, min(seen.g, seen.b)) > 130
+  }))
+}
+
+// Whether a medium brush of madder has its ring on the left sleeve, and on the right.
+fn rings_shown(tab: BrowserTab) -> List<Bool> {
+  [left_sleeve, right_sleeve].map(
+    at => [vec2(-11, 0), vec2(11, 0), vec2(0, -11), vec2(0, 11)].all(
+      rim => pixels_at(tab, at + rim).any(seen => seen.r > 190 and seen.r > seen.g + 40)
+    )
+  )
+}
+
+fn spots_shown(tab: BrowserTab) -> List<Bool> {
+  [left_sleeve, right_sleeve].map(at => color_at(tab, at)).map(seen => seen.r > seen.b + 40)
+}
+
+test "Mirror shows its line and both rings, and a dab paints both sleeves until it's turned off" {
+  set_time_limit(10m)
+  tab = open_table()
+  expect not tab.is_checked("Mirror")
+  tab.click("Mirror")
+  point_at(tab, left_sleeve)
+  look(tab)
+  expect line_shown(tab, 1552) == [true, true, true] and tab.is_disabled("Undo")
+  expect [1546, 1558].all(x => line_shown(tab, F32(x)) == [false, false, false])
+  expect rings_shown(tab) == [true, true]
+
+  drag(tab, [left_sleeve])
+  look(tab)
+  expect tab.texts(css(".skein"))[..3] == ["2,305 spare", "1,447 spare", "1,288 spare"]
+  expect spots_shown(tab) == [true, true]
+  tab.click("Undo")
+  wait(100ms)
+  expect tab.texts(css(".skein"))[2] == "1,482 spare" and tab.is_disabled("Undo")
+
+  tab.click("Mirror")
+  drag(tab, [left_sleeve])
+  look(tab)
+  expect line_shown(tab, 1552) == [false, false, false] and rings_shown(tab) == [true, false]
+  expect spots_shown(tab) == [true, false] and tab.texts(css(".skein"))[2] == "1,385 spare"
+}
+
+test "Mirror stays on for another sweater and design, and a Fill's mark shows the twins" {
+  set_time_limit(10m)
+  (sun, twin, sky) = (stitch(45, 85), stitch(45, 162), stitch(100, 30))
+  tab = open_table()
+  tab.click("Mirror")
+  tab.type("Old sweater", "argyle")
+  tab.type("New design", "sheep")
+  tab.click("Fill")
+  point_at(tab, sun)
+  look(tab)
+  expect tab.is_checked("Mirror")
+  expect [sun, twin, sky].map(at => has_green_dot(tab, at)) == [true, true, false]
+  drag(tab, [sun])
+  expect status(tab) == "This pattern is short of 413 madder, so the pink stripes have no yarn."
+}
+
+test "the browser doesn't ask before a reload if only Mirror was turned on, and it's then off" {
+  set_time_limit(10m)
+  tab = open_table()
+  tab.click("Mirror")
+  wait(100ms)
+  tab.reload()
+  wait(200ms)
+  expect tab.browser_messages() == [] and not tab.is_checked("Mirror")
 }

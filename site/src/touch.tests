@@ -64,6 +64,19 @@ test "a finger's stroke begins where it landed, as a mouse's does" {
   expect tab.texts(css(".skein")) == by_mouse and by_mouse[4] != "1,373 spare"
 }
 
+test "a finger turns Mirror on during the knitting, and then paints both sleeves" {
+  set_time_limit(10m)
+  tab = open_hands_free(has_touch: true)
+  tab.tap("Unravel")
+  tab.tap("Mirror")
+  wait(1s)
+  expect tab.is_checked("Mirror") and tab.is_checked("Hands-free")
+  finger_down(tab, stitch(120, 30))
+  tab.finger_up()
+  wait(100ms)
+  expect tab.texts(css(".skein"))[2] == "1,288 spare"
+}
+
 test "a tap or a drag fills or swaps where it landed, and a pinch or an interrupted touch doesn't" {
   set_time_limit(10m)
   (tool, at, yarn, gold) = each(

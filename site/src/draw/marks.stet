@@ -7,6 +7,7 @@ import ../brush
 import ../curve { Curve }
 import ../hand { Hand }
 import ../loupe { Loupes }
+import ../piece
 import ../stall { Mend }
 import ../world { World }
 import ./light { welcome }
@@ -32,6 +33,7 @@ pub fn draw(edit pass: g.RenderPass, state: World, pixel_size: F32) {
   }
 
   marks.show_loupes(state.loupes)
+  if state.hand.brush.is_mirrored { marks.show_middle() }
   marks.show_hand(state.hand, state.job.machine.bench)
 
   time = state.time
@@ -117,6 +119,17 @@ fn Marks.show_offer(edit self, mend: Mend, network: Bench) {
   }
 }
 
+// ## Mirror
+
+const middle = piece.new_outline.top_left.x + piece.new_outline.size().x / 2
+
+// It's one segment, since the seams between those of a faint line show when it's enlarged.
+fn Marks.show_middle(edit self) {
+  top = shading.vec2(middle, piece.new_outline.top_left.y)
+  line = Segment { from: top, to: top + shading.vec2(0, piece.new_outline.size().y), along: 0 }
+  @strokes.push(Stroke { piece: line, style: Style { color: white, strength: 0.35 } })
+}
+
 // ## The pointer
 
 fn Marks.show_hand(edit self, held: Hand, network: Bench) {
@@ -134,7 +147,11 @@ fn Marks.show_hand(edit self, held: Hand, network: Bench) {
     // Fill and Swap have a mark on the chart instead.
     if held.recoloring is not none { return }
     style = Style { color: light.dye(held.brush.color).mix(white, 0.25) }
-    @rings.push(Ring { at, radius: held.brush.width.radius, style })
+    ring = Ring { at, radius: held.brush.width.radius, style }
+    @rings.push(ring)
+    if held.brush.is_mirrored {
+      @rings.push(Ring { ..ring, at: shading.vec2(middle * 2 - at.x, at.y) })
+    }
   } else {
     @show_tool(held, at, network)
   }
