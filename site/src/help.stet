@@ -59,6 +59,10 @@ pub view HelpButton() {
         " keeps the picture, and gives it the colors that leave it least short."
       </p>
       <p>
+        <strong>"Mirror"</strong>
+        " paints both sides at once. While that switch is on, a line runs down the middle of the chart, and a brush or a Fill also colors the matching stitches on the other side of it."
+      </p>
+      <p>
         <strong>"With no mouse,"</strong>
         " Tab to the table. The arrows move a crosshair, finely with Shift. Hold Space to press or drag, and zoom with + and −."
       </p>

@@ -144,13 +144,13 @@ test "Match my yarn stands before Make do while the pattern is short, until it c
   expect tab.texts(css(".skein.short")) == ["10,425 short"] and tab.is_enabled("Match my yarn")
 }
 
-test "the help explains all three, and in a small window it opens at its top and can be closed" {
+test "the help explains all four, and in a small window it opens at its top and can be closed" {
   set_time_limit(10m)
   tab = open_table()
   tab.resize(640, 360)
   tab.click("Help")
   words = tab.texts(css("dialog strong"))
-  expect ["Fill", "Swap", "Match my yarn"].all(name => words.has(name))
+  expect ["Fill", "Swap", "Match my yarn", "Mirror"].all(name => words.has(name))
   box = tab.bounding_box(css("dialog"))
   expect 0.0 <= box.y and box.y + box.height <= 360.0
   expect tab.bounding_box(css("dialog h2")).y >= box.y
