@@ -37,6 +37,13 @@ pub fn Brush.stroke(self, edit work: Job, pieces: Layout, from: Vec2, to: Vec2) 
       work.colors()[place] == @color or not @reaches(pieces, place, from, to)
     }
 
+  // It runs dry in the order of knitting, so it never passes a stitch by and paints a later one.
+  claim every later in first..piece.new_size {
+    work.colors()[later] == before[later] or every place in first..later {
+      work.colors()[place] == @color or not @reaches(pieces, place, from, to)
+    }
+  }
+
   var colors = copy work.colors()
   var left = if work.machine.stock.has_begun { work.spare.get(@color) } else { colors.size }
   for place in work.first_free_place()..colors.size {
@@ -61,6 +68,15 @@ pub fn Brush.stroke(self, edit work: Job, pieces: Layout, from: Vec2, to: Vec2) 
 
 // Whether the brush passes over a stitch, or with Mirror on, over its twin.
 fn Brush.reaches(self, pieces: Layout, place: Int, from: Vec2, to: Vec2) -> Bool {
+  require 0 <= place < piece.new_size
+  claim if not @is_mirrored { result == @covers(pieces, place, from, to) }
+  claim if @is_mirrored {
+    result == any passed in 0..piece.new_size {
+      @covers(pieces, passed, from, to)
+        and (passed == place or pieces.new_sweater.are_twins(passed, place))
+    }
+  }
+
   @covers(pieces, place, from, to)
     or (@is_mirrored
       and pieces.new_sweater.twin_of(place) is some(twin)

@@ -202,6 +202,8 @@ pub fn Hand.match_yarn(edit self, edit work: Job, pieces: Layout) {
 
 // This counts as painting too. It only changes a pattern that's short.
 pub fn Hand.make_do(edit self, edit work: Job, pieces: Layout) {
+  claim not work.is_short() and (@has_painted or identical(work, old work))
+
   if not work.is_short() { return }
   work.make_do(pieces)
   @has_painted = true

@@ -102,9 +102,19 @@ pub fn Piece.place_at(self, at: Vec2) -> Int? {
   @place_of(try across.y.floor().to_int(), try across.x.floor().to_int())
 }
 
-// The place of the stitch that's in the same row as another, and as far from the right edge of the
-// grid as that is from the left.
+// Whether two stitches are in the same row, and one is as far from the right edge of the grid as
+// the other is from the left.
+pub spec fn Piece.are_twins(self, one: Int, other: Int) -> Bool {
+  @cells[one].row == @cells[other].row
+    and Int(@cells[one].column) + @cells[other].column + 1 == @outline.columns
+}
+
+// The place of a stitch's twin, if it has one.
 pub fn Piece.twin_of(self, place: Int) -> Int? {
+  require 0 <= place < @cells.size
+  claim if result is some(twin) { 0 <= twin < @cells.size }
+  claim every other in 0..@cells.size { (result == other) == @are_twins(place, other) }
+
   cell = @cells[place]
   @place_of(cell.row, Int(@outline.columns) - 1 - cell.column)
 }

@@ -28,7 +28,7 @@ pub fn Recoloring.applied(
   claim if self == :fill {
     places = patch.around(pressed, shape, colors, first)
     every place, color in colors {
-      is_twin = place >= first and shape.twin_of(place) is some(twin) and places.has(twin)
+      is_twin = place >= first and any other in places { shape.are_twins(other, place) }
       result[place] == if places.has(place) or (is_mirrored and is_twin) { chosen } else { color }
     }
   }
@@ -55,6 +55,12 @@ pub fn Recoloring.applied(
 
 // The twins of some stitches, apart from those before `first`.
 fn twins_of(places: [Int], shape: Piece, first: Int) -> List<Int> {
+  proved require every place in places { 0 <= place < shape.cells.size }
+  claim every twin in result { first <= twin and 0 <= twin < shape.cells.size }
+  claim every twin in 0..shape.cells.size {
+    result.has(twin) == (twin >= first and any place in places { shape.are_twins(place, twin) })
+  }
+
   places.filter_map(place => shape.twin_of(place)).filter(twin => twin >= first)
 }
 

@@ -109,12 +109,21 @@ spec fn World.is_aimed_at(self, pixel: Vec2) -> Bool {
 
 // Someone who changes anything has taken over, so the helper leaves it to them.
 pub fn World.obey(edit self, command: Command) {
+  // Turning Mirror on or off changes no stitch and no step for Undo, and leaves Hands-free alone.
+  claim if command is :set_mirror(_) {
+    identical(@job, old @job) and identical(@helper, old @helper)
+  }
+
   before = @revision()
   @carry_out(command)
   if @revision() != before { (@stall, @helper) = (none, none) }
 }
 
 fn World.carry_out(edit self, command: Command) {
+  claim if command is :set_mirror(is_on) {
+    @hand.brush.is_mirrored == is_on and identical(self, World { ..old self, hand: @hand })
+  }
+
   match command {
     :play_or_pause => @play_or_pause()
     :set_pace(pace) => @pace = pace
