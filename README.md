@@ -71,16 +71,20 @@ These are about one job. Starting over, or changing to another sweater or design
 - The scarf uses exactly what the design leaves. If the design is short, the scarf doesn't add to that.
 - "Make do" recolors the stitches that had no yarn, and no others, and leaves nothing short. They're the ones that the chart is told to stripe in pink.
 - Once unraveling has begun, nothing can change the next 1,400 stitches.
-- The brush only paints stitches that it passes over. It paints all of them that can still change, unless unraveling has begun and its color runs out. Which stitches it passes over is only tested.
+- The brush only paints stitches that it passes over, and with Mirror on, their twins. It paints all of them that can still change, unless unraveling has begun and its color runs out, and then it paints those that are knitted first. Which stitches it passes over is only tested.
 - The needles never refuse a stroke, an undo or "Make do" for want of yarn, since each keeps within what there is.
 - An undo only uses up a step if it changes the chart. What it brings back is only tested.
 
 **Recoloring.**
-- A patch has exactly the stitches that can be reached from the pressed one, through its color, by steps between neighbors on the grid that can still change. Fill gives them the chosen yarn, and changes no others.
+- A patch has exactly the stitches that can be reached from the pressed one, through its color, by steps between neighbors on the grid that can still change. Fill gives them the chosen yarn, and with Mirror on, those of their twins that can still change. It changes no others.
 - Swap trades its two colors on every stitch that can still change, and on no others. It and "Match my yarn" keep the picture: among those stitches, two are the same color afterward exactly if they were before.
 - A Fill or a Swap where the pointer rests recolors exactly the stitches that the chart is told to mark, or none if it's refused. It's refused exactly when the stitch can't change, or when unraveling has begun and a color would run short. Which stitch is under the pointer, how the mark is drawn and the words of a refusal are only tested.
 - "Match my yarn" gives a short chart the best of all its colorways, by the three rules above. Afterward no colorway of the chart is short of fewer stitches. The `Report` enables it exactly when it would change a stitch.
 - Any of the three that changes no stitch leaves the job as it was, with its steps for Undo. That one which does is a single step, and what becomes of Hands-free and of a wait, are only tested.
+
+**Mirror.**
+- The twins that a brush and a Fill paint are exactly the stitches in the same row, as far from the other edge of the grid. With Mirror off, neither paints a stitch for being a twin.
+- Turning it on or off leaves the job as it was, with its steps for Undo, and leaves Hands-free alone. That it stays as it's set, that both sides are one step, that "Match my yarn", "Make do" and Undo take no notice of it, and the line and the rings, are only tested.
 
 **Beads.**
 - Both ends of every thread are on something, and the first and last rings are always there. A thread is never being drawn from something that has gone.
@@ -117,9 +121,9 @@ The proofs set no useful limit on how long a wait may last.
 - A ring or a spool can only be put on the part of the table that a window of any shape shows.
 - Zoomed out, in any window from 640 × 360 or 360 × 640 up, neither bar covers any of the table, the counts are clear of the starting table's rings and spools, and every control is in reach. The table doesn't shift when the message changes, and a message that's too long for its box would scroll. That's tried in 49 windows, with a mouse and with a touch screen, in Chromium's fonts.
 - What the pointer is on is what's drawn under it, in a window of any size and at any zoom.
-- Fill, Swap and their marks agree with a slow model, for random presses before and during the knitting. "Match my yarn" agrees with one for every sweater with every design, and for small random charts.
+- Strokes along a row, Fill, Swap and their marks agree with slow models, for random presses before and during the knitting, with Mirror on and off. "Match my yarn" agrees with one for every sweater with every design, and for small random charts.
 - A pinch changes nothing on the table, unless its first finger had begun to drag alone. The keys do all that the mouse does.
-- The clock and the pointer drive the table as they should, the bars show what the `Report` says, and the sweaters, chart, mark, threads, beads, rings, spools, needles and glasses are in the picture. No proof covers what's drawn. It has only been run on Chromium's software GPU.
+- The clock and the pointer drive the table as they should, the bars show what the `Report` says, and the sweaters, chart, mark, Mirror's line, threads, beads, rings, spools, needles and glasses are in the picture. No proof covers what's drawn. It has only been run on Chromium's software GPU.
 
 ## The code
 It's all in site/src.
@@ -130,7 +134,7 @@ It's all in site/src.
 | bench, curve, routes | the junctions, spools and threads, and the ways across them |
 | machine, dispatch, rewiring, orders, holding | what moves in each tick, and when the bench changes |
 | settling, stall | why the moving always ends, and what holds up the needles |
-| piece, layout, sweaters, designs, scarf, shortage, job | the garments and their patterns |
+| piece, layout, sweaters, designs, scarf, shortage, job | the garments, each stitch's twin, and the patterns |
 | patch, recoloring, colorway | Fill, Swap and "Match my yarn" |
 | world, hand, brush, helper, camera, loupe, beads | the table, and what the pointer and the clock do to it |
 | app, surface, crosshair, bars, help, desk, report | the page |
