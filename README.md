@@ -71,7 +71,7 @@ These are about one job. Starting over, or changing to another sweater or design
 - The scarf uses exactly what the design leaves. If the design is short, the scarf doesn't add to that.
 - "Make do" recolors the stitches that had no yarn, and no others, and leaves nothing short. They're the ones that the chart is told to stripe in pink.
 - Once unraveling has begun, nothing can change the next 1,400 stitches.
-- The brush only paints stitches that it passes over, and with Mirror on, their twins. It paints all of them that can still change, unless unraveling has begun and its color runs out, and then it paints those that are knitted first. Which stitches it passes over is only tested.
+- The brush only paints stitches that it passes over, and with Mirror on, their twins. It paints all of them that can still change, unless unraveling has begun and its color runs out, and then the move that uses it up paints those that are knitted first. Which stitches it passes over is only tested.
 - The needles never refuse a stroke, an undo or "Make do" for want of yarn, since each keeps within what there is.
 - An undo only uses up a step if it changes the chart. What it brings back is only tested.
 
