@@ -54,15 +54,15 @@ A stitch's twin is in the same row, as far from the right edge of the grid as th
 - Once unraveling has begun, a twin that can no longer change stays as it is. A Fill is refused unless there's yarn for both sides. A brush that runs dry paints in the order of knitting, so its two sides stop in the same row, and may differ in that row.
 
 ### Proved
-These are about one job. Starting over, or changing to another sweater or design, begins a new one, which is never paused.
+These are about one job, which is one old sweater being knitted into one new one. Starting over, changing the sweater or the design, or bringing back a replaced painting begins a new job, which never starts out paused. No proof covers how a click, a touch or a key becomes a command, or what's drawn.
 
-**Stitches.** Only `Stock` can move one, so these hold whatever the rest of the program asks of it.
+**Stitches.** These hold however the table is laid out.
 - The number of stitches of each color never changes. Those in the old sweater, on their way, on spools and knitted always add up to the sweater that there was at first.
-- A spool holds at most 2,500 stitches, and takes one whenever it has room. It gives back its newest first, and only winding and unwinding change what's on it.
+- A spool holds at most 2,500 stitches, and gives back its newest first. Only winding and unwinding change what's on it. It can take a stitch whenever it has room, but which stitches are sent to it is only tested, and a table can stall while spools of other colors have room.
 - The needles take a stitch exactly when it's the color that the pattern calls for next. What's knitted is always the start of the pattern, and is never undone.
 - Unraveling can begin exactly when nothing is short, and until then the sweater stays whole. Once it has begun, a pattern that would run short is refused, so there's always enough unknitted yarn to finish.
 
-**Counts.** These are proved of the `Report` that the page's bars are drawn from.
+**Counts.** These are proved of the `Report`, which is what the page's bars are told to show.
 - Its four counts are those of the stitches themselves, and add up to 50,000. Each color's shortage and spare yarn are right for the pattern as it is now.
 - It says that the pattern is short exactly when it is, and its message then has an entry for every color that's short. The wording of an entry is only tested.
 - It says "Finished" exactly when all 50,000 are knitted.
@@ -71,9 +71,10 @@ These are about one job. Starting over, or changing to another sweater or design
 - The scarf uses exactly what the design leaves. If the design is short, the scarf doesn't add to that.
 - "Make do" recolors the stitches that had no yarn, and no others, and leaves nothing short. They're the ones that the chart is told to stripe in pink.
 - Once unraveling has begun, nothing can change the next 1,400 stitches.
-- The brush only paints stitches that it passes over, and with Mirror on, their twins. It paints all of them that can still change, unless unraveling has begun and its color runs out, and then the move that uses it up paints those that are knitted first. Which stitches it passes over is only tested.
-- The needles never refuse a stroke, an undo or "Make do" for want of yarn, since each keeps within what there is.
-- An undo only uses up a step if it changes the chart. What it brings back is only tested.
+- Each move of the brush paints only the stitches that it passes over, and with Mirror on, their twins. It paints all of those that can still change, unless its color runs out during the knitting. Then it paints the ones that will be knitted soonest.
+- Which stitches the brush passes over is only tested, and so is whether a press begins a stroke. A press that's well below all the rows that can still change is refused, and dragging on from there paints nothing.
+- Once unraveling has begun, no stroke or Undo leaves a color short. A brush runs dry, and Undo makes do, so it may not bring back the chart that there was.
+- An Undo that changes no stitch keeps all its steps. What any other brings back, and how many steps it uses up, are only tested.
 
 **Recoloring.**
 - A patch has exactly the stitches that can be reached from the pressed one, through its color, by steps between neighbors on the grid that can still change. Fill gives them the chosen yarn, and with Mirror on, those of their twins that can still change. It changes no others.
@@ -86,16 +87,17 @@ These are about one job. Starting over, or changing to another sweater or design
 - The twins that a brush and a Fill paint are exactly the stitches in the same row, as far from the other edge of the grid. With Mirror off, neither paints a stitch for being a twin.
 - Turning it on or off leaves the job as it was, with its steps for Undo, and leaves Hands-free alone. That it stays as it's set, that both sides are one step, that "Match my yarn", "Make do" and Undo take no notice of it, and the line and the rings, are only tested.
 
-**Beads.**
+**Beads.** A tick is one step of the table, and there are 240 in a second at 1×. A wanted bead is bound for the needles, and a spare one for a spool.
 - Both ends of every thread are on something, and the first and last rings are always there. A thread is never being drawn from something that has gone.
 - A spare bead is on the loose end or on a thread that exists, and only goes on by a thread that starts where it is. A wanted bead has a route from where it set off to the last ring, along threads that exist and join at junctions. A snip leaves no stitch on what it removes.
-- A junction or a spool sends its stitch to the needles exactly when it's wanted soon. That means that threads lead there, and that one of the next 1,400 places is for its color, has no bead on the way, and would come up at most 200 stitches after it arrived. A place that it would be late for is left to a nearer spool, if one had that color on top earlier in the tick.
+- A junction or a spool sends its stitch to the needles exactly when threads lead there and it's wanted soon. It's wanted soon if one of the pattern's next 1,400 places needs its color, has no bead coming, and would come up at most 200 stitches after it arrived. A place that it would be late for is left to a nearer spool, if one had that color on top earlier in the tick.
 - Every thread and spool gets its turn in each tick, and the needles never turn away the bead that has come for their place.
 - A bead may take any thread again once the needles knit or the table changes.
 
 **Stalls.**
 - Whatever threads are drawn, a table that's left to run finishes or stalls. While the needles wait, a bead on its way to a spool never takes the same thread twice, and at most 50,000 stitches are dug off spools. That limit is checked at each dig, and reaching it would end in a stall. No table is known to come near it.
-- After each frame, there's a stall to show exactly when the table has come to rest unfinished. No bead is then still on its way. When a stall is found, it names the color that the needles want, and has advice unless the table is full.
+- A stall is only shown while there's knitting to do and no bead is on its way. It's shown in the frame that finds it, but how soon that is after the last bead stops isn't proved, and it can be late after a long thread is snipped.
+- When a stall is found, it names the color that the needles want, and has advice unless the table is full. That the advice helps is only tested.
 - The search for a place for a new spool gives only a spot where one fits, and gives one unless the table is full: it has more than 190 of its 192 threads, or a spool fits at none of the spots, which are 20 units apart. That proof leaves out the test of whether a spool fits, which also limits a table to 64 rings and spools.
 
 **Waits.**
