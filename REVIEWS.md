@@ -32,3 +32,35 @@ These look deliberate, or are gaps that README.md names, but each could hurt a u
 3. **Should Undo say that a replaced painting is still there?** Paint, choose Icelandic and Sunrise, dab gold at (217, 123) with the fine brush, and press "Unravel" and Undo. It only says that it's too late, which README.md says it does "if that's all there is". Nothing tells the user that the way back to the painting is through "Start over".
 4. **With Mirror on, should a Fill on a patch that's already the chosen yarn color its twins?** A gold Fill on Sheep's sun (45, 85) does nothing, though a gold dab there paints the twins. So a finished patch can't be copied across in one press. The last session asked this too.
 5. **Should a dab that changes nothing turn Hands-free off?** With it on, a madder dab on the fox's forehead (85, 123) does, and is no step for Undo. A Fill there is meant to leave it on.
+
+## 2027-01-09, a second look, at 5cf7d37
+Three more bugs were found, all in Chromium on the built page. Each input begins on a fresh page with Hands-free off. The last review's bugs weren't tried again, and the code hasn't changed since.
+
+### What was tried
+- In Chromium, on its software GPU: losing the GPU with the tab in front and behind, keys during a mouse's stroke, a double click on advice, a thread drawn across its button, the closest zoom, a pinch from one point, turning a phone, high contrast, and leaving the page and coming back.
+- Hands-free for 400 seconds at 10×, into a fifth sweater, with the draw calls skipped for speed. The JavaScript heap stayed at 8 to 10 MB.
+- Through `World`, 120 whole jobs on crowded tables or with broad bands of paint, which covered all twelve pairings. Taking the advice finished 109. The other 11 had all 192 threads, and stalled saying that the table was full, as README.md allows. There was no panic and no stall of unknown cause, and no wait passed 80 seconds.
+
+### Bugs, worst first
+**1. If the GPU is lost while the tab is hidden, the page stops for good, and the painting and the knitting are lost.**
+- Input: dab madder at (120, 30), and go to another tab. Take the GPU away, as a long sleep or a driver's reset can. Here that was DevTools' `Browser.crashGpuProcess`. Come back after 5 seconds.
+- Right answer: the table is drawn again with the painting, and all goes on. That's what happens if the tab is in front, and the page has a test named "no knitting is lost with the GPU".
+- What it did: the table was blank, with "Something went wrong.", and the console said "this Buffer was lost when the GPU was last started". "Unravel", Undo, "Start over" and choosing a design did nothing, and it was still so over half a minute later. Only a reload is left, and nothing is saved. During the knitting, the counts froze in the same way.
+
+**2. Space, + or an arrow during a mouse's stroke paints a band right across the sweater.**
+- Input, in a window of 1440 × 900: with the medium brush and madder, press at (100, 215) and drag to (110, 215). Tap Space or +, and let go without moving the mouse.
+- Right answer: the 207 stitches that the same stroke paints with no key. README.md says that the brush paints only the stitches that it passes over, and that + zooms.
+- What it did: it painted 2,414, in a band from the right sleeve through the fox's muzzle to the left sleeve, and the pattern was short of 932 madder. The up arrow did much the same. At the first stall, + used up all 1,482 spare madder. Undo takes the band back, along with the stroke that was meant.
+
+**3. The top bar says "You can still paint." when nothing can be painted.** This one is small.
+- Input: press "Unravel", and take the advice until 39,000 are knitted. Press anywhere on the new sweater.
+- Right answer: no such invitation. From 38,600 on, every stitch of the sweater is knitted or ordered, and the scarf can't be painted. That's nearly a quarter of every job.
+- What it did: the bar said "You can still paint.", and the press was refused with "That part is knitted, or its stitches are on their way."
+
+### For the owner to decide
+1. **Should Snip reach so far when zoomed in?** At the closest zoom in a window of 1440 × 900, a drag on bare table, begun about 120 pixels from a thread, snipped it. Dragging is also how the table is moved, and a snip is final. A mouse sees the thread turn red first, but a finger can't hover.
+2. **Should the second half of a double click on advice reach the table?** With Snip chosen, a double click on "Add a spool" at Fox's first stall adds the spool and snips it again, so the stall comes back.
+3. **Should presses made while the GPU is away be kept for later?** With the tab in front, a click just after the GPU was lost did nothing, and then painted 97 stitches once it was back.
+4. **Should the yarns keep their colors in high contrast?** With forced colors, the five that aren't chosen are the same white circle, with no name beside them. The brushes that aren't chosen are empty buttons.
+5. **Should a refusal that's repeated be shown twice?** On a phone of 800 × 360, two taps on the knitted hem put up two toasts, which cover the lower half of the chart and take its touches until they go.
+6. **Should "Unravel" keep the focus when it becomes "Pause"?** Enter on it starts the knitting, but a second Enter does nothing until Tab is pressed. P still works.
