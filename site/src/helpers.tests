@@ -1,6 +1,6 @@
 // What the page's tests share.
 import shading { Vec2, vec2 }
-import test_tabs { BrowserTab, TestColor, css, open_blank_tab, wait }
+import test_tabs { BrowserTab, TestColor, becomes_true, css, open_blank_tab, wait }
 import ./yarn { Yarn }
 
 const width = 1100
@@ -23,6 +23,20 @@ pub fn open_table() -> BrowserTab {
   tab = open_hands_free()
   tab.click("Hands-free")
   tab
+}
+
+pub fn open_large_table() -> BrowserTab {
+  tab = open_table()
+  tab.resize(1440, 900)
+  wait(100ms)
+  tab
+}
+
+// This leaves the pace at 10×.
+pub fn unravel_to_first_stall(tab: BrowserTab) {
+  tab.click("10×")
+  tab.click("Unravel")
+  expect becomes_true(30s, () => tab.is_visible("Add a spool"))
 }
 
 pub fn look(tab: BrowserTab) {
