@@ -1,6 +1,8 @@
 // The shortcuts that the help lists.
-import test_tabs { BrowserTab, css, wait }
-import ./helpers { counts_shown, open_large_table, status, unravel_to_first_stall }
+import test_tabs { BrowserTab, becomes_true, css, wait }
+import ./helpers {
+  counts_shown, drag, open_large_table, open_table, status, stitch, unravel_to_first_stall,
+}
 
 with test_tabs
 
@@ -44,4 +46,95 @@ test "P unravels straight after a sweater and a design are chosen" {
   tab.set_frame_rate(4)
   wait(15s)
   expect tab.value("New design") == "sunrise" and counts_shown(tab)[3] > 0
+}
+
+fn choices(tab: BrowserTab) -> (Text, Text) { (tab.value("Old sweater"), tab.value("New design")) }
+
+// A shortcut in the help, and whether the page shows that it has been done.
+data Listed { label: Text, key: Text, is_done: Bool }
+
+// They're in an order in which each has something to do.
+fn listed(tab: BrowserTab) -> List<Listed> {
+  yarns = Yarn.all.map(color => Listed {
+    label: color.label,
+    key: "{Int(color) + 1}",
+    is_done: is_chosen(tab, "Paint in {color.name}"),
+  })
+
+  yarns + [
+    Listed { label: "Snip", key: "x", is_done: is_chosen(tab, "Snip") },
+    Listed { label: "Spool", key: "s", is_done: is_chosen(tab, "Spool") },
+    Listed { label: "Thread", key: "t", is_done: is_chosen(tab, "Thread") },
+    Listed { label: "Undo on the chart", key: "ctrl+z", is_done: tab.is_disabled("Undo") },
+    Listed { label: "Unravel, or pause", key: "p", is_done: tab.is_visible("Pause") },
+    Listed { label: "Mend a stall", key: "m", is_done: counts_shown(tab)[3] > 3396 },
+  ]
+}
+
+test "these tests know every shortcut in the help" {
+  set_time_limit(10m)
+  tab = open_table()
+  labels = listed(tab).map(shortcut => shortcut.label)
+  tab.click("Help")
+  expect tab.texts(css(".shortcuts dt")).sorted() == labels.sorted()
+}
+
+test "wherever the focus is, every shortcut does what the help says, and chooses from no list" {
+  set_time_limit(10m)
+  control = each("Old sweater", "New design", "Mirror", "Start over")
+  tab = open_table()
+  tab.set_frame_rate(4)
+  tab.click("10×")
+  drag(tab, [stitch(120, 30)])
+  tab.focus(control)
+  for k, shortcut in listed(tab) {
+    if shortcut.key == "m" {
+      expect becomes_true(30s, () => tab.is_visible("Add a spool"))
+    }
+
+    expect not listed(tab)[k].is_done
+    tab.press(shortcut.key)
+    wait(if shortcut.key == "m" { 3s } else { 500ms })
+    expect listed(tab)[k].is_done
+    expect choices(tab) == ("fair_isle", "fox") and tab.is_focused(control)
+  }
+}
+
+// A list takes keys that follow each other as one word, unless it has lost the focus between them.
+fn focus_afresh(tab: BrowserTab, list: Str) {
+  tab.focus("Start over")
+  tab.focus(list)
+}
+
+test "a shortcut's key chooses from no closed list, even with Shift or when it's held" {
+  set_time_limit(10m)
+  is_held = each(false, true)
+  tab = open_table()
+  for shortcut in listed(tab).filter(it => it.key.size == 1) {
+    for list in ["Old sweater", "New design"] {
+      if is_held {
+        tab.key_down(shortcut.key)
+        focus_afresh(tab, list)
+        tab.key_repeat(shortcut.key)
+        tab.key_up(shortcut.key)
+      } else {
+        focus_afresh(tab, list)
+        tab.press("shift+{shortcut.key}")
+      }
+    }
+
+    wait(100ms)
+    expect choices(tab) == ("fair_isle", "fox")
+  }
+}
+
+test "the arrows choose from a closed list, and a letter from an open one" {
+  set_time_limit(10m)
+  tab = open_table()
+  tab.focus("Old sweater")
+  press(tab, "down")
+  tab.click("New design")
+  press(tab, "s")
+  press(tab, "enter")
+  expect choices(tab) == ("icelandic", "sunrise") and is_chosen(tab, "Thread")
 }
