@@ -53,6 +53,9 @@ A stitch's twin is in the same row, as far from the right edge of the grid as th
 - A stroke or a Fill is one step for Undo, with both of its sides. If the switch is turned during a stroke, the rest of that stroke follows it.
 - Once unraveling has begun, a twin that can no longer change stays as it is. A Fill is refused unless there's yarn for both sides. A brush that runs dry paints in the order of knitting, so its two sides stop in the same row, and may differ in that row.
 
+### Keys and pointers
+- The shortcuts in the help work with the focus on a closed list too, and their keys choose nothing from it, even with Shift. The arrows and other letters do choose from it. An open list keeps every key for itself.
+
 ### Proved
 These are about one job, which is one old sweater being knitted into one new one. Starting over, changing the sweater or the design, or bringing back a replaced painting begins a new job, which never starts out paused. No proof covers how a click, a touch or a key becomes a command, or what's drawn.
 
@@ -124,6 +127,7 @@ The proofs set no useful limit on how long a wait may last.
 - Zoomed out, in any window from 640 × 360 or 360 × 640 up, neither bar covers any of the table, the counts are clear of the starting table's rings and spools, and every control is in reach. The table doesn't shift when the message changes, and a message that's too long for its box would scroll. That's tried in 49 windows, with a mouse and with a touch screen, in Chromium's fonts.
 - What the pointer is on is what's drawn under it, in a window of any size and at any zoom.
 - Strokes along a row, Fill, Swap and their marks agree with slow models, for random presses before and during the knitting, with Mirror on and off. "Match my yarn" agrees with one for every sweater with every design, and for small random charts.
+- Every shortcut does what the help says from either closed list, a switch or a button, and chooses from no list.
 - A pinch changes nothing on the table, unless its first finger had begun to drag alone. The keys do all that the mouse does.
 - The clock and the pointer drive the table as they should, the bars show what the `Report` says, and the sweaters, chart, mark, Mirror's line, threads, beads, rings, spools, needles and glasses are in the picture. No proof covers what's drawn. It has only been run on Chromium's software GPU.
 

@@ -1,5 +1,6 @@
 // The keyboard's shortcuts, and the dialog that explains the table.
 import icons { Icon }
+import page
 import widgets/dialog
 import widgets/shortcuts
 import ./desk
@@ -23,7 +24,16 @@ live keys: List<shortcuts.Command<Command>> = [
 var listener = shortcuts.Listener()
 
 pub fn hear(event: KeyEvent) {
-  if @listener.press(event, @keys) is some(command) { desk.send(command) }
+  // A list counts as a text field, since a letter chooses from it. A closed one has to give up the
+  // shortcuts' keys, even with Shift. `:is` lets a browser that has no `:open` read the selector.
+  var key = event
+  if event.in_text_field and page.exists("select:focus:not(:is(:open))") {
+    key.in_text_field = false
+    unshifted = shortcuts.keys_of(KeyEvent { ..key, shift: false })
+    if @keys.any(shortcut => shortcut.keys == unshifted) { event.prevent_default() }
+  }
+
+  if @listener.press(key, @keys) is some(command) { desk.send(command) }
 }
 
 pub view HelpButton() {

@@ -81,7 +81,7 @@ test "these tests know every shortcut in the help" {
 
 test "wherever the focus is, every shortcut does what the help says, and chooses from no list" {
   set_time_limit(10m)
-  control = each("Old sweater", "New design", "Mirror", "Start over")
+  control = each("Old sweater", "New design", "Mirror", "3×")
   tab = open_table()
   tab.set_frame_rate(4)
   tab.click("10×")
@@ -102,7 +102,7 @@ test "wherever the focus is, every shortcut does what the help says, and chooses
 
 // A list takes keys that follow each other as one word, unless it has lost the focus between them.
 fn focus_afresh(tab: BrowserTab, list: Str) {
-  tab.focus("Start over")
+  tab.focus("3×")
   tab.focus(list)
 }
 
