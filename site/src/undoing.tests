@@ -3,6 +3,7 @@ import shading { Vec2, vec2 }
 import ./bench { Bench }
 import ./designs { Design }
 import ./hand { Refusal, Tool }
+import ./helpers { stitch }
 import ./report { Report }
 import ./sweaters { Sweater }
 import ./world { Command, World }
@@ -175,6 +176,61 @@ test "a painting is still there after the helper has fetched fifty more sweaters
   for _ in 0..50 { state.obey(:next_sweater) }
   state.obey(:undo)
   expect state.job.colors() == painting
+}
+
+// ## When yarn is lacking
+
+// Undo has to be refused in these words, and leave everything as it was.
+fn expect_refusal(edit state: World, words: Str) {
+  state.obey(:set_hands_free(true))
+  before = copy state
+  expect state.obey(:undo) fails refusal and refusal.message() == words
+  expect state.job == before.job and Report.of(state) == Report.of(before)
+}
+
+test "once it's unraveling, Make do can't be undone, and the painting before it is kept" {
+  (has_spots, lacking) = each((true, "10,251"), (false, "10,425"))
+  var state = World()
+  state.obey(:set_mirror(true))
+  if has_spots { dab(edit state, :madder, stitch(120, 30)) }
+  painting = copy state.job.colors()
+  commands: List<Command> = [:choose_sweater(:icelandic), :make_do, :play_or_pause]
+  for command in commands { state.obey(command) }
+  for _ in 0..2 {
+    expect_refusal(edit state, "That would leave the pattern short of {lacking} indigo.")
+    expect Report.of(state).can_undo
+  }
+
+  state.obey(:start_over)
+  state.obey(:undo)
+  expect state.job.colors() == painting
+  expect Report.of(state).message()
+    == "This pattern is short of {lacking} indigo, so the pink stripes have no yarn."
+  state.obey(:choose_sweater(:fair_isle))
+  expect state.job.spare.get(:madder) == if has_spots { 1288 } else { 1482 }
+}
+
+test "once it's unraveling, Match my yarn can't be undone" {
+  var state = World()
+  state.obey(:choose_recoloring(:swap))
+  dab(edit state, :sky, stitch(120, 30))
+  state.obey(:match_yarn)
+  state.obey(:play_or_pause)
+  expect_refusal(edit state, "That would leave the pattern short of 13,204 sky.")
+}
+
+test "paint that the needles have reached stays, and the step before it is undone" {
+  var state = World()
+  fox = copy state.job.colors()
+  dab(edit state, :madder, stitch(120, 30))
+  state.obey(:choose_width(:fine))
+  dab(edit state, :gold, stitch(217, 123))
+  painting = copy state.job.colors()
+  state.obey(:play_or_pause)
+  state.obey(:undo)
+  expect painting[..1400] != fox[..1400] and state.job.colors() == painting[..1400] + fox[1400..]
+  expect List.filled_by(40_000, k => k).count(k => state.job.colors()[k] != painting[k]) == 97
+  expect state.job.spare.get(:madder) == 1482 and not Report.of(state).can_undo
 }
 
 // ## The table
