@@ -268,10 +268,64 @@ fn Job.draft_of(self, colors: [Yarn]) -> Draft {
 
 pub fn Job.can_undo(self) -> Bool { @history.can_undo() }
 
+// A number of steps back. Unlike an Int in an `any`, it has no limit.
+spec data Depth { count: Int }
+
+// The chart that there was some steps ago, and the steps that came before it.
+spec fn Job.rewound(self, count: Int) -> (Draft, undo.History<Draft>)? {
+  if count <= 0 { return (@draft_of(@colors()), @history) }
+  (later, steps) = try @rewound(count - 1)
+  step_back(later, steps)
+}
+
+// Only claims use this, but a spec function can't make a call that edits.
+fn step_back(later: Draft, history: undo.History<Draft>) -> (Draft, undo.History<Draft>)? {
+  var earlier = later, steps = history
+  if steps.undo(edit earlier) { (earlier, steps) } else { none }
+}
+
+// This chart, if each stitch that can still change had the color that it had some steps ago. It's
+// none if that was on another sheet.
+spec fn Job.taken_back(self, count: Int) -> [Yarn]? {
+  (earlier, _) = try @rewound(count)
+  if earlier.sheet != @sheet { return none }
+  @colors()[..@first_free_place()] + earlier.colors[@first_free_place()..]
+}
+
+// Whether none of the latest steps would give a stitch that can still change another color.
+spec fn Job.is_too_late_for(self, count: Int) -> Bool {
+  every back in 1..=count { @taken_back(back) is some(colors) and colors == @colors() }
+}
+
 // Takes back the latest step that it isn't too late for, and returns false if there's none.
 pub fn Job.undo(edit self, pieces: Layout) -> ignorable Bool {
+  spec before = old self
+  spec held = before.machine.stock
+
   // A step is only used up if something is taken back.
-  claim if result { @colors() != (old self).colors() } else { identical(self, old self) }
+  claim if succeeds and result { @colors() != before.colors() } else { identical(self, before) }
+
+  // It takes that step whole, or not at all if there isn't the yarn. It never goes on to an older
+  // one.
+  claim every back: Depth {
+    if back.count >= 1
+        and before.is_too_late_for(back.count - 1)
+        and before.taken_back(back.count) is some(colors)
+        and colors != before.colors() {
+      if held.has_begun and not is_enough(held.original, colors) {
+        fails
+      } else {
+        succeeds and @colors() == colors
+      }
+    }
+  }
+
+  // Whatever it does, a stitch that it changes gets a color that it once had.
+  claim @colors() == before.colors() or any back: Depth {
+    before.rewound(back.count) is some((earlier, _)) and every place, color in @colors() {
+      color == earlier.colors[place] or color == before.colors()[place]
+    }
+  }
 
   // A painting that was replaced comes back whole, so its job starts over.
   var steps = @history, earlier = @draft_of(@colors())

@@ -233,6 +233,74 @@ test "paint that the needles have reached stays, and the step before it is undon
   expect state.job.spare.get(:madder) == 1482 and not Report.of(state).can_undo
 }
 
+// The needles have reached the first of these from the start, and the second by the first stall.
+const spots: List<Vec2> = [hem, stitch(202, 123), stitch(120, 30), forehead]
+
+type Spot = Int where 0 <= it < 4
+type Change = dab(Yarn, Spot) | swap(Yarn, Spot) | sweater(Sweater) | match_yarn | make_do
+type LateMove = dab(Yarn, Spot) | swap(Yarn, Spot) | knit | undo
+
+// `charts` has the chart from before each step, as a model of Undo's own.
+fn make(edit state: World, edit charts: List<List<Yarn>>, change: Change) {
+  before = copy state.job.colors()
+  state.obey(if change is :swap(_, _) { :choose_recoloring(:swap) } else { :choose_width(:fine) })
+  match change {
+    :dab(color, spot) | :swap(color, spot) => dab(
+      edit state,
+      color,
+      spots[spot],
+    ) catch Refusal(_) {}
+    :sweater(sweater) => state.obey(:choose_sweater(sweater))
+    :match_yarn => state.obey(:match_yarn)
+    :make_do => state.obey(:make_do)
+  }
+
+  if state.job.colors() != before { charts.push(before) }
+}
+
+fn check_undo(edit state: World, edit charts: List<List<Yarn>>) {
+  (now, stock) = (copy state.job.colors(), copy state.job.machine.stock)
+  fixed = stock.knitted.size + 1400
+  if charts.is_empty() { return }
+  step = charts.find_last_where(chart => chart[fixed..] != now[fixed..]) else {
+    expect_refusal(edit state, "That part is knitted, or its stitches are on their way.")
+    return
+  }
+
+  wanted = now[..fixed] + charts[step][fixed..]
+  for color in Yarn.all {
+    lacking = wanted.count(it => it == color) - stock.original.count(it => it == color)
+    if lacking <= 0 { continue }
+    expect_refusal(
+      edit state,
+      "That would leave the pattern short of {lacking.with_commas()} {color.name}.",
+    )
+    return
+  }
+
+  state.obey(:undo)
+  charts.truncate(step)
+  expect state.job.colors() == wanted and Report.of(state).can_undo == not charts.is_empty()
+}
+
+test "once it's unraveling, Undo does what the model says, whatever was done before" (
+  early: [Change; 4],
+  late: [LateMove; 5],
+) {
+  set_time_limit(5m)
+  var state = World(), charts = List<List<Yarn>>()
+  for change in early[..] + [Change.make_do] { make(edit state, edit charts, change) }
+  state.obey(:play_or_pause)
+  for move in late[..] + [LateMove.undo, :undo] {
+    match move {
+      :dab(color, spot) => make(edit state, edit charts, :dab(color, spot))
+      :swap(color, spot) => make(edit state, edit charts, :swap(color, spot))
+      :knit => state.step(20)
+      :undo => check_undo(edit state, edit charts)
+    }
+  }
+}
+
 // ## The table
 
 test "the next sweater is unraveled on the table that someone has built" {
