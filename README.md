@@ -12,7 +12,7 @@ A sweater of 50,000 stitches lies on a table, and comes apart from the neck down
 - **Fill or Swap,** which are beside the three brushes. Fill gives the chosen yarn to the patch that you press. Swap makes the color that you press and the chosen yarn trade places all over the new sweater. Rest the pointer on the chart, and the stitches that would change light up with green dots.
 - **Mirror,** which is the switch beside them, paints both sides at once. A brush or a Fill then does on the other side of the sweater what it does on this one.
 - **Match my yarn** when the pattern is short. It keeps the picture, and gives it the colors that suit the old sweater best. "Make do" can finish the job.
-- **Undo** a stroke, a Fill, a Swap, a "Match my yarn", a "Make do", or the choice that replaced a painting. Undo passes over paint that the needles have reached, and says so if that's all there is. A replaced painting comes back whole, with its old sweater, so the knitting starts over.
+- **Undo** a stroke, a Fill, a Swap, a "Match my yarn", a "Make do", or the choice that replaced a painting. A replaced painting comes back whole, with its old sweater, so the knitting starts over.
 - **Draw a thread** by dragging from a ring or a spool. Threads run one way, beads take the shortest route, and a thread that ends on bare table makes a new junction.
 - **Add a spool, or snip** anything but the first and last rings. The stitches on what you snip go back on the old sweater, and so do those whose way to the needles led through it. Once you've changed the table by hand, it's kept for the next sweater.
 - **Mend a stall.** A red ring marks what's stuck, and a dashed spool or shortcut shows what would help. Take that advice, or find a way of your own.
@@ -53,6 +53,11 @@ A stitch's twin is in the same row, as far from the right edge of the grid as th
 - A stroke or a Fill is one step for Undo, with both of its sides. If the switch is turned during a stroke, the rest of that stroke follows it.
 - Once unraveling has begun, a twin that can no longer change stays as it is. A Fill is refused unless there's yarn for both sides. A brush that runs dry paints in the order of knitting, so its two sides stop in the same row, and may differ in that row.
 
+### Undo, once unraveling has begun
+- It takes the latest step that would give an earlier color back to a stitch that can still change. So it passes over paint that the needles have wholly reached, and says that it's too late if that's all there is.
+- If there's yarn for it, every stitch that can still change gets its color from before that step.
+- If there isn't, it's refused in the same words as a Fill. It then changes nothing, keeps all its steps, leaves Hands-free and a stroke that's being made alone, and doesn't go on to an older step. After "Start over", that step can be undone.
+
 ### Keys and pointers
 - The shortcuts in the help work with the focus on a closed list too, and their keys choose nothing from it, even with Shift. The arrows and other letters do choose from it. An open list keeps every key for itself.
 
@@ -76,8 +81,10 @@ These are about one job, which is one old sweater being knitted into one new one
 - Once unraveling has begun, nothing can change the next 1,400 stitches.
 - Each move of the brush paints only the stitches that it passes over, and with Mirror on, their twins. It paints all of those that can still change, unless its color runs out during the knitting. Then it paints the ones that will be knitted soonest.
 - Which stitches the brush passes over is only tested, and so is whether a press begins a stroke. A press that's well below all the rows that can still change is refused, and dragging on from there paints nothing.
-- Once unraveling has begun, no stroke or Undo leaves a color short. A brush runs dry, and Undo makes do, so it may not bring back the chart that there was.
-- An Undo that changes no stitch keeps all its steps. What any other brings back, and how many steps it uses up, are only tested.
+- Once unraveling has begun, no stroke or Undo leaves a color short. A brush runs dry, and Undo is refused.
+- A stitch that Undo changes gets the color that it had before one of Undo's steps.
+- Among the steps since the design was chosen, Undo takes the latest that would change a stitch that can still change, and gives all such stitches their colors from before it. If unraveling has begun and there isn't the yarn for that, it's refused, and takes no older step.
+- An Undo that changes no stitch keeps all its steps, and one that's refused for lack of yarn changes nothing at all. That the right charts are kept as steps, how many an Undo uses up, bringing back a replaced painting and the words of a refusal are only tested.
 
 **Recoloring.**
 - A patch has exactly the stitches that can be reached from the pressed one, through its color, by steps between neighbors on the grid that can still change. Fill gives them the chosen yarn, and with Mirror on, those of their twins that can still change. It changes no others.
@@ -122,7 +129,7 @@ The proofs set no useful limit on how long a wait may last.
 - Beads use threads that lead back like any others. One whose only way on is a thread that it has taken stops, and goes on once the needles knit or the table changes.
 - A stall's cause and advice are right, and taking the advice at each stall finishes the knitting. That's tried for every sweater with every design, with each thread back between the first three rings, for random stripes, and after random changes to the threads. On a full table there may be no advice, and the stall then says that the table is full. If no cause could be found, it would say that the color "isn't getting through". The tests fail if that happens, or if the limit on digging is reached.
 - Taking every piece of advice, in waits as well as stalls, finishes the knitting, and advice that's left alone changes nothing about how the stitches move. That's tried on tables with random snips and very long threads, beside a second machine that's never asked for advice.
-- Undo leads back to a painting whatever has been chosen since, and nothing in the bars takes away a table that was built by hand.
+- Undo agrees with a slow model, after random changes before and during the knitting. It leads back to a painting whatever has been chosen since, though that may take a "Start over", and nothing in the bars takes away a table that was built by hand.
 - A ring or a spool can only be put on the part of the table that a window of any shape shows.
 - Zoomed out, in any window from 640 × 360 or 360 × 640 up, neither bar covers any of the table, the counts are clear of the starting table's rings and spools, and every control is in reach. The table doesn't shift when the message changes, and a message that's too long for its box would scroll. That's tried in 49 windows, with a mouse and with a touch screen, in Chromium's fonts.
 - What the pointer is on is what's drawn under it, in a window of any size and at any zoom.

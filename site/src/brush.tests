@@ -57,7 +57,7 @@ test "undoing leaves alone the paint that has been knitted" {
   expect work.colors() == painted[..1400] + fox_job(pieces).colors()[1400..]
 }
 
-test "undoing makes do, if the knitted paint took yarn that the earlier design needs" {
+test "undoing is refused, if the knitted paint took yarn that the earlier design needs" {
   pieces = Layout()
   var work = fox_job(pieces)
   (fox, spare) = (copy work.colors(), work.spare.get(:madder))
@@ -74,8 +74,9 @@ test "undoing makes do, if the knitted paint took yarn that the earlier design n
     if stall.find(work.machine)?.mend is some(advice) { work.mend(advice) }
   }
 
-  work.undo(pieces)
-  expect work.colors()[..2000] == painted[..2000] and work.spare.get(:madder) == 0
-  changed = List.filled_by(38_000, k => k + 2000).filter(at => work.colors()[at] != fox[at])
-  expect changed.size == 2000 - hem - spare and changed.all(at => fox[at] == :madder)
+  before = copy work
+  expect work.undo(pieces) fails account
+    and account.color == :madder
+    and account.shortage() == 2000 - hem - spare
+  expect work == before
 }

@@ -297,7 +297,8 @@ spec fn Job.is_too_late_for(self, count: Int) -> Bool {
   every back in 1..=count { @taken_back(back) is some(colors) and colors == @colors() }
 }
 
-// Takes back the latest step that it isn't too late for, and returns false if there's none.
+// Takes back the latest step that it isn't too late for, and returns false if there's none. Once
+// unraveling has begun, it fails with the account of the first color that this would leave short.
 pub fn Job.undo(edit self, pieces: Layout) -> ignorable Bool {
   spec before = old self
   spec held = before.machine.stock
@@ -329,8 +330,15 @@ pub fn Job.undo(edit self, pieces: Layout) -> ignorable Bool {
 
   // A painting that was replaced comes back whole, so its job starts over.
   var steps = @history, earlier = @draft_of(@colors())
-  if not steps.undo(edit earlier) { return false }
+  spec var depth = Depth { count: 1 }
+  if not steps.undo(edit earlier) {
+    prove before.taken_back(depth.count) is none
+    return false
+  }
+
+  prove identical(before.rewound(depth.count), some((earlier, steps)))
   if earlier.sheet != @sheet and earlier.colors != @colors() {
+    prove before.taken_back(depth.count) is none
     restarted = Job(pieces, earlier.sweater, earlier.design, earlier.colors, @machine.bench)
     self = Job { ..restarted, sheet: earlier.sheet, history: steps }
     return true
@@ -338,35 +346,26 @@ pub fn Job.undo(edit self, pieces: Layout) -> ignorable Bool {
 
   // This stops at the start of the sheet, since going further would throw away what's painted on
   // it.
+  fixed = @first_free_place()
   while earlier.sheet == @sheet {
-    invariant identical(self, old self)
+    invariant identical(self, before)
+      and depth.count >= 1
+      and before.is_too_late_for(depth.count - 1)
+    invariant identical(before.rewound(depth.count), some((earlier, steps)))
 
-    colors = @nearest_to(earlier.colors)
+    colors = @colors()[..fixed] + earlier.colors[fixed..]
+    prove before.taken_back(depth.count) is some(wanted) and wanted == colors
     if colors != @colors() {
+      if @machine.stock.has_begun and @first_shortage_in(colors) is some(account) { fail account }
       @recolor(pieces, colors)
       @history = steps
       return true
     }
 
+    spec depth = Depth { count: depth.count + 1 }
     if not steps.undo(edit earlier) { break }
   }
 
+  prove before.taken_back(depth.count) is none
   false
-}
-
-// As much of an earlier design as can still be had. Paint that has been knitted stays, and may have
-// used yarn that the earlier design counted on.
-fn Job.nearest_to(self, earlier: [Yarn]) -> List<Yarn> {
-  claim result.size == piece.new_size
-  claim result[..@first_free_place()] == @colors()[..@first_free_place()]
-  claim if @machine.stock.has_begun {
-    is_enough(@machine.stock.original, result)
-  } else {
-    result == earlier[..piece.new_size]
-  }
-
-  fixed = @first_free_place()
-  joined = @colors()[..fixed] + earlier[fixed..piece.new_size]
-  proof shortage.a_start_that_fits_is_supplied(joined, @supply, fixed)
-  if @machine.stock.has_begun { shortage.make_do(joined, @supply) } else { joined }
 }

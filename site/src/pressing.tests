@@ -235,3 +235,21 @@ test "the browser doesn't ask before a reload if only Mirror was turned on, and 
   wait(200ms)
   expect tab.browser_messages() == [] and not tab.is_checked("Mirror")
 }
+
+test "an Undo that lacks the yarn says so, and can be pressed again" {
+  set_time_limit(10m)
+  tab = open_table()
+  tab.click("Mirror")
+  drag(tab, [stitch(120, 30)])
+  tab.type("Old sweater", "icelandic")
+  for label in ["Make do", "Unravel"] {
+    wait(100ms)
+    tab.click(label)
+  }
+
+  spare = tab.texts(css(".skein"))
+  tab.click("Undo")
+  wait(100ms)
+  expect tab.is_visible("That would leave the pattern short of 10,251 indigo.")
+  expect tab.texts(css(".skein")) == spare and tab.is_enabled("Undo")
+}

@@ -114,6 +114,9 @@ pub fn World.obey(edit self, command: Command) {
     identical(@job, old @job) and identical(@helper, old @helper)
   }
 
+  // An Undo that lacks the yarn changes nothing at all.
+  claim if command is :undo and fails Refusal.short(_) { identical(self, old self) }
+
   before = @revision()
   @carry_out(command)
   if @revision() != before { (@stall, @helper) = (none, none) }
@@ -123,6 +126,8 @@ fn World.carry_out(edit self, command: Command) {
   claim if command is :set_mirror(is_on) {
     @hand.brush.is_mirrored == is_on and identical(self, World { ..old self, hand: @hand })
   }
+
+  claim if command is :undo and fails Refusal.short(_) { identical(self, old self) }
 
   match command {
     :play_or_pause => @play_or_pause()
@@ -187,12 +192,14 @@ fn World.mend(edit self) {
   @stall = none
 }
 
-// An undo ends the stroke that's being made, or the rest of that would have no step.
+// Unless it lacks yarn, an undo ends the stroke that's being made, or the rest of that would have
+// no step.
 fn World.undo(edit self) {
+  var undone = @job
+  is_undone = undone.undo(@layout) catch account { fail Refusal.short(account) }
   if @hand.grip is :painting(_) { @hand.withdraw() }
   if not @job.can_undo() { return }
-  var undone = @job
-  if not undone.undo(@layout) { fail Refusal.too_late }
+  if not is_undone { fail Refusal.too_late }
   if undone.sheet == @job.sheet { @job = undone } else { @lay_out(undone) }
 }
 
