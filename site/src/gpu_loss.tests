@@ -1,7 +1,9 @@
 // What's left when the browser takes its GPU away.
+import shading { vec2 }
 import test_tabs { BrowserTab, css, wait }
 import ./helpers {
-  color_at, counts_shown, drag, look, open_large_table, status, stitch, unravel_to_first_stall,
+  color_at, counts_shown, drag, is_lit_near, look, open_large_table, open_table, status, stitch,
+  unravel_to_first_stall,
 }
 
 with test_tabs
@@ -47,4 +49,42 @@ test "a job can be finished though the GPU is lost twice while the tab is hidden
   }
 
   expect status(tab) == "Finished: a sweater and a scarf, with not one stitch left over."
+}
+
+// The GPU is away for some seconds, once or twice over. The tab is hidden from one time to another,
+// counted in seconds from the first loss, which the page may or may not have seen in between.
+fn lose_gpu_around(tab: BrowserTab, away: Duration, losses: Int, hidden: (Int, Int)) {
+  for second in 0..=20 {
+    if second == hidden.0 { tab.hide() }
+    if second == hidden.1 { tab.show() }
+    if second % 10 == 0 and second / 10 < losses { tab.lose_gpu(missing_for: away) }
+    wait(1s)
+  }
+}
+
+test "whenever the GPU comes and goes and the tab is hidden, all is as it was left" {
+  set_time_limit(10m)
+  junction = vec2(900, 860)
+  tab = open_table()
+  drag(tab, [spot])
+  drag(tab, [vec2(835, 530), junction])
+  tab.click("Unravel")
+  wait(2s)
+  tab.click("Pause")
+  wait(100ms)
+  left = tab.screen()
+  for hidden in [(0, 1), (0, 9), (0, 11), (0, 20), (1, 20), (9, 20)] {
+    for (away, losses) in [(0s, 1), (5s, 1), (5s, 2)] {
+      tab.set_frame_rate(1)
+      lose_gpu_around(tab, away, losses, hidden)
+      expect tab.screen() == left
+    }
+
+    tab.set_frame_rate(20)
+    wait(1s)
+    expect has_spot(tab) and is_lit_near(tab, junction + vec2(15, 0))
+  }
+
+  tab.click("Undo")
+  expect not has_spot(tab) and tab.is_disabled("Undo")
 }
