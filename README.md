@@ -136,6 +136,7 @@ The proofs set no useful limit on how long a wait may last.
 - Strokes along a row, Fill, Swap and their marks agree with slow models, for random presses before and during the knitting, with Mirror on and off. "Match my yarn" agrees with one for every sweater with every design, and for small random charts.
 - Every shortcut does what the help says from either closed list, a switch or a button, and chooses from no list.
 - A pinch changes nothing on the table, unless its first finger had begun to drag alone. The keys do all that the mouse does.
+- If the browser takes its GPU away, the table is drawn again once there's another, with the painting, the table, the knitting and Undo's steps as they were. That's tried with the tab hidden and shown before, during and after one loss or two.
 - The clock and the pointer drive the table as they should, the bars show what the `Report` says, and the sweaters, chart, mark, Mirror's line, threads, beads, rings, spools, needles and glasses are in the picture. No proof covers what's drawn. It has only been run on Chromium's software GPU.
 
 ## The code

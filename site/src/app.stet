@@ -16,6 +16,7 @@ import ./world { World }
 
 var screen: HTMLCanvasElement? = none
 var has_gpu: Bool? = none
+var gpus_lost = 0
 
 // A browser may take its GPU away, as after a long sleep, and then have none for a while.
 task find_gpu {
@@ -24,6 +25,7 @@ task find_gpu {
     if @has_gpu == true {
       await gpu.lost()
       @has_gpu = none
+      @gpus_lost += 1
     }
 
     await sleep(2s)
@@ -35,17 +37,18 @@ task find_gpu {
 task play {
   run while @screen is some(canvas)
 
-  var state = World(), picture: Scene? = none
+  var state = World(), picture: Scene? = none, losses_seen = @gpus_lost
   var last_frame = await Window.next_frame()
   loop {
     // A hidden tab gets no frames, so the gap is limited.
     now = await Window.next_frame()
     seconds = F32(min(now - last_frame, 250.0) / 1000.0)
     last_frame = now
-    if @has_gpu != true {
-      picture = none
-      continue
-    }
+
+    // A GPU may have gone and another come in that gap, and a scene is only good on the one that
+    // it was made on.
+    if replace(edit losses_seen, @gpus_lost) != @gpus_lost { picture = none }
+    if @has_gpu != true { continue }
 
     graphics.resize_to_display(canvas)
     state.camera.resize(vec2(F32(canvas.client_width), F32(canvas.client_height)))
