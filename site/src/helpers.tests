@@ -121,3 +121,22 @@ pub fn drag(tab: BrowserTab, places: [Vec2]) {
   tab.pointer_up()
   wait(100ms)
 }
+
+pub fn press_times(tab: BrowserTab, key: Str, count: Int) {
+  for _ in 0..count { tab.press(key) }
+}
+
+// Steers the crosshair with the arrows, as someone who's watching it would.
+pub fn steer(tab: BrowserTab, to: Vec2) {
+  (x, y) = to_window(tab, to)
+  box = tab.bounding_box(css(".crosshair"))
+  ways = [
+    (x - box.x - box.width / 2.0, "left", "right"),
+    (y - box.y - box.height / 2.0, "up", "down"),
+  ]
+  for (gap, back, on) in ways {
+    (key, pixels) = (if gap < 0.0 { back } else { on }, gap.abs().round().to_int_clamped())
+    press_times(tab, key, pixels / 10)
+    press_times(tab, "shift+{key}", pixels % 10)
+  }
+}

@@ -2,15 +2,11 @@
 import shading { Vec2, vec2 }
 import test_tabs { BrowserTab, css, role, wait }
 import ./helpers {
-  color_at, drag, is_lit_near, look, open_hands_free, open_table, point_at, stitch, to_window,
-  yarn_at,
+  color_at, drag, is_lit_near, look, open_hands_free, open_table, point_at, press_times, steer,
+  stitch, yarn_at,
 }
 
 with test_tabs
-
-fn press_times(tab: BrowserTab, key: Str, count: Int) {
-  for _ in 0..count { tab.press(key) }
-}
 
 test "the chart can be painted with only a keyboard" {
   set_time_limit(10m)
@@ -25,21 +21,6 @@ test "the chart can be painted with only a keyboard" {
   tab.press("space")
   wait(100ms)
   expect tab.texts(css(".skein"))[4] != "1,373 spare"
-}
-
-// Steers the crosshair with the arrows, as someone who's watching it would.
-fn steer(tab: BrowserTab, to: Vec2) {
-  (x, y) = to_window(tab, to)
-  box = tab.bounding_box(css(".crosshair"))
-  ways = [
-    (x - box.x - box.width / 2.0, "left", "right"),
-    (y - box.y - box.height / 2.0, "up", "down"),
-  ]
-  for (gap, back, on) in ways {
-    (key, pixels) = (if gap < 0.0 { back } else { on }, gap.abs().round().to_int_clamped())
-    press_times(tab, key, pixels / 10)
-    press_times(tab, "shift+{key}", pixels % 10)
-  }
 }
 
 fn drag_by_keys(tab: BrowserTab, places: [Vec2]) {

@@ -1,6 +1,9 @@
 // What the keys and the other pointers do while one pointer is down on the table.
 import test_tabs { BrowserTab, TestColor, css, wait }
-import ./helpers { color_at, is_lit_near, look, open_large_table, point_at, stitch }
+import ./helpers {
+  color_at, finger_down, finger_move, is_lit_near, look, open_hands_free, open_large_table,
+  open_table, point_at, steer, stitch,
+}
 
 with test_tabs
 
@@ -42,4 +45,135 @@ test "a thread ends where the mouse lets go, though an arrow was tapped" {
   tab.pointer_up()
   look(tab)
   expect [-15, 15].all(across => is_lit_near(tab, junction + vec2(F32(across), 0)))
+}
+
+// ## Each pointer, and all that could get in its way
+
+type Holder = mouse | finger | keys
+
+fn Holder.press(self, tab: BrowserTab, at: Vec2) {
+  match self {
+    :mouse => {
+      point_at(tab, at)
+      tab.pointer_down()
+    }
+    :finger => finger_down(tab, at)
+    :keys => {
+      tab.press_in(css("canvas"), "left")
+      steer(tab, at)
+      tab.key_down("space")
+    }
+  }
+}
+
+fn Holder.move(self, tab: BrowserTab, to: Vec2) {
+  match self {
+    :mouse => point_at(tab, to)
+    :finger => finger_move(tab, to)
+    :keys => steer(tab, to)
+  }
+}
+
+fn Holder.lift(self, tab: BrowserTab) {
+  match self {
+    :mouse => tab.pointer_up()
+    :finger => tab.finger_up()
+    :keys => tab.key_up("space")
+  }
+}
+
+const table_keys: List<Text> = ["left", "right", "up", "down", "shift+up", "space", "+", "=", "-"]
+
+// Does all that can be done with the others, short of pressing on the table.
+fn Holder.disturb(self, tab: BrowserTab) {
+  if self != :keys {
+    // The focus may be anywhere, and Tab brings it back to the table.
+    for control in ["New design", "Mirror", "Hands-free"] {
+      tab.focus(control)
+      for key in table_keys { tab.press(key) }
+    }
+
+    tab.press("shift+tab")
+    expect tab.is_focused(css("canvas"))
+    for key in table_keys { tab.press(key) }
+    expect tab.count(css(".crosshair")) == 0
+  }
+
+  if self != :mouse {
+    point_at(tab, stitch(100, 30))
+    tab.scroll_by(css("canvas"), 0.0, -600.0)
+    tab.hover("Snip")
+  }
+}
+
+// Makes a stroke or a thread through three places.
+fn Holder.drag(self, tab: BrowserTab, places: [Vec2], is_disturbed: Bool) {
+  @press(tab, places[0])
+  for at in places[1..] {
+    @move(tab, at)
+    if is_disturbed { @disturb(tab) }
+  }
+
+  @lift(tab)
+  wait(100ms)
+}
+
+test "a stroke or a thread follows only the pointer that began it" {
+  set_time_limit(10m)
+  holder = each(Holder.all)
+  tab = open_hands_free(has_touch: true)
+  tab.click("Hands-free")
+  before = old_sweater(tab)
+  stroke = [stitch(80, 205), stitch(110, 215), stitch(140, 222)]
+  holder.drag(tab, stroke, false)
+  painted = tab.texts(css(".skein"))
+  tab.press("ctrl+z")
+  expect madder(tab) == "1,482 spare" and painted[2] != "1,482 spare"
+
+  holder.drag(tab, stroke, true)
+  expect tab.texts(css(".skein")) == painted
+  expect not tab.is_checked("Mirror") and not tab.is_checked("Hands-free")
+
+  (middle, end) = (vec2(835, 640), vec2(835, 760))
+  holder.drag(tab, [second_ring, middle, end], true)
+  expect old_sweater(tab) == before
+  expect [middle, middle.mix(end, 0.5), end + vec2(15, 0)].all(at => is_lit_near(tab, at))
+}
+
+test "the keys do nothing while the table is dragged or pinched, or a finger rests on it" {
+  set_time_limit(10m)
+  tab = open_hands_free(has_touch: true)
+  tab.click("Hands-free")
+  tab.focus(css("canvas"))
+  before = old_sweater(tab)
+  for (holder, has_second_finger) in [
+    (Holder.mouse, false),
+    (Holder.finger, false),
+    (Holder.finger, true),
+  ] {
+    holder.press(tab, junction)
+    if has_second_finger { finger_down(tab, junction - vec2(0, 80), finger: 2) }
+    for key in ["up", "space", "+"] { tab.press(key) }
+    expect tab.count(css(".crosshair")) == 0 and old_sweater(tab) == before
+    if has_second_finger { tab.finger_up(finger: 2) }
+    holder.lift(tab)
+    tab.press("up")
+    expect tab.count(css(".crosshair")) == 1
+  }
+}
+
+test "the keys work again after a touch is interrupted, or a menu keeps the mouse's lift" {
+  set_time_limit(10m)
+  tab = open_table()
+  tab.focus(css("canvas"))
+  if each(true, false) {
+    Holder.finger.press(tab, junction)
+    tab.cancel_touch()
+  } else {
+    Holder.mouse.press(tab, junction)
+    tab.fire_event(css("canvas"), "contextmenu")
+  }
+
+  tab.press("up")
+  expect tab.count(css(".crosshair")) == 1
 }
