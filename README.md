@@ -60,6 +60,8 @@ A stitch's twin is in the same row, as far from the right edge of the grid as th
 
 ### Keys and pointers
 - The shortcuts in the help work with the focus on a closed list too, and their keys choose nothing from it, even with Shift. The arrows and other letters do choose from it. An open list keeps every key for itself.
+- A stroke or a thread follows only the pointer that began it, which is the mouse, a finger or the crosshair. Another that presses on the table ends it, and one that only moves is ignored.
+- While the mouse's button or a finger is down on the table, the arrows, Space, + and − do nothing, wherever the focus is. They work again once it's lifted.
 
 ### Proved
 These are about one job, which is one old sweater being knitted into one new one. Starting over, changing the sweater or the design, or bringing back a replaced painting begins a new job, which never starts out paused. No proof covers how a click, a touch or a key becomes a command, or what's drawn.
@@ -135,6 +137,7 @@ The proofs set no useful limit on how long a wait may last.
 - What the pointer is on is what's drawn under it, in a window of any size and at any zoom.
 - Strokes along a row, Fill, Swap and their marks agree with slow models, for random presses before and during the knitting, with Mirror on and off. "Match my yarn" agrees with one for every sweater with every design, and for small random charts.
 - Every shortcut does what the help says from either closed list, a switch or a button, and chooses from no list.
+- A stroke or a thread by the mouse, a finger or the keys comes out the same while the others are used.
 - A pinch changes nothing on the table, unless its first finger had begun to drag alone. The keys do all that the mouse does.
 - If the browser takes its GPU away, the table is drawn again once there's another, with the painting, the table, the knitting and Undo's steps as they were. That's tried with the tab hidden and shown before, during and after one loss or two.
 - The clock and the pointer drive the table as they should, the bars show what the `Report` says, and the sweaters, chart, mark, Mirror's line, threads, beads, rings, spools, needles and glasses are in the picture. No proof covers what's drawn. It has only been run on Chromium's software GPU.

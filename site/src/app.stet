@@ -77,7 +77,10 @@ view Page() {
     class="dark"
     style.--top-bar="{bars.heights.top}px"
     style.--bottom-bar="{bars.heights.bottom}px"
-    on.keydown={help.hear(event)}
+    on.keydown={
+      surface.hold_back(event)
+      help.hear(event)
+    }
   >
     <Surface on.ready={@screen = value}/>
     if desk.latest is some(news) {

@@ -10,18 +10,31 @@ var place: Vec2? = none
 var is_shown = false
 pub var is_down = false
 
-pub fn key_down(event: KeyEvent) {
-  if event.ctrl or event.alt or event.meta { return }
+type Action = move(Vec2) | zoom(F64) | press
+
+fn action_of(event: KeyEvent) -> Action? {
+  if event.ctrl or event.alt or event.meta { return none }
   stride: F32 = if event.shift { 1 } else { 10 }
   match event.key {
-    "ArrowLeft" => move(vec2(-stride, 0))
-    "ArrowRight" => move(vec2(stride, 0))
-    "ArrowUp" => move(vec2(0, -stride))
-    "ArrowDown" => move(vec2(0, stride))
-    "+" | "=" => zoom(1.5)
-    "-" => zoom(1.0 / 1.5)
-    " " => if not event.repeat { press() }
-    else => return
+    "ArrowLeft" => :move(vec2(-stride, 0))
+    "ArrowRight" => :move(vec2(stride, 0))
+    "ArrowUp" => :move(vec2(0, -stride))
+    "ArrowDown" => :move(vec2(0, stride))
+    "+" | "=" => :zoom(1.5)
+    "-" => :zoom(1.0 / 1.5)
+    " " => :press
+    else => none
+  }
+}
+
+pub fn has_key(event: KeyEvent) -> Bool { action_of(event) is not none }
+
+pub fn key_down(event: KeyEvent) {
+  asked = action_of(event) else return
+  match asked {
+    :move(step) => move(step)
+    :zoom(scale) => zoom(scale)
+    :press => if not event.repeat { press() }
   }
 
   event.prevent_default()

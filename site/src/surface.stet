@@ -11,12 +11,28 @@ var pointers = gestures.Pointers.new()
 // has moved or lifted alone.
 var landing: Vec2? = none
 
+// The pointer that's down alone, and so may be making a stroke or a thread.
+var holder_id: Int? = none
+
+fn is_pressed() -> Bool { @pointers.count() > 0 }
+
+// A stroke or a thread follows only the pointer that began it, which may be the keys'.
+fn is_bystander(event: PointerEvent) -> Bool {
+  crosshair.is_down or (@holder_id is some(id) and id != event.id)
+}
+
+// While the table is pressed, the crosshair's keys do nothing, wherever the focus is.
+pub fn hold_back(event: KeyEvent) {
+  if is_pressed() and crosshair.has_key(event) { event.prevent_default() }
+}
+
 fn pixel_of(event: PointerEvent) -> Vec2 { vec2(F32(event.x), F32(event.y)) }
 
 // A second finger starts a pinch, so the first lets go of whatever it had.
 fn press(event: PointerEvent) {
   crosshair.hide()
   @pointers.press(event)
+  @holder_id = event.id
   if @pointers.count() > 1 or event.button != 0 {
     withdraw()
   } else if event.touch {
@@ -31,9 +47,8 @@ fn press_landing() {
   if @landing.take() is some(pixel) { send(:press(pixel)) }
 }
 
-// A mouse that's nudged doesn't spoil a stroke that's being made with the keys.
 fn move(event: PointerEvent) {
-  if crosshair.is_down { return }
+  if is_bystander(event) { return }
   crosshair.hide()
   if @pointers.move(event) is some(motion) {
     press_landing()
@@ -45,13 +60,21 @@ fn move(event: PointerEvent) {
 }
 
 fn lift(event: PointerEvent) {
+  if is_bystander(event) { return }
   @pointers.lift(event)
+  @holder_id = none
   press_landing()
   send(:lift)
 }
 
+fn cancel(event: PointerEvent) {
+  if is_bystander(event) { return }
+  @pointers.cancel(event)
+  withdraw()
+}
+
 fn withdraw() {
-  @landing = none
+  (@landing, @holder_id) = (none, none)
   send(:withdraw)
 }
 
@@ -64,14 +87,13 @@ pub view Surface(on.ready: HTMLCanvasElement) {
     on.pointerdown={press(event)}
     on.pointermove={move(event)}
     on.pointerup={lift(event)}
-    on.pointercancel={
-      @pointers.cancel(event)
-      withdraw()
-    }
-    on.pointerleave={withdraw()}
+    on.pointercancel={cancel(event)}
+    // The browser's menu may keep the mouse's lift, and the keys would wait for that.
+    on.contextmenu={if is_pressed() and not event.touch and not event.pen { cancel(event) }}
+    on.pointerleave={if not is_bystander(event) { withdraw() }}
     on.wheel.prevent={send(:gesture(gestures.wheel(event, always_zooms: true)))}
-    on.keydown={crosshair.key_down(event)}
-    on.keyup={crosshair.key_up(event)}
+    on.keydown={if not is_pressed() { crosshair.key_down(event) }}
+    on.keyup={if not is_pressed() { crosshair.key_up(event) }}
     on.blur={crosshair.hide()}
   ></canvas>
   <Crosshair/>
