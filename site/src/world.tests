@@ -40,6 +40,25 @@ test "painting what has been knitted is refused, and says why" {
   expect not state.job.can_undo()
 }
 
+test "the top bar says that you can still paint until 38,600 are knitted, and not after" {
+  set_time_limit(3m)
+  glowing = "Glowing stitches are wanted soon, and the rest wait on spools."
+  var state = World(), seen = Set<Int>()
+  state.obey(:play_or_pause)
+  while not state.job.machine.is_finished() {
+    knitted = state.job.machine.stock.knitted.size
+    state.step(if 38_400 < knitted < 38_800 { 0.004 } else { 0.25 })
+    state.obey(:mend)
+    news = Report.of(state)
+    if news.stage != :running { continue }
+    seen.add(news.whereabouts.knitted)
+    expect news.message()
+      == if news.whereabouts.knitted < 38_600 { "{glowing} You can still paint." } else { glowing }
+  }
+
+  expect seen.has(38_599) and seen.has(38_600)
+}
+
 test "making do can be undone, and starting over keeps the paint" {
   var state = World()
   state.obey(:choose_sweater(:argyle))
