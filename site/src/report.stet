@@ -4,6 +4,7 @@ import ./brush { Brush }
 import ./designs { Design }
 import ./hand { Tool }
 import ./machine
+import ./piece
 import ./recoloring { Recoloring }
 import ./stall { Stall }
 import ./stock { Account }
@@ -37,6 +38,7 @@ pub data Report {
   tool: Tool,
   brush: Brush,
   recoloring: Recoloring?,
+  can_paint: Bool,
   can_match_yarn: Bool,
   can_undo: Bool,
   has_own_work: Bool,
@@ -63,6 +65,9 @@ pub fn Report.of(state: World) -> Report {
   claim (result.stage is :short) == not stock.is_enough(held.original, held.pattern)
   claim if result.stage is :short | :ready { result.whereabouts.sweater == 50_000 }
   claim result.can_match_yarn == state.job.can_match_yarn()
+
+  // Some stitch of the new sweater can still change, until the next 1,400 reach the last of them.
+  claim result.can_paint == (result.whereabouts.knitted + 1400 < 40_000)
 
   // It only says that it's finished when not one stitch is left over.
   claim (result.stage is :finished) == (result.whereabouts.knitted == 50_000)
@@ -103,6 +108,7 @@ pub fn Report.of(state: World) -> Report {
     tool: state.hand.tool,
     brush: state.hand.brush,
     recoloring: state.hand.recoloring,
+    can_paint: work.first_free_place() < piece.new_size,
     can_match_yarn: work.can_match_yarn(),
     can_undo: work.can_undo(),
     has_own_work: state.hand.has_painted or state.hand.has_rewired,
@@ -139,6 +145,7 @@ fn callout_of(state: World) -> Callout? {
 
 pub fn Report.message(self) -> Text {
   claim if @stage is :short { @names_every_shortage(result) }
+  claim if @stage is :running { result.ends_with("You can still paint.") == @can_paint }
 
   match @stage {
     :short => "This pattern is short of {@shortages()}, so the pink stripes have no yarn."
