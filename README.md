@@ -76,6 +76,7 @@ These are about one job, which is one old sweater being knitted into one new one
 - Its four counts are those of the stitches themselves, and add up to 50,000. Each color's shortage and spare yarn are right for the pattern as it is now.
 - It says that the pattern is short exactly when it is, and its message then has an entry for every color that's short. The wording of an entry is only tested.
 - It says "Finished" exactly when all 50,000 are knitted.
+- While the knitting runs, its message ends with "You can still paint." exactly when some stitch of the new sweater can still change, which is until 38,600 are knitted.
 
 **The pattern.**
 - The scarf uses exactly what the design leaves. If the design is short, the scarf doesn't add to that.

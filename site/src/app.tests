@@ -250,6 +250,11 @@ test "left alone, it knits the fox and its scarf, and fetches the next sweater" 
   expect tab.is_visible("Starting in 3")
   tab.set_frame_rate(4)
   tab.click("10×")
+  expect becomes_true(
+    3m,
+    () => status(tab) == "Glowing stitches are wanted soon, and the rest wait on spools.",
+  )
+  expect 38_600 <= counts_shown(tab)[3] < 40_000
   expect becomes_true(3m, () => tab.is_visible("Next sweater"))
   tab.set_frame_rate(20)
   wait(1s)

@@ -150,8 +150,9 @@ pub fn Report.message(self) -> Text {
   match @stage {
     :short => "This pattern is short of {@shortages()}, so the pink stripes have no yarn."
     :ready => "There's enough of every color. Paint on the chart, or drag a thread from a ring."
-    :running =>
+    :running if @can_paint =>
       "Glowing stitches are wanted soon, and the rest wait on spools. You can still paint."
+    :running => "Glowing stitches are wanted soon, and the rest wait on spools."
     :waiting(wanted) => "Waiting: the needles want {wanted.name}."
     :stalled(stuck) =>
       "Stalled: the needles want {stuck.wanted.name}, {explain(stuck)}.{last_resort(stuck)}"

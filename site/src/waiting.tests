@@ -15,8 +15,8 @@ const third_ring = vec2(1030, 440)
 const silver_ring = vec2(1215, 500)
 const upper_left_spool = vec2(745, 170)
 
-const glowing =
-  "Glowing stitches are wanted soon, and the rest wait on spools. You can still paint."
+const glowing_late = "Glowing stitches are wanted soon, and the rest wait on spools."
+const glowing = "{glowing_late} You can still paint."
 
 fn table_with(sweater: Sweater, design: Design) -> World {
   var state = World()
@@ -233,8 +233,9 @@ fn Onlooker.watch(edit self, edit state: World) {
   } else if @twin.is_stalled() {
     expect news.message().starts_with("Stalled: the needles want {wanted.name}, ")
   } else {
+    running = if news.whereabouts.knitted < 38_600 { glowing } else { glowing_late }
     expect news.message()
-      == if seconds < 10 { glowing } else { "Waiting: the needles want {wanted.name}." }
+      == if seconds < 10 { running } else { "Waiting: the needles want {wanted.name}." }
   }
 
   expect has_advice(state) == (news.callout is not none)
