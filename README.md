@@ -63,6 +63,11 @@ A stitch's twin is in the same row, as far from the right edge of the grid as th
 - A stroke or a thread follows only the pointer that began it, which is the mouse, a finger or the crosshair. Another that presses on the table ends it, and one that only moves is ignored.
 - While the mouse's button or a finger is down on the table, the arrows, Space, + and − do nothing, wherever the focus is. They work again once it's lifted.
 
+### Limits
+- Zoomed in, Snip reaches well beyond the thread that's drawn.
+- In high contrast, the yarns' buttons lose their colors.
+- After two crashes of its GPU close together, Chromium gives the page none for about two minutes. The page says that it needs WebGPU until then, and goes on with nothing lost.
+
 ### Proved
 These are about one job, which is one old sweater being knitted into one new one. Starting over, changing the sweater or the design, or bringing back a replaced painting begins a new job, which never starts out paused. No proof covers how a click, a touch or a key becomes a command, or what's drawn.
 
