@@ -92,7 +92,7 @@ These are about one job, which is one old sweater being knitted into one new one
 - Once unraveling has begun, no stroke or Undo leaves a color short. A brush runs dry, and Undo is refused.
 - A stitch that Undo changes gets the color that it had before one of Undo's steps.
 - Among the steps since the design was chosen, Undo takes the latest that would change a stitch that can still change, and gives all such stitches their colors from before it. If unraveling has begun and there isn't the yarn for that, it's refused, and takes no older step.
-- An Undo that changes no stitch keeps all its steps, and one that's refused for lack of yarn changes nothing at all. That the right charts are kept as steps, how many an Undo uses up, bringing back a replaced painting and the words of a refusal are only tested.
+- An Undo that changes no stitch keeps all its steps, and one that's refused for lack of yarn changes nothing at all. That the right charts are kept as steps, how many an Undo uses up, that the table takes up the chart which Undo has worked out, bringing back a replaced painting and the words of a refusal are only tested.
 
 **Recoloring.**
 - A patch has exactly the stitches that can be reached from the pressed one, through its color, by steps between neighbors on the grid that can still change. Fill gives them the chosen yarn, and with Mirror on, those of their twins that can still change. It changes no others.
