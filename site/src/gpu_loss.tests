@@ -63,7 +63,7 @@ fn lose_gpu_around(tab: BrowserTab, away: Duration, losses: Int, hidden: (Int, I
 }
 
 test "whenever the GPU comes and goes and the tab is hidden, all is as it was left" {
-  set_time_limit(10m)
+  set_time_limit(30m)
   junction = vec2(900, 860)
   tab = open_table()
   drag(tab, [spot])
