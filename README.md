@@ -64,6 +64,7 @@ A stitch's twin is in the same row, as far from the right edge of the grid as th
 - While the mouse's button or a finger is down on the table, the arrows, Space, + and − do nothing, wherever the focus is. They work again once it's lifted.
 
 ### Limits
+- Choosing a design doesn't ask first, even during the knitting. So a key that chooses from a list starts the knitting over: the arrows or a letter that's no shortcut in a closed list, and any letter in an open one.
 - Zoomed in, Snip reaches well beyond the thread that's drawn.
 - In high contrast, the yarns' buttons lose their colors.
 - After two crashes of its GPU close together, Chromium gives the page none for about two minutes. The page says that it needs WebGPU until then, and goes on with nothing lost.
