@@ -1,11 +1,12 @@
 import shading { Vec2, vec2 }
 import test_tabs { BrowserTab, becomes_true, css, open_tab, wait }
 import ./bench { Bench, ThreadId }
-import ./yarn { Yarn }
-import ./helpers {
+import ./testing/places { bare_table, brow, first_ring, second_ring, upper_left_spool }
+import ./testing/tabs {
   color_at, counts_shown, drag, is_lit_near, look, open_hands_free, open_table, point_at, status,
   yarn_at, yarn_of,
 }
+import ./yarn { Yarn }
 
 with test_tabs
 
@@ -60,8 +61,8 @@ test "the new pattern is charted on paper, with a scarf of the leftovers" {
   set_time_limit(10m)
   tab = open_table()
   look(tab)
-  (forehead, moon) = (color_at(tab, vec2(1552, 215)), color_at(tab, vec2(1552, 135)))
-  expect forehead.r > forehead.g + 50 and moon.g > moon.b + 40
+  (fur, moonlight) = (color_at(tab, brow), color_at(tab, vec2(1552, 135)))
+  expect fur.r > fur.g + 50 and moonlight.g > moonlight.b + 40
 
   scarf = List.filled_by(20, k => color_at(tab, vec2(1320 + F32(k) * 4, 556)))
   expect scarf.any(seen => seen.g > seen.r + 20) and scarf.any(seen => seen.r > seen.b + 60)
@@ -144,7 +145,7 @@ test "the pointer paints the chart, and the stroke can be undone" {
   tab.click("Paint in moss")
   drag(tab, [vec2(1500, 215), vec2(1600, 215)])
   look(tab)
-  painted = color_at(tab, vec2(1552, 215))
+  painted = color_at(tab, brow)
   expect painted.g > painted.r + 20 and tab.texts(css(".skein"))[4] != "1,373 spare"
 
   tab.click("Undo")
@@ -154,9 +155,9 @@ test "the pointer paints the chart, and the stroke can be undone" {
 
 test "a thread, a junction and a spool can be added, and snipped away" {
   set_time_limit(10m)
-  (middle, junction, spool) = (vec2(868, 695), vec2(900, 860), vec2(540, 850))
+  (middle, junction, spool) = (vec2(868, 695), bare_table, vec2(540, 850))
   tab = open_table()
-  drag(tab, [vec2(835, 530), middle, junction])
+  drag(tab, [second_ring, middle, junction])
   tab.click("Spool")
   drag(tab, [spool])
   drag(tab, [vec2(300, 300)])
@@ -185,7 +186,6 @@ test "the controls fit a laptop, a tablet and a phone" {
 
 test "a stall shows where it is and what would mend it" {
   set_time_limit(10m)
-  entry = vec2(660, 400)
   tab = open_table()
   tab.click("10×")
   tab.click("Unravel")
@@ -194,7 +194,7 @@ test "a stall shows where it is and what would mend it" {
     == "Stalled: the needles want cream, but the moss ahead of it has nowhere to go."
   look(tab)
   expect List
-    .filled_by(5, k => color_at(tab, entry - vec2(0, 22 + F32(k))))
+    .filled_by(5, k => color_at(tab, first_ring - vec2(0, 22 + F32(k))))
     .any(seen => seen.r > seen.g + 60)
 
   // The button is in the middle of a dashed green ring, which is 28 pixels in radius here.
@@ -218,7 +218,7 @@ test "a stall shows where it is and what would mend it" {
 
 test "a long wait is told of, and then shows where it is and what would mend it" {
   set_time_limit(10m)
-  (spool, network) = (vec2(745, 170), Bench.starter())
+  (spool, network) = (upper_left_spool, Bench.starter())
   tab = open_table()
   tab.type("Old sweater", "argyle")
   tab.type("New design", "sheep")
@@ -264,11 +264,11 @@ test "left alone, it knits the fox and its scarf, and fetches the next sweater" 
   expect yarn_at(tab, vec2(285, 500)) is none and wound_yarn(tab).is_empty()
 
   // The knitting is far brighter than its chart.
-  (forehead, moon) = (color_at(tab, vec2(1552, 215)), color_at(tab, vec2(1552, 135)))
-  expect yarn_of(forehead) == :madder
-    and forehead.r > 160
-    and yarn_of(moon) == :gold
-    and moon.r > 190
+  (fur, moonlight) = (color_at(tab, brow), color_at(tab, vec2(1552, 135)))
+  expect yarn_of(fur) == :madder
+    and fur.r > 160
+    and yarn_of(moonlight) == :gold
+    and moonlight.r > 190
   expect List
     .filled_by(12, k => color_at(tab, vec2(1320 + F32(k) * 7, 556)))
     .any(seen => seen.r > 190)
@@ -283,7 +283,7 @@ test "hands-free finishes the sheep with a thread that leads back, and leaves th
   tab = open_table()
   tab.type("Old sweater", "argyle")
   tab.type("New design", "sheep")
-  drag(tab, [vec2(835, 530), vec2(800, 400), middle, vec2(720, 400), vec2(660, 400)])
+  drag(tab, [second_ring, vec2(800, 400), middle, vec2(720, 400), first_ring])
   tab.click("Hands-free")
   tab.set_frame_rate(4)
   tab.click("10×")
@@ -354,8 +354,8 @@ test "the needles lie ready, and the right-hand glass shows the fox's eye" {
       .any(seen => seen.r > seen.g + 60)
   }
 
-  (eye, brow) = (color_at(tab, vec2(1567, 800)), color_at(tab, vec2(1552, 700)))
-  expect eye.b > eye.r + 25 and brow.r > brow.b + 50
+  (eye, fur) = (color_at(tab, vec2(1567, 800)), color_at(tab, vec2(1552, 700)))
+  expect eye.b > eye.r + 25 and fur.r > fur.b + 50
 }
 
 test "a pinch zooms in" {
@@ -380,14 +380,14 @@ test "the browser asks before a reload loses a painting or a table, and not if t
 
   // The painting is still there to undo to.
   tab.click("Paint in moss")
-  drag(tab, [vec2(1552, 215)])
+  drag(tab, [brow])
   tab.type("New design", "sunrise")
   wait(100ms)
   tab.reload()
   wait(200ms)
   expect tab.browser_messages() == ["Leave site?"]
 
-  drag(tab, [vec2(835, 530), vec2(900, 860)])
+  drag(tab, [second_ring, bare_table])
   tab.reload()
   expect tab.browser_messages() == ["Leave site?", "Leave site?"]
 }

@@ -1,4 +1,4 @@
-import ./trials { simple_bench, stripes }
+import ./testing/machines { simple_bench, stripes }
 
 fn running(ticks: Int) -> Machine {
   pattern = stripes([(:sky, 3000), (:gold, 500)])

@@ -2,6 +2,7 @@ import shading { vec2 }
 import ./bench { Bench }
 import ./shortage
 import ./stall
+import ./testing/places { brow }
 import ./yarn { Tally }
 
 fn fox_job(pieces: Layout) -> Job { Job.ready_made(pieces, :fair_isle, :fox, Bench.starter()) }
@@ -15,11 +16,11 @@ test "a dab paints the stitches under the brush and no others, and takes them fr
   pieces = Layout()
   var work = fox_job(pieces)
   (before, spare) = (copy work.colors(), work.spare.get(:moss))
-  Brush { color: :moss }.stroke(edit work, pieces, vec2(1552, 215), vec2(1552, 215))
+  Brush { color: :moss }.stroke(edit work, pieces, brow, brow)
 
   changed = List.filled_by(40_000, k => k).filter(place => work.colors()[place] != before[place])
   expect 90 <= changed.size <= 100 and work.spare.get(:moss) == spare - changed.size
-  expect changed.all(place => (pieces.new_position(place) - vec2(1552, 215)).length() <= 11)
+  expect changed.all(place => (pieces.new_position(place) - brow).length() <= 11)
 }
 
 test "painting can make a shortage before unraveling begins, and undoing it mends that" {
@@ -63,7 +64,7 @@ test "undoing is refused, if the knitted paint took yarn that the earlier design
   (fox, spare) = (copy work.colors(), work.spare.get(:madder))
 
   // The fox's madder moves to the hem, where 2,000 more stitches of it are then knitted.
-  hem = fox[..2000].count(color => color == :madder)
+  in_hem = fox[..2000].count(color => color == :madder)
   painted = List.filled(2000, Yarn.madder)
     + fox[2000..].map(color => if color == :madder { Yarn.gold } else { color })
   work.recolor(pieces, shortage.make_do(painted, Tally.of(work.machine.stock.original)))
@@ -77,6 +78,6 @@ test "undoing is refused, if the knitted paint took yarn that the earlier design
   before = copy work
   expect work.undo(pieces) fails account
     and account.color == :madder
-    and account.shortage() == 2000 - hem - spare
+    and account.shortage() == 2000 - in_hem - spare
   expect work == before
 }

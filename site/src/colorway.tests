@@ -1,16 +1,10 @@
 // What "Match my yarn" does to a chart.
 import ./designs { Design }
-import ./helpers { stitch }
 import ./report { Report }
 import ./sweaters { Sweater }
+import ./testing/places { moon, stitch }
+import ./testing/worlds { differences, message, move_to, press_at, table_with }
 import ./world { World }
-
-fn table_with(sweater: Sweater, design: Design) -> World {
-  var state = World()
-  state.obey(:choose_sweater(sweater))
-  state.obey(:choose_design(design))
-  state
-}
 
 // Presses the button, and returns what became of each color.
 fn match_yarn(edit state: World) -> List<Yarn> {
@@ -22,8 +16,7 @@ fn match_yarn(edit state: World) -> List<Yarn> {
 }
 
 fn is_short_of(state: World, lacking: Str) -> Bool {
-  Report.of(state).message()
-    == "This pattern is short of {lacking}, so the pink stripes have no yarn."
+  message(state) == "This pattern is short of {lacking}, so the pink stripes have no yarn."
 }
 
 test "there are 720 colorways" { expect Set.of(colorways.all).size == 720 }
@@ -37,7 +30,7 @@ test "the Icelandic's fox trades indigo and cream, and making do finishes the jo
 
   matched = copy state.job.colors()
   state.obey(:make_do)
-  expect List.filled_by(40_000, k => k).count(k => state.job.colors()[k] != matched[k]) == 526
+  expect differences(state, matched).size == 526
   for _ in 0..2 { state.obey(:undo) }
   expect is_short_of(state, "10,425 indigo") and Report.of(state).can_match_yarn
 }
@@ -68,11 +61,11 @@ test "Hands-free never matches the yarn, and doing so counts as painting" {
 
 test "matching the yarn in the middle of a stroke is a step of its own" {
   var state = table_with(:icelandic, :fox)
-  state.obey(:press(state.camera.to_window(stitch(55, 123))))
+  press_at(edit state, moon)
   dabbed = copy state.job.colors()
   state.obey(:match_yarn)
   matched = copy state.job.colors()
-  state.obey(:move(state.camera.to_window(stitch(100, 30))))
+  move_to(edit state, stitch(100, 30))
   expect state.job.colors() == matched
   state.obey(:undo)
   expect state.job.colors() == dabbed

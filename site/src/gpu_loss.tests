@@ -1,18 +1,17 @@
 // What's left when the browser takes its GPU away.
 import shading { vec2 }
 import test_tabs { BrowserTab, css, wait }
-import ./helpers {
-  color_at, counts_shown, drag, is_lit_near, look, open_large_table, open_table, status, stitch,
+import ./testing/places { bare_table, left_sleeve, second_ring }
+import ./testing/tabs {
+  color_at, counts_shown, drag, is_lit_near, look, open_large_table, open_table, status,
   unravel_to_first_stall,
 }
 
 with test_tabs
 
-const spot = stitch(120, 30)
-
 fn has_spot(tab: BrowserTab) -> Bool {
   look(tab)
-  seen = color_at(tab, spot)
+  seen = color_at(tab, left_sleeve)
   seen.r > seen.b + 40
 }
 
@@ -27,7 +26,7 @@ fn lose_gpu_while_hidden(tab: BrowserTab) {
 test "a job can be finished though the GPU is lost twice while the tab is hidden" {
   set_time_limit(10m)
   tab = open_large_table()
-  drag(tab, [spot])
+  drag(tab, [left_sleeve])
   lose_gpu_while_hidden(tab)
   expect has_spot(tab) and tab.texts(css(".skein"))[2] == "1,385 spare"
 
@@ -64,10 +63,9 @@ fn lose_gpu_around(tab: BrowserTab, away: Duration, losses: Int, hidden: (Int, I
 
 test "whenever the GPU comes and goes and the tab is hidden, all is as it was left" {
   set_time_limit(30m)
-  junction = vec2(900, 860)
   tab = open_table()
-  drag(tab, [spot])
-  drag(tab, [vec2(835, 530), junction])
+  drag(tab, [left_sleeve])
+  drag(tab, [second_ring, bare_table])
   tab.click("Unravel")
   wait(2s)
   tab.click("Pause")
@@ -82,7 +80,7 @@ test "whenever the GPU comes and goes and the tab is hidden, all is as it was le
 
     tab.set_frame_rate(20)
     wait(1s)
-    expect has_spot(tab) and is_lit_near(tab, junction + vec2(15, 0))
+    expect has_spot(tab) and is_lit_near(tab, bare_table + vec2(15, 0))
   }
 
   tab.click("Undo")

@@ -1,8 +1,5 @@
 import shading { vec2 }
-import ./helpers { stitch }
-
-const first_ring = vec2(660, 400)
-const second_ring = vec2(835, 530)
+import ./testing/places { first_ring, moon, second_ring }
 
 test "a thread that's let go over the bottom bar leaves no ring hidden there" {
   pieces = Layout()
@@ -32,18 +29,18 @@ test "a Fill may use the very last of a yarn, and letting go doesn't say that it
 
   // The moon's 1,602 stitches would leave 201 of sky.
   var colors = copy work.colors()
-  night = List.filled_by(40_000, k => k).filter(place => colors[place] == :indigo)
-  for place in night[..201 + lacking] { colors[place] = :sky }
+  indigo = List.filled_by(40_000, k => k).filter(place => colors[place] == :indigo)
+  for place in indigo[..201 + lacking] { colors[place] = :sky }
   work.recolor(pieces, colors)
   work.begin()
 
   held.choose_recoloring(:fill)
   held.brush.color = :sky
   if lacking == 0 {
-    held.press(stitch(55, 123), edit work, pieces)
+    held.press(moon, edit work, pieces)
     expect work.spare.get(:sky) == 0
   } else {
-    expect held.press(stitch(55, 123), edit work, pieces) fails Refusal.short(_)
+    expect held.press(moon, edit work, pieces) fails Refusal.short(_)
     expect work.colors() == colors
   }
 

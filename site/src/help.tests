@@ -1,7 +1,8 @@
 // The shortcuts that the help lists.
 import test_tabs { BrowserTab, becomes_true, css, wait }
-import ./helpers {
-  counts_shown, drag, open_large_table, open_table, status, stitch, unravel_to_first_stall,
+import ./testing/places { left_sleeve }
+import ./testing/tabs {
+  counts_shown, drag, open_large_table, open_table, status, unravel_to_first_stall,
 }
 
 with test_tabs
@@ -85,7 +86,7 @@ test "wherever the focus is, every shortcut does what the help says, and chooses
   tab = open_table()
   tab.set_frame_rate(4)
   tab.click("10×")
-  drag(tab, [stitch(120, 30)])
+  drag(tab, [left_sleeve])
   tab.focus(control)
   for k, shortcut in listed(tab) {
     if shortcut.key == "m" {

@@ -1,5 +1,5 @@
 import ./routes
-import ./trials { simple_bench, stripes }
+import ./testing/machines { simple_bench, stripes }
 
 // Which of three spools is chosen for a bead of gold. They hold some stripes, and the nearest is
 // first.

@@ -1,9 +1,10 @@
 // What can be done on the table with no mouse.
 import shading { Vec2, vec2 }
 import test_tabs { BrowserTab, css, role, wait }
-import ./helpers {
+import ./testing/places { bare_table, brow, forehead, lower_left_spool, moon, second_ring, stitch }
+import ./testing/tabs {
   color_at, drag, is_lit_near, look, open_hands_free, open_table, point_at, press_times, steer,
-  stitch, yarn_at,
+  yarn_at,
 }
 
 with test_tabs
@@ -44,9 +45,9 @@ test "the keys do with each tool what the mouse does" {
   tab.press("left")
   strokes: List<(Text, List<Vec2>)> = [
     ("5", [vec2(1500, 215), vec2(1600, 215)]),
-    ("t", [vec2(835, 530), middle, junction]),
+    ("t", [second_ring, middle, junction]),
     ("s", [spool]),
-    ("x", [vec2(700, 730)]),
+    ("x", [lower_left_spool]),
   ]
   for (key, places) in strokes {
     tab.press(key)
@@ -57,7 +58,7 @@ test "the keys do with each tool what the mouse does" {
   if by_keys { steer(tab, vec2(50, 460)) } else { point_at(tab, vec2(50, 460)) }
   wait(2s)
   look(tab)
-  painted = color_at(tab, vec2(1552, 215))
+  painted = color_at(tab, brow)
   expect painted.g > painted.r + 20
   expect [middle, junction + vec2(15, 0), spool + vec2(0, 48)].all(at => is_lit_near(tab, at))
   expect not is_lit_near(tab, vec2(700, 778))
@@ -81,10 +82,7 @@ fn tab_back_to_table(tab: BrowserTab) {
 test "Fill and Swap can be chosen and used with only a keyboard" {
   set_time_limit(10m)
   tab = open_table()
-  presses = [
-    ("Swap", "4", stitch(85, 123), "138 spare"),
-    ("Fill", "6", stitch(55, 123), "1,740 spare"),
-  ]
+  presses = [("Swap", "4", forehead, "138 spare"), ("Fill", "6", moon, "1,740 spare")]
   for (tool, yarn, at, madder) in presses {
     tab_to(tab, tool)
     tab.press("enter")
@@ -150,8 +148,8 @@ test "after a click, Space doesn't press where a crosshair that isn't shown woul
   tab = open_table()
   tab.focus(css("canvas"))
   tab.press("left")
-  steer(tab, vec2(1552, 215))
-  drag(tab, [vec2(900, 860)])
+  steer(tab, brow)
+  drag(tab, [bare_table])
   expect tab.count(css(".crosshair")) == 0
   tab.press("5")
   tab.press("space")

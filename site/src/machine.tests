@@ -1,6 +1,6 @@
 import shading { Vec2, vec2 }
 import ./bench { Kind }
-import ./trials { gold_under_sky, run, settle, simple_bench, stripes }
+import ./testing/machines { gold_under_sky, run, settle, simple_bench, stripes }
 
 test "stitches that come in the right order need no spool, and are knitted one to a tick" {
   colors = stripes([(:gold, 2000), (:sky, 2000)])

@@ -3,68 +3,21 @@ import shading { Vec2, vec2 }
 import ./brush { Width }
 import ./designs { Design }
 import ./hand { Refusal }
-import ./helpers { stitch }
 import ./report { Report }
 import ./sweaters { Sweater }
+import ./testing/places { forehead, left_sleeve, right_sleeve, stitch }
+import ./testing/worlds {
+  Square, differences, fresh_table, knit_to_the_end, marked, message, move_to, paint,
+  pause_at_first_stall, press_at, spare, square_of, table_with,
+}
 import ./world { Command, World }
 import ./yarn { Yarn }
 
-// A stitch's row and column, counted from 1 at the top left.
-data Square { row: Int, column: Int }
-
-const left_sleeve = stitch(120, 30)
-const right_sleeve = stitch(120, 217)
-
-// Mirror is turned on first, so it has to outlast the choices.
-fn mirrored(sweater: Sweater, design: Design) -> World {
-  var state = World()
-  state.obey(:set_hands_free(false))
-  state.obey(:set_mirror(true))
-  state.obey(:choose_sweater(sweater))
-  state.obey(:choose_design(design))
-  state
-}
-
-fn pause_at_first_stall(edit state: World) {
-  state.obey(:play_or_pause)
-  while state.stall is none { state.step(0.25) }
-  state.obey(:play_or_pause)
-}
-
-fn square_of(state: World, place: Int) -> Square {
-  cell = state.layout.new_sweater.cells[place]
-  Square { row: Int(cell.row) + 1, column: Int(cell.column) + 1 }
-}
-
 fn Square.twin(self) -> Square { Square { row: @row, column: 247 - @column } }
-
-fn Square.middle(self) -> Vec2 { stitch(@row, @column) }
-
-fn changes(state: World, before: [Yarn]) -> List<Square> {
-  List
-    .filled_by(40_000, k => Int(k))
-    .filter(place => state.job.colors()[place] != before[place])
-    .map(place => square_of(state, place))
-}
-
-// Presses at the first of some places, lets go at the last, and returns the stitches that changed.
-fn paint(edit state: World, color: Yarn, places: [Vec2]) -> List<Square> {
-  before = copy state.job.colors()
-  state.obey(:choose_color(color))
-  state.obey(:press(state.camera.to_window(places[0])))
-  for at in places[1..] { state.obey(:move(state.camera.to_window(at))) }
-  state.obey(:lift)
-  changes(state, before)
-}
 
 // How many of some stitches the medium brush would cover at a place.
 fn count_near(squares: [Square], at: Vec2) -> Int {
   squares.count(square => (square.middle() - at).length() <= 11)
-}
-
-// The spare stitches of indigo, cream, madder, gold, moss and sky.
-fn spare(state: World) -> List<Int> {
-  Yarn.all.map(color => Int(Report.of(state).spare.get(color)))
 }
 
 // ## The switch
@@ -85,8 +38,8 @@ test "turning Mirror on or off changes no stitch, is no step, and leaves Hands-f
 }
 
 test "Mirror stays on whatever else is chosen" {
-  var state = mirrored(:fair_isle, :fox)
-  _ = paint(edit state, :madder, [left_sleeve])
+  var state = table_with(:fair_isle, :fox, is_mirrored: true)
+  paint(edit state, :madder, [left_sleeve])
   commands: List<Command> = [
     :next_sweater,
     :undo,
@@ -104,7 +57,7 @@ test "Mirror stays on whatever else is chosen" {
 // ## A brush
 
 test "a dab paints both sleeves as one step, and only one once Mirror is off" {
-  var state = mirrored(:fair_isle, :fox)
+  var state = table_with(:fair_isle, :fox, is_mirrored: true)
   fox = copy state.job.colors()
   changed = paint(edit state, :madder, [left_sleeve])
   expect changed.size == 194 and spare(state) == [2305, 1447, 1288, 1784, 1373, 1803]
@@ -118,7 +71,7 @@ test "a dab paints both sleeves as one step, and only one once Mirror is off" {
 }
 
 test "the two sides may overlap, and the tip of the collar is painted alone" {
-  var state = mirrored(:fair_isle, :fox)
+  var state = table_with(:fair_isle, :fox, is_mirrored: true)
   expect paint(edit state, :sky, [stitch(55, 122)]).size == 130
   expect spare(state) == [2131, 1427, 1482, 1914, 1373, 1673]
   collar = paint(edit state, :madder, [stitch(8, 155)])
@@ -127,13 +80,13 @@ test "the two sides may overlap, and the tip of the collar is painted alone" {
 }
 
 test "the tip of the collar isn't painted from the other side, where it has no twins" {
-  var state = mirrored(:fair_isle, :fox)
+  var state = table_with(:fair_isle, :fox, is_mirrored: true)
   collar = paint(edit state, :madder, [stitch(8, 92)])
   expect collar.size == 86 and count_near(collar, stitch(8, 155)) == 43
 }
 
 test "a dab on what's the chosen yarn already still paints the twins" {
-  var state = mirrored(:argyle, :sheep)
+  var state = table_with(:argyle, :sheep, is_mirrored: true)
   before = spare(state)
   changed = paint(edit state, :gold, [stitch(45, 85)])
   expect changed.size == 97 and count_near(changed, stitch(45, 162)) == 97
@@ -142,25 +95,20 @@ test "a dab on what's the chosen yarn already still paints the twins" {
 
 test "a dab at the first stall paints both sleeves, and the job is finished with both spots" {
   set_time_limit(3m)
-  var fresh = mirrored(:fair_isle, :fox), state = World()
+  var fresh = table_with(:fair_isle, :fox, is_mirrored: true), state = fresh_table()
   spots = paint(edit fresh, :madder, [left_sleeve])
-  state.obey(:set_hands_free(false))
   pause_at_first_stall(edit state)
   state.obey(:set_mirror(true))
   expect paint(edit state, :madder, [left_sleeve]) == spots and spots.size == 194
 
   state.obey(:play_or_pause)
-  while Report.of(state).stage != :finished {
-    state.step(0.25)
-    state.obey(:mend)
-  }
-
+  knit_to_the_end(edit state)
   expect state.job.machine.stock.knitted[..40_000] == fresh.job.colors()
 }
 
 // At the first stall, the needles have ordered row 187 up to its 73rd column, and the rows below.
 test "in the row that's partly ordered, a brush paints whichever twins can still change" {
-  var state = mirrored(:fair_isle, :fox)
+  var state = table_with(:fair_isle, :fox, is_mirrored: true)
   pause_at_first_stall(edit state)
   expect square_of(state, state.job.first_free_place()) == Square { row: 187, column: 74 }
   changed = paint(edit state, :madder, [stitch(187, each(65, 182))])
@@ -170,24 +118,24 @@ test "in the row that's partly ordered, a brush paints whichever twins can still
 }
 
 test "a brush that runs dry stops in the same row on both sides, and says so" {
-  var state = mirrored(:fair_isle, :fox)
+  var state = table_with(:fair_isle, :fox, is_mirrored: true)
   state.obey(:play_or_pause)
   state.obey(:choose_width(:broad))
   fox = copy state.job.colors()
   expect paint(edit state, :sky, [stitch(140, 25), stitch(80, 40)]) fails Refusal.dry
-  changed = changes(state, fox)
+  changed = differences(state, fox)
   expect changed.size == 1803 and spare(state)[5] == 0
   last_row = changed.map(square => square.row).min()
   expect changed.all(square => square.row == last_row or changed.has(square.twin()))
 }
 
 test "a stroke follows the switch when that's turned halfway, and is still one step" {
-  var state = mirrored(:fair_isle, :fox)
+  var state = table_with(:fair_isle, :fox, is_mirrored: true)
   fox = copy state.job.colors()
-  state.obey(:press(state.camera.to_window(left_sleeve)))
+  press_at(edit state, left_sleeve)
   state.obey(:set_mirror(false))
-  state.obey(:move(state.camera.to_window(stitch(100, 30))))
-  changed = changes(state, fox)
+  move_to(edit state, stitch(100, 30))
+  changed = differences(state, fox)
   expect changed.count(square => square.column > 123) == 97 and changed.size > 400
   state.obey(:undo)
   expect state.job.colors() == fox and not Report.of(state).can_undo
@@ -195,19 +143,11 @@ test "a stroke follows the switch when that's turned halfway, and is still one s
 
 // ## Fill and Swap
 
-fn marked(state: World) -> List<Square> {
-  preview = state.preview() else return []
-  List
-    .filled_by(40_000, k => Int(k))
-    .filter(place => preview[place] != state.job.colors()[place])
-    .map(place => square_of(state, place))
-}
-
 test "a Fill marks and recolors the twins of its patch, and doesn't spread from them" {
-  var state = mirrored(:argyle, :sheep)
+  var state = table_with(:argyle, :sheep, is_mirrored: true)
   sheep = copy state.job.colors()
   state.obey(:choose_recoloring(:fill))
-  state.obey(:move(state.camera.to_window(stitch(45, 85))))
+  move_to(edit state, stitch(45, 85))
   both = marked(state)
   state.obey(:set_mirror(false))
   sun = marked(state)
@@ -216,15 +156,14 @@ test "a Fill marks and recolors the twins of its patch, and doesn't spread from 
 
   state.obey(:set_mirror(true))
   expect paint(edit state, :madder, [stitch(45, 85)]) == both
-  expect Report.of(state).message()
-    == "This pattern is short of 413 madder, so the pink stripes have no yarn."
+  expect message(state) == "This pattern is short of 413 madder, so the pink stripes have no yarn."
   state.obey(:undo)
   expect state.job.colors() == sheep and not Report.of(state).can_undo
 }
 
 test "a Fill of one sleeve's stripe does the other's too, and can mend a shortage" {
-  var state = mirrored(:fair_isle, :stripes)
-  expect Report.of(state).message().starts_with("This pattern is short of 167 cream,")
+  var state = table_with(:fair_isle, :stripes, is_mirrored: true)
+  expect message(state).starts_with("This pattern is short of 167 cream,")
   state.obey(:choose_recoloring(:fill))
   changed = paint(edit state, :gold, [stitch(170, 20)])
   expect changed.size == 222
@@ -233,14 +172,14 @@ test "a Fill of one sleeve's stripe does the other's too, and can mend a shortag
 }
 
 test "a Fill of what's the chosen yarn already does nothing, though its twins are another color" {
-  var state = mirrored(:argyle, :sheep)
+  var state = table_with(:argyle, :sheep, is_mirrored: true)
   state.obey(:choose_recoloring(:fill))
   expect paint(edit state, :gold, [stitch(45, 85)]) == [] and marked(state) == []
   expect not Report.of(state).can_undo
 }
 
 test "once it has begun, a Fill is refused if there's only yarn for one side" {
-  var state = mirrored(:argyle, :sheep)
+  var state = table_with(:argyle, :sheep, is_mirrored: true)
   sheep = copy state.job.colors()
   state.obey(:play_or_pause)
   state.obey(:choose_recoloring(:fill))
@@ -254,9 +193,9 @@ test "once it has begun, a Fill is refused if there's only yarn for one side" {
 }
 
 test "in the row that's partly ordered, a Fill leaves the twins that can't change" {
-  var state = mirrored(:fair_isle, :fox)
+  var state = table_with(:fair_isle, :fox, is_mirrored: true)
   pause_at_first_stall(edit state)
-  _ = paint(edit state, :madder, [stitch(187, 182)])
+  paint(edit state, :madder, [stitch(187, 182)])
   state.obey(:choose_recoloring(:fill))
   changed = paint(edit state, :sky, [stitch(187, 182)])
   expect changed.filter(square => square.row >= 187)
@@ -265,18 +204,18 @@ test "in the row that's partly ordered, a Fill leaves the twins that can't chang
 }
 
 test "a Swap changes the same stitches as with Mirror off" {
-  var state = mirrored(:fair_isle, :fox)
+  var state = table_with(:fair_isle, :fox, is_mirrored: true)
   state.obey(:choose_recoloring(:swap))
-  changed = paint(edit state, :gold, [stitch(85, 123)])
+  changed = paint(edit state, :gold, [forehead])
   state.obey(:undo)
   state.obey(:set_mirror(false))
-  expect changed.size == 7988 and paint(edit state, :gold, [stitch(85, 123)]) == changed
+  expect changed.size == 7988 and paint(edit state, :gold, [forehead]) == changed
 }
 
 test "Swap, Match my yarn, Make do and Undo take no notice of Mirror on a lopsided chart" {
-  var state = mirrored(:fair_isle, :sheep)
+  var state = table_with(:fair_isle, :sheep, is_mirrored: true)
   state.obey(:set_mirror(false))
-  _ = paint(edit state, :madder, [left_sleeve])
+  paint(edit state, :madder, [left_sleeve])
   state.obey(:choose_recoloring(:swap))
   command =
     each(Command.press(state.camera.to_window(stitch(45, 85))), :match_yarn, :make_do, :undo)
@@ -340,7 +279,7 @@ test "any stroke does what the model says, with Mirror on or off, and is one ste
   late: [Sweep; 3],
 ) {
   set_time_limit(5m)
-  var state = mirrored(sweater, design)
+  var state = table_with(sweater, design, is_mirrored: true)
   for sweep in early { check_sweep(edit state, sweep) }
   state.obey(:make_do)
   state.obey(:play_or_pause)

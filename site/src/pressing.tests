@@ -1,17 +1,15 @@
 // Fill, Swap, Mirror and "Match my yarn" on the page.
 import shading { Vec2, vec2 }
 import test_tabs { BrowserTab, TestColor, css, wait }
-import ./helpers {
+import ./testing/places { forehead, left_sleeve, moon, night, right_sleeve, stitch }
+import ./testing/tabs {
   color_at, drag, finger_down, finger_move, look, open_hands_free, open_table, point_at, status,
-  stitch, to_window,
+  to_window,
 }
 
 with test_tabs
 
-const moon = stitch(55, 123)
-const forehead = stitch(85, 123)
 const low_moon = stitch(135, 95)
-const night = stitch(100, 30)
 
 fn chosen(tab: BrowserTab) -> List<Text> {
   wait(100ms)
@@ -160,9 +158,6 @@ test "the help explains all four, and in a small window it opens at its top and 
 
 // ## Mirror
 
-const left_sleeve = stitch(120, 30)
-const right_sleeve = stitch(120, 217)
-
 // Whether there's a pale line in the night above the moon, on the fox's forehead and in the trees.
 fn line_shown(tab: BrowserTab, x: F32) -> List<Bool> {
   [stitch(30, 123), forehead, stitch(178, 123)].map(at => [-1, 1].any(aside => {
@@ -240,7 +235,7 @@ test "an Undo that lacks the yarn says so, and can be pressed again" {
   set_time_limit(10m)
   tab = open_table()
   tab.click("Mirror")
-  drag(tab, [stitch(120, 30)])
+  drag(tab, [left_sleeve])
   tab.type("Old sweater", "icelandic")
   for label in ["Make do", "Unravel"] {
     wait(100ms)

@@ -2,27 +2,20 @@
 import shading { Vec2, vec2 }
 import extra/gestures { Motion }
 import ./designs { Design }
-import ./helpers { stitch }
 import ./report { Report }
 import ./sweaters { Sweater }
+import ./testing/places { forehead, moon, night, stitch }
+import ./testing/worlds {
+  Square, fresh_table, knit_to_the_end, marked, message, move_to, paint, pause_at_first_stall,
+  press_at, spare, square_of, table_with,
+}
 import ./world { Command, World }
 
-const moon = stitch(55, 123)
-const forehead = stitch(85, 123)
-const night = stitch(100, 30)
 const too_late = "That part is knitted, or its stitches are on their way."
-
-fn fresh_table() -> World {
-  var state = World()
-  state.obey(:set_hands_free(false))
-  state
-}
 
 fn at_first_stall() -> World {
   var state = fresh_table()
-  state.obey(:play_or_pause)
-  while state.stall is none { state.step(0.25) }
-  state.obey(:play_or_pause)
+  pause_at_first_stall(edit state)
   expect state.job.machine.stock.knitted.size == 3396 and state.job.first_free_place() == 4796
   state
 }
@@ -30,36 +23,28 @@ fn at_first_stall() -> World {
 // What came of a press: how many stitches changed, or what was said.
 type Outcome = changed(Int) | said(Text)
 
-// Presses at the first of some places on the table, and lets go at the last.
-fn press(edit state: World, choice: Recoloring, color: Yarn, places: [Vec2]) -> Outcome {
+fn recolor(edit state: World, choice: Recoloring, color: Yarn, places: [Vec2]) -> Outcome {
   before = copy state.job.colors()
   state.obey(:choose_recoloring(choice))
-  state.obey(:choose_color(color))
-  state.obey(:press(state.camera.to_window(places[0]))) catch refusal {
+  squares = paint(edit state, color, places) catch refusal {
     expect state.job.colors() == before
     state.obey(:lift)
     return :said(refusal.message())
   }
 
-  for at in places[1..] { state.obey(:move(state.camera.to_window(at))) }
-  state.obey(:lift)
-  :changed(List.filled_by(before.size, k => k).count(k => state.job.colors()[k] != before[k]))
+  :changed(squares.size)
 }
 
 fn color_of(state: World, at: Vec2) -> Yarn {
   state.job.colors()[state.layout.new_sweater.place_at(at) else panic("there's a stitch there")]
 }
 
-fn spare(state: World) -> List<Int> {
-  Yarn.all.map(color => Int(Report.of(state).spare.get(color)))
-}
-
 test "Fill recolors one patch, whatever it's dragged over, and is one step to undo" {
   var state = fresh_table()
   fox = copy state.job.colors()
-  expect press(edit state, :fill, :sky, [moon, forehead]) == :changed(1602)
+  expect recolor(edit state, :fill, :sky, [moon, forehead]) == :changed(1602)
   expect spare(state) == [2131, 1427, 1482, 3386, 1373, 201]
-  expect press(edit state, :fill, :sky, [moon]) == :changed(0)
+  expect recolor(edit state, :fill, :sky, [moon]) == :changed(0)
   state.obey(:undo)
   expect state.job.colors() == fox and not Report.of(state).can_undo
 }
@@ -67,20 +52,19 @@ test "Fill recolors one patch, whatever it's dragged over, and is one step to un
 test "before unraveling, Fill may leave the pattern short" {
   var state = fresh_table()
   cream = state.job.colors().map(color => color == :cream)
-  expect press(edit state, :fill, :moss, [night]) == :changed(17_640)
+  expect recolor(edit state, :fill, :moss, [night]) == :changed(17_640)
   expect state.job.colors().map(color => color == :cream) == cream
   expect [stitch(105, 104), stitch(105, 143)].all(eye => color_of(state, eye) == :indigo)
-  expect Report.of(state).message()
-    == "This pattern is short of 16,267 moss, so the pink stripes have no yarn."
+  expect message(state) == "This pattern is short of 16,267 moss, so the pink stripes have no yarn."
 }
 
 test "Swap trades two colors, and a second Swap trades them back" {
   var state = fresh_table()
   fox = copy state.job.colors()
-  expect press(edit state, :swap, :gold, [forehead]) == :changed(7988)
+  expect recolor(edit state, :swap, :gold, [forehead]) == :changed(7988)
   expect color_of(state, forehead) == :gold and color_of(state, moon) == :madder
   expect spare(state) == [2131, 1427, 138, 3128, 1373, 1803]
-  expect press(edit state, :swap, :gold, [moon]) == :changed(7988)
+  expect recolor(edit state, :swap, :gold, [moon]) == :changed(7988)
   expect state.job.colors() == fox
 
   state.obey(:undo)
@@ -93,7 +77,7 @@ test "a patch doesn't cross the gap between the body and a sleeve" {
   var state = fresh_table()
   state.obey(:choose_design(:stripes))
   before = copy state.job.colors()
-  expect press(edit state, :fill, :gold, [stitch(190, 123)]) == :changed(946)
+  expect recolor(edit state, :fill, :gold, [stitch(190, 123)]) == :changed(946)
   for place, color in state.job.colors() {
     expect color == before[place] or (state.layout.new_position(place).x - 1552).abs() < 136
   }
@@ -104,10 +88,10 @@ test "a patch doesn't cross the gap between the body and a sleeve" {
 test "once it has begun, what's ordered stays, and a press that would run short is refused" {
   var state = at_first_stall()
   fox = copy state.job.colors()
-  expect press(edit state, :fill, :gold, [stitch(200, 123)]) == :said(too_late)
-  expect press(edit state, :fill, :gold, [stitch(175, 112)]) == :changed(702)
+  expect recolor(edit state, :fill, :gold, [stitch(200, 123)]) == :said(too_late)
+  expect recolor(edit state, :fill, :gold, [stitch(175, 112)]) == :changed(702)
   expect spare(state) == [2131, 1427, 1482, 1082, 1373, 2505]
-  expect press(edit state, :swap, :gold, [forehead])
+  expect recolor(edit state, :swap, :gold, [forehead])
     == :said("That would leave the pattern short of 186 madder.")
   state.obey(:undo)
   expect state.job.colors() == fox and not Report.of(state).can_undo
@@ -117,19 +101,15 @@ test "a Swap during the knitting spares the hem, and the job is finished in the 
   set_time_limit(3m)
   var state = at_first_stall()
   fox = copy state.job.colors()
-  expect press(edit state, :fill, :moss, [night])
+  expect recolor(edit state, :fill, :moss, [night])
     == :said("That would leave the pattern short of 16,267 moss.")
   expect not Report.of(state).can_undo
-  expect press(edit state, :swap, :gold, [forehead]) == :changed(7610)
+  expect recolor(edit state, :swap, :gold, [forehead]) == :changed(7610)
   expect state.job.colors()[..4796] == fox[..4796] and fox[..4796].has(:gold)
   expect spare(state) == [2131, 1427, 516, 2750, 1373, 1803]
 
   state.obey(:play_or_pause)
-  while Report.of(state).stage != :finished {
-    state.step(0.25)
-    state.obey(:mend)
-  }
-
+  knit_to_the_end(edit state)
   expect state.job.machine.stock.knitted[..40_000] == state.job.colors()
   expect color_of(state, forehead) == :gold and color_of(state, moon) == :madder
 }
@@ -138,12 +118,12 @@ test "choosing Fill ends a stroke, and choosing a brush again doesn't turn a Fil
   var state = fresh_table()
   state.obey(:choose_color(:moss))
   if each(false, true) { state.obey(:choose_recoloring(:fill)) }
-  state.obey(:press(state.camera.to_window(moon)))
+  press_at(edit state, moon)
   pressed = copy state.job.colors()
   state.obey(
     if state.hand.recoloring is none { :choose_recoloring(:fill) } else { :choose_width(:broad) }
   )
-  state.obey(:move(state.camera.to_window(night)))
+  move_to(edit state, night)
   expect state.job.colors() == pressed
 }
 
@@ -152,7 +132,7 @@ test "dragging after a Fill doesn't move the table" {
   state.camera.follow(state.camera.to_window(moon), vec2(0, 0), 4)
   view = state.camera.view()
   state.obey(:choose_recoloring(:fill))
-  state.obey(:press(state.camera.to_window(moon)))
+  press_at(edit state, moon)
   state.obey(:gesture(Motion { x: 700.0, y: 400.0, dx: 50.0, dy: 50.0 }))
   expect state.camera.view() == view
 }
@@ -160,24 +140,20 @@ test "dragging after a Fill doesn't move the table" {
 test "with Fill chosen, the tools still work off the chart" {
   var state = fresh_table()
   state.obey(:choose_tool(:spool))
-  expect press(edit state, :fill, :sky, [vec2(540, 850)]) == :changed(0)
+  expect recolor(edit state, :fill, :sky, [vec2(540, 850)]) == :changed(0)
   expect state.job.machine.bench.spool_ids().size == 6
 }
 
 // ## The mark
 
-fn marked(state: World) -> List<Int> {
-  preview = state.preview() else return []
-  List.filled_by(40_000, k => Int(k)).filter(k => preview[k] != state.job.colors()[k])
-}
-
 test "the mark is on the patch under the pointer, until that's pressed or the pointer leaves" {
   var state = fresh_table()
   state.obey(:choose_color(:sky))
-  state.obey(:move(state.camera.to_window(moon)))
+  move_to(edit state, moon)
   expect marked(state).is_empty()
   state.obey(:choose_recoloring(:fill))
-  expect marked(state).size == 1602 and marked(state).all(k => state.job.colors()[k] == :gold)
+  expect marked(state).size == 1602
+    and marked(state).all(it => color_of(state, it.middle()) == :gold)
   state.obey(each(Command.withdraw, :press(state.camera.to_window(moon)), :choose_width(:fine)))
   expect marked(state).is_empty()
 }
@@ -191,28 +167,23 @@ test "the mark follows the table when that moves under a resting pointer" {
   state.obey(:move(pixel))
   shift = pixel - state.camera.to_window(forehead)
   state.obey(:gesture(Motion { x: F64(pixel.x), y: F64(pixel.y), dy: F64(shift.y) }))
-  expect marked(state).size > 0 and marked(state).all(k => state.job.colors()[k] == :madder)
+  expect marked(state).size > 0 and marked(state).all(it => color_of(state, it.middle()) == :madder)
 }
 
 // ## A slow model, from the ticket's words
 
 // The stitches that can still change, by their rows and columns.
-fn free_stitches(state: World) -> Map<(Int, Int), Yarn> {
-  var free = Map<(Int, Int), Yarn>()
+fn free_stitches(state: World) -> Map<Square, Yarn> {
+  var free = Map<Square, Yarn>()
   for place in state.job.first_free_place()..40_000 {
-    free[row_and_column(state, place)] = state.job.colors()[place]
+    free[square_of(state, place)] = state.job.colors()[place]
   }
 
   free
 }
 
-fn row_and_column(state: World, place: Int) -> (Int, Int) {
-  cell = state.layout.new_sweater.cells[place]
-  (Int(cell.row) + 1, Int(cell.column) + 1)
-}
-
 // The design that a press asks for, whether or not there's the yarn.
-fn modeled(state: World, turn: Turn, pressed: (Int, Int)) -> List<Yarn> {
+fn modeled(state: World, turn: Turn, pressed: Square) -> List<Yarn> {
   (choice, yarn) = (turn.choice, turn.yarn)
   var free = free_stitches(state)
   color = free.get(pressed) else yarn
@@ -221,12 +192,15 @@ fn modeled(state: World, turn: Turn, pressed: (Int, Int)) -> List<Yarn> {
       it = if it == color { yarn } else if it == yarn { color } else { it }
     }
   } else if color != yarn {
-    var next: List<(Int, Int)> = [pressed], twins = List<(Int, Int)>()
-    while next.pop() is some((row, column)) {
-      if free.get((row, column)) != color { continue }
-      free[(row, column)] = yarn
-      next.extend([(row - 1, column), (row + 1, column), (row, column - 1), (row, column + 1)])
-      if turn.is_mirrored { twins.push((row, 247 - column)) }
+    var next: List<Square> = [pressed], twins = List<Square>()
+    while next.pop() is some(square) {
+      if free.get(square) != color { continue }
+      free[square] = yarn
+      for (down, across) in [(-1, 0), (1, 0), (0, -1), (0, 1)] {
+        next.push(Square { row: square.row + down, column: square.column + across })
+      }
+
+      if turn.is_mirrored { twins.push(Square { ..square, column: 247 - square.column }) }
     }
 
     for twin in twins {
@@ -234,7 +208,7 @@ fn modeled(state: World, turn: Turn, pressed: (Int, Int)) -> List<Yarn> {
     }
   }
 
-  List.filled_by(40_000, k => free.get(row_and_column(state, k)) else state.job.colors()[k])
+  List.filled_by(40_000, k => free.get(square_of(state, k)) else state.job.colors()[k])
 }
 
 type Row = Int where 1 <= it <= 218
@@ -257,9 +231,7 @@ test "any press does what the model says, and recolors just what was marked" (
   late: [Turn; 4],
 ) {
   set_time_limit(5m)
-  var state = fresh_table()
-  state.obey(:choose_sweater(sweater))
-  state.obey(:choose_design(design))
+  var state = table_with(sweater, design)
   for turn in early { check_turn(edit state, turn) }
   if state.job.is_short() { state.obey(:make_do) }
   state.obey(:play_or_pause)
@@ -273,24 +245,27 @@ test "any press does what the model says, and recolors just what was marked" (
 
 fn check_turn(edit state: World, turn: Turn) {
   // Small numbers are drawn most often, so they're spread over the grid.
-  pressed = ((turn.row * 37 + 150) % 218 + 1, (turn.column * 37 + 85) % 246 + 1)
-  (at, before) = (stitch(pressed.0, pressed.1), copy state.job.colors())
+  pressed = Square {
+    row: (turn.row * 37 + 150) % 218 + 1,
+    column: (turn.column * 37 + 85) % 246 + 1,
+  }
+
+  (at, before) = (pressed.middle(), copy state.job.colors())
   wanted = modeled(state, turn, pressed)
   state.obey(:set_hands_free(true))
   state.obey(:choose_recoloring(turn.choice))
   state.obey(:choose_color(turn.yarn))
   state.obey(:set_mirror(turn.is_mirrored))
-  state.obey(:move(state.camera.to_window(at)))
+  move_to(edit state, at)
   expect (state.preview() else before) == wanted
 
   stock = copy state.job.machine.stock
   lacking = Yarn.all.map(
     color => (color, wanted.count(it => it == color) - stock.original.count(it => it == color))
   )
-  is_fixed =
-    List.filled_by(state.job.first_free_place(), k => row_and_column(state, k)).has(pressed)
+  is_fixed = List.filled_by(state.job.first_free_place(), k => square_of(state, k)).has(pressed)
   marks = marked(state)
-  outcome = press(edit state, turn.choice, turn.yarn, [at, night])
+  outcome = recolor(edit state, turn.choice, turn.yarn, [at, night])
   if is_fixed {
     expect outcome == :said(too_late)
   } else if stock.has_begun and lacking.first_where(it => it.1 > 0) is some((color, count)) {

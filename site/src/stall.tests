@@ -5,7 +5,7 @@ import ./job { Job }
 import ./layout { Layout }
 import ./scarf
 import ./sweaters { Sweater }
-import ./trials { gold_under_sky, run, settle, simple_bench, stripes }
+import ./testing/machines { gold_under_sky, run, settle, simple_bench, stripes }
 import ./yarn { Tally }
 
 // Takes the advice at each stall, and returns how many there were.

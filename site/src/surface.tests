@@ -1,14 +1,12 @@
 // What the keys and the other pointers do while one pointer is down on the table.
 import test_tabs { BrowserTab, TestColor, css, wait }
-import ./helpers {
+import ./testing/places { bare_table, second_ring, stitch }
+import ./testing/tabs {
   color_at, finger_down, finger_move, is_lit_near, look, open_hands_free, open_large_table,
-  open_table, point_at, steer, stitch,
+  open_table, point_at, steer,
 }
 
 with test_tabs
-
-const second_ring = vec2(835, 530)
-const junction = vec2(900, 860)
 
 fn madder(tab: BrowserTab) -> Text {
   wait(100ms)
@@ -40,11 +38,11 @@ test "a thread ends where the mouse lets go, though an arrow was tapped" {
   tab = open_large_table()
   point_at(tab, second_ring)
   tab.pointer_down()
-  point_at(tab, junction)
+  point_at(tab, bare_table)
   tab.press("up")
   tab.pointer_up()
   look(tab)
-  expect [-15, 15].all(across => is_lit_near(tab, junction + vec2(F32(across), 0)))
+  expect [-15, 15].all(across => is_lit_near(tab, bare_table + vec2(F32(across), 0)))
 }
 
 // ## Each pointer, and all that could get in its way
@@ -151,8 +149,8 @@ test "the keys do nothing while the table is dragged or pinched, or a finger res
     (Holder.finger, false),
     (Holder.finger, true),
   ] {
-    holder.press(tab, junction)
-    if has_second_finger { finger_down(tab, junction - vec2(0, 80), finger: 2) }
+    holder.press(tab, bare_table)
+    if has_second_finger { finger_down(tab, bare_table - vec2(0, 80), finger: 2) }
     for key in ["up", "space", "+"] { tab.press(key) }
     expect tab.count(css(".crosshair")) == 0 and old_sweater(tab) == before
     if has_second_finger { tab.finger_up(finger: 2) }
@@ -167,10 +165,10 @@ test "the keys work again after a touch is interrupted, or a menu keeps the mous
   tab = open_table()
   tab.focus(css("canvas"))
   if each(true, false) {
-    Holder.finger.press(tab, junction)
+    Holder.finger.press(tab, bare_table)
     tab.cancel_touch()
   } else {
-    Holder.mouse.press(tab, junction)
+    Holder.mouse.press(tab, bare_table)
     tab.fire_event(css("canvas"), "contextmenu")
   }
 

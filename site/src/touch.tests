@@ -1,11 +1,10 @@
 // What fingers do on the table.
 import shading { Vec2, vec2 }
 import test_tabs { BrowserTab, css, wait }
-import ./helpers { drag, finger_down, finger_move, open_hands_free, stitch }
+import ./testing/places { brow, forehead, left_sleeve, lower_left_spool, moon, stitch }
+import ./testing/tabs { drag, finger_down, finger_move, open_hands_free }
 
 with test_tabs
-
-const forehead = vec2(1552, 215)
 
 // The first finger lands a little before the second, and trembles.
 fn pinch(tab: BrowserTab, at: Vec2) {
@@ -23,7 +22,7 @@ test "a pinch on the chart doesn't paint it" {
   set_time_limit(10m)
   tab = open_hands_free(has_touch: true)
   tab.click("Paint in moss")
-  pinch(tab, forehead)
+  pinch(tab, brow)
   expect tab.texts(css(".skein"))[4] == "1,373 spare"
 }
 
@@ -32,8 +31,7 @@ type Touch = pinch | interrupted | tap | drag
 // Any change turns Hands-free off, so that shows whether there was one.
 test "a tap or a drag uses the tool, and a pinch or an interrupted touch changes nothing" {
   set_time_limit(10m)
-  (tool, at) =
-    each(("Paint in moss", forehead), ("Spool", vec2(900, 700)), ("Snip", vec2(700, 730)))
+  (tool, at) = each(("Paint in moss", brow), ("Spool", vec2(900, 700)), ("Snip", lower_left_spool))
   touch = each(Touch.all)
   tab = open_hands_free(has_touch: true)
   tab.click(tool)
@@ -51,7 +49,7 @@ test "a tap or a drag uses the tool, and a pinch or an interrupted touch changes
 
 test "a finger's stroke begins where it landed, as a mouse's does" {
   set_time_limit(10m)
-  (from, to) = (forehead - vec2(50, 0), forehead + vec2(50, 0))
+  (from, to) = (brow - vec2(50, 0), brow + vec2(50, 0))
   tab = open_hands_free(has_touch: true)
   tab.click("Paint in moss")
   drag(tab, [from, to])
@@ -71,7 +69,7 @@ test "a finger turns Mirror on during the knitting, and then paints both sleeves
   tab.tap("Mirror")
   wait(1s)
   expect tab.is_checked("Mirror") and tab.is_checked("Hands-free")
-  finger_down(tab, stitch(120, 30))
+  finger_down(tab, left_sleeve)
   tab.finger_up()
   wait(100ms)
   expect tab.texts(css(".skein"))[2] == "1,288 spare"
@@ -79,10 +77,8 @@ test "a finger turns Mirror on during the knitting, and then paints both sleeves
 
 test "a tap or a drag fills or swaps where it landed, and a pinch or an interrupted touch doesn't" {
   set_time_limit(10m)
-  (tool, at, yarn, gold) = each(
-    ("Fill", stitch(55, 123), "sky", "3,386 spare"),
-    ("Swap", stitch(85, 123), "gold", "3,128 spare"),
-  )
+  (tool, at, yarn, gold) =
+    each(("Fill", moon, "sky", "3,386 spare"), ("Swap", forehead, "gold", "3,128 spare"))
   tab = open_hands_free(has_touch: true)
   tab.click("Hands-free")
   tab.click(tool)

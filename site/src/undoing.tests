@@ -3,27 +3,20 @@ import shading { Vec2, vec2 }
 import ./bench { Bench }
 import ./designs { Design }
 import ./hand { Refusal, Tool }
-import ./helpers { stitch }
 import ./report { Report }
 import ./sweaters { Sweater }
+import ./testing/places { bare_table, brow, hem, left_sleeve, second_ring, stitch }
+import ./testing/worlds {
+  differences, message, move_to, paint, press_and_lift, press_at, run_to_stall,
+}
 import ./world { Command, World }
 import ./yarn { Yarn }
-
-// The fox is madder at its forehead. The hem is among the first 1,400 stitches.
-const forehead = vec2(1552, 215)
-const hem = vec2(1552, 469)
-
-fn dab(edit state: World, color: Yarn, at: Vec2) {
-  state.obey(:choose_color(color))
-  state.obey(:press(state.camera.to_window(at)))
-  state.obey(:lift)
-}
 
 test "a click that paints nothing isn't a step to undo" {
   var state = World()
   fox = copy state.job.colors()
-  dab(edit state, :moss, forehead)
-  for _ in 0..40 { dab(edit state, :moss, forehead) }
+  paint(edit state, :moss, [brow])
+  for _ in 0..40 { paint(edit state, :moss, [brow]) }
   state.obey(:undo)
   expect state.job.colors() == fox and not Report.of(state).can_undo
 }
@@ -31,8 +24,8 @@ test "a click that paints nothing isn't a step to undo" {
 test "an undo passes over a stroke that's too late to take back" {
   var state = World()
   state.obey(:choose_width(:fine))
-  dab(edit state, :sky, forehead)
-  dab(edit state, :sky, hem)
+  paint(edit state, :sky, [brow])
+  paint(edit state, :sky, [hem])
   spare = state.job.spare.get(:madder)
   state.obey(:play_or_pause)
   state.obey(:undo)
@@ -42,7 +35,7 @@ test "an undo passes over a stroke that's too late to take back" {
 test "an undo that can change nothing says so, and keeps its step" {
   var state = World()
   state.obey(:choose_width(:fine))
-  dab(edit state, :sky, hem)
+  paint(edit state, :sky, [hem])
   state.obey(:play_or_pause)
   expect state.obey(:undo) fails Refusal.too_late
   expect Report.of(state).can_undo
@@ -50,7 +43,7 @@ test "an undo that can change nothing says so, and keeps its step" {
 
 test "a painting that another design replaces is brought back by Undo" {
   var state = World()
-  dab(edit state, :moss, forehead)
+  paint(edit state, :moss, [brow])
   painting = copy state.job.colors()
   state.obey(each(Command.choose_design(:sunrise), :next_sweater))
   if each(false, true) {
@@ -65,7 +58,7 @@ test "a painting that another design replaces is brought back by Undo" {
 
 test "a painting that had to make do can be had again with a sweater that has the yarn" {
   var state = World()
-  dab(edit state, :moss, forehead)
+  paint(edit state, :moss, [brow])
   painting = copy state.job.colors()
   commands: List<Command> = [:choose_sweater(:argyle), :make_do, :choose_sweater(:fair_isle), :undo]
   for command in commands { state.obey(command) }
@@ -77,9 +70,7 @@ type Place = Int where 0 <= it < 3
 
 type Move = press(Yarn, Place) | drag_to(Place) | lift | make_do | undo
 
-fn pixel_of(state: World, place: Place) -> Vec2 {
-  state.camera.to_window(forehead + vec2(F32(place) * 8, 0))
-}
+fn beside_brow(place: Place) -> Vec2 { brow + vec2(F32(place) * 8, 0) }
 
 test "before unraveling, Undo goes back through the charts that there were, a stroke at a time" (
   moves: [Move; 12],
@@ -93,9 +84,9 @@ test "before unraveling, Undo goes back through the charts that there were, a st
     match move {
       :press(color, place) => {
         state.obey(:choose_color(color))
-        state.obey(:press(pixel_of(state, place)))
+        press_at(edit state, beside_brow(place))
       }
-      :drag_to(place) => state.obey(:move(pixel_of(state, place)))
+      :drag_to(place) => move_to(edit state, beside_brow(place))
       :lift => state.obey(:lift)
       :make_do => {
         state.obey(:lift)
@@ -138,10 +129,10 @@ test "whatever is chosen after a painting is made, Undo leads back to it" (
   set_time_limit(3m)
   var state = World(), paintings = List<(Design, List<Yarn>)>()
   state.obey(:set_hands_free(false))
-  for k, (paint, first, second) in turns {
+  for k, (yarn, first, second) in turns {
     before = copy state.job.colors()
-    if paint is some(color) {
-      dab(edit state, color, forehead + vec2(F32(k) * 30, 0)) catch Refusal(_) {}
+    if yarn is some(color) {
+      _ = paint(edit state, color, [brow + vec2(F32(k) * 30, 0)]) catch Refusal(_) {}
     }
 
     if state.job.colors() != before { paintings.push((state.job.design, state.job.colors())) }
@@ -158,10 +149,10 @@ test "whatever is chosen after a painting is made, Undo leads back to it" (
 
 test "Undo doesn't throw away a painting that it's too late to take back, to reach the one before" {
   var state = World()
-  dab(edit state, :moss, forehead)
+  paint(edit state, :moss, [brow])
   state.obey(:next_sweater)
   state.obey(:choose_width(:fine))
-  dab(edit state, :gold, hem)
+  paint(edit state, :gold, [hem])
   painting = copy state.job.colors()
   state.obey(:play_or_pause)
   expect state.obey(:undo) fails Refusal.too_late
@@ -171,7 +162,7 @@ test "Undo doesn't throw away a painting that it's too late to take back, to rea
 test "a painting is still there after the helper has fetched fifty more sweaters" {
   set_time_limit(3m)
   var state = World()
-  dab(edit state, :moss, forehead)
+  paint(edit state, :moss, [brow])
   painting = copy state.job.colors()
   for _ in 0..50 { state.obey(:next_sweater) }
   state.obey(:undo)
@@ -192,7 +183,7 @@ test "once it's unraveling, Make do can't be undone, and the painting before it 
   (has_spots, lacking) = each((true, "10,251"), (false, "10,425"))
   var state = World()
   state.obey(:set_mirror(true))
-  if has_spots { dab(edit state, :madder, stitch(120, 30)) }
+  if has_spots { paint(edit state, :madder, [left_sleeve]) }
   painting = copy state.job.colors()
   commands: List<Command> = [:choose_sweater(:icelandic), :make_do, :play_or_pause]
   for command in commands { state.obey(command) }
@@ -204,7 +195,7 @@ test "once it's unraveling, Make do can't be undone, and the painting before it 
   state.obey(:start_over)
   state.obey(:undo)
   expect state.job.colors() == painting
-  expect Report.of(state).message()
+  expect message(state)
     == "This pattern is short of {lacking} indigo, so the pink stripes have no yarn."
   state.obey(:choose_sweater(:fair_isle))
   expect state.job.spare.get(:madder) == if has_spots { 1288 } else { 1482 }
@@ -213,7 +204,7 @@ test "once it's unraveling, Make do can't be undone, and the painting before it 
 test "once it's unraveling, Match my yarn can't be undone" {
   var state = World()
   state.obey(:choose_recoloring(:swap))
-  dab(edit state, :sky, stitch(120, 30))
+  paint(edit state, :sky, [left_sleeve])
   state.obey(:match_yarn)
   state.obey(:play_or_pause)
   expect_refusal(edit state, "That would leave the pattern short of 13,204 sky.")
@@ -222,19 +213,19 @@ test "once it's unraveling, Match my yarn can't be undone" {
 test "paint that the needles have reached stays, and the step before it is undone" {
   var state = World()
   fox = copy state.job.colors()
-  dab(edit state, :madder, stitch(120, 30))
+  paint(edit state, :madder, [left_sleeve])
   state.obey(:choose_width(:fine))
-  dab(edit state, :gold, stitch(217, 123))
+  paint(edit state, :gold, [stitch(217, 123)])
   painting = copy state.job.colors()
   state.obey(:play_or_pause)
   state.obey(:undo)
   expect painting[..1400] != fox[..1400] and state.job.colors() == painting[..1400] + fox[1400..]
-  expect List.filled_by(40_000, k => k).count(k => state.job.colors()[k] != painting[k]) == 97
+  expect differences(state, painting).size == 97
   expect state.job.spare.get(:madder) == 1482 and not Report.of(state).can_undo
 }
 
 // The needles have reached the first of these from the start, and the second by the first stall.
-const spots: List<Vec2> = [hem, stitch(202, 123), stitch(120, 30), forehead]
+const spots: List<Vec2> = [hem, stitch(202, 123), left_sleeve, brow]
 
 type Spot = Int where 0 <= it < 4
 type Change = dab(Yarn, Spot) | swap(Yarn, Spot) | sweater(Sweater) | match_yarn | make_do
@@ -245,11 +236,9 @@ fn make(edit state: World, edit charts: List<List<Yarn>>, change: Change) {
   before = copy state.job.colors()
   state.obey(if change is :swap(_, _) { :choose_recoloring(:swap) } else { :choose_width(:fine) })
   match change {
-    :dab(color, spot) | :swap(color, spot) => dab(
-      edit state,
-      color,
-      spots[spot],
-    ) catch Refusal(_) {}
+    :dab(color, spot) | :swap(color, spot) => {
+      _ = paint(edit state, color, [spots[spot]]) catch Refusal(_) {}
+    }
     :sweater(sweater) => state.obey(:choose_sweater(sweater))
     :match_yarn => state.obey(:match_yarn)
     :make_do => state.obey(:make_do)
@@ -306,14 +295,14 @@ test "once it's unraveling, Undo does what the model says, whatever was done bef
 test "the next sweater is unraveled on the table that someone has built" {
   var state = World()
   state.obey(:choose_tool(:spool))
-  state.obey(:press(state.camera.to_window(vec2(540, 850))))
+  press_at(edit state, vec2(540, 850))
   state.obey(:next_sweater)
   expect state.job.machine.bench.spool_ids().size == 6
 }
 
 test "a table that only advice has changed is cleared for the next sweater" {
   var state = World()
-  while state.stall is none { state.step(0.25) }
+  run_to_stall(edit state)
   state.obey(:mend)
   expect state.job.machine.bench != Bench.starter()
   state.obey(:next_sweater)
@@ -326,12 +315,9 @@ test "whatever is chosen or undone, a table that was changed by hand stays as it
 ) {
   set_time_limit(3m)
   var state = World()
-  dab(edit state, :moss, forehead)
+  paint(edit state, :moss, [brow])
   state.obey(:choose_tool(tool))
-  (second_ring, bare_table) = (vec2(835, 530), vec2(900, 860))
-  state.obey(:press(state.camera.to_window(if tool == :spool { bare_table } else { second_ring })))
-  state.obey(:move(state.camera.to_window(bare_table)))
-  state.obey(:lift)
+  press_and_lift(edit state, [if tool == :spool { bare_table } else { second_ring }, bare_table])
   built = copy state.job.machine.bench
   expect built != Bench.starter()
 

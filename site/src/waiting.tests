@@ -6,52 +6,32 @@ import ./machine { Machine }
 import ./recoloring { Recoloring }
 import ./report { Callout, Report }
 import ./sweaters { Sweater }
+import ./testing/places { first_ring, second_ring, silver_ring, third_ring, upper_left_spool }
+import ./testing/worlds { message, paint, press_and_lift, press_at, run_for, table_with }
 import ./world { World }
 import ./yarn { Yarn }
 
-const first_ring = vec2(660, 400)
-const second_ring = vec2(835, 530)
-const third_ring = vec2(1030, 440)
-const silver_ring = vec2(1215, 500)
-const upper_left_spool = vec2(745, 170)
-
 const glowing_late = "Glowing stitches are wanted soon, and the rest wait on spools."
 const glowing = "{glowing_late} You can still paint."
-
-fn table_with(sweater: Sweater, design: Design) -> World {
-  var state = World()
-  state.obey(:set_hands_free(false))
-  state.obey(:choose_sweater(sweater))
-  state.obey(:choose_design(design))
-  if state.job.is_short() { state.obey(:make_do) }
-  state
-}
 
 fn snip_between(edit state: World, from: Vec2, to: Vec2) {
   network = state.job.machine.bench
   thread = network.threads.values()
       .first_where(it => network.nodes[it.from].at == from and network.nodes[it.to].at == to)
     else panic("there's such a thread")
-  middle = state.camera.to_window(thread.curve.spot(0.5).at)
+  middle = thread.curve.spot(0.5).at
   state.obey(:choose_tool(:snip))
-  state.obey(:press(middle))
-  state.obey(:lift)
+  press_and_lift(edit state, [middle])
 }
 
 // The first ring's only way on is through one spool, so beads trickle for minutes.
 fn trickling_sheep() -> World {
-  var state = table_with(:argyle, :sheep)
+  var state = table_with(:argyle, :sheep, makes_do: true)
   snip_between(edit state, first_ring, second_ring)
   snip_between(edit state, upper_left_spool, second_ring)
   state.obey(:play_or_pause)
   state
 }
-
-fn run_for(edit state: World, seconds: Int) {
-  for _ in 0..seconds * 4 { state.step(0.25) }
-}
-
-fn message(state: World) -> Text { Report.of(state).message() }
 
 // The red ring and the button come and go together, unless a stall has no advice.
 fn has_advice(state: World) -> Bool {
@@ -121,7 +101,7 @@ test "advice that's left alone stays in one place, until a stall takes over" {
 }
 
 test "a pause doesn't count toward a wait, which may end by itself" {
-  var state = table_with(:icelandic, :fox)
+  var state = table_with(:icelandic, :fox, makes_do: true)
   state.obey(:play_or_pause)
   run_for(edit state, 20)
   expect message(state) == "Waiting: the needles want moss."
@@ -142,7 +122,7 @@ test "a Fill or a Swap neither ends a wait nor moves its advice" {
   (sheep, callout) = (copy state.job.colors(), Report.of(state).callout)
   state.obey(:choose_recoloring(each(Recoloring.all)))
   state.obey(:choose_color(:madder))
-  state.obey(:press(state.camera.to_window(vec2(1471, 129))))
+  press_at(edit state, vec2(1471, 129))
   run_for(edit state, 1)
   expect state.job.colors() != sheep and message(state) == "Waiting: the needles want madder."
   expect has_advice(state) and Report.of(state).callout == callout
@@ -158,7 +138,7 @@ test "a wait's advice is still shown in a pause, where hands-free leaves it alon
 }
 
 test "at 10×, a wait is told of ten times as soon" {
-  var state = table_with(:fair_isle, :fox)
+  var state = table_with(:fair_isle, :fox, makes_do: true)
   snip_between(edit state, third_ring, silver_ring)
   state.obey(:set_pace(:racing))
   state.obey(:play_or_pause)
@@ -171,7 +151,7 @@ test "at 10×, a wait is told of ten times as soon" {
 test "on the starting table there's only advice in a stall, and each job has so many stalls" {
   set_time_limit(3m)
   (sweater, design) = (each(Sweater.all), each(Design.all))
-  var state = table_with(sweater, design), stalls = 0
+  var state = table_with(sweater, design, makes_do: true), stalls = 0
   state.obey(:play_or_pause)
   while not state.job.machine.is_finished() {
     state.step(0.25)
@@ -188,9 +168,7 @@ test "a long wait on a full table has no advice" {
   var state = trickling_sheep()
   state.obey(:choose_tool(:thread))
   for k in 0..55 {
-    state.obey(:press(state.camera.to_window(third_ring)))
-    state.obey(:move(state.camera.to_window(vec2(F32(510 + k % 19 * 45), F32(830 + k / 19 * 45)))))
-    state.obey(:lift)
+    press_and_lift(edit state, [third_ring, vec2(F32(510 + k % 19 * 45), F32(830 + k / 19 * 45))])
   }
 
   expect state.job.machine.bench.nodes.size == 64
@@ -286,9 +264,7 @@ fn meddle(edit state: World, meddling: Meddling) {
     }
   }
 
-  state.obey(:press(state.camera.to_window(places[0]))) catch _ {}
-  for at in places[1..] { state.obey(:move(state.camera.to_window(at))) }
-  state.obey(:lift) catch _ {}
+  press_and_lift(edit state, places) catch _ {}
 }
 
 // Draws a thread again, the long way round. Few tables have a long wait without that.
@@ -333,7 +309,7 @@ test "on any table, a wait is shown as it should be, and taking the advice finis
   meddlings: [(Pick, Meddling); 6],
 ) {
   set_time_limit(5m)
-  var state = table_with(sweater, design)
+  var state = table_with(sweater, design, makes_do: true)
   for k in snips { meddle(edit state, :snip(k)) }
   for (k, laps) in stretches { stretch(edit state, k, laps) }
   state.obey(:play_or_pause)

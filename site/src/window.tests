@@ -2,12 +2,10 @@
 import shading { Vec2, vec2 }
 import test_tabs { BoundingBox, BrowserTab, TestColor, becomes_true, css, wait }
 import ./bench { Bench, Node }
-import ./helpers { Fit, fit_of, look, open_hands_free, open_table, status, yarn_of }
+import ./testing/places { first_ring, lower_left_spool }
+import ./testing/tabs { Fit, fit_of, look, open_hands_free, open_table, status, yarn_of }
 
 with test_tabs
-
-const first_ring = vec2(660, 400)
-const lower_left_spool = vec2(700, 730)
 
 fn resize(tab: BrowserTab, width: Int, height: Int) -> Fit {
   tab.resize(width, height)

@@ -2,12 +2,12 @@ import ./beads
 import ./camera { Bars }
 import ./hand { Refusal }
 import ./report { Report, Whereabouts }
-import ./trials { stripes }
-import ./yarn { Tally }
-
-fn run_for(edit state: World, seconds: Int) {
-  for _ in 0..seconds * 4 { state.step(0.25) }
+import ./testing/machines { stripes }
+import ./testing/places { brow, first_ring, lower_left_spool, second_ring }
+import ./testing/worlds {
+  message, move_to, press_and_lift, press_at, run_for, run_to_stall, table_with,
 }
+import ./yarn { Tally }
 
 test "the helper begins after three seconds" {
   var state = World()
@@ -19,7 +19,7 @@ test "the helper begins after three seconds" {
 
 test "someone who starts to paint is left to finish" {
   var state = World()
-  state.obey(:press(state.camera.to_window(vec2(1552, 215))))
+  press_at(edit state, brow)
   run_for(edit state, 10)
   expect state.helper is none and not state.job.machine.stock.has_begun
 }
@@ -27,16 +27,16 @@ test "someone who starts to paint is left to finish" {
 test "a stall is forgotten when the bench changes under it" {
   var state = World()
   state.obey(:set_pace(:racing))
-  while state.stall is none { state.step(0.25) }
+  run_to_stall(edit state)
   state.obey(:choose_tool(:snip))
-  state.obey(:press(state.camera.to_window(vec2(700, 730))))
+  press_at(edit state, lower_left_spool)
   expect state.stall is none and state.job.machine.bench.spool_ids().size == 4
 }
 
 test "painting what has been knitted is refused, and says why" {
   var state = World()
   run_for(edit state, 30)
-  expect state.obey(:press(state.camera.to_window(vec2(1552, 465)))) fails Refusal.too_late
+  expect press_at(edit state, vec2(1552, 465)) fails Refusal.too_late
   expect not state.job.can_undo()
 }
 
@@ -75,9 +75,7 @@ test "making do can be undone, and starting over keeps the paint" {
 
 test "a new job isn't paused, however it's begun" {
   var state = World()
-  state.obey(:press(state.camera.to_window(vec2(1552, 215))))
-  state.obey(:move(state.camera.to_window(vec2(1552, 135))))
-  state.obey(:lift)
+  press_and_lift(edit state, [brow, vec2(1552, 135)])
   state.obey(:choose_design(:fox))
   state.obey(:play_or_pause)
   state.obey(:play_or_pause)
@@ -99,8 +97,8 @@ test "a stroke that uses up its color says so, once unraveling has begun" {
   has_begun = each(false, true)
   if has_begun { state.obey(:play_or_pause) }
   state.obey(:choose_width(:broad))
-  state.obey(:press(state.camera.to_window(vec2(1460, 150))))
-  state.obey(:move(state.camera.to_window(vec2(1460, 430))))
+  press_at(edit state, vec2(1460, 150))
+  move_to(edit state, vec2(1460, 430))
   if has_begun {
     expect state.obey(:lift) fails Refusal.dry
   } else {
@@ -119,7 +117,7 @@ test "every color that's short is named, with how many stitches it lacks" {
     (:sky, supply.get(:sky) + 20),
   ])
   state.job.recolor(state.layout, short + stripes([(:indigo, 40_000 - short.size)]))
-  expect Report.of(state).message()
+  expect message(state)
     == "This pattern is short of 1 cream, 1,234 gold and 20 sky, so the pink stripes have no yarn."
   state.obey(:play_or_pause)
   run_for(edit state, 5)
@@ -133,8 +131,7 @@ test "three short colors are listed with a comma, and two with none" {
   )
   var state = World()
   state.obey(:choose_design(design))
-  expect Report.of(state).message()
-    == "This pattern is short of {lacking}, so the pink stripes have no yarn."
+  expect message(state) == "This pattern is short of {lacking}, so the pink stripes have no yarn."
 }
 
 test "a stall on a full table says so, and snipping something brings the advice back" {
@@ -147,15 +144,15 @@ test "a stall on a full table says so, and snipping something brings the advice 
   expect network.nodes.size == 64
   state.job.set_bench(network)
   state.obey(:play_or_pause)
-  while state.stall is none { state.step(0.25) }
+  run_to_stall(edit state)
   stalled = "Stalled: the needles want cream, but the moss ahead of it has nowhere to go."
-  expect Report.of(state).message() == "{stalled} The table is full, so snip something away."
+  expect message(state) == "{stalled} The table is full, so snip something away."
   expect Report.of(state).callout is none
 
   state.obey(:choose_tool(:snip))
-  state.obey(:press(state.camera.to_window(vec2(600, 830))))
+  press_at(edit state, vec2(600, 830))
   run_for(edit state, 1)
-  expect Report.of(state).message() == stalled
+  expect message(state) == stalled
   expect Report.of(state).callout?.label == "Add a spool"
 }
 
@@ -175,17 +172,10 @@ fn play(edit state: World, move: Play) {
   (start, end) = (vec2(F32(move.from.0), F32(move.from.1)), vec2(F32(move.to.0), F32(move.to.1)))
   network = copy state.job.machine.bench
   nearest = network.nodes[network.nearest(start, (_, _) => true) else 0].at
-  commands: List<Command> = [
-    :choose_tool(move.tool),
-    :choose_color(move.color),
-    :press(state.camera.to_window(if move.is_from_node { nearest } else { start })),
-    :move(state.camera.to_window(end)),
-    :lift,
-    if move.undoes { :undo } else { :mend },
-  ]
-  for command in commands {
-    state.obey(command) catch _ {}
-  }
+  state.obey(:choose_tool(move.tool))
+  state.obey(:choose_color(move.color))
+  press_and_lift(edit state, [if move.is_from_node { nearest } else { start }, end]) catch _ {}
+  state.obey(if move.undoes { :undo } else { :mend }) catch _ {}
 }
 
 test "whatever the pointer does, all fifty thousand stitches are accounted for and drawn" (
@@ -224,7 +214,7 @@ test "wherever a ring or a spool is put, it's between the bars in a window of an
   for tool in [Tool.thread, :spool] {
     state.obey(:choose_tool(tool))
     from = if tool == :thread { second_ring } else { at - vec2(100, 0) }
-    draw_thread(edit state, [from, at]) catch _ {}
+    press_and_lift(edit state, [from, at]) catch _ {}
   }
 
   state.camera.resize(vec2(F32(width), F32(height)))
@@ -236,24 +226,6 @@ test "wherever a ring or a spool is put, it's between the bars in a window of an
 }
 
 // ## Threads that lead back
-
-const first_ring = vec2(660, 400)
-const second_ring = vec2(835, 530)
-
-fn table_with(sweater: Sweater, design: Design) -> World {
-  var state = World()
-  state.obey(:choose_sweater(sweater))
-  state.obey(:choose_design(design))
-  if state.job.is_short() { state.obey(:make_do) }
-  state
-}
-
-// Presses at the first of some places on the table, and lets go at the last.
-fn draw_thread(edit state: World, places: [Vec2]) {
-  state.obey(:press(state.camera.to_window(places[0])))
-  for at in places[1..] { state.obey(:move(state.camera.to_window(at))) }
-  state.obey(:lift)
-}
 
 // Leaves the job to the helper at 1×. The counts may only stand still for `patience` seconds at a
 // stall, and every thread has to be there at the end.
@@ -283,46 +255,46 @@ test "a job is finished with a thread from the second ring back to the first" {
   set_time_limit(3m)
   (sweater, design): (Sweater, Design) =
     each((:argyle, :sheep), (:argyle, :sunrise), (:icelandic, :stripes))
-  var state = table_with(sweater, design)
-  draw_thread(edit state, [second_ring, first_ring])
+  var state = table_with(sweater, design, makes_do: true)
+  press_and_lift(edit state, [second_ring, first_ring])
   expect_to_finish(edit state)
 }
 
 test "a job is finished when the thread back is drawn during the knitting" {
   set_time_limit(3m)
-  var state = table_with(:argyle, :sheep)
+  var state = table_with(:argyle, :sheep, makes_do: true)
   state.obey(:play_or_pause)
   while state.job.machine.stock.knitted.size < 1000 {
     state.step(0.25)
     if state.stall is not none { state.obey(:mend) }
   }
 
-  draw_thread(edit state, [second_ring, first_ring])
+  press_and_lift(edit state, [second_ring, first_ring])
   expect_to_finish(edit state)
 }
 
 test "a job is finished when the way back is through a new ring" {
   set_time_limit(3m)
   new_ring = vec2(890, 780)
-  var state = table_with(:argyle, :sunrise)
-  draw_thread(edit state, [second_ring, new_ring])
-  draw_thread(edit state, [new_ring, first_ring])
+  var state = table_with(:argyle, :sunrise, makes_do: true)
+  press_and_lift(edit state, [second_ring, new_ring])
+  press_and_lift(edit state, [new_ring, first_ring])
   expect_to_finish(edit state)
 }
 
 test "a job is finished when the thread back goes all round the table" {
   set_time_limit(3m)
-  var state = table_with(:argyle, :sunrise)
+  var state = table_with(:argyle, :sunrise, makes_do: true)
   corners = [vec2(835, 900), vec2(1270, 900), vec2(1270, 60), vec2(660, 60)]
-  draw_thread(edit state, [second_ring] + corners + [first_ring])
+  press_and_lift(edit state, [second_ring] + corners + [first_ring])
   expect_to_finish(edit state, patience: 300)
 }
 
 test "with nothing drawn, the fox's first stall asks for a spool, and the job is finished" {
   set_time_limit(3m)
-  var state = table_with(:fair_isle, :fox)
+  var state = table_with(:fair_isle, :fox, makes_do: true)
   state.obey(:play_or_pause)
-  while state.stall is none { state.step(0.25) }
+  run_to_stall(edit state)
   news = Report.of(state)
   expect news.message()
     == "Stalled: the needles want cream, but the moss ahead of it has nowhere to go."

@@ -1,8 +1,8 @@
-// Small jobs for the tests of the machine and its stalls.
+// Helpers for the tests that run a Machine by itself, mostly on small jobs.
 import shading { Vec2, vec2 }
-import ./bench { Bench }
-import ./machine { Machine }
-import ./yarn { Yarn }
+import ../bench { Bench }
+import ../machine { Machine }
+import ../yarn { Yarn }
 
 pub fn stripes(runs: [(Yarn, Size)]) -> List<Yarn> {
   runs.flat_map(((color, size)) => List.filled(size, color))

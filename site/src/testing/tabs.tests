@@ -1,7 +1,7 @@
-// What the page's tests share.
+// Helpers for the tests that open the page in a browser's tab.
 import shading { Vec2, vec2 }
 import test_tabs { BrowserTab, TestColor, becomes_true, css, open_blank_tab, wait }
-import ./yarn { Yarn }
+import ../yarn { Yarn }
 
 const width = 1100
 const height = 640
@@ -67,9 +67,6 @@ pub fn color_at(tab: BrowserTab, at: Vec2) -> TestColor {
   (x, y) = to_window(tab, at)
   tab.color_at(css("canvas"), x, y)
 }
-
-// The middle of a stitch of the new sweater, by its row and column, counted from 1 at the top left.
-pub fn stitch(row: Int, column: Int) -> Vec2 { vec2(1305 + F32(column) * 2, 35 + F32(row) * 2) }
 
 // Names the yarn that a color could be, in light or in shadow. The table and the brass aren't any.
 pub fn yarn_of(seen: TestColor) -> Yarn? {
