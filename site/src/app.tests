@@ -4,7 +4,7 @@ import ./bench { Bench, ThreadId }
 import ./testing/places { bare_table, brow, first_ring, second_ring, upper_left_spool }
 import ./testing/tabs {
   color_at, counts_shown, drag, is_lit_near, look, open_hands_free, open_table, point_at, status,
-  yarn_at, yarn_of,
+  unravel_to_first_stall, yarn_at, yarn_count, yarn_counts, yarn_of, yarns_across,
 }
 import ./yarn { Yarn }
 
@@ -45,10 +45,6 @@ fn is_ringed_in_red(tab: BrowserTab, spool: Vec2) -> Bool {
     .any(seen => seen.r > seen.g + 60)
 }
 
-fn yarns_across(tab: BrowserTab, at: Vec2) -> List<Yarn> {
-  List.filled_by(8, k => at + vec2(F32(k) * 7 - 25, 0)).filter_map(place => yarn_at(tab, place))
-}
-
 test "the old sweater is drawn on the table" {
   set_time_limit(10m)
   tab = open_table()
@@ -87,7 +83,7 @@ test "beads run to the spools and the needles, and one sweater shrinks as the ot
 test "a shortage is shown before unraveling, which waits until it's mended" {
   set_time_limit(10m)
   tab = open_table()
-  expect tab.texts(css(".skein"))
+  expect yarn_counts(tab)
     == [2131, 1427, 1482, 1784, 1373, 1803].map(spare => "{spare.with_commas()} spare")
   tab.type("Old sweater", "argyle")
   look(tab)
@@ -146,11 +142,11 @@ test "the pointer paints the chart, and the stroke can be undone" {
   drag(tab, [vec2(1500, 215), vec2(1600, 215)])
   look(tab)
   painted = color_at(tab, brow)
-  expect painted.g > painted.r + 20 and tab.texts(css(".skein"))[4] != "1,373 spare"
+  expect painted.g > painted.r + 20 and yarn_count(tab, :moss) != "1,373 spare"
 
   tab.click("Undo")
   wait(100ms)
-  expect tab.texts(css(".skein"))[4] == "1,373 spare" and tab.is_disabled("Undo")
+  expect yarn_count(tab, :moss) == "1,373 spare" and tab.is_disabled("Undo")
 }
 
 test "a thread, a junction and a spool can be added, and snipped away" {
@@ -187,9 +183,7 @@ test "the controls fit a laptop, a tablet and a phone" {
 test "a stall shows where it is and what would mend it" {
   set_time_limit(10m)
   tab = open_table()
-  tab.click("10×")
-  tab.click("Unravel")
-  expect becomes_true(30s, () => tab.is_visible("Add a spool"))
+  unravel_to_first_stall(tab)
   expect status(tab)
     == "Stalled: the needles want cream, but the moss ahead of it has nowhere to go."
   look(tab)

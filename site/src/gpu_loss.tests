@@ -4,7 +4,7 @@ import test_tabs { BrowserTab, css, wait }
 import ./testing/places { bare_table, left_sleeve, second_ring }
 import ./testing/tabs {
   color_at, counts_shown, drag, is_lit_near, look, open_large_table, open_table, status,
-  unravel_to_first_stall,
+  unravel_to_first_stall, yarn_count,
 }
 
 with test_tabs
@@ -28,7 +28,7 @@ test "a job can be finished though the GPU is lost twice while the tab is hidden
   tab = open_large_table()
   drag(tab, [left_sleeve])
   lose_gpu_while_hidden(tab)
-  expect has_spot(tab) and tab.texts(css(".skein"))[2] == "1,385 spare"
+  expect has_spot(tab) and yarn_count(tab, :madder) == "1,385 spare"
 
   unravel_to_first_stall(tab)
   tab.click("Pause")
@@ -37,7 +37,7 @@ test "a job can be finished though the GPU is lost twice while the tab is hidden
   lose_gpu_while_hidden(tab)
   expect counts_shown(tab) == counts and counts[3] == 3396
   tab.click("Undo")
-  expect not has_spot(tab) and tab.texts(css(".skein"))[2] == "1,482 spare"
+  expect not has_spot(tab) and yarn_count(tab, :madder) == "1,482 spare"
 
   tab.click("Go on")
   tab.set_frame_rate(4)

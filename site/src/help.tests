@@ -2,7 +2,7 @@
 import test_tabs { BrowserTab, becomes_true, css, wait }
 import ./testing/places { left_sleeve }
 import ./testing/tabs {
-  counts_shown, drag, open_large_table, open_table, status, unravel_to_first_stall,
+  counts_shown, drag, is_chosen, open_large_table, open_table, status, unravel_to_first_stall,
 }
 
 with test_tabs
@@ -17,8 +17,6 @@ fn press(tab: BrowserTab, key: Str) {
   tab.press(key)
   wait(100ms)
 }
-
-fn is_chosen(tab: BrowserTab, label: Str) -> Bool { tab.attribute(label, "aria-pressed") == "true" }
 
 test "the shortcuts work from a list that has been opened and closed, and the knitting is kept" {
   set_time_limit(10m)

@@ -1,10 +1,12 @@
 // What can be done on the table with no mouse.
 import shading { Vec2, vec2 }
 import test_tabs { BrowserTab, css, role, wait }
-import ./testing/places { bare_table, brow, forehead, lower_left_spool, moon, second_ring, stitch }
+import ./testing/places {
+  bare_table, brow, forehead, lower_left_spool, moon, night, second_ring, stitch,
+}
 import ./testing/tabs {
   color_at, drag, is_lit_near, look, open_hands_free, open_table, point_at, press_times, steer,
-  yarn_at,
+  yarn_at, yarn_count, yarns_across,
 }
 
 with test_tabs
@@ -21,19 +23,7 @@ test "the chart can be painted with only a keyboard" {
   tab.press("5")
   tab.press("space")
   wait(100ms)
-  expect tab.texts(css(".skein"))[4] != "1,373 spare"
-}
-
-fn drag_by_keys(tab: BrowserTab, places: [Vec2]) {
-  steer(tab, places[0])
-  tab.key_down("space")
-  for at in places[1..] {
-    steer(tab, at)
-    tab.key_repeat("space")
-  }
-
-  tab.key_up("space")
-  wait(100ms)
+  expect yarn_count(tab, :moss) != "1,373 spare"
 }
 
 test "the keys do with each tool what the mouse does" {
@@ -51,7 +41,7 @@ test "the keys do with each tool what the mouse does" {
   ]
   for (key, places) in strokes {
     tab.press(key)
-    if by_keys { drag_by_keys(tab, places) } else { drag(tab, places) }
+    drag(tab, places, by: if by_keys { :keys } else { :mouse })
   }
 
   // The pointer is put on a cuff, so the left-hand glass turns to that.
@@ -62,13 +52,13 @@ test "the keys do with each tool what the mouse does" {
   expect painted.g > painted.r + 20
   expect [middle, junction + vec2(15, 0), spool + vec2(0, 48)].all(at => is_lit_near(tab, at))
   expect not is_lit_near(tab, vec2(700, 778))
-  glass = List.filled_by(8, k => vec2(265 + F32(k) * 7, 735)).filter_map(at => yarn_at(tab, at))
+  glass = yarns_across(tab, vec2(290, 735))
   expect glass.has(:indigo) and not glass.has(:moss)
 
   // The whole stroke was one step.
   tab.press("ctrl+z")
   wait(100ms)
-  expect tab.texts(css(".skein"))[4] == "1,373 spare" and tab.is_disabled("Undo")
+  expect yarn_count(tab, :moss) == "1,373 spare" and tab.is_disabled("Undo")
 }
 
 fn tab_to(tab: BrowserTab, label: Str) {
@@ -88,8 +78,8 @@ test "Fill and Swap can be chosen and used with only a keyboard" {
     tab.press("enter")
     tab.press(yarn)
     tab_back_to_table(tab)
-    drag_by_keys(tab, [at, stitch(100, 30)])
-    expect tab.texts(css(".skein"))[2] == madder
+    drag(tab, [at, night], by: :keys)
+    expect yarn_count(tab, :madder) == madder
   }
 }
 
@@ -103,8 +93,8 @@ test "Mirror can be turned on and used with only a keyboard, and the shortcuts w
   tab.press("space")
   tab.press("4")
   tab_back_to_table(tab)
-  drag_by_keys(tab, [stitch(170, 20)])
-  expect tab.is_checked("Mirror") and tab.texts(css(".skein"))[3] == "2,222 spare"
+  drag(tab, [stitch(170, 20)], by: :keys)
+  expect tab.is_checked("Mirror") and yarn_count(tab, :gold) == "2,222 spare"
 
   tab_to(tab, "Mirror")
   tab.press("ctrl+z")

@@ -3,9 +3,10 @@ import shading { Vec2, vec2 }
 import test_tabs { BrowserTab, TestColor, css, wait }
 import ./testing/places { forehead, left_sleeve, moon, night, right_sleeve, stitch }
 import ./testing/tabs {
-  color_at, drag, finger_down, finger_move, look, open_hands_free, open_table, point_at, status,
-  to_window,
+  color_at, drag, finger_down, finger_move, is_chosen, look, open_hands_free, open_table, point_at,
+  status, to_window, yarn_count, yarn_counts,
 }
+import ./yarn { Yarn }
 
 with test_tabs
 
@@ -14,7 +15,7 @@ const low_moon = stitch(135, 95)
 fn chosen(tab: BrowserTab) -> List<Text> {
   wait(100ms)
   labels: List<Text> = ["Fine brush", "Medium brush", "Broad brush", "Fill", "Swap"]
-  labels.filter(label => tab.attribute(label, "aria-pressed") == "true")
+  labels.filter(label => is_chosen(tab, label))
 }
 
 test "one of the brushes, Fill and Swap is chosen at a time, whatever the yarn" {
@@ -109,8 +110,7 @@ test "the stitches that a press would recolor are marked, in place of the brush'
 
 test "a finger that trembles onto another patch keeps its mark on the one that it will fill" {
   set_time_limit(10m)
-  tab = open_hands_free(has_touch: true)
-  tab.click("Hands-free")
+  tab = open_table(has_touch: true)
   tab.click("Paint in sky")
   tab.click("Fill")
   finger_down(tab, stitch(70, 123))
@@ -118,7 +118,7 @@ test "a finger that trembles onto another patch keeps its mark on the one that i
   expect marks_shown(tab) == [true, false, false] and tab.is_disabled("Undo")
   tab.finger_up()
   wait(100ms)
-  expect tab.texts(css(".skein"))[3] == "3,386 spare"
+  expect yarn_count(tab, :gold) == "3,386 spare"
 }
 
 test "Match my yarn stands before Make do while the pattern is short, until it can do no better" {
@@ -131,7 +131,7 @@ test "Match my yarn stands before Make do while the pattern is short, until it c
   tab.click("Match my yarn")
   wait(100ms)
   expect status(tab) == "This pattern is short of 526 cream, so the pink stripes have no yarn."
-  expect tab.texts(css(".skein"))[..2] == ["769 spare", "526 short"]
+  expect yarn_count(tab, :indigo) == "769 spare" and yarn_count(tab, :cream) == "526 short"
   expect tab.is_disabled("Match my yarn")
 
   tab.click("Make do")
@@ -192,17 +192,18 @@ test "Mirror shows its line and both rings, and a dab paints both sleeves until 
 
   drag(tab, [left_sleeve])
   look(tab)
-  expect tab.texts(css(".skein"))[..3] == ["2,305 spare", "1,447 spare", "1,288 spare"]
+  expect [Yarn.indigo, :cream, :madder].map(color => yarn_count(tab, color))
+    == ["2,305 spare", "1,447 spare", "1,288 spare"]
   expect spots_shown(tab) == [true, true]
   tab.click("Undo")
   wait(100ms)
-  expect tab.texts(css(".skein"))[2] == "1,482 spare" and tab.is_disabled("Undo")
+  expect yarn_count(tab, :madder) == "1,482 spare" and tab.is_disabled("Undo")
 
   tab.click("Mirror")
   drag(tab, [left_sleeve])
   look(tab)
   expect line_shown(tab, 1552) == [false, false, false] and rings_shown(tab) == [true, false]
-  expect spots_shown(tab) == [true, false] and tab.texts(css(".skein"))[2] == "1,385 spare"
+  expect spots_shown(tab) == [true, false] and yarn_count(tab, :madder) == "1,385 spare"
 }
 
 test "Mirror stays on for another sweater and design, and a Fill's mark shows the twins" {
@@ -242,9 +243,9 @@ test "an Undo that lacks the yarn says so, and can be pressed again" {
     tab.click(label)
   }
 
-  spare = tab.texts(css(".skein"))
+  spare = yarn_counts(tab)
   tab.click("Undo")
   wait(100ms)
   expect tab.is_visible("That would leave the pattern short of 10,251 indigo.")
-  expect tab.texts(css(".skein")) == spare and tab.is_enabled("Undo")
+  expect yarn_counts(tab) == spare and tab.is_enabled("Undo")
 }

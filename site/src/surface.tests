@@ -1,17 +1,12 @@
 // What the keys and the other pointers do while one pointer is down on the table.
 import test_tabs { BrowserTab, TestColor, css, wait }
-import ./testing/places { bare_table, second_ring, stitch }
+import ./testing/places { bare_table, night, second_ring, stitch }
 import ./testing/tabs {
-  color_at, finger_down, finger_move, is_lit_near, look, open_hands_free, open_large_table,
-  open_table, point_at, steer,
+  Pointer, color_at, drag, drag_with, finger_down, is_lit_near, look, open_large_table, open_table,
+  point_at, yarn_count, yarn_counts,
 }
 
 with test_tabs
-
-fn madder(tab: BrowserTab) -> Text {
-  wait(100ms)
-  tab.texts(css(".skein"))[2]
-}
 
 // What's drawn down the old sweater, which only changes here if the table moves or is zoomed.
 fn old_sweater(tab: BrowserTab) -> List<TestColor> {
@@ -28,7 +23,8 @@ test "keys that are tapped during the mouse's stroke do nothing, and work again 
   point_at(tab, stitch(110, 215))
   for key in ["space", "+", "-", "up"] { tab.press(key) }
   tab.pointer_up()
-  expect madder(tab) == "1,275 spare" and old_sweater(tab) == before
+  wait(100ms)
+  expect yarn_count(tab, :madder) == "1,275 spare" and old_sweater(tab) == before
   tab.press("+")
   expect old_sweater(tab) != before
 }
@@ -47,44 +43,11 @@ test "a thread ends where the mouse lets go, though an arrow was tapped" {
 
 // ## Each pointer, and all that could get in its way
 
-type Holder = mouse | finger | keys
-
-fn Holder.press(self, tab: BrowserTab, at: Vec2) {
-  match self {
-    :mouse => {
-      point_at(tab, at)
-      tab.pointer_down()
-    }
-    :finger => finger_down(tab, at)
-    :keys => {
-      tab.press_in(css("canvas"), "left")
-      steer(tab, at)
-      tab.key_down("space")
-    }
-  }
-}
-
-fn Holder.move(self, tab: BrowserTab, to: Vec2) {
-  match self {
-    :mouse => point_at(tab, to)
-    :finger => finger_move(tab, to)
-    :keys => steer(tab, to)
-  }
-}
-
-fn Holder.lift(self, tab: BrowserTab) {
-  match self {
-    :mouse => tab.pointer_up()
-    :finger => tab.finger_up()
-    :keys => tab.key_up("space")
-  }
-}
-
 const table_keys: List<Text> = ["left", "right", "up", "down", "shift+up", "space", "+", "=", "-"]
 
 // Does all that can be done with the others, short of pressing on the table.
-fn Holder.disturb(self, tab: BrowserTab) {
-  if self != :keys {
+fn disturb(tab: BrowserTab, pointer: Pointer) {
+  if pointer != :keys {
     // The focus may be anywhere, and Tab brings it back to the table.
     for control in ["New design", "Mirror", "Hands-free"] {
       tab.focus(control)
@@ -97,64 +60,53 @@ fn Holder.disturb(self, tab: BrowserTab) {
     expect tab.count(css(".crosshair")) == 0
   }
 
-  if self != :mouse {
-    point_at(tab, stitch(100, 30))
+  if pointer != :mouse {
+    point_at(tab, night)
     tab.scroll_by(css("canvas"), 0.0, -600.0)
     tab.hover("Snip")
   }
 }
 
-// Makes a stroke or a thread through three places.
-fn Holder.drag(self, tab: BrowserTab, places: [Vec2], is_disturbed: Bool) {
-  @press(tab, places[0])
-  for at in places[1..] {
-    @move(tab, at)
-    if is_disturbed { @disturb(tab) }
-  }
-
-  @lift(tab)
-  wait(100ms)
-}
-
 test "a stroke or a thread follows only the pointer that began it" {
   set_time_limit(10m)
-  holder = each(Holder.all)
-  tab = open_hands_free(has_touch: true)
-  tab.click("Hands-free")
+  pointer = each(Pointer.all)
+  tab = open_table(has_touch: true)
   before = old_sweater(tab)
   stroke = [stitch(80, 205), stitch(110, 215), stitch(140, 222)]
-  holder.drag(tab, stroke, false)
-  painted = tab.texts(css(".skein"))
+  if pointer == :keys { tab.press_in(css("canvas"), "left") }
+  drag(tab, stroke, by: pointer)
+  painted = yarn_counts(tab)
+  expect yarn_count(tab, :madder) != "1,482 spare"
   tab.press("ctrl+z")
-  expect madder(tab) == "1,482 spare" and painted[2] != "1,482 spare"
+  wait(100ms)
+  expect yarn_count(tab, :madder) == "1,482 spare"
 
-  holder.drag(tab, stroke, true)
-  expect tab.texts(css(".skein")) == painted
+  drag_with(tab, stroke, pointer, () => disturb(tab, pointer))
+  expect yarn_counts(tab) == painted
   expect not tab.is_checked("Mirror") and not tab.is_checked("Hands-free")
 
   (middle, end) = (vec2(835, 640), vec2(835, 760))
-  holder.drag(tab, [second_ring, middle, end], true)
+  drag_with(tab, [second_ring, middle, end], pointer, () => disturb(tab, pointer))
   expect old_sweater(tab) == before
   expect [middle, middle.mix(end, 0.5), end + vec2(15, 0)].all(at => is_lit_near(tab, at))
 }
 
 test "the keys do nothing while the table is dragged or pinched, or a finger rests on it" {
   set_time_limit(10m)
-  tab = open_hands_free(has_touch: true)
-  tab.click("Hands-free")
+  tab = open_table(has_touch: true)
   tab.focus(css("canvas"))
   before = old_sweater(tab)
-  for (holder, has_second_finger) in [
-    (Holder.mouse, false),
-    (Holder.finger, false),
-    (Holder.finger, true),
+  for (pointer, has_second_finger) in [
+    (Pointer.mouse, false),
+    (Pointer.finger, false),
+    (Pointer.finger, true),
   ] {
-    holder.press(tab, bare_table)
+    pointer.press(tab, bare_table)
     if has_second_finger { finger_down(tab, bare_table - vec2(0, 80), finger: 2) }
     for key in ["up", "space", "+"] { tab.press(key) }
     expect tab.count(css(".crosshair")) == 0 and old_sweater(tab) == before
     if has_second_finger { tab.finger_up(finger: 2) }
-    holder.lift(tab)
+    pointer.lift(tab)
     tab.press("up")
     expect tab.count(css(".crosshair")) == 1
   }
@@ -165,10 +117,10 @@ test "the keys work again after a touch is interrupted, or a menu keeps the mous
   tab = open_table()
   tab.focus(css("canvas"))
   if each(true, false) {
-    Holder.finger.press(tab, bare_table)
+    Pointer.finger.press(tab, bare_table)
     tab.cancel_touch()
   } else {
-    Holder.mouse.press(tab, bare_table)
+    Pointer.mouse.press(tab, bare_table)
     tab.fire_event(css("canvas"), "contextmenu")
   }
 

@@ -1,8 +1,10 @@
 // What fingers do on the table.
 import shading { Vec2, vec2 }
 import test_tabs { BrowserTab, css, wait }
-import ./testing/places { brow, forehead, left_sleeve, lower_left_spool, moon, stitch }
-import ./testing/tabs { drag, finger_down, finger_move, open_hands_free }
+import ./testing/places { brow, forehead, left_sleeve, lower_left_spool, moon, night }
+import ./testing/tabs {
+  drag, finger_down, finger_move, open_hands_free, open_table, yarn_count, yarn_counts,
+}
 
 with test_tabs
 
@@ -23,10 +25,24 @@ test "a pinch on the chart doesn't paint it" {
   tab = open_hands_free(has_touch: true)
   tab.click("Paint in moss")
   pinch(tab, brow)
-  expect tab.texts(css(".skein"))[4] == "1,373 spare"
+  expect yarn_count(tab, :moss) == "1,373 spare"
 }
 
 type Touch = pinch | interrupted | tap | drag
+
+// Only a drag goes on to the second place.
+fn Touch.make(self, tab: BrowserTab, at: Vec2, to: Vec2) {
+  match self {
+    :pinch => pinch(tab, at)
+    :interrupted => {
+      finger_down(tab, at)
+      tab.cancel_touch()
+      wait(100ms)
+    }
+    :tap => drag(tab, [at], by: :finger)
+    :drag => drag(tab, [at, to], by: :finger)
+  }
+}
 
 // Any change turns Hands-free off, so that shows whether there was one.
 test "a tap or a drag uses the tool, and a pinch or an interrupted touch changes nothing" {
@@ -35,15 +51,7 @@ test "a tap or a drag uses the tool, and a pinch or an interrupted touch changes
   touch = each(Touch.all)
   tab = open_hands_free(has_touch: true)
   tab.click(tool)
-  if touch == :pinch {
-    pinch(tab, at)
-  } else {
-    finger_down(tab, at)
-    if touch == :drag { finger_move(tab, at + vec2(80, 0)) }
-    if touch == :interrupted { tab.cancel_touch() } else { tab.finger_up() }
-    wait(100ms)
-  }
-
+  touch.make(tab, at, at + vec2(80, 0))
   expect tab.is_checked("Hands-free") == (touch is :pinch | :interrupted)
 }
 
@@ -53,13 +61,10 @@ test "a finger's stroke begins where it landed, as a mouse's does" {
   tab = open_hands_free(has_touch: true)
   tab.click("Paint in moss")
   drag(tab, [from, to])
-  by_mouse = tab.texts(css(".skein"))
+  by_mouse = yarn_counts(tab)
   tab.click("Undo")
-  finger_down(tab, from)
-  finger_move(tab, to)
-  tab.finger_up()
-  wait(100ms)
-  expect tab.texts(css(".skein")) == by_mouse and by_mouse[4] != "1,373 spare"
+  drag(tab, [from, to], by: :finger)
+  expect yarn_counts(tab) == by_mouse and yarn_count(tab, :moss) != "1,373 spare"
 }
 
 test "a finger turns Mirror on during the knitting, and then paints both sleeves" {
@@ -69,36 +74,25 @@ test "a finger turns Mirror on during the knitting, and then paints both sleeves
   tab.tap("Mirror")
   wait(1s)
   expect tab.is_checked("Mirror") and tab.is_checked("Hands-free")
-  finger_down(tab, left_sleeve)
-  tab.finger_up()
-  wait(100ms)
-  expect tab.texts(css(".skein"))[2] == "1,288 spare"
+  drag(tab, [left_sleeve], by: :finger)
+  expect yarn_count(tab, :madder) == "1,288 spare"
 }
 
 test "a tap or a drag fills or swaps where it landed, and a pinch or an interrupted touch doesn't" {
   set_time_limit(10m)
   (tool, at, yarn, gold) =
     each(("Fill", moon, "sky", "3,386 spare"), ("Swap", forehead, "gold", "3,128 spare"))
-  tab = open_hands_free(has_touch: true)
-  tab.click("Hands-free")
+  tab = open_table(has_touch: true)
   tab.click(tool)
   tab.click("Paint in {yarn}")
   for touch in [Touch.tap, :drag, :interrupted, :pinch] {
-    if touch == :pinch {
-      pinch(tab, at)
-    } else {
-      finger_down(tab, at)
-      if touch == :drag { finger_move(tab, stitch(100, 30)) }
-      if touch == :interrupted { tab.cancel_touch() } else { tab.finger_up() }
-      wait(100ms)
-    }
-
+    touch.make(tab, at, night)
     if touch is :tap | :drag {
-      expect tab.texts(css(".skein"))[3] == gold
+      expect yarn_count(tab, :gold) == gold
       tab.click("Undo")
       wait(100ms)
     }
 
-    expect tab.texts(css(".skein"))[3] == "1,784 spare" and tab.is_disabled("Undo")
+    expect yarn_count(tab, :gold) == "1,784 spare" and tab.is_disabled("Undo")
   }
 }

@@ -3,7 +3,9 @@ import shading { Vec2, vec2 }
 import test_tabs { BoundingBox, BrowserTab, TestColor, becomes_true, css, wait }
 import ./bench { Bench, Node }
 import ./testing/places { first_ring, lower_left_spool }
-import ./testing/tabs { Fit, fit_of, look, open_hands_free, open_table, status, yarn_of }
+import ./testing/tabs {
+  Fit, drag, fit_of, look, open_hands_free, open_table, status, unravel_to_first_stall, yarn_of,
+}
 
 with test_tabs
 
@@ -11,22 +13,6 @@ fn resize(tab: BrowserTab, width: Int, height: Int) -> Fit {
   tab.resize(width, height)
   wait(100ms)
   fit_of(tab)
-}
-
-fn Fit.color_at(self, tab: BrowserTab, at: Vec2) -> TestColor {
-  (x, y) = @pixel_of(at)
-  tab.color_at(css("canvas"), x, y)
-}
-
-fn Fit.drag(self, tab: BrowserTab, places: [Vec2]) {
-  for k, at in places {
-    (x, y) = @pixel_of(at)
-    tab.point_at(css("canvas"), x, y)
-    if k == 0 { tab.pointer_down() }
-  }
-
-  tab.pointer_up()
-  wait(100ms)
 }
 
 fn Fit.box_of(self, node: Node) -> BoundingBox {
@@ -68,7 +54,7 @@ test "on a phone, the whole table is between the bars, and stays put when the me
   expect fit_of(tab) == fit and ring.map(at => fit.color_at(tab, at)) == seen
 
   tab.click("Snip")
-  fit.drag(tab, [lower_left_spool])
+  drag(tab, [lower_left_spool])
   look(tab)
   expect not fit.is_lit(tab, lower_left_spool + vec2(-47, 0))
   expect fit.is_lit(tab, vec2(1080 - 47, 730))
@@ -118,16 +104,13 @@ fn try_each_window(tab: BrowserTab) -> List<Fit> {
 
 test "in any window, the bars hold their controls, and no message moves the table" {
   set_time_limit(30m)
-  tab = open_hands_free(has_touch: each(false, true))
-  tab.click("Hands-free")
+  tab = open_table(has_touch: each(false, true))
   fits = try_each_window(tab)
   tab.type("New design", "sunrise")
   expect try_each_window(tab) == fits
 
   tab.type("New design", "fox")
-  tab.click("10×")
-  tab.click("Unravel")
-  expect becomes_true(30s, () => tab.is_visible("Add a spool"))
+  unravel_to_first_stall(tab)
   expect try_each_window(tab) == fits
 
   tab.click("Hands-free")
@@ -138,10 +121,10 @@ test "in any window, the bars hold their controls, and no message moves the tabl
 }
 
 // Any change turns Hands-free off, so that shows whether there was one.
-fn Fit.is_changed_by(self, tab: BrowserTab, tool: Str, places: [Vec2]) -> Bool {
+fn is_changed_by(tab: BrowserTab, tool: Str, places: [Vec2]) -> Bool {
   if not tab.is_checked("Hands-free") { tab.click("Hands-free") }
   tab.click(tool)
-  @drag(tab, places)
+  drag(tab, places)
   not tab.is_checked("Hands-free")
 }
 
@@ -151,8 +134,9 @@ test "in any window, a ring can be made and snipped at the top and the bottom of
   for (width, height) in [(640, 360), (844, 390), (1024, 561), (1440, 360), (360, 640)] {
     fit = resize(tab, width, height)
     for at in [vec2(900, 30), vec2(900, 930)] {
-      expect fit.is_changed_by(tab, "Thread", [first_ring, at])
-      expect fit.is_changed_by(tab, "Snip", [at]) and not fit.is_changed_by(tab, "Snip", [at])
+      expect is_changed_by(tab, "Thread", [first_ring, at])
+      expect is_changed_by(tab, "Snip", [at]) and not is_changed_by(tab, "Snip", [at])
+      expect fit_of(tab) == fit
     }
   }
 }

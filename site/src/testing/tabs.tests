@@ -3,6 +3,8 @@ import shading { Vec2, vec2 }
 import test_tabs { BrowserTab, TestColor, becomes_true, css, open_blank_tab, wait }
 import ../yarn { Yarn }
 
+// ## Setting up
+
 const width = 1100
 const height = 640
 
@@ -19,14 +21,14 @@ pub fn open_hands_free(has_touch: Bool = false) -> BrowserTab {
   tab
 }
 
-pub fn open_table() -> BrowserTab {
-  tab = open_hands_free()
+pub fn open_table(has_touch: Bool = false) -> BrowserTab {
+  tab = open_hands_free(has_touch: has_touch)
   tab.click("Hands-free")
   tab
 }
 
-pub fn open_large_table() -> BrowserTab {
-  tab = open_table()
+pub fn open_large_table(has_touch: Bool = false) -> BrowserTab {
+  tab = open_table(has_touch: has_touch)
   tab.resize(1440, 900)
   wait(100ms)
   tab
@@ -39,11 +41,7 @@ pub fn unravel_to_first_stall(tab: BrowserTab) {
   expect becomes_true(30s, () => tab.is_visible("Add a spool"))
 }
 
-pub fn look(tab: BrowserTab) {
-  tab.set_gpu_drawing(true)
-  wait(100ms)
-  tab.set_gpu_drawing(false)
-}
+// ## Where the table is
 
 // Where the table belongs: in the middle of the gap that the bars really leave, and as large as
 // fits. `scale` is how many pixels there are to one of its units.
@@ -62,11 +60,21 @@ pub fn Fit.pixel_of(self, at: Vec2) -> (F64, F64) {
 
 pub fn to_window(tab: BrowserTab, at: Vec2) -> (F64, F64) { fit_of(tab).pixel_of(at) }
 
+// ## Reading the picture
+
+pub fn look(tab: BrowserTab) {
+  tab.set_gpu_drawing(true)
+  wait(100ms)
+  tab.set_gpu_drawing(false)
+}
+
 // The color that's drawn at a place on the table.
-pub fn color_at(tab: BrowserTab, at: Vec2) -> TestColor {
-  (x, y) = to_window(tab, at)
+pub fn Fit.color_at(self, tab: BrowserTab, at: Vec2) -> TestColor {
+  (x, y) = @pixel_of(at)
   tab.color_at(css("canvas"), x, y)
 }
+
+pub fn color_at(tab: BrowserTab, at: Vec2) -> TestColor { fit_of(tab).color_at(tab, at) }
 
 // Names the yarn that a color could be, in light or in shadow. The table and the brass aren't any.
 pub fn yarn_of(seen: TestColor) -> Yarn? {
@@ -83,10 +91,17 @@ pub fn yarn_of(seen: TestColor) -> Yarn? {
 
 pub fn yarn_at(tab: BrowserTab, at: Vec2) -> Yarn? { yarn_of(color_at(tab, at)) }
 
+// The yarn that shows along a short level line.
+pub fn yarns_across(tab: BrowserTab, at: Vec2) -> List<Yarn> {
+  List.filled_by(8, k => at + vec2(F32(k) * 7 - 25, 0)).filter_map(place => yarn_at(tab, place))
+}
+
 // Whether there's anything brighter than the table.
 pub fn is_lit_near(tab: BrowserTab, at: Vec2) -> Bool {
   List.filled_by(7, k => color_at(tab, at + vec2(F32(k) * 1.5 - 4.5, 0))).any(seen => seen.r > 105)
 }
+
+// ## Reading the bars
 
 pub fn status(tab: BrowserTab) -> Text { tab.texts(css(".notice p")).join("") }
 
@@ -94,6 +109,20 @@ pub fn status(tab: BrowserTab) -> Text { tab.texts(css(".notice p")).join("") }
 pub fn counts_shown(tab: BrowserTab) -> List<Int> {
   tab.texts(css("dd")).filter_map(count => count.replace(",", "").to_int())
 }
+
+// What a yarn's button says, such as "1,482 spare" or "526 short".
+pub fn yarn_count(tab: BrowserTab, color: Yarn) -> Text {
+  tab.texts("Paint in {color.name}").join("")
+}
+
+// Those of indigo, cream, madder, gold, moss and sky.
+pub fn yarn_counts(tab: BrowserTab) -> List<Text> { tab.texts(css(".skein")) }
+
+pub fn is_chosen(tab: BrowserTab, label: Str) -> Bool {
+  tab.attribute(label, "aria-pressed") == "true"
+}
+
+// ## Pressing on the table
 
 pub fn point_at(tab: BrowserTab, at: Vec2) {
   (x, y) = to_window(tab, at)
@@ -108,15 +137,6 @@ pub fn finger_down(tab: BrowserTab, at: Vec2, finger: Int = 1) {
 pub fn finger_move(tab: BrowserTab, at: Vec2, finger: Int = 1) {
   (x, y) = to_window(tab, at)
   tab.finger_move(css("canvas"), x, y, finger: finger)
-}
-
-// Presses at the first of some places on the table, and lets go at the last.
-pub fn drag(tab: BrowserTab, places: [Vec2]) {
-  point_at(tab, places[0])
-  tab.pointer_down()
-  for at in places[1..] { point_at(tab, at) }
-  tab.pointer_up()
-  wait(100ms)
 }
 
 pub fn press_times(tab: BrowserTab, key: Str, count: Int) {
@@ -136,4 +156,56 @@ pub fn steer(tab: BrowserTab, to: Vec2) {
     press_times(tab, key, pixels / 10)
     press_times(tab, "shift+{key}", pixels % 10)
   }
+}
+
+// The keys need the crosshair to be on show already.
+pub type Pointer = mouse | finger | keys
+
+pub fn Pointer.press(self, tab: BrowserTab, at: Vec2) {
+  match self {
+    :mouse => {
+      point_at(tab, at)
+      tab.pointer_down()
+    }
+    :finger => finger_down(tab, at)
+    :keys => {
+      steer(tab, at)
+      tab.key_down("space")
+    }
+  }
+}
+
+fn Pointer.move(self, tab: BrowserTab, to: Vec2) {
+  match self {
+    :mouse => point_at(tab, to)
+    :finger => finger_move(tab, to)
+    :keys => {
+      steer(tab, to)
+      tab.key_repeat("space")
+    }
+  }
+}
+
+pub fn Pointer.lift(self, tab: BrowserTab) {
+  match self {
+    :mouse => tab.pointer_up()
+    :finger => tab.finger_up()
+    :keys => tab.key_up("space")
+  }
+}
+
+// Presses at the first of some places on the table, and lets go at the last.
+pub fn drag(tab: BrowserTab, places: [Vec2], by: Pointer = :mouse) {
+  drag_with(tab, places, by, () => {})
+}
+
+pub fn drag_with(tab: BrowserTab, places: [Vec2], pointer: Pointer, after_each_move: fn()) {
+  pointer.press(tab, places[0])
+  for at in places[1..] {
+    pointer.move(tab, at)
+    after_each_move()
+  }
+
+  pointer.lift(tab)
+  wait(100ms)
 }
