@@ -1,8 +1,10 @@
-// What "Match my yarn" does to a chart.
+// "Match my yarn".
+import test_tabs { css, wait }
 import ./designs { Design }
 import ./report { Report }
 import ./sweaters { Sweater }
 import ./testing/places { moon, stitch }
+import ./testing/tabs { open_hands_free, status, yarn_count }
 import ./testing/worlds { differences, message, move_to, press_at, table_with }
 import ./world { World }
 
@@ -107,4 +109,28 @@ test "every pairing gets the colorway that the model finds" {
   yarns = modeled(state.job.colors(), state.job.machine.stock.original)
   expect Report.of(state).can_match_yarn == (yarns != Yarn.all)
   expect match_yarn(edit state) == yarns
+}
+
+// ## On the page
+
+test "Match my yarn stands before Make do while the pattern is short, until it can do no better"
+    with test_tabs {
+  set_time_limit(10m)
+  tab = open_hands_free(has_touch: each(false, true))
+  expect tab.texts(css(".notice button")) == []
+  tab.type("Old sweater", "icelandic")
+  wait(100ms)
+  expect tab.texts(css(".notice button")) == ["Match my yarn", "Make do"]
+  tab.click("Match my yarn")
+  wait(100ms)
+  expect status(tab) == "This pattern is short of 526 cream, so the pink stripes have no yarn."
+  expect yarn_count(tab, :indigo) == "769 spare" and yarn_count(tab, :cream) == "526 short"
+  expect tab.is_disabled("Match my yarn")
+
+  tab.click("Make do")
+  wait(100ms)
+  expect tab.texts(css(".notice button")) == [] and tab.is_enabled("Unravel")
+  for _ in 0..2 { tab.click("Undo") }
+  wait(100ms)
+  expect tab.texts(css(".skein.short")) == ["10,425 short"] and tab.is_enabled("Match my yarn")
 }

@@ -1,4 +1,4 @@
-// The shortcuts that the help lists.
+// The help, and the shortcuts that it lists.
 import test_tabs { BrowserTab, becomes_true, css, wait }
 import ./testing/places { left_sleeve }
 import ./testing/tabs {
@@ -6,6 +6,22 @@ import ./testing/tabs {
 }
 
 with test_tabs
+
+test "the help explains all four, and in a small window it opens at its top and can be closed" {
+  set_time_limit(10m)
+  tab = open_table()
+  tab.resize(640, 360)
+  tab.click("Help")
+  words = tab.texts(css("dialog strong"))
+  expect ["Fill", "Swap", "Match my yarn", "Mirror"].all(name => words.has(name))
+  box = tab.bounding_box(css("dialog"))
+  expect 0.0 <= box.y and box.y + box.height <= 360.0
+  expect tab.bounding_box(css("dialog h2")).y >= box.y
+  tab.click("Close")
+  expect tab.count(css("dialog")) == 0
+}
+
+// ## The shortcuts
 
 fn open_and_close(tab: BrowserTab, list: Str) {
   tab.click(list)

@@ -1,11 +1,15 @@
 // What a brush and a Fill do to a chart while Mirror is on.
 import shading { Vec2, vec2 }
+import test_tabs { BrowserTab, wait }
 import ./brush { Width }
 import ./designs { Design }
 import ./hand { Refusal }
 import ./report { Report }
 import ./sweaters { Sweater }
 import ./testing/places { forehead, left_sleeve, right_sleeve, stitch }
+import ./testing/tabs {
+  color_at, drag, has_green_dot, look, open_table, pixels_at, point_at, status, yarn_count,
+}
 import ./testing/worlds {
   Square, differences, fresh_table, knit_to_the_end, marked, message, move_to, paint,
   pause_at_first_stall, press_at, spare, square_of, table_with,
@@ -304,4 +308,83 @@ fn check_sweep(edit state: World, sweep: Sweep) {
   var undone = copy state
   undone.obey(:undo)
   expect undone.job.colors() == before
+}
+
+// ## On the page
+
+// Whether there's a pale line in the night above the moon, on the fox's forehead and in the trees.
+fn line_shown(tab: BrowserTab, x: F32) -> List<Bool> {
+  [stitch(30, 123), forehead, stitch(178, 123)].map(at => [-1, 1].any(aside => {
+    seen = color_at(tab, vec2(x + F32(aside), at.y))
+    min(seen.r, min(seen.g, seen.b)) > 130
+  }))
+}
+
+// Whether a medium brush of madder has its ring on the left sleeve, and on the right.
+fn rings_shown(tab: BrowserTab) -> List<Bool> {
+  [left_sleeve, right_sleeve].map(
+    at => [vec2(-11, 0), vec2(11, 0), vec2(0, -11), vec2(0, 11)].all(
+      rim => pixels_at(tab, at + rim).any(seen => seen.r > 190 and seen.r > seen.g + 40)
+    )
+  )
+}
+
+fn spots_shown(tab: BrowserTab) -> List<Bool> {
+  [left_sleeve, right_sleeve].map(at => color_at(tab, at)).map(seen => seen.r > seen.b + 40)
+}
+
+test "Mirror shows its line and both rings, and a dab paints both sleeves until it's turned off"
+    with test_tabs {
+  set_time_limit(10m)
+  tab = open_table()
+  expect not tab.is_checked("Mirror")
+  tab.click("Mirror")
+  point_at(tab, left_sleeve)
+  look(tab)
+  expect line_shown(tab, 1552) == [true, true, true] and tab.is_disabled("Undo")
+  expect [1546, 1558].all(x => line_shown(tab, F32(x)) == [false, false, false])
+  expect rings_shown(tab) == [true, true]
+
+  drag(tab, [left_sleeve])
+  look(tab)
+  expect [Yarn.indigo, :cream, :madder].map(color => yarn_count(tab, color))
+    == ["2,305 spare", "1,447 spare", "1,288 spare"]
+  expect spots_shown(tab) == [true, true]
+  tab.click("Undo")
+  wait(100ms)
+  expect yarn_count(tab, :madder) == "1,482 spare" and tab.is_disabled("Undo")
+
+  tab.click("Mirror")
+  drag(tab, [left_sleeve])
+  look(tab)
+  expect line_shown(tab, 1552) == [false, false, false] and rings_shown(tab) == [true, false]
+  expect spots_shown(tab) == [true, false] and yarn_count(tab, :madder) == "1,385 spare"
+}
+
+test "Mirror stays on for another sweater and design, and a Fill's mark shows the twins"
+    with test_tabs {
+  set_time_limit(10m)
+  (sun, twin, sky) = (stitch(45, 85), stitch(45, 162), stitch(100, 30))
+  tab = open_table()
+  tab.click("Mirror")
+  tab.type("Old sweater", "argyle")
+  tab.type("New design", "sheep")
+  tab.click("Fill")
+  point_at(tab, sun)
+  look(tab)
+  expect tab.is_checked("Mirror")
+  expect [sun, twin, sky].map(at => has_green_dot(tab, at)) == [true, true, false]
+  drag(tab, [sun])
+  expect status(tab) == "This pattern is short of 413 madder, so the pink stripes have no yarn."
+}
+
+test "the browser doesn't ask before a reload if only Mirror was turned on, and it's then off"
+    with test_tabs {
+  set_time_limit(10m)
+  tab = open_table()
+  tab.click("Mirror")
+  wait(100ms)
+  tab.reload()
+  wait(200ms)
+  expect tab.browser_messages() == [] and not tab.is_checked("Mirror")
 }

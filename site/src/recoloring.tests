@@ -1,10 +1,18 @@
-// What Fill and Swap do to a chart.
+// Fill and Swap.
 import shading { Vec2, vec2 }
+import test_tabs { BrowserTab, css, wait }
 import extra/gestures { Motion }
 import ./designs { Design }
+import ./hand { Hand, Refusal }
+import ./layout { Layout }
 import ./report { Report }
 import ./sweaters { Sweater }
-import ./testing/places { forehead, moon, night, stitch }
+import ./testing/jobs { fox_job }
+import ./testing/places { forehead, low_moon, moon, night, stitch }
+import ./testing/tabs {
+  color_at, drag, has_green_dot, is_chosen, look, open_hands_free, open_table, pixels_at, point_at,
+  status,
+}
 import ./testing/worlds {
   Square, fresh_table, knit_to_the_end, marked, message, move_to, paint, pause_at_first_stall,
   press_at, spare, square_of, table_with,
@@ -144,6 +152,30 @@ test "with Fill chosen, the tools still work off the chart" {
   expect state.job.machine.bench.spool_ids().size == 6
 }
 
+test "a Fill may use the very last of a yarn, and letting go doesn't say that it has run out" {
+  (pieces, lacking) = (Layout(), each(0, 1))
+  var work = fox_job(pieces), held = Hand()
+
+  // The moon's 1,602 stitches would leave 201 of sky.
+  var colors = copy work.colors()
+  indigo = List.filled_by(40_000, k => k).filter(place => colors[place] == :indigo)
+  for place in indigo[..201 + lacking] { colors[place] = :sky }
+  work.recolor(pieces, colors)
+  work.begin()
+
+  held.choose_recoloring(:fill)
+  held.brush.color = :sky
+  if lacking == 0 {
+    held.press(moon, edit work, pieces)
+    expect work.spare.get(:sky) == 0
+  } else {
+    expect held.press(moon, edit work, pieces) fails Refusal.short(_)
+    expect work.colors() == colors
+  }
+
+  expect held.lift(edit work) succeeds
+}
+
 // ## The mark
 
 test "the mark is on the patch under the pointer, until that's pressed or the pointer leaves" {
@@ -281,4 +313,92 @@ fn check_turn(edit state: World, turn: Turn) {
   var undone = copy state
   undone.obey(:undo)
   expect undone.job.colors() == before
+}
+
+// ## On the page
+
+fn chosen(tab: BrowserTab) -> List<Text> {
+  wait(100ms)
+  labels: List<Text> = ["Fine brush", "Medium brush", "Broad brush", "Fill", "Swap"]
+  labels.filter(label => is_chosen(tab, label))
+}
+
+test "one of the brushes, Fill and Swap is chosen at a time, whatever the yarn" with test_tabs {
+  set_time_limit(10m)
+  tab = open_table()
+  expect chosen(tab) == ["Medium brush"]
+  for label in ["Fill", "Swap", "Medium brush", "Swap", "Fine brush"] {
+    tab.click(label)
+    tab.click("Paint in sky")
+    expect chosen(tab) == [label]
+  }
+}
+
+test "the counts and the top bar follow a Fill at once, and the browser asks before it's lost"
+    with test_tabs {
+  set_time_limit(10m)
+  tab = open_hands_free()
+  tab.click("Fill")
+  tab.click("Paint in moss")
+  drag(tab, [night])
+  expect status(tab) == "This pattern is short of 16,267 moss, so the pink stripes have no yarn."
+  expect tab.texts(css(".skein.short")) == ["16,267 short"]
+  expect tab.is_disabled("Unravel") and not tab.is_checked("Hands-free")
+  tab.reload()
+  expect tab.browser_messages() == ["Leave site?"]
+}
+
+test "a press that's refused or changes nothing is no step, and leaves Hands-free on"
+    with test_tabs {
+  set_time_limit(10m)
+  tab = open_hands_free()
+  tab.click("Unravel")
+  tab.click("Fill")
+  tab.click("Paint in gold")
+  for at in [moon, stitch(5, 123), stitch(216, 123), night] { drag(tab, [at]) }
+  expect tab.is_visible("That part is knitted, or its stitches are on their way.")
+  expect tab.is_visible("That would leave the pattern short of 15,856 gold.")
+  expect tab.is_checked("Hands-free") and tab.is_disabled("Undo")
+  tab.reload()
+  expect tab.browser_messages() == []
+}
+
+// Whether there's a green dot on the moon, on the rest of the moon and on the fox's forehead.
+fn marks_shown(tab: BrowserTab) -> List<Bool> {
+  look(tab)
+  [moon, low_moon, forehead].map(at => has_green_dot(tab, at))
+}
+
+test "the stitches that a press would recolor are marked, in place of the brush's ring"
+    with test_tabs {
+  set_time_limit(10m)
+  tab = open_table()
+  tab.click("Paint in sky")
+  tab.click("Fill")
+  point_at(tab, moon)
+  expect marks_shown(tab) == [true, false, false]
+
+  scarf = List.filled_by(12, k => vec2(1320 + F32(k) * 7, 556))
+  stripes = scarf.map(at => color_at(tab, at))
+  drag(tab, [moon, forehead])
+
+  // The glass's brass circle passes over the moon on its way back there.
+  point_at(tab, moon)
+  wait(1s)
+  expect marks_shown(tab) == [false, false, false]
+  expect pixels_at(tab, moon).all(seen => seen.b > seen.r + 20 and seen.b < 170)
+  expect scarf.map(at => color_at(tab, at)) != stripes
+
+  tab.click("Medium brush")
+  point_at(tab, moon)
+  look(tab)
+  expect pixels_at(tab, moon).any(seen => seen.b > 200)
+
+  tab.click("Undo")
+  tab.click("Swap")
+  tab.click("Paint in gold")
+  point_at(tab, forehead)
+  expect marks_shown(tab) == [true, true, true]
+  tab.hover("Help")
+  expect marks_shown(tab) == [false, false, false]
 }

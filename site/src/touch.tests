@@ -1,9 +1,12 @@
 // What fingers do on the table.
 import shading { Vec2, vec2 }
 import test_tabs { BrowserTab, css, wait }
-import ./testing/places { brow, forehead, left_sleeve, lower_left_spool, moon, night }
+import ./testing/places {
+  brow, forehead, left_sleeve, low_moon, lower_left_spool, moon, night, stitch,
+}
 import ./testing/tabs {
-  drag, finger_down, finger_move, open_hands_free, open_table, yarn_count, yarn_counts,
+  drag, finger_down, finger_move, has_green_dot, look, open_hands_free, open_table, yarn_count,
+  yarn_counts,
 }
 
 with test_tabs
@@ -95,4 +98,19 @@ test "a tap or a drag fills or swaps where it landed, and a pinch or an interrup
 
     expect yarn_count(tab, :gold) == "1,784 spare" and tab.is_disabled("Undo")
   }
+}
+
+test "a finger that trembles onto another patch keeps its mark on the one that it will fill" {
+  set_time_limit(10m)
+  tab = open_table(has_touch: true)
+  tab.click("Paint in sky")
+  tab.click("Fill")
+  finger_down(tab, stitch(70, 123))
+  finger_move(tab, stitch(73, 123))
+  look(tab)
+  expect [moon, low_moon, forehead].map(at => has_green_dot(tab, at)) == [true, false, false]
+  expect tab.is_disabled("Undo")
+  tab.finger_up()
+  wait(100ms)
+  expect yarn_count(tab, :gold) == "3,386 spare"
 }

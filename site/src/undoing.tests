@@ -1,16 +1,21 @@
-// What Undo brings back, and that nothing else loses someone's work.
+// Undo.
 import shading { Vec2, vec2 }
+import test_tabs { wait }
 import ./bench { Bench }
+import ./brush { Brush }
 import ./designs { Design }
 import ./hand { Refusal, Tool }
+import ./layout { Layout }
 import ./report { Report }
+import ./shortage
+import ./stall
 import ./sweaters { Sweater }
-import ./testing/places { bare_table, brow, hem, left_sleeve, second_ring, stitch }
-import ./testing/worlds {
-  differences, message, move_to, paint, press_and_lift, press_at, run_to_stall,
-}
+import ./testing/jobs { fox_job, paint_band }
+import ./testing/places { brow, hem, left_sleeve, stitch }
+import ./testing/tabs { drag, open_table, yarn_counts }
+import ./testing/worlds { Choice, choose, differences, message, move_to, paint, press_at }
 import ./world { Command, World }
-import ./yarn { Yarn }
+import ./yarn { Tally, Yarn }
 
 test "a click that paints nothing isn't a step to undo" {
   var state = World()
@@ -65,6 +70,20 @@ test "a painting that had to make do can be had again with a sweater that has th
   expect state.job.colors() == painting
 }
 
+test "making do can be undone, and starting over keeps the paint" {
+  var state = World()
+  state.obey(:choose_sweater(:argyle))
+  fox = copy state.job.colors()
+  state.obey(:make_do)
+  mended = copy state.job.colors()
+  state.obey(:undo)
+  expect state.job.colors() == fox and Report.of(state).stage == :short
+
+  state.obey(:make_do)
+  state.obey(:start_over)
+  expect state.job.colors() == mended and Report.of(state).stage == :ready
+}
+
 // With so few places, strokes often paint what has that color already.
 type Place = Int where 0 <= it < 3
 
@@ -105,22 +124,6 @@ test "before unraveling, Undo goes back through the charts that there were, a st
 
     expect Report.of(state).can_undo == not charts.is_empty()
   }
-}
-
-// What can be done from the bars, other than undoing.
-type Choice = sweater(Sweater) | design(Design) | start_over | next_sweater | make_do | knit
-
-fn choose(edit state: World, choice: Choice) {
-  state.obey(match choice {
-    :sweater(sweater) => :choose_sweater(sweater)
-    :design(design) => :choose_design(design)
-    :start_over => :start_over
-    :next_sweater => :next_sweater
-    :make_do => :make_do
-    :knit => :play_or_pause
-  })
-
-  state.step(1)
 }
 
 test "whatever is chosen after a painting is made, Undo leads back to it" (
@@ -290,43 +293,71 @@ test "once it's unraveling, Undo does what the model says, whatever was done bef
   }
 }
 
-// ## The table
+// ## On a job by itself
 
-test "the next sweater is unraveled on the table that someone has built" {
-  var state = World()
-  state.obey(:choose_tool(:spool))
-  press_at(edit state, vec2(540, 850))
-  state.obey(:next_sweater)
-  expect state.job.machine.bench.spool_ids().size == 6
+test "painting can make a shortage before unraveling begins, and undoing it mends that" {
+  pieces = Layout()
+  var work = fox_job(pieces)
+  paint_band(edit work, pieces)
+  work.remember(fox_job(pieces).colors())
+  expect work.accounts[Int(Yarn.madder)].shortage() > 0
+  work.undo(pieces)
+  expect work.colors() == fox_job(pieces).colors()
 }
 
-test "a table that only advice has changed is cleared for the next sweater" {
-  var state = World()
-  run_to_stall(edit state)
-  state.obey(:mend)
-  expect state.job.machine.bench != Bench.starter()
-  state.obey(:next_sweater)
-  expect state.job.machine.bench == Bench.starter()
+test "undoing leaves alone the paint that has been knitted" {
+  pieces = Layout()
+  var work = fox_job(pieces)
+  Brush { color: :cream, width: :fine }.stroke(edit work, pieces, vec2(1460, 60), vec2(1460, 480))
+  work.remember(fox_job(pieces).colors())
+  painted = copy work.colors()
+  work.begin()
+  work.tick()
+  expect work.machine.stock.has_begun
+  work.undo(pieces)
+  expect work.colors() == painted[..1400] + fox_job(pieces).colors()[1400..]
 }
 
-test "whatever is chosen or undone, a table that was changed by hand stays as it is" (
-  tool: Tool,
-  turns: [(Choice, Bool); 3],
-) {
-  set_time_limit(3m)
-  var state = World()
-  paint(edit state, :moss, [brow])
-  state.obey(:choose_tool(tool))
-  press_and_lift(edit state, [if tool == :spool { bare_table } else { second_ring }, bare_table])
-  built = copy state.job.machine.bench
-  expect built != Bench.starter()
+test "undoing is refused, if the knitted paint took yarn that the earlier design needs" {
+  pieces = Layout()
+  var work = fox_job(pieces)
+  (fox, spare) = (copy work.colors(), work.spare.get(:madder))
 
-  for (choice, undoes) in turns {
-    choose(edit state, choice)
-    if undoes {
-      state.obey(:undo) catch Refusal(_) {}
-    }
-
-    expect state.job.machine.bench == built
+  // The fox's madder moves to the hem, where 2,000 more stitches of it are then knitted.
+  in_hem = fox[..2000].count(color => color == :madder)
+  painted = List.filled(2000, Yarn.madder)
+    + fox[2000..].map(color => if color == :madder { Yarn.gold } else { color })
+  work.recolor(pieces, shortage.make_do(painted, Tally.of(work.machine.stock.original)))
+  work.remember(fox)
+  work.begin()
+  while work.first_free_place() < 2000 {
+    work.tick()
+    if stall.find(work.machine)?.mend is some(advice) { work.mend(advice) }
   }
+
+  before = copy work
+  expect work.undo(pieces) fails account
+    and account.color == :madder
+    and account.shortage() == 2000 - in_hem - spare
+  expect work == before
+}
+
+// ## On the page
+
+test "an Undo that lacks the yarn says so, and can be pressed again" with test_tabs {
+  set_time_limit(10m)
+  tab = open_table()
+  tab.click("Mirror")
+  drag(tab, [left_sleeve])
+  tab.type("Old sweater", "icelandic")
+  for label in ["Make do", "Unravel"] {
+    wait(100ms)
+    tab.click(label)
+  }
+
+  spare = yarn_counts(tab)
+  tab.click("Undo")
+  wait(100ms)
+  expect tab.is_visible("That would leave the pattern short of 10,251 indigo.")
+  expect yarn_counts(tab) == spare and tab.is_enabled("Undo")
 }

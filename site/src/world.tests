@@ -59,20 +59,6 @@ test "the top bar says that you can still paint until 38,600 are knitted, and no
   expect seen.has(38_599) and seen.has(38_600)
 }
 
-test "making do can be undone, and starting over keeps the paint" {
-  var state = World()
-  state.obey(:choose_sweater(:argyle))
-  fox = copy state.job.colors()
-  state.obey(:make_do)
-  mended = copy state.job.colors()
-  state.obey(:undo)
-  expect state.job.colors() == fox and Report.of(state).stage == :short
-
-  state.obey(:make_do)
-  state.obey(:start_over)
-  expect state.job.colors() == mended and Report.of(state).stage == :ready
-}
-
 test "a new job isn't paused, however it's begun" {
   var state = World()
   press_and_lift(edit state, [brow, vec2(1552, 135)])

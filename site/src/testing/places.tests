@@ -18,7 +18,10 @@ pub const moon = stitch(55, 123)
 pub const night = stitch(100, 30)
 pub const forehead = stitch(85, 123)
 
-// This is madder too. It's below the forehead, on the line between the two middle columns.
+// The fox's head cuts this part of the moon off from the rest.
+pub const low_moon = stitch(135, 95)
+
+// This is madder. It's below the forehead, on the line between the two middle columns.
 pub const brow = vec2(1552, 215)
 
 // ## The starting table

@@ -101,6 +101,20 @@ pub fn is_lit_near(tab: BrowserTab, at: Vec2) -> Bool {
   List.filled_by(7, k => color_at(tab, at + vec2(F32(k) * 1.5 - 4.5, 0))).any(seen => seen.r > 105)
 }
 
+// The pixels of a square that's as wide as the gap between the mark's dots.
+pub fn pixels_at(tab: BrowserTab, at: Vec2) -> List<TestColor> {
+  (x, y) = to_window(tab, at)
+  List.filled_by(
+    25,
+    k => tab.color_at(css("canvas"), x + F64(k % 5) * 2.0 - 4.0, y + F64(k / 5) * 2.0 - 4.0),
+  )
+}
+
+// Whether the mark of a Fill or a Swap is there.
+pub fn has_green_dot(tab: BrowserTab, at: Vec2) -> Bool {
+  pixels_at(tab, at).any(seen => seen.g > 190 and seen.g > seen.r + 15)
+}
+
 // ## Reading the bars
 
 pub fn status(tab: BrowserTab) -> Text { tab.texts(css(".notice p")).join("") }

@@ -55,6 +55,24 @@ pub fn knit_to_the_end(edit state: World) {
   }
 }
 
+// ## Choosing
+
+// What can be done from the bars, other than undoing.
+pub type Choice = sweater(Sweater) | design(Design) | start_over | next_sweater | make_do | knit
+
+pub fn choose(edit state: World, choice: Choice) {
+  state.obey(match choice {
+    :sweater(sweater) => :choose_sweater(sweater)
+    :design(design) => :choose_design(design)
+    :start_over => :start_over
+    :next_sweater => :next_sweater
+    :make_do => :make_do
+    :knit => :play_or_pause
+  })
+
+  state.step(1)
+}
+
 // ## The pointer
 
 pub fn press_at(edit state: World, at: Vec2) { state.obey(:press(state.camera.to_window(at))) }
