@@ -1,13 +1,32 @@
-// What's left when the browser takes its GPU away.
+// What happens when the browser has no GPU, or takes it away.
 import shading { vec2 }
-import test_tabs { BrowserTab, css, wait }
-import ./testing/places { bare_table, left_sleeve, second_ring }
+import test_tabs { BrowserTab, css, open_tab, wait }
+import ./testing/places { bare_table, collar, left_sleeve, second_ring }
 import ./testing/tabs {
-  color_at, counts_shown, drag, is_lit_near, look, open_large_table, open_table, status,
-  unravel_to_first_stall, yarn_count,
+  color_at, counts_shown, drag, is_lit_near, look, new_hem, open_large_table, open_table, status,
+  unravel_to_first_stall, yarn_at, yarn_count,
 }
 
 with test_tabs
+
+test "a browser with no GPU is told that it needs one" {
+  expect open_tab("/").is_visible("This page needs WebGPU.")
+}
+
+test "no knitting is lost with the GPU" {
+  set_time_limit(10m)
+  tab = open_table()
+  tab.click("10×")
+  tab.click("Unravel")
+  wait(3s)
+  tab.click("Pause")
+  wait(100ms)
+  counts = counts_shown(tab)
+  tab.lose_gpu()
+  wait(10s)
+  look(tab)
+  expect counts_shown(tab) == counts and new_hem(tab).has(:moss) and yarn_at(tab, collar) is none
+}
 
 fn has_spot(tab: BrowserTab) -> Bool {
   look(tab)

@@ -23,6 +23,18 @@ test "the help explains all four, and in a small window it opens at its top and 
 
 // ## The shortcuts
 
+test "keys choose a tool and a color, and the help lists them" {
+  set_time_limit(10m)
+  tab = open_table()
+  tab.press("x")
+  tab.press("5")
+  wait(100ms)
+  expect tab.texts(css("footer [aria-pressed=true]")).filter(label => label != "")
+    == ["Snip", "1,373 spare"]
+  tab.click("Help")
+  expect tab.has_text(css("dialog"), "Mend a stall")
+}
+
 fn open_and_close(tab: BrowserTab, list: Str) {
   tab.click(list)
   tab.press("escape")

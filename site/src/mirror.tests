@@ -78,15 +78,15 @@ test "the two sides may overlap, and the tip of the collar is painted alone" {
   var state = table_with(:fair_isle, :fox, is_mirrored: true)
   expect paint(edit state, :sky, [stitch(55, 122)]).size == 130
   expect spare(state) == [2131, 1427, 1482, 1914, 1373, 1673]
-  collar = paint(edit state, :madder, [stitch(8, 155)])
-  expect collar.size == 96
-  expect count_near(collar, stitch(8, 155)) == 53 and count_near(collar, stitch(8, 92)) == 43
+  tip = paint(edit state, :madder, [stitch(8, 155)])
+  expect tip.size == 96
+  expect count_near(tip, stitch(8, 155)) == 53 and count_near(tip, stitch(8, 92)) == 43
 }
 
 test "the tip of the collar isn't painted from the other side, where it has no twins" {
   var state = table_with(:fair_isle, :fox, is_mirrored: true)
-  collar = paint(edit state, :madder, [stitch(8, 92)])
-  expect collar.size == 86 and count_near(collar, stitch(8, 155)) == 43
+  tip = paint(edit state, :madder, [stitch(8, 92)])
+  expect tip.size == 86 and count_near(tip, stitch(8, 155)) == 43
 }
 
 test "a dab on what's the chosen yarn already still paints the twins" {

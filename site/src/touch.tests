@@ -6,7 +6,7 @@ import ./testing/places {
 }
 import ./testing/tabs {
   drag, finger_down, finger_move, has_green_dot, look, open_hands_free, open_table, yarn_count,
-  yarn_counts,
+  yarn_counts, yarns_across,
 }
 
 with test_tabs
@@ -21,6 +21,17 @@ fn pinch(tab: BrowserTab, at: Vec2) {
   tab.finger_up(finger: 2)
   tab.finger_up()
   wait(100ms)
+}
+
+test "a pinch zooms in" {
+  set_time_limit(10m)
+  tab = open_hands_free(has_touch: true)
+  tab.finger_down(css("canvas"), 520.0, 90.0, finger: 1)
+  tab.finger_down(css("canvas"), 580.0, 90.0, finger: 2)
+  tab.finger_move(css("canvas"), 460.0, 90.0, finger: 1)
+  tab.finger_move(css("canvas"), 640.0, 90.0, finger: 2)
+  look(tab)
+  expect yarns_across(tab, vec2(150, 330)).is_empty()
 }
 
 test "a pinch on the chart doesn't paint it" {

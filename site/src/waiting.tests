@@ -1,5 +1,6 @@
 // What's said and shown while the needles wait, and the beads still move.
 import shading { Vec2, vec2 }
+import test_tabs { BrowserTab, css, wait }
 import ./bench { Bench }
 import ./designs { Design }
 import ./machine { Machine }
@@ -7,6 +8,7 @@ import ./recoloring { Recoloring }
 import ./report { Callout, Report }
 import ./sweaters { Sweater }
 import ./testing/places { first_ring, second_ring, silver_ring, third_ring, upper_left_spool }
+import ./testing/tabs { color_at, counts_shown, drag, look, open_table, status }
 import ./testing/worlds { message, paint, press_and_lift, press_at, run_for, table_with }
 import ./world { World }
 import ./yarn { Yarn }
@@ -323,4 +325,40 @@ test "painting and pausing neither end a wait nor move its advice, and a new thr
     (6, :paint(:sky)), (2, :pause), (15, :pause), (15, :paint(:moss)), (5, :paint(:sky)),
     (3, :pause), (3, :pause), (3, :thread(3, 2, 900, 500, 0)),
   ])
+}
+
+// ## On the page
+
+fn is_ringed_in_red(tab: BrowserTab, spool: Vec2) -> Bool {
+  List
+    .filled_by(5, k => color_at(tab, spool - vec2(0, 56 + F32(k))))
+    .any(seen => seen.r > seen.g + 60)
+}
+
+test "a long wait is told of, and then shows where it is and what would mend it" with test_tabs {
+  set_time_limit(10m)
+  (spool, network) = (upper_left_spool, Bench.starter())
+  tab = open_table()
+  tab.type("Old sweater", "argyle")
+  tab.type("New design", "sheep")
+  tab.click("Snip")
+  for thread in [0, 4] { drag(tab, [network.threads[thread].curve.spot(0.5).at]) }
+  tab.click("10×")
+  tab.click("Unravel")
+  wait(5s)
+  look(tab)
+  expect status(tab) == "Waiting: the needles want madder." and tab.is_visible("Pause")
+  expect tab.count(css(".mend")) == 0 and not is_ringed_in_red(tab, spool)
+
+  wait(1500ms)
+  look(tab)
+  expect status(tab) == "Waiting: the needles want madder." and is_ringed_in_red(tab, spool)
+  shortcut = network.arc(4, bench.exit)
+  expect List
+    .filled_by(20, k => color_at(tab, shortcut.spot(0.3 + F32(k) / 200).at))
+    .any(seen => seen.g > 170 and seen.g > seen.r + 30)
+
+  tab.click("Draw a shortcut")
+  wait(1s)
+  expect counts_shown(tab)[3] > 0 and tab.count(css(".mend")) == 0
 }

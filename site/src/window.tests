@@ -31,6 +31,17 @@ fn Fit.is_lit(self, tab: BrowserTab, at: Vec2) -> Bool {
   [0, -1, 1].any(down => @color_at(tab, at + vec2(0, F32(down) / @scale)).r > 105)
 }
 
+test "the controls fit a laptop, a tablet and a phone" {
+  set_time_limit(10m)
+  tab = open_table()
+  for (width, height) in [(1280, 720), (1024, 768), (768, 1024), (390, 800)] {
+    tab.resize(width, height)
+    for box in tab.bounding_boxes(css("header button, footer button, select")) {
+      expect 0.0 <= box.x and box.x + box.width <= F64(width) and box.y + box.height <= F64(height)
+    }
+  }
+}
+
 test "on a phone, the whole table is between the bars, and stays put when the message grows" {
   set_time_limit(10m)
   (width, height) = each((844, 390), (667, 375), (360, 640))

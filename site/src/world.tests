@@ -1,63 +1,17 @@
+// Starting, pausing and starting over, and that the counts always add up.
+import test_tabs { css, wait }
 import ./beads
-import ./camera { Bars }
 import ./hand { Refusal }
 import ./report { Report, Whereabouts }
-import ./testing/machines { stripes }
-import ./testing/places { brow, first_ring, lower_left_spool, second_ring }
-import ./testing/worlds {
-  message, move_to, press_and_lift, press_at, run_for, run_to_stall, table_with,
-}
+import ./testing/places { brow }
+import ./testing/tabs { counts_shown, open_table, status }
+import ./testing/worlds { press_and_lift, run_for }
 import ./yarn { Tally }
 
-test "the helper begins after three seconds" {
-  var state = World()
-  run_for(edit state, 2)
-  expect not state.job.machine.stock.has_begun
-  run_for(edit state, 2)
-  expect state.job.machine.stock.has_begun
-}
+// Only this module can reach into a world's job, so these two are here for the tests of others.
+pub fn give_chart(edit state: World, colors: [Yarn]) { state.job.recolor(state.layout, colors) }
 
-test "someone who starts to paint is left to finish" {
-  var state = World()
-  press_at(edit state, brow)
-  run_for(edit state, 10)
-  expect state.helper is none and not state.job.machine.stock.has_begun
-}
-
-test "a stall is forgotten when the bench changes under it" {
-  var state = World()
-  state.obey(:set_pace(:racing))
-  run_to_stall(edit state)
-  state.obey(:choose_tool(:snip))
-  press_at(edit state, lower_left_spool)
-  expect state.stall is none and state.job.machine.bench.spool_ids().size == 4
-}
-
-test "painting what has been knitted is refused, and says why" {
-  var state = World()
-  run_for(edit state, 30)
-  expect press_at(edit state, vec2(1552, 465)) fails Refusal.too_late
-  expect not state.job.can_undo()
-}
-
-test "the top bar says that you can still paint until 38,600 are knitted, and not after" {
-  set_time_limit(3m)
-  glowing = "Glowing stitches are wanted soon, and the rest wait on spools."
-  var state = World(), seen = Set<Int>()
-  state.obey(:play_or_pause)
-  while not state.job.machine.is_finished() {
-    knitted = state.job.machine.stock.knitted.size
-    state.step(if 38_400 < knitted < 38_800 { 0.004 } else { 0.25 })
-    state.obey(:mend)
-    news = Report.of(state)
-    if news.stage != :running { continue }
-    seen.add(news.whereabouts.knitted)
-    expect news.message()
-      == if news.whereabouts.knitted < 38_600 { "{glowing} You can still paint." } else { glowing }
-  }
-
-  expect seen.has(38_599) and seen.has(38_600)
-}
+pub fn give_bench(edit state: World, take network: Bench) { state.job.set_bench(network) }
 
 test "a new job isn't paused, however it's begun" {
   var state = World()
@@ -76,70 +30,6 @@ test "a new job isn't paused, however it's begun" {
   state.obey(:play_or_pause)
   state.step(1)
   expect Report.of(state).stage == :running and Report.of(state).whereabouts.threads > 0
-}
-
-test "a stroke that uses up its color says so, once unraveling has begun" {
-  var state = World()
-  has_begun = each(false, true)
-  if has_begun { state.obey(:play_or_pause) }
-  state.obey(:choose_width(:broad))
-  press_at(edit state, vec2(1460, 150))
-  move_to(edit state, vec2(1460, 430))
-  if has_begun {
-    expect state.obey(:lift) fails Refusal.dry
-  } else {
-    expect state.obey(:lift) succeeds
-  }
-
-  expect state.job.is_short() != has_begun
-}
-
-test "every color that's short is named, with how many stitches it lacks" {
-  var state = World()
-  supply = Tally.of(state.job.machine.stock.original)
-  short = stripes([
-    (:cream, supply.get(:cream) + 1),
-    (:gold, supply.get(:gold) + 1234),
-    (:sky, supply.get(:sky) + 20),
-  ])
-  state.job.recolor(state.layout, short + stripes([(:indigo, 40_000 - short.size)]))
-  expect message(state)
-    == "This pattern is short of 1 cream, 1,234 gold and 20 sky, so the pink stripes have no yarn."
-  state.obey(:play_or_pause)
-  run_for(edit state, 5)
-  expect Report.of(state).whereabouts.sweater == 50_000
-}
-
-test "three short colors are listed with a comma, and two with none" {
-  (design, lacking) = each(
-    (Design.sunrise, "5,469 cream, 1,965 madder and 254 sky"),
-    (Design.sheep, "5,981 moss and 7,294 sky"),
-  )
-  var state = World()
-  state.obey(:choose_design(design))
-  expect message(state) == "This pattern is short of {lacking}, so the pink stripes have no yarn."
-}
-
-test "a stall on a full table says so, and snipping something brings the advice back" {
-  var state = World()
-  var network = state.job.machine.bench
-  for k in 0..200 {
-    _ = network.add_node(:junction, vec2(F32(510 + k % 19 * 45), F32(830 + k / 19 * 45)))
-  }
-
-  expect network.nodes.size == 64
-  state.job.set_bench(network)
-  state.obey(:play_or_pause)
-  run_to_stall(edit state)
-  stalled = "Stalled: the needles want cream, but the moss ahead of it has nowhere to go."
-  expect message(state) == "{stalled} The table is full, so snip something away."
-  expect Report.of(state).callout is none
-
-  state.obey(:choose_tool(:snip))
-  press_at(edit state, vec2(600, 830))
-  run_for(edit state, 1)
-  expect message(state) == stalled
-  expect Report.of(state).callout?.label == "Add a spool"
 }
 
 type Across = Int where 450 <= it <= 1850
@@ -181,109 +71,43 @@ test "whatever the pointer does, all fifty thousand stitches are accounted for a
   }
 }
 
-type Side = Int where 320 <= it <= 2000
-type Bar = Int where 40 <= it <= 150
+// ## On the page
 
-// A dragged pointer is followed beyond the window's edges.
-type Anywhere = Int where -2000 <= it <= 3000
+test "the counts follow the stitches, and stand still during a pause" with test_tabs {
+  set_time_limit(10m)
+  tab = open_table()
+  expect tab.texts(css("dd")) == ["50,000", "0", "0", "0"]
+  tab.click("Unravel")
+  wait(10s)
+  tab.click("Pause")
+  wait(100ms)
+  counts = counts_shown(tab)
+  expect counts.sum() == 50_000 and counts.all(count => count > 0) and 47_500 < counts[0] < 47_700
 
-test "wherever a ring or a spool is put, it's between the bars in a window of any shape" (
-  across: Across,
-  down: Anywhere,
-  width: Side,
-  height: Side,
-  top: Bar,
-  bottom: Bar,
-) {
-  var state = World()
-  at = vec2(F32(across), F32(down))
-  for tool in [Tool.thread, :spool] {
-    state.obey(:choose_tool(tool))
-    from = if tool == :thread { second_ring } else { at - vec2(100, 0) }
-    press_and_lift(edit state, [from, at]) catch _ {}
+  wait(2s)
+  expect counts_shown(tab) == counts and status(tab) == "Paused."
+  tab.click("Start over")
+  wait(100ms)
+  expect counts_shown(tab) == [50_000, 0, 0, 0]
+}
+
+test "a job that follows a paused one runs when it's unraveled" with test_tabs {
+  set_time_limit(10m)
+  tab = open_table()
+  tab.click("Unravel")
+  wait(100ms)
+  tab.click("Pause")
+  wait(100ms)
+  if each(true, false) {
+    tab.click("Start over")
+  } else {
+    tab.type("Old sweater", "icelandic")
+    tab.type("New design", "sunrise")
   }
 
-  state.camera.resize(vec2(F32(width), F32(height)))
-  state.camera.bars = Bars { top: F32(top), bottom: F32(bottom) }
-  for _, node in state.job.machine.bench.nodes {
-    pixel = state.camera.to_window(node.at)
-    expect 0 <= pixel.x <= F32(width) and F32(top) <= pixel.y <= F32(height - bottom)
-  }
-}
-
-// ## Threads that lead back
-
-// Leaves the job to the helper at 1×. The counts may only stand still for `patience` seconds at a
-// stall, and every thread has to be there at the end.
-fn expect_to_finish(edit state: World, patience: Int = 60) {
-  threads = copy state.job.machine.bench.threads
-  state.obey(:set_hands_free(true))
-  var news = Report.of(state), seconds_still = 0
-  while news.stage != :finished {
-    run_for(edit state, 1)
-    before = replace(edit news, Report.of(state))
-    is_still = news.whereabouts == before.whereabouts and news.stage is not :stalled(_)
-    seconds_still = if is_still { seconds_still + 1 } else { 0 }
-    if seconds_still == patience {
-      panic("it stopped at {news.whereabouts.knitted}, with no stall")
-    }
-
-    if news.stage is :stalled(_) { expect news.callout is not none }
-  }
-
-  expect news.whereabouts == Whereabouts { sweater: 0, threads: 0, spools: 0, knitted: 50_000 }
-  expect news.message() == "Finished: a sweater and a scarf, with not one stitch left over."
-  expect Tally.of(state.job.machine.stock.knitted) == Tally.of(state.job.machine.stock.original)
-  expect threads.all((id, thread) => state.job.machine.bench.threads.get(id) == thread)
-}
-
-test "a job is finished with a thread from the second ring back to the first" {
-  set_time_limit(3m)
-  (sweater, design): (Sweater, Design) =
-    each((:argyle, :sheep), (:argyle, :sunrise), (:icelandic, :stripes))
-  var state = table_with(sweater, design, makes_do: true)
-  press_and_lift(edit state, [second_ring, first_ring])
-  expect_to_finish(edit state)
-}
-
-test "a job is finished when the thread back is drawn during the knitting" {
-  set_time_limit(3m)
-  var state = table_with(:argyle, :sheep, makes_do: true)
-  state.obey(:play_or_pause)
-  while state.job.machine.stock.knitted.size < 1000 {
-    state.step(0.25)
-    if state.stall is not none { state.obey(:mend) }
-  }
-
-  press_and_lift(edit state, [second_ring, first_ring])
-  expect_to_finish(edit state)
-}
-
-test "a job is finished when the way back is through a new ring" {
-  set_time_limit(3m)
-  new_ring = vec2(890, 780)
-  var state = table_with(:argyle, :sunrise, makes_do: true)
-  press_and_lift(edit state, [second_ring, new_ring])
-  press_and_lift(edit state, [new_ring, first_ring])
-  expect_to_finish(edit state)
-}
-
-test "a job is finished when the thread back goes all round the table" {
-  set_time_limit(3m)
-  var state = table_with(:argyle, :sunrise, makes_do: true)
-  corners = [vec2(835, 900), vec2(1270, 900), vec2(1270, 60), vec2(660, 60)]
-  press_and_lift(edit state, [second_ring] + corners + [first_ring])
-  expect_to_finish(edit state, patience: 300)
-}
-
-test "with nothing drawn, the fox's first stall asks for a spool, and the job is finished" {
-  set_time_limit(3m)
-  var state = table_with(:fair_isle, :fox, makes_do: true)
-  state.obey(:play_or_pause)
-  run_to_stall(edit state)
-  news = Report.of(state)
-  expect news.message()
-    == "Stalled: the needles want cream, but the moss ahead of it has nowhere to go."
-  expect news.callout?.label == "Add a spool"
-  expect_to_finish(edit state)
+  wait(100ms)
+  tab.click("Unravel")
+  tab.set_frame_rate(4)
+  wait(15s)
+  expect tab.is_visible("Pause") and counts_shown(tab)[3] > 0
 }

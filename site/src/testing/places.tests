@@ -1,6 +1,11 @@
 // The places on the table that the tests press and look at.
 import shading { Vec2, vec2 }
 
+// ## The old sweater
+
+// This is the first to come apart. In Fair Isle it's moss.
+pub const collar = vec2(285, 84)
+
 // ## The new sweater
 
 // The middle of a stitch, by its row and column, counted from 1 at the top left.

@@ -1,6 +1,7 @@
 // Helpers for the tests that open the page in a browser's tab.
 import shading { Vec2, vec2 }
 import test_tabs { BrowserTab, TestColor, becomes_true, css, open_blank_tab, wait }
+import ../bench { Bench }
 import ../yarn { Yarn }
 
 // ## Setting up
@@ -94,6 +95,19 @@ pub fn yarn_at(tab: BrowserTab, at: Vec2) -> Yarn? { yarn_of(color_at(tab, at)) 
 // The yarn that shows along a short level line.
 pub fn yarns_across(tab: BrowserTab, at: Vec2) -> List<Yarn> {
   List.filled_by(8, k => at + vec2(F32(k) * 7 - 25, 0)).filter_map(place => yarn_at(tab, place))
+}
+
+// The yarn that shows down the new sweater's hem.
+pub fn new_hem(tab: BrowserTab) -> List<Yarn> {
+  List
+    .filled_by(24, k => vec2(1550 + F32(k % 3) * 2, 454 + F32(k / 3) * 2))
+    .filter_map(at => yarn_at(tab, at))
+}
+
+// The yarn that shows just outside the hubs of the starter's spools.
+pub fn wound_yarn(tab: BrowserTab) -> List<Yarn> {
+  network = Bench.starter()
+  network.spool_ids().filter_map(id => yarn_at(tab, network.nodes[id].at + vec2(-16, -4)))
 }
 
 // Whether there's anything brighter than the table.
