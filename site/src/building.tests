@@ -1,12 +1,13 @@
 // Thread, Spool and Snip, and what becomes of a table that has been built with them.
-import shading { vec2 }
+import shading { Vec2, vec2 }
 import test_tabs
 import ./bench { Bench }
 import ./camera { Bars }
 import ./hand { Hand, Refusal, Tool }
 import ./layout { Layout }
+import ./report { Report }
 import ./testing/jobs { fox_job }
-import ./testing/places { bare_table, brow, first_ring, second_ring }
+import ./testing/places { bare_table, brow, first_ring, second_ring, silver_ring }
 import ./testing/tabs { drag, is_lit_near, look, open_table }
 import ./testing/worlds { Choice, choose, paint, press_and_lift, press_at, run_to_stall }
 import ./world { World }
@@ -31,6 +32,27 @@ test "a second press drops the thread that was being drawn, even if it snips tha
   held.move(first_ring, edit work, pieces)
   held.lift(edit work)
   expect snipped.node_at(second_ring, 0) is none and work.machine.bench == snipped
+}
+
+test "what's refused says why, and leaves the table and Hands-free as they were" {
+  var state = World()
+  expect state.obey(:undo) succeeds
+  refusals: List<(Tool, List<Vec2>, Text)> = [
+    (:thread, [silver_ring], "The silver ring only leads to the needles."),
+    (
+      :thread,
+      [first_ring, second_ring],
+      "That thread is there already, or the table can't take any more.",
+    ),
+    (:snip, [first_ring], "The first and last rings have to stay."),
+    (:snip, [silver_ring], "The first and last rings have to stay."),
+  ]
+  for (tool, places, words) in refusals {
+    state.obey(:choose_tool(tool))
+    expect press_and_lift(edit state, places) fails refusal and refusal.message() == words
+  }
+
+  expect state.job.machine.bench == Bench.starter() and Report.of(state).is_hands_free
 }
 
 type Side = Int where 320 <= it <= 2000

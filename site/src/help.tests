@@ -2,7 +2,8 @@
 import test_tabs { BrowserTab, becomes_true, css, wait }
 import ./testing/places { left_sleeve }
 import ./testing/tabs {
-  counts_shown, drag, is_chosen, open_large_table, open_table, status, unravel_to_first_stall,
+  choices, counts_shown, drag, is_chosen, open_large_table, open_table, status,
+  unravel_to_first_stall,
 }
 
 with test_tabs
@@ -74,8 +75,6 @@ test "P unravels straight after a sweater and a design are chosen" {
   wait(15s)
   expect tab.value("New design") == "sunrise" and counts_shown(tab)[3] > 0
 }
-
-fn choices(tab: BrowserTab) -> (Text, Text) { (tab.value("Old sweater"), tab.value("New design")) }
 
 // A shortcut in the help, and whether the page shows that it has been done.
 data Listed { label: Text, key: Text, is_done: Bool }

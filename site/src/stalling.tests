@@ -8,7 +8,10 @@ import ./testing/places { first_ring, lower_left_spool, second_ring }
 import ./testing/tabs {
   color_at, counts_shown, drag, is_lit_near, look, open_table, status, unravel_to_first_stall,
 }
-import ./testing/worlds { message, press_and_lift, press_at, run_for, run_to_stall, table_with }
+import ./testing/worlds {
+  fresh_table, knit_to_the_end, message, pause_at_first_stall, press_and_lift, press_at, run_for,
+  run_to_stall, table_with,
+}
 import ./world { World }
 import ./yarn { Tally }
 
@@ -79,6 +82,54 @@ test "with nothing drawn, the fox's first stall asks for a spool, and the job is
     == "Stalled: the needles want cream, but the moss ahead of it has nowhere to go."
   expect news.callout?.label == "Add a spool"
   expect_to_finish(edit state)
+}
+
+test "advice can be taken in a pause, where it moves no stitch" {
+  var state = fresh_table()
+  counts = Whereabouts { sweater: 37_336, threads: 1026, spools: 8242, knitted: 3396 }
+  pause_at_first_stall(edit state)
+  run_for(edit state, 1)
+  expect message(state) == "Paused." and Report.of(state).whereabouts == counts
+  expect Report.of(state).callout?.label == "Add a spool"
+
+  state.obey(:mend)
+  run_for(edit state, 1)
+  expect state.job.machine.bench.spool_ids().size == 6 and Report.of(state).callout is none
+  expect message(state) == "Paused." and Report.of(state).whereabouts == counts
+
+  state.obey(:play_or_pause)
+  run_to_stall(edit state)
+  news = Report.of(state)
+  expect news.whereabouts.knitted == 20_739 and news.callout?.label == "Draw a shortcut"
+}
+
+test "the fox stalls five times, and the next three sweaters lead back to it with nothing to undo" {
+  set_time_limit(3m)
+  var state = fresh_table()
+  state.obey(:play_or_pause)
+  for knitted in [3396, 20_739, 20_923, 27_150, 47_926] {
+    run_to_stall(edit state)
+    expect Report.of(state).whereabouts.knitted == knitted and not Report.of(state).can_undo
+    expect knitted != 27_150
+      or message(state)
+        == "Stalled: the needles want madder, which is buried under 152 stitches with nowhere to go."
+    state.obey(:mend)
+  }
+
+  while not state.job.machine.is_finished() {
+    state.step(0.25)
+    expect Report.of(state).callout is none
+  }
+
+  pairs: List<(Sweater, Design)> = [(:icelandic, :sunrise), (:argyle, :sheep), (:fair_isle, :fox)]
+  for pair in pairs {
+    knit_to_the_end(edit state)
+    expect not Report.of(state).can_undo
+    state.obey(:next_sweater)
+    news = Report.of(state)
+    expect (news.sweater, news.design) == pair and not news.can_undo
+    state.obey(:play_or_pause)
+  }
 }
 
 // ## Threads that lead back

@@ -41,6 +41,26 @@ test "a thread ends where the mouse lets go, though an arrow was tapped" {
   expect [-15, 15].all(across => is_lit_near(tab, bare_table + vec2(F32(across), 0)))
 }
 
+test "the right button paints nothing, and a finger's tap ends the mouse's stroke" {
+  set_time_limit(10m)
+  tab = open_large_table(has_touch: true)
+  point_at(tab, stitch(100, 215))
+  tab.right_click(css("canvas"))
+  wait(100ms)
+  expect yarn_count(tab, :madder) == "1,482 spare" and tab.is_disabled("Undo")
+
+  Pointer.mouse.press(tab, stitch(100, 215))
+  point_at(tab, stitch(110, 215))
+  drag(tab, [bare_table], by: :finger)
+  point_at(tab, stitch(140, 222))
+  Pointer.mouse.lift(tab)
+  wait(100ms)
+  expect yarn_count(tab, :madder) == "1,275 spare"
+  tab.click("Undo")
+  wait(100ms)
+  expect yarn_count(tab, :madder) == "1,482 spare" and tab.is_disabled("Undo")
+}
+
 // ## Each pointer, and all that could get in its way
 
 const table_keys: List<Text> = ["left", "right", "up", "down", "shift+up", "space", "+", "=", "-"]

@@ -1,6 +1,6 @@
 // Undo.
 import shading { Vec2, vec2 }
-import test_tabs { wait }
+import test_tabs { BrowserTab, wait }
 import ./bench { Bench }
 import ./brush { Brush }
 import ./designs { Design }
@@ -11,8 +11,10 @@ import ./shortage
 import ./stall
 import ./sweaters { Sweater }
 import ./testing/jobs { fox_job, paint_band }
-import ./testing/places { brow, hem, left_sleeve, stitch }
-import ./testing/tabs { drag, open_table, yarn_counts }
+import ./testing/places { brow, hem, left_sleeve, moon, stitch }
+import ./testing/tabs {
+  Pointer, choices, drag, open_large_table, open_table, point_at, yarn_count, yarn_counts,
+}
 import ./testing/worlds { Choice, choose, differences, message, move_to, paint, press_at }
 import ./world { Command, World }
 import ./yarn { Tally, Yarn }
@@ -360,4 +362,90 @@ test "an Undo that lacks the yarn says so, and can be pressed again" with test_t
   wait(100ms)
   expect tab.is_visible("That would leave the pattern short of 10,251 indigo.")
   expect yarn_counts(tab) == spare and tab.is_enabled("Undo")
+}
+
+test "Undo goes back 40 steps, and no further" with test_tabs {
+  set_time_limit(10m)
+  tab = open_large_table()
+  for k in 0..41 {
+    tab.click(if k % 2 == 0 { "Paint in madder" } else { "Paint in gold" })
+    drag(tab, [left_sleeve])
+  }
+
+  for _ in 0..40 {
+    expect tab.is_enabled("Undo")
+    tab.click("Undo")
+    wait(100ms)
+  }
+
+  expect tab.is_disabled("Undo") and yarn_count(tab, :madder) == "1,385 spare"
+  expect yarn_count(tab, :gold) == "1,784 spare"
+}
+
+test "Undo takes back a stroke, then brings back the painting that was replaced" with test_tabs {
+  set_time_limit(10m)
+  tab = open_large_table()
+  drag(tab, [left_sleeve])
+  tab.type("New design", "sheep")
+  tab.click("Paint in gold")
+  drag(tab, [left_sleeve])
+  tab.type("Old sweater", "argyle")
+  wait(100ms)
+  expect yarn_count(tab, :gold) == "2,091 spare"
+
+  undone: List<(Text, Text, Yarn, Text)> = [
+    ("argyle", "sheep", :gold, "2,188 spare"),
+    ("fair_isle", "fox", :madder, "1,385 spare"),
+    ("fair_isle", "fox", :madder, "1,482 spare"),
+  ]
+  for (sweater, design, color, count) in undone {
+    tab.click("Undo")
+    wait(100ms)
+    expect choices(tab) == (sweater, design) and yarn_count(tab, color) == count
+  }
+
+  expect tab.is_disabled("Undo")
+}
+
+// Presses Ctrl+Z after a press that has changed nothing, and then goes on with the drag.
+fn undo_during_stroke(tab: BrowserTab, from: Vec2, to: Vec2, refusal: Str) {
+  before = yarn_counts(tab)
+  Pointer.mouse.press(tab, from)
+  tab.press("ctrl+z")
+  wait(100ms)
+  expect tab.is_visible(refusal) and yarn_counts(tab) == before
+  point_at(tab, to)
+  Pointer.mouse.lift(tab)
+  wait(100ms)
+}
+
+test "an Undo that lacks the yarn leaves a stroke alone" with test_tabs {
+  set_time_limit(10m)
+  tab = open_large_table()
+  tab.type("Old sweater", "icelandic")
+  for label in ["Make do", "Unravel", "Paint in cream"] {
+    wait(100ms)
+    tab.click(label)
+  }
+
+  before = yarn_counts(tab)
+  expect yarn_count(tab, :cream) == "10,000 spare"
+  refusal = "That would leave the pattern short of 10,425 indigo."
+  undo_during_stroke(tab, stitch(120, 143), stitch(120, 123), refusal)
+  expect yarn_count(tab, :cream) == "9,863 spare"
+  tab.click("Undo")
+  wait(100ms)
+  expect yarn_counts(tab) == before
+}
+
+test "an Undo that's too late ends a stroke" with test_tabs {
+  set_time_limit(10m)
+  tab = open_large_table()
+  for label in ["Fine brush", "Paint in gold"] { tab.click(label) }
+  drag(tab, [stitch(217, 123)])
+  for label in ["Unravel", "Medium brush", "Paint in madder"] { tab.click(label) }
+  before = yarn_counts(tab)
+  refusal = "That part is knitted, or its stitches are on their way."
+  undo_during_stroke(tab, stitch(90, 123), moon, refusal)
+  expect yarn_counts(tab) == before
 }

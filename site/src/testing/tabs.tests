@@ -146,6 +146,10 @@ pub fn yarn_count(tab: BrowserTab, color: Yarn) -> Text {
 // Those of indigo, cream, madder, gold, moss and sky.
 pub fn yarn_counts(tab: BrowserTab) -> List<Text> { tab.texts(css(".skein")) }
 
+pub fn choices(tab: BrowserTab) -> (Text, Text) {
+  (tab.value("Old sweater"), tab.value("New design"))
+}
+
 pub fn is_chosen(tab: BrowserTab, label: Str) -> Bool {
   tab.attribute(label, "aria-pressed") == "true"
 }
