@@ -73,7 +73,7 @@ test "matching the yarn in the middle of a stroke is a step of its own" {
   expect state.job.colors() == dabbed
 }
 
-// ## A slow model, from the ticket's words
+// ## A slow model of README.md's rules for "Match my yarn"
 
 // It dyes the stitches in each of the 6^6 ways, in the bottom bar's order, and counts them.
 fn modeled(design: [Yarn], sweater: [Yarn]) -> List<Yarn> {

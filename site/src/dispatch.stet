@@ -5,11 +5,11 @@ part of machine
 fn Machine.threads_taken(self, lane: Size) -> List<ThreadId> {
   proved require lane < lane_count and not @stock.lanes[lane].is_empty()
   claim every thread: ThreadId {
-    result.has(thread) == @stock.lanes[lane][0].trip.has_taken(thread, @wait)
+    result.has(thread) == @stock.lanes[lane][0].trip.has_taken(thread, @wait_number)
   }
 
   trail = @stock.lanes[lane][0].trip.trail
-  if trail.wait == @wait { trail.threads } else { [] }
+  if trail.wait_number == @wait_number { trail.threads } else { [] }
 }
 
 // Where a stitch sets off from: the front of a lane, or the top of a spool.
@@ -60,11 +60,11 @@ fn send(edit stock: Stock<Trip>, source: Source, to: Size, take trip: Trip) {
       == held.stitches[..held.stitches.size - Int(source is :spool(from) and from == id)]
   }
 
-  claim every wait: Int {
-    moves_in(stock, wait)
-      == moves_in(old stock, wait)
-        - source.moves_left(old stock, wait)
-        + (old trip).moves_left(wait)
+  claim every wait_number: Int {
+    moves_in(stock, wait_number)
+      == moves_in(old stock, wait_number)
+        - source.moves_left(old stock, wait_number)
+        + (old trip).moves_left(wait_number)
   }
 
   match source {
@@ -188,7 +188,7 @@ fn Machine.shelve(edit self, source: Source, node: NodeId, color: Yarn, taken: [
   proved require @offers(source, node, color)
   proved require match source {
     :lane(lane) => every thread: ThreadId {
-      taken.has(thread) == @stock.lanes[lane][0].trip.has_taken(thread, @wait)
+      taken.has(thread) == @stock.lanes[lane][0].trip.has_taken(thread, @wait_number)
     }
     :spool(_) => @digs < max_digs
   }
@@ -207,7 +207,7 @@ fn Machine.shelve(edit self, source: Source, node: NodeId, color: Yarn, taken: [
   leg = route.legs[0]
   prove route.is_on(@bench) and route.from == node
   trip = @spare_trip(leg.length, taken + [leg.thread])
-  proof a_thread_costs_a_move(source.trip_in(@stock), trip, leg.thread, @wait)
+  proof a_thread_costs_a_move(source.trip_in(@stock), trip, leg.thread, @wait_number)
   send(edit @stock, source, leg.thread, trip)
   if source is :spool(_) { @digs += 1 }
 }

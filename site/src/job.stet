@@ -109,7 +109,7 @@ pub fn Job.again(self, pieces: Layout, sweater: Sweater) -> Job {
 }
 
 // Another design, which can be undone if it replaces a painting. A ready-made one isn't kept, or
-// the helper would push every painting out of the history in the end.
+// Hands-free would push every painting out of the history in the end.
 pub fn Job.with_design(
   self,
   pieces: Layout,

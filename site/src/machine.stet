@@ -40,18 +40,18 @@ pub fn lane_for(place: Int) -> Size { loose_end + 1 + place.floor_mod(orders.hor
 pub data Booking { route: Frozen<Route>, head_start: Int }
 
 // The threads that a spare bead has taken during one of the needles' waits.
-pub data Trail { wait: Int = 0, threads: List<ThreadId> = [] }
+pub data Trail { wait_number: Int = 0, threads: List<ThreadId> = [] }
 
 pub data Trip { arrives: Int, booking: Booking? = none, trail: Trail = Trail {} }
 
-spec fn Trip.has_taken(self, thread: Int, wait: Int) -> Bool {
-  @trail.wait == wait and @trail.threads.any(taken => taken == thread)
+spec fn Trip.has_taken(self, thread: Int, wait_number: Int) -> Bool {
+  @trail.wait_number == wait_number and @trail.threads.any(taken => taken == thread)
 }
 
 // `edits` counts the changes to the pattern and the bench. Nothing that has moved so far is still
-// moving after the tick `busy_until`. `wait` numbers the needles' waits: a new one begins with each
-// stitch that's knitted, and with each change to the bench. This one began at the tick
-// `wait_began`, and `digs` counts the stitches that have been dug off spools in it.
+// moving after the tick `busy_until`. `wait_number` tells the needles' waits apart: a new one
+// begins with each stitch that's knitted, and with each change to the bench. This one began at the
+// tick `wait_began`, and `digs` counts the stitches that have been dug off spools in it.
 pub type Machine {
   pub readonly stock: Stock<Trip>,
   pub readonly bench: Bench,
@@ -63,17 +63,19 @@ pub type Machine {
   pub readonly digs: Size = 0,
   spool_ids: List<NodeId>,
   busy_until: Int = 0,
-  wait: Int = 0,
+  wait_number: Int = 0,
   wait_began: Size = 0,
 }
   claim @stock.lanes.size == lane_count and @stock.spools.size == bench.max_nodes
   claim @posts.size == bench.max_nodes and every id, post in @posts { post.is_true(@bench, id) }
   claim @spool_ids == @bench.spool_ids()
-  claim @wait >= 0 and @wait_began <= @now and @digs <= max_digs
+  claim @wait_number >= 0 and @wait_began <= @now and @digs <= max_digs
   claim @busy_until >= 0 and (@stock.has_begun or @now == 0)
   // A spare bead has no booking, and its trail is from this wait or an earlier one.
   claim every lane in 0..loose_end + 1 {
-    every bead in @stock.lanes[lane] { bead.trip.booking is none and bead.trip.trail.wait <= @wait }
+    every bead in @stock.lanes[lane] {
+      bead.trip.booking is none and bead.trip.trail.wait_number <= @wait_number
+    }
   }
   // A spare bead is on a thread that exists, and a wound stitch is on a spool that does.
   claim every id in 0..bench.max_threads { @stock.lanes[id].is_empty() or @bench.threads.has(id) }
@@ -256,7 +258,7 @@ fn Machine.knit(edit self) {
 }
 
 fn Machine.begin_wait(edit self) {
-  @wait += 1
+  @wait_number += 1
   @wait_began = @now
   @digs = 0
   @keep_busy(0)
@@ -266,7 +268,7 @@ fn Machine.begin_wait(edit self) {
 spec fn Machine.has_fresh_trails(self) -> Bool {
   every lane in 0..loose_end + 1 {
     every bead in @stock.lanes[lane] {
-      every thread: ThreadId { not bead.trip.has_taken(thread, @wait) }
+      every thread: ThreadId { not bead.trip.has_taken(thread, @wait_number) }
     }
   }
 }
@@ -289,7 +291,7 @@ pub fn Machine.arrived(self, lane: Size) -> Yarn? {
 
 fn Machine.spare_trip(edit self, length: Size, take threads: List<ThreadId> = []) -> Trip {
   @keep_busy(length)
-  Trip { arrives: @now + length, trail: Trail { wait: @wait, threads } }
+  Trip { arrives: @now + length, trail: Trail { wait_number: @wait_number, threads } }
 }
 
 fn Machine.keep_busy(edit self, ticks: Size) { @busy_until = max(@busy_until, @now + ticks) }

@@ -231,7 +231,7 @@ test "Swap, Match my yarn, Make do and Undo take no notice of Mirror on a lopsid
   expect state.job.colors() == plain.job.colors()
 }
 
-// ## A slow model of a stroke, from the ticket's words
+// ## A slow model of README.md's rules for a stroke, with Mirror on or off
 
 type Row = Int where 1 <= it <= 218
 type Column = Int where 1 <= it <= 246

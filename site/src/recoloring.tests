@@ -202,7 +202,7 @@ test "the mark follows the table when that moves under a resting pointer" {
   expect marked(state).size > 0 and marked(state).all(it => color_of(state, it.middle()) == :madder)
 }
 
-// ## A slow model, from the ticket's words
+// ## A slow model of README.md's rules for Fill and Swap
 
 // The stitches that can still change, by their rows and columns.
 fn free_stitches(state: World) -> Map<Square, Yarn> {

@@ -98,8 +98,8 @@ pub fn Report.of(state: World) -> Report {
   Report {
     stage: stage_of(state),
     callout: callout_of(state),
-    is_hands_free: state.helper is not none,
-    countdown: state.helper?.countdown(),
+    is_hands_free: state.hands_free is not none,
+    countdown: state.hands_free?.countdown(),
     pace: state.pace,
     sweater: work.sweater,
     design: work.design,

@@ -48,7 +48,7 @@ test "a stall on a full table says so, and snipping something brings the advice 
 
 // ## Taking the advice
 
-// Leaves the job to the helper at 1×. The counts may only stand still for `patience` seconds at a
+// Leaves the job to Hands-free at 1×. The counts may only stand still for `patience` seconds at a
 // stall, and every thread has to be there at the end.
 fn expect_to_finish(edit state: World, patience: Int = 60) {
   threads = copy state.job.machine.bench.threads

@@ -164,7 +164,7 @@ test "Undo doesn't throw away a painting that it's too late to take back, to rea
   expect state.job.colors() == painting
 }
 
-test "a painting is still there after the helper has fetched fifty more sweaters" {
+test "a painting is still there after Hands-free has fetched fifty more sweaters" {
   set_time_limit(3m)
   var state = World()
   paint(edit state, :moss, [brow])

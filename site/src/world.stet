@@ -6,7 +6,7 @@ import ./brush { Width }
 import ./camera { Camera }
 import ./designs { Design }
 import ./hand { Hand, Refusal, Tool }
-import ./helper { Chore, Helper }
+import ./hands_free { Chore, HandsFree }
 import ./job { Job }
 import ./layout { Layout }
 import ./loupe { Loupes }
@@ -55,7 +55,7 @@ pub type World {
   pub readonly job: Job,
   pub readonly hand: Hand = Hand(),
   pub readonly stall: Stall? = none,
-  pub readonly helper: Helper? = Helper(),
+  pub readonly hands_free: HandsFree? = HandsFree(),
   pub readonly pace: Pace = :steady,
   pub readonly is_paused: Bool = false,
   pub readonly needles: Vec2 = vec2(1552, 494),
@@ -107,11 +107,11 @@ spec fn World.is_aimed_at(self, pixel: Vec2) -> Bool {
 
 // ## Commands
 
-// Someone who changes anything has taken over, so the helper leaves it to them.
+// Someone who changes anything has taken over, so Hands-free leaves it to them.
 pub fn World.obey(edit self, command: Command) {
   // Turning Mirror on or off changes no stitch and no step for Undo, and leaves Hands-free alone.
   claim if command is :set_mirror(_) {
-    identical(@job, old @job) and identical(@helper, old @helper)
+    identical(@job, old @job) and identical(@hands_free, old @hands_free)
   }
 
   // An Undo that lacks the yarn changes nothing at all.
@@ -119,7 +119,7 @@ pub fn World.obey(edit self, command: Command) {
 
   before = @revision()
   @carry_out(command)
-  if @revision() != before { (@stall, @helper) = (none, none) }
+  if @revision() != before { (@stall, @hands_free) = (none, none) }
 }
 
 fn World.carry_out(edit self, command: Command) {
@@ -140,7 +140,7 @@ fn World.carry_out(edit self, command: Command) {
     :make_do => @hand.make_do(edit @job, @layout)
     :mend => @mend()
     :next_sweater => @next_sweater()
-    :set_hands_free(is_on) => @helper = if is_on { Helper() } else { none }
+    :set_hands_free(is_on) => @hands_free = if is_on { HandsFree() } else { none }
     :undo => @undo()
     :choose_tool(tool) => @hand.tool = tool
     :choose_color(color) => @hand.brush.color = color
@@ -244,7 +244,7 @@ pub fn World.step(edit self, seconds: F32) {
 
   @needles = @needles.mix(@needles_goal(), min(seconds * 4, 1))
   @loupes.step(@job.machine, @layout, @hand.at, seconds)
-  @run_helper(seconds)
+  @run_hands_free(seconds)
 }
 
 // What the world is waiting for someone to do.
@@ -258,9 +258,9 @@ fn World.chore(self) -> Chore? {
   if @stall is none { :ease } else { :mend }
 }
 
-fn World.run_helper(edit self, seconds: F32) {
+fn World.run_hands_free(edit self, seconds: F32) {
   waiting = @chore()
-  due = if edit @helper is some(it) { it.watch(waiting, seconds) } else { none }
+  due = if edit @hands_free is some(it) { it.watch(waiting, seconds) } else { none }
   match due {
     some(:begin) => @job.begin()
     some(:ease | :mend) => @mend()

@@ -1,5 +1,4 @@
-// The hands-free helper, which does whatever the world is waiting for, after giving the viewer
-// time to see it.
+// Hands-free, which does whatever the world is waiting for, after giving the viewer time to see it.
 
 // `ease` is for a long wait, so that a stall which takes its place gets a countdown of its own.
 pub table Chore | label: Str | delay: F32 {
@@ -9,18 +8,18 @@ pub table Chore | label: Str | delay: F32 {
   next_sweater  | "Next"     | 15
 }
 
-pub type Helper { chore: Chore? = none, waited: F32 = 0 }
+pub type HandsFree { chore: Chore? = none, waited: F32 = 0 }
 
-pub fn Helper.new() -> Helper { Helper {} }
+pub fn HandsFree.new() -> HandsFree { HandsFree {} }
 
 // Returns the chore once it has been waiting for long enough.
-pub fn Helper.watch(edit self, chore: Chore?, seconds: F32) -> Chore? {
+pub fn HandsFree.watch(edit self, chore: Chore?, seconds: F32) -> Chore? {
   @waited = if chore == @chore { @waited + seconds } else { 0 }
   @chore = chore
   if @waited >= (try chore).delay { @chore.take() } else { none }
 }
 
-pub fn Helper.countdown(self) -> Text? {
+pub fn HandsFree.countdown(self) -> Text? {
   chore = try @chore
   "{chore.label} in {(chore.delay - @waited).ceil().to_int_clamped()}"
 }

@@ -8,7 +8,7 @@ import ./testing/tabs {
 import ./testing/worlds { press_at, run_for }
 import ./world { World }
 
-test "the helper begins after three seconds" {
+test "Hands-free begins after three seconds" {
   var state = World()
   run_for(edit state, 2)
   expect not state.job.machine.stock.has_begun
@@ -20,7 +20,7 @@ test "someone who starts to paint is left to finish" {
   var state = World()
   press_at(edit state, brow)
   run_for(edit state, 10)
-  expect state.helper is none and not state.job.machine.stock.has_begun
+  expect state.hands_free is none and not state.job.machine.stock.has_begun
 }
 
 // ## On the page
