@@ -1,4 +1,4 @@
-// Painting the new sweater's design.
+// Painting the chart.
 import shading { Vec2, saturate }
 import ./job { Job }
 import ./layout { Layout }
@@ -22,11 +22,11 @@ pub fn is_on_chart(at: Vec2) -> Bool {
 // unraveling has begun it's too late for a shortage, so the brush runs dry when its color is used
 // up.
 pub fn Brush.stroke(self, edit work: Job, pieces: Layout, from: Vec2, to: Vec2) {
-  spec before = (old work).colors()
+  spec before = (old work).chart()
   spec first = (old work).first_free_place()
 
   // It only puts its own color, on stitches that it reaches and that haven't been ordered.
-  claim every place, color in work.colors() {
+  claim every place, color in work.chart() {
     color == before[place]
       or (color == @color and place >= first and @reaches(pieces, place, from, to))
   }
@@ -34,17 +34,17 @@ pub fn Brush.stroke(self, edit work: Job, pieces: Layout, from: Vec2, to: Vec2) 
   // It misses none of those, unless unraveling has begun and its color has run out.
   claim (work.machine.stock.has_begun and work.spare.get(@color) == 0)
     or every place in first..piece.new_size {
-      work.colors()[place] == @color or not @reaches(pieces, place, from, to)
+      work.chart()[place] == @color or not @reaches(pieces, place, from, to)
     }
 
   // It runs dry in the order of knitting, so it never passes a stitch by and paints a later one.
   claim every later in first..piece.new_size {
-    work.colors()[later] == before[later] or every place in first..later {
-      work.colors()[place] == @color or not @reaches(pieces, place, from, to)
+    work.chart()[later] == before[later] or every place in first..later {
+      work.chart()[place] == @color or not @reaches(pieces, place, from, to)
     }
   }
 
-  var colors = copy work.colors()
+  var colors = copy work.chart()
   var left = if work.machine.stock.has_begun { work.spare.get(@color) } else { colors.size }
   for place in work.first_free_place()..colors.size {
     invariant every at in first..place {
@@ -63,7 +63,7 @@ pub fn Brush.stroke(self, edit work: Job, pieces: Layout, from: Vec2, to: Vec2) 
     left -= 1
   }
 
-  work.recolor(pieces, colors)
+  work.set_chart(pieces, colors)
 }
 
 // Whether the brush passes over a stitch, or with Mirror on, over its twin.

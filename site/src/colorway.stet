@@ -1,4 +1,4 @@
-// A colorway keeps a design's picture, and changes its colors.
+// A colorway keeps a chart's picture, and changes its colors.
 import ./yarn { Tally, Yarn, color_count, count_in }
 
 // Whether these are a yarn for each color in turn, with no two the same.
@@ -12,30 +12,30 @@ spec fn are_different(yarns: [Yarn]) -> Bool {
   }
 }
 
-pub spec fn in_colorway(design: [Yarn], yarns: [Yarn]) -> [Yarn] {
+pub spec fn in_colorway(chart: [Yarn], yarns: [Yarn]) -> [Yarn] {
   require yarns.size == color_count
 
-  design.map(color => yarns[Int(color)])
+  chart.map(color => yarns[Int(color)])
 }
 
-pub fn dyed(design: [Yarn], yarns: [Yarn]) -> List<Yarn> {
+pub fn dyed(chart: [Yarn], yarns: [Yarn]) -> List<Yarn> {
   proved require is_colorway(yarns)
-  claim result == in_colorway(design, yarns) and yarn.is_same_picture(design, result)
+  claim result == in_colorway(chart, yarns) and yarn.is_same_picture(chart, result)
 
-  design.map(color => yarns[Int(color)])
+  chart.map(color => yarns[Int(color)])
 }
 
 // ## The best one
 
-// How many stitches a design is short of, all colors added up.
-pub spec fn lacking(design: [Yarn], supply: Tally) -> Int {
-  Yarn.all.sum(color => max(count_in(design, color) - supply.get(color), 0))
+// How many stitches a chart is short of, all colors added up.
+pub spec fn lacking(chart: [Yarn], supply: Tally) -> Int {
+  Yarn.all.sum(color => max(count_in(chart, color) - supply.get(color), 0))
 }
 
-spec fn recolored(design: [Yarn], yarns: [Yarn]) -> Int {
+spec fn redyed(chart: [Yarn], yarns: [Yarn]) -> Int {
   require yarns.size == color_count
 
-  design.count(color => yarns[Int(color)] != color)
+  chart.count(color => yarns[Int(color)] != color)
 }
 
 // Whether it has the earlier yarn for the first color that they differ on, if there is one.
@@ -45,11 +45,11 @@ spec fn comes_first(yarns: [Yarn], other: [Yarn]) -> Bool {
   every k in 0..color_count { yarns[..k] != other[..k] or Int(yarns[k]) <= Int(other[k]) }
 }
 
-spec fn is_as_good(yarns: [Yarn], other: [Yarn], design: [Yarn], supply: Tally) -> Bool {
+spec fn is_as_good(yarns: [Yarn], other: [Yarn], chart: [Yarn], supply: Tally) -> Bool {
   require yarns.size == color_count and other.size == color_count
 
-  short = lacking(in_colorway(design, yarns), supply) - lacking(in_colorway(design, other), supply)
-  changed = recolored(design, yarns) - recolored(design, other)
+  short = lacking(in_colorway(chart, yarns), supply) - lacking(in_colorway(chart, other), supply)
+  changed = redyed(chart, yarns) - redyed(chart, other)
   if short != 0 {
     short < 0
   } else if changed != 0 {
@@ -59,22 +59,22 @@ spec fn is_as_good(yarns: [Yarn], other: [Yarn], design: [Yarn], supply: Tally) 
   }
 }
 
-pub spec fn is_best(yarns: [Yarn], design: [Yarn], supply: Tally) -> Bool {
+pub spec fn is_best(yarns: [Yarn], chart: [Yarn], supply: Tally) -> Bool {
   is_colorway(yarns) and every other: List<Yarn> {
-    if is_colorway(other) { is_as_good(yarns, other, design, supply) }
+    if is_colorway(other) { is_as_good(yarns, other, chart, supply) }
   }
 }
 
-pub fn best(design: [Yarn], supply: Tally) -> List<Yarn> {
-  claim is_best(result, design, supply)
+pub fn best(chart: [Yarn], supply: Tally) -> List<Yarn> {
+  claim is_best(result, chart, supply)
 
-  needed = Tally.of(design)
+  needed = Tally.of(chart)
   found = colorways.all.min_by(yarns => rank(yarns, needed, supply)) else panic("there are 720")
   prove every other: List<Yarn> {
-    if is_colorway(other) { is_as_good(found, other, design, supply) }
+    if is_colorway(other) { is_as_good(found, other, chart, supply) }
   } by {
-    rank_is_true(found, design, needed, supply)
-    rank_is_true(other, design, needed, supply)
+    rank_is_true(found, chart, needed, supply)
+    rank_is_true(other, chart, needed, supply)
     order_is_true(found, other)
   }
 
@@ -118,8 +118,8 @@ fn choices(count: Size) -> List<List<Yarn>> {
   longer
 }
 
-// The lower the better: how many stitches a colorway is short of, how many it recolors, and then
-// where its yarns are in the bottom bar. `needed` is what the design takes of each color.
+// The lower the better: how many stitches a colorway is short of, how many it changes, and then
+// where its yarns are in the bottom bar. `needed` is what the chart takes of each color.
 fn rank(yarns: [Yarn], needed: Tally, supply: Tally) -> (Int, Int, Int) {
   require yarns.size == color_count
 
@@ -144,14 +144,14 @@ proof fn order_is_true(yarns: [Yarn], other: [Yarn]) {
   claim if order(yarns) <= order(other) { comes_first(yarns, other) }
 }
 
-proof fn rank_is_true(yarns: [Yarn], design: [Yarn], needed: Tally, supply: Tally) {
+proof fn rank_is_true(yarns: [Yarn], chart: [Yarn], needed: Tally, supply: Tally) {
   require is_colorway(yarns)
-  require every color: Yarn { needed.get(color) == count_in(design, color) }
-  claim rank(yarns, needed, supply).0 == lacking(in_colorway(design, yarns), supply)
-  claim rank(yarns, needed, supply).1 == recolored(design, yarns)
+  require every color: Yarn { needed.get(color) == count_in(chart, color) }
+  claim rank(yarns, needed, supply).0 == lacking(in_colorway(chart, yarns), supply)
+  claim rank(yarns, needed, supply).1 == redyed(chart, yarns)
 
   prove every color: Yarn {
-    count_in(in_colorway(design, yarns), yarns[Int(color)]) == count_in(design, color)
+    count_in(in_colorway(chart, yarns), yarns[Int(color)]) == count_in(chart, color)
   }
 
   prove is_permutation(yarns, Yarn.all)
@@ -159,54 +159,54 @@ proof fn rank_is_true(yarns: [Yarn], design: [Yarn], needed: Tally, supply: Tall
   permutation_sum(
     yarns,
     Yarn.all,
-    given => max(count_in(in_colorway(design, yarns), given) - supply.get(given), 0),
+    given => max(count_in(in_colorway(chart, yarns), given) - supply.get(given), 0),
   )
   prove yarns == [yarns[0], yarns[1], yarns[2], yarns[3], yarns[4], yarns[5]]
-  recolored_by_color(yarns, design)
+  redyed_by_color(yarns, chart)
 }
 
-proof fn recolored_by_color(yarns: [Yarn], design: [Yarn]) {
+proof fn redyed_by_color(yarns: [Yarn], chart: [Yarn]) {
   require yarns.size == color_count
-  claim recolored(design, yarns)
-    == Yarn.all.sum(color => if yarns[Int(color)] == color { 0 } else { count_in(design, color) })
+  claim redyed(chart, yarns)
+    == Yarn.all.sum(color => if yarns[Int(color)] == color { 0 } else { count_in(chart, color) })
 
-  if design.size > 0 { recolored_by_color(yarns, design[..design.size - 1]) }
+  if chart.size > 0 { redyed_by_color(yarns, chart[..chart.size - 1]) }
 }
 
-// The best colorway changes a design, unless it gives each color itself.
-pub proof fn only_keeping_changes_nothing(yarns: [Yarn], design: [Yarn], supply: Tally) {
-  require is_best(yarns, design, supply)
-  claim (in_colorway(design, yarns) == design) == (yarns == Yarn.all)
+// The best colorway changes a chart, unless it gives each color itself.
+pub proof fn only_keeping_changes_nothing(yarns: [Yarn], chart: [Yarn], supply: Tally) {
+  require is_best(yarns, chart, supply)
+  claim (in_colorway(chart, yarns) == chart) == (yarns == Yarn.all)
 
   // One that only moved unused colors would lose to that by the third rule.
-  prove is_as_good(yarns, Yarn.all, design, supply)
+  prove is_as_good(yarns, Yarn.all, chart, supply)
 }
 
-// Whether no colorway of a design is short of fewer stitches than it is.
-pub spec fn is_least_short(design: [Yarn], supply: Tally) -> Bool {
+// Whether no colorway of a chart is short of fewer stitches than it is.
+pub spec fn is_least_short(chart: [Yarn], supply: Tally) -> Bool {
   every yarns: List<Yarn> {
     if is_colorway(yarns) {
-      lacking(design, supply) <= lacking(in_colorway(design, yarns), supply)
+      lacking(chart, supply) <= lacking(in_colorway(chart, yarns), supply)
     }
   }
 }
 
-// A colorway of a colorway is one of the first design, so nothing is gained by matching again.
-pub proof fn none_is_less_short(yarns: [Yarn], design: [Yarn], supply: Tally) {
-  require is_best(yarns, design, supply)
-  claim is_least_short(in_colorway(design, yarns), supply)
-  claim if every color: Yarn { count_in(design, color) <= supply.get(color) } {
-    is_least_short(design, supply)
+// A colorway of a colorway is one of the first chart, so nothing is gained by matching again.
+pub proof fn none_is_less_short(yarns: [Yarn], chart: [Yarn], supply: Tally) {
+  require is_best(yarns, chart, supply)
+  claim is_least_short(in_colorway(chart, yarns), supply)
+  claim if every color: Yarn { count_in(chart, color) <= supply.get(color) } {
+    is_least_short(chart, supply)
   }
 
-  matched = in_colorway(design, yarns)
+  matched = in_colorway(chart, yarns)
   prove every again: List<Yarn> {
     if is_colorway(again) {
       lacking(matched, supply) <= lacking(in_colorway(matched, again), supply)
     }
   } by {
     both = in_colorway(yarns, again)
-    prove in_colorway(matched, again) == in_colorway(design, both)
-    prove is_as_good(yarns, both, design, supply)
+    prove in_colorway(matched, again) == in_colorway(chart, both)
+    prove is_as_good(yarns, both, chart, supply)
   }
 }

@@ -10,10 +10,10 @@ import ./world { World }
 
 // Presses the button, and returns what became of each color.
 fn match_yarn(edit state: World) -> List<Yarn> {
-  before = copy state.job.colors()
+  before = copy state.job.chart()
   state.obey(:match_yarn)
-  yarns = Yarn.all.map(color => state.job.colors()[before.find(color) else panic("it has all six")])
-  expect state.job.colors() == before.map(color => yarns[Int(color)])
+  yarns = Yarn.all.map(color => state.job.chart()[before.find(color) else panic("it has all six")])
+  expect state.job.chart() == before.map(color => yarns[Int(color)])
   yarns
 }
 
@@ -30,7 +30,7 @@ test "the Icelandic's fox trades indigo and cream, and making do finishes the jo
   expect is_short_of(state, "526 cream") and Report.of(state).spare.get(:indigo) == 769
   expect not Report.of(state).can_match_yarn
 
-  matched = copy state.job.colors()
+  matched = copy state.job.chart()
   state.obey(:make_do)
   expect differences(state, matched).size == 526
   for _ in 0..2 { state.obey(:undo) }
@@ -64,28 +64,28 @@ test "Hands-free never matches the yarn, and doing so counts as painting" {
 test "matching the yarn in the middle of a stroke is a step of its own" {
   var state = table_with(:icelandic, :fox)
   press_at(edit state, moon)
-  dabbed = copy state.job.colors()
+  dabbed = copy state.job.chart()
   state.obey(:match_yarn)
-  matched = copy state.job.colors()
+  matched = copy state.job.chart()
   move_to(edit state, stitch(100, 30))
-  expect state.job.colors() == matched
+  expect state.job.chart() == matched
   state.obey(:undo)
-  expect state.job.colors() == dabbed
+  expect state.job.chart() == dabbed
 }
 
 // ## A slow model of README.md's rules for "Match my yarn"
 
 // It dyes the stitches in each of the 6^6 ways, in the bottom bar's order, and counts them.
-fn modeled(design: [Yarn], sweater: [Yarn]) -> List<Yarn> {
+fn modeled(chart: [Yarn], sweater: [Yarn]) -> List<Yarn> {
   var chosen: List<Yarn> = [], least = (Int.max_value(), 0)
   for number in 0..46_656 {
     yarns = [7776, 1296, 216, 36, 6, 1].map(unit => Yarn.all[number / unit % 6])
     if not Yarn.all.all(yarn => yarns.has(yarn)) { continue }
-    colors = design.map(color => yarns[Int(color)])
+    colors = chart.map(color => yarns[Int(color)])
     short = Yarn.all.sum(
       yarn => max(Int(colors.count(it => it == yarn)) - sweater.count(it => it == yarn), 0)
     )
-    score = (short, Int(design.count(color => yarns[Int(color)] != color)))
+    score = (short, Int(chart.count(color => yarns[Int(color)] != color)))
     if score < least { (chosen, least) = (yarns, score) }
   }
 
@@ -94,19 +94,19 @@ fn modeled(design: [Yarn], sweater: [Yarn]) -> List<Yarn> {
 
 // With so few stitches, there are many ties and unused colors.
 test "the best colorway is the one that the model finds, and is then the best already" (
-  design: [Yarn; 8],
+  chart: [Yarn; 8],
   sweater: [Yarn; 10],
 ) {
   set_time_limit(3m)
-  yarns = best(design, Tally.of(sweater))
-  expect yarns == modeled(design, sweater)
-  expect best(dyed(design, yarns), Tally.of(sweater)) == Yarn.all
+  yarns = best(chart, Tally.of(sweater))
+  expect yarns == modeled(chart, sweater)
+  expect best(dyed(chart, yarns), Tally.of(sweater)) == Yarn.all
 }
 
 test "every pairing gets the colorway that the model finds" {
   set_time_limit(3m)
   var state = table_with(each(Sweater.all), each(Design.all))
-  yarns = modeled(state.job.colors(), state.job.machine.stock.original)
+  yarns = modeled(state.job.chart(), state.job.machine.stock.original)
   expect Report.of(state).can_match_yarn == (yarns != Yarn.all)
   expect match_yarn(edit state) == yarns
 }

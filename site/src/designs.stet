@@ -1,4 +1,5 @@
-// The designs that a new sweater can start from. Each is a picture in the piece's own units.
+// The ready-made designs, each a picture in the piece's own units. A design never changes. It's
+// only where a chart starts from, and the chart is what gets painted.
 import shading { Vec2, abs, cos, floor, fract, random, sin, vec2 }
 import ./piece { Piece }
 import ./yarn { Yarn }

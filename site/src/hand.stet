@@ -76,10 +76,10 @@ fn Hand.end_stroke(edit self) {
 pub fn Hand.press(edit self, at: Vec2, edit work: Job, pieces: Layout) {
   claim @is_on(work.machine.bench)
 
-  // Fill and Swap make the design that was previewed, or else change no stitch.
+  // Fill and Swap make the chart that was previewed, or else change no stitch.
   spec shown = (old self).preview(old work, pieces, at)
   claim if @recoloring is not none {
-    work.colors() == if succeeds and shown is some(colors) { colors } else { (old work).colors() }
+    work.chart() == if succeeds and shown is some(colors) { colors } else { (old work).chart() }
   }
 
   claim if @recoloring is not none and brush.is_on_chart(at) {
@@ -119,24 +119,24 @@ pub fn Hand.move(edit self, to: Vec2, edit work: Job, pieces: Layout) {
 
 // A whole stroke is one step to undo, from when it first changes a stitch.
 fn Hand.paint(edit self, edit work: Job, pieces: Layout, from: Vec2, to: Vec2) {
-  before = copy work.colors()
+  before = copy work.chart()
   @brush.stroke(edit work, pieces, from, to)
   if @grip == :painting(false) and work.remember(before) {
     (@grip, @has_painted) = (:painting(true), true)
   }
 }
 
-// The design that Fill or Swap would make of a press at a point, unless it would change nothing.
+// The chart that Fill or Swap would make of a press at a point, unless it would change nothing.
 pub fn Hand.preview(self, work: Job, pieces: Layout, at: Vec2) -> List<Yarn>? {
   spec first_free = work.first_free_place()
   claim if @recoloring is some(how)
       and brush.is_on_chart(at)
       and pieces.new_sweater.place_at(at) is some(place)
       and place >= first_free
-      and work.colors()[place] != @brush.color {
+      and work.chart()[place] != @brush.color {
     result == how.applied(
       pieces.new_sweater,
-      work.colors(),
+      work.chart(),
       first_free,
       place,
       @brush.color,
@@ -149,15 +149,8 @@ pub fn Hand.preview(self, work: Job, pieces: Layout, at: Vec2) -> List<Yarn>? {
   if not brush.is_on_chart(at) { return none }
   chosen = try @recoloring
   (first, pressed) = (work.first_free_place(), try pieces.new_sweater.place_at(at))
-  if pressed < first or work.colors()[pressed] == @brush.color { return none }
-  chosen.applied(
-    pieces.new_sweater,
-    work.colors(),
-    first,
-    pressed,
-    @brush.color,
-    @brush.is_mirrored,
-  )
+  if pressed < first or work.chart()[pressed] == @brush.color { return none }
+  chosen.applied(pieces.new_sweater, work.chart(), first, pressed, @brush.color, @brush.is_mirrored)
 }
 
 // Whether a Fill or a Swap is too late, or would run short of yarn once unraveling has begun.
@@ -173,7 +166,7 @@ fn Hand.recolor(edit self, edit work: Job, pieces: Layout, at: Vec2) {
   spec shown = (old self).preview(old work, pieces, at)
   claim fails == (old self).is_refused(old work, pieces, at)
   claim if succeeds and shown is some(colors) {
-    work.colors() == colors and @has_painted
+    work.chart() == colors and @has_painted
   } else {
     identical(work, old work) and identical(self, old self)
   }
@@ -185,8 +178,8 @@ fn Hand.recolor(edit self, edit work: Job, pieces: Layout, at: Vec2) {
     fail Refusal.short(account)
   }
 
-  before = copy work.colors()
-  work.recolor(pieces, colors)
+  before = copy work.chart()
+  work.set_chart(pieces, colors)
   work.remember(before)
   @has_painted = true
 }

@@ -17,11 +17,12 @@ import ./yarn { Tally, Yarn, count_in }
 const long_wait = 60 * machine.ticks_a_second
 
 // A chart that Undo can go back to, and the job that it was part of.
-data Draft { colors: List<Yarn>, sweater: Sweater, design: Design, sheet: Int }
-  where colors.size == piece.new_size
+data Draft { chart: List<Yarn>, sweater: Sweater, design: Design, sheet: Int }
+  where chart.size == piece.new_size
 
-// `design` is the one that the pattern started from, and each that's chosen is on a new `sheet`.
-// `spare` is what's left over for the scarf. Like `accounts`, `first_unsupplied` and
+// The pattern is the chart, which is the new sweater's colors as they're painted, and then a scarf.
+// `design` is the ready-made one that the chart started from, and each that's chosen is on a new
+// `sheet`. `spare` is what's left over for the scarf. Like `accounts`, `first_unsupplied` and
 // `best_colorway`, it follows from the pattern, but takes a while to count. `advice` is for a long
 // wait.
 pub type Job {
@@ -44,12 +45,12 @@ pub type Job {
   // The stored counts are never out of date.
   claim stock.are_accounts_of(@accounts, @machine.stock.original, @machine.stock.pattern)
   claim every color: Yarn {
-    @spare.get(color) == max(@supply.get(color) - count_in(design_of(@machine), color), 0)
+    @spare.get(color) == max(@supply.get(color) - count_in(chart_of(@machine), color), 0)
   }
-  claim shortage.marks_unsupplied(@first_unsupplied, design_of(@machine), @supply)
-  claim colorway.is_best(@best_colorway, design_of(@machine), @supply)
-  // A color is only short by as much as the design makes it, and the scarf takes whatever is left.
-  claim scarf.completes(@machine.stock.pattern, design_of(@machine), @supply)
+  claim shortage.marks_unsupplied(@first_unsupplied, chart_of(@machine), @supply)
+  claim colorway.is_best(@best_colorway, chart_of(@machine), @supply)
+  // A color is only short by as much as the chart makes it, and the scarf takes whatever is left.
+  claim scarf.completes(@machine.stock.pattern, chart_of(@machine), @supply)
   // There's advice from a minute on, unless the stitch is on its way or the table is full.
   claim (@advice is not none) == (needs_advice(@machine) and not @machine.bench.is_full())
   // It stays as it is for as long as there is any.
@@ -61,34 +62,33 @@ fn needs_advice(works: Machine) -> Bool {
   works.waited() >= long_wait and not works.is_finished() and not works.is_next_on_its_way()
 }
 
-spec fn design_of(works: Machine) -> [Yarn] {
+spec fn chart_of(works: Machine) -> [Yarn] {
   works.stock.pattern[..min(piece.new_size, works.stock.pattern.size)]
 }
 
-// `colors` are the new sweater's.
 pub fn Job.new(
   pieces: Layout,
   sweater: Sweater,
   design: Design,
-  colors: [Yarn],
+  chart: [Yarn],
   network: Bench,
 ) -> Job {
-  proved require colors.size == piece.new_size
-  claim result.colors() == colors and not result.machine.stock.has_begun
+  proved require chart.size == piece.new_size
+  claim result.chart() == chart and not result.machine.stock.has_begun
   claim identical(result.machine.bench, network) and result.sweater == sweater
 
   stitches = sweater.stitches(pieces.old_sweater)
   supply = Tally.of(stitches)
-  works = Machine(stitches, scarf.add_to(colors, supply, pieces.chevrons), network)
+  works = Machine(stitches, scarf.add_to(chart, supply, pieces.chevrons), network)
   Job {
     sweater,
     design,
     accounts: works.stock.accounts(),
-    spare: supply.less(Tally.of(colors)),
-    first_unsupplied: shortage.first_unsupplied(colors, supply),
+    spare: supply.less(Tally.of(chart)),
+    first_unsupplied: shortage.first_unsupplied(chart, supply),
     machine: works,
     supply,
-    best_colorway: colorway.best(colors, supply),
+    best_colorway: colorway.best(chart, supply),
   }
 }
 
@@ -98,11 +98,11 @@ pub fn Job.ready_made(pieces: Layout, sweater: Sweater, design: Design, network:
 
 // The same pattern and the same bench, with a whole sweater to start on.
 pub fn Job.again(self, pieces: Layout, sweater: Sweater) -> Job {
-  claim result.colors() == @colors() and identical(result.machine.bench, @machine.bench)
+  claim result.chart() == @chart() and identical(result.machine.bench, @machine.bench)
   claim result.sweater == sweater and not result.machine.stock.has_begun
 
   Job {
-    ..Job(pieces, sweater, @design, @colors(), @machine.bench),
+    ..Job(pieces, sweater, @design, @chart(), @machine.bench),
     sheet: @sheet,
     history: @history,
   }
@@ -118,7 +118,7 @@ pub fn Job.with_design(
   network: Bench,
 ) -> Job {
   var history = @history
-  if @colors() != @design.stitches(pieces.new_sweater) { history.record(@draft_of(@colors())) }
+  if @chart() != @design.stitches(pieces.new_sweater) { history.record(@draft_of(@chart())) }
   Job { ..Job.ready_made(pieces, sweater, design, network), sheet: @sheet + 1, history }
 }
 
@@ -156,31 +156,31 @@ pub fn Job.mend(edit self, change: Mend) {
   @advice = none
 }
 
-// ## The design
+// ## The chart
 
 // The new sweater's part of the pattern.
-pub fn Job.colors(self) -> [Yarn] { @machine.stock.pattern[..piece.new_size] }
+pub fn Job.chart(self) -> [Yarn] { @machine.stock.pattern[..piece.new_size] }
 
 pub fn Job.is_short(self) -> Bool {
   claim result == not is_enough(@machine.stock.original, @machine.stock.pattern)
-  claim result == not is_enough(@machine.stock.original, @colors())
+  claim result == not is_enough(@machine.stock.original, @chart())
 
   @accounts.any(account => account.shortage() > 0)
 }
 
-// The account of the first color that another design would be short of.
-pub fn Job.first_shortage_in(self, colors: [Yarn]) -> Account? {
-  claim (result is none) == is_enough(@machine.stock.original, colors)
+// The account of the first color that another chart would be short of.
+pub fn Job.first_shortage_in(self, chart: [Yarn]) -> Account? {
+  claim (result is none) == is_enough(@machine.stock.original, chart)
   claim if result is some(account) {
     account.shortage()
-      == count_in(colors, account.color) - count_in(@machine.stock.original, account.color)
+      == count_in(chart, account.color) - count_in(@machine.stock.original, account.color)
       > 0
   }
 
-  stock.accounts_for(@machine.stock.original, colors).first_where(it => it.shortage() > 0)
+  stock.accounts_for(@machine.stock.original, chart).first_where(it => it.shortage() > 0)
 }
 
-// The design can only change from here on.
+// The chart can only change from here on.
 pub fn Job.first_free_place(self) -> Int {
   claim result
     == if @machine.stock.has_begun {
@@ -194,76 +194,76 @@ pub fn Job.first_free_place(self) -> Int {
 
 // A change that the machine refused would be lost without a word, so each caller has to prove that
 // it leaves the ordered stitches alone, and isn't short of yarn once unraveling has begun.
-pub fn Job.recolor(edit self, pieces: Layout, colors: [Yarn]) {
-  proved require colors.size == piece.new_size
-  proved require colors[..@first_free_place()] == @colors()[..@first_free_place()]
-  proved require not @machine.stock.has_begun or is_enough(@machine.stock.original, colors)
-  claim @colors() == colors
+pub fn Job.set_chart(edit self, pieces: Layout, chart: [Yarn]) {
+  proved require chart.size == piece.new_size
+  proved require chart[..@first_free_place()] == @chart()[..@first_free_place()]
+  proved require not @machine.stock.has_begun or is_enough(@machine.stock.original, chart)
+  claim @chart() == chart
 
   // It's only refused once the needles have ordered some of the scarf, and then no color differs.
-  if not @machine.set_pattern(scarf.add_to(colors, @supply, pieces.chevrons)) { return }
+  if not @machine.set_pattern(scarf.add_to(chart, @supply, pieces.chevrons)) { return }
   @accounts = @machine.stock.accounts()
-  @spare = @supply.less(Tally.of(colors))
-  @best_colorway = colorway.best(colors, @supply)
-  @first_unsupplied = shortage.first_unsupplied(colors, @supply)
+  @spare = @supply.less(Tally.of(chart))
+  @best_colorway = colorway.best(chart, @supply)
+  @first_unsupplied = shortage.first_unsupplied(chart, @supply)
 }
 
 pub fn Job.make_do(edit self, pieces: Layout) {
   claim not @is_short()
 
-  // It recolors just the stitches that the chart showed as having no yarn.
-  claim every place, color in (old self).colors() {
-    (@colors()[place] == color) == (place < (old @first_unsupplied)[Int(color)])
+  // It changes just the stitches that the chart showed as having no yarn.
+  claim every place, color in (old self).chart() {
+    (@chart()[place] == color) == (place < (old @first_unsupplied)[Int(color)])
   }
 
-  before = copy @colors()
-  mended = shortage.make_do(@colors(), @supply)
-  proof shortage.a_start_that_fits_is_supplied(@colors(), @supply, @first_free_place())
-  @recolor(pieces, mended)
+  before = copy @chart()
+  mended = shortage.make_do(@chart(), @supply)
+  proof shortage.a_start_that_fits_is_supplied(@chart(), @supply, @first_free_place())
+  @set_chart(pieces, mended)
   @remember(before)
 }
 
 // Whether the pattern is short, and another colorway would be less so.
 pub fn Job.can_match_yarn(self) -> Bool {
-  claim result == (@is_short() and colorway.in_colorway(@colors(), @best_colorway) != @colors())
+  claim result == (@is_short() and colorway.in_colorway(@chart(), @best_colorway) != @chart())
 
-  proof colorway.only_keeping_changes_nothing(@best_colorway, @colors(), @supply)
+  proof colorway.only_keeping_changes_nothing(@best_colorway, @chart(), @supply)
   @is_short() and @best_colorway != Yarn.all
 }
 
-// Gives the design its best colorway, and returns false if that changes nothing.
+// Gives the chart its best colorway, and returns false if that changes nothing.
 pub fn Job.match_yarn(edit self, pieces: Layout) -> Bool {
-  spec earlier = (old self).colors()
-  claim if result { @colors() != earlier } else { identical(self, old self) }
+  spec earlier = (old self).chart()
+  claim if result { @chart() != earlier } else { identical(self, old self) }
   claim if (old self).is_short() {
-    @colors() == colorway.in_colorway(earlier, old @best_colorway)
+    @chart() == colorway.in_colorway(earlier, old @best_colorway)
   }
 
-  claim yarn.is_same_picture(earlier, @colors()) and identical(@machine.bench, old @machine.bench)
+  claim yarn.is_same_picture(earlier, @chart()) and identical(@machine.bench, old @machine.bench)
 
   // No colorway of the chart that it leaves is short of fewer stitches.
-  claim colorway.is_least_short(@colors(), @supply)
+  claim colorway.is_least_short(@chart(), @supply)
 
-  proof colorway.none_is_less_short(@best_colorway, @colors(), @supply)
+  proof colorway.none_is_less_short(@best_colorway, @chart(), @supply)
   if not @can_match_yarn() { return false }
 
-  before = copy @colors()
-  @recolor(pieces, colorway.dyed(before, @best_colorway))
+  before = copy @chart()
+  @set_chart(pieces, colorway.dyed(before, @best_colorway))
   @remember(before)
 }
 
 // ## Undoing
 
-// Call this after a change to the design, with the colors from before it. It's only a step if they
+// Call this after a change to the chart, with the colors from before it. It's only a step if they
 // differ.
 pub fn Job.remember(edit self, before: [Yarn]) -> ignorable Bool {
-  if before == @colors() { return false }
+  if before == @chart() { return false }
   @history.record(@draft_of(before))
   true
 }
 
-fn Job.draft_of(self, colors: [Yarn]) -> Draft {
-  Draft { colors, sweater: @sweater, design: @design, sheet: @sheet }
+fn Job.draft_of(self, chart: [Yarn]) -> Draft {
+  Draft { chart, sweater: @sweater, design: @design, sheet: @sheet }
 }
 
 pub fn Job.can_undo(self) -> Bool { @history.can_undo() }
@@ -273,7 +273,7 @@ spec data Depth { count: Int }
 
 // The chart that there was some steps ago, and the steps that came before it.
 spec fn Job.rewound(self, count: Int) -> (Draft, undo.History<Draft>)? {
-  if count <= 0 { return (@draft_of(@colors()), @history) }
+  if count <= 0 { return (@draft_of(@chart()), @history) }
   (later, steps) = try @rewound(count - 1)
   step_back(later, steps)
 }
@@ -289,12 +289,12 @@ fn step_back(later: Draft, history: undo.History<Draft>) -> (Draft, undo.History
 spec fn Job.taken_back(self, count: Int) -> [Yarn]? {
   (earlier, _) = try @rewound(count)
   if earlier.sheet != @sheet { return none }
-  @colors()[..@first_free_place()] + earlier.colors[@first_free_place()..]
+  @chart()[..@first_free_place()] + earlier.chart[@first_free_place()..]
 }
 
 // Whether none of the latest steps would give a stitch that can still change another color.
 spec fn Job.is_too_late_for(self, count: Int) -> Bool {
-  every back in 1..=count { @taken_back(back) is some(colors) and colors == @colors() }
+  every back in 1..=count { @taken_back(back) is some(chart) and chart == @chart() }
 }
 
 // Takes back the latest step that it isn't too late for, and returns false if there's none. Once
@@ -304,32 +304,32 @@ pub fn Job.undo(edit self, pieces: Layout) -> ignorable Bool {
   spec held = before.machine.stock
 
   // A step is only used up if something is taken back.
-  claim if succeeds and result { @colors() != before.colors() } else { identical(self, before) }
+  claim if succeeds and result { @chart() != before.chart() } else { identical(self, before) }
 
   // It takes that step whole, or not at all if there isn't the yarn. It never goes on to an older
   // one.
   claim every back: Depth {
     if back.count >= 1
         and before.is_too_late_for(back.count - 1)
-        and before.taken_back(back.count) is some(colors)
-        and colors != before.colors() {
-      if held.has_begun and not is_enough(held.original, colors) {
+        and before.taken_back(back.count) is some(chart)
+        and chart != before.chart() {
+      if held.has_begun and not is_enough(held.original, chart) {
         fails
       } else {
-        succeeds and @colors() == colors
+        succeeds and @chart() == chart
       }
     }
   }
 
   // Whatever it does, a stitch that it changes gets a color that it once had.
-  claim @colors() == before.colors() or any back: Depth {
-    before.rewound(back.count) is some((earlier, _)) and every place, color in @colors() {
-      color == earlier.colors[place] or color == before.colors()[place]
+  claim @chart() == before.chart() or any back: Depth {
+    before.rewound(back.count) is some((earlier, _)) and every place, color in @chart() {
+      color == earlier.chart[place] or color == before.chart()[place]
     }
   }
 
   // A painting that was replaced comes back whole, so its job starts over.
-  var steps = @history, earlier = @draft_of(@colors())
+  var steps = @history, earlier = @draft_of(@chart())
   spec var depth = Depth { count: 1 }
   if not steps.undo(edit earlier) {
     prove before.taken_back(depth.count) is none
@@ -337,9 +337,9 @@ pub fn Job.undo(edit self, pieces: Layout) -> ignorable Bool {
   }
 
   prove identical(before.rewound(depth.count), some((earlier, steps)))
-  if earlier.sheet != @sheet and earlier.colors != @colors() {
+  if earlier.sheet != @sheet and earlier.chart != @chart() {
     prove before.taken_back(depth.count) is none
-    restarted = Job(pieces, earlier.sweater, earlier.design, earlier.colors, @machine.bench)
+    restarted = Job(pieces, earlier.sweater, earlier.design, earlier.chart, @machine.bench)
     self = Job { ..restarted, sheet: earlier.sheet, history: steps }
     return true
   }
@@ -353,11 +353,11 @@ pub fn Job.undo(edit self, pieces: Layout) -> ignorable Bool {
       and before.is_too_late_for(depth.count - 1)
     invariant identical(before.rewound(depth.count), some((earlier, steps)))
 
-    colors = @colors()[..fixed] + earlier.colors[fixed..]
-    prove before.taken_back(depth.count) is some(wanted) and wanted == colors
-    if colors != @colors() {
-      if @machine.stock.has_begun and @first_shortage_in(colors) is some(account) { fail account }
-      @recolor(pieces, colors)
+    chart = @chart()[..fixed] + earlier.chart[fixed..]
+    prove before.taken_back(depth.count) is some(wanted) and wanted == chart
+    if chart != @chart() {
+      if @machine.stock.has_begun and @first_shortage_in(chart) is some(account) { fail account }
+      @set_chart(pieces, chart)
       @history = steps
       return true
     }

@@ -32,11 +32,11 @@ test "turning Mirror on or off changes no stitch, is no step, and leaves Hands-f
   if each(false, true) { state.obey(:play_or_pause) }
   is_hands_free = each(false, true)
   state.obey(:set_hands_free(is_hands_free))
-  fox = copy state.job.colors()
+  fox = copy state.job.chart()
   for is_on in [true, false] {
     state.obey(:set_mirror(is_on))
     news = Report.of(state)
-    expect news.brush.is_mirrored == is_on and state.job.colors() == fox
+    expect news.brush.is_mirrored == is_on and state.job.chart() == fox
     expect news.is_hands_free == is_hands_free and not news.can_undo and not news.has_own_work
   }
 }
@@ -62,12 +62,12 @@ test "Mirror stays on whatever else is chosen" {
 
 test "a dab paints both sleeves as one step, and only one once Mirror is off" {
   var state = table_with(:fair_isle, :fox, is_mirrored: true)
-  fox = copy state.job.colors()
+  fox = copy state.job.chart()
   changed = paint(edit state, :madder, [left_sleeve])
   expect changed.size == 194 and spare(state) == [2305, 1447, 1288, 1784, 1373, 1803]
   expect count_near(changed, left_sleeve) == 97 and count_near(changed, right_sleeve) == 97
   state.obey(:undo)
-  expect state.job.colors() == fox and not Report.of(state).can_undo
+  expect state.job.chart() == fox and not Report.of(state).can_undo
 
   state.obey(:set_mirror(false))
   alone = paint(edit state, :madder, [left_sleeve])
@@ -107,7 +107,7 @@ test "a dab at the first stall paints both sleeves, and the job is finished with
 
   state.obey(:play_or_pause)
   knit_to_the_end(edit state)
-  expect state.job.machine.stock.knitted[..40_000] == fresh.job.colors()
+  expect state.job.machine.stock.knitted[..40_000] == fresh.job.chart()
 }
 
 // At the first stall, the needles have ordered row 187 up to its 73rd column, and the rows below.
@@ -125,7 +125,7 @@ test "a brush that runs dry stops in the same row on both sides, and says so" {
   var state = table_with(:fair_isle, :fox, is_mirrored: true)
   state.obey(:play_or_pause)
   state.obey(:choose_width(:broad))
-  fox = copy state.job.colors()
+  fox = copy state.job.chart()
   expect paint(edit state, :sky, [stitch(140, 25), stitch(80, 40)]) fails Refusal.dry
   changed = differences(state, fox)
   expect changed.size == 1803 and spare(state)[5] == 0
@@ -135,21 +135,21 @@ test "a brush that runs dry stops in the same row on both sides, and says so" {
 
 test "a stroke follows the switch when that's turned halfway, and is still one step" {
   var state = table_with(:fair_isle, :fox, is_mirrored: true)
-  fox = copy state.job.colors()
+  fox = copy state.job.chart()
   press_at(edit state, left_sleeve)
   state.obey(:set_mirror(false))
   move_to(edit state, stitch(100, 30))
   changed = differences(state, fox)
   expect changed.count(square => square.column > 123) == 97 and changed.size > 400
   state.obey(:undo)
-  expect state.job.colors() == fox and not Report.of(state).can_undo
+  expect state.job.chart() == fox and not Report.of(state).can_undo
 }
 
 // ## Fill and Swap
 
 test "a Fill marks and recolors the twins of its patch, and doesn't spread from them" {
   var state = table_with(:argyle, :sheep, is_mirrored: true)
-  sheep = copy state.job.colors()
+  sheep = copy state.job.chart()
   state.obey(:choose_recoloring(:fill))
   move_to(edit state, stitch(45, 85))
   both = marked(state)
@@ -162,7 +162,7 @@ test "a Fill marks and recolors the twins of its patch, and doesn't spread from 
   expect paint(edit state, :madder, [stitch(45, 85)]) == both
   expect message(state) == "This pattern is short of 413 madder, so the pink stripes have no yarn."
   state.obey(:undo)
-  expect state.job.colors() == sheep and not Report.of(state).can_undo
+  expect state.job.chart() == sheep and not Report.of(state).can_undo
 }
 
 test "a Fill of one sleeve's stripe does the other's too, and can mend a shortage" {
@@ -184,14 +184,14 @@ test "a Fill of what's the chosen yarn already does nothing, though its twins ar
 
 test "once it has begun, a Fill is refused if there's only yarn for one side" {
   var state = table_with(:argyle, :sheep, is_mirrored: true)
-  sheep = copy state.job.colors()
+  sheep = copy state.job.chart()
   state.obey(:play_or_pause)
   state.obey(:choose_recoloring(:fill))
   _ = paint(edit state, :madder, [stitch(45, 85)]) catch refusal {
     expect refusal.message() == "That would leave the pattern short of 413 madder."
   }
 
-  expect state.job.colors() == sheep and not Report.of(state).can_undo
+  expect state.job.chart() == sheep and not Report.of(state).can_undo
   state.obey(:set_mirror(false))
   expect paint(edit state, :madder, [stitch(45, 85)]).size == 1235
 }
@@ -225,10 +225,10 @@ test "Swap, Match my yarn, Make do and Undo take no notice of Mirror on a lopsid
     each(Command.press(state.camera.to_window(stitch(45, 85))), :match_yarn, :make_do, :undo)
   var plain = copy state
   plain.obey(command)
-  expect plain.job.colors() != state.job.colors()
+  expect plain.job.chart() != state.job.chart()
   state.obey(:set_mirror(true))
   state.obey(command)
-  expect state.job.colors() == plain.job.colors()
+  expect state.job.chart() == plain.job.chart()
 }
 
 // ## A slow model of README.md's rules for a stroke, with Mirror on or off
@@ -250,10 +250,10 @@ data Sweep {
   seconds: Seconds,
 }
 
-// The design that a stroke leaves. Its brush runs dry in the order of knitting.
+// The chart that a stroke leaves. Its brush runs dry in the order of knitting.
 fn modeled(state: World, sweep: Sweep, from: Square, to: Square) -> List<Yarn> {
   squares = List.filled_by(40_000, place => square_of(state, place))
-  var colors = copy state.job.colors(), left = Int(state.job.spare.get(sweep.yarn))
+  var colors = copy state.job.chart(), left = Int(state.job.spare.get(sweep.yarn))
 
   // The press paints before the drag does.
   for end in [from, to] {
@@ -299,15 +299,15 @@ fn check_sweep(edit state: World, sweep: Sweep) {
   // Small numbers are drawn most often, so they're spread out. The press is always on the body.
   from = Square { row: sweep.row * 37 % 190 + 20, column: sweep.from * 37 % 120 + 64 }
   to = Square { row: from.row, column: sweep.to * 37 % 246 + 1 }
-  (before, wanted) = (copy state.job.colors(), modeled(state, sweep, from, to))
+  (before, wanted) = (copy state.job.chart(), modeled(state, sweep, from, to))
   state.obey(:set_mirror(sweep.is_mirrored))
   state.obey(:choose_width(sweep.width))
   _ = paint(edit state, sweep.yarn, [from.middle() + 0.5, to.middle() + 0.5]) catch Refusal(_) {}
-  expect state.job.colors() == wanted
+  expect state.job.chart() == wanted
   if wanted == before { return }
   var undone = copy state
   undone.obey(:undo)
-  expect undone.job.colors() == before
+  expect undone.job.chart() == before
 }
 
 // ## On the page

@@ -1,4 +1,4 @@
-// A patch is a stretch of one color in a design.
+// A patch is a stretch of one color in a chart.
 import ./piece { Cell, Piece }
 import ./yarn { Yarn }
 

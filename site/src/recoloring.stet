@@ -1,4 +1,4 @@
-// Fill and Swap, which change a design's colors without a brush.
+// Fill and Swap, which change a chart's colors without a brush.
 import ./patch
 import ./piece { Piece }
 import ./yarn { Yarn }
@@ -8,7 +8,7 @@ pub table Recoloring | label: Str | hint: Str {
   swap               | "Swap"     | "Swap: make a color and the chosen yarn trade places"
 }
 
-// What a design becomes when the stitch at `pressed` is pressed with a yarn. The stitches before
+// What a chart becomes when the stitch at `pressed` is pressed with a yarn. The stitches before
 // `first` can't change.
 pub fn Recoloring.applied(
   self,

@@ -32,10 +32,10 @@ fn at_first_stall() -> World {
 type Outcome = changed(Int) | said(Text)
 
 fn recolor(edit state: World, choice: Recoloring, color: Yarn, places: [Vec2]) -> Outcome {
-  before = copy state.job.colors()
+  before = copy state.job.chart()
   state.obey(:choose_recoloring(choice))
   squares = paint(edit state, color, places) catch refusal {
-    expect state.job.colors() == before
+    expect state.job.chart() == before
     state.obey(:lift)
     return :said(refusal.message())
   }
@@ -44,49 +44,49 @@ fn recolor(edit state: World, choice: Recoloring, color: Yarn, places: [Vec2]) -
 }
 
 fn color_of(state: World, at: Vec2) -> Yarn {
-  state.job.colors()[state.layout.new_sweater.place_at(at) else panic("there's a stitch there")]
+  state.job.chart()[state.layout.new_sweater.place_at(at) else panic("there's a stitch there")]
 }
 
 test "Fill recolors one patch, whatever it's dragged over, and is one step to undo" {
   var state = fresh_table()
-  fox = copy state.job.colors()
+  fox = copy state.job.chart()
   expect recolor(edit state, :fill, :sky, [moon, forehead]) == :changed(1602)
   expect spare(state) == [2131, 1427, 1482, 3386, 1373, 201]
   expect recolor(edit state, :fill, :sky, [moon]) == :changed(0)
   state.obey(:undo)
-  expect state.job.colors() == fox and not Report.of(state).can_undo
+  expect state.job.chart() == fox and not Report.of(state).can_undo
 }
 
 test "before unraveling, Fill may leave the pattern short" {
   var state = fresh_table()
-  cream = state.job.colors().map(color => color == :cream)
+  cream = state.job.chart().map(color => color == :cream)
   expect recolor(edit state, :fill, :moss, [night]) == :changed(17_640)
-  expect state.job.colors().map(color => color == :cream) == cream
+  expect state.job.chart().map(color => color == :cream) == cream
   expect [stitch(105, 104), stitch(105, 143)].all(eye => color_of(state, eye) == :indigo)
   expect message(state) == "This pattern is short of 16,267 moss, so the pink stripes have no yarn."
 }
 
 test "Swap trades two colors, and a second Swap trades them back" {
   var state = fresh_table()
-  fox = copy state.job.colors()
+  fox = copy state.job.chart()
   expect recolor(edit state, :swap, :gold, [forehead]) == :changed(7988)
   expect color_of(state, forehead) == :gold and color_of(state, moon) == :madder
   expect spare(state) == [2131, 1427, 138, 3128, 1373, 1803]
   expect recolor(edit state, :swap, :gold, [moon]) == :changed(7988)
-  expect state.job.colors() == fox
+  expect state.job.chart() == fox
 
   state.obey(:undo)
   expect color_of(state, forehead) == :gold
   state.obey(:undo)
-  expect state.job.colors() == fox and not Report.of(state).can_undo
+  expect state.job.chart() == fox and not Report.of(state).can_undo
 }
 
 test "a patch doesn't cross the gap between the body and a sleeve" {
   var state = fresh_table()
   state.obey(:choose_design(:stripes))
-  before = copy state.job.colors()
+  before = copy state.job.chart()
   expect recolor(edit state, :fill, :gold, [stitch(190, 123)]) == :changed(946)
-  for place, color in state.job.colors() {
+  for place, color in state.job.chart() {
     expect color == before[place] or (state.layout.new_position(place).x - 1552).abs() < 136
   }
 
@@ -95,30 +95,30 @@ test "a patch doesn't cross the gap between the body and a sleeve" {
 
 test "once it has begun, what's ordered stays, and a press that would run short is refused" {
   var state = at_first_stall()
-  fox = copy state.job.colors()
+  fox = copy state.job.chart()
   expect recolor(edit state, :fill, :gold, [stitch(200, 123)]) == :said(too_late)
   expect recolor(edit state, :fill, :gold, [stitch(175, 112)]) == :changed(702)
   expect spare(state) == [2131, 1427, 1482, 1082, 1373, 2505]
   expect recolor(edit state, :swap, :gold, [forehead])
     == :said("That would leave the pattern short of 186 madder.")
   state.obey(:undo)
-  expect state.job.colors() == fox and not Report.of(state).can_undo
+  expect state.job.chart() == fox and not Report.of(state).can_undo
 }
 
 test "a Swap during the knitting spares the hem, and the job is finished in the new colors" {
   set_time_limit(3m)
   var state = at_first_stall()
-  fox = copy state.job.colors()
+  fox = copy state.job.chart()
   expect recolor(edit state, :fill, :moss, [night])
     == :said("That would leave the pattern short of 16,267 moss.")
   expect not Report.of(state).can_undo
   expect recolor(edit state, :swap, :gold, [forehead]) == :changed(7610)
-  expect state.job.colors()[..4796] == fox[..4796] and fox[..4796].has(:gold)
+  expect state.job.chart()[..4796] == fox[..4796] and fox[..4796].has(:gold)
   expect spare(state) == [2131, 1427, 516, 2750, 1373, 1803]
 
   state.obey(:play_or_pause)
   knit_to_the_end(edit state)
-  expect state.job.machine.stock.knitted[..40_000] == state.job.colors()
+  expect state.job.machine.stock.knitted[..40_000] == state.job.chart()
   expect color_of(state, forehead) == :gold and color_of(state, moon) == :madder
 }
 
@@ -127,12 +127,12 @@ test "choosing Fill ends a stroke, and choosing a brush again doesn't turn a Fil
   state.obey(:choose_color(:moss))
   if each(false, true) { state.obey(:choose_recoloring(:fill)) }
   press_at(edit state, moon)
-  pressed = copy state.job.colors()
+  pressed = copy state.job.chart()
   state.obey(
     if state.hand.recoloring is none { :choose_recoloring(:fill) } else { :choose_width(:broad) }
   )
   move_to(edit state, night)
-  expect state.job.colors() == pressed
+  expect state.job.chart() == pressed
 }
 
 test "dragging after a Fill doesn't move the table" {
@@ -157,10 +157,10 @@ test "a Fill may use the very last of a yarn, and letting go doesn't say that it
   var work = fox_job(pieces), held = Hand()
 
   // The moon's 1,602 stitches would leave 201 of sky.
-  var colors = copy work.colors()
+  var colors = copy work.chart()
   indigo = List.filled_by(40_000, k => k).filter(place => colors[place] == :indigo)
   for place in indigo[..201 + lacking] { colors[place] = :sky }
-  work.recolor(pieces, colors)
+  work.set_chart(pieces, colors)
   work.begin()
 
   held.choose_recoloring(:fill)
@@ -170,7 +170,7 @@ test "a Fill may use the very last of a yarn, and letting go doesn't say that it
     expect work.spare.get(:sky) == 0
   } else {
     expect held.press(moon, edit work, pieces) fails Refusal.short(_)
-    expect work.colors() == colors
+    expect work.chart() == colors
   }
 
   expect held.lift(edit work) succeeds
@@ -208,13 +208,13 @@ test "the mark follows the table when that moves under a resting pointer" {
 fn free_stitches(state: World) -> Map<Square, Yarn> {
   var free = Map<Square, Yarn>()
   for place in state.job.first_free_place()..40_000 {
-    free[square_of(state, place)] = state.job.colors()[place]
+    free[square_of(state, place)] = state.job.chart()[place]
   }
 
   free
 }
 
-// The design that a press asks for, whether or not there's the yarn.
+// The chart that a press asks for, whether or not there's the yarn.
 fn modeled(state: World, turn: Turn, pressed: Square) -> List<Yarn> {
   (choice, yarn) = (turn.choice, turn.yarn)
   var free = free_stitches(state)
@@ -240,7 +240,7 @@ fn modeled(state: World, turn: Turn, pressed: Square) -> List<Yarn> {
     }
   }
 
-  List.filled_by(40_000, k => free.get(square_of(state, k)) else state.job.colors()[k])
+  List.filled_by(40_000, k => free.get(square_of(state, k)) else state.job.chart()[k])
 }
 
 type Row = Int where 1 <= it <= 218
@@ -282,7 +282,7 @@ fn check_turn(edit state: World, turn: Turn) {
     column: (turn.column * 37 + 85) % 246 + 1,
   }
 
-  (at, before) = (pressed.middle(), copy state.job.colors())
+  (at, before) = (pressed.middle(), copy state.job.chart())
   wanted = modeled(state, turn, pressed)
   state.obey(:set_hands_free(true))
   state.obey(:choose_recoloring(turn.choice))
@@ -304,15 +304,15 @@ fn check_turn(edit state: World, turn: Turn) {
     expect outcome
       == :said("That would leave the pattern short of {count.with_commas()} {color.name}.")
   } else {
-    expect outcome == :changed(marks.size) and state.job.colors() == wanted
+    expect outcome == :changed(marks.size) and state.job.chart() == wanted
   }
 
-  expect Report.of(state).is_hands_free == (state.job.colors() == before)
+  expect Report.of(state).is_hands_free == (state.job.chart() == before)
   state.obey(:set_hands_free(false))
-  if state.job.colors() == before { return }
+  if state.job.chart() == before { return }
   var undone = copy state
   undone.obey(:undo)
-  expect undone.job.colors() == before
+  expect undone.job.chart() == before
 }
 
 // ## On the page

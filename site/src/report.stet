@@ -58,7 +58,7 @@ pub fn Report.of(state: World) -> Report {
   claim stock.are_accounts_of(result.accounts, held.original, held.pattern)
   claim every color: Yarn {
     result.spare.get(color)
-      == max(count_in(held.original, color) - count_in(state.job.colors(), color), 0)
+      == max(count_in(held.original, color) - count_in(state.job.chart(), color), 0)
   }
 
   // A shortage is shown exactly when there is one, and the sweater is then still whole.

@@ -23,30 +23,30 @@ pub fn Chevrons.new(shape: Piece) -> Chevrons {
   Chevrons { picks: numbers.sorted_by(pick => places[pick]) }
 }
 
-// Whether a pattern is a design, and then a scarf of what that leaves.
-pub spec fn completes(pattern: [Yarn], design: [Yarn], supply: Tally) -> Bool {
-  pattern.size == design.size + scarf_size
-    and pattern[..design.size] == design
-    // The scarf never makes a color short, or any shorter than the design left it.
+// Whether a pattern is a chart, and then a scarf of what that leaves.
+pub spec fn completes(pattern: [Yarn], chart: [Yarn], supply: Tally) -> Bool {
+  pattern.size == chart.size + scarf_size
+    and pattern[..chart.size] == chart
+    // The scarf never makes a color short, or any shorter than the chart left it.
     and (every color: Yarn {
-      count_in(design, color)
+      count_in(chart, color)
         <= count_in(pattern, color)
-        <= max(supply.get(color), count_in(design, color))
+        <= max(supply.get(color), count_in(chart, color))
     })
-    // If there's enough for the design, the scarf uses exactly what's left.
-    and if every color: Yarn { count_in(design, color) <= supply.get(color) } {
+    // If there's enough for the chart, the scarf uses exactly what's left.
+    and if every color: Yarn { count_in(chart, color) <= supply.get(color) } {
       every color: Yarn { count_in(pattern, color) == supply.get(color) }
     }
 }
 
-// The whole pattern, which is the design and then the scarf.
-pub fn add_to(design: [Yarn], supply: Tally, chevrons: Chevrons) -> List<Yarn> {
-  proved require design.size + scarf_size == supply.total()
-  claim completes(result, design, supply)
+// The whole pattern, which is the chart and then the scarf.
+pub fn add_to(chart: [Yarn], supply: Tally, chevrons: Chevrons) -> List<Yarn> {
+  proved require chart.size + scarf_size == supply.total()
+  claim completes(result, chart, supply)
 
-  left = supply.less(Tally.of(design))
+  left = supply.less(Tally.of(chart))
   stripes = leftovers(left)
-  prove if every color: Yarn { count_in(design, color) <= supply.get(color) } {
+  prove if every color: Yarn { count_in(chart, color) <= supply.get(color) } {
     stripes.size == scarf_size
   }
 
@@ -56,7 +56,7 @@ pub fn add_to(design: [Yarn], supply: Tally, chevrons: Chevrons) -> List<Yarn> {
   }
 
   prove every color: Yarn { count_in(scarf, color) <= left.get(color) }
-  design + scarf
+  chart + scarf
 }
 
 fn Chevrons.arrange(self, stripes: [Yarn]) -> List<Yarn> {
@@ -68,7 +68,7 @@ fn Chevrons.arrange(self, stripes: [Yarn]) -> List<Yarn> {
   @picks.map(pick => stripes[pick])
 }
 
-// A design that's short of one color leaves more of the others than the scarf can take.
+// A chart that's short of one color leaves more of the others than the scarf can take.
 fn leftovers(left: Tally) -> List<Yarn> {
   claim every color: Yarn { count_in(result, color) == left.get(color) }
 

@@ -21,11 +21,11 @@ import ./yarn { Tally, Yarn }
 
 test "a click that paints nothing isn't a step to undo" {
   var state = World()
-  fox = copy state.job.colors()
+  fox = copy state.job.chart()
   paint(edit state, :moss, [brow])
   for _ in 0..40 { paint(edit state, :moss, [brow]) }
   state.obey(:undo)
-  expect state.job.colors() == fox and not Report.of(state).can_undo
+  expect state.job.chart() == fox and not Report.of(state).can_undo
 }
 
 test "an undo passes over a stroke that's too late to take back" {
@@ -51,7 +51,7 @@ test "an undo that can change nothing says so, and keeps its step" {
 test "a painting that another design replaces is brought back by Undo" {
   var state = World()
   paint(edit state, :moss, [brow])
-  painting = copy state.job.colors()
+  painting = copy state.job.chart()
   state.obey(each(Command.choose_design(:sunrise), :next_sweater))
   if each(false, true) {
     state.obey(:play_or_pause)
@@ -59,31 +59,31 @@ test "a painting that another design replaces is brought back by Undo" {
   }
 
   state.obey(:undo)
-  expect state.job.colors() == painting
+  expect state.job.chart() == painting
   expect state.job.sweater == :fair_isle and state.job.design == :fox
 }
 
 test "a painting that had to make do can be had again with a sweater that has the yarn" {
   var state = World()
   paint(edit state, :moss, [brow])
-  painting = copy state.job.colors()
+  painting = copy state.job.chart()
   commands: List<Command> = [:choose_sweater(:argyle), :make_do, :choose_sweater(:fair_isle), :undo]
   for command in commands { state.obey(command) }
-  expect state.job.colors() == painting
+  expect state.job.chart() == painting
 }
 
 test "making do can be undone, and starting over keeps the paint" {
   var state = World()
   state.obey(:choose_sweater(:argyle))
-  fox = copy state.job.colors()
+  fox = copy state.job.chart()
   state.obey(:make_do)
-  mended = copy state.job.colors()
+  mended = copy state.job.chart()
   state.obey(:undo)
-  expect state.job.colors() == fox and Report.of(state).stage == :short
+  expect state.job.chart() == fox and Report.of(state).stage == :short
 
   state.obey(:make_do)
   state.obey(:start_over)
-  expect state.job.colors() == mended and Report.of(state).stage == :ready
+  expect state.job.chart() == mended and Report.of(state).stage == :ready
 }
 
 // With so few places, strokes often paint what has that color already.
@@ -101,7 +101,7 @@ test "before unraveling, Undo goes back through the charts that there were, a st
   var state = World(), charts = List<List<Yarn>>(), is_same_stroke = false
   if is_short { state.obey(:choose_sweater(:argyle)) }
   for move in moves {
-    before = copy state.job.colors()
+    before = copy state.job.chart()
     match move {
       :press(color, place) => {
         state.obey(:choose_color(color))
@@ -118,8 +118,8 @@ test "before unraveling, Undo goes back through the charts that there were, a st
 
     if move is not :drag_to(_) { is_same_stroke = false }
     if move is :undo {
-      expect state.job.colors() == (charts.pop() else before)
-    } else if state.job.colors() != before and not is_same_stroke {
+      expect state.job.chart() == (charts.pop() else before)
+    } else if state.job.chart() != before and not is_same_stroke {
       charts.push(before)
       is_same_stroke = true
     }
@@ -135,20 +135,20 @@ test "whatever is chosen after a painting is made, Undo leads back to it" (
   var state = World(), paintings = List<(Design, List<Yarn>)>()
   state.obey(:set_hands_free(false))
   for k, (yarn, first, second) in turns {
-    before = copy state.job.colors()
+    before = copy state.job.chart()
     if yarn is some(color) {
       _ = paint(edit state, color, [brow + vec2(F32(k) * 30, 0)]) catch Refusal(_) {}
     }
 
-    if state.job.colors() != before { paintings.push((state.job.design, state.job.colors())) }
+    if state.job.chart() != before { paintings.push((state.job.design, state.job.chart())) }
     for choice in [first, second] { choose(edit state, choice) }
   }
 
   // Starting over frees the stitches that the needles have reached.
   state.obey(:start_over)
   for (design, colors) in reverse paintings {
-    while state.job.colors() != colors and Report.of(state).can_undo { state.obey(:undo) }
-    expect state.job.colors() == colors and state.job.design == design
+    while state.job.chart() != colors and Report.of(state).can_undo { state.obey(:undo) }
+    expect state.job.chart() == colors and state.job.design == design
   }
 }
 
@@ -158,20 +158,20 @@ test "Undo doesn't throw away a painting that it's too late to take back, to rea
   state.obey(:next_sweater)
   state.obey(:choose_width(:fine))
   paint(edit state, :gold, [hem])
-  painting = copy state.job.colors()
+  painting = copy state.job.chart()
   state.obey(:play_or_pause)
   expect state.obey(:undo) fails Refusal.too_late
-  expect state.job.colors() == painting
+  expect state.job.chart() == painting
 }
 
 test "a painting is still there after Hands-free has fetched fifty more sweaters" {
   set_time_limit(3m)
   var state = World()
   paint(edit state, :moss, [brow])
-  painting = copy state.job.colors()
+  painting = copy state.job.chart()
   for _ in 0..50 { state.obey(:next_sweater) }
   state.obey(:undo)
-  expect state.job.colors() == painting
+  expect state.job.chart() == painting
 }
 
 // ## When yarn is lacking
@@ -189,7 +189,7 @@ test "once it's unraveling, Make do can't be undone, and the painting before it 
   var state = World()
   state.obey(:set_mirror(true))
   if has_spots { paint(edit state, :madder, [left_sleeve]) }
-  painting = copy state.job.colors()
+  painting = copy state.job.chart()
   commands: List<Command> = [:choose_sweater(:icelandic), :make_do, :play_or_pause]
   for command in commands { state.obey(command) }
   for _ in 0..2 {
@@ -199,7 +199,7 @@ test "once it's unraveling, Make do can't be undone, and the painting before it 
 
   state.obey(:start_over)
   state.obey(:undo)
-  expect state.job.colors() == painting
+  expect state.job.chart() == painting
   expect message(state)
     == "This pattern is short of {lacking} indigo, so the pink stripes have no yarn."
   state.obey(:choose_sweater(:fair_isle))
@@ -217,14 +217,14 @@ test "once it's unraveling, Match my yarn can't be undone" {
 
 test "paint that the needles have reached stays, and the step before it is undone" {
   var state = World()
-  fox = copy state.job.colors()
+  fox = copy state.job.chart()
   paint(edit state, :madder, [left_sleeve])
   state.obey(:choose_width(:fine))
   paint(edit state, :gold, [stitch(217, 123)])
-  painting = copy state.job.colors()
+  painting = copy state.job.chart()
   state.obey(:play_or_pause)
   state.obey(:undo)
-  expect painting[..1400] != fox[..1400] and state.job.colors() == painting[..1400] + fox[1400..]
+  expect painting[..1400] != fox[..1400] and state.job.chart() == painting[..1400] + fox[1400..]
   expect differences(state, painting).size == 97
   expect state.job.spare.get(:madder) == 1482 and not Report.of(state).can_undo
 }
@@ -238,7 +238,7 @@ type LateMove = dab(Yarn, Spot) | swap(Yarn, Spot) | knit | undo
 
 // `charts` has the chart from before each step, as a model of Undo's own.
 fn make(edit state: World, edit charts: List<List<Yarn>>, change: Change) {
-  before = copy state.job.colors()
+  before = copy state.job.chart()
   state.obey(if change is :swap(_, _) { :choose_recoloring(:swap) } else { :choose_width(:fine) })
   match change {
     :dab(color, spot) | :swap(color, spot) => {
@@ -249,11 +249,11 @@ fn make(edit state: World, edit charts: List<List<Yarn>>, change: Change) {
     :make_do => state.obey(:make_do)
   }
 
-  if state.job.colors() != before { charts.push(before) }
+  if state.job.chart() != before { charts.push(before) }
 }
 
 fn check_undo(edit state: World, edit charts: List<List<Yarn>>) {
-  (now, stock) = (copy state.job.colors(), copy state.job.machine.stock)
+  (now, stock) = (copy state.job.chart(), copy state.job.machine.stock)
   fixed = stock.knitted.size + 1400
   if charts.is_empty() { return }
   step = charts.find_last_where(chart => chart[fixed..] != now[fixed..]) else {
@@ -274,7 +274,7 @@ fn check_undo(edit state: World, edit charts: List<List<Yarn>>) {
 
   state.obey(:undo)
   charts.truncate(step)
-  expect state.job.colors() == wanted and Report.of(state).can_undo == not charts.is_empty()
+  expect state.job.chart() == wanted and Report.of(state).can_undo == not charts.is_empty()
 }
 
 test "once it's unraveling, Undo does what the model says, whatever was done before" (
@@ -301,35 +301,35 @@ test "painting can make a shortage before unraveling begins, and undoing it mend
   pieces = Layout()
   var work = fox_job(pieces)
   paint_band(edit work, pieces)
-  work.remember(fox_job(pieces).colors())
+  work.remember(fox_job(pieces).chart())
   expect work.accounts[Int(Yarn.madder)].shortage() > 0
   work.undo(pieces)
-  expect work.colors() == fox_job(pieces).colors()
+  expect work.chart() == fox_job(pieces).chart()
 }
 
 test "undoing leaves alone the paint that has been knitted" {
   pieces = Layout()
   var work = fox_job(pieces)
   Brush { color: :cream, width: :fine }.stroke(edit work, pieces, vec2(1460, 60), vec2(1460, 480))
-  work.remember(fox_job(pieces).colors())
-  painted = copy work.colors()
+  work.remember(fox_job(pieces).chart())
+  painted = copy work.chart()
   work.begin()
   work.tick()
   expect work.machine.stock.has_begun
   work.undo(pieces)
-  expect work.colors() == painted[..1400] + fox_job(pieces).colors()[1400..]
+  expect work.chart() == painted[..1400] + fox_job(pieces).chart()[1400..]
 }
 
-test "undoing is refused, if the knitted paint took yarn that the earlier design needs" {
+test "undoing is refused, if the knitted paint took yarn that the earlier chart needs" {
   pieces = Layout()
   var work = fox_job(pieces)
-  (fox, spare) = (copy work.colors(), work.spare.get(:madder))
+  (fox, spare) = (copy work.chart(), work.spare.get(:madder))
 
   // The fox's madder moves to the hem, where 2,000 more stitches of it are then knitted.
   in_hem = fox[..2000].count(color => color == :madder)
   painted = List.filled(2000, Yarn.madder)
     + fox[2000..].map(color => if color == :madder { Yarn.gold } else { color })
-  work.recolor(pieces, shortage.make_do(painted, Tally.of(work.machine.stock.original)))
+  work.set_chart(pieces, shortage.make_do(painted, Tally.of(work.machine.stock.original)))
   work.remember(fox)
   work.begin()
   while work.first_free_place() < 2000 {

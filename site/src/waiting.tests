@@ -121,12 +121,12 @@ test "a pause doesn't count toward a wait, which may end by itself" {
 test "a Fill or a Swap neither ends a wait nor moves its advice" {
   var state = trickling_sheep()
   run_for(edit state, 62)
-  (sheep, callout) = (copy state.job.colors(), Report.of(state).callout)
+  (sheep, callout) = (copy state.job.chart(), Report.of(state).callout)
   state.obey(:choose_recoloring(each(Recoloring.all)))
   state.obey(:choose_color(:madder))
   press_at(edit state, vec2(1471, 129))
   run_for(edit state, 1)
-  expect state.job.colors() != sheep and message(state) == "Waiting: the needles want madder."
+  expect state.job.chart() != sheep and message(state) == "Waiting: the needles want madder."
   expect has_advice(state) and Report.of(state).callout == callout
 }
 

@@ -90,7 +90,7 @@ pub fn World.offer(self) -> Mend? {
   if @job.machine.is_stalled() { @stall?.mend } else { @job.advice?.mend }
 }
 
-// The design that Fill or Swap would make, if the pointer were pressed where it is. The stitches
+// The chart that Fill or Swap would make, if the pointer were pressed where it is. The stitches
 // that differ from the chart are marked.
 pub fn World.preview(self) -> List<Yarn>? {
   if @hand.grip is :threading(_, _) { return none }
@@ -164,12 +164,8 @@ fn World.carry_out(edit self, command: Command) {
 fn World.press(edit self, pixel: Vec2) {
   // A Fill or a Swap recolors exactly the stitches that were marked, or none if it's refused.
   claim if (old self).is_aimed_at(pixel) {
-    @job.colors()
-      == if succeeds and (old self).preview() is some(colors) {
-        colors
-      } else {
-        (old @job).colors()
-      }
+    @job.chart()
+      == if succeeds and (old self).preview() is some(colors) { colors } else { (old @job).chart() }
   }
 
   @pointer = pixel

@@ -88,7 +88,7 @@ pub fn press_and_lift(edit state: World, places: [Vec2]) {
 
 // Does that with a yarn, and returns the stitches that changed.
 pub fn paint(edit state: World, color: Yarn, places: [Vec2]) -> ignorable List<Square> {
-  before = copy state.job.colors()
+  before = copy state.job.chart()
   state.obey(:choose_color(color))
   press_and_lift(edit state, places)
   differences(state, before)
@@ -110,7 +110,7 @@ pub fn square_of(state: World, place: Int) -> Square {
 pub fn differences(state: World, other: [Yarn]) -> List<Square> {
   List
     .filled_by(40_000, k => Int(k))
-    .filter(place => state.job.colors()[place] != other[place])
+    .filter(place => state.job.chart()[place] != other[place])
     .map(place => square_of(state, place))
 }
 
