@@ -20,8 +20,15 @@ pub fn is_on_chart(at: Vec2) -> Bool {
 
 // Paints the stitches along a line, apart from those that the needles have ordered already. Once
 // unraveling has begun it's too late for a shortage, so the brush runs dry when its color is used
-// up.
-pub fn Brush.stroke(self, edit work: Job, pieces: Layout, from: Vec2, to: Vec2) {
+// up. It returns whether a stitch changed.
+pub fn Brush.stroke(
+  self,
+  edit work: Job,
+  pieces: Layout,
+  from: Vec2,
+  to: Vec2,
+  joins_last_step: Bool = false,
+) -> ignorable Bool {
   spec before = (old work).chart()
   spec first = (old work).first_free_place()
 
@@ -63,7 +70,7 @@ pub fn Brush.stroke(self, edit work: Job, pieces: Layout, from: Vec2, to: Vec2) 
     left -= 1
   }
 
-  work.set_chart(pieces, colors)
+  work.change_chart(pieces, colors, joins_last_step: joins_last_step)
 }
 
 // Whether the brush passes over a stitch, or with Mirror on, over its twin.

@@ -30,12 +30,9 @@ pub fn Refusal.message(self) -> Text {
   }
 }
 
-// A press that's `spent` has done all that it will, though the pointer is still down.
-pub type Grip =
-  | open
-  | painting(is_remembered: Bool)
-  | spent
-  | threading(from: NodeId, path: List<Vec2>)
+// A stroke `has_step` for Undo once it has changed a stitch. A press that's `spent` has done all
+// that it will, though the pointer is still down.
+pub type Grip = open | painting(has_step: Bool) | spent | threading(from: NodeId, path: List<Vec2>)
 
 // `recoloring` is Fill or Swap, if one is chosen in place of a brush. It uses the brush's color,
 // and a Fill is mirrored if the brush is.
@@ -89,7 +86,7 @@ pub fn Hand.press(edit self, at: Vec2, edit work: Job, pieces: Layout) {
   (@at, @grip) = (at, :open)
   if brush.is_on_chart(at) and @recoloring is not none {
     @grip = :spent
-    @recolor(edit work, pieces, at)
+    @fill_or_swap(edit work, pieces, at)
     return
   }
 
@@ -119,9 +116,8 @@ pub fn Hand.move(edit self, to: Vec2, edit work: Job, pieces: Layout) {
 
 // A whole stroke is one step to undo, from when it first changes a stitch.
 fn Hand.paint(edit self, edit work: Job, pieces: Layout, from: Vec2, to: Vec2) {
-  before = copy work.chart()
-  @brush.stroke(edit work, pieces, from, to)
-  if @grip == :painting(false) and work.remember(before) {
+  has_step = @grip == :painting(true)
+  if @brush.stroke(edit work, pieces, from, to, joins_last_step: has_step) {
     (@grip, @has_painted) = (:painting(true), true)
   }
 }
@@ -162,7 +158,7 @@ spec fn Hand.is_refused(self, work: Job, pieces: Layout, at: Vec2) -> Bool {
 }
 
 // Unlike a brush, this never stops halfway when the yarn runs out.
-fn Hand.recolor(edit self, edit work: Job, pieces: Layout, at: Vec2) {
+fn Hand.fill_or_swap(edit self, edit work: Job, pieces: Layout, at: Vec2) {
   spec shown = (old self).preview(old work, pieces, at)
   claim fails == (old self).is_refused(old work, pieces, at)
   claim if succeeds and shown is some(colors) {
@@ -178,9 +174,7 @@ fn Hand.recolor(edit self, edit work: Job, pieces: Layout, at: Vec2) {
     fail Refusal.short(account)
   }
 
-  before = copy work.chart()
-  work.set_chart(pieces, colors)
-  work.remember(before)
+  work.change_chart(pieces, colors)
   @has_painted = true
 }
 

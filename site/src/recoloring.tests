@@ -160,7 +160,7 @@ test "a Fill may use the very last of a yarn, and letting go doesn't say that it
   var colors = copy work.chart()
   indigo = List.filled_by(40_000, k => k).filter(place => colors[place] == :indigo)
   for place in indigo[..201 + lacking] { colors[place] = :sky }
-  work.set_chart(pieces, colors)
+  work.change_chart(pieces, colors)
   work.begin()
 
   held.choose_recoloring(:fill)

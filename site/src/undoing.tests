@@ -1,7 +1,6 @@
 // Undo.
 import shading { Vec2, vec2 }
 import test_tabs { BrowserTab, wait }
-import ./bench { Bench }
 import ./brush { Brush }
 import ./designs { Design }
 import ./hand { Refusal, Tool }
@@ -301,7 +300,6 @@ test "painting can make a shortage before unraveling begins, and undoing it mend
   pieces = Layout()
   var work = fox_job(pieces)
   paint_band(edit work, pieces)
-  work.remember(fox_job(pieces).chart())
   expect work.accounts[Int(Yarn.madder)].shortage() > 0
   work.undo(pieces)
   expect work.chart() == fox_job(pieces).chart()
@@ -311,7 +309,6 @@ test "undoing leaves alone the paint that has been knitted" {
   pieces = Layout()
   var work = fox_job(pieces)
   Brush { color: :cream, width: :fine }.stroke(edit work, pieces, vec2(1460, 60), vec2(1460, 480))
-  work.remember(fox_job(pieces).chart())
   painted = copy work.chart()
   work.begin()
   work.tick()
@@ -329,8 +326,7 @@ test "undoing is refused, if the knitted paint took yarn that the earlier chart 
   in_hem = fox[..2000].count(color => color == :madder)
   painted = List.filled(2000, Yarn.madder)
     + fox[2000..].map(color => if color == :madder { Yarn.gold } else { color })
-  work.set_chart(pieces, shortage.make_do(painted, Tally.of(work.machine.stock.original)))
-  work.remember(fox)
+  work.change_chart(pieces, shortage.make_do(painted, Tally.of(work.machine.stock.original)))
   work.begin()
   while work.first_free_place() < 2000 {
     work.tick()

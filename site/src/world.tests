@@ -9,7 +9,9 @@ import ./testing/worlds { press_and_lift, run_for }
 import ./yarn { Tally }
 
 // Only this module can reach into a world's job, so these two are here for the tests of others.
-pub fn give_chart(edit state: World, colors: [Yarn]) { state.job.set_chart(state.layout, colors) }
+pub fn give_chart(edit state: World, colors: [Yarn]) {
+  state.job.change_chart(state.layout, colors)
+}
 
 pub fn give_bench(edit state: World, take network: Bench) { state.job.set_bench(network) }
 
