@@ -209,6 +209,11 @@ pub fn Hand.lift(edit self, edit work: Job) {
 // Drops whatever was being done, as when the pointer leaves the table.
 pub fn Hand.withdraw(edit self) { (@at, @grip) = (none, :open) }
 
+// The same, but only if that's a stroke.
+pub fn Hand.drop_stroke(edit self) {
+  if @grip is :painting(_) { @withdraw() }
+}
+
 // A thread that ends on bare table gets a new junction there.
 fn Hand.finish_thread(edit self, edit work: Job, from: NodeId, path: [Vec2]) {
   end = path.last() else return

@@ -301,7 +301,7 @@ test "painting can make a shortage before unraveling begins, and undoing it mend
   var work = fox_job(pieces)
   paint_band(edit work, pieces)
   expect work.accounts[Int(Yarn.madder)].shortage() > 0
-  work.undo(pieces)
+  expect work.take_back_step(pieces) == :taken_back
   expect work.chart() == fox_job(pieces).chart()
 }
 
@@ -313,7 +313,7 @@ test "undoing leaves alone the paint that has been knitted" {
   work.begin()
   work.tick()
   expect work.machine.stock.has_begun
-  work.undo(pieces)
+  expect work.take_back_step(pieces) == :taken_back
   expect work.chart() == painted[..1400] + fox_job(pieces).chart()[1400..]
 }
 
@@ -334,7 +334,7 @@ test "undoing is refused, if the knitted paint took yarn that the earlier chart 
   }
 
   before = copy work
-  expect work.undo(pieces) fails account
+  expect work.take_back_step(pieces) is :short(account)
     and account.color == :madder
     and account.shortage() == 2000 - in_hem - spare
   expect work == before

@@ -191,12 +191,22 @@ fn World.mend(edit self) {
 // Unless it lacks yarn, an undo ends the stroke that's being made, or the rest of that would have
 // no step.
 fn World.undo(edit self) {
-  var undone = @job
-  is_undone = undone.undo(@layout) catch account { fail Refusal.short(account) }
-  if @hand.grip is :painting(_) { @hand.withdraw() }
-  if not @job.can_undo() { return }
-  if not is_undone { fail Refusal.too_late }
-  if undone.sheet == @job.sheet { @job = undone } else { @lay_out(undone) }
+  claim @job.is_undone_from(old @job, fails Refusal.short(_))
+  claim identical(@job, old @job) or (succeeds and @job.chart() != (old @job).chart())
+
+  if @job.replaced_painting(@layout) is some(restarted) {
+    @lay_out(restarted)
+    return
+  }
+
+  match @job.take_back_step(@layout) {
+    :taken_back | :no_steps => @hand.drop_stroke()
+    :too_late => {
+      @hand.drop_stroke()
+      fail Refusal.too_late
+    }
+    :short(account) => fail Refusal.short(account)
+  }
 }
 
 // The advice is cleared away for the next sweater, unless someone has made the table their own.
