@@ -1,10 +1,11 @@
 // Hands-free, which does whatever the world is waiting for, after giving the viewer time to see it.
 
-// `ease` is for a long wait, so that a stall which takes its place gets a countdown of its own.
+// There are two chores of mending, so that a stall which takes a wait's place gets a countdown of
+// its own.
 pub table Chore | label: Str | delay: F32 {
   begin         | "Starting" | 3
-  ease          | "Mending"  | 5
-  mend          | "Mending"  | 5
+  mend_wait     | "Mending"  | 5
+  mend_stall    | "Mending"  | 5
   next_sweater  | "Next"     | 15
 }
 

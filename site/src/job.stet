@@ -4,26 +4,22 @@ import extra/undo
 import ./bench { Bench }
 import ./colorway
 import ./designs { Design }
+import ./holdup { Holdup }
 import ./layout { Layout }
 import ./machine { Machine }
 import ./piece
 import ./scarf
 import ./shortage
-import ./stall { Advice, Mend }
 import ./stock { Account, is_enough }
 import ./sweaters { Sweater }
 import ./yarn { Tally, Yarn, count_in }
 
 part chart, undoing
 
-// A wait gets advice once it has lasted this many ticks.
-const long_wait = 60 * machine.ticks_a_second
-
 // The pattern is the chart, which is the new sweater's colors as they're painted, and then a scarf.
 // `design` is the ready-made one that the chart started from, and each that's chosen is on a new
 // `sheet`. `spare` is what's left over for the scarf. Like `accounts`, `first_unsupplied` and
-// `best_colorway`, it follows from the pattern, but takes a while to count. `advice` is for a long
-// wait.
+// `best_colorway`, it follows from the pattern, but takes a while to count.
 pub type Job {
   pub readonly sweater: Sweater,
   pub readonly design: Design,
@@ -32,7 +28,7 @@ pub type Job {
   pub readonly spare: Tally,
   pub readonly first_unsupplied: [i32; yarn.color_count],
   pub readonly machine: Machine,
-  pub readonly advice: Advice? = none,
+  pub readonly holdup: Holdup? = none,
   supply: Tally,
   best_colorway: List<Yarn>,
   history: undo.History<Draft> = undo.History.new(40),
@@ -50,16 +46,11 @@ pub type Job {
   claim colorway.is_best(@best_colorway, chart_of(@machine), @supply)
   // A color is only short by as much as the chart makes it, and the scarf takes whatever is left.
   claim scarf.completes(@machine.stock.pattern, chart_of(@machine), @supply)
-  // There's advice from a minute on, unless the stitch is on its way or the table is full.
-  claim (@advice is not none) == (needs_advice(@machine) and not @machine.bench.is_full())
-  // It stays as it is for as long as there is any.
+  // The holdup is never out of date, and it stays as it is for as long as it lasts.
+  claim holdup.describes(@holdup, @machine)
   claim every method {
-    @advice is none or old @advice is none or identical(@advice, old @advice)
+    @holdup?.kind != (old @holdup)?.kind or identical(@holdup, old @holdup)
   }
-
-fn needs_advice(works: Machine) -> Bool {
-  works.waited() >= long_wait and not works.is_finished() and not works.is_next_on_its_way()
-}
 
 spec fn chart_of(works: Machine) -> [Yarn] {
   works.stock.pattern[..min(piece.new_size, works.stock.pattern.size)]
@@ -134,23 +125,21 @@ pub fn Job.tick(edit self) {
   claim identical(@machine.bench, old @machine.bench)
 
   @machine.tick()
-  if not needs_advice(@machine) {
-    @advice = none
-  } else if @machine.waited() == long_wait {
-    @advice = stall.advise(@machine)
-  }
+  holdup.update(edit @holdup, @machine)
 }
 
 pub fn Job.set_bench(edit self, take network: Bench) {
   proved require @machine.bench.agrees_with(network)
 
   @machine.set_bench(network)
-  @advice = none
+  holdup.update(edit @holdup, @machine)
 }
 
-pub fn Job.mend(edit self, change: Mend) {
+// Takes the advice, if there is any.
+pub fn Job.mend(edit self) {
   claim @machine.bench.keeps(old @machine.bench)
 
-  change.apply(edit @machine)
-  @advice = none
+  advice = @holdup?.advice else return
+  advice.apply(edit @machine)
+  holdup.update(edit @holdup, @machine)
 }

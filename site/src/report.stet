@@ -3,10 +3,10 @@ import shading { Vec2, vec2 }
 import ./brush { Brush }
 import ./designs { Design }
 import ./hand { Tool }
+import ./holdup { Holdup }
 import ./machine
 import ./piece
 import ./recoloring { Recoloring }
-import ./stall { Stall }
 import ./stock { Account }
 import ./sweaters { Sweater }
 import ./world { Pace, World }
@@ -15,7 +15,7 @@ import ./yarn { Tally, Yarn, count_in }
 // A wait is told of once it has lasted this many ticks.
 const noticeable_wait = 10 * machine.ticks_a_second
 
-pub type Stage = short | ready | running | waiting(Yarn) | stalled(Stall) | paused | finished
+pub type Stage = short | ready | running | waiting(Yarn) | stalled(Holdup) | paused | finished
 
 // Where the stitches are. These add up to the fifty thousand.
 pub data Whereabouts { sweater: Int, threads: Int, spools: Int, knitted: Int }
@@ -71,8 +71,8 @@ pub fn Report.of(state: World) -> Report {
 
   // It only says that it's finished when not one stitch is left over.
   claim (result.stage is :finished) == (result.whereabouts.knitted == 50_000)
-  claim if state.stall is some(stuck) and not state.is_paused and result.stage is not :finished {
-    result.stage is :stalled(shown) and identical(shown, stuck)
+  claim if works.is_stalled() and not state.is_paused {
+    result.stage is :stalled(shown) and identical(state.job.holdup, some(shown))
   }
 
   // It says that the needles are waiting from ten seconds on, unless they're paused or stalled.
@@ -80,13 +80,13 @@ pub fn Report.of(state: World) -> Report {
     == (works.is_working()
       and works.waited() >= 10 * 240
       and not state.is_paused
-      and state.stall is none)
+      and not works.is_stalled())
   claim if result.stage is :waiting(wanted) { held.pattern.get(held.knitted.size) == wanted }
 
   // From a minute on there's advice, unless their stitch is on its way or the table is full.
   claim (result.callout is not none)
     == if works.is_stalled() {
-      state.stall?.mend is not none
+      state.job.holdup?.advice is not none
     } else {
       works.is_working()
         and works.waited() >= 60 * 240
@@ -124,7 +124,10 @@ pub fn Report.of(state: World) -> Report {
 fn stage_of(state: World) -> Stage {
   works = state.job.machine
   if works.is_finished() { return :finished }
-  if not state.is_paused and state.stall is some(stuck) { return :stalled(stuck) }
+  if not state.is_paused and state.job.holdup is some(stuck) and stuck.kind == :stall {
+    return :stalled(stuck)
+  }
+
   if works.stock.has_begun {
     if state.is_paused { return :paused }
     return if works.waited() < noticeable_wait { :running } else { :waiting(works.wanted()) }
@@ -135,7 +138,7 @@ fn stage_of(state: World) -> Stage {
 
 fn callout_of(state: World) -> Callout? {
   nodes = state.job.machine.bench.nodes
-  (label, at) = match try state.offer() {
+  (label, at) = match try state.job.holdup?.advice {
     :spool(_, at) => ("Add a spool", at)
     :shortcut(from, to) => ("Draw a shortcut", nodes[from].at.mix(nodes[to].at, 0.5) + vec2(0, 70))
   }
@@ -183,7 +186,7 @@ fn listed(entries: [Text]) -> Text {
   "{entries[..last].join(", ")} and {entries[last]}"
 }
 
-fn explain(stuck: Stall) -> Text {
+fn explain(stuck: Holdup) -> Text {
   match stuck.cause {
     :cut_off => "which has no thread to them"
     :buried(depth) =>
@@ -193,6 +196,6 @@ fn explain(stuck: Stall) -> Text {
   }
 }
 
-fn last_resort(stuck: Stall) -> Str {
-  if stuck.mend is none { " The table is full, so snip something away." } else { "" }
+fn last_resort(stuck: Holdup) -> Str {
+  if stuck.advice is none { " The table is full, so snip something away." } else { "" }
 }

@@ -9,8 +9,8 @@ import ./testing/tabs {
   color_at, counts_shown, drag, is_lit_near, look, open_table, status, unravel_to_first_stall,
 }
 import ./testing/worlds {
-  fresh_table, knit_to_the_end, message, pause_at_first_stall, press_and_lift, press_at, run_for,
-  run_to_stall, table_with,
+  fresh_table, is_stalled, knit_to_the_end, message, pause_at_first_stall, press_and_lift, press_at,
+  run_for, run_to_stall, table_with,
 }
 import ./world { World }
 import ./yarn { Tally }
@@ -21,7 +21,7 @@ test "a stall is forgotten when the bench changes under it" {
   run_to_stall(edit state)
   state.obey(:choose_tool(:snip))
   press_at(edit state, lower_left_spool)
-  expect state.stall is none and state.job.machine.bench.spool_ids().size == 4
+  expect not is_stalled(state) and state.job.machine.bench.spool_ids().size == 4
 }
 
 test "a stall on a full table says so, and snipping something brings the advice back" {
@@ -149,7 +149,7 @@ test "a job is finished when the thread back is drawn during the knitting" {
   state.obey(:play_or_pause)
   while state.job.machine.stock.knitted.size < 1000 {
     state.step(0.25)
-    if state.stall is not none { state.obey(:mend) }
+    if is_stalled(state) { state.obey(:mend) }
   }
 
   press_and_lift(edit state, [second_ring, first_ring])

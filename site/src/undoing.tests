@@ -7,7 +7,6 @@ import ./hand { Refusal, Tool }
 import ./layout { Layout }
 import ./report { Report }
 import ./shortage
-import ./stall
 import ./sweaters { Sweater }
 import ./testing/jobs { fox_job, paint_band }
 import ./testing/places { brow, hem, left_sleeve, moon, stitch }
@@ -330,7 +329,7 @@ test "undoing is refused, if the knitted paint took yarn that the earlier chart 
   work.begin()
   while work.first_free_place() < 2000 {
     work.tick()
-    if stall.find(work.machine)?.mend is some(advice) { work.mend(advice) }
+    work.mend()
   }
 
   before = copy work

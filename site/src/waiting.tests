@@ -9,7 +9,9 @@ import ./report { Callout, Report }
 import ./sweaters { Sweater }
 import ./testing/places { first_ring, second_ring, silver_ring, third_ring, upper_left_spool }
 import ./testing/tabs { color_at, counts_shown, drag, look, open_table, status }
-import ./testing/worlds { message, paint, press_and_lift, press_at, run_for, table_with }
+import ./testing/worlds {
+  is_stalled, message, paint, press_and_lift, press_at, run_for, table_with,
+}
 import ./world { World }
 import ./yarn { Yarn }
 
@@ -38,7 +40,7 @@ fn trickling_sheep() -> World {
 // The red ring and the button come and go together, unless a stall has no advice.
 fn has_advice(state: World) -> Bool {
   is_offered = Report.of(state).callout is not none
-  expect (state.holdup() is not none) == (is_offered or state.stall is not none)
+  expect (state.job.holdup?.node is not none) == (is_offered or is_stalled(state))
   is_offered
 }
 
@@ -88,9 +90,11 @@ test "hands-free takes a wait's advice after five seconds, and finishes the job"
 test "advice that's left alone stays in one place, until a stall takes over" {
   var state = trickling_sheep()
   run_for(edit state, 62)
-  (ring, callout) = (state.holdup(), Report.of(state).callout)
+  (ring, callout) = (state.job.holdup?.node, Report.of(state).callout)
   run_for(edit state, 138)
-  expect has_advice(state) and state.holdup() == ring and Report.of(state).callout == callout
+  expect has_advice(state)
+    and state.job.holdup?.node == ring
+    and Report.of(state).callout == callout
 
   // The stall's advice gets a whole countdown.
   run_for(edit state, 3)
@@ -292,7 +296,7 @@ fn watch_to_the_end(edit state: World, meddlings: [(Pick, Meddling)]) {
   while not state.job.machine.is_finished() {
     onlooker.watch(edit state)
     if not has_advice(state) {
-      expect state.stall is none
+      expect not is_stalled(state)
       continue
     }
 

@@ -1,7 +1,7 @@
 // All that's on the table, apart from how it's drawn. The page sends it commands and steps it.
 import shading { Vec2, vec2 }
 import extra/gestures { Motion }
-import ./bench { Bench, NodeId }
+import ./bench { Bench }
 import ./brush { Width }
 import ./camera { Camera }
 import ./designs { Design }
@@ -13,7 +13,6 @@ import ./loupe { Loupes }
 import ./machine
 import ./piece
 import ./recoloring { Recoloring }
-import ./stall { Mend, Stall }
 import ./sweaters { Sweater }
 import ./yarn { Yarn }
 
@@ -54,7 +53,6 @@ pub type World {
   pub readonly layout: Layout,
   pub readonly job: Job,
   pub readonly hand: Hand = Hand(),
-  pub readonly stall: Stall? = none,
   pub readonly hands_free: HandsFree? = HandsFree(),
   pub readonly pace: Pace = :steady,
   pub readonly is_paused: Bool = false,
@@ -67,7 +65,7 @@ pub type World {
   unspent: F32 = 0,
 }
   // A stall never takes the place of a shortage.
-  claim @stall is none or @job.machine.stock.has_begun
+  claim @job.holdup is none or @job.machine.stock.has_begun
   // A new job is never paused.
   claim not @is_paused or @job.machine.stock.has_begun
   // A thread is never being drawn from something that has gone.
@@ -80,15 +78,6 @@ pub fn World.new() -> World {
 
 // This changes whenever the pattern, the bench or the old sweater's colors do.
 pub fn World.revision(self) -> (Int, Int) { (@job_number, @job.machine.edits) }
-
-// What has a red ring, and the spool or shortcut that's on show. A stall takes the place of a wait.
-pub fn World.holdup(self) -> NodeId? {
-  if @job.machine.is_stalled() { @stall?.node } else { @job.advice?.node }
-}
-
-pub fn World.offer(self) -> Mend? {
-  if @job.machine.is_stalled() { @stall?.mend } else { @job.advice?.mend }
-}
 
 // The chart that Fill or Swap would make, if the pointer were pressed where it is. The stitches
 // that differ from the chart are marked.
@@ -119,7 +108,7 @@ pub fn World.obey(edit self, command: Command) {
 
   before = @revision()
   @carry_out(command)
-  if @revision() != before { (@stall, @hands_free) = (none, none) }
+  if @revision() != before { @hands_free = none }
 }
 
 fn World.carry_out(edit self, command: Command) {
@@ -138,7 +127,7 @@ fn World.carry_out(edit self, command: Command) {
     :start_over => @lay_out(@job.again(@layout, @job.sweater))
     :match_yarn => @hand.match_yarn(edit @job, @layout)
     :make_do => @hand.make_do(edit @job, @layout)
-    :mend => @mend()
+    :mend => @job.mend()
     :next_sweater => @next_sweater()
     :set_hands_free(is_on) => @hands_free = if is_on { HandsFree() } else { none }
     :undo => @undo()
@@ -183,11 +172,6 @@ fn World.play_or_pause(edit self) {
   if @job.machine.stock.has_begun { @is_paused = not @is_paused } else { @job.begin() }
 }
 
-fn World.mend(edit self) {
-  @job.mend(@offer() else return)
-  @stall = none
-}
-
 // Unless it lacks yarn, an undo ends the stroke that's being made, or the rest of that would have
 // no step.
 fn World.undo(edit self) {
@@ -217,7 +201,7 @@ fn World.next_sweater(edit self) {
 }
 
 fn World.lay_out(edit self, take next: Job) {
-  (@job, @is_paused, @stall) = (next, false, none)
+  (@job, @is_paused) = (next, false)
   @hand.withdraw()
   @job_number += 1
 }
@@ -225,7 +209,7 @@ fn World.lay_out(edit self, take next: Job) {
 // ## Time
 
 pub fn World.step(edit self, seconds: F32) {
-  claim (@stall is not none) == @job.machine.is_stalled()
+  claim (@job.holdup?.kind == :stall) == @job.machine.is_stalled()
 
   // Only things that pulse use the time, and an F32 would lose its precision after some hours.
   @time = shading.modulo(@time + seconds, 600)
@@ -240,14 +224,6 @@ pub fn World.step(edit self, seconds: F32) {
     @unspent -= 1
   }
 
-  // A stall's advice takes a while to work out, and holds until something moves or the bench
-  // changes.
-  if not @job.machine.is_stalled() {
-    @stall = none
-  } else if @stall is none {
-    @stall = stall.find(@job.machine)
-  }
-
   @needles = @needles.mix(@needles_goal(), min(seconds * 4, 1))
   @loupes.step(@job.machine, @layout, @hand.at, seconds)
   @run_hands_free(seconds)
@@ -260,8 +236,9 @@ fn World.chore(self) -> Chore? {
     return if @job.is_short() { none } else { :begin }
   }
 
-  if @offer() is none or @is_paused { return none }
-  if @stall is none { :ease } else { :mend }
+  held_up = try @job.holdup
+  if held_up.advice is none or @is_paused { return none }
+  if held_up.kind == :stall { :mend_stall } else { :mend_wait }
 }
 
 fn World.run_hands_free(edit self, seconds: F32) {
@@ -269,7 +246,7 @@ fn World.run_hands_free(edit self, seconds: F32) {
   due = if edit @hands_free is some(it) { it.watch(waiting, seconds) } else { none }
   match due {
     some(:begin) => @job.begin()
-    some(:ease | :mend) => @mend()
+    some(:mend_wait | :mend_stall) => @job.mend()
     some(:next_sweater) => @next_sweater()
     none => {}
   }

@@ -6,9 +6,9 @@ import ../bench { Bench, Kind, Node }
 import ../brush
 import ../curve { Curve }
 import ../hand { Hand }
+import ../holdup { Advice }
 import ../loupe { Loupes }
 import ../piece
-import ../stall { Mend }
 import ../world { World }
 import ./light { welcome }
 import ./threads { Segment }
@@ -23,11 +23,11 @@ data Marks { rings: List<Ring> = [], strokes: List<Stroke> = [] }
 
 pub fn draw(edit pass: g.RenderPass, state: World, pixel_size: F32) {
   var marks = Marks {}
-  if state.holdup() is some(id) {
+  if state.job.holdup?.node is some(id) {
     marks.show_holdup(state.job.machine.bench.nodes[id], state.time)
   }
 
-  if state.offer() is some(mend) { marks.show_offer(mend, state.job.machine.bench) }
+  if state.job.holdup?.advice is some(advice) { marks.show_advice(advice, state.job.machine.bench) }
   if not state.job.machine.stock.has_begun {
     marks.show_ends(state.job.machine.bench, state.needles)
   }
@@ -112,8 +112,8 @@ fn Marks.show_holdup(edit self, node: Node, time: F32) {
   }
 }
 
-fn Marks.show_offer(edit self, mend: Mend, network: Bench) {
-  match mend {
+fn Marks.show_advice(edit self, advice: Advice, network: Bench) {
+  match advice {
     :spool(from, at) => @plan_spool(at, network.nodes[from], welcome)
     :shortcut(from, to) => @trace(network.arc(from, to), Style { color: welcome, is_dashed: true })
   }

@@ -37,8 +37,10 @@ pub fn run_for(edit state: World, seconds: Int) {
   for _ in 0..seconds * 4 { state.step(0.25) }
 }
 
+pub fn is_stalled(state: World) -> Bool { state.job.holdup?.kind == :stall }
+
 pub fn run_to_stall(edit state: World) {
-  while state.stall is none { state.step(0.25) }
+  while not is_stalled(state) { state.step(0.25) }
 }
 
 pub fn pause_at_first_stall(edit state: World) {

@@ -1,3 +1,5 @@
+// A holdup's cause and advice, on a machine by itself. What the user sees of them is tested in
+// stalling.tests and waiting.tests.
 import random
 import shading { vec2 }
 import ./designs { Design }
@@ -14,10 +16,11 @@ fn mend_until_finished(edit works: Machine) -> Int {
     settle(edit works)
     if works.is_finished() { return stalls }
     stuck = find(works) else panic("the needles have stopped, and no stall is found")
+    expect stuck.kind == :stall
     if stuck.cause == :unexplained { panic("a stall has no cause") }
-    mend = stuck.mend else panic("a stall has no advice")
+    advice = stuck.advice else panic("a stall has no advice")
     threads = works.bench.threads.size
-    mend.apply(edit works)
+    advice.apply(edit works)
     if works.bench.threads.size == threads { panic("the advice was refused") }
   }
 
@@ -30,8 +33,13 @@ test "a junction with nowhere to put a bead asks for a spool" {
     stripes([(:sky, 3000), (:gold, 3000)]),
     simple_bench(1),
   )
-  expect find(stuck)
-    is some(Stall { wanted: :sky, node: 0, cause: :jammed(:gold), mend: some(:spool(0, _)) })
+  expect find(stuck) is some(Holdup {
+    kind: :stall,
+    wanted: :sky,
+    cause: :jammed(:gold),
+    node: some(0),
+    advice: some(:spool(0, _)),
+  })
 }
 
 test "a buried color asks for a shortcut, if there's a spool to dig it out onto" {
@@ -40,13 +48,18 @@ test "a buried color asks for a shortcut, if there's a spool to dig it out onto"
     stripes([(:sky, 1500), (:gold, 1000), (:moss, 1400)]),
     simple_bench(1),
   )
-  expect find(stuck)
-    is some(Stall { wanted: :gold, node: 2, cause: :buried(_), mend: some(:spool(2, _)) })
+  expect find(stuck) is some(Holdup {
+    kind: :stall,
+    wanted: :gold,
+    cause: :buried(_),
+    node: some(2),
+    advice: some(:spool(2, _)),
+  })
 
-  Mend.spool(bench.entry, vec2(700, 700)).apply(edit stuck)
+  Advice.spool(bench.entry, vec2(700, 700)).apply(edit stuck)
   for _ in 0..100 { stuck.tick() }
   settle(edit stuck)
-  expect find(stuck)?.mend is some(:shortcut(2, _))
+  expect find(stuck)?.advice is some(:shortcut(2, _))
 }
 
 test "a stall says how deeply the color is buried" {
@@ -64,7 +77,13 @@ test "a stall says how deeply the color is buried" {
 test "a color with no thread to the needles asks for one" {
   colors = stripes([(:gold, 10)])
   stuck = run(colors, colors, Bench.bare())
-  expect find(stuck) == Stall { wanted: :gold, node: 0, cause: :cut_off, mend: Mend.shortcut(0, 1) }
+  expect find(stuck) == Holdup {
+    kind: :stall,
+    wanted: :gold,
+    cause: :cut_off,
+    node: some(0),
+    advice: Advice.shortcut(0, 1),
+  }
 }
 
 // ## While the beads still move
@@ -88,8 +107,8 @@ test "a color on a long thread gets a shortcut from the end that has no way to t
   if is_spool_joined { network.join(spool, bench.exit) }
   colors = stripes([(:gold, 10)])
   node = if is_spool_joined { bench.entry } else { spool }
-  expect advise(running_for(60, colors, colors, network))
-    == Advice { node, mend: :shortcut(node, bench.exit) }
+  found = find(running_for(60, colors, colors, network)) else panic("the wait is long")
+  expect found.node == node and found.advice == Advice.shortcut(node, bench.exit)
 }
 
 test "a line that's backed up gets advice before one that's moving" {
@@ -99,7 +118,8 @@ test "a line that's backed up gets advice before one that's moving" {
   network.join(spool, bench.exit)
   unraveled = stripes([(:gold, 10), (:sky, 10), (:gold, 10)])
   works = running_for(60, unraveled, stripes([(:gold, 20), (:sky, 10)]), network)
-  expect advise(works) is some(Advice { node: 0, mend: :spool(0, _) })
+  expect find(works)
+    is some(Holdup { kind: :long_wait, node: some(0), advice: some(:spool(0, _)), .. })
 }
 
 // A wait's advice is worked out at whatever moment its minute is up.
@@ -114,7 +134,7 @@ test "advice that's asked for at any moment can be taken, and doesn't spoil the 
   for tens in moments {
     meddle(edit works, :wait(tens))
     threads = works.bench.threads.size
-    (advise(works) else panic("the table isn't full")).mend.apply(edit works)
+    (in_long_wait(works).advice else panic("the table isn't full")).apply(edit works)
     expect works.bench.threads.size > threads
   }
 
@@ -313,7 +333,7 @@ test "a spool is offered where it only just fits between the rings" {
 
   unraveled = stripes([(:gold, 2000), (:sky, 2000)])
   var works = run(unraveled, unraveled.reversed(), network)
-  expect find(works)?.mend is some(:spool(_, _))
+  expect find(works)?.advice is some(:spool(_, _))
   _ = mend_until_finished(edit works)
 }
 
@@ -335,6 +355,6 @@ test "a spool is offered up to 190 threads, and a shortcut up to 191" {
   colors = stripes([(:gold, 2000), (:sky, 2000)])
   jammed = find(run(colors, colors.reversed(), network)) else panic("it stalls")
   cut_off = find(run(colors, colors, network)) else panic("it stalls")
-  expect (jammed.mend is some(:spool(_, _))) == has_spool
-  expect (cut_off.mend is some(:shortcut(_, _))) == has_shortcut
+  expect (jammed.advice is some(:spool(_, _))) == has_spool
+  expect (cut_off.advice is some(:shortcut(_, _))) == has_shortcut
 }
