@@ -5,25 +5,40 @@ import extra/gestures
 import ./crosshair { Crosshair }
 import ./desk { send }
 
+// Who is pressing on the table.
+type Presser =
+  | nobody
+  // Space is held, so the crosshair may be making a stroke or a thread.
+  | keys
+  // One finger is down, which may yet be the first of a pinch. It only presses where it landed
+  // once it has moved or lifted alone.
+  | landing(id: Int, pixel: Vec2)
+  // The mouse or one finger has pressed, and may be making a stroke or a thread.
+  | pointer(id: Int)
+  // Whatever is down can only move the view: a pinch, what's left of one, or another button.
+  | gesture
+
+var presser = Presser.nobody
+
+// This works out the motions that drag and zoom the view.
 var pointers = gestures.Pointers.new()
 
-// Where a finger has landed that may yet be the first of a pinch. It only presses there once it
-// has moved or lifted alone.
-var landing: Vec2? = none
+// Call this once `pointers` has heard of the event.
+fn let_go() {
+  @presser = if @pointers.count() > 0 { :gesture } else { :nobody }
+}
 
-// The pointer that's down alone, and so may be making a stroke or a thread.
-var holder_id: Int? = none
+fn is_pointer_down() -> Bool { @presser is :landing(_, _) | :pointer(_) | :gesture }
 
-fn is_pressed() -> Bool { @pointers.count() > 0 }
+// ## The mouse and fingers
 
 // A stroke or a thread follows only the pointer that began it, which may be the keys'.
 fn is_bystander(event: PointerEvent) -> Bool {
-  crosshair.is_down or (@holder_id is some(id) and id != event.id)
-}
-
-// While the table is pressed, the crosshair's keys do nothing, wherever the focus is.
-pub fn hold_back(event: KeyEvent) {
-  if is_pressed() and crosshair.has_key(event) { event.prevent_default() }
+  match @presser {
+    :nobody | :gesture => false
+    :keys => true
+    :landing(id, _) | :pointer(id) => id != event.id
+  }
 }
 
 fn pixel_of(event: PointerEvent) -> Vec2 { vec2(F32(event.x), F32(event.y)) }
@@ -32,19 +47,21 @@ fn pixel_of(event: PointerEvent) -> Vec2 { vec2(F32(event.x), F32(event.y)) }
 fn press(event: PointerEvent) {
   crosshair.hide()
   @pointers.press(event)
-  @holder_id = event.id
   if @pointers.count() > 1 or event.button != 0 {
     withdraw()
   } else if event.touch {
-    @landing = pixel_of(event)
+    @presser = :landing(event.id, pixel_of(event))
     send(:move(pixel_of(event)))
   } else {
+    @presser = :pointer(event.id)
     send(:press(pixel_of(event)))
   }
 }
 
 fn press_landing() {
-  if @landing.take() is some(pixel) { send(:press(pixel)) }
+  :landing(id, pixel) = @presser else return
+  @presser = :pointer(id)
+  send(:press(pixel))
 }
 
 fn move(event: PointerEvent) {
@@ -56,14 +73,14 @@ fn move(event: PointerEvent) {
   }
 
   // A finger that only trembles will press where it landed, so its mark has to stay there.
-  if @pointers.count() <= 1 and @landing is none { send(:move(pixel_of(event))) }
+  if @pointers.count() <= 1 and @presser is not :landing(_, _) { send(:move(pixel_of(event))) }
 }
 
 fn lift(event: PointerEvent) {
   if is_bystander(event) { return }
   @pointers.lift(event)
-  @holder_id = none
   press_landing()
+  let_go()
   send(:lift)
 }
 
@@ -74,8 +91,55 @@ fn cancel(event: PointerEvent) {
 }
 
 fn withdraw() {
-  (@landing, @holder_id) = (none, none)
+  let_go()
   send(:withdraw)
+}
+
+// ## The keys
+// While the mouse or a finger is down, the crosshair's keys do nothing, and that takes two things.
+// `hold_back` hears every key on the page, and stops the browser from using these on a list, a
+// switch or a button that has the focus. It can't stop the canvas's own handlers, which have run by
+// then, so `key_down` and `key_up` each check too.
+
+pub fn hold_back(event: KeyEvent) {
+  if is_pointer_down() and crosshair.action_of(event) is not none { event.prevent_default() }
+}
+
+fn key_down(event: KeyEvent) {
+  if is_pointer_down() { return }
+  asked = crosshair.action_of(event) else return
+  match asked {
+    :move(step) => crosshair.move(step)
+    :zoom(scale) => crosshair.zoom(scale)
+    :press => if not event.repeat { press_crosshair() }
+  }
+
+  event.prevent_default()
+}
+
+// If it's hidden, this only shows it, since nobody can tell what it would press.
+fn press_crosshair() {
+  was_shown = crosshair.is_shown
+  at = crosshair.show()
+  if not was_shown { return }
+  @presser = :keys
+  send(:press(at))
+}
+
+fn key_up(event: KeyEvent) {
+  if is_pointer_down() { return }
+
+  // It's Tab that has brought the focus here.
+  if event.key == "Tab" { crosshair.show() }
+  if event.key == " " and @presser is :keys {
+    @presser = :nobody
+    send(:lift)
+  }
+}
+
+fn blur() {
+  if @presser is :keys { @presser = :nobody }
+  crosshair.hide()
 }
 
 pub view Surface(on.ready: HTMLCanvasElement) {
@@ -89,12 +153,12 @@ pub view Surface(on.ready: HTMLCanvasElement) {
     on.pointerup={lift(event)}
     on.pointercancel={cancel(event)}
     // The browser's menu may keep the mouse's lift, and the keys would wait for that.
-    on.contextmenu={if is_pressed() and not event.touch and not event.pen { cancel(event) }}
+    on.contextmenu={if is_pointer_down() and not event.touch and not event.pen { cancel(event) }}
     on.pointerleave={if not is_bystander(event) { withdraw() }}
     on.wheel.prevent={send(:gesture(gestures.wheel(event, always_zooms: true)))}
-    on.keydown={if not is_pressed() { crosshair.key_down(event) }}
-    on.keyup={if not is_pressed() { crosshair.key_up(event) }}
-    on.blur={crosshair.hide()}
+    on.keydown={key_down(event)}
+    on.keyup={key_up(event)}
+    on.blur={blur()}
   ></canvas>
   <Crosshair/>
 }
