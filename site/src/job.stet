@@ -113,7 +113,7 @@ pub fn Job.with_design(
 }
 
 // ## The machine
-// It's only changed from here, so that nothing changes the pattern behind the counts' back.
+// Only this module changes it, so that nothing changes the pattern behind the counts' back.
 
 pub fn Job.begin(edit self) {
   claim @machine.stock.has_begun == not @is_short()
