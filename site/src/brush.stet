@@ -54,6 +54,7 @@ pub fn Brush.stroke(
   var colors = copy work.chart()
   var left = if work.machine.stock.has_begun { work.spare.get(@color) } else { colors.size }
   for place in work.first_free_place()..colors.size {
+    // No stitch that it has passed is left unpainted.
     invariant every at in first..place {
       colors[at] == @color or not @reaches(pieces, at, from, to)
     }

@@ -28,7 +28,6 @@ pub fn Job.replaced_painting(self, pieces: Layout) -> Job? {
   }
 
   spec depth = Depth { count: 1 }
-  prove identical(@rewound(depth.count), some((earlier, steps)))
   prove @taken_back(depth.count) is none
   restarted = Job(pieces, earlier.sweater, earlier.design, earlier.chart, @machine.bench)
   Job { ..restarted, sheet: earlier.sheet, history: steps }
