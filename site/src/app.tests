@@ -2,7 +2,7 @@
 import shading { Vec2, vec2 }
 import test_tabs { BrowserTab, css, wait }
 import ./bench { Bench, ThreadId }
-import ./testing/places { brow, collar }
+import ./testing/places { brow, collar, high_moon }
 import ./testing/tabs {
   color_at, look, new_hem, open_table, point_at, wound_yarn, yarn_at, yarns_across,
 }
@@ -30,7 +30,7 @@ test "the new pattern is charted on paper, with a scarf of the leftovers" {
   set_time_limit(10m)
   tab = open_table()
   look(tab)
-  (fur, moonlight) = (color_at(tab, brow), color_at(tab, vec2(1552, 135)))
+  (fur, moonlight) = (color_at(tab, brow), color_at(tab, high_moon))
   expect fur.r > fur.g + 50 and moonlight.g > moonlight.b + 40
 
   scarf = List.filled_by(20, k => color_at(tab, vec2(1320 + F32(k) * 4, 556)))

@@ -3,7 +3,7 @@ import test_tabs { css, wait }
 import ./designs { Design }
 import ./report { Report }
 import ./sweaters { Sweater }
-import ./testing/places { moon, stitch }
+import ./testing/places { moon, night }
 import ./testing/tabs { open_hands_free, status, yarn_count }
 import ./testing/worlds { differences, message, move_to, press_at, table_with }
 import ./world { World }
@@ -67,7 +67,7 @@ test "matching the yarn in the middle of a stroke is a step of its own" {
   dabbed = copy state.job.chart()
   state.obey(:match_yarn)
   matched = copy state.job.chart()
-  move_to(edit state, stitch(100, 30))
+  move_to(edit state, night)
   expect state.job.chart() == matched
   state.obey(:undo)
   expect state.job.chart() == dabbed

@@ -1,7 +1,7 @@
 // Hands-free.
 import shading { vec2 }
 import test_tabs { becomes_true, wait }
-import ./testing/places { brow }
+import ./testing/places { brow, high_moon }
 import ./testing/tabs {
   color_at, counts_shown, look, open_hands_free, status, wound_yarn, yarn_at, yarn_of,
 }
@@ -45,7 +45,7 @@ test "left alone, it knits the fox and its scarf, and fetches the next sweater" 
   expect yarn_at(tab, vec2(285, 500)) is none and wound_yarn(tab).is_empty()
 
   // The knitting is far brighter than its chart.
-  (fur, moonlight) = (color_at(tab, brow), color_at(tab, vec2(1552, 135)))
+  (fur, moonlight) = (color_at(tab, brow), color_at(tab, high_moon))
   expect yarn_of(fur) == :madder
     and fur.r > 160
     and yarn_of(moonlight) == :gold

@@ -2,7 +2,7 @@
 import shading { Vec2, vec2 }
 import test_tabs { BrowserTab, css, role, wait }
 import ./testing/places {
-  bare_table, brow, forehead, lower_left_spool, moon, night, second_ring, stitch,
+  bare_table, brow, forehead, high_moon, lower_left_spool, moon, night, second_ring, stitch,
 }
 import ./testing/tabs {
   color_at, drag, is_lit_near, look, open_hands_free, open_table, point_at, press_times, steer,
@@ -151,7 +151,7 @@ test "every tip that the mouse can see is shown to the keyboard too" {
   set_time_limit(10m)
   tab = open_table()
   tab.type("Old sweater", "argyle")
-  drag(tab, [vec2(1552, 135)])
+  drag(tab, [high_moon])
   tab.focus(css("canvas"))
   var tips = Set<Text>()
   while not tab.is_focused("Paint in sky") {

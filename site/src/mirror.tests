@@ -6,7 +6,7 @@ import ./designs { Design }
 import ./hand { Refusal }
 import ./report { Report }
 import ./sweaters { Sweater }
-import ./testing/places { forehead, left_sleeve, right_sleeve, stitch }
+import ./testing/places { forehead, left_sleeve, night, right_sleeve, stitch }
 import ./testing/tabs {
   color_at, drag, has_green_dot, look, open_table, pixels_at, point_at, status, yarn_count,
 }
@@ -138,7 +138,7 @@ test "a stroke follows the switch when that's turned halfway, and is still one s
   fox = copy state.job.chart()
   press_at(edit state, left_sleeve)
   state.obey(:set_mirror(false))
-  move_to(edit state, stitch(100, 30))
+  move_to(edit state, night)
   changed = differences(state, fox)
   expect changed.count(square => square.column > 123) == 97 and changed.size > 400
   state.obey(:undo)

@@ -7,7 +7,9 @@ import ./machine { Machine }
 import ./recoloring { Recoloring }
 import ./report { Callout, Report }
 import ./sweaters { Sweater }
-import ./testing/places { first_ring, second_ring, silver_ring, third_ring, upper_left_spool }
+import ./testing/places {
+  first_ring, high_moon, second_ring, silver_ring, third_ring, upper_left_spool,
+}
 import ./testing/tabs { color_at, counts_shown, drag, look, open_table, status }
 import ./testing/worlds {
   is_stalled, message, paint, press_and_lift, press_at, run_for, table_with,
@@ -262,7 +264,7 @@ fn meddle(edit state: World, meddling: Meddling) {
     }
     :paint(color) => {
       state.obey(:choose_color(color))
-      places.push(vec2(1552, 135))
+      places.push(high_moon)
     }
     :pause => {
       state.obey(:play_or_pause)

@@ -2,7 +2,7 @@
 import shading { Vec2, vec2 }
 import test_tabs { BoundingBox, BrowserTab, TestColor, becomes_true, css, wait }
 import ./bench { Bench, Node }
-import ./testing/places { first_ring, lower_left_spool }
+import ./testing/places { first_ring, high_moon, lower_left_spool }
 import ./testing/tabs {
   Fit, drag, fit_of, look, open_hands_free, open_table, status, unravel_to_first_stall, yarn_of,
 }
@@ -53,7 +53,7 @@ test "on a phone, the whole table is between the bars, and stays put when the me
   // The old sweater's shoulder and hem, the chart's moon, and the bottom of each glass's rim.
   expect yarn_of(fit.color_at(tab, vec2(285, 84))) == :moss
   expect yarn_of(fit.color_at(tab, vec2(285, 500))) == :indigo
-  expect [vec2(1552, 135), vec2(290, 875), vec2(1552, 935)].all(at => fit.is_lit(tab, at))
+  expect [high_moon, vec2(290, 875), vec2(1552, 935)].all(at => fit.is_lit(tab, at))
   spools = Bench.starter().nodes.values().filter(node => node.kind == :spool)
   expect spools.all(spool => [-47, 47].all(down => fit.is_lit(tab, spool.at + vec2(0, F32(down)))))
 

@@ -3,7 +3,7 @@ import test_tabs { css, wait }
 import ./beads
 import ./hand { Refusal }
 import ./report { Report, Whereabouts }
-import ./testing/places { brow }
+import ./testing/places { brow, high_moon }
 import ./testing/tabs { counts_shown, open_table, status }
 import ./testing/worlds { press_and_lift, run_for }
 import ./yarn { Tally }
@@ -17,7 +17,7 @@ pub fn give_bench(edit state: World, take network: Bench) { state.job.set_bench(
 
 test "a new job isn't paused, however it's begun" {
   var state = World()
-  press_and_lift(edit state, [brow, vec2(1552, 135)])
+  press_and_lift(edit state, [brow, high_moon])
   state.obey(:choose_design(:fox))
   state.obey(:play_or_pause)
   state.obey(:play_or_pause)

@@ -26,8 +26,10 @@ pub const forehead = stitch(85, 123)
 // The fox's head cuts this part of the moon off from the rest.
 pub const low_moon = stitch(135, 95)
 
-// This is madder. It's below the forehead, on the line between the two middle columns.
+// These two are on the line between the middle columns, just below the forehead and just above
+// `moon`, and have the same colors.
 pub const brow = vec2(1552, 215)
+pub const high_moon = vec2(1552, 135)
 
 // ## The starting table
 
